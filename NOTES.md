@@ -1,0 +1,32 @@
+# Notes
+
+## Open questions
+- **Should an item that's under thirty days old get a badge?** For now it does, from its lowest price since it was listed, and both the manager and the shoppers are told how short that history is. A seller could list an old item afresh at a high price, and only the manager would stop that.
+- **May an offer run if it's no true reduction?** For now the manager is warned and decides. If it runs, it has no badge and no crossed-out price.
+- **Should new shops be vetted?** For now any member may open one, and a manager can take an item off the board.
+
+## Rules that always hold
+Who may see and do what:
+- A **visitor** browses the board, and sees each item's current price and its past prices.
+- A **member** has signed in. They can also keep a watchlist, which nobody else sees, and open one shop.
+- A **seller** is a member with a shop. Only they list its items, change their prices, and draft, submit or cancel their offers.
+- A **campaign manager** sees offers once they're submitted, and approves them or sends them back. They can also end a running offer, and take an item off the board.
+- An **admin** is a manager who also gives out roles.
+- Nobody who has a shop acts as a manager, whatever their role, so nobody approves their own offer or sees a rival's.
+
+Badges:
+- A badge never claims more than the true reduction. It's worked out from whole rupiah, and rounded down.
+- The reduction is measured from the lowest price that shoppers were shown in the thirty days before the offer opened. An earlier offer's price counts.
+
+Past prices:
+- Nobody can change, remove or backdate a price once it's recorded.
+- An item keeps its name and its shop, so its history can't be handed to something else.
+
+Offers:
+- An offer opens only if a manager approved those very terms, and never before its opening time.
+- An item has one offer running at a time.
+- Until an offer opens, shoppers and rival sellers can't tell that it exists, and it makes no difference to how items are sorted.
+
+## Other rules
+- Prices are whole rupiah, from Rp 1 to Rp 100 billion. They can be typed as 150000, 150.000 or Rp 150.000.
+- Every time is typed and shown in Western Indonesian Time (WIB), wherever the reader is. Thirty days is 720 hours.
