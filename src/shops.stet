@@ -1,0 +1,22 @@
+// Opening a shop, which makes a member a seller.
+import calls
+import server/backend { User }
+import ./access
+import ./catalog { City, ShopName }
+import ./state { State }
+
+pub data Shop { name: ShopName, city: City }
+
+export query mine(user: User, db: State) -> Shop? {
+  saved = try db.catalog.shops.get(user.id)
+  Shop { name: saved.name, city: saved.city }
+}
+
+export mutation open(user: User, edit db: State, shop: Shop) {
+  access.check_may_open_shop(db, user)
+  if db.catalog.has_shop_named(shop.name) {
+    fail calls.invalid("Another shop has that name.", field: "name")
+  }
+
+  db.catalog.shops.insert(user.id, catalog.Shop { name: shop.name, city: shop.city })
+}

@@ -1,0 +1,44 @@
+import test_tabs { css, open_tab }
+import server/scenarios { TestClient }
+import ./account { join_by_form, joined, signed_in }
+import ./main { play }
+import ./people { invited }
+
+// Returns a new member, who has opened a shop called "Toko NAME".
+pub fn seller(name: Str) -> TestClient {
+  member = joined(name)
+  member.send(Server.shops.open(Shop { name: "Toko {name}", city: "Bandung" }))
+  member
+}
+
+test "a newcomer joins and opens a shop, under a name that's free" with scenarios, test_tabs {
+  play(() => {
+    (_, tab) = (seller("sari"), open_tab("/shop"))
+    join_by_form(tab, "budi")
+    tab.type("Shop name", "TOKO Sari")
+    tab.type("City", "Medan")
+    tab.click("Open my shop")
+    expect tab.is_visible("Another shop has that name.")
+    tab.type("Shop name", "Kopi Budi")
+    tab.click("Open my shop")
+    expect tab.texts(css("h1")) == ["Kopi Budi"]
+  })
+}
+
+test "a seller has only one shop" with scenarios {
+  play(() => {
+    second = Server.shops.open(Shop { name: "Another", city: "Solo" })
+    expect seller("sari").send(second) fails e and e.message == "You already have a shop."
+  })
+}
+
+test "a manager can't become a seller, nor a seller a manager" with scenarios {
+  play(() => {
+    ((dewi, _), (sari, sari_id)) = (invited("dewi", :manager), invited("sari"))
+    opening = Server.shops.open(Shop { name: "Toko", city: "Solo" })
+    expect dewi.send(opening) fails e and e.kind is :forbidden
+    sari.send(opening)
+    expect signed_in("admin").send(Server.people.set_role(sari_id, each(:manager, :admin))) fails e
+      and e.message.contains("rivals' offers")
+  })
+}
