@@ -1,0 +1,101 @@
+// An item's price history: what shoppers were shown and when, and the badge that follows from it.
+// A history is a list of entries, oldest first. Each is in force until the next one begins.
+import json { Json }
+import ./rupiah { Rupiah, percent_off }
+
+pub const thirty_days = 720h
+
+// An offer that has opened. `lowest_before` is the lowest price of the thirty days before it did.
+pub data Sale { price: Rupiah, lowest_before: Rupiah, opened: Moment, closes: Moment }
+
+pub Sale is Json
+
+// The percentage on its badge. At 0 there's no badge.
+pub fn Sale.badge(self) -> Int { percent_off(@lowest_before, @price) }
+
+// An item's prices from the time `at`. A sale needs no entry to close it on time.
+pub data Entry { at: Moment, regular: Rupiah, sale: Sale? = none }
+  where (sale?.price else 0) < regular
+
+pub Entry is Json
+
+pub fn Entry.sale_at(self, moment: Moment) -> Sale? {
+  if @sale is some(sale) and moment < sale.closes { sale } else { none }
+}
+
+pub fn Entry.price_at(self, moment: Moment) -> Rupiah {
+  claim if @sale is some(sale) and moment < sale.closes {
+    result == sale.price
+  } else {
+    result == @regular
+  }
+
+  @sale_at(moment)?.price else @regular
+}
+
+// Whether shoppers were shown this price at this moment.
+pub spec fn was_shown(entries: [Entry], price: Int, moment: Moment) -> Bool {
+  any i in 0..entries.size {
+    is_in_force(entries, i, moment) and entries[i].price_at(moment) == price
+  }
+}
+
+spec fn is_in_force(entries: [Entry], i: Int, moment: Moment) -> Bool {
+  0 <= i < entries.size
+    and entries[i].at <= moment
+    and (i + 1 == entries.size or moment < entries[i + 1].at)
+}
+
+// A price, and a moment at which it was shown.
+pub data Low { price: Rupiah, at: Moment }
+
+// The lowest price that was shown from `start` until just before `end`, if any was.
+pub fn lowest(entries: [Entry], start: Moment, end: Moment) -> Low? {
+  claim if result is some(low) {
+    start <= low.at < end and was_shown(entries, low.price, low.at)
+  }
+
+  claim every moment: Moment {
+    every i in 0..entries.size {
+      if start <= moment < end and is_in_force(entries, i, moment) {
+        result is some(low) and low.price <= entries[i].price_at(moment)
+      }
+    }
+  }
+
+  var found: Low? = none
+  for i, entry in entries {
+    at = max(entry.at, start)
+    if at >= min(entries.get(i + 1)?.at else end, end) { continue }
+
+    // An entry is cheapest at its start, since its price only changes when its sale closes.
+    price = entry.price_at(at)
+    if found is some(low) and low.price <= price { continue }
+    found = Low { price, at }
+  }
+
+  found
+}
+
+// The sale that an offer becomes when it opens. An item with no past has nothing to be reduced
+// from, so it gets no badge.
+pub fn sale_for(entries: [Entry], price: Rupiah, opened: Moment, closes: Moment) -> Sale {
+  claim result.price == price and result.opened == opened and result.closes == closes
+
+  lowest_before = lowest(entries, opened - thirty_days, opened)?.price else price
+  Sale { price, lowest_before, opened, closes }
+}
+
+// Whatever price a shopper saw in the thirty days before a sale, they save at least what its badge
+// says.
+pub proof fn no_shopper_is_misled(
+  entries: [Entry],
+  sale: Sale,
+  seen_price: Rupiah,
+  seen_at: Moment,
+) {
+  require sale == sale_for(entries, sale.price, sale.opened, sale.closes)
+  require sale.opened - 30 * 24h <= seen_at < sale.opened
+  require was_shown(entries, seen_price, seen_at)
+  claim sale.badge() == 0 or sale.badge() * seen_price <= (seen_price - sale.price) * 100
+}
