@@ -30,3 +30,5 @@ Offers:
 ## Other rules
 - Prices are whole rupiah, from Rp 1 to Rp 100 billion. They can be typed as 150000, 150.000 or Rp 150.000.
 - Every time is typed and shown in Western Indonesian Time (WIB), wherever the reader is. Thirty days is 720 hours.
+- A shop's name and city are fixed once it opens, and no two shops have the same name.
+- A new price takes effect at once. Saving the same price again records nothing.

@@ -2,6 +2,7 @@
 // test the user themselves.
 import calls
 import server/backend { User }
+import ./catalog { Item }
 import ./roles { Role }
 import ./state { State }
 
@@ -22,5 +23,31 @@ pub fn check_may_open_shop(db: State, user: User) {
     :seller => fail calls.invalid("You already have a shop.")
     :manager =>
       fail calls.forbidden("Managers see every seller's offers, so they can't open a shop.")
+  }
+}
+
+// ## Items
+
+pub fn check_may_list(db: State, user: User) {
+  if not db.catalog.shops.has(user.id) {
+    fail calls.forbidden("Open a shop before you list an item.")
+  }
+}
+
+pub fn own_item_ids(db: State, user: User) -> List<Int> {
+  db.catalog.items.all_with_key(it => it.seller, user.id).keys()
+}
+
+// An item that the user sells, and that's still on the board.
+pub fn own_item(db: State, user: User, id: Int) -> Item {
+  item = db.catalog.item(id)
+  if item.seller_id != user.id { fail calls.forbidden("That isn't your item.") }
+  check_on_board(item)
+  item
+}
+
+fn check_on_board(item: Item) {
+  if item.retired is not none {
+    fail calls.invalid("That item has been taken off the board.")
   }
 }

@@ -1,6 +1,10 @@
 // The part of the saved data that anyone may see.
+import calls
 import unicode
 import server/store
+import ../share/goods { Kind }
+import ../share/history { Entry, Sale }
+import ../share/rupiah { Rupiah }
 
 pub type ShopName = Text
   where not it.is_blank() and it.char_count() <= 40, "Enter a shop name of up to 40 characters."
@@ -18,13 +22,55 @@ pub ShopIndexes is store.Indexes<Text, Shop> {
   }
 }
 
+pub type ItemName = Text
+  where not it.is_blank() and it.char_count() <= 80, "Enter a name of up to 80 characters."
+
+pub type Description = Text where it.char_count() <= 600, "Keep the description to 600 characters."
+
+// `retired` is when it was taken off the board, which is for good.
+pub data Item {
+  seller_id: Text,
+  name: ItemName,
+  kind: Kind,
+  description: Description = "",
+  retired: Moment? = none,
+}
+
+pub data ItemIndexes { seller: store.Index<Text> }
+
+pub ItemIndexes is store.Indexes<Int, Item> {
+  fn add_keys(edit self, _id: Int, item: Item) { @seller.add(item.seller_id) }
+}
+
 pub data Catalog {
   // By the seller's account id.
   shops: store.Table<Text, Shop, store.InMemory, ShopIndexes> = store.Table(),
+  // Items are numbered from 1. An id from `tx.new_id()` has a counter, whose gaps could give away
+  // hidden changes.
+  items: store.Table<Int, Item, store.InMemory, ItemIndexes> = store.Table(),
+  // By the item's id, and the entry's place in its history.
+  prices: store.Table<(Int, Int), Entry> = store.Table(),
 }
 
 pub Catalog is store.Tables
 
 pub fn Catalog.has_shop_named(self, name: Str) -> Bool {
   @shops.find(it => it.name, unicode.name_key(name)) is not none
+}
+
+pub fn Catalog.item(self, id: Int) -> Item {
+  @items.get(id) else fail calls.not_found("There's no such item.")
+}
+
+pub fn Catalog.history_of(self, item_id: Int) -> List<Entry> {
+  @prices.all().under(item_id).values()
+}
+
+pub fn Catalog.latest(self, item_id: Int) -> Entry {
+  @prices.get((item_id, @prices.count_under(item_id) - 1))
+    else panic("an item is listed with a price")
+}
+
+pub fn Catalog.record(edit self, item_id: Int, now: Moment, regular: Rupiah, sale: Sale?) {
+  @prices.insert((item_id, @prices.count_under(item_id)), Entry { at: now, regular, sale })
 }

@@ -39,7 +39,7 @@ pub State is saved_state.Stored {
   // nothing is saved. Each `proved require` shows that no change ever tries to break its rule.
   fn rules(before: State, after: State, edit tx: saved_state.Tx) {
     State { names, catalog } = after
-    Catalog { shops } = catalog
+    Catalog { shops, items, prices } = catalog
 
     only_own_name = names.all_changes(before.names, (member_id, _, _) => member_id == tx.user_id)
     tx.guard_rule(
@@ -53,5 +53,37 @@ pub State is saved_state.Stored {
 
     kept_own_shop = tx.keeps_rule("a member opens their own shop, and it then stays", own_shop)
     proved require kept_own_shop
+
+    same_item = items.all_changes(before.catalog.items, (_, old_item, new_item) => {
+      was = old_item else return true
+      new_item is some(item)
+        and was.retired is none
+        and item.name == was.name
+        and item.seller_id == was.seller_id
+    })
+
+    kept_same_item =
+      tx.keeps_rule("an item keeps its name and shop, and retires for good", same_item)
+    proved require kept_same_item
+
+    own_items = items.all_changes(
+      before.catalog.items,
+      (_, _, item) => item?.seller_id == tx.user_id,
+    )
+      and prices.all_changes(
+        before.catalog.prices,
+        (key, _, _) => items.get(key.0)?.seller_id == tx.user_id,
+      )
+    kept_own_items = tx.keeps_rule("only its seller lists an item or sets its price", own_items)
+    proved require kept_own_items
+
+    only_appended = prices.all_changes(before.catalog.prices, (key, old_entry, new_entry) => {
+      old_entry is none
+        and new_entry?.at == tx.now
+        and key.1 == before.catalog.prices.count_under(key.0)
+    })
+
+    kept_past = tx.keeps_rule("nobody changes, removes or backdates a price", only_appended)
+    proved require kept_past
   }
 }

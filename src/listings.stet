@@ -1,0 +1,62 @@
+// A seller's own items, and their regular prices.
+import calls { Edit }
+import server/backend { Tx, User }
+import ../share/goods { Kind }
+import ../share/rupiah { TypedPrice }
+import ./access
+import ./catalog { Catalog, Description, Item, ItemName }
+import ./state { State }
+
+// What can be edited. An item's name can't, or a costly item's history could be handed to a cheap
+// one.
+pub data Details { kind: Kind, description: Description }
+
+pub data OwnItem { key id: Int, name: Text, details: Details, regular: TypedPrice }
+
+fn details_of(item: Item) -> Details { Details { kind: item.kind, description: item.description } }
+
+fn OwnItem.new(catalog: Catalog, id: Int, item: Item) -> OwnItem {
+  regular = TypedPrice { amount: catalog.latest(id).regular }
+  OwnItem { id, name: item.name, details: details_of(item), regular }
+}
+
+export query one(user: User, db: State, id: Int) -> OwnItem {
+  OwnItem(db.catalog, id, access.own_item(db, user, id))
+}
+
+export mutation add(
+  user: User,
+  edit db: State,
+  edit tx: Tx,
+  name: ItemName,
+  price: TypedPrice,
+  details: Details,
+) -> Int {
+  access.check_may_list(db, user)
+  id = db.catalog.items.size() + 1
+  Details { kind, description } = details
+  db.catalog.items.insert(id, Item { seller_id: user.id, name, kind, description })
+  db.catalog.record(id, tx.now, price.amount, none)
+  id
+}
+
+export mutation describe(user: User, edit db: State, id: Int, change: Edit<Details>) -> Details {
+  item = access.own_item(db, user, id)
+  details = change.over(details_of(item))
+  db.catalog.items.put(id, Item { ..item, kind: details.kind, description: details.description })
+  details
+}
+
+export mutation set_price(
+  user: User,
+  edit db: State,
+  edit tx: Tx,
+  id: Int,
+  change: Edit<TypedPrice>,
+) -> TypedPrice {
+  _ = access.own_item(db, user, id)
+  latest = db.catalog.latest(id)
+  price = change.over(TypedPrice { amount: latest.regular })
+  if price.amount != latest.regular { db.catalog.record(id, tx.now, price.amount, none) }
+  price
+}

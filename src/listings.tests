@@ -1,0 +1,64 @@
+import tasks
+import server/scenarios { TestClient, anonymous, kill, start, stored_rows }
+import ./account { joined, signed_in }
+import ./main { play }
+import ./shops { seller }
+
+pub fn list_item(owner: TestClient, name: Str, amount: Int, kind: Kind = :staples) -> Int {
+  owner.send(Server.listings.add(name, TypedPrice { amount }, Details { kind, description: "" }))
+}
+
+pub fn reprice(owner: TestClient, id: Int, amount: Int) {
+  seen = owner.send(Server.listings.one(id)).regular
+  _ = owner.send(price_change(id, seen.amount, amount))
+}
+
+fn price_change(id: Int, was: Int, amount: Int) -> calls.ExportCall<TypedPrice> {
+  Server.listings.set_price(id, Edit.of(TypedPrice { amount: was }, TypedPrice { amount }))
+}
+
+fn entry_count() -> Int { stored_rows().count(row => row.table.ends_with("prices")) }
+
+test "a price is recorded once, even if it's sent again after a restart" with scenarios {
+  play(() => {
+    sari = seller("sari")
+    rice = list_item(sari, "Rice", 100_000)
+    same_call = sari.with_header("idempotency-key", "k1")
+    _ = same_call.send(price_change(rice, 100_000, 120_000))
+    kill()
+    start([])
+    _ = same_call.send(price_change(rice, 100_000, 120_000))
+    reprice(sari, rice, 120_000)
+    expect sari.send(Server.listings.one(rice)).regular.amount == 120_000 and entry_count() == 2
+  })
+}
+
+test "of three devices that change a price at once, one succeeds" with scenarios {
+  play(() => {
+    sari = seller("sari")
+    rice = list_item(sari, "Rice", 100_000)
+    replies = tasks.map_index(3, i => sari.post_call(price_change(rice, 100_000, 90_000 + i)))
+    expect replies.count(reply => reply.status() == 200) == 1 and entry_count() == 2
+  })
+}
+
+test "nobody else can change a seller's item" with scenarios {
+  play(() => {
+    rice = list_item(seller("sari"), "Rice", 100_000)
+    details = Details { kind: :staples, description: "" }
+    describing =
+      Server.listings.describe(rice, Edit.of(details, Details { ..details, kind: :toys }))
+    for stranger in [seller("budi"), joined("ani"), signed_in("admin")] {
+      expect stranger.send(price_change(rice, 100_000, 5)) fails e and e.kind is :forbidden
+      expect stranger.send(describing) fails e and e.kind is :forbidden
+    }
+
+    expect anonymous().send(price_change(rice, 100_000, 5)) fails e and e.kind is :signed_out
+  })
+}
+
+test "listing an item takes a shop" with scenarios {
+  play(() => {
+    expect list_item(joined("ani"), "Rice", 5) fails e and e.message.contains("Open a shop")
+  })
+}
