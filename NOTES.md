@@ -32,3 +32,4 @@ Offers:
 - Every time is typed and shown in Western Indonesian Time (WIB), wherever the reader is. Thirty days is 720 hours.
 - A shop's name and city are fixed once it opens, and no two shops have the same name.
 - A new price takes effect at once. Saving the same price again records nothing.
+- The board puts the largest badge first unless another order is chosen, and the newer of two items that tie. A search needs every word, in the item's name, kind, shop or city.

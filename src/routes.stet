@@ -4,6 +4,7 @@ import server/http
 import ./account
 import ./account_mail
 import ./listings
+import ./market
 import ./people
 import ./reset
 import ./shops
@@ -20,6 +21,7 @@ pub fn config() -> http.Config {
 pub fn add(edit router: backend.Router) {
   account.add_routes(edit router)
   listings.add_routes(edit router)
+  market.add_routes(edit router)
   people.add_routes(edit router)
   reset.add_routes(edit router)
   shops.add_routes(edit router)
