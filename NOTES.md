@@ -33,3 +33,6 @@ Offers:
 - A shop's name and city are fixed once it opens, and no two shops have the same name.
 - A new price takes effect at once. Saving the same price again records nothing.
 - The board puts the largest badge first unless another order is chosen, and the newer of two items that tie. A search needs every word, in the item's name, kind, shop or city.
+- An offer has to be below the regular price, open in the future and within a year, and run for at most 30 days.
+- Drafts may overlap. An offer can't be submitted if it overlaps one on the same item that's submitted, approved or running.
+- Changing an offer's terms makes it a draft again. Managers don't see drafts or canceled offers.

@@ -2,7 +2,9 @@
 // test the user themselves.
 import calls
 import server/backend { User }
+import server/private_rows { Private }
 import ./catalog { Item }
+import ./offer { Offer, OfferKey, Phase }
 import ./roles { Role }
 import ./state { State }
 
@@ -50,4 +52,82 @@ fn check_on_board(item: Item) {
   if item.retired is not none {
     fail calls.invalid("That item has been taken off the board.")
   }
+}
+
+// ## Offers
+
+// Returns the offer if the user may see it.
+pub fn readable(db: State, user: User, stored: Private<Offer>) -> Offer? {
+  claim if result is some(found) and stored.owner != user.id {
+    user.role >= Role.manager.rank()
+      and not db.catalog.shops.has(user.id)
+      and found.status is not :draft
+  }
+
+  inside = try stored.read(private_rows.read_as(stored.owner))
+  if stored.owner == user.id { return inside }
+  is_manager = standing(db, user.id, user.role) is :manager
+  if is_manager and inside.status is not (:draft | :canceled) { inside } else { none }
+}
+
+// A hidden offer gets the same answer as one that doesn't exist.
+pub fn offer(db: State, user: User, key: OfferKey) -> Offer {
+  if db.offers.get(key) is some(stored) and readable(db, user, stored) is some(found) {
+    return found
+  }
+
+  fail calls.not_found("There's no such offer, or its seller has withdrawn it.")
+}
+
+pub fn offers_on(db: State, user: User, item_id: Int) -> List<(OfferKey, Offer)> {
+  db.offers.all()
+    .under(item_id)
+    .to_list()
+    .filter_map(((key, stored)) => (key, try readable(db, user, stored)))
+}
+
+pub fn visible_offers(db: State, user: User) -> List<(OfferKey, Offer)> {
+  item_ids = match standing(db, user.id, user.role) {
+    :manager => db.catalog.items.all().keys()
+    else => own_item_ids(db, user)
+  }
+
+  item_ids.flat_map(id => offers_on(db, user, id))
+}
+
+pub type Action = revise | submit | cancel
+
+// Who may do each thing to an offer that they can see.
+table is_for(action: Action, who: Standing) -> Bool {
+  :revise or :submit or :cancel | :seller => true
+  _                             | _       => false
+}
+
+table suits(action: Action, phase: Phase) -> Bool {
+  :revise or :cancel | :draft or :waiting or :sent_back or :scheduled or :missed => true
+  :submit            | :draft or :sent_back => true
+  _                  | _                    => false
+}
+
+// The page draws a button for each of these.
+pub fn allowed_actions(db: State, user: User, phase: Phase) -> List<Action> {
+  who = standing(db, user.id, user.role)
+  Action.all.filter(action => is_for(action, who) and suits(action, phase))
+}
+
+// Returns the offer if the user may do that to it now.
+pub fn offer_to(action: Action, db: State, user: User, key: OfferKey, now: Moment) -> Offer {
+  found = offer(db, user, key)
+  if not is_for(action, standing(db, user.id, user.role)) {
+    who = if is_for(action, :seller) { "the offer's seller" } else { "a campaign manager" }
+    fail calls.forbidden("Only {who} can do that.")
+  }
+
+  if not suits(action, found.phase(now)) {
+    fail calls.invalid(
+      "That can't be done now, since the offer's status is “{found.phase(now).label}”."
+    )
+  }
+
+  found
 }

@@ -2,6 +2,7 @@ import server/access_test { Customer }
 import server/scenarios { anonymous }
 import server/two_worlds
 import ./account { joined, signed_in }
+import ./drafting { change_terms, drafted, submitted, terms }
 import ./listings { list_item, reprice }
 import ./main { play }
 import ./people { invited }
@@ -49,6 +50,8 @@ fn set_up_users(name: Str) -> Customer {
     (invited("clerk-{name}", :manager), invited("left-{name}", :manager))
   item_id = list_item(user, "Rice from {name}", 100_000)
   reprice(user, item_id, 120_000)
+  change_terms(user, drafted(user, item_id, terms(70_000, 2, 3)), terms(75_000, 2, 3))
+  _ = submitted(user, item_id, terms(80_000, 5, 8))
   Customer {
     people: [user],
     staff: [copy admin, copy clerk],  // They may see every user's data.

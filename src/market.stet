@@ -5,7 +5,10 @@ import ./board { Board, Filter, Listing }
 import ./catalog { Catalog }
 import ./state { State }
 
-// `as_of` is the end of the current minute. An exact time would make every reply a new one.
+// The end of the current minute, which a reply gives as the time. With the exact time in it, a page
+// that's following changes would be sent every reply again and again.
+pub fn as_of(now: Moment) -> Moment { now.round_down(1m) + 1m }
+
 pub data ItemPage {
   listing: Listing,
   description: Text,
@@ -21,7 +24,7 @@ pub fn ItemPage.new(catalog: Catalog, id: Int, now: Moment) -> ItemPage {
     description: saved.description,
     retired: saved.retired,
     history: catalog.history_of(id),
-    as_of: now.round_down(1m) + 1m,
+    as_of: as_of(now),
   }
 }
 

@@ -3,8 +3,10 @@ import server/backend
 import server/http
 import ./account
 import ./account_mail
+import ./drafting
 import ./listings
 import ./market
+import ./offer_views
 import ./people
 import ./reset
 import ./shops
@@ -20,8 +22,10 @@ pub fn config() -> http.Config {
 // A file's add_routes serves its queries and mutations.
 pub fn add(edit router: backend.Router) {
   account.add_routes(edit router)
+  drafting.add_routes(edit router)
   listings.add_routes(edit router)
   market.add_routes(edit router)
+  offer_views.add_routes(edit router)
   people.add_routes(edit router)
   reset.add_routes(edit router)
   shops.add_routes(edit router)

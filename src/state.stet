@@ -1,9 +1,11 @@
 // What the server saves, and the rules that it follows. Rows are held in memory, and each change is
 // synced to a log on disk before the reply is sent.
 import server/members
+import server/private_rows { Private }
 import server/saved_state
 import server/store
 import ./catalog { Catalog }
+import ./offer { Offer, OfferKey, Offers }
 import ./roles { Role }
 
 // A form shows the message that follows each `where`.
@@ -14,9 +16,15 @@ pub type State {
   // By user id. Show these to others, and not email addresses.
   pub names: store.Table<Text, UserName> = store.Table(),
   pub catalog: Catalog = Catalog {},
+  pub offers: Offers = store.Table(),
 }
 
 pub State is store.Tables
+
+pub fn State.replace_offer(edit self, key: OfferKey, offer: Offer) {
+  stored = @offers.get(key) else panic("the caller has just read it")
+  @offers.put(key, Private(stored.owner, offer))
+}
 
 pub const database = saved_state.Database<State>.new()
 
@@ -38,7 +46,7 @@ pub State is saved_state.Stored {
   // This runs after every change, whichever mutation, job or sign-up made it. If a rule is broken,
   // nothing is saved. Each `proved require` shows that no change ever tries to break its rule.
   fn rules(before: State, after: State, edit tx: saved_state.Tx) {
-    State { names, catalog } = after
+    State { names, catalog, offers } = after
     Catalog { shops, items, prices } = catalog
 
     only_own_name = names.all_changes(before.names, (member_id, _, _) => member_id == tx.user_id)
@@ -85,5 +93,14 @@ pub State is saved_state.Stored {
 
     kept_past = tx.keeps_rule("nobody changes, removes or backdates a price", only_appended)
     proved require kept_past
+
+    sellers_offers = offers.all_changes(before.offers, (key, old_row, new_row) => {
+      row = new_row else return false
+      if old_row is some(was) { return row.owner == was.owner }
+      row.owner == tx.user_id and items.get(key.0)?.seller_id == tx.user_id
+    })
+
+    kept_sellers_offers = tx.keeps_rule("an offer belongs to its item's seller", sellers_offers)
+    proved require kept_sellers_offers
   }
 }

@@ -1,5 +1,6 @@
 // These tests break each rule in `State.rules` on purpose. The mutations never do, so nothing else
 // would notice if a rule were weakened or removed.
+import ../share/forecast { three_days_from }
 import ../share/history { day, regular }
 import ./catalog { Item, Shop }
 
@@ -62,4 +63,11 @@ test "nobody changes, removes or backdates a price" {
     db => db.catalog.prices.put((1, each(-1, 0, 2)), regular(today, 200_000)),
   )
   expect not is_allowed("ann", db => db.catalog.prices.remove((1, 0)))
+}
+
+test "an offer belongs to its item's seller" {
+  draft = Offer { terms: three_days_from(50, 80_000) }
+  expect is_allowed("ann", db => db.offers.put((1, 9), Private("ann", draft)))
+  expect not is_allowed("ann", db => db.offers.put((1, 9), Private("bo", draft)))
+  expect not is_allowed("bo", db => db.offers.put((1, 9), Private(each("ann", "bo"), draft)))
 }

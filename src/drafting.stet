@@ -1,0 +1,98 @@
+// What a seller does to an offer before it opens.
+import calls { Edit, Seen }
+import server/backend { Tx, User }
+import server/private_rows { Private }
+import ../share/forecast { Terms }
+import ../share/history { thirty_days }
+import ../share/rupiah
+import ../share/typed_terms { TypedTerms }
+import ../share/wib
+import ./access
+import ./offer { Offer, OfferKey }
+import ./offer_views { Proposal, to_decide }
+import ./state { State }
+
+const furthest_opening = 24h * 366
+
+// Returns the new offer's number.
+export mutation add(
+  user: User,
+  edit db: State,
+  edit tx: Tx,
+  item_id: Int,
+  typed: TypedTerms,
+) -> Int {
+  _ = access.own_item(db, user, item_id)
+  check_terms(db, item_id, typed.terms(), tx.now)
+  number = db.offers.count_under(item_id) + 1
+  db.offers.insert((item_id, number), Private(user.id, Offer { terms: typed.terms() }))
+  number
+}
+
+// New terms make the offer a draft again, since an approval is only for the terms that were seen.
+export mutation revise(
+  user: User,
+  edit db: State,
+  edit tx: Tx,
+  item_id: Int,
+  number: Int,
+  change: Edit<TypedTerms>,
+) -> TypedTerms {
+  offer = access.offer_to(:revise, db, user, (item_id, number), tx.now)
+  typed = change.over(TypedTerms(offer.terms))
+  if typed.terms() != offer.terms {
+    check_terms(db, item_id, typed.terms(), tx.now)
+    db.replace_offer((item_id, number), Offer { terms: typed.terms() })
+  }
+
+  typed
+}
+
+export mutation submit(user: User, edit db: State, edit tx: Tx, seen: Seen<Proposal>) {
+  (key, offer) = (seen.value.key(), to_decide(db, user, seen, :submit, tx.now))
+  check_terms(db, key.0, offer.terms, tx.now)
+  check_time_is_free(db, user, key, offer.terms)
+  db.replace_offer(key, Offer { ..offer, status: :submitted })
+}
+
+export mutation cancel(user: User, edit db: State, edit tx: Tx, seen: Seen<Proposal>) {
+  offer = to_decide(db, user, seen, :cancel, tx.now)
+  db.replace_offer(seen.value.key(), Offer { ..offer, status: :canceled })
+}
+
+fn check_terms(db: State, item_id: Int, terms: Terms, now: Moment) {
+  regular = db.catalog.latest(item_id).regular
+  if terms.price >= regular {
+    fail calls.invalid(
+      "The offer has to be below the regular price, {rupiah.text(regular)}.",
+      field: "price",
+    )
+  }
+
+  if terms.opens <= now {
+    fail calls.invalid("The opening time has already passed.", field: "opens")
+  }
+
+  if terms.opens > now + furthest_opening {
+    fail calls.invalid("The offer has to open within a year.", field: "opens")
+  }
+
+  if terms.closes <= terms.opens {
+    fail calls.invalid("The offer has to close after it opens.", field: "closes")
+  }
+
+  // After that long, the offer's price would be the only one that shoppers had recently seen.
+  if terms.closes - terms.opens > thirty_days {
+    fail calls.invalid("An offer can run for up to 30 days.", field: "closes")
+  }
+}
+
+fn check_time_is_free(db: State, user: User, key: OfferKey, terms: Terms) {
+  for (_, other) in access.offers_on(db, user, key.0) {
+    if other.is_in_the_way_of(terms) {
+      fail calls.invalid(
+        "That overlaps this item's offer from {wib.date_time(other.terms.opens)}. Change the times of one, or cancel it."
+      )
+    }
+  }
+}

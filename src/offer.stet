@@ -1,0 +1,64 @@
+// An offer as it's saved. It's private to its seller and the managers, even once it has opened:
+// shoppers only ever see the Sale that it then adds to the item's history.
+import server/private_rows { Private }
+import server/store
+import ../share/forecast { Terms }
+import ../share/history { Sale }
+
+pub type Reason = Text
+  where not it.is_blank() and it.char_count() <= 400,
+    "Tell the seller why, in up to 400 characters."
+
+// An offer has `lapsed` if it was approved, but couldn't open when its time came.
+pub type Status =
+  | draft
+  | submitted
+  | sent_back(reason: Reason)
+  | approved
+  | opened(sale: Sale)
+  | lapsed(reason: Text)
+  | canceled
+
+pub data Offer { terms: Terms, status: Status = :draft }
+
+// The item's id, and the offer's number among that item's.
+pub type OfferKey = (Int, Int)
+
+// Each row's owner is the item's seller.
+pub type Offers = store.Table<OfferKey, Private<Offer>>
+
+// Where an offer stands, once the time is taken into account.
+pub table Phase | label: Str {
+  draft         | "Draft"
+  waiting       | "Awaiting review"
+  sent_back     | "Sent back"
+  scheduled     | "Approved"
+  running       | "Running"
+  ended         | "Ended"
+  missed        | "Never opened"
+  canceled      | "Canceled"
+}
+
+pub fn Offer.phase(self, now: Moment) -> Phase {
+  match @status {
+    :submitted | :approved if now >= @terms.closes => :missed
+    :draft => :draft
+    :submitted => :waiting
+    :sent_back(_) => :sent_back
+    :approved => :scheduled
+    :opened(sale) => if now < sale.closes { :running } else { :ended }
+    :lapsed(_) => :missed
+    :canceled => :canceled
+  }
+}
+
+// Whether this offer holds any of the time that `other` asks for. A draft holds none.
+pub fn Offer.is_in_the_way_of(self, other: Terms) -> Bool {
+  closes = match @status {
+    :submitted | :approved => @terms.closes
+    :opened(sale) => sale.closes
+    else => return false
+  }
+
+  @terms.opens < other.closes and other.opens < closes
+}
