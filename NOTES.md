@@ -36,3 +36,7 @@ Offers:
 - An offer has to be below the regular price, open in the future and within a year, and run for at most 30 days.
 - Drafts may overlap. An offer can't be submitted if it overlaps one on the same item that's submitted, approved or running.
 - Changing an offer's terms makes it a draft again. Managers don't see drafts or canceled offers.
+- An offer that's approved after its opening time, or that came due while the server was down, opens then. Its thirty days count back from when it really opened.
+- An approved offer never opens if by then it's past its closing time, or the regular price is as low or lower. The seller is told why.
+- A manager can take back an approval until the offer opens, and has to give a reason.
+- While an offer runs, its terms and its badge are fixed, and the regular price has to stay above it. It can be ended early.

@@ -95,18 +95,22 @@ pub fn visible_offers(db: State, user: User) -> List<(OfferKey, Offer)> {
   item_ids.flat_map(id => offers_on(db, user, id))
 }
 
-pub type Action = revise | submit | cancel
+pub type Action = revise | submit | cancel | approve | send_back | end
 
 // Who may do each thing to an offer that they can see.
 table is_for(action: Action, who: Standing) -> Bool {
-  :revise or :submit or :cancel | :seller => true
-  _                             | _       => false
+  :revise or :submit or :cancel or :end | :seller  => true
+  :approve or :send_back or :end        | :manager => true
+  _                                     | _        => false
 }
 
 table suits(action: Action, phase: Phase) -> Bool {
   :revise or :cancel | :draft or :waiting or :sent_back or :scheduled or :missed => true
-  :submit            | :draft or :sent_back => true
-  _                  | _                    => false
+  :approve           | :waiting               => true
+  :send_back         | :waiting or :scheduled => true
+  :end               | :running               => true
+  :submit            | :draft or :sent_back   => true
+  _                  | _                      => false
 }
 
 // The page draws a button for each of these.

@@ -57,6 +57,13 @@ export mutation set_price(
   _ = access.own_item(db, user, id)
   latest = db.catalog.latest(id)
   price = change.over(TypedPrice { amount: latest.regular })
-  if price.amount != latest.regular { db.catalog.record(id, tx.now, price.amount, none) }
+  running = latest.sale_at(tx.now)
+  if running is some(sale) and price.amount <= sale.price {
+    fail calls.invalid(
+      "That isn't above the running offer's {rupiah.text(sale.price)}. End the offer first."
+    )
+  }
+
+  if price.amount != latest.regular { db.catalog.record(id, tx.now, price.amount, running) }
   price
 }

@@ -15,10 +15,15 @@ import server/saved_state
 import ./access
 import ./people
 import ./routes
+import ./sales
 import ./state { database }
 
 // Only these can look inside a saved offer.
-claim never uses private_rows.read_as except [access.readable, state.State.rules]
+claim never uses private_rows.read_as except [
+  access.readable,
+  sales.open_when_due,
+  state.State.rules,
+]
 
 fn main() {
   system.private_file_modes()  // so that this machine's other users can't read what it saves

@@ -24,8 +24,17 @@ pub data Offer { terms: Terms, status: Status = :draft }
 // The item's id, and the offer's number among that item's.
 pub type OfferKey = (Int, Int)
 
+pub data OfferIndexes { opens: store.Due }
+
+pub OfferIndexes is store.Indexes<OfferKey, Private<Offer>> {
+  fn add_keys(edit self, _key: OfferKey, stored: Private<Offer>) {
+    offer = stored.read_for_index(@opens)
+    if offer.status is :approved { @opens.add(offer.terms.opens) }
+  }
+}
+
 // Each row's owner is the item's seller.
-pub type Offers = store.Table<OfferKey, Private<Offer>>
+pub type Offers = store.Table<OfferKey, Private<Offer>, store.InMemory, OfferIndexes>
 
 // Where an offer stands, once the time is taken into account.
 pub table Phase | label: Str {

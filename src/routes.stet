@@ -9,6 +9,8 @@ import ./market
 import ./offer_views
 import ./people
 import ./reset
+import ./review
+import ./sales
 import ./shops
 import ./state { database }
 
@@ -28,8 +30,11 @@ pub fn add(edit router: backend.Router) {
   offer_views.add_routes(edit router)
   people.add_routes(edit router)
   reset.add_routes(edit router)
+  review.add_routes(edit router)
+  sales.add_routes(edit router)
   shops.add_routes(edit router)
   backend.add_sign_out(edit router, database)
+  router.background(() => sales.open_when_due())
   router.background(() => account_mail.send_codes(database))
   router.background(() => account_mail.send_links(database))
 }

@@ -7,6 +7,7 @@ import server/store
 import ./catalog { Catalog }
 import ./offer { Offer, OfferKey, Offers }
 import ./roles { Role }
+import ./row_rules
 
 // A form shows the message that follows each `where`.
 pub type UserName = Text
@@ -74,16 +75,17 @@ pub State is saved_state.Stored {
       tx.keeps_rule("an item keeps its name and shop, and retires for good", same_item)
     proved require kept_same_item
 
-    own_items = items.all_changes(
-      before.catalog.items,
-      (_, _, item) => item?.seller_id == tx.user_id,
-    )
-      and prices.all_changes(
-        before.catalog.prices,
-        (key, _, _) => items.get(key.0)?.seller_id == tx.user_id,
-      )
-    kept_own_items = tx.keeps_rule("only its seller lists an item or sets its price", own_items)
+    own_items =
+      items.all_changes(before.catalog.items, (_, _, item) => { item?.seller_id == tx.user_id })
+    kept_own_items = tx.keeps_rule("only its seller lists or edits an item", own_items)
     proved require kept_own_items
+
+    own_prices = prices.all_changes(before.catalog.prices, (key, _, entry) => {
+      row_rules.is_sellers_price(before, after, tx, key, entry)
+    })
+
+    kept_own_prices = tx.keeps_rule("only its seller sets an item's price", own_prices)
+    proved require kept_own_prices
 
     only_appended = prices.all_changes(before.catalog.prices, (key, old_entry, new_entry) => {
       old_entry is none
@@ -102,5 +104,40 @@ pub State is saved_state.Stored {
 
     kept_sellers_offers = tx.keeps_rule("an offer belongs to its item's seller", sellers_offers)
     proved require kept_sellers_offers
+
+    own_terms = offers.all_changes(before.offers, (_, old_row, new_row) => {
+      row_rules.has_sellers_terms(tx, old_row, new_row)
+    })
+
+    kept_own_terms = tx.keeps_rule("only its seller sets an offer's terms", own_terms)
+    proved require kept_own_terms
+
+    approvals = offers.all_changes(before.offers, (_, old_row, new_row) => {
+      row_rules.is_fairly_approved(before, tx, old_row, new_row)
+    })
+
+    kept_approvals = tx.keeps_rule("a manager approves just what was submitted", approvals)
+    proved require kept_approvals
+
+    openings = prices.all_changes(before.catalog.prices, (key, _, entry) => {
+      row_rules.opens_as_approved(before, tx, key, entry)
+    })
+
+    kept_openings = tx.keeps_rule("an offer opens as approved, and never early", openings)
+    proved require kept_openings
+
+    one_sale = prices.all_changes(before.catalog.prices, (key, _, entry) => {
+      row_rules.opens_alone(before, tx, key, entry)
+    })
+
+    kept_one_sale = tx.keeps_rule("an item has one offer running at a time", one_sale)
+    proved require kept_one_sale
+
+    badges = prices.all_changes(before.catalog.prices, (key, _, entry) => {
+      row_rules.is_measured_truly(before, tx, key, entry)
+    })
+
+    kept_badges = tx.keeps_rule("a badge starts from the thirty days' lowest price", badges)
+    proved require kept_badges
   }
 }

@@ -1,0 +1,24 @@
+// A campaign manager's decisions on offers.
+import calls { Seen }
+import server/backend { Tx, User }
+import ./offer { Offer, Reason }
+import ./offer_views { Proposal, to_decide }
+import ./state { State }
+
+// If its opening time has passed, the offer opens straight away, and isn't backdated.
+export mutation approve(user: User, edit db: State, edit tx: Tx, seen: Seen<Proposal>) {
+  offer = to_decide(db, user, seen, :approve, tx.now)
+  db.replace_offer(seen.value.key(), Offer { ..offer, status: :approved })
+}
+
+// This also takes back an approval, until the offer opens.
+export mutation send_back(
+  user: User,
+  edit db: State,
+  edit tx: Tx,
+  seen: Seen<Proposal>,
+  reason: Reason,
+) {
+  offer = to_decide(db, user, seen, :send_back, tx.now)
+  db.replace_offer(seen.value.key(), Offer { ..offer, status: :sent_back(reason) })
+}

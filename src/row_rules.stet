@@ -1,0 +1,77 @@
+// The tests behind the longer rules in `State.rules`. Each is about one row that has changed, and
+// `before` is the State as it was before that change.
+import server/private_rows { Private }
+import server/saved_state { Tx }
+import ../share/history { Entry, Sale, sale_for }
+import ./offer { Offer }
+import ./roles { Role }
+import ./state { State }
+
+fn is_seller_of(item_id: Int, db: State, tx: Tx) -> Bool {
+  db.catalog.items.get(item_id)?.seller_id == tx.user_id
+}
+
+fn is_manager(before: State, tx: Tx) -> Bool {
+  tx.role >= Role.manager.rank() and not before.catalog.shops.has(tx.user_id)
+}
+
+fn inside(row: Private<Offer>?) -> Offer? {
+  stored = try row
+  try stored.read(private_rows.read_as(stored.owner))
+}
+
+fn previous_entry(before: State, key: (Int, Int)) -> Entry? {
+  if key.1 > 0 { before.catalog.prices.get((key.0, key.1 - 1)) } else { none }
+}
+
+// Opening or ending an offer adds an entry too, which repeats the regular price.
+pub fn is_sellers_price(
+  before: State,
+  after: State,
+  tx: Tx,
+  key: (Int, Int),
+  entry: Entry?,
+) -> Bool {
+  is_seller_of(key.0, after, tx) or entry?.regular == previous_entry(before, key)?.regular
+}
+
+pub fn has_sellers_terms(tx: Tx, old_row: Private<Offer>?, new_row: Private<Offer>?) -> Bool {
+  new_row?.owner == tx.user_id or inside(new_row)?.terms == inside(old_row)?.terms
+}
+
+pub fn is_fairly_approved(
+  before: State,
+  tx: Tx,
+  old_row: Private<Offer>?,
+  new_row: Private<Offer>?,
+) -> Bool {
+  offer = inside(new_row) else return true
+  if offer.status is not :approved { return true }
+  is_manager(before, tx) and inside(old_row) == Offer { terms: offer.terms, status: :submitted }
+}
+
+// The sale that this entry begins, and doesn't just carry on from the entry before.
+fn new_sale(before: State, key: (Int, Int), entry: Entry?) -> Sale? {
+  sale = try entry?.sale
+  if previous_entry(before, key)?.sale == sale { none } else { sale }
+}
+
+pub fn opens_as_approved(before: State, tx: Tx, key: (Int, Int), entry: Entry?) -> Bool {
+  sale = new_sale(before, key, entry) else return true
+  before.offers.all().under(key.0).values().any(stored => {
+    inside(stored) is some(offer)
+      and offer.status is :approved
+      and offer.terms.price == sale.price
+      and offer.terms.closes == sale.closes
+      and offer.terms.opens <= tx.now
+  })
+}
+
+pub fn opens_alone(before: State, tx: Tx, key: (Int, Int), entry: Entry?) -> Bool {
+  new_sale(before, key, entry) is none or previous_entry(before, key)?.sale_at(tx.now) is none
+}
+
+pub fn is_measured_truly(before: State, tx: Tx, key: (Int, Int), entry: Entry?) -> Bool {
+  sale = new_sale(before, key, entry) else return true
+  sale == sale_for(before.catalog.history_of(key.0), sale.price, tx.now, sale.closes)
+}

@@ -1,0 +1,54 @@
+// Opening and ending offers. This is the only way from a private offer into the public catalog.
+import calls { Seen }
+import server/backend { Tx, User }
+import server/jobs
+import server/private_rows
+import ../share/forecast { Terms }
+import ../share/history { sale_for }
+import ./catalog { Catalog }
+import ./offer { Offer, OfferKey }
+import ./offer_views { Proposal, to_decide }
+import ./state { State, database }
+
+// Opens each approved offer at its time, until the server stops.
+pub fn open_when_due() {
+  jobs.when_due(database, db => db.offers.times(it => it.opens), open)
+}
+
+// The sale is dated now, which is later than planned if the server was down. That way the history
+// has only what shoppers were really shown.
+fn open(edit db: State, edit tx: Tx, key: OfferKey) {
+  stored = db.offers.get(key) else return
+  offer = stored.read(private_rows.read_as(stored.owner)) else return
+  (item_id, terms) = (key.0, offer.terms)
+  if offer.status is not :approved or tx.now < terms.opens { return }
+
+  if obstacle(db.catalog, item_id, terms, tx.now) is some(reason) {
+    return db.replace_offer(key, Offer { terms, status: :lapsed(reason) })
+  }
+
+  sale = sale_for(db.catalog.history_of(item_id), terms.price, tx.now, terms.closes)
+  db.catalog.record(item_id, tx.now, db.catalog.latest(item_id).regular, sale)
+  db.replace_offer(key, Offer { terms, status: :opened(sale) })
+}
+
+fn obstacle(catalog: Catalog, item_id: Int, terms: Terms, now: Moment) -> Text? {
+  latest = catalog.latest(item_id)
+  if now >= terms.closes { return "Its closing time passed before it could open." }
+  if latest.sale_at(now) is not none { return "Another offer on the item was still running." }
+  if terms.price >= latest.regular {
+    return "By its opening time, the regular price was as low or lower."
+  }
+
+  none
+}
+
+// Ends a running offer early. The price that it showed stays in the history.
+export mutation end(user: User, edit db: State, edit tx: Tx, seen: Seen<Proposal>) {
+  var offer = to_decide(db, user, seen, :end, tx.now)
+  if edit offer.status is :opened(sale) { sale.closes = tx.now }
+  db.replace_offer(seen.value.key(), offer)
+
+  item_id = seen.value.item_id
+  db.catalog.record(item_id, tx.now, db.catalog.latest(item_id).regular, none)
+}

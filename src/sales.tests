@@ -1,0 +1,130 @@
+import server/scenarios { anonymous, checkpoint, kill, start, wait }
+import ./account { signed_in }
+import ./board { Listing }
+import ./drafting { change_terms, march, offer_for, seen_by, submitted, terms }
+import ./listings { list_item, reprice }
+import ./main { play }
+import ./review { approved }
+import ./shops { seller }
+import ./market
+
+// Lets time pass until a few seconds after that moment.
+pub fn wait_past(moment: Moment) { wait(moment - Moment.from_ms(checkpoint().at) + 3s) }
+
+fn on_board(item_id: Int) -> Listing { anonymous().send(Server.market.item(item_id)).listing }
+
+test "an offer opens and closes on time, with a badge that ignores a late raise" with scenarios {
+  play(() => {
+    sari = seller("sari")
+    rice = list_item(sari, "Rice", 100_000)
+    _ = approved(sari, rice, terms(80_001, 2, 3))
+    reprice(sari, rice, 200_000)
+    wait_past(march(2) - 5s)
+    expect on_board(rice).price == 200_000 and on_board(rice).sale is none
+    wait_past(march(2))
+    expect on_board(rice).price == 80_001 and on_board(rice).sale?.badge() == 19
+    wait_past(march(3) - 5s)
+    expect on_board(rice).price == 80_001
+    wait_past(march(3))
+    expect on_board(rice).price == 200_000 and on_board(rice).sale is none
+  })
+}
+
+test "a second offer is measured from the first, as was forecast" with scenarios {
+  play(() => {
+    sari = seller("sari")
+    rice = list_item(sari, "Rice", 100_000)
+    _ = approved(sari, rice, terms(80_000, 2, 3))
+    second = approved(sari, rice, terms(60_000, 3, 4))
+    expect offer_for(sari, second).sale.badge() == 25
+    wait_past(march(3))
+    expect on_board(rice).sale?.badge() == 25
+  })
+}
+
+test "an offer doesn't open unless it's still approved" with scenarios {
+  play(() => {
+    (sari, manager, usual) = (seller("sari"), signed_in("admin"), terms(80_000, 2, 3))
+    ids = ["Waiting", "Revised", "Canceled", "Sent back"].map(
+      name => list_item(sari, name, 100_000)
+    )
+    _ = submitted(sari, ids[0], usual)
+    change_terms(sari, approved(sari, ids[1], usual), terms(90_000, 2, 3))
+    sari.send(Server.drafting.cancel(seen_by(sari, approved(sari, ids[2], usual))))
+    manager.send(Server.review.send_back(seen_by(manager, approved(sari, ids[3], usual)), "No."))
+    wait_past(march(2))
+    expect ids.all(id => on_board(id).price == 100_000)
+  })
+}
+
+test "a late approval opens the offer then, and none is taken after the close" with scenarios {
+  play(() => {
+    (sari, manager) = (seller("sari"), signed_in("admin"))
+    rice = list_item(sari, "Rice", 100_000)
+    (over, under_way) =
+      (submitted(sari, rice, terms(70_000, 2, 3)), submitted(sari, rice, terms(80_000, 3, 9)))
+    wait_past(march(4))
+    expect manager.send(Server.review.approve(seen_by(manager, over))) fails e
+      and e.message.contains("Never opened")
+    manager.send(Server.review.approve(seen_by(manager, under_way)))
+    wait(3s)
+    expect on_board(rice).sale is some(sale) and sale.opened > march(4) and sale.badge() == 20
+  })
+}
+
+test "after an outage, what's still due opens, and what was missed leaves no trace" with scenarios {
+  play(() => {
+    sari = seller("sari")
+    rice = list_item(sari, "Rice", 100_000)
+    missed = approved(sari, rice, terms(50_000, 2, 3))
+    _ = approved(sari, rice, terms(80_000, 3, 9))
+    kill()
+    wait_past(march(4))
+    start([])
+    wait(3s)
+    expect offer_for(sari, missed).proposal.phase is :missed
+    expect on_board(rice).sale is some(sale) and sale.opened > march(4) and sale.badge() == 20
+  })
+}
+
+test "an offer lapses if it would raise the price" with scenarios {
+  play(() => {
+    sari = seller("sari")
+    key = approved(sari, list_item(sari, "Rice", 100_000), terms(80_000, 2, 3))
+    reprice(sari, key.0, each(70_000, 80_000))
+    wait_past(march(2))
+    expect on_board(key.0).sale is none and offer_for(sari, key).note.contains("as low or lower")
+  })
+}
+
+test "a running offer keeps its terms and its badge, whatever the seller tries" with scenarios {
+  play(() => {
+    sari = seller("sari")
+    key = approved(sari, list_item(sari, "Rice", 100_000), terms(80_000, 2, 3))
+    wait_past(march(2))
+    expect change_terms(sari, key, terms(90_000, 4, 5)) fails e and e.message.contains("Running")
+    expect sari.send(Server.drafting.cancel(seen_by(sari, key))) fails e
+      and e.message.contains("Running")
+    expect reprice(sari, key.0, 80_000) fails e and e.message.contains("End the offer first")
+    reprice(sari, key.0, 400_000)
+    expect on_board(key.0).price == 80_000 and on_board(key.0).sale?.badge() == 20
+  })
+}
+
+test "its seller or a manager can end an offer early, and its price still counts" with scenarios {
+  play(() => {
+    (sari, budi) = (seller("sari"), seller("budi"))
+    key = approved(sari, list_item(sari, "Rice", 100_000), terms(80_000, 2, 9))
+    wait_past(march(2))
+    ending = Server.sales.end(seen_by(sari, key))
+    expect budi.send(ending) fails e and e.kind is :not_found
+    signed_in(each("sari", "admin")).send(ending)
+    expect on_board(key.0).price == 100_000
+
+    // A screen that still shows the first offer can't end the second.
+    _ = approved(sari, key.0, terms(72_000, 3, 4))
+    wait_past(march(3))
+    expect sari.send(ending) fails e and e.message.contains("Ended")
+    expect on_board(key.0).sale?.badge() == 10
+  })
+}
