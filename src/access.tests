@@ -1,11 +1,17 @@
 import server/access_test { Customer }
-import server/scenarios { anonymous }
+import server/scenarios { TestClient, anonymous }
 import server/two_worlds
+import ../share/forecast { Terms }
+import ../share/typed_terms { TypedTerms }
 import ./account { joined, signed_in }
-import ./drafting { change_terms, drafted, submitted, terms }
+import ./drafting { change_terms, drafted, seen_by, submitted, terms }
 import ./listings { list_item, reprice }
 import ./main { play }
 import ./people { invited }
+import ./review { approved }
+import ./roles { Role }
+import ./sales { wait_past }
+import ./secrecy { guess_at_offers }
 import ./shops { seller }
 
 // This fails if a user can see or change what's another's, or use what's only for staff. It finds
@@ -20,8 +26,7 @@ test "each route keeps users apart" with scenarios {
 }
 
 // The test above lets a `:shared` route send anything. This one plays a scene twice, changing only
-// a secret, and fails if any route then sends an outsider something different. Copy it for each
-// thing that your app hides, such as a private title or a bid.
+// a secret, and fails if any route then sends an outsider something different.
 test "only staff can tell what a member's email address is" with scenarios {
   set_time_limit(5m)
   two_worlds.run(play, worlds => {
@@ -32,6 +37,7 @@ test "only staff can tell what a member's email address is" with scenarios {
       () => admin.post_call(Server.people.invite("Ann", "ann@example.com", :member)),
       () => admin.post_call(Server.people.invite("Ann", "amy@example.com", :member)),
     )
+    guess_at_offers(bo, 1)
   })
 }
 
@@ -48,15 +54,30 @@ fn set_up_users(name: Str) -> Customer {
   expect signed_out.post("/_calls/sign_out", "").status() == 204
   ((clerk, _), (leaver, leaver_id)) =
     (invited("clerk-{name}", :manager), invited("left-{name}", :manager))
-  item_id = list_item(user, "Rice from {name}", 100_000)
-  reprice(user, item_id, 120_000)
-  change_terms(user, drafted(user, item_id, terms(70_000, 2, 3)), terms(75_000, 2, 3))
-  _ = submitted(user, item_id, terms(80_000, 5, 8))
+  (_, newcomer_id) = invited("new-{name}")
+  for role in Role.all.reversed() { admin.send(Server.people.set_role(newcomer_id, role)) }
+  stock_shop(name, user, leaver)
   Customer {
     people: [user],
     staff: [copy admin, copy clerk],  // They may see every user's data.
-    staff_only: ["/_calls/people/*"],
+    staff_only: ["/_calls/people/*", "/_calls/review/*"],
     refused: [(signed_out, "/_calls/account/my_name"), (clerk, only_for_admins)],
     leavers: [(leaver, admin.new_call(Server.people.set_disabled(leaver_id, true)))],
   }
+}
+
+// Takes offers through each of their steps, so that the test has a working call to every route.
+fn stock_shop(name: Str, owner: TestClient, manager: TestClient) {
+  item_id = list_item(owner, "Rice from {name}", 100_000)
+  reprice(owner, item_id, 120_000)
+  change_terms(owner, drafted(owner, item_id, terms(70_000, 3, 4)), terms(75_000, 3, 4))
+  _ = submitted(owner, item_id, terms(80_000, 5, 8))
+  refused = submitted(owner, item_id, terms(85_000, 8, 9))
+  manager.send(Server.review.send_back(seen_by(manager, refused), "Not now, {name}."))
+
+  soon = Clock.now().round_down(1m) + 2m
+  brief =
+    approved(owner, item_id, TypedTerms(Terms { price: 90_000, opens: soon, closes: soon + 1h }))
+  wait_past(soon)
+  owner.send(Server.sales.end(seen_by(owner, brief)))
 }

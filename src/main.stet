@@ -16,6 +16,7 @@ import ./access
 import ./people
 import ./routes
 import ./sales
+import ./secrecy  // so that a release proves it
 import ./state { database }
 
 // Only these can look inside a saved offer.
