@@ -9,6 +9,9 @@ pub fn day(at: Moment) -> Text {
   "{local.day} {time.month_names[local.month - 1].first_bytes(3)}"
 }
 
+// As in "9 Mar, 20:00 WIB".
+pub fn day_time(at: Moment) -> Text { "{day(at)}, {clock(at)} WIB" }
+
 // As in "9 Mar 2027".
 pub fn date(at: Moment) -> Text { "{day(at)} {time.date(at + offset).year}" }
 

@@ -13,6 +13,36 @@
 .account { --gap: 0.5rem; color: inherit; text-decoration: none }
 .short-form { max-width: 30rem }
 
+.art {
+  display: grid;
+  flex: none;
+  place-items: center;
+  min-width: var(--art-size);
+  min-height: var(--art-size);
+  color: color-mix(in oklab, var(--dye) 45%, var(--foreground));
+  background: url(./src/kawung.svg) center / 40px color-mix(in oklab, var(--dye) 30%, var(--card));
+}
+.art svg { width: calc(var(--art-size) * 0.48); height: auto; stroke-width: 1.4 }
+.art-food { --dye: #e09a12 }
+.art-fashion { --dye: #d9485f }
+.art-electronics { --dye: #3f7fe0 }
+.art-home { --dye: #1aa57a }
+.art-gifts { --dye: #a356cf }
+
+.price-tag { display: flex; flex-wrap: wrap; align-items: center; gap: 0 0.5rem; margin-top: 0.3rem }
+.price-tag strong { font-size: 1.25em; font-weight: 700 }
+.price-tag:has(.discount) strong { color: var(--sale-text) }
+.price-tag small { flex-basis: 100%; color: var(--muted-foreground) }
+.discount {
+  padding: 0.1em 0.5em;
+  border-radius: 0.35em;
+  color: #fff;
+  background: var(--sale-fill);
+  font-size: 0.85em;
+  font-weight: 700;
+  white-space: nowrap;
+}
+
 .steps { display: grid; gap: 1.25rem; align-content: start; margin: 0; padding-inline-start: 1.5rem }
 .steps li::marker { color: var(--primary-text); font-weight: 700 }
 .steps strong { display: block }

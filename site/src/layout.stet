@@ -33,6 +33,7 @@ view TopBar(profile: Profile?) {
   <header>
     <a class="brand" href="/"><Icon name={icons.badge_percent}/>"Harga Jujur"</a>
     <nav>
+      <NavLink section="" icon={icons.tags} label="Sale board"/>
       match profile?.standing else :shopper {
         :shopper => <NavLink section="shop" icon={icons.store} label="Sell"/>
         :seller => <NavLink section="shop" icon={icons.store} label="My shop"/>
