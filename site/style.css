@@ -29,7 +29,7 @@
 .art-home { --dye: #1aa57a }
 .art-gifts { --dye: #a356cf }
 
-.price-tag { display: flex; flex-wrap: wrap; align-items: center; gap: 0 0.5rem; margin-top: 0.3rem }
+.price-tag { display: flex; flex-wrap: wrap; align-items: center; gap: 0 0.5rem; margin: 0.3rem 0 0 }
 .price-tag strong { font-size: 1.25em; font-weight: 700 }
 .price-tag:has(.discount) strong { color: var(--sale-text) }
 .price-tag small { flex-basis: 100%; color: var(--muted-foreground) }

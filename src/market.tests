@@ -1,5 +1,5 @@
 // What shoppers see, read back from the page.
-import test_tabs { css, open_tab }
+import test_tabs { BrowserTab, css, open_tab, role }
 import server/scenarios { becomes_true }
 import ./drafting { march, terms }
 import ./listings { list_item, reprice }
@@ -70,5 +70,63 @@ test "the board says when it's empty, and has pages when it's long" with scenari
     tab.reload()
     tab.click("Page 2")
     expect tab.texts(css(".item-card h2")) == ["Item 1"]
+  })
+}
+
+test "an item's page shows how its badge was worked out, and every past price"
+    with scenarios, test_tabs {
+  play(() => {
+    stock_the_board()
+    wait_past(march(3))
+    tab = open_tab("/")
+    tab.click("Shirt")
+    expect tab.texts(css(".sum dd")) == ["Rp 200.000", "Rp 179.000", "Rp 21.000", "10% off"]
+    expect tab.texts(css(".finding")) == [
+      "Price raised. The regular price went up from Rp 200.000 to Rp 400.000 by 2 Mar 2027, in the 30 days before the offer.",
+      "Short history. The item was listed only 1 day before the offer.",
+    ]
+    expect tab.texts(css("tbody td"))[..8].chunks(4).map(cells => cells.join(" | ")) == [
+      "3 Mar 2027, 00:00 WIB | Now | Offer | Rp 179.000",
+      "2 Mar 2027, 00:00 WIB | 3 Mar 2027, 00:00 WIB | Regular | Rp 400.000",
+    ]
+
+    tab.visit("/items/3")
+    expect tab.texts(css(".sum dd")) == ["Rp 300.000", "Rp 310.000", "Rp 10.000", "None"]
+    expect tab.is_visible("Dearer by") and tab.count(css("s")) == 0
+    tab.visit("/items/9")
+    expect tab.is_visible("There's no such item.")
+  })
+}
+
+// One of the percentages in an element's style, to the nearest whole one.
+fn percent(tab: BrowserTab, target: Str, property: Str) -> F64? {
+  rest = try (try tab.attribute(target, "style")).cut_text("{property}:").1.map(it => Text(it))
+  (try rest.cut('%').0.trim().to_float()).round()
+}
+
+// The chart spans 46 days, of which 40 are before the offer, and goes up to Rp 500.000.
+test "the chart draws each price, the thirty days and their low to scale"
+    with scenarios, test_tabs {
+  play(() => {
+    stock_the_board()
+    wait_past(march(3))
+    tab = open_tab("/items/1")
+    (raised, offer) = (role(:img, "Rp 400.000, 2 Mar to 3 Mar"), css(".block.offer"))
+    expect tab.texts(css(".price-marks span")).first() == "Rp 500.000"
+    expect percent(tab, raised, "height") == 80.0 and percent(tab, raised, "left") == 85.0
+    expect percent(tab, offer, "height") == 36.0 and percent(tab, offer, "width") == 7.0
+    expect percent(tab, css(".window"), "left") == 22.0
+    expect percent(tab, css(".window"), "width") == 65.0
+    expect percent(tab, css(".lowest"), "bottom") == 40.0
+  })
+}
+
+test "once an offer has closed, its price is the item's recent low" with scenarios, test_tabs {
+  play(() => {
+    stock_the_board()
+    wait_past(march(6))
+    tab = open_tab("/items/2")
+    expect tab.texts(css(".price-tag")) == ["Rp 100.000"]
+    expect tab.is_visible("Its lowest price in the last 30 days was Rp 80.000.")
   })
 }

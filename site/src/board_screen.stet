@@ -12,17 +12,31 @@ view BoardScreen(
   edit order: Order = :discount,
   edit page: Int = 1,
 ) at "/" in Layout {
-  live found = await Server.market.browse(Filter { search: @search, category: @category, order: @order, page: @page })
+  live found = await Server.market.browse(Filter {
+    search: @search,
+    category: @category,
+    order: @order,
+    page: @page,
+  })
 
   fn choose(choice: Category?) { (@category, @page) = (choice, 1) }
 
   <title>"Sale board · Harga Jujur"</title>
   <div class="banner">
     <h1>"Holiday prices, honestly marked"</h1>
-    <p>"Every discount here is measured from the item's lowest price in the 30 days before the offer, and rounded down."</p>
+    <p>
+      "Every discount here is measured from the item's lowest price in the 30 days before the offer, and rounded down."
+    </p>
   </div>
   <div id="filters" class="filters">
-    <input type="search" aria-label="Search" placeholder="Search items, shops or cities" maxlength="100" value={edit @search} on.input={@page = 1}/>
+    <input
+      type="search"
+      aria-label="Search"
+      placeholder="Search items, shops or cities"
+      maxlength="100"
+      value={edit @search}
+      on.input={@page = 1}
+    />
     <div class="categories" role="group" aria-label="Category">
       <button aria-pressed={@category is none} on.click={choose(none)}>"All"</button>
       for choice in Category.all key choice {
@@ -35,7 +49,9 @@ view BoardScreen(
       "{@found.count.with_noun("item", "items")}, {@found.badge_count} discounted"
     </p>
     <select class="end" aria-label="Sort by" value={edit @order} on.change={@page = 1}>
-      for choice in Order.all key choice { <option value={choice.name}>{order_label(choice)}</option> }
+      for choice in Order.all key choice {
+        <option value={choice.name}>{order_label(choice)}</option>
+      }
     </select>
   </div>
   if @found.count > 0 {
@@ -49,14 +65,21 @@ view BoardScreen(
     <p class="empty">"Nothing matches. Try fewer words, or another category."</p>
   }
   if @found.page_count > 1 {
-    <pagination.Pagination page={@found.page} page_count={@found.page_count} on.change={@page = value; Window.scroll_to("filters")}/>
+    <pagination.Pagination
+      page={@found.page}
+      page_count={@found.page_count}
+      on.change={
+        @page = value
+        Window.scroll_to("filters")
+      }
+    />
   }
 }
 
 table order_label(order: Order) -> Str {
   :discount => "Biggest discount"
-  :ending => "Ending soonest"
+  :ending   => "Ending soonest"
   :cheapest => "Lowest price"
-  :dearest => "Highest price"
-  :newest => "Newest"
+  :dearest  => "Highest price"
+  :newest   => "Newest"
 }

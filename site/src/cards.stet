@@ -21,7 +21,11 @@ view ItemCard(card: Card) {
       <PriceTag listing={@listing}/>
       <footer>
         <small>
-          if @listing.sale is some(sale) { "Ends {wib.day_time(sale.closes)}" } else { "Regular price" }
+          if @listing.sale is some(sale) {
+            "Ends {wib.day_time(sale.closes)}"
+          } else {
+            "Regular price"
+          }
         </small>
         <svg viewBox="-1 -2 62 20" role="img" aria-label="Its price over the last 30 days">
           <polyline points={trend_points(card.trend)}/>

@@ -7,25 +7,25 @@ pub view ItemArt(kind: Kind) {
 }
 
 table icon_for(kind: Kind) -> icons.Drawing {
-  :staples => icons.wheat
-  :coffee => icons.coffee
-  :snacks => icons.cookie
-  :other_food => icons.soup
-  :clothes => icons.shirt
-  :shoes => icons.footprints
-  :bags => icons.handbag
-  :accessories => icons.watch
-  :phones => icons.smartphone
-  :computers => icons.laptop
-  :audio => icons.headphones
+  :staples           => icons.wheat
+  :coffee            => icons.coffee
+  :snacks            => icons.cookie
+  :other_food        => icons.soup
+  :clothes           => icons.shirt
+  :shoes             => icons.footprints
+  :bags              => icons.handbag
+  :accessories       => icons.watch
+  :phones            => icons.smartphone
+  :computers         => icons.laptop
+  :audio             => icons.headphones
   :other_electronics => icons.plug
-  :kitchen => icons.cooking_pot
-  :furniture => icons.armchair
-  :appliances => icons.fan
-  :decor => icons.lamp
-  :hampers => icons.gift
-  :beauty => icons.flower_2
-  :toys => icons.puzzle
-  :books => icons.book_open
-  :other => icons.package
+  :kitchen           => icons.cooking_pot
+  :furniture         => icons.armchair
+  :appliances        => icons.fan
+  :decor             => icons.lamp
+  :hampers           => icons.gift
+  :beauty            => icons.flower_2
+  :toys              => icons.puzzle
+  :books             => icons.book_open
+  :other             => icons.package
 }

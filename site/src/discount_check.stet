@@ -1,0 +1,35 @@
+// How a badge was worked out. Shoppers, sellers and managers are all shown the same check.
+import icons { Icon }
+import ../../share/findings
+import ../../share/history { Entry, Sale }
+import ../../share/rupiah
+import ./price_chart { PriceChart }
+import ./price_tag { Badge }
+
+pub view DiscountCheck(entries: List<Entry>, sale: Sale, now: Moment) {
+  <section class="card stack discount-check">
+    <h2><Icon name={icons.shield_check}/>"Discount check"</h2>
+    <dl class="sum">
+      <div><dt>"30-day low"</dt><dd>{rupiah.text(sale.lowest_before)}</dd></div>
+      <div><dt>"Offer price"</dt><dd>{rupiah.text(sale.price)}</dd></div>
+      <div>
+        <dt>
+          if sale.price > sale.lowest_before { "Dearer by" } else { "True saving" }
+        </dt>
+        <dd>{rupiah.text((sale.lowest_before - sale.price).abs())}</dd>
+      </div>
+      <div>
+        <dt>"Badge, rounded down"</dt>
+        <dd>
+          if sale.badge() > 0 { <Badge sale={sale}/> } else { "None" }
+        </dd>
+      </div>
+    </dl>
+    for i, finding in findings.of(entries, sale) key i {
+      <p class="alert warning finding">
+        <span><strong>"{finding.title()}. "</strong>{finding.detail()}</span>
+      </p>
+    }
+    <PriceChart entries={entries} sale={sale} now={now}/>
+  </section>
+}

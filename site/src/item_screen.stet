@@ -1,0 +1,91 @@
+// An item's public page.
+import fields
+import extra/data_table
+import ../../share/history
+import ../../share/periods
+import ../../share/rupiah
+import ../../share/wib
+import ../../src/board { Listing }
+import ../../src/market { ItemPage }
+import ./discount_check { DiscountCheck }
+import ./item_art { ItemArt }
+import ./layout { Layout }
+import ./price_chart { PriceChart }
+import ./price_tag { PriceTag }
+
+view ItemScreen(id: Int) at "/items/{id}" in Layout {
+  live item = await Server.market.item(id)
+
+  <title>{@item.listing.name}</title>
+  <ItemHeader listing={@item.listing}/>
+  if not @item.description.is_blank() { <p class="description">{@item.description}</p> }
+  <PriceHistory item={@item}/>
+  <h2>"Every price that shoppers have seen"</h2>
+  <PastPrices item={@item}/>
+}
+
+// `children` are its buttons.
+pub view ItemHeader(listing: Listing, children: view()) {
+  <div class="item-header">
+    <ItemArt kind={listing.kind}/>
+    <div class="about">
+      <h1>{listing.name}</h1>
+      <p class="muted"><a href="/?search={listing.shop}">{listing.shop}</a>" · {listing.city}"</p>
+      <PriceTag listing={listing}/>
+      if listing.sale is some(sale) {
+        <small class="muted">"Offer ends {wib.date_time(sale.closes)}"</small>
+      }
+    </div>
+    <div class="row">children()</div>
+  </div>
+}
+
+pub view PriceHistory(item: ItemPage) {
+  if item.listing.sale is some(sale) {
+    <DiscountCheck entries={item.history} sale={sale} now={item.as_of}/>
+  } else {
+    <section class="card stack">
+      <h2>"Price history"</h2>
+      if history.lowest(item.history, item.as_of - history.thirty_days, item.as_of) is some(low) {
+        <p class="muted">"Its lowest price in the last 30 days was {rupiah.text(low.price)}."</p>
+      }
+      <PriceChart entries={item.history} sale={none} now={item.as_of}/>
+    </section>
+  }
+}
+
+data PastPrice { start: Moment, end: Moment?, kind: Text, price: Int }
+
+PastPrice is fields.Fields
+
+fn past_prices(item: ItemPage) -> List<PastPrice> {
+  periods.between(item.history, Moment.epoch(), item.as_of).map(period => PastPrice {
+    start: period.start,
+    end: if period.end < item.as_of { period.end } else { none },
+    kind: if period.is_offer { "Offer" } else { "Regular" },
+    price: period.price,
+  })
+}
+
+view PastPrices(item: ItemPage) {
+  live columns = [
+    data_table.column("start", "From"),
+    data_table.column("end", "Until", sortable: false),
+    data_table.column("kind", "Kind"),
+    data_table.column("price", "Price"),
+  ]
+  live table =
+    data_table.table(past_prices(item), row => "{row.start}", @columns, default_sort: "-start")
+
+  <data_table.Table table={@table} label="Past prices">
+    view cell(row, field) {
+      match field {
+        "start" => "{wib.date_time(row.start)}"
+        "end" => "{row.end.map(end => wib.date_time(end)) else "Now"}"
+        "price" => "{rupiah.text(row.price)}"
+        else => "{row.kind}"
+      }
+    }
+  </data_table.Table>
+  if @table.page_count > 1 { <data_table.Footer table={@table}/> }
+}

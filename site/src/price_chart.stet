@@ -1,0 +1,72 @@
+// An item's price history, with a block for each price that shoppers were shown.
+import ../../share/history { Entry, Sale, thirty_days }
+import ../../share/periods { Period }
+import ../../share/rupiah
+import ../../share/wib
+import ./chart_scale { Scale, time_range }
+
+// If there's a `sale`, the chart marks the thirty days before it, and their lowest price.
+pub view PriceChart(entries: List<Entry>, sale: Sale?, now: Moment) {
+  live range = time_range(entries, sale, now)
+  live shown = periods.between(entries, @range.0, @range.1)
+  live scale = Scale(@range.0, @range.1, @shown.map(period => period.price).max() else 1)
+
+  <figure>
+    <div class="price-marks" aria-hidden="true">
+      for price in @scale.price_marks().reversed() { <span>{rupiah.text(price)}</span> }
+    </div>
+    <div class="plot" role="group" aria-label="Price history">
+      for price in @scale.price_marks() {
+        <div class="rule" style.bottom="{@scale.y(price)}%"></div>
+      }
+      if sale is some(checked) { <ThirtyDays sale={checked} scale={@scale}/> }
+      for i, period in @shown key i { <Block period={period} scale={@scale}/> }
+      if now < @scale.end { <div class="future" style.left="{@scale.x(now)}%"></div> }
+    </div>
+    <div class="day-marks" aria-hidden="true">
+      for i, at in @scale.day_marks() key i {
+        <span style.left="{@scale.x(at)}%">{wib.day(at)}</span>
+      }
+    </div>
+    <figcaption>
+      <span><i class="key-regular"></i>"Regular price"</span>
+      <span><i class="key-offer"></i>"Offer"</span>
+      if sale is some(checked) {
+        <span><i class="key-lowest"></i>"30-day low, {rupiah.text(checked.lowest_before)}"</span>
+      }
+      if now < @scale.end { <span><i class="key-future"></i>"Still to come"</span> }
+    </figcaption>
+  </figure>
+}
+
+view ThirtyDays(sale: Sale, scale: Scale) {
+  live left = scale.x(sale.opened - thirty_days)
+
+  <div class="window" style.left="{@left}%" style.width="{scale.x(sale.opened) - @left}%">
+    "30 days before the offer"
+  </div>
+  <div
+    class="lowest"
+    style.left="{@left}%"
+    style.width="{scale.x(sale.closes) - @left}%"
+    style.bottom="{scale.y(sale.lowest_before)}%"
+  ></div>
+}
+
+view Block(period: Period, scale: Scale) {
+  live summary = "{rupiah.text(period.price)}, {wib.day(period.start)} to {wib.day(period.end)}"
+
+  <div
+    class="block"
+    class.offer={period.is_offer}
+    role="img"
+    tabindex="0"
+    aria-label={@summary}
+    data-tip={@summary}
+    style.left="{scale.x(period.start)}%"
+    style.width="{scale.x(period.end) - scale.x(period.start)}%"
+    style.height="{scale.y(period.price)}%"
+  >
+    <span>{rupiah.text(period.price)}</span>
+  </div>
+}
