@@ -13,6 +13,9 @@
 .account { --gap: 0.5rem; color: inherit; text-decoration: none }
 .short-form { max-width: 30rem }
 
+.with-side { display: grid; grid-template-columns: minmax(0, 1fr); align-items: start; gap: 1rem }
+@media (min-width: 56rem) { .with-side { grid-template-columns: minmax(0, 1fr) 20rem } }
+
 .art {
   display: grid;
   flex: none;
@@ -28,6 +31,9 @@
 .art-electronics { --dye: #3f7fe0 }
 .art-home { --dye: #1aa57a }
 .art-gifts { --dye: #a356cf }
+
+.row-title { --art-size: 2.1rem; display: flex; align-items: center; gap: 0.6rem; white-space: normal; overflow-wrap: anywhere }
+.row-title .art { border-radius: 0.5rem; background-image: none }
 
 .price-tag { display: flex; flex-wrap: wrap; align-items: center; gap: 0 0.5rem; margin: 0.3rem 0 0 }
 .price-tag strong { font-size: 1.25em; font-weight: 700 }

@@ -1,27 +1,38 @@
 // A seller's own items, and their regular prices.
 import calls { Edit }
-import server/backend { Tx, User }
+import server/backend { Now, Tx, User }
 import ../share/goods { Kind }
 import ../share/rupiah { TypedPrice }
 import ./access
+import ./board { Listing }
 import ./catalog { Catalog, Description, Item, ItemName }
+import ./market
 import ./state { State }
 
 // What can be edited. An item's name can't, or a costly item's history could be handed to a cheap
 // one.
 pub data Details { kind: Kind, description: Description }
 
-pub data OwnItem { key id: Int, name: Text, details: Details, regular: TypedPrice }
+// `recent_low` is what an offer that opened now would be measured from.
+pub data OwnItem { listing: Listing, details: Details, regular: TypedPrice, recent_low: Int }
 
 fn details_of(item: Item) -> Details { Details { kind: item.kind, description: item.description } }
 
-fn OwnItem.new(catalog: Catalog, id: Int, item: Item) -> OwnItem {
-  regular = TypedPrice { amount: catalog.latest(id).regular }
-  OwnItem { id, name: item.name, details: details_of(item), regular }
+fn OwnItem.new(catalog: Catalog, id: Int, item: Item, now: Moment) -> OwnItem {
+  OwnItem {
+    listing: Listing(catalog, id, item, now),
+    details: details_of(item),
+    regular: TypedPrice { amount: catalog.latest(id).regular },
+    recent_low: market.recent_low(catalog, id, now),
+  }
 }
 
-export query one(user: User, db: State, id: Int) -> OwnItem {
-  OwnItem(db.catalog, id, access.own_item(db, user, id))
+export query list(user: User, db: State, now: Now) -> List<OwnItem> {
+  access.own_item_ids(db, user).map(id => OwnItem(db.catalog, id, db.catalog.item(id), now))
+}
+
+export query one(user: User, db: State, now: Now, id: Int) -> OwnItem {
+  OwnItem(db.catalog, id, access.own_item(db, user, id), now)
 }
 
 export mutation add(

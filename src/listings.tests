@@ -1,5 +1,6 @@
 import tasks
-import server/scenarios { TestClient, anonymous, kill, start, stored_rows }
+import test_tabs { css }
+import server/scenarios { TestClient, anonymous, becomes_true, kill, start, stored_rows }
 import ./account { joined, signed_in }
 import ./main { play }
 import ./shops { seller }
@@ -60,5 +61,48 @@ test "nobody else can change a seller's item" with scenarios {
 test "listing an item takes a shop" with scenarios {
   play(() => {
     expect list_item(joined("ani"), "Rice", 5) fails e and e.message.contains("Open a shop")
+  })
+}
+
+// ## Through the page
+
+test "a seller lists an item, and is told if its price isn't whole rupiah"
+    with scenarios, test_tabs {
+  play(() => {
+    tab = seller("sari").open_tab("/shop")
+    tab.click("List an item")
+    tab.type("Name", "Kopi Gayo")
+    tab.type("Kind", "Coffee & tea")
+    tab.type("Price (Rp)", "120.5")
+    tab.click("List it")
+    expect tab.has_text(css(".field-error"), "whole rupiah, such as 150.000")
+    tab.type("Price (Rp)", "120.000")
+    tab.set_network(each(:ok, :lost_reply(1)), only: "/_calls/listings/add", optional: true)
+    tab.click("List it")
+    expect becomes_true(45s, () => tab.address() == "/shop/items/1")
+    expect tab.texts(css(".price-tag")) == ["Rp 120.000"] and entry_count() == 1
+
+    tab.type("Description", "Roasted this week.")
+    tab.click("Save details")
+    tab.click("View as a shopper")
+    expect tab.is_visible("Roasted this week.")
+  })
+}
+
+test "a seller is told what a new price will mean before it's recorded" with scenarios, test_tabs {
+  play(() => {
+    sari = seller("sari")
+    tab = sari.open_tab("/shop/items/{list_item(sari, "Rice", 100_000)}")
+    tab.type("Regular price (Rp)", "15.000")
+    tab.click("Record price")
+    expect tab.has_text(css("dialog"), "30-day low would fall from Rp 100.000 to Rp 15.000")
+    tab.click("Cancel")
+    expect entry_count() == 1
+
+    tab.type("Regular price (Rp)", "150.000")
+    tab.click("Record price")
+    tab.click("Record it")
+    tab.click("My shop")
+    expect tab.texts(css("tbody td"))[..4] == ["Rice", "Rp 150.000", "Rp 150.000", "Rp 100.000"]
   })
 }

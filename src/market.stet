@@ -1,6 +1,6 @@
 // What anyone can read, with or without an account.
 import server/backend { Now, User }
-import ../share/history { Entry }
+import ../share/history { Entry, lowest, thirty_days }
 import ./board { Board, Filter, Listing }
 import ./catalog { Catalog }
 import ./state { State }
@@ -9,11 +9,18 @@ import ./state { State }
 // that's following changes would be sent every reply again and again.
 pub fn as_of(now: Moment) -> Moment { now.round_down(1m) + 1m }
 
+// The lowest price of the last thirty days, including the current one.
+pub fn recent_low(catalog: Catalog, id: Int, now: Moment) -> Int {
+  low = lowest(catalog.history_of(id), now - thirty_days, as_of(now))
+  low?.price else catalog.latest(id).price_at(now)
+}
+
 pub data ItemPage {
   listing: Listing,
   description: Text,
   retired: Moment?,
   history: List<Entry>,
+  recent_low: Int,
   as_of: Moment,
 }
 
@@ -24,6 +31,7 @@ pub fn ItemPage.new(catalog: Catalog, id: Int, now: Moment) -> ItemPage {
     description: saved.description,
     retired: saved.retired,
     history: catalog.history_of(id),
+    recent_low: recent_low(catalog, id, now),
     as_of: as_of(now),
   }
 }

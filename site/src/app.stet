@@ -6,6 +6,7 @@ import ./board_screen
 import ./item_screen
 import ./layout { Layout }
 import ./account_screen
+import ./manage_item_screen
 import ./people_screen
 import ./reset_screens
 import ./shop_screen

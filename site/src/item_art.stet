@@ -29,3 +29,8 @@ table icon_for(kind: Kind) -> icons.Drawing {
   :books             => icons.book_open
   :other             => icons.package
 }
+
+// An item's name in a table, as a link that covers its row.
+pub view RowTitle(kind: Kind, name: Str, href: Href) {
+  <span class="row-title"><ItemArt kind={kind}/><a class="row-link" href={href}>{name}</a></span>
+}

@@ -1,7 +1,6 @@
 // An item's public page.
 import fields
 import extra/data_table
-import ../../share/history
 import ../../share/periods
 import ../../share/rupiah
 import ../../share/wib
@@ -46,9 +45,9 @@ pub view PriceHistory(item: ItemPage) {
   } else {
     <section class="card stack">
       <h2>"Price history"</h2>
-      if history.lowest(item.history, item.as_of - history.thirty_days, item.as_of) is some(low) {
-        <p class="muted">"Its lowest price in the last 30 days was {rupiah.text(low.price)}."</p>
-      }
+      <p class="muted">
+        "Its lowest price in the last 30 days was {rupiah.text(item.recent_low)}."
+      </p>
       <PriceChart entries={item.history} sale={none} now={item.as_of}/>
     </section>
   }

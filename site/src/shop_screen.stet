@@ -1,16 +1,31 @@
 // A seller's own shop, or the form that opens one.
+import icons { Icon }
+import ../../src/listings { OwnItem }
 import ../../src/shops { Shop }
+import ./item_forms { NewItemDialog }
+import ./items_table { ItemsTable }
 import ./layout { Field, Layout }
 
 view ShopScreen() at "/shop" in Layout {
   live shop = await Server.shops.mine()
+  live items = await Server.listings.list()
 
-  if @shop is some(shop) { <Dashboard shop={shop}/> } else { <OpenShop/> }
+  if @shop is some(shop) { <Dashboard shop={shop} items={@items}/> } else { <OpenShop/> }
 }
 
-view Dashboard(shop: Shop) {
+view Dashboard(shop: Shop, items: List<OwnItem>) {
+  var is_listing = false
+
   <title>{shop.name}</title>
-  <header><hgroup><h1>{shop.name}</h1><p>{shop.city}</p></hgroup></header>
+  <header>
+    <hgroup><h1>{shop.name}</h1><p>{shop.city}</p></hgroup>
+    <button class="primary" on.click={@is_listing = true}>
+      <Icon name={icons.plus}/>"List an item"
+    </button>
+  </header>
+  <h2>"Items"</h2>
+  <ItemsTable items={items}/>
+  if @is_listing { <NewItemDialog on.close={@is_listing = false}/> }
 }
 
 view OpenShop() {

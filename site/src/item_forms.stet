@@ -1,0 +1,116 @@
+// The forms that list an item, change its price and describe it.
+import calls { Edit }
+import editing { Draft }
+import router
+import widgets/dialog
+import widgets/toasts
+import ../../share/goods { Category, Kind }
+import ../../share/rupiah { TypedPrice }
+import ../../src/listings { OwnItem }
+import ./layout { Field }
+
+pub view NewItemDialog(on.close) {
+  <dialog.Dialog aria-label="New item" on.close={on.close()}>
+    <h2>"New item"</h2>
+    <form
+      on.submit={
+        id = await Server.listings.add(form)
+        router.push("/shop/items/{id}")
+      }
+    >
+      <Field label="Name" name="name" required autofocus autocomplete="off"/>
+      <small class="muted">"Include the size or the model. A name can't be changed later."</small>
+      <label>"Kind" <select name="kind" value="other"><KindOptions/></select></label>
+      <Field
+        label="Price (Rp)"
+        name="price"
+        inputmode="numeric"
+        placeholder="150.000"
+        required
+        autocomplete="off"
+      />
+      <label>"Description" <textarea name="description"></textarea></label>
+      <footer>
+        <button class="primary">"List it"</button>
+        <button type="button" on.click={on.close()}>"Cancel"</button>
+      </footer>
+    </form>
+  </dialog.Dialog>
+}
+
+view KindOptions() {
+  for category in Category.all key category {
+    <optgroup label={category.label}>
+      for kind in Kind.all.filter(it => it.category == category) key kind {
+        <option value={kind.name}>{kind.label}</option>
+      }
+    </optgroup>
+  }
+}
+
+pub view PriceForm(item: OwnItem) {
+  var draft = Draft.of(item.regular)
+
+  // A slip of the finger would stay on the record, so this asks first.
+  fn is_confirmed() -> Bool {
+    // The form itself says what's wrong with a price that doesn't read.
+    price = @draft.value()?.amount else return true
+    await dialog.confirm(
+      "Change the price to {rupiah.text(price)}?",
+      detail: consequence(item, price),
+      accept: "Record it",
+    )
+  }
+
+  <form
+    class="card"
+    edits={edit @draft}
+    key={item.listing.id}
+    on.submit={
+      if await is_confirmed() {
+        await Server.listings.set_price(item.listing.id, form)
+        toasts.show("The price has been recorded.", kind: :success)
+      }
+    }
+  >
+    <h2>"Change the price"</h2>
+    <Field
+      label="Regular price (Rp)"
+      inputmode="numeric"
+      value={edit @draft}
+      required
+      autocomplete="off"
+    />
+    <button disabled={@draft.value() == item.regular}>"Record price"</button>
+  </form>
+}
+
+fn consequence(item: OwnItem, price: Int) -> Text {
+  low = rupiah.text(item.recent_low)
+  effect = if price < item.recent_low {
+    "Its 30-day low would fall from {low} to {rupiah.text(price)}, and new badges start from that."
+  } else {
+    "Its 30-day low, which new badges start from, stays {low} for now."
+  }
+
+  "The price goes on the item's record at once, and can't be removed. {effect}"
+}
+
+pub view DetailsForm(item: OwnItem) {
+  var draft = Draft.of(item.details)
+
+  <form
+    class="card"
+    edits={edit @draft}
+    key={item.listing.id}
+    on.submit={
+      await Server.listings.describe(item.listing.id, form)
+      toasts.show("The details have been saved.", kind: :success)
+    }
+  >
+    <h2>"Details"</h2>
+    <label>"Kind" <select value={edit @draft.kind}><KindOptions/></select></label>
+    <label>"Description" <textarea value={edit @draft.description}></textarea></label>
+    <button>"Save details"</button>
+  </form>
+}
