@@ -14,7 +14,10 @@
 .short-form { max-width: 30rem }
 
 .with-side { display: grid; grid-template-columns: minmax(0, 1fr); align-items: start; gap: 1rem }
-@media (min-width: 56rem) { .with-side { grid-template-columns: minmax(0, 1fr) 20rem } }
+@media (min-width: 56rem) {
+  .with-side { grid-template-columns: minmax(0, 1fr) 20rem }
+  .with-side.side-first { grid-template-columns: 20rem minmax(0, 1fr) }
+}
 
 .art {
   display: grid;

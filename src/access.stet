@@ -28,6 +28,12 @@ pub fn check_may_open_shop(db: State, user: User) {
   }
 }
 
+pub fn check_is_manager(db: State, user: User) {
+  if standing(db, user.id, user.role) is not :manager {
+    fail calls.forbidden("Only a campaign manager can do that.")
+  }
+}
+
 // ## Items
 
 pub fn check_may_list(db: State, user: User) {

@@ -1,9 +1,15 @@
 // A campaign manager's decisions on offers.
 import calls { Seen }
-import server/backend { Tx, User }
+import server/backend { Now, Tx, User }
+import ./access
 import ./offer { Offer, Reason }
-import ./offer_views { Proposal, to_decide }
+import ./offer_views { Proposal, ShownOffer, to_decide }
 import ./state { State }
+
+export query list(user: User, db: State, now: Now) -> List<ShownOffer> {
+  access.check_is_manager(db, user)
+  offer_views.list(user, db, now)
+}
 
 // If its opening time has passed, the offer opens straight away, and isn't backdated.
 export mutation approve(user: User, edit db: State, edit tx: Tx, seen: Seen<Proposal>) {

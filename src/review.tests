@@ -1,11 +1,14 @@
 import tasks
+import test_tabs { css }
 import server/scenarios { TestClient }
 import ../share/typed_terms { TypedTerms }
 import ./account { signed_in }
-import ./drafting { change_terms, offer_for, seen_by, submitted, terms }
+import ./drafting { change_terms, march, offer_for, seen_by, submitted, terms }
 import ./listings { list_item, reprice }
 import ./main { play }
 import ./offer { OfferKey }
+import ./people { invited }
+import ./sales { wait_past }
 import ./shops { seller }
 
 pub fn approved(owner: TestClient, item_id: Int, typed: TypedTerms) -> OfferKey {
@@ -53,5 +56,71 @@ test "when an approval races with new terms, the new terms are never approved" w
     ]
     _ = simulate(only: [], () => tasks.map_index(racing.size, i => racing[i].send()))
     expect offer_for(sari, key).proposal.phase is :draft
+  })
+}
+
+// ## Through the page
+
+test "a manager sees a raised price flagged, approves the offer, and later ends it"
+    with scenarios, test_tabs {
+  play(() => {
+    sari = seller("sari")
+    rice = list_item(sari, "Rice", 100_000)
+    reprice(sari, rice, 160_000)
+    _ = submitted(sari, rice, terms(80_000, 2, 8))
+    expect sari.open_tab("/review").is_visible("Only a campaign manager can do that.")
+
+    dewi = invited("dewi", :manager).0
+    tab = dewi.open_tab("/review")
+    expect tab.texts(css("tbody td"))[..5]
+      == ["Rice", "Toko sari", "2 Mar 2027", "Rp 80.000", "20% off"]
+    expect tab.texts(css(".flags .badge")) == ["Price raised", "Short history"]
+    tab.click("Rice")
+    expect tab.texts(css(".terms dd"))
+      == ["Rp 80.000", "2 Mar 2027, 00:00 WIB", "8 Mar 2027, 00:00 WIB"]
+    expect tab.texts(css("main button")) == ["Approve", "Send back"]
+    tab.click("Approve")
+    expect tab.texts(css("[role=tab]"))
+      == ["To review (0)", "Upcoming (1)", "Running (0)", "Closed or sent back (0)"]
+    tab.close()
+
+    wait_past(march(2))
+    later = dewi.open_tab("/review?show=running")
+    later.click("Rice")
+    later.click("End offer early")
+    later.click("End it")
+    expect later.is_visible("Ended") and later.texts(css(".price-tag")) == ["Rp 160.000"]
+  })
+}
+
+test "sending an offer back takes a reason, which the seller reads" with scenarios, test_tabs {
+  play(() => {
+    sari = seller("sari")
+    _ = submitted(sari, list_item(sari, "Rice", 100_000), terms(99_500, 5, 8))
+    desk = signed_in("admin").open_tab("/offers/1/1")
+    desk.click("Send back")
+    expect desk.is_visible("Tell the seller why, in up to 400 characters.")
+    desk.type("Reason for sending it back", "Can you go lower?")
+    desk.click("Send back")
+
+    shop = sari.open_tab("/offers/1/1")
+    expect shop.is_visible("Sent back") and shop.is_visible("Can you go lower?")
+    shop.click("Cancel offer")
+    shop.click("Cancel it")
+    expect shop.is_visible("Canceled") and shop.count(css("main button")) == 0
+  })
+}
+
+test "Approve is stopped once if the offer changed while it was on the screen"
+    with scenarios, test_tabs {
+  play(() => {
+    sari = seller("sari")
+    key = submitted(sari, list_item(sari, "Rice", 100_000), terms(80_000, 5, 8))
+    tab = signed_in("admin").open_tab("/offers/1/1")
+    reprice(sari, key.0, 85_000)
+    scenarios.wait(3s)
+    tab.click("Approve")
+    expect tab.has_text(css("body"), "has changed since") and tab.is_visible("5% off")
+    expect offer_for(sari, key).proposal.phase is :waiting
   })
 }

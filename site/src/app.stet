@@ -7,8 +7,10 @@ import ./item_screen
 import ./layout { Layout }
 import ./account_screen
 import ./manage_item_screen
+import ./offer_screen
 import ./people_screen
 import ./reset_screens
+import ./review_screen
 import ./shop_screen
 import ./sign_in { SignInForm }
 

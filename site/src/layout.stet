@@ -39,7 +39,10 @@ view TopBar(profile: Profile?) {
       match profile?.standing else :shopper {
         :shopper => <NavLink section="shop" icon={icons.store} label="Sell"/>
         :seller => <NavLink section="shop" icon={icons.store} label="My shop"/>
-        :manager => <NavLink section="people" icon={icons.users} label="People"/>
+        :manager => {
+          <NavLink section="review" icon={icons.clipboard_check} label="Review"/>
+          <NavLink section="people" icon={icons.users} label="People"/>
+        }
       }
     </nav>
     <div class="row">

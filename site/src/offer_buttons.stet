@@ -1,0 +1,80 @@
+// What someone can do to an offer. The server says which of these to draw.
+import calls
+import router
+import widgets/dialog
+import widgets/toasts
+import ../../src/drafting
+import ../../src/offer_views { ShownOffer }
+import ../../src/review
+import ../../src/sales
+
+pub view OfferButtons(offer: ShownOffer) {
+  live decision = calls.deciding_on(offer.proposal)
+
+  if offer.actions.has(:submit) {
+    <button class="primary" on.click={await Server.drafting.submit(@decision.seen)}>
+      "Submit for review"
+    </button>
+  }
+  if offer.actions.has(:cancel) {
+    <button
+      class="ghost"
+      on.click={
+        if await dialog.confirm(
+          "Cancel this offer?",
+          accept: "Cancel it",
+          decline: "Keep it",
+          is_destructive: true,
+        ) {
+          await Server.drafting.cancel(@decision.seen)
+        }
+      }
+    >
+      "Cancel offer"
+    </button>
+  }
+  if offer.actions.has(:approve) {
+    <button
+      class="primary"
+      on.click={
+        await Server.review.approve(@decision.seen)
+        back_to_desk("The offer has been approved.")
+      }
+    >
+      "Approve"
+    </button>
+  }
+  if offer.actions.has(:send_back) {
+    <form
+      on.submit={
+        await Server.review.send_back(@decision.seen, form)
+        back_to_desk("The offer has been sent back.")
+      }
+    >
+      <label>"Reason for sending it back" <textarea name="reason"></textarea></label>
+      <button>"Send back"</button>
+    </form>
+  }
+  if offer.actions.has(:end) {
+    <button
+      class="danger"
+      on.click={
+        if await dialog.confirm(
+          "End this offer now?",
+          detail: "It can't be reopened, and its price stays in the item's history.",
+          accept: "End it",
+          is_destructive: true,
+        ) {
+          await Server.sales.end(@decision.seen)
+        }
+      }
+    >
+      "End offer early"
+    </button>
+  }
+}
+
+fn back_to_desk(news: Str) {
+  toasts.show(news, kind: :success)
+  router.push("/review")
+}

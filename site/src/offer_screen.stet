@@ -1,0 +1,65 @@
+// One offer, for its seller or a manager.
+import ../../share/rupiah
+import ../../share/wib
+import ../../src/offer { Phase }
+import ../../src/offer_views { ShownOffer }
+import ./discount_check { DiscountCheck }
+import ./item_screen { ItemHeader }
+import ./layout { Layout }
+import ./offer_buttons { OfferButtons }
+import ./offers_table { PhaseLabel }
+
+view OfferScreen(item_id: Int, number: Int) at "/offers/{item_id}/{number}" in Layout {
+  live found = await Server.offer_views.one(item_id, number)
+  live offer = @found.offer
+
+  <title>"Offer on {@offer.listing.name}"</title>
+  <ItemHeader listing={@offer.listing}>
+    <a class="button ghost" href="/items/{item_id}">"View as a shopper"</a>
+  </ItemHeader>
+  <div class="with-side side-first">
+    <Summary offer={@offer}/>
+    if @offer.proposal.phase is :missed | :canceled {
+      <p class="card empty">
+        "Shoppers never saw this offer, so it isn't part of the price history."
+      </p>
+    } else {
+      <DiscountCheck entries={@found.history} sale={@offer.sale} now={@found.as_of}/>
+    }
+  </div>
+}
+
+view Summary(offer: ShownOffer) {
+  live phase = offer.proposal.phase
+  live opens = if @phase is :running | :ended {
+    offer.sale.opened
+  } else {
+    offer.proposal.terms.opens
+  }
+
+  <section class="card stack">
+    <div class="row"><h2>"Offer"</h2><span class="end"><PhaseLabel phase={@phase}/></span></div>
+    <dl class="terms">
+      <dt>"Price"</dt>
+      <dd>{rupiah.text(offer.sale.price)}</dd>
+      <dt>"Opens"</dt>
+      <dd>{wib.date_time(@opens)}</dd>
+      <dt>"Closes"</dt>
+      <dd>{wib.date_time(offer.sale.closes)}</dd>
+    </dl>
+    if not offer.note.is_empty() { <p class="alert danger note">{offer.note}</p> }
+    <p class="muted">{explanation(@phase)}</p>
+    <OfferButtons offer={offer}/>
+  </section>
+}
+
+table explanation(phase: Phase) -> Str {
+  :draft     => "Only you can see this draft. It needs a campaign manager's approval to open."
+  :waiting   => "It needs a manager's approval. If that comes after its opening time, it opens at once."
+  :sent_back => "It won't open unless it's submitted again and approved."
+  :scheduled => "It's hidden until it opens. Its badge is fixed then, so a price change before that may alter it."
+  :running   => "It's on the board now, and its badge is fixed."
+  :ended     => "Its price counts toward any badge for 30 days after it closed."
+  :missed    => "It can be given new times, and submitted again."
+  :canceled  => "You canceled this offer."
+}

@@ -1,0 +1,103 @@
+// A table of offers, for a seller or a manager.
+import fields
+import extra/data_table { DataTable }
+import ../../share/goods { Kind }
+import ../../share/history { Sale }
+import ../../share/rupiah
+import ../../share/wib
+import ../../src/offer { Phase }
+import ../../src/offer_views { ShownOffer }
+import ./item_art { RowTitle }
+import ./price_tag { Badge }
+
+// `sale` is none for an offer that will never open.
+data Row {
+  item_id: Int,
+  number: Int,
+  name: Text,
+  kind: Kind,
+  shop: Text,
+  opens: Moment,
+  price: Int,
+  sale: Sale?,
+  badge: Int,
+  flags: List<Text>,
+  phase: Phase,
+}
+
+Row is fields.Fields
+
+fn Row.new(offer: ShownOffer) -> Row {
+  proposal = offer.proposal
+  sale = if proposal.phase is :missed | :canceled { none } else { some(offer.sale) }
+  Row {
+    item_id: proposal.item_id,
+    number: proposal.number,
+    name: offer.listing.name,
+    kind: offer.listing.kind,
+    shop: offer.listing.shop,
+    opens: proposal.terms.opens,
+    price: proposal.terms.price,
+    sale,
+    badge: sale?.badge() else 0,
+    flags: if sale is none { [] } else { offer.findings.map(finding => Text(finding.title())) },
+    phase: proposal.phase,
+  }
+}
+
+pub view OffersTable(
+  offers: List<ShownOffer>,
+  empty: Str,
+  shows_shop: Bool = false,
+  order: Str = "-opens",
+) {
+  live columns = [
+    data_table.column("name", "Item"),
+    data_table.column("shop", "Shop", hidden: not shows_shop),
+    data_table.column("opens", "Opens"),
+    data_table.column("price", "Offer price"),
+    data_table.column("badge", "Badge"),
+    data_table.column("flags", "Flags", has_data: false),
+    data_table.column("phase", "Status"),
+  ]
+  live table = data_table.table(
+    offers.map(offer => Row(offer)),
+    row => "{row.item_id}/{row.number}",
+    @columns,
+    default_sort: order,
+  )
+
+  <DataTable table={@table} label="Offers" empty={empty}>
+    view cell(row, field) {
+      match field {
+        "name" => <RowTitle
+          kind={row.kind}
+          name={row.name}
+          href="/offers/{row.item_id}/{row.number}"
+        />
+        "shop" => "{row.shop}"
+        "opens" => "{wib.date(row.opens)}"
+        "price" => "{rupiah.text(row.price)}"
+        "badge" => if row.sale is some(sale) and row.badge > 0 {
+          <Badge sale={sale}/>
+        } else {
+          "None"
+        }
+        "flags" => <span class="flags">
+          for flag in row.flags { <span class="badge warning">{flag}</span> }
+        </span>
+        else => <PhaseLabel phase={row.phase}/>
+      }
+    }
+  </DataTable>
+}
+
+pub view PhaseLabel(phase: Phase) { <span class="status {tone(phase)}">{phase.label}</span> }
+
+table tone(phase: Phase) -> Literal {
+  :waiting                      => "warning"
+  :sent_back or :missed         => "danger"
+  :scheduled                    => "primary"
+  :running                      => "success"
+  :draft or :ended or :canceled => "muted"
+}
