@@ -35,8 +35,10 @@
 .art-home { --dye: #1aa57a }
 .art-gifts { --dye: #a356cf }
 
-.row-title { --art-size: 2.1rem; display: flex; align-items: center; gap: 0.6rem; white-space: normal; overflow-wrap: anywhere }
+.row-title { --art-size: 2.1rem; display: flex; align-items: center; gap: 0.6rem; padding-block: 0.2rem; white-space: normal; overflow-wrap: anywhere }
 .row-title .art { border-radius: 0.5rem; background-image: none }
+
+.flags { display: flex; flex-wrap: wrap; gap: 0.25rem }
 
 .price-tag { display: flex; flex-wrap: wrap; align-items: center; gap: 0 0.5rem; margin: 0.3rem 0 0 }
 .price-tag strong { font-size: 1.25em; font-weight: 700 }

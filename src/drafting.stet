@@ -1,6 +1,6 @@
 // What a seller does to an offer before it opens.
 import calls { Edit, Seen }
-import server/backend { Tx, User }
+import server/backend { Now, Tx, User }
 import server/private_rows { Private }
 import ../share/forecast { Terms }
 import ../share/history { thirty_days }
@@ -27,6 +27,16 @@ export mutation add(
   number = db.offers.count_under(item_id) + 1
   db.offers.insert((item_id, number), Private(user.id, Offer { terms: typed.terms() }))
   number
+}
+
+export query terms_to_revise(
+  user: User,
+  db: State,
+  now: Now,
+  item_id: Int,
+  number: Int,
+) -> TypedTerms {
+  TypedTerms(access.offer_to(:revise, db, user, (item_id, number), now).terms)
 }
 
 // New terms make the offer a draft again, since an approval is only for the terms that were seen.

@@ -1,9 +1,11 @@
+import test_tabs { css, open_blank_tab }
 import time
 import server/scenarios { TestClient }
-import ./account { joined, signed_in }
+import ./account { joined, sign_in_by_form, signed_in }
 import ./listings { list_item, reprice }
 import ./main { play }
 import ./offer_views { ShownOffer }
+import ./review { approved }
 import ./shops { seller }
 
 // Midnight in WIB, at the start of that day. A scene begins on the 1st, and day 32 is 1 April.
@@ -111,5 +113,61 @@ test "to a rival or a shopper, an offer isn't there" with scenarios {
         and e.kind is :not_found
       expect drafted(stranger, key.0, terms(5, 10, 11)) fails e and e.kind is :forbidden
     }
+  })
+}
+
+// ## Through the page
+
+test "a seller sees the badge as they type, and then submits the offer" with scenarios, test_tabs {
+  play(() => {
+    sari = seller("sari")
+    _ = approved(sari, list_item(sari, "Rice", 100_000), terms(80_000, 10, 12))
+
+    // Her device is two hours ahead of WIB.
+    tab = open_blank_tab()
+    tab.set_time_zone("Asia/Jayapura")
+    tab.visit("/shop/items/1")
+    sign_in_by_form(tab, "sari", "a-password")
+    tab.click("Draft an offer")
+    expect tab.value("Opens (WIB)") == "2027-03-02T00:00"
+    tab.type("Offer price (Rp)", "100.000")
+    tab.click("Save draft")
+    expect tab.has_text(css("form"), "has to be below the regular price, Rp 100.000.")
+
+    tab.type("Offer price (Rp)", "60.000")
+    expect tab.texts(css(".sum dd")) == ["Rp 100.000", "Rp 60.000", "Rp 40.000", "40% off"]
+
+    // By then, shoppers will have seen the offer that's already approved.
+    tab.type("Opens (WIB)", "2027-03-20T09:30")
+    tab.type("Closes (WIB)", "2027-03-21T21:00")
+    after_the_other: List<Text> = ["Rp 80.000", "Rp 60.000", "Rp 20.000", "25% off"]
+    expect tab.texts(css(".sum dd")) == after_the_other
+    tab.click("Save draft")
+    expect tab.texts(css(".sum dd")) == after_the_other and tab.is_visible("20 Mar 2027, 09:30 WIB")
+
+    tab.click("Submit for review")
+    tab.click("My shop")
+    expect tab.texts(css(".stats dd")) == ["0 offers", "1 offer", "1 offer", "0 offers"]
+    tab.click("Offers")
+    expect tab.texts(css("tbody .status")) == ["Awaiting review", "Approved"]
+    expect tab.texts(css("tbody .discount")) == ["25% off", "20% off"]
+  })
+}
+
+test "editing an approved offer takes away its approval" with scenarios, test_tabs {
+  play(() => {
+    sari = seller("sari")
+    _ = approved(sari, list_item(sari, "Rice", 100_000), terms(80_000, 10, 12))
+    tab = sari.open_tab("/offers/1/1")
+    tab.click("Edit offer")
+    tab.click("Save draft")
+    expect tab.is_visible("Approved")
+
+    // The offer isn't measured against its own earlier terms.
+    tab.click("Edit offer")
+    tab.type("Opens (WIB)", "2027-03-11T00:00")
+    expect tab.is_visible("20% off")
+    tab.click("Save draft")
+    expect tab.is_visible("Draft") and tab.is_visible("Submit for review")
   })
 }

@@ -42,6 +42,10 @@ export query list(user: User, db: State, now: Now) -> List<ShownOffer> {
   access.visible_offers(db, user).map(((key, offer)) => shown(db, user, key, offer, now))
 }
 
+export query on_item(user: User, db: State, now: Now, item_id: Int) -> List<ShownOffer> {
+  access.offers_on(db, user, item_id).map(((key, offer)) => shown(db, user, key, offer, now))
+}
+
 export query one(user: User, db: State, now: Now, item_id: Int, number: Int) -> OfferPage {
   key = (item_id, number)
   offer = access.offer(db, user, key)

@@ -7,6 +7,7 @@ import ./item_screen
 import ./layout { Layout }
 import ./account_screen
 import ./manage_item_screen
+import ./offer_editor
 import ./offer_screen
 import ./people_screen
 import ./reset_screens

@@ -33,6 +33,8 @@ pub view ItemHeader(listing: Listing, children: view()) {
       <PriceTag listing={listing}/>
       if listing.sale is some(sale) {
         <small class="muted">"Offer ends {wib.date_time(sale.closes)}"</small>
+      } else {
+        <small class="muted">"Current regular price"</small>
       }
     </div>
     <div class="row">children()</div>

@@ -26,7 +26,7 @@ pub view ItemsTable(items: List<OwnItem>) {
     data_table.column("name", "Item"),
     data_table.column("price", "Shoppers pay"),
     data_table.column("regular", "Regular price"),
-    data_table.column("recent_low", "30-day low"),
+    data_table.column("recent_low", "Lowest in the last 30 days"),
   ]
   live table = data_table.table(
     items.map(item => Row(item)),

@@ -1,23 +1,29 @@
 // Where a seller looks after one of their items.
 import ../../src/listings
 import ../../src/market
+import ../../src/offer_views
 import ./item_forms { DetailsForm, PriceForm }
 import ./item_screen { ItemHeader, PriceHistory }
 import ./layout { Layout }
+import ./offers_table { OffersTable }
 
 view ManageItemScreen(id: Int) at "/shop/items/{id}" in Layout {
   live item = await Server.listings.one(id)
   live public_page = await Server.market.item(id)
+  live offers = await Server.offer_views.on_item(id)
 
   <title>{@item.listing.name}</title>
   <ItemHeader listing={@item.listing}>
     <a class="button ghost" href="/items/{id}">"View as a shopper"</a>
+    <a class="button primary" href="/shop/items/{id}/new-offer">"Draft an offer"</a>
   </ItemHeader>
   <div class="with-side">
-    <div class="stack"><PriceHistory item={@public_page}/></div>
+    <PriceHistory item={@public_page}/>
     <div class="stack">
       <PriceForm item={@item}/>
       <DetailsForm item={@item}/>
     </div>
   </div>
+  <h2>"Offers"</h2>
+  <OffersTable offers={@offers} empty="This item has had no offers."/>
 }

@@ -16,6 +16,11 @@ pub view OfferButtons(offer: ShownOffer) {
       "Submit for review"
     </button>
   }
+  if offer.actions.has(:revise) {
+    <a class="button" href="/offers/{offer.proposal.item_id}/{offer.proposal.number}/edit">
+      "Edit offer"
+    </a>
+  }
   if offer.actions.has(:cancel) {
     <button
       class="ghost"

@@ -1,4 +1,4 @@
-.terms { display: grid; grid-template-columns: auto 1fr; gap: 0.4rem 1rem; margin: 0 }
+.terms { display: grid; grid-template-columns: auto 1fr; align-items: baseline; gap: 0.4rem 1rem; margin: 0 }
 dt { color: var(--muted-foreground) }
 dd { margin: 0; font-weight: 600; text-align: end }
 p { margin: 0; max-width: none; overflow-wrap: anywhere }

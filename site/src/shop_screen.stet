@@ -1,19 +1,52 @@
 // A seller's own shop, or the form that opens one.
 import icons { Icon }
+import widgets/tabs
 import ../../src/listings { OwnItem }
+import ../../src/offer { Phase }
+import ../../src/offer_views { ShownOffer }
 import ../../src/shops { Shop }
 import ./item_forms { NewItemDialog }
 import ./items_table { ItemsTable }
 import ./layout { Field, Layout }
+import ./offers_table { OffersTable }
 
-view ShopScreen() at "/shop" in Layout {
-  live shop = await Server.shops.mine()
-  live items = await Server.listings.list()
-
-  if @shop is some(shop) { <Dashboard shop={shop} items={@items}/> } else { <OpenShop/> }
+table Tab | label: Str {
+  items   | "Items"
+  offers  | "Offers"
 }
 
-view Dashboard(shop: Shop, items: List<OwnItem>) {
+view ShopScreen(edit show: Tab = :items) at "/shop" in Layout {
+  live shop = await Server.shops.mine()
+  live items = await Server.listings.list()
+  live offers = await Server.offer_views.list()
+
+  if @shop is some(shop) {
+    <ShopHeader shop={shop}/>
+    <OfferCounts offers={@offers}/>
+    <tabs.Tabs
+      id="shop"
+      aria-label="Shop"
+      items={Tab.all}
+      selected={@show}
+      on.select={@show = value}
+    >
+      view label(choice) { {choice.label} }
+    </tabs.Tabs>
+    <tabs.Panel id="shop">
+      match @show {
+        :items => <ItemsTable items={@items}/>
+        :offers => <OffersTable
+          offers={@offers}
+          empty="To draft an offer, open one of your items."
+        />
+      }
+    </tabs.Panel>
+  } else {
+    <OpenShop/>
+  }
+}
+
+view ShopHeader(shop: Shop) {
   var is_listing = false
 
   <title>{shop.name}</title>
@@ -23,9 +56,18 @@ view Dashboard(shop: Shop, items: List<OwnItem>) {
       <Icon name={icons.plus}/>"List an item"
     </button>
   </header>
-  <h2>"Items"</h2>
-  <ItemsTable items={items}/>
   if @is_listing { <NewItemDialog on.close={@is_listing = false}/> }
+}
+
+const counted: List<Phase> = [:running, :scheduled, :waiting, :sent_back]
+
+view OfferCounts(offers: List<ShownOffer>) {
+  <dl class="stats">
+    for phase in counted key phase {
+      count = offers.count(offer => offer.proposal.phase == phase)
+      <div><dt>{phase.label}</dt><dd>{count.with_noun("offer", "offers")}</dd></div>
+    }
+  </dl>
 }
 
 view OpenShop() {

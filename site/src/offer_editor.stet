@@ -1,0 +1,95 @@
+// Drafting and revising an offer, with its discount check kept up to date as the seller types.
+import editing { Draft }
+import router
+import ../../share/forecast { Forecast }
+import ../../share/typed_terms { TypedTerms }
+import ../../share/wib { TypedTime }
+import ../../src/drafting
+import ../../src/listings
+import ../../src/market { ItemPage }
+import ../../src/offer_views { ShownOffer }
+import ./discount_check { DiscountCheck }
+import ./item_screen { ItemHeader, PriceHistory }
+import ./layout { Field, Layout }
+
+view NewOfferScreen(id: Int) at "/shop/items/{id}/new-offer" in Layout {
+  live item = await Server.listings.one(id)
+  live public_page = await Server.market.item(id)
+  live others = await Server.offer_views.on_item(id)
+  var draft = Draft<TypedTerms>.blank().preset((edit new) => {
+    midnight = wib.next_midnight(@public_page.as_of)
+    new.opens.set(TypedTime { at: midnight })
+    new.closes.set(TypedTime { at: midnight + 72h })
+  })
+
+  <title>"New offer"</title>
+  <ItemHeader listing={@item.listing}/>
+  <div class="with-side side-first">
+    <form
+      class="card"
+      edits={edit @draft}
+      key={id}
+      on.submit={
+        number = await Server.drafting.add(id, form)
+        router.push("/offers/{id}/{number}")
+      }
+    >
+      <h2>"New offer"</h2>
+      <TermsFields terms={edit @draft}/>
+      <footer>
+        <button class="primary">"Save draft"</button>
+        <button type="button" on.click={router.push("/shop/items/{id}")}>"Cancel"</button>
+      </footer>
+    </form>
+    <Preview typed={@draft.value()} item={@public_page} others={@others}/>
+  </div>
+}
+
+view ReviseOfferScreen(id: Int, number: Int) at "/offers/{id}/{number}/edit" in Layout {
+  live saved = await Server.drafting.terms_to_revise(id, number)
+  live public_page = await Server.market.item(id)
+  live offers = await Server.offer_views.on_item(id)
+  live others = @offers.filter(offer => offer.proposal.number != number)
+  var draft = Draft.of(@saved)
+
+  <title>"Edit offer"</title>
+  <ItemHeader listing={@public_page.listing}/>
+  <div class="with-side side-first">
+    <form
+      class="card"
+      edits={edit @draft}
+      key="{id}/{number}"
+      on.submit={
+        await Server.drafting.revise(id, number, form)
+        router.push("/offers/{id}/{number}")
+      }
+    >
+      <h2>"Edit offer"</h2>
+      <TermsFields terms={edit @draft}/>
+      <small class="muted">"Any change makes it a draft, which has to be submitted again."</small>
+      <footer>
+        <button class="primary">"Save draft"</button>
+        <button type="button" on.click={router.push("/offers/{id}/{number}")}>"Cancel"</button>
+      </footer>
+    </form>
+    <Preview typed={@draft.value()} item={@public_page} others={@others}/>
+  </div>
+}
+
+view TermsFields(edit terms: Draft<TypedTerms>) {
+  <Field label="Offer price (Rp)" inputmode="numeric" value={edit @terms.price} required autofocus/>
+  <Field label="Opens (WIB)" type="datetime-local" value={edit @terms.opens} required/>
+  <Field label="Closes (WIB)" type="datetime-local" value={edit @terms.closes} required/>
+}
+
+view Preview(typed: TypedTerms?, item: ItemPage, others: List<ShownOffer>) {
+  live approved =
+    others.filter(offer => offer.proposal.phase is :scheduled).map(offer => offer.proposal.terms)
+
+  if typed?.terms() is some(terms) and max(terms.opens, item.as_of) < terms.closes {
+    expected = Forecast(item.history, @approved, terms, item.as_of)
+    <DiscountCheck entries={expected.entries} sale={expected.sale} now={item.as_of}/>
+  } else {
+    <PriceHistory item={item}/>
+  }
+}
