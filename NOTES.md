@@ -1,7 +1,7 @@
 # Notes
 
 ## Open questions
-- **Should an item that's under thirty days old get a badge?** For now it does, from its lowest price since it was listed, and both the manager and the shoppers are told how short that history is. A seller could list an old item afresh at a high price, and only the manager would stop that.
+- **Should an item that's under thirty days old get a badge?** For now it does, from its lowest price since it was listed, and both the manager and the shoppers are told how short that history is. A seller could list an old item afresh, under a new name and at a high price, and only the manager would stop that.
 - **May an offer run if it's no true reduction?** For now the manager is warned and decides. If it runs, it has no badge and no crossed-out price.
 - **Should new shops be vetted?** For now any member may open one, and a manager can take an item off the board.
 
@@ -40,3 +40,6 @@ Offers:
 - An approved offer never opens if by then it's past its closing time, or the regular price is as low or lower. The seller is told why.
 - A manager can take back an approval until the offer opens, and has to give a reason.
 - While an offer runs, its terms and its badge are fixed, and the regular price has to stay above it. It can be ended early.
+- Taking an item off the board is for good, hides its page and cancels its upcoming offers. A running offer has to be ended first.
+- A shop can't list an item under a name that it has had on the board in the last thirty days.
+- Disabling a seller's account leaves their items and approved offers as they are.

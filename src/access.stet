@@ -11,16 +11,16 @@ import ./state { State }
 pub type Standing = shopper | seller | manager
 
 // A shop outweighs a role, so that nobody ever sells and reviews offers too.
-pub fn standing(db: State, user_id: Str, rank: Int) -> Standing {
-  claim (result is :seller) == db.catalog.shops.has(user_id)
-  claim if result is :manager { rank >= Role.manager.rank() }
+pub fn standing(db: State, user: User) -> Standing {
+  claim (result is :seller) == db.catalog.shops.has(user.id)
+  claim if result is :manager { user.role >= Role.manager.rank() }
 
-  if db.catalog.shops.has(user_id) { return :seller }
-  if rank >= Role.manager.rank() { :manager } else { :shopper }
+  if db.catalog.shops.has(user.id) { return :seller }
+  if user.role >= Role.manager.rank() { :manager } else { :shopper }
 }
 
 pub fn check_may_open_shop(db: State, user: User) {
-  match standing(db, user.id, user.role) {
+  match standing(db, user) {
     :shopper => {}
     :seller => fail calls.invalid("You already have a shop.")
     :manager =>
@@ -29,7 +29,7 @@ pub fn check_may_open_shop(db: State, user: User) {
 }
 
 pub fn check_is_manager(db: State, user: User) {
-  if standing(db, user.id, user.role) is not :manager {
+  if standing(db, user) is not :manager {
     fail calls.forbidden("Only a campaign manager can do that.")
   }
 }
@@ -46,18 +46,23 @@ pub fn own_item_ids(db: State, user: User) -> List<Int> {
   db.catalog.items.all_with_key(it => it.seller, user.id).keys()
 }
 
+pub fn may_manage(user: User, item: Item) -> Bool { item.seller_id == user.id }
+
+pub fn may_retire(db: State, user: User, item: Item) -> Bool {
+  may_manage(user, item) or standing(db, user) is :manager
+}
+
 // An item that the user sells, and that's still on the board.
 pub fn own_item(db: State, user: User, id: Int) -> Item {
-  item = db.catalog.item(id)
-  if item.seller_id != user.id { fail calls.forbidden("That isn't your item.") }
-  check_on_board(item)
+  item = db.catalog.item_on_board(id)
+  if not may_manage(user, item) { fail calls.forbidden("That isn't your item.") }
   item
 }
 
-fn check_on_board(item: Item) {
-  if item.retired is not none {
-    fail calls.invalid("That item has been taken off the board.")
-  }
+pub fn item_to_retire(db: State, user: User, id: Int) -> Item {
+  item = db.catalog.item_on_board(id)
+  if not may_retire(db, user, item) { fail calls.forbidden("That isn't your item.") }
+  item
 }
 
 // ## Offers
@@ -72,7 +77,7 @@ pub fn readable(db: State, user: User, stored: Private<Offer>) -> Offer? {
 
   inside = try stored.read(private_rows.read_as(stored.owner))
   if stored.owner == user.id { return inside }
-  is_manager = standing(db, user.id, user.role) is :manager
+  is_manager = standing(db, user) is :manager
   if is_manager and inside.status is not (:draft | :canceled) { inside } else { none }
 }
 
@@ -93,7 +98,7 @@ pub fn offers_on(db: State, user: User, item_id: Int) -> List<(OfferKey, Offer)>
 }
 
 pub fn visible_offers(db: State, user: User) -> List<(OfferKey, Offer)> {
-  item_ids = match standing(db, user.id, user.role) {
+  item_ids = match standing(db, user) {
     :manager => db.catalog.items.all().keys()
     else => own_item_ids(db, user)
   }
@@ -121,22 +126,21 @@ table suits(action: Action, phase: Phase) -> Bool {
 
 // The page draws a button for each of these.
 pub fn allowed_actions(db: State, user: User, phase: Phase) -> List<Action> {
-  who = standing(db, user.id, user.role)
+  who = standing(db, user)
   Action.all.filter(action => is_for(action, who) and suits(action, phase))
 }
 
 // Returns the offer if the user may do that to it now.
 pub fn offer_to(action: Action, db: State, user: User, key: OfferKey, now: Moment) -> Offer {
   found = offer(db, user, key)
-  if not is_for(action, standing(db, user.id, user.role)) {
+  if not is_for(action, standing(db, user)) {
     who = if is_for(action, :seller) { "the offer's seller" } else { "a campaign manager" }
     fail calls.forbidden("Only {who} can do that.")
   }
 
-  if not suits(action, found.phase(now)) {
-    fail calls.invalid(
-      "That can't be done now, since the offer's status is “{found.phase(now).label}”."
-    )
+  phase = db.phase_of(key, found, now)
+  if not suits(action, phase) {
+    fail calls.invalid("That can't be done now, since the offer's status is “{phase.label}”.")
   }
 
   found

@@ -18,7 +18,7 @@ pub data Profile { name: Text, standing: access.Standing }
 
 export query profile(user: User?, db: State) -> Profile? by anyone {
   member = try user
-  Profile { name: name_of(db, member.id), standing: access.standing(db, member.id, member.role) }
+  Profile { name: name_of(db, member.id), standing: access.standing(db, member) }
 }
 
 export query is_admin(user: User) -> Bool { user.role >= Role.admin.rank() }

@@ -62,6 +62,16 @@ pub fn Catalog.item(self, id: Int) -> Item {
   @items.get(id) else fail calls.not_found("There's no such item.")
 }
 
+pub fn Catalog.item_on_board(self, id: Int) -> Item {
+  if @is_retired(id) {
+    fail calls.not_found("That item has been taken off the board.")
+  }
+
+  @item(id)
+}
+
+pub fn Catalog.is_retired(self, id: Int) -> Bool { @items.get(id)?.retired is not none }
+
 pub fn Catalog.history_of(self, item_id: Int) -> List<Entry> {
   @prices.all().under(item_id).values()
 }

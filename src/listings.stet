@@ -1,7 +1,9 @@
 // A seller's own items, and their regular prices.
 import calls { Edit }
+import unicode
 import server/backend { Now, Tx, User }
 import ../share/goods { Kind }
+import ../share/history { thirty_days }
 import ../share/rupiah { TypedPrice }
 import ./access
 import ./board { Listing }
@@ -28,7 +30,9 @@ fn OwnItem.new(catalog: Catalog, id: Int, item: Item, now: Moment) -> OwnItem {
 }
 
 export query list(user: User, db: State, now: Now) -> List<OwnItem> {
-  access.own_item_ids(db, user).map(id => OwnItem(db.catalog, id, db.catalog.item(id), now))
+  access.own_item_ids(db, user)
+    .filter(id => not db.catalog.is_retired(id))
+    .map(id => OwnItem(db.catalog, id, db.catalog.item(id), now))
 }
 
 export query one(user: User, db: State, now: Now, id: Int) -> OwnItem {
@@ -44,11 +48,26 @@ export mutation add(
   details: Details,
 ) -> Int {
   access.check_may_list(db, user)
+  check_name_is_free(db, user, name, tx.now)
   id = db.catalog.items.size() + 1
   Details { kind, description } = details
   db.catalog.items.insert(id, Item { seller_id: user.id, name, kind, description })
   db.catalog.record(id, tx.now, price.amount, none)
   id
+}
+
+// Listing an item afresh would be an easy way to shed its history.
+fn check_name_is_free(db: State, user: User, name: Str, now: Moment) {
+  for id in access.own_item_ids(db, user) {
+    other = db.catalog.item(id)
+    is_recent = (other.retired else now) > now - thirty_days
+    if is_recent and unicode.name_key(other.name) == unicode.name_key(name) {
+      fail calls.invalid(
+        "You've had an item with that name on the board in the last 30 days.",
+        field: "name",
+      )
+    }
+  }
 }
 
 export mutation describe(user: User, edit db: State, id: Int, change: Edit<Details>) -> Details {
@@ -77,4 +96,27 @@ export mutation set_price(
 
   if price.amount != latest.regular { db.catalog.record(id, tx.now, price.amount, running) }
   price
+}
+
+pub data Rights { may_manage: Bool = false, may_retire: Bool = false }
+
+// Says which buttons an item's public page should have for this user.
+export query rights(user: User?, db: State, id: Int) -> Rights by anyone {
+  member = user else return Rights {}
+  item = db.catalog.item(id)
+  if item.retired is not none { return Rights {} }
+  Rights {
+    may_manage: access.may_manage(member, item),
+    may_retire: access.may_retire(db, member, item),
+  }
+}
+
+// Takes an item off the board for good. Its history stays saved.
+export mutation retire(user: User, edit db: State, edit tx: Tx, id: Int) {
+  item = access.item_to_retire(db, user, id)
+  if db.catalog.latest(id).sale_at(tx.now) is not none {
+    fail calls.invalid("This item has an offer running. End the offer first.")
+  }
+
+  db.catalog.items.put(id, Item { ..item, retired: tx.now })
 }

@@ -2,7 +2,10 @@ import tasks
 import test_tabs { css }
 import server/scenarios { TestClient, anonymous, becomes_true, kill, start, stored_rows }
 import ./account { joined, signed_in }
+import ./drafting { change_terms, march, offer_for, terms }
 import ./main { play }
+import ./review { approved }
+import ./sales { wait_past }
 import ./shops { seller }
 
 pub fn list_item(owner: TestClient, name: Str, amount: Int, kind: Kind = :staples) -> Int {
@@ -64,6 +67,44 @@ test "listing an item takes a shop" with scenarios {
   })
 }
 
+test "a rival or a shopper can't take an item off the board" with scenarios {
+  play(() => {
+    rice = list_item(seller("sari"), "Rice", 100_000)
+    for stranger in [seller("budi"), joined("ani")] {
+      expect stranger.send(Server.listings.rights(rice)) == Rights {}
+      expect stranger.send(Server.listings.retire(rice)) fails e and e.kind is :forbidden
+    }
+  })
+}
+
+test "retiring an item cancels its upcoming offers, and waits for a running one" with scenarios {
+  play(() => {
+    sari = seller("sari")
+    (rice, tea) = (list_item(sari, "Rice", 100_000), list_item(sari, "Tea", 100_000))
+    (key, _) = (approved(sari, rice, terms(80_000, 2, 3)), approved(sari, tea, terms(80_000, 2, 3)))
+    sari.send(Server.listings.retire(rice))
+    expect change_terms(sari, key, terms(70_000, 4, 5)) fails e and e.message.contains("Canceled")
+    expect sari.send(price_change(rice, 100_000, 5)) fails e and e.message.contains("taken off")
+    wait_past(march(2))
+    expect offer_for(sari, key).proposal.phase is :canceled and entry_count() == 3
+    expect sari.send(Server.listings.retire(tea)) fails e and e.message.contains("End the offer")
+  })
+}
+
+test "an item can't shed its history by being listed again under its name" with scenarios {
+  play(() => {
+    sari = seller("sari")
+    rice = list_item(sari, "Rice 5 kg", 100_000)
+    expect list_item(sari, "RICE 5 kg ", 200_000) fails e and e.field == "name"
+    sari.send(Server.listings.retire(rice))
+    _ = list_item(seller("budi"), "Rice 5 kg", 200_000)
+    wait_past(march(31))
+    expect list_item(sari, "Rice 5 kg", 200_000) fails e and e.field == "name"
+    wait_past(march(32))
+    _ = list_item(signed_in("sari"), "Rice 5 kg", 200_000)
+  })
+}
+
 // ## Through the page
 
 test "a seller lists an item, and is told if its price isn't whole rupiah"
@@ -104,5 +145,18 @@ test "a seller is told what a new price will mean before it's recorded" with sce
     tab.click("Record it")
     tab.click("My shop")
     expect tab.texts(css("tbody td"))[..4] == ["Rice", "Rp 150.000", "Rp 150.000", "Rp 100.000"]
+  })
+}
+
+test "its seller or a manager takes an item off the board" with scenarios, test_tabs {
+  play(() => {
+    _ = list_item(seller("sari"), "Rice", 100_000)
+    (name, screen, next) = each(("sari", "/shop/items/1", "/shop"), ("admin", "/items/1", "/"))
+    tab = signed_in(name).open_tab(screen)
+    tab.click("Take off the board")
+    tab.click("Take it off")
+    expect tab.address() == next and not tab.is_visible("Rice")
+    tab.visit("/items/1")
+    expect tab.is_visible("That item has been taken off the board.")
   })
 }

@@ -18,18 +18,16 @@ pub fn recent_low(catalog: Catalog, id: Int, now: Moment) -> Int {
 pub data ItemPage {
   listing: Listing,
   description: Text,
-  retired: Moment?,
   history: List<Entry>,
   recent_low: Int,
   as_of: Moment,
 }
 
 pub fn ItemPage.new(catalog: Catalog, id: Int, now: Moment) -> ItemPage {
-  saved = catalog.item(id)
+  saved = catalog.item_on_board(id)
   ItemPage {
     listing: Listing(catalog, id, saved, now),
     description: saved.description,
-    retired: saved.retired,
     history: catalog.history_of(id),
     recent_low: recent_low(catalog, id, now),
     as_of: as_of(now),

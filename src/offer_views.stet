@@ -59,7 +59,7 @@ export query one(user: User, db: State, now: Now, item_id: Int, number: Int) -> 
 pub fn shown(db: State, user: User, key: OfferKey, offer: Offer, now: Moment) -> ShownOffer {
   (item_id, number) = key
   Forecast { entries, regular, sale } = forecast_of(db, user, key, offer, now)
-  phase = offer.phase(now)
+  phase = db.phase_of(key, offer, now)
   ShownOffer {
     proposal: Proposal {
       item_id,
@@ -75,6 +75,7 @@ pub fn shown(db: State, user: User, key: OfferKey, offer: Offer, now: Moment) ->
     note: match offer.status {
       :sent_back(reason) => reason
       :lapsed(reason) => reason
+      _ if db.catalog.is_retired(item_id) => "The item was taken off the board."
       else => ""
     },
     actions: access.allowed_actions(db, user, phase),

@@ -3,6 +3,7 @@
 import server/private_rows { Private }
 import server/saved_state { Tx }
 import ../share/history { Entry, Sale, sale_for }
+import ./catalog { Item }
 import ./offer { Offer }
 import ./roles { Role }
 import ./state { State }
@@ -22,6 +23,18 @@ fn inside(row: Private<Offer>?) -> Offer? {
 
 fn previous_entry(before: State, key: (Int, Int)) -> Entry? {
   if key.1 > 0 { before.catalog.prices.get((key.0, key.1 - 1)) } else { none }
+}
+
+pub fn is_same_item(old_item: Item?, new_item: Item?) -> Bool {
+  was = old_item else return true
+  item = new_item else return false
+  was.retired is none and item.name == was.name and item.seller_id == was.seller_id
+}
+
+// All that a manager can do to an item is retire it.
+pub fn is_sellers_item(before: State, tx: Tx, old_item: Item?, new_item: Item?) -> Bool {
+  if new_item?.seller_id == tx.user_id { return true }
+  is_manager(before, tx) and old_item is some(was) and new_item == Item { ..was, retired: tx.now }
 }
 
 // Opening or ending an offer adds an entry too, which repeats the regular price.

@@ -34,6 +34,7 @@ fn open(edit db: State, edit tx: Tx, key: OfferKey) {
 
 fn obstacle(catalog: Catalog, item_id: Int, terms: Terms, now: Moment) -> Text? {
   latest = catalog.latest(item_id)
+  if catalog.is_retired(item_id) { return "The item was taken off the board." }
   if now >= terms.closes { return "Its closing time passed before it could open." }
   if latest.sale_at(now) is not none { return "Another offer on the item was still running." }
   if terms.price >= latest.regular {

@@ -5,7 +5,7 @@ import server/private_rows { Private }
 import server/saved_state
 import server/store
 import ./catalog { Catalog }
-import ./offer { Offer, OfferKey, Offers }
+import ./offer { Offer, OfferKey, Offers, Phase }
 import ./roles { Role }
 import ./row_rules
 
@@ -21,6 +21,12 @@ pub type State {
 }
 
 pub State is store.Tables
+
+// Taking an item off the board cancels its offers that haven't opened.
+pub fn State.phase_of(self, key: OfferKey, offer: Offer, now: Moment) -> Phase {
+  if @catalog.is_retired(key.0) and offer.status is not :opened(_) { return :canceled }
+  offer.phase(now)
+}
 
 pub fn State.replace_offer(edit self, key: OfferKey, offer: Offer) {
   stored = @offers.get(key) else panic("the caller has just read it")
@@ -64,19 +70,17 @@ pub State is saved_state.Stored {
     proved require kept_own_shop
 
     same_item = items.all_changes(before.catalog.items, (_, old_item, new_item) => {
-      was = old_item else return true
-      new_item is some(item)
-        and was.retired is none
-        and item.name == was.name
-        and item.seller_id == was.seller_id
+      row_rules.is_same_item(old_item, new_item)
     })
 
     kept_same_item =
       tx.keeps_rule("an item keeps its name and shop, and retires for good", same_item)
     proved require kept_same_item
 
-    own_items =
-      items.all_changes(before.catalog.items, (_, _, item) => { item?.seller_id == tx.user_id })
+    own_items = items.all_changes(before.catalog.items, (_, old_item, new_item) => {
+      row_rules.is_sellers_item(before, tx, old_item, new_item)
+    })
+
     kept_own_items = tx.keeps_rule("only its seller lists or edits an item", own_items)
     proved require kept_own_items
 

@@ -63,6 +63,16 @@ test "only its seller lists an item or sets its price" {
   expect not is_allowed("bo", role, db => db.catalog.record(1, day(today), 5, none))
 }
 
+test "a manager can retire an item, and nobody can bring it back" {
+  retired = Item { ..rice, retired: day(today) }
+  expect is_allowed("bo", Role.manager.rank(), db => db.catalog.items.put(1, retired))
+  expect not is_allowed("bo", db => db.catalog.items.put(1, retired))
+
+  var later = sample_state()
+  later.catalog.items.put(1, retired)
+  expect not is_allowed_from(later, "ann", 0, db => db.catalog.items.put(1, rice))
+}
+
 test "nobody changes, removes or backdates a price" {
   expect is_allowed("ann", db => db.catalog.record(1, day(today), 200_000, none))
   expect not is_allowed(

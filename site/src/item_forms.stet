@@ -1,4 +1,4 @@
-// The forms that list an item, change its price and describe it.
+// The forms that list an item, change its price, describe it and retire it.
 import calls { Edit }
 import editing { Draft }
 import router
@@ -113,4 +113,21 @@ pub view DetailsForm(item: OwnItem) {
     <label>"Description" <textarea value={edit @draft.description}></textarea></label>
     <button>"Save details"</button>
   </form>
+}
+
+// `then` is where to go afterward, since the item's own screens will be gone.
+pub view RetireButton(id: Int, then: Href) {
+  fn retire() {
+    is_sure = await dialog.confirm(
+      "Take this item off the board?",
+      detail: "That's for good, and it cancels the item's upcoming offers. Its name can't be used again for 30 days.",
+      accept: "Take it off",
+      is_destructive: true,
+    )
+    if not is_sure { return }
+    await Server.listings.retire(id)
+    router.push(then)
+  }
+
+  <button class="ghost" on.click={await retire()}>"Take off the board"</button>
 }

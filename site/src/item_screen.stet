@@ -5,18 +5,27 @@ import ../../share/periods
 import ../../share/rupiah
 import ../../share/wib
 import ../../src/board { Listing }
+import ../../src/listings
 import ../../src/market { ItemPage }
 import ./discount_check { DiscountCheck }
 import ./item_art { ItemArt }
+import ./item_forms { RetireButton }
 import ./layout { Layout }
 import ./price_chart { PriceChart }
 import ./price_tag { PriceTag }
 
 view ItemScreen(id: Int) at "/items/{id}" in Layout {
   live item = await Server.market.item(id)
+  live rights = await Server.listings.rights(id)
 
   <title>{@item.listing.name}</title>
-  <ItemHeader listing={@item.listing}/>
+  <ItemHeader listing={@item.listing}>
+    if @rights.may_manage {
+      <a class="button" href="/shop/items/{id}">"Manage item"</a>
+    } else if @rights.may_retire {
+      <RetireButton id={id} then="/"/>
+    }
+  </ItemHeader>
   if not @item.description.is_blank() { <p class="description">{@item.description}</p> }
   <PriceHistory item={@item}/>
   <h2>"Every price that shoppers have seen"</h2>

@@ -2,7 +2,7 @@
 import ../../src/listings
 import ../../src/market
 import ../../src/offer_views
-import ./item_forms { DetailsForm, PriceForm }
+import ./item_forms { DetailsForm, PriceForm, RetireButton }
 import ./item_screen { ItemHeader, PriceHistory }
 import ./layout { Layout }
 import ./offers_table { OffersTable }
@@ -14,6 +14,7 @@ view ManageItemScreen(id: Int) at "/shop/items/{id}" in Layout {
 
   <title>{@item.listing.name}</title>
   <ItemHeader listing={@item.listing}>
+    <RetireButton id={id} then="/shop"/>
     <a class="button ghost" href="/items/{id}">"View as a shopper"</a>
     <a class="button primary" href="/shop/items/{id}/new-offer">"Draft an offer"</a>
   </ItemHeader>

@@ -1,6 +1,7 @@
 // One offer, for its seller or a manager.
 import ../../share/rupiah
 import ../../share/wib
+import ../../src/listings
 import ../../src/offer { Phase }
 import ../../src/offer_views { ShownOffer }
 import ./discount_check { DiscountCheck }
@@ -11,11 +12,15 @@ import ./offers_table { PhaseLabel }
 
 view OfferScreen(item_id: Int, number: Int) at "/offers/{item_id}/{number}" in Layout {
   live found = await Server.offer_views.one(item_id, number)
+  live rights = await Server.listings.rights(item_id)
   live offer = @found.offer
 
   <title>"Offer on {@offer.listing.name}"</title>
   <ItemHeader listing={@offer.listing}>
     <a class="button ghost" href="/items/{item_id}">"View as a shopper"</a>
+    if @rights.may_manage {
+      <a class="button" href="/shop/items/{item_id}">"Manage item"</a>
+    }
   </ItemHeader>
   <div class="with-side side-first">
     <Summary offer={@offer}/>
@@ -61,5 +66,5 @@ table explanation(phase: Phase) -> Str {
   :running   => "It's on the board now, and its badge is fixed."
   :ended     => "Its price counts toward any badge for 30 days after it closed."
   :missed    => "It can be given new times, and submitted again."
-  :canceled  => "You canceled this offer."
+  :canceled  => "This offer will never open."
 }
