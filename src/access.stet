@@ -6,7 +6,7 @@ import server/private_rows { Private }
 import ./catalog { Item }
 import ./offer { Offer, OfferKey, Phase }
 import ./roles { Role }
-import ./state { State }
+import ./state { State, Watch }
 
 pub type Standing = shopper | seller | manager
 
@@ -63,6 +63,15 @@ pub fn item_to_retire(db: State, user: User, id: Int) -> Item {
   item = db.catalog.item_on_board(id)
   if not may_retire(db, user, item) { fail calls.forbidden("That isn't your item.") }
   item
+}
+
+// ## Watchlists
+
+pub fn watch_key(user: User, item_id: Int) -> (Text, Int) { (user.id, item_id) }
+
+// Each comes with its item's id.
+pub fn own_watches(db: State, user: User) -> List<(Int, Watch)> {
+  db.watches.all().under(user.id).map(row => (row.key().1, row.value()))
 }
 
 // ## Offers

@@ -22,6 +22,9 @@ test "each route keeps users apart" with scenarios {
     :shared("/_calls/account/join"),
     :shared("/_calls/reset/*"),
     :shared("/_calls/market/*"),
+    // Anyone may watch any item. secrecy.tests shows that nobody else can tell.
+    :shared_input("POST /_calls/watchlist/*", "item_id"),
+    :shared_reply("POST /_calls/watchlist/list"),
   ])
 }
 

@@ -11,6 +11,7 @@ import ./offer_views { Proposal }
 import ./review
 import ./sales
 import ./shops { seller }
+import ./watchlist
 
 // These are the calls whose arguments `two_worlds` can't make up.
 pub fn guess_at_offers(outsider: TestClient, item_id: Int) {
@@ -44,6 +45,7 @@ test "no shopper or rival can tell that a seller has drafted an offer" with scen
   two_worlds.run(play, worlds => {
     (sari, budi, ani) = (seller("sari"), seller("budi"), joined("ani"))
     rice = list_item(sari, "Rice", 100_000)
+    ani.send(Server.watchlist.add(rice))
     _ = worlds.secretly(owner: sari, outsiders: [budi, ani, anonymous()], () => {
       sari.post_call(Server.drafting.add(rice, terms(80_000, 5, 8)))
     })
@@ -57,6 +59,7 @@ test "no shopper or rival can tell that an approved offer is about to open" with
   two_worlds.run(play, worlds => {
     (sari, budi, ani, manager) = (seller("sari"), seller("budi"), joined("ani"), signed_in("admin"))
     rice = list_item(sari, "Rice", 100_000)
+    ani.send(Server.watchlist.add(rice))
     _ = worlds.secretly(owner: sari, outsiders: [budi, ani, anonymous()], () => {
       key = submitted(sari, rice, terms(80_000, 2, 8))
       manager.post_call(Server.review.approve(seen_by(manager, key)))
@@ -64,5 +67,18 @@ test "no shopper or rival can tell that an approved offer is about to open" with
 
     scenarios.wait(7h)
     probe(budi, rice)
+  })
+}
+
+test "nobody can tell what a shopper is watching" with scenarios {
+  set_time_limit(5m)
+  two_worlds.run(play, worlds => {
+    (sari, ani) = (seller("sari"), joined("ani"))
+    rice = list_item(sari, "Rice", 100_000)
+    _ = worlds.secretly(owner: ani, outsiders: [sari, anonymous()], () => {
+      ani.post_call(Server.watchlist.add(rice))
+    })
+
+    guess_at_offers(sari, rice)
   })
 }

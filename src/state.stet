@@ -4,6 +4,7 @@ import server/members
 import server/private_rows { Private }
 import server/saved_state
 import server/store
+import ../share/rupiah { Rupiah }
 import ./catalog { Catalog }
 import ./offer { Offer, OfferKey, Offers, Phase }
 import ./roles { Role }
@@ -13,11 +14,15 @@ import ./row_rules
 pub type UserName = Text
   where not it.is_blank() and it.char_count() <= 100, "Enter a name of up to 100 characters."
 
+// When a member began watching an item, and what it cost then.
+pub data Watch { since: Moment, price: Rupiah }
+
 pub type State {
   // By user id. Show these to others, and not email addresses.
   pub names: store.Table<Text, UserName> = store.Table(),
   pub catalog: Catalog = Catalog {},
   pub offers: Offers = store.Table(),
+  pub watches: store.Table<(Text, Int), Watch> = store.Table(),  // by user id and item id
 }
 
 pub State is store.Tables
@@ -53,7 +58,7 @@ pub State is saved_state.Stored {
   // This runs after every change, whichever mutation, job or sign-up made it. If a rule is broken,
   // nothing is saved. Each `proved require` shows that no change ever tries to break its rule.
   fn rules(before: State, after: State, edit tx: saved_state.Tx) {
-    State { names, catalog, offers } = after
+    State { names, catalog, offers, watches } = after
     Catalog { shops, items, prices } = catalog
 
     only_own_name = names.all_changes(before.names, (member_id, _, _) => member_id == tx.user_id)
@@ -61,6 +66,10 @@ pub State is saved_state.Stored {
       "only staff can set someone else's name",
       only_own_name or tx.role >= Role.manager.rank(),
     )
+
+    own_watches = watches.all_changes(before.watches, (key, _, _) => key.0 == tx.user_id)
+    kept_own_watches = tx.keeps_rule("only its owner changes a watchlist", own_watches)
+    proved require kept_own_watches
 
     own_shop = shops.all_changes(before.catalog.shops, (seller_id, old_shop, _) => {
       old_shop is none and seller_id == tx.user_id

@@ -41,6 +41,12 @@ test "only staff can set someone else's name" {
   expect is_allowed("bo", Role.manager.rank(), db => db.names.put("ann", "Ann"))
 }
 
+test "only its owner changes a watchlist" {
+  watch = Watch { since: day(today), price: 100_000 }
+  expect is_allowed("bo", db => db.watches.put(("bo", 1), watch))
+  expect not is_allowed("ann", db => db.watches.put(("bo", 1), watch))
+}
+
 test "a member opens their own shop, and it then stays" {
   shop = Shop { name: "Toko Baru", city: "Bogor" }
   expect is_allowed("bo", db => db.catalog.shops.put("bo", shop))

@@ -14,6 +14,7 @@ import ./reset_screens
 import ./review_screen
 import ./shop_screen
 import ./sign_in { SignInForm }
+import ./watchlist_screen
 
 // The page's settings, which an ordinary app leaves as they are.
 const config = site.Config {}

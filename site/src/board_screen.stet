@@ -3,7 +3,7 @@ import extra/data_table/pagination
 import ../../share/goods { Category }
 import ../../src/board { Filter, Order, SearchText }
 import ../../src/market
-import ./cards { CardGrid }
+import ./cards { CardGrid, ItemCard }
 import ./layout { Layout }
 
 view BoardScreen(
@@ -55,7 +55,9 @@ view BoardScreen(
     </select>
   </div>
   if @found.count > 0 {
-    <CardGrid cards={@found.cards}/>
+    <CardGrid>
+      for card in @found.cards key card.listing.id { <ItemCard card={card}/> }
+    </CardGrid>
   } else if @search.is_blank() and @category is none {
     <div class="empty">
       <p>"Nothing is on sale yet."</p>

@@ -4,13 +4,10 @@ import ../../src/board { Card }
 import ./item_art { ItemArt }
 import ./price_tag { PriceTag }
 
-pub view CardGrid(cards: List<Card>) {
-  <ul class="item-cards">
-    for card in cards key card.listing.id { <ItemCard card={card}/> }
-  </ul>
-}
+pub view CardGrid(children: view()) { <ul class="item-cards">children()</ul> }
 
-view ItemCard(card: Card) {
+// `children` go under the price.
+pub view ItemCard(card: Card, children: view()) {
   live listing = card.listing
 
   <li class="item-card">
@@ -19,6 +16,7 @@ view ItemCard(card: Card) {
       <h2><a href="/items/{@listing.id}">{@listing.name}</a></h2>
       <small class="muted">"{@listing.shop} · {@listing.city}"</small>
       <PriceTag listing={@listing}/>
+      children()
       <footer>
         <small>
           if @listing.sale is some(sale) {

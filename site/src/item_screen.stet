@@ -7,16 +7,19 @@ import ../../share/wib
 import ../../src/board { Listing }
 import ../../src/listings
 import ../../src/market { ItemPage }
+import ../../src/watchlist
 import ./discount_check { DiscountCheck }
 import ./item_art { ItemArt }
 import ./item_forms { RetireButton }
 import ./layout { Layout }
 import ./price_chart { PriceChart }
 import ./price_tag { PriceTag }
+import ./watchlist_screen { WatchButton }
 
 view ItemScreen(id: Int) at "/items/{id}" in Layout {
   live item = await Server.market.item(id)
   live rights = await Server.listings.rights(id)
+  live is_watched = await Server.watchlist.has(id)
 
   <title>{@item.listing.name}</title>
   <ItemHeader listing={@item.listing}>
@@ -25,6 +28,7 @@ view ItemScreen(id: Int) at "/items/{id}" in Layout {
     } else if @rights.may_retire {
       <RetireButton id={id} then="/"/>
     }
+    <WatchButton item_id={id} is_watched={@is_watched}/>
   </ItemHeader>
   if not @item.description.is_blank() { <p class="description">{@item.description}</p> }
   <PriceHistory item={@item}/>

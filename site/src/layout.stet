@@ -36,6 +36,7 @@ view TopBar(profile: Profile?) {
     <a class="brand" href="/"><Icon name={icons.badge_percent}/>"Harga Jujur"</a>
     <nav>
       <NavLink section="" icon={icons.tags} label="Sale board"/>
+      <NavLink section="watchlist" icon={icons.eye} label="Watchlist"/>
       match profile?.standing else :shopper {
         :shopper => <NavLink section="shop" icon={icons.store} label="Sell"/>
         :seller => <NavLink section="shop" icon={icons.store} label="My shop"/>
