@@ -43,3 +43,4 @@ Offers:
 - Taking an item off the board is for good, hides its page and cancels its upcoming offers. A running offer has to be ended first.
 - A shop can't list an item under a name that it has had on the board in the last thirty days.
 - Disabling a seller's account leaves their items and approved offers as they are.
+- If the server's clock is set back, an item's prices can't change until it has caught up with the last one.

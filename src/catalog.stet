@@ -1,5 +1,6 @@
 // The part of the saved data that anyone may see.
 import calls
+import error
 import unicode
 import server/store
 import ../share/goods { Kind }
@@ -82,5 +83,12 @@ pub fn Catalog.latest(self, item_id: Int) -> Entry {
 }
 
 pub fn Catalog.record(edit self, item_id: Int, now: Moment, regular: Rupiah, sale: Sale?) {
-  @prices.insert((item_id, @prices.count_under(item_id)), Entry { at: now, regular, sale })
+  place = @prices.count_under(item_id)
+
+  // If the clock has been set back, this entry would cover up a price that shoppers have seen.
+  if @prices.get((item_id, place - 1)) is some(previous) and now < previous.at {
+    fail error.bad_request("The server's clock is behind this item's last price. Try again later.")
+  }
+
+  @prices.insert((item_id, place), Entry { at: now, regular, sale })
 }

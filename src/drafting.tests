@@ -171,3 +171,27 @@ test "editing an approved offer takes away its approval" with scenarios, test_ta
     expect tab.is_visible("Draft") and tab.is_visible("Submit for review")
   })
 }
+
+test "a seller is warned if a new price would keep an offer from opening"
+    with scenarios, test_tabs {
+  play(() => {
+    sari = seller("sari")
+    key = approved(sari, list_item(sari, "Rice", 100_000), terms(80_000, 10, 12))
+    reprice(sari, key.0, 80_000)
+    expect sari.open_tab("/offers/1/1")
+      .is_visible("It can't open while the regular price is Rp 80.000.")
+  })
+}
+
+test "the editor survives extreme prices and dates" with scenarios, test_tabs {
+  play(() => {
+    sari = seller("sari")
+    tab = sari.open_tab("/shop/items/{list_item(sari, "Rice", each(1, 100_000_000_000))}/new-offer")
+    tab.type("Offer price (Rp)", "1")
+    tab.type("Opens (WIB)", each("0001-01-01T00:00", "9999-12-30T00:00"))
+    tab.type("Closes (WIB)", "9999-12-31T23:59")
+    expect tab.count(css(".block")) > 0
+    tab.click("Save draft")
+    expect tab.count(css(".field-error")) == 1
+  })
+}

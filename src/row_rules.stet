@@ -25,6 +25,11 @@ fn previous_entry(before: State, key: (Int, Int)) -> Entry? {
   if key.1 > 0 { before.catalog.prices.get((key.0, key.1 - 1)) } else { none }
 }
 
+pub fn comes_last(before: State, tx: Tx, key: (Int, Int)) -> Bool {
+  key.1 == before.catalog.prices.count_under(key.0)
+    and (previous_entry(before, key)?.at else tx.now) <= tx.now
+}
+
 pub fn is_same_item(old_item: Item?, new_item: Item?) -> Bool {
   was = old_item else return true
   item = new_item else return false

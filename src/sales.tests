@@ -1,4 +1,4 @@
-import server/scenarios { anonymous, checkpoint, kill, start, wait }
+import server/scenarios { anonymous, checkpoint, kill, move_clock, start, wait }
 import ./account { signed_in }
 import ./board { Listing }
 import ./drafting { change_terms, march, offer_for, seen_by, submitted, terms }
@@ -126,5 +126,29 @@ test "its seller or a manager can end an offer early, and its price still counts
     wait_past(march(3))
     expect sari.send(ending) fails e and e.message.contains("Ended")
     expect on_board(key.0).sale?.badge() == 10
+  })
+}
+
+test "an offer opens exactly once, even if the server crashes as it's due" with scenarios {
+  play(() => {
+    sari = seller("sari")
+    key = approved(sari, list_item(sari, "Rice", 100_000), terms(80_000, 2, 3))
+    wait_past(march(2) - 5s)
+    simulate(() => wait(5s))
+    wait(2m)
+    expect anonymous().send(Server.market.item(key.0)).history.size == 2
+    expect on_board(key.0).sale?.badge() == 20
+  })
+}
+
+test "a clock that's set back can't erase a low price" with scenarios {
+  play(() => {
+    sari = seller("sari")
+    rice = list_item(sari, "Rice", 100_000)
+    move_clock(-1h)
+    expect reprice(sari, rice, 200_000) fails e and e.message.contains("clock")
+    wait(2h)
+    reprice(sari, rice, 200_000)
+    expect offer_for(sari, submitted(sari, rice, terms(80_000, 5, 8))).sale.badge() == 20
   })
 }

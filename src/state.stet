@@ -101,9 +101,7 @@ pub State is saved_state.Stored {
     proved require kept_own_prices
 
     only_appended = prices.all_changes(before.catalog.prices, (key, old_entry, new_entry) => {
-      old_entry is none
-        and new_entry?.at == tx.now
-        and key.1 == before.catalog.prices.count_under(key.0)
+      old_entry is none and new_entry?.at == tx.now and row_rules.comes_last(before, tx, key)
     })
 
     kept_past = tx.keeps_rule("nobody changes, removes or backdates a price", only_appended)

@@ -92,6 +92,17 @@ test "nobody changes, removes or backdates a price" {
   expect not is_allowed("ann", db => db.catalog.prices.remove((1, 0)))
 }
 
+test "a price isn't dated earlier than the one before it" {
+  var ahead = sample_state()
+  ahead.catalog.record(1, day(today + 1), 50_000, none)
+  expect not is_allowed_from(
+    ahead,
+    "ann",
+    0,
+    db => db.catalog.prices.put((1, 2), regular(today, 5)),
+  )
+}
+
 test "an offer belongs to its item's seller" {
   draft = Offer { terms: three_days_from(50, 80_000) }
   expect is_allowed("ann", db => db.offers.put((1, 9), Private("ann", draft)))

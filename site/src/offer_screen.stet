@@ -53,6 +53,11 @@ view Summary(offer: ShownOffer) {
       <dd>{wib.date_time(offer.sale.closes)}</dd>
     </dl>
     if not offer.note.is_empty() { <p class="alert danger note">{offer.note}</p> }
+    if @phase is :draft | :waiting | :scheduled and offer.sale.price >= offer.proposal.regular {
+      <p class="alert danger">
+        "It can't open while the regular price is {rupiah.text(offer.proposal.regular)}."
+      </p>
+    }
     <p class="muted">{explanation(@phase)}</p>
     <OfferButtons offer={offer}/>
   </section>
