@@ -2,3 +2,7 @@
 dt { color: var(--muted-foreground) }
 dd { margin: 0; font-weight: 600; text-align: end }
 p { margin: 0; max-width: none; overflow-wrap: anywhere }
+
+.buttons { display: grid; gap: 0.5rem }
+.buttons :global(button) { width: 100% }
+.buttons :global(form) { margin-top: 0.75rem }

@@ -59,7 +59,7 @@ view Summary(offer: ShownOffer) {
       </p>
     }
     <p class="muted">{explanation(@phase)}</p>
-    <OfferButtons offer={offer}/>
+    if not offer.actions.is_empty() { <div class="buttons"><OfferButtons offer={offer}/></div> }
   </section>
 }
 
