@@ -5,6 +5,7 @@
 // Nothing here sets a password or an address, since whoever can do that can sign in as anyone, and
 // read what's private to them. People choose their own passwords, by a link that's mailed to them.
 import calls
+import fields
 import server/backend { After, Staff, Tx }
 import server/members
 import server/password_reset
@@ -32,10 +33,13 @@ pub data Person {
   name: Text,
   email: Text,
   role: Role,
+  shop: Text?,
   is_invited: Bool,
   is_disabled: Bool,
   may_change: Bool,
 }
+
+pub Person is fields.Fields
 
 export query list(staff: Staff) -> List<Person> {
   database.members().list().items.map(member => Person {
@@ -43,6 +47,7 @@ export query list(staff: Staff) -> List<Person> {
     name: account.name_of(database.state(), member.id),
     email: member.name,
     role: roles.with_rank(member.role),
+    shop: database.state().catalog.shops.get(member.id)?.name,
     is_invited: member.invited,
     is_disabled: member.disabled,
     may_change: member.role < staff.role
