@@ -44,11 +44,12 @@ pub fn Listing.new(catalog: Catalog, id: Int, item: Item, now: Moment) -> Listin
 
 fn Listing.badge(self) -> Int { @sale?.badge() else 0 }
 
-fn Listing.matches(self, filter: Filter) -> Bool {
-  if filter.category is some(category) and @kind.category != category { return false }
-  filter.search.words().list().all(word => {
-    text_search.contains("{@name} {@kind.label} {@shop} {@city}", word)
-  })
+// The `words` have been folded, so that case and accents don't matter.
+fn Listing.matches(self, category: Category?, words: [Text]) -> Bool {
+  if category is some(wanted) and @kind.category != wanted { return false }
+  if words.is_empty() { return true }
+  text = text_search.fold("{@name} {@kind.label} {@shop} {@city}")
+  words.all(word => text.contains(word))
 }
 
 // `trend` has the lowest price of each of the last thirty days, and then the current one.
@@ -74,11 +75,12 @@ pub data Board { cards: List<Card>, count: Int, badge_count: Int, page: Size, pa
 const page_size = 24
 
 pub fn Board.new(catalog: Catalog, filter: Filter, now: Moment) -> Board {
+  words = filter.search.words().list().map(word => text_search.fold(word))
   var found = List<Listing>()
   for row in catalog.items.all().reversed() {
     if row.value().retired is not none { continue }
     listing = Listing(catalog, row.key(), row.value(), now)
-    if listing.matches(filter) { found.push(listing) }
+    if listing.matches(filter.category, words) { found.push(listing) }
   }
 
   // The sort is stable, so of two that tie, the newer comes first.

@@ -37,10 +37,13 @@ pub data Item {
   retired: Moment? = none,
 }
 
-pub data ItemIndexes { seller: store.Index<Text> }
+pub data ItemIndexes { seller: store.Index<Text>, name: store.Index<(Text, Text)> }
 
 pub ItemIndexes is store.Indexes<Int, Item> {
-  fn add_keys(edit self, _id: Int, item: Item) { @seller.add(item.seller_id) }
+  fn add_keys(edit self, _id: Int, item: Item) {
+    @seller.add(item.seller_id)
+    @name.add((item.seller_id, unicode.name_key(item.name)))
+  }
 }
 
 pub data Catalog {
@@ -57,6 +60,10 @@ pub Catalog is store.Tables
 
 pub fn Catalog.has_shop_named(self, name: Str) -> Bool {
   @shops.find(it => it.name, unicode.name_key(name)) is not none
+}
+
+pub fn Catalog.items_named(self, seller_id: Str, name: Str) -> List<Item> {
+  @items.all_with_key(it => it.name, (seller_id, unicode.name_key(name))).values()
 }
 
 pub fn Catalog.item(self, id: Int) -> Item {

@@ -1,6 +1,5 @@
 // A seller's own items, and their regular prices.
 import calls { Edit }
-import unicode
 import server/backend { Now, Tx, User }
 import ../share/goods { Kind }
 import ../share/history { thirty_days }
@@ -58,10 +57,8 @@ export mutation add(
 
 // Listing an item afresh would be an easy way to shed its history.
 fn check_name_is_free(db: State, user: User, name: Str, now: Moment) {
-  for id in access.own_item_ids(db, user) {
-    other = db.catalog.item(id)
-    is_recent = (other.retired else now) > now - thirty_days
-    if is_recent and unicode.name_key(other.name) == unicode.name_key(name) {
+  for other in db.catalog.items_named(user.id, name) {
+    if (other.retired else now) > now - thirty_days {
       fail calls.invalid(
         "You've had an item with that name on the board in the last 30 days.",
         field: "name",

@@ -61,6 +61,14 @@ test "nobody else can change a seller's item" with scenarios {
   })
 }
 
+test "a name that grows when it's compared can still be saved" with scenarios {
+  play(() => {
+    sari = joined("sari")
+    sari.send(Server.shops.open(shops.Shop { name: "ﷺ".repeat(40), city: "Solo" }))
+    expect list_item(sari, "ﷺ".repeat(80), 5) == 1
+  })
+}
+
 test "listing an item takes a shop" with scenarios {
   play(() => {
     expect list_item(joined("ani"), "Rice", 5) fails e and e.message.contains("Open a shop")
