@@ -99,3 +99,20 @@ pub proof fn no_shopper_is_misled(
   require was_shown(entries, seen_price, seen_at)
   claim sale.badge() == 0 or sale.badge() * seen_price <= (seen_price - sale.price) * 100
 }
+
+// Nor is a badge too modest: one point more would overstate the saving on a price that was shown.
+pub proof fn no_seller_is_shortchanged(
+  entries: [Entry],
+  sale: Sale,
+  seen_price: Rupiah,
+  seen_at: Moment,
+) {
+  require sale == sale_for(entries, sale.price, sale.opened, sale.closes)
+  require sale.opened - 30 * 24h <= seen_at < sale.opened
+  require was_shown(entries, seen_price, seen_at)
+  claim (sale.badge() + 1) * sale.lowest_before > (sale.lowest_before - sale.price) * 100
+  claim any moment: Moment {
+    sale.opened - 30 * 24h <= moment < sale.opened
+      and was_shown(entries, sale.lowest_before, moment)
+  }
+}
