@@ -154,6 +154,17 @@ test "a seller sees the badge as they type, and then submits the offer" with sce
   })
 }
 
+test "an earlier offer that isn't approved doesn't count in a forecast" with scenarios, test_tabs {
+  play(() => {
+    sari = seller("sari")
+    rice = list_item(sari, "Rice", 100_000)
+    _ = drafted(sari, rice, terms(50_000, 3, 4))
+    _ = submitted(sari, rice, terms(60_000, 5, 6))
+    _ = drafted(sari, rice, terms(80_000, 10, 12))
+    expect sari.open_tab(each("/offers/1/3", "/offers/1/3/edit")).is_visible("20% off")
+  })
+}
+
 test "editing an approved offer takes away its approval" with scenarios, test_tabs {
   play(() => {
     sari = seller("sari")

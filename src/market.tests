@@ -113,6 +113,7 @@ test "the chart draws each price, the thirty days and their low to scale"
     tab = open_tab("/items/1")
     (raised, offer) = (role(:img, "Rp 400.000, 2 Mar to 3 Mar"), css(".block.offer"))
     expect tab.texts(css(".price-marks span")).first() == "Rp 500.000"
+    expect tab.texts(css(".day-marks span")) == ["23 Jan", "2 Feb", "12 Feb", "22 Feb", "4 Mar"]
     expect percent(tab, raised, "height") == 80.0 and percent(tab, raised, "left") == 85.0
     expect percent(tab, offer, "height") == 36.0 and percent(tab, offer, "width") == 7.0
     expect percent(tab, css(".window"), "left") == 22.0

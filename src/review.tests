@@ -85,11 +85,15 @@ test "a manager sees a raised price flagged, approves the offer, and later ends 
     tab.close()
 
     wait_past(march(2))
+    expect sari.open_tab("/shop").texts(css("tbody td"))
+      == ["Rice", "Rp 80.000", "Rp 160.000", "Rp 80.000"]
     later = dewi.open_tab("/review?show=running")
     later.click("Rice")
     later.click("End offer early")
     later.click("End it")
     expect later.is_visible("Ended") and later.texts(css(".price-tag")) == ["Rp 160.000"]
+    expect later.texts(css(".terms dd")).last() == "2 Mar 2027, 00:00 WIB"
+    expect later.texts(css(".sum dd")) == ["Rp 100.000", "Rp 80.000", "Rp 20.000", "20% off"]
   })
 }
 
