@@ -10,7 +10,7 @@ Who may see and do what:
 - A **visitor** browses the board, and sees each item's current price and its past prices.
 - A **member** has signed in. They can also keep a watchlist, which nobody else sees, and open one shop.
 - A **seller** is a member with a shop. Only they list its items, change their prices, and draft, submit or cancel their offers.
-- A **campaign manager** sees offers once they're submitted, and approves them or sends them back. They can also end a running offer, and take an item off the board.
+- A **campaign manager** sees offers once they're submitted, and approves them or sends them back. They can also end a running offer, take an item off the board, and invite or disable members.
 - An **admin** is a manager who also gives out roles.
 - Nobody who has a shop acts as a manager, whatever their role, so nobody approves their own offer or sees a rival's.
 
@@ -39,8 +39,11 @@ Offers:
 - An offer that's approved after its opening time, or that came due while the server was down, opens then. Its thirty days count back from when it really opened.
 - An approved offer never opens if by then it's past its closing time, or the regular price is as low or lower. The seller is told why.
 - A manager can take back an approval until the offer opens, and has to give a reason.
+- A badge is fixed when its offer opens. Before that, the seller and the manager see a forecast, which counts the item's earlier approved offers.
+- A reduction of under 1% gets no badge. The crossed-out price is always the thirty days' lowest, and never the regular price.
 - While an offer runs, its terms and its badge are fixed, and the regular price has to stay above it. It can be ended early.
 - Taking an item off the board is for good, hides its page and cancels its upcoming offers. A running offer has to be ended first.
 - A shop can't list an item under a name that it has had on the board in the last thirty days.
 - Disabling a seller's account leaves their items and approved offers as they are.
 - If the server's clock is set back, an item's prices can't change until it has caught up with the last one.
+- A watchlist compares each item's price with what it was when the member began watching.
