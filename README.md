@@ -16,7 +16,7 @@ NOTES.md has the rules, and the open questions.
 - **No recorded price is ever changed, removed or backdated.** Only its seller sets an item's regular price or an offer's terms, and an item keeps its name and its shop.
 - **An offer opens only on the terms that were approved,** by a manager who has no shop. It never opens early, or while another on the item is running. That an approved offer does open, and closes on time, is only tested.
 - **Adding or changing an offer that hasn't opened makes no difference to the board,** with any search, order or page, **or to an item's public prices and history.**
-- **Only its seller, or a manager who has no shop, can read a saved offer,** and only the seller can read a draft. That the other routes don't hint that one exists is only tested.
+- **Only its seller, or a manager who has no shop, can read a saved offer,** and only the seller can read a draft. That leaves out an offer's key and, once it's approved, its opening time, which any of the server's code can look up. So that the other routes don't hint at one is only tested.
 - **Only its owner changes a watchlist.** That nobody else can see it is only tested.
 
 The proofs trust Stet's store, and say nothing about how long a reply takes.
