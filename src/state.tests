@@ -5,6 +5,7 @@ import ../share/history { Sale, day, regular }
 import ./catalog { Item, Shop }
 
 const today = 40
+const manager = Role.manager.rank()
 const rice = Item { seller_id: "ann", name: "Rice", kind: :staples }
 
 fn anns_offer(opening_day: Int, price: Int, status: offer.Status) -> Private<Offer> {
@@ -24,103 +25,111 @@ fn sample_state() -> State {
   sample
 }
 
-fn is_allowed(user_id: Str, role: Int = 0, make_edit: fn(edit State)) -> Bool {
-  is_allowed_from(sample_state(), user_id, role, make_edit)
+// Returns the name of the first rule that the edit breaks. A test asks for its own rule by name, so
+// that it can't pass just because another one refuses the edit too.
+fn broken(user_id: Str, role: Int = 0, make_edit: fn(edit State)) -> Text? {
+  broken_from(sample_state(), user_id, role, make_edit)
 }
 
-fn is_allowed_from(before: State, user_id: Str, role: Int, make_edit: fn(edit State)) -> Bool {
+fn broken_from(before: State, user_id: Str, role: Int = 0, make_edit: fn(edit State)) -> Text? {
   var after = copy before, tx = saved_state.fake_tx(user_id, day(today), role)
   make_edit(edit after)
   saved_state.run_rules(before, after, edit tx)
-  tx.broken_rule is none
+  tx.broken_rule.map(rule => "{rule.text()}")
 }
 
 test "only staff can set someone else's name" {
-  expect is_allowed("ann", db => db.names.put("ann", "Ann"))
-  expect not is_allowed("bo", db => db.names.put("ann", "Ann"))
-  expect is_allowed("bo", Role.manager.rank(), db => db.names.put("ann", "Ann"))
+  rule = "only staff can set someone else's name"
+  expect broken("ann", db => db.names.put("ann", "Ann")) is none
+  expect broken("bo", db => db.names.put("ann", "Ann")) == rule
+  expect broken("bo", manager, db => db.names.put("ann", "Ann")) is none
 }
 
 test "only its owner changes a watchlist" {
+  rule = "only its owner changes a watchlist"
   watch = Watch { since: day(today), price: 100_000 }
-  expect is_allowed("bo", db => db.watches.put(("bo", 1), watch))
-  expect not is_allowed("ann", db => db.watches.put(("bo", 1), watch))
+  expect broken("bo", db => db.watches.put(("bo", 1), watch)) is none
+  expect broken("ann", db => db.watches.put(("bo", 1), watch)) == rule
 }
 
 test "a member opens their own shop, and it then stays" {
+  rule = "a member opens their own shop, and it then stays"
   shop = Shop { name: "Toko Baru", city: "Bogor" }
-  expect is_allowed("bo", db => db.catalog.shops.put("bo", shop))
-  expect not is_allowed("bo", db => db.catalog.shops.put("cy", shop))
-  expect not is_allowed("ann", db => db.catalog.shops.put("ann", shop))
-  expect not is_allowed("ann", db => db.catalog.shops.remove("ann"))
+  expect broken("bo", db => db.catalog.shops.put("bo", shop)) is none
+  expect broken("bo", db => db.catalog.shops.put("cy", shop)) == rule
+  expect broken("ann", db => db.catalog.shops.put("ann", shop)) == rule
+  expect broken("ann", db => db.catalog.shops.remove("ann")) == rule
 }
 
 test "an item keeps its name and shop" {
-  expect is_allowed("ann", db => db.catalog.items.put(1, Item { ..rice, description: "New crop" }))
-  expect not is_allowed("ann", db => db.catalog.items.put(1, Item { ..rice, name: "Less rice" }))
-  expect not is_allowed("bo", db => db.catalog.items.put(1, Item { ..rice, seller_id: "bo" }))
-  expect not is_allowed("ann", db => db.catalog.items.remove(1))
+  rule = "an item keeps its name and shop, and retires for good"
+  expect broken("ann", db => db.catalog.items.put(1, Item { ..rice, description: "New crop" }))
+    is none
+  expect broken("ann", db => db.catalog.items.put(1, Item { ..rice, name: "Less rice" })) == rule
+  expect broken("bo", db => db.catalog.items.put(1, Item { ..rice, seller_id: "bo" })) == rule
+  expect broken("ann", db => db.catalog.items.remove(1)) == rule
 }
 
 test "only its seller lists an item or sets its price" {
-  role = each(Role.all).rank()
-  expect not is_allowed("bo", role, db => db.catalog.items.put(2, rice))
-  expect not is_allowed("bo", role, db => db.catalog.items.put(1, Item { ..rice, kind: :toys }))
-  expect not is_allowed("bo", role, db => db.catalog.record(1, day(today), 5, none))
+  (rule, role) = ("only its seller lists or edits an item", each(Role.all).rank())
+  expect broken("bo", role, db => db.catalog.items.put(2, rice)) == rule
+  expect broken("bo", role, db => db.catalog.items.put(1, Item { ..rice, kind: :toys })) == rule
+  expect broken("bo", role, db => db.catalog.record(1, day(today), 5, none))
+    == "only its seller sets an item's price"
 }
 
 test "a manager can retire an item, and nobody can bring it back" {
   retired = Item { ..rice, retired: day(today) }
-  expect is_allowed("bo", Role.manager.rank(), db => db.catalog.items.put(1, retired))
-  expect not is_allowed("bo", db => db.catalog.items.put(1, retired))
+  expect broken("bo", manager, db => db.catalog.items.put(1, retired)) is none
+  expect broken("bo", db => db.catalog.items.put(1, retired))
+    == "only its seller lists or edits an item"
 
   var later = sample_state()
   later.catalog.items.put(1, retired)
-  expect not is_allowed_from(later, "ann", 0, db => db.catalog.items.put(1, rice))
+  expect broken_from(later, "ann", db => db.catalog.items.put(1, rice))
+    == "an item keeps its name and shop, and retires for good"
 }
 
 test "nobody changes, removes or backdates a price" {
-  expect is_allowed("ann", db => db.catalog.record(1, day(today), 200_000, none))
-  expect not is_allowed(
-    "ann",
-    db => db.catalog.record(1, day(today) + each(-1ms, 1ms), 200_000, none),
-  )
-  expect not is_allowed(
-    "ann",
-    db => db.catalog.prices.put((1, each(-1, 0, 2)), regular(today, 200_000)),
-  )
-  expect not is_allowed("ann", db => db.catalog.prices.remove((1, 0)))
+  rule = "nobody changes, removes or backdates a price"
+  wrong_time = day(today) + each(-1ms, 1ms)
+  wrong_key = (1, each(-1, 0, 2))
+  expect broken("ann", db => db.catalog.record(1, day(today), 200_000, none)) is none
+  expect broken("ann", db => db.catalog.record(1, wrong_time, 200_000, none)) == rule
+  expect broken("ann", db => db.catalog.prices.put(wrong_key, regular(today, 200_000))) == rule
+  expect broken("ann", db => db.catalog.prices.remove((1, 0))) == rule
 }
 
 test "a price isn't dated earlier than the one before it" {
   var ahead = sample_state()
   ahead.catalog.record(1, day(today + 1), 50_000, none)
-  expect not is_allowed_from(
-    ahead,
-    "ann",
-    0,
-    db => db.catalog.prices.put((1, 2), regular(today, 5)),
-  )
+  expect broken_from(ahead, "ann", db => db.catalog.prices.put((1, 2), regular(today, 5)))
+    == "nobody changes, removes or backdates a price"
 }
 
 test "an offer belongs to its item's seller" {
+  rule = "an offer belongs to its item's seller"
   draft = Offer { terms: three_days_from(50, 80_000) }
-  expect is_allowed("ann", db => db.offers.put((1, 9), Private("ann", draft)))
-  expect not is_allowed("ann", db => db.offers.put((1, 9), Private("bo", draft)))
-  expect not is_allowed("bo", db => db.offers.put((1, 9), Private(each("ann", "bo"), draft)))
+  expect broken("ann", db => db.offers.put((1, 9), Private("ann", draft))) is none
+  expect broken("ann", db => db.offers.put((1, 9), Private("bo", draft))) == rule
+  expect broken("bo", db => db.offers.put((1, 9), Private(each("ann", "bo"), draft))) == rule
+  expect broken("bo", db => db.offers.put((1, 3), Private("bo", draft))) == rule
+  expect broken("ann", db => db.offers.remove((1, 3))) == rule
 }
 
 test "only its seller sets an offer's terms" {
   cheaper = anns_offer(today, 5, :draft)
-  expect is_allowed("ann", db => db.offers.put((1, 3), cheaper))
-  expect not is_allowed("bo", Role.admin.rank(), db => db.offers.put((1, 3), cheaper))
+  expect broken("ann", db => db.offers.put((1, 3), cheaper)) is none
+  expect broken("bo", Role.admin.rank(), db => db.offers.put((1, 3), cheaper))
+    == "only its seller sets an offer's terms"
 }
 
 test "a manager approves just what was submitted" {
-  (manager, approval) = (Role.manager.rank(), anns_offer(today, 60_000, :approved))
-  expect is_allowed("bo", manager, db => db.offers.put((1, 3), approval))
-  expect not is_allowed("bo", db => db.offers.put((1, 3), approval))
-  expect not is_allowed("ann", manager, db => db.offers.put((1, each(1, 3, 9)), approval))
+  rule = "a manager approves just what was submitted"
+  approval = anns_offer(today, 60_000, :approved)
+  expect broken("bo", manager, db => db.offers.put((1, 3), approval)) is none
+  expect broken("bo", db => db.offers.put((1, 3), approval)) == rule
+  expect broken("ann", manager, db => db.offers.put((1, each(1, 3, 9)), approval)) == rule
 }
 
 fn open_sale(edit db: State, price: Int, closing_day: Int, lowest_before: Int = 100_000) {
@@ -129,17 +138,20 @@ fn open_sale(edit db: State, price: Int, closing_day: Int, lowest_before: Int = 
 }
 
 test "an offer opens as approved, and never early" {
-  expect is_allowed("", db => open_sale(edit db, 80_000, 43))
+  expect broken("", db => open_sale(edit db, 80_000, 43)) is none
   (price, closing_day) = each((79_000, 43), (80_000, 44), (70_000, 53), (60_000, 43))
-  expect not is_allowed(each("", "ann"), db => open_sale(edit db, price, closing_day))
+  expect broken(each("", "ann"), db => open_sale(edit db, price, closing_day))
+    == "an offer opens as approved, and never early"
 }
 
 test "an item has one offer running at a time" {
   var running = sample_state()
   open_sale(edit running, 90_000, 41)
-  expect not is_allowed_from(running, "", 0, db => open_sale(edit db, 80_000, 43))
+  expect broken_from(running, "", db => open_sale(edit db, 80_000, 43))
+    == "an item has one offer running at a time"
 }
 
 test "a badge starts from the thirty days' lowest price" {
-  expect not is_allowed("", db => open_sale(edit db, 80_000, 43, lowest_before: 100_001))
+  expect broken("", db => open_sale(edit db, 80_000, 43, lowest_before: 100_001))
+    == "a badge starts from the thirty days' lowest price"
 }
