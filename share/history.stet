@@ -1,5 +1,8 @@
 // An item's price history: what shoppers were shown and when, and the badge that follows from it.
 // A history is a list of entries, oldest first. Each is in force until the next one begins.
+//
+// The store's time stands still while the server's clock makes up a small step back. So an entry
+// that shares its time with the next may have been on the board for a minute, and it counts too.
 import json { Json }
 import ./rupiah { Rupiah, percent_off }
 
@@ -43,7 +46,7 @@ pub spec fn was_shown(entries: [Entry], price: Int, moment: Moment) -> Bool {
 spec fn is_in_force(entries: [Entry], i: Int, moment: Moment) -> Bool {
   0 <= i < entries.size
     and entries[i].at <= moment
-    and (i + 1 == entries.size or moment < entries[i + 1].at)
+    and (i + 1 == entries.size or moment < entries[i + 1].at or moment == entries[i].at)
 }
 
 // A price, and a moment at which it was shown.
@@ -66,7 +69,8 @@ pub fn lowest(entries: [Entry], start: Moment, end: Moment) -> Low? {
   var found: Low? = none
   for i, entry in entries {
     at = max(entry.at, start)
-    if at >= min(entries.get(i + 1)?.at else end, end) { continue }
+    is_over_by_start = entry.at < start and (entries.get(i + 1)?.at else end) <= start
+    if is_over_by_start or at >= end { continue }
 
     // An entry is cheapest at its start, since its price only changes when its sale closes.
     price = entry.price_at(at)
@@ -82,8 +86,10 @@ pub fn lowest(entries: [Entry], start: Moment, end: Moment) -> Low? {
 pub fn sale_for(entries: [Entry], price: Rupiah, opened: Moment, closes: Moment) -> Sale {
   claim result.price == price and result.opened == opened and result.closes == closes
 
-  lowest_before = lowest(entries, opened - thirty_days, opened)?.price else price
-  Sale { price, lowest_before, opened, closes }
+  // An entry that shares its time with the opening came first, so the thirty days take that in.
+  low = lowest(entries, opened - thirty_days, opened + 1us)?.price else price
+  has_past = entries.any(entry => entry.at < opened)
+  Sale { price, lowest_before: if has_past { low } else { price }, opened, closes }
 }
 
 // Whatever price a shopper saw in the thirty days before a sale, they save at least what its badge
@@ -95,7 +101,7 @@ pub proof fn no_shopper_is_misled(
   seen_at: Moment,
 ) {
   require sale == sale_for(entries, sale.price, sale.opened, sale.closes)
-  require sale.opened - 30 * 24h <= seen_at < sale.opened
+  require sale.opened - 30 * 24h <= seen_at < sale.opened + 1us
   require was_shown(entries, seen_price, seen_at)
   claim sale.badge() == 0 or sale.badge() * seen_price <= (seen_price - sale.price) * 100
 }
@@ -112,7 +118,7 @@ pub proof fn no_seller_is_shortchanged(
   require was_shown(entries, seen_price, seen_at)
   claim (sale.badge() + 1) * sale.lowest_before > (sale.lowest_before - sale.price) * 100
   claim any moment: Moment {
-    sale.opened - 30 * 24h <= moment < sale.opened
+    sale.opened - 30 * 24h <= moment <= sale.opened
       and was_shown(entries, sale.lowest_before, moment)
   }
 }

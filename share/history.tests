@@ -33,6 +33,12 @@ test "an item with no past gets no badge" {
   expect sale_on(5, [regular(5, 100_000)], 1).badge() == 0
 }
 
+test "a price counts even if it shares its time with the next one, or with the opening" {
+  blip = each(20, 40)
+  entries = [regular(0, 100_000), regular(blip, 85_000), regular(blip, 100_000)]
+  expect sale_on(40, entries, 80_000).lowest_before == 85_000
+}
+
 // One step of a generated history. A gap of no days makes a tie.
 pub type Days = Int where 0 <= it <= 12
 pub data Step { gap: Days, price: u8, sale: (u8, Days)? }
@@ -65,5 +71,14 @@ test "the lowest price is what a shopper who looked every day would find" (
 ) {
   entries = generated(steps)
   seen = List.filled_by(length * 3, i => seen_on(entries, start + i)).filter_map(price => price)
-  expect lowest(entries, day(start), day(start + length * 3))?.price == seen.min()
+
+  // They also look just after each change, so they see a price that's replaced on the same day.
+  glimpsed = List.filled_by(length * 3, i => start + i).flat_map(number => {
+    List
+      .filled_by(entries.size, i => i)
+      .filter(i => entries[i].at == day(number))
+      .filter_map(i => seen_on(entries[..i + 1], number))
+  })
+
+  expect lowest(entries, day(start), day(start + length * 3))?.price == (seen + glimpsed).min()
 }

@@ -152,3 +152,19 @@ test "a clock that's set back can't erase a low price" with scenarios {
     expect offer_for(sari, submitted(sari, rice, terms(80_000, 5, 8))).sale.badge() == 20
   })
 }
+
+// The store's time stands still through a step back of under a minute, so both changes get the same
+// time, though shoppers saw the first for twenty seconds.
+test "a low price counts even if the clock stood still while it was shown" with scenarios {
+  play(() => {
+    sari = seller("sari")
+    key = approved(sari, list_item(sari, "Rice", 100_000), terms(80_000, 2, 3))
+    move_clock(-50s)
+    reprice(sari, key.0, 85_000)
+    wait(20s)
+    expect on_board(key.0).price == 85_000
+    reprice(sari, key.0, 100_000)
+    wait_past(march(2) + 1m)
+    expect on_board(key.0).sale?.badge() == 5
+  })
+}
