@@ -4,7 +4,7 @@ import server/private_rows { Private }
 import server/saved_state { Tx }
 import ../share/history { Entry, Sale, sale_for }
 import ./catalog { Item }
-import ./offer { Offer }
+import ./offer { Offer, Status }
 import ./roles { Role }
 import ./state { State }
 
@@ -66,6 +66,59 @@ pub fn is_fairly_approved(
   offer = inside(new_row) else return true
   if offer.status is not :approved { return true }
   is_manager(before, tx) and inside(old_row) == Offer { terms: offer.terms, status: :submitted }
+}
+
+pub fn is_moved_by_right(
+  before: State,
+  tx: Tx,
+  old_row: Private<Offer>?,
+  new_row: Private<Offer>?,
+) -> Bool {
+  offer = inside(new_row) else return true
+  is_seller = new_row?.owner == tx.user_id
+  was_approved = inside(old_row)?.status is some(:approved)
+  match offer.status {
+    :draft | :submitted | :canceled => is_seller
+    :approved | :sent_back(_) => is_manager(before, tx)
+
+    // An approved offer opens or lapses by itself, and other rules say when.
+    :opened(_) | :lapsed(_) => was_approved or is_seller or is_manager(before, tx)
+  }
+}
+
+table may_become(was: Status, next: Status) -> Bool {
+  :opened(_)              | :opened(_)               => true
+  :opened(_) or :canceled | _                        => false
+  _                       | :draft or :canceled      => true
+  :draft or :sent_back(_) | :submitted               => true
+  :submitted              | :approved                => true
+  :submitted or :approved | :sent_back(_)            => true
+  :approved               | :opened(_) or :lapsed(_) => true
+  _                       | _                        => false
+}
+
+pub fn moves_in_order(old_row: Private<Offer>?, new_row: Private<Offer>?) -> Bool {
+  offer = inside(new_row) else return true
+  was = inside(old_row) else return offer.status is :draft
+  may_become(was.status, offer.status) and (offer.terms == was.terms or offer.status is :draft)
+}
+
+// The running sale that this entry cuts short.
+fn ended_sale(before: State, tx: Tx, key: (Int, Int), entry: Entry?) -> Sale? {
+  sale = try previous_entry(before, key)?.sale_at(tx.now)
+  if entry?.sale == sale { none } else { sale }
+}
+
+pub fn is_ended_by_right(
+  before: State,
+  after: State,
+  tx: Tx,
+  key: (Int, Int),
+  entry: Entry?,
+) -> Bool {
+  ended_sale(before, tx, key, entry) is none
+    or is_seller_of(key.0, after, tx)
+    or is_manager(before, tx)
 }
 
 // The sale that this entry begins, and doesn't just carry on from the entry before.

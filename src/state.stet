@@ -9,6 +9,7 @@ import ./catalog { Catalog }
 import ./offer { Offer, OfferKey, Offers, Phase }
 import ./roles { Role }
 import ./row_rules
+import ./validity { is_valid }
 
 // A form shows the message that follows each `where`.
 pub type UserName = Text
@@ -150,5 +151,48 @@ pub State is saved_state.Stored {
 
     kept_badges = tx.keeps_rule("a badge starts from the thirty days' lowest price", badges)
     proved require kept_badges
+
+    movers = offers.all_changes(before.offers, (_, old_row, new_row) => {
+      row_rules.is_moved_by_right(before, tx, old_row, new_row)
+    })
+
+    kept_movers = tx.keeps_rule("each step of an offer is its seller's or a manager's", movers)
+    proved require kept_movers
+
+    steps = offers.all_changes(before.offers, (_, old_row, new_row) => {
+      row_rules.moves_in_order(old_row, new_row)
+    })
+
+    kept_steps = tx.keeps_rule("an offer takes its steps in order, on the same terms", steps)
+    proved require kept_steps
+
+    enders = prices.all_changes(before.catalog.prices, (key, _, entry) => {
+      row_rules.is_ended_by_right(before, after, tx, key, entry)
+    })
+
+    tx.guard_rule("only its seller or a manager ends a sale", enders)
+
+    // This proof rests on the invariants. Only a test that breaks a rule on purpose skips it.
+    if not tx.skips_proof {
+      proved require if is_valid(before) { enders }
+    }
+  }
+
+  // How the rows agree with one another. This runs after every change too, and a new build tries it
+  // on all the saved rows before it starts.
+  fn invariants(before: State, after: State, edit checks: saved_state.Checks) {
+    (items, offers) = (after.catalog.items, after.offers)
+
+    owners = offers.all_changes(before.offers, (key, _, row) => {
+      row is some(stored) and items.get(key.0)?.seller_id == stored.owner
+    })
+
+    sellers = items.all_changes(before.catalog.items, (_, was, item) => {
+      was is none or item?.seller_id == was?.seller_id
+    })
+
+    checks.guard_rule("an offer's owner sells its item", owners and sellers)
+
+    proved require if is_valid(before) and checks.have_passed() { is_valid(after) }
   }
 }

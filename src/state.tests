@@ -155,3 +155,111 @@ test "a badge starts from the thirty days' lowest price" {
   expect broken("", db => open_sale(edit db, 80_000, 43, lowest_before: 100_001))
     == "a badge starts from the thirty days' lowest price"
 }
+
+// ## An offer's steps
+
+const movers_rule = "each step of an offer is its seller's or a manager's"
+const steps_rule = "an offer takes its steps in order, on the same terms"
+
+const rice_sale = Sale {
+  price: 80_000,
+  lowest_before: 100_000,
+  opened: day(today),
+  closes: day(43),
+}
+
+fn set_status(edit db: State, status: offer.Status) {
+  db.offers.put((1, 1), anns_offer(today, 80_000, status))
+}
+
+fn with_status(status: offer.Status) -> State {
+  var db = sample_state()
+  set_status(edit db, status)
+  db
+}
+
+fn broken_by_step(user_id: Str, role: Int, was: offer.Status, next: offer.Status) -> Text? {
+  broken_from(with_status(was), user_id, role, db => set_status(edit db, next))
+}
+
+test "only its seller submits, withdraws or cancels an offer" {
+  steps: List<(offer.Status, offer.Status)> = [
+    (:draft, :submitted),
+    (:sent_back("No."), :submitted),
+    (:approved, :draft),
+    (:submitted, :canceled),
+  ]
+  for (was, next) in steps {
+    expect broken_by_step("ann", 0, was, next) is none
+    for role in Role.all {
+      expect broken_by_step("bo", role.rank(), was, next) == movers_rule
+    }
+
+    expect broken_by_step("", 0, was, next) == movers_rule
+  }
+}
+
+test "only a manager who has no shop sends an offer back" {
+  was: offer.Status = each(:submitted, :approved)
+  expect broken_by_step("bo", manager, was, :sent_back("No.")) is none
+  expect broken_by_step(each("bo", ""), 0, was, :sent_back("No.")) == movers_rule
+  expect broken_by_step("ann", manager, was, :sent_back("No.")) == movers_rule
+}
+
+test "an offer takes its steps in order" {
+  expect broken("ann", db => db.offers.put((1, 9), anns_offer(50, 5, :submitted))) == steps_rule
+  expect broken("ann", db => db.offers.put((1, 3), anns_offer(50, 5, :submitted))) == steps_rule
+  expect broken_by_step("ann", 0, :canceled, :draft) == steps_rule
+  expect broken_by_step("ann", 0, :approved, :submitted) == steps_rule
+  expect broken_by_step("ann", 0, :submitted, :opened(rice_sale)) == steps_rule
+  expect broken_by_step("ann", 0, :submitted, :lapsed("Too late.")) == steps_rule
+  expect broken_by_step("bo", manager, :draft, :sent_back("No.")) == steps_rule
+}
+
+// Ann's first offer has just opened.
+fn running_state() -> State {
+  var db = with_status(:opened(rice_sale))
+  db.catalog.record(1, day(today), 100_000, rice_sale)
+  db
+}
+
+test "an opened offer stays opened, and keeps its terms" {
+  changed = each(
+    anns_offer(today, 80_000, :draft),
+    anns_offer(today, 80_000, :canceled),
+    anns_offer(today, 70_000, :opened(rice_sale)),
+  )
+  expect broken_from(running_state(), "ann", db => db.offers.put((1, 1), changed)) == steps_rule
+}
+
+fn end_in_history(edit db: State) { db.catalog.record(1, day(today), 100_000, none) }
+
+fn end_in_offer(edit db: State) {
+  set_status(edit db, :opened(Sale { ..rice_sale, closes: day(today) }))
+}
+
+fn end_sale(edit db: State) {
+  end_in_history(edit db)
+  end_in_offer(edit db)
+}
+
+test "only its seller or a manager ends a sale" {
+  var running = running_state()
+  running.catalog.shops.insert("cy", Shop { name: "Toko Cy", city: "Solo" })
+  expect broken_from(running, "ann", 0, db => end_sale(edit db)) is none
+  expect broken_from(running, "bo", manager, db => end_sale(edit db)) is none
+
+  (user_id, role) = each(("", 0), ("bo", 0), ("cy", manager))
+  expect broken_from(running, user_id, role, db => end_sale(edit db)) == movers_rule
+  expect broken_from(running, user_id, role, db => end_in_history(edit db))
+    == "only its seller or a manager ends a sale"
+}
+
+// ## Invariants
+
+test "an offer's owner sells its item" {
+  var damaged = sample_state()
+  damaged.catalog.items.put(1, Item { ..rice, seller_id: "bo" })
+  expect broken_from(damaged, "ann", db => set_status(edit db, :canceled))
+    == "an offer's owner sells its item"
+}
