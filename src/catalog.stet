@@ -80,8 +80,45 @@ pub fn Catalog.item_on_board(self, id: Int) -> Item {
 
 pub fn Catalog.is_retired(self, id: Int) -> Bool { @items.get(id)?.retired is not none }
 
+// Each item's entries are numbered from 0 with no gaps, oldest first. It's one of the invariants.
+pub spec fn Catalog.is_in_order(self) -> Bool {
+  every key: (Int, Int) {
+    if @prices.row(key) is some(entry) {
+      0 <= key.1 < @prices.count_in(:under(key.0))
+        and (key.1 == 0
+          or (@prices.row((key.0, key.1 - 1)) is some(previous) and previous.at <= entry.at))
+    }
+  }
+}
+
+// Whether these are all of the item's saved entries and no others, each in its place.
+pub spec fn Catalog.is_history_of(self, item_id: Int, entries: [Entry]) -> Bool {
+  every place: Int { entries.get(place) == @prices.row((item_id, place)) }
+}
+
 pub fn Catalog.history_of(self, item_id: Int) -> List<Entry> {
-  @prices.all().under(item_id).values()
+  claim if @is_in_order() { @is_history_of(item_id, result) }
+
+  rows = @prices.all().under(item_id).to_list()
+  prove rows.size == @prices.count_in(:under(item_id))
+  prove every i in 0..rows.size { @prices.row((item_id, rows[i].0.1)) == rows[i].1 }
+  prove if @is_in_order() {
+    every i in 0..rows.size { rows[i].0.1 == i }
+  } by {
+    places_count_up(rows)
+  }
+
+  rows.map(((_, entry)) => entry)
+}
+
+// Places that rise, and are all below their own count, can only be 0, 1, 2 and so on.
+proof fn places_count_up(rows: [((Int, Int), Entry)]) {
+  require every i in 1..rows.size { rows[i - 1].0.1 < rows[i].0.1 }
+  require every i in 0..rows.size { 0 <= rows[i].0.1 < rows.size }
+  claim every i in 0..rows.size { rows[i].0.1 == i }
+
+  prove every i in 0..rows.size { rows[i].0.1 >= i }
+  prove every i in 0..rows.size { rows[rows.size - 1 - i].0.1 <= rows.size - 1 - i }
 }
 
 pub fn Catalog.latest(self, item_id: Int) -> Entry {
@@ -93,7 +130,7 @@ pub fn Catalog.record(edit self, item_id: Int, now: Moment, regular: Rupiah, sal
   place = @prices.count_under(item_id)
 
   // If the clock has been set back, this entry would cover up a price that shoppers have seen.
-  if @prices.get((item_id, place - 1)) is some(previous) and now < previous.at {
+  if place > 0 and now < @latest(item_id).at {
     fail error.bad_request("The server's clock is behind this item's last price. Try again later.")
   }
 

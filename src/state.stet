@@ -172,27 +172,35 @@ pub State is saved_state.Stored {
 
     tx.guard_rule("only its seller or a manager ends a sale", enders)
 
-    // This proof rests on the invariants. Only a test that breaks a rule on purpose skips it.
+    // One item without these would take down the whole board.
+    complete = items.all_changes(before.catalog.items, (id, old_item, new_item) => {
+      if old_item is not none { return true }
+      new_item is some(item) and shops.has(item.seller_id) and prices.count_under(id) > 0
+    })
+
+    kept_complete = tx.keeps_rule("an item is listed with a shop and a price", complete)
+    proved require kept_complete
+
+    // These proofs rest on the invariants. Only a test that breaks a rule on purpose skips them.
     if not tx.skips_proof {
       proved require if is_valid(before) { enders }
+      proved require if is_valid(before) { is_valid(after) }
     }
   }
 
-  // How the rows agree with one another. This runs after every change too, and a new build tries it
-  // on all the saved rows before it starts.
+  // A new build tries these on all the saved rows before it starts, with an empty `before`. They
+  // read whole tables, so a change skips them, and is proved to keep them instead.
   fn invariants(before: State, after: State, edit checks: saved_state.Checks) {
-    (items, offers) = (after.catalog.items, after.offers)
+    is_under_way = before.catalog.items.size() > 0
 
-    owners = offers.all_changes(before.offers, (key, _, row) => {
-      row is some(stored) and items.get(key.0)?.seller_id == stored.owner
-    })
+    owners = is_under_way or validity.check_owners(after)
+    checks.guard_rule("an offer's owner sells its item", owners)
 
-    sellers = items.all_changes(before.catalog.items, (_, was, item) => {
-      was is none or item?.seller_id == was?.seller_id
-    })
+    in_order = is_under_way or validity.check_order(after.catalog)
+    checks.guard_rule("a history is in order, with no gaps", in_order)
 
-    checks.guard_rule("an offer's owner sells its item", owners and sellers)
-
-    proved require if is_valid(before) and checks.have_passed() { is_valid(after) }
+    proved require if is_valid(before) and checks.have_passed() and owners and in_order {
+      is_valid(after)
+    }
   }
 }

@@ -78,6 +78,20 @@ test "only its seller lists an item or sets its price" {
     == "only its seller sets an item's price"
 }
 
+test "an item is listed with a shop and a price" {
+  (seller_id, has_price) = (each("ann", "bo"), each(true, false))
+  found = broken(seller_id, db => {
+    db.catalog.items.put(2, Item { ..rice, seller_id })
+    if has_price { db.catalog.record(2, day(today), 100_000, none) }
+  })
+
+  if seller_id == "ann" and has_price {
+    expect found is none
+  } else {
+    expect found == "an item is listed with a shop and a price"
+  }
+}
+
 test "a manager can retire an item, and nobody can bring it back" {
   retired = Item { ..rice, retired: day(today) }
   expect broken("bo", manager, db => db.catalog.items.put(1, retired)) is none
@@ -255,11 +269,11 @@ test "only its seller or a manager ends a sale" {
     == "only its seller or a manager ends a sale"
 }
 
-// ## Invariants
-
-test "an offer's owner sells its item" {
-  var damaged = sample_state()
-  damaged.catalog.items.put(1, Item { ..rice, seller_id: "bo" })
-  expect broken_from(damaged, "ann", db => set_status(edit db, :canceled))
-    == "an offer's owner sells its item"
+// With no item in `before`, the invariants are tried as they are at a start.
+test "a build doesn't start on rows that aren't valid" {
+  var (stray_offer, gap) = (State {}, State {})
+  set_status(edit stray_offer, :draft)
+  gap.catalog.prices.put((1, 1), regular(0, 100_000))
+  expect broken_from(stray_offer, "", _ => {}) == "an offer's owner sells its item"
+  expect broken_from(gap, "", _ => {}) == "a history is in order, with no gaps"
 }
