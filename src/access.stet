@@ -6,6 +6,7 @@ import server/private_rows { Private }
 import ./catalog { Item }
 import ./offer { Offer, OfferKey, Phase }
 import ./roles { Role }
+import ./row_rules
 import ./state { State, Watch }
 
 pub type Standing = shopper | seller | manager
@@ -139,8 +140,37 @@ pub fn allowed_actions(db: State, user: User, phase: Phase) -> List<Action> {
   Action.all.filter(action => is_for(action, who) and suits(action, phase))
 }
 
+// Whether this is the saved offer, which has to be running to be ended, and otherwise unopened.
+pub spec fn is_ready_to(
+  action: Action,
+  db: State,
+  key: OfferKey,
+  found: Offer,
+  now: Moment,
+) -> Bool {
+  identical(row_rules.inside(db.offers.row(key)), some(found))
+    and if found.status is :opened(sale) {
+      action is :end and now < sale.closes
+    } else {
+      action is not :end
+    }
+}
+
+pub spec fn has_right_to(action: Action, db: State, user: User, key: OfferKey) -> Bool {
+  is_owner = db.offers.row(key)?.owner == user.id
+  is_manager = user.role >= Role.manager.rank() and db.catalog.shops.row(user.id) is none
+  match action {
+    :revise | :submit | :cancel => is_owner
+    :approve | :send_back => is_manager
+    :end => is_owner or is_manager
+  }
+}
+
 // Returns the offer if the user may do that to it now.
 pub fn offer_to(action: Action, db: State, user: User, key: OfferKey, now: Moment) -> Offer {
+  claim if succeeds { is_ready_to(action, db, key, result, now) }
+  claim if succeeds { has_right_to(action, db, user, key) }
+
   found = offer(db, user, key)
   if not is_for(action, standing(db, user)) {
     who = if is_for(action, :seller) { "the offer's seller" } else { "a campaign manager" }

@@ -80,11 +80,13 @@ pub fn Catalog.item_on_board(self, id: Int) -> Item {
 
 pub fn Catalog.is_retired(self, id: Int) -> Bool { @items.get(id)?.retired is not none }
 
-// Each item's entries are numbered from 0 with no gaps, oldest first. It's one of the invariants.
+// Each entry is an item's, and those are numbered from 0 with no gaps, oldest first.
 pub spec fn Catalog.is_in_order(self) -> Bool {
+  opaque
   every key: (Int, Int) {
     if @prices.row(key) is some(entry) {
-      0 <= key.1 < @prices.count_in(:under(key.0))
+      @items.row(key.0) is not none
+        and 0 <= key.1 < @prices.count_in(:under(key.0))
         and (key.1 == 0
           or (@prices.row((key.0, key.1 - 1)) is some(previous) and previous.at <= entry.at))
     }
@@ -121,12 +123,39 @@ proof fn places_count_up(rows: [((Int, Int), Entry)]) {
   prove every i in 0..rows.size { rows[rows.size - 1 - i].0.1 <= rows.size - 1 - i }
 }
 
-pub fn Catalog.latest(self, item_id: Int) -> Entry {
+pub spec fn Catalog.last_entry(self, item_id: Int) -> Entry? {
+  opaque
+  place = @prices.count_in(:under(item_id)) - 1
+  if -1 <= place <= Int.max_value() { @prices.row((item_id, place)) } else { none }
+}
+
+pub inline fn Catalog.latest(self, item_id: Int) -> Entry {
+  claim result == @last_entry(item_id)
+
   @prices.get((item_id, @prices.count_under(item_id) - 1))
     else panic("an item is listed with a price")
 }
 
-pub fn Catalog.record(edit self, item_id: Int, now: Moment, regular: Rupiah, sale: Sale?) {
+// Whether this item has a new last entry, with this time and sale, and no other item does.
+pub spec fn Catalog.adds_entry_to(
+  self,
+  before: Catalog,
+  item_id: Int,
+  now: Moment,
+  sale: Sale?,
+) -> Bool {
+  opaque
+  @last_entry(item_id) is some(last)
+    and last.at == now
+    and last.sale == sale
+    and (before.last_entry(item_id)?.at else now) <= now
+    and every id: Int { id == item_id or @last_entry(id) == before.last_entry(id) }
+}
+
+pub inline fn Catalog.record(edit self, item_id: Int, now: Moment, regular: Rupiah, sale: Sale?) {
+  claim if succeeds { @adds_entry_to(old self, item_id, now, sale) }
+  claim if (old self).is_in_order() and @items.row(item_id) is not none { @is_in_order() }
+
   place = @prices.count_under(item_id)
 
   // If the clock has been set back, this entry would cover up a price that shoppers have seen.

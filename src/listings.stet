@@ -9,6 +9,7 @@ import ./board { Listing }
 import ./catalog { Catalog, Description, Item, ItemName }
 import ./market
 import ./state { State }
+import ./validity
 
 // What can be edited. An item's name can't, or a costly item's history could be handed to a cheap
 // one.
@@ -91,7 +92,11 @@ export mutation set_price(
     )
   }
 
-  if price.amount != latest.regular { db.catalog.record(id, tx.now, price.amount, running) }
+  if price.amount != latest.regular {
+    db.catalog.record(id, tx.now, price.amount, running)
+    proof validity.repriced_sales_agree(old db, db, id, tx.now)
+  }
+
   price
 }
 

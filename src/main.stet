@@ -23,6 +23,7 @@ import ./state { database }
 claim never uses private_rows.read_as except [
   access.readable,
   sales.open_when_due,
+  state.State.invariants,
   state.State.rules,
 ]
 

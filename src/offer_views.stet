@@ -107,6 +107,12 @@ pub fn to_decide(
   action: Action,
   now: Moment,
 ) -> Offer {
+  claim if succeeds {
+    access.is_ready_to(action, db, seen.value.key(), result, now)
+  }
+
+  claim if succeeds { access.has_right_to(action, db, user, seen.value.key()) }
+
   key = seen.value.key()
   offer = access.offer_to(action, db, user, key, now)
   seen.check_unchanged(shown(db, user, key, offer, now).proposal)

@@ -4,7 +4,7 @@ import server/private_rows { Private }
 import server/saved_state { Tx }
 import ../share/history { Entry, Sale, sale_for }
 import ./catalog { Item }
-import ./offer { Offer, Status }
+import ./offer { Offer, OfferKey, Offers, Status }
 import ./roles { Role }
 import ./state { State }
 
@@ -16,9 +16,15 @@ fn is_manager(before: State, tx: Tx) -> Bool {
   tx.role >= Role.manager.rank() and not before.catalog.shops.has(tx.user_id)
 }
 
-fn inside(row: Private<Offer>?) -> Offer? {
+// Only the rules and the invariants may call this, by the claim in main.stet.
+pub fn inside(row: Private<Offer>?) -> Offer? {
   stored = try row
   try stored.read(private_rows.read_as(stored.owner))
+}
+
+// The offer's own copy of its sale, if it has opened.
+pub fn sale_in(row: Private<Offer>?) -> Sale? {
+  if inside(row)?.status is some(:opened(sale)) { sale } else { none }
 }
 
 fn previous_entry(before: State, key: (Int, Int)) -> Entry? {
@@ -145,4 +151,80 @@ pub fn opens_alone(before: State, tx: Tx, key: (Int, Int), entry: Entry?) -> Boo
 pub fn is_measured_truly(before: State, tx: Tx, key: (Int, Int), entry: Entry?) -> Bool {
   sale = new_sale(before, key, entry) else return true
   sale == sale_for(before.catalog.history_of(key.0), sale.price, tx.now, sale.closes)
+}
+
+// ## An opened offer's sale, which is kept both in the offer and in the history
+
+// When a sale begins or is cut short in the history, the same happens in one of the item's offers.
+// That uses up its approval, so it can't open again.
+pub fn is_kept_in_an_offer(
+  before: State,
+  after: State,
+  tx: Tx,
+  key: (Int, Int),
+  entry: Entry?,
+) -> Bool {
+  (begun, ended) = (new_sale(before, key, entry), ended_sale(before, tx, key, entry))
+  if begun is none and ended is none { return true }
+
+  kept = if ended is some(sale) { some(Sale { ..sale, closes: tx.now }) } else { begun }
+  any_sale_became(before.offers, after.offers, key.0, ended, kept)
+}
+
+fn any_sale_became(before: Offers, after: Offers, item_id: Int, was: Sale?, kept: Sale?) -> Bool {
+  claim every key: OfferKey {
+    if key.0 == item_id
+        and before.row(key) is not none
+        and sale_in(before.row(key)) == was
+        and sale_in(after.row(key)) == kept {
+      result
+    }
+  }
+
+  before.all().under(item_id).keys().any(key => {
+    sale_in(before.get(key)) == was and sale_in(after.get(key)) == kept
+  })
+}
+
+// An offer's sale can only begin, on its own terms, or be cut short. Either adds to the history.
+pub fn is_kept_in_the_history(
+  before: State,
+  after: State,
+  tx: Tx,
+  item_id: Int,
+  old_row: Private<Offer>?,
+  new_row: Private<Offer>?,
+) -> Bool {
+  sale = sale_in(new_row) else return true
+  was = inside(old_row) else return false
+  entry_key = (item_id, before.catalog.prices.count_under(item_id))
+  entry = after.catalog.prices.get(entry_key) else return false
+  if was.status is :opened(running) {
+    return ended_sale(before, tx, entry_key, entry) == running
+      and sale == Sale { ..running, closes: tx.now }
+  }
+
+  new_sale(before, entry_key, entry) == sale
+    and (sale.price, sale.closes) == (was.terms.price, was.terms.closes)
+    and was.terms.opens <= tx.now
+}
+
+// Once it's due, an approved offer opens if it can, and only lapses if it can't.
+pub fn opens_if_it_can(
+  before: State,
+  tx: Tx,
+  item_id: Int,
+  old_row: Private<Offer>?,
+  new_row: Private<Offer>?,
+) -> Bool {
+  Offer { terms, status } = inside(new_row) else return true
+  if status is not (:opened(_) | :lapsed(_)) or sale_in(old_row) is not none { return true }
+
+  latest =
+    previous_entry(before, (item_id, before.catalog.prices.count_under(item_id))) else return false
+  can_open = tx.now < terms.closes
+    and terms.price < latest.regular
+    and latest.sale_at(tx.now) is none
+    and before.catalog.items.get(item_id)?.retired is none
+  terms.opens <= tx.now and (status is :opened(_)) == can_open
 }

@@ -4,11 +4,12 @@ import server/backend { Tx, User }
 import server/jobs
 import server/private_rows
 import ../share/forecast { Terms }
-import ../share/history { sale_for }
+import ../share/history { Sale, sale_for }
 import ./catalog { Catalog }
 import ./offer { Offer, OfferKey }
 import ./offer_views { Proposal, to_decide }
 import ./state { State, database }
+import ./validity { is_valid }
 
 // Opens each approved offer at its time, until the server stops.
 pub fn open_when_due() {
@@ -30,6 +31,9 @@ fn open(edit db: State, edit tx: Tx, key: OfferKey) {
   sale = sale_for(db.catalog.history_of(item_id), terms.price, tx.now, terms.closes)
   db.catalog.record(item_id, tx.now, db.catalog.latest(item_id).regular, sale)
   db.replace_offer(key, Offer { terms, status: :opened(sale) })
+  prove if is_valid(old db) { is_valid(db) } by {
+    validity.opened_sales_agree(old db, db, key, tx.now)
+  }
 }
 
 fn obstacle(catalog: Catalog, item_id: Int, terms: Terms, now: Moment) -> Text? {
@@ -46,10 +50,14 @@ fn obstacle(catalog: Catalog, item_id: Int, terms: Terms, now: Moment) -> Text? 
 
 // Ends a running offer early. The price that it showed stays in the history.
 export mutation end(user: User, edit db: State, edit tx: Tx, seen: Seen<Proposal>) {
-  var offer = to_decide(db, user, seen, :end, tx.now)
-  if edit offer.status is :opened(sale) { sale.closes = tx.now }
-  db.replace_offer(seen.value.key(), offer)
+  key = seen.value.key()
+  offer = to_decide(db, user, seen, :end, tx.now)
+  :opened(sale) = offer.status else panic("only a running offer can be ended")
+  latest = db.catalog.latest(key.0)
+  db.catalog.record(key.0, tx.now, latest.regular, none)
+  db.replace_offer(key, Offer { ..offer, status: :opened(Sale { ..sale, closes: tx.now }) })
 
-  item_id = seen.value.item_id
-  db.catalog.record(item_id, tx.now, db.catalog.latest(item_id).regular, none)
+  prove if is_valid(old db) { is_valid(db) and identical(latest.sale, some(sale)) } by {
+    validity.ended_sales_agree(old db, db, key, tx.now)
+  }
 }

@@ -34,7 +34,10 @@ pub fn State.phase_of(self, key: OfferKey, offer: Offer, now: Moment) -> Phase {
   offer.phase(now)
 }
 
-pub fn State.replace_offer(edit self, key: OfferKey, offer: Offer) {
+pub inline fn State.replace_offer(edit self, key: OfferKey, offer: Offer) {
+  claim identical(row_rules.inside(@offers.row(key)), some(offer))
+  claim @offers.differs_only_at(old @offers, key)
+
   stored = @offers.get(key) else panic("the caller has just read it")
   @offers.put(key, Private(stored.owner, offer))
 }
@@ -172,6 +175,25 @@ pub State is saved_state.Stored {
 
     tx.guard_rule("only its seller or a manager ends a sale", enders)
 
+    in_offer = prices.all_changes(before.catalog.prices, (key, _, entry) => {
+      row_rules.is_kept_in_an_offer(before, after, tx, key, entry)
+    })
+
+    tx.guard_rule("a sale begins and ends in its offer too", in_offer)
+
+    in_history = offers.all_changes(before.offers, (key, old_row, new_row) => {
+      row_rules.is_kept_in_the_history(before, after, tx, key.0, old_row, new_row)
+    })
+
+    tx.guard_rule("an offer's sale is the one in the history", in_history)
+
+    lapses = offers.all_changes(before.offers, (key, old_row, new_row) => {
+      row_rules.opens_if_it_can(before, tx, key.0, old_row, new_row)
+    })
+
+    kept_lapses = tx.keeps_rule("a due offer opens if it can, and otherwise lapses", lapses)
+    proved require kept_lapses
+
     // One item without these would take down the whole board.
     complete = items.all_changes(before.catalog.items, (id, old_item, new_item) => {
       if old_item is not none { return true }
@@ -184,6 +206,9 @@ pub State is saved_state.Stored {
     // These proofs rest on the invariants. Only a test that breaks a rule on purpose skips them.
     if not tx.skips_proof {
       proved require if is_valid(before) { enders }
+      proved require if is_valid(before) { in_offer }
+      proved require if is_valid(before) { in_history }
+      proof validity.untouched_sales_agree(before, after)
       proved require if is_valid(before) { is_valid(after) }
     }
   }
@@ -199,7 +224,10 @@ pub State is saved_state.Stored {
     in_order = is_under_way or validity.check_order(after.catalog)
     checks.guard_rule("a history is in order, with no gaps", in_order)
 
-    proved require if is_valid(before) and checks.have_passed() and owners and in_order {
+    sales = is_under_way or validity.check_sales(after)
+    checks.guard_rule("a running offer has its item's latest sale", sales)
+
+    proved require if is_valid(before) and checks.have_passed() and owners and in_order and sales {
       is_valid(after)
     }
   }

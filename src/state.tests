@@ -149,6 +149,7 @@ test "a manager approves just what was submitted" {
 fn open_sale(edit db: State, price: Int, closing_day: Int, lowest_before: Int = 100_000) {
   sale = Sale { price, lowest_before, opened: day(today), closes: day(closing_day) }
   db.catalog.record(1, day(today), 100_000, sale)
+  set_status(edit db, :opened(sale))
 }
 
 test "an offer opens as approved, and never early" {
@@ -161,6 +162,7 @@ test "an offer opens as approved, and never early" {
 test "an item has one offer running at a time" {
   var running = sample_state()
   open_sale(edit running, 90_000, 41)
+  set_status(edit running, :approved)
   expect broken_from(running, "", db => open_sale(edit db, 80_000, 43))
     == "an item has one offer running at a time"
 }
@@ -267,6 +269,55 @@ test "only its seller or a manager ends a sale" {
   expect broken_from(running, user_id, role, db => end_sale(edit db)) == movers_rule
   expect broken_from(running, user_id, role, db => end_in_history(edit db))
     == "only its seller or a manager ends a sale"
+}
+
+// ## A sale's two copies
+
+const in_offer_rule = "a sale begins and ends in its offer too"
+const in_history_rule = "an offer's sale is the one in the history"
+
+test "opening an offer uses up its approval, and saves the same sale twice" {
+  // An offer that was left approved could be opened again.
+  left: offer.Status = each(:approved, :opened(Sale { ..rice_sale, lowest_before: 200_000 }))
+  found = broken("", db => {
+    open_sale(edit db, 80_000, 43)
+    set_status(edit db, left)
+  })
+
+  expect found == in_offer_rule
+  expect broken_by_step("", 0, :approved, :opened(rice_sale)) == in_history_rule
+}
+
+test "one offer's sale isn't saved in another" {
+  found = broken("", db => {
+    db.catalog.record(1, day(today), 100_000, rice_sale)
+    db.offers.put((1, 2), anns_offer(50, 70_000, :opened(rice_sale)))
+  })
+
+  expect found == in_history_rule
+}
+
+test "a running sale can only be cut short, and in both places at once" {
+  expect broken_from(running_state(), "ann", db => end_in_history(edit db)) == in_offer_rule
+  expect broken_from(running_state(), "ann", db => end_in_offer(edit db)) == in_history_rule
+
+  changed =
+    each(Sale { ..rice_sale, closes: day(60) }, Sale { ..rice_sale, lowest_before: 200_000 })
+  expect broken_from(running_state(), "ann", db => set_status(edit db, :opened(changed)))
+    == in_history_rule
+}
+
+test "a due offer opens if it can, and otherwise lapses" {
+  rule = "a due offer opens if it can, and otherwise lapses"
+  expect broken_by_step(each("", "bo"), 0, :approved, :lapsed("No reason.")) == rule
+
+  var retired = sample_state()
+  retired.catalog.items.put(1, Item { ..rice, retired: day(1) })
+  expect broken_from(retired, "", db => set_status(edit db, :lapsed("Retired."))) is none
+  expect broken_from(retired, "", db => open_sale(edit db, 80_000, 43)) == rule
+
+  not_due = anns_offer(50, 70_000, :lapsed("Retired."))
+  expect broken_from(retired, "", db => db.offers.put((1, 2), not_due)) == rule
 }
 
 // With no item in `before`, the invariants are tried as they are at a start.

@@ -1,23 +1,49 @@
 import server/private_rows { Private }
 import ../share/forecast { three_days_from }
-import ../share/history { day, regular }
+import ../share/history { Sale, day, regular }
 import ./catalog { Item }
 import ./offer { Offer }
 
+const rice = Item { seller_id: "ann", name: "Rice", kind: :staples }
+
 test "an offer's owner has to sell its item" {
   var db = State {}
-  db.catalog.items.insert(1, Item { seller_id: "ann", name: "Rice", kind: :staples })
+  db.catalog.items.insert(1, rice)
   (owner, item_id) = (each("ann", "bo"), each(1, 2))
   db.offers.insert((item_id, 1), Private(owner, Offer { terms: three_days_from(40, 80_000) }))
   expect check_owners(db) == (owner == "ann" and item_id == 1)
 }
 
-test "a history has to be numbered from 0, with no gaps, and oldest first" {
+test "a history has to be an item's, numbered from 0, with no gaps, and oldest first" {
   var catalog = Catalog {}
   for item_id in [1, 2, 1] { catalog.record(item_id, day(5), 100_000, none) }
+  expect not check_order(catalog)
+  for id in [1, 2] { catalog.items.insert(id, rice) }
   expect check_order(catalog)
 
   (place, dated) = each((-1, 0), (3, 6), (2, 4))
   catalog.prices.put((1, place), regular(dated, 50_000))
   expect not check_order(catalog)
+}
+
+const running = Sale { price: 80_000, lowest_before: 100_000, opened: day(40), closes: day(43) }
+
+// The item's last entry is on day 40.
+fn sales_pass(in_history: Sale?, in_offers: [Sale]) -> Bool {
+  var db = State {}
+  db.catalog.record(1, day(40), 100_000, in_history)
+  for i, sale in in_offers {
+    offer = Offer { terms: three_days_from(40, 80_000), status: :opened(sale) }
+    db.offers.insert((1, i + 1), Private("ann", offer))
+  }
+
+  check_sales(db)
+}
+
+test "a running offer has to be its item's only one, and have its latest sale" {
+  ended = Sale { ..running, closes: day(40) }
+  expect sales_pass(running, [ended, running]) and sales_pass(none, [ended])
+  expect not sales_pass(none, [running])
+  expect not sales_pass(running, [running, running])
+  expect not sales_pass(running, [Sale { ..running, lowest_before: 200_000 }])
 }
