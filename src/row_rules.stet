@@ -3,7 +3,7 @@
 import server/private_rows { Private }
 import server/saved_state { Tx }
 import ../share/history { Entry, Sale, sale_for }
-import ./catalog { Item }
+import ./catalog { Catalog, Item }
 import ./offer { Offer, OfferKey, Offers, Status }
 import ./roles { Role }
 import ./state { State }
@@ -151,6 +151,20 @@ pub fn opens_alone(before: State, tx: Tx, key: (Int, Int), entry: Entry?) -> Boo
 pub fn is_measured_truly(before: State, tx: Tx, key: (Int, Int), entry: Entry?) -> Bool {
   sale = new_sale(before, key, entry) else return true
   sale == sale_for(before.catalog.history_of(key.0), sale.price, tx.now, sale.closes)
+}
+
+// An entry that only repeated the last would tell everyone that something hidden had happened.
+pub fn is_news(before: State, tx: Tx, key: (Int, Int), entry: Entry?) -> Bool {
+  entry?.regular != previous_entry(before, key)?.regular
+    or new_sale(before, key, entry) is not none
+    or ended_sale(before, tx, key, entry) is not none
+}
+
+pub inline fn is_same_catalog(before: Catalog, after: Catalog) -> Bool {
+  Catalog { shops, items, prices } = after  // A new table won't compile until it's listed here.
+  shops.all_changes(before.shops, (_, _, _) => false)
+    and items.all_changes(before.items, (_, _, _) => false)
+    and prices.all_changes(before.prices, (_, _, _) => false)
 }
 
 // ## An opened offer's sale, which is kept both in the offer and in the history

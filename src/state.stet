@@ -194,6 +194,17 @@ pub State is saved_state.Stored {
     kept_lapses = tx.keeps_rule("a due offer opens if it can, and otherwise lapses", lapses)
     proved require kept_lapses
 
+    unseen = offers.all_changes(before.offers, (_, _, row) => row_rules.sale_in(row) is not none)
+      or row_rules.is_same_catalog(before.catalog, catalog)
+    kept_unseen = tx.keeps_rule("an unopened offer leaves the catalog alone", unseen)
+    proved require kept_unseen
+
+    news = prices.all_changes(before.catalog.prices, (key, _, entry) => {
+      row_rules.is_news(before, tx, key, entry)
+    })
+
+    tx.guard_rule("an entry has a new price, or begins or ends a sale", news)
+
     // One item without these would take down the whole board.
     complete = items.all_changes(before.catalog.items, (id, old_item, new_item) => {
       if old_item is not none { return true }
@@ -208,6 +219,7 @@ pub State is saved_state.Stored {
       proved require if is_valid(before) { enders }
       proved require if is_valid(before) { in_offer }
       proved require if is_valid(before) { in_history }
+      proved require if is_valid(before) { news }
       proof validity.untouched_sales_agree(before, after)
       proved require if is_valid(before) { is_valid(after) }
     }

@@ -271,6 +271,33 @@ test "only its seller or a manager ends a sale" {
     == "only its seller or a manager ends a sale"
 }
 
+test "an unopened offer leaves the catalog alone" {
+  table_name = each("shops", "items", "prices")
+  var before = sample_state()
+  before.catalog.shops.remove("ann")
+  found = broken_from(before, "ann", db => {
+    db.offers.put((1, 9), anns_offer(50, 80_000, :draft))
+    match table_name {
+      "shops" => db.catalog.shops.put("ann", Shop { name: "Toko Ann", city: "Solo" })
+      "items" => db.catalog.items.put(1, Item { ..rice, description: "On sale soon" })
+      else => db.catalog.record(1, day(today), 200_000, none)
+    }
+  })
+
+  expect found == "an unopened offer leaves the catalog alone"
+}
+
+test "nobody adds an entry that only repeats the last" {
+  (rule, user_id) = ("an entry has a new price, or begins or ends a sale", each("ann", "bo", ""))
+  var closed = sample_state()
+  closed.catalog.record(1, day(5), 100_000, Sale { ..rice_sale, opened: day(5), closes: day(8) })
+  for before in [sample_state(), running_state(), closed] {
+    sale = before.catalog.latest(1).sale
+    expect broken_from(before, user_id, db => db.catalog.record(1, day(today), 100_000, sale))
+      == rule
+  }
+}
+
 // ## A sale's two copies
 
 const in_offer_rule = "a sale begins and ends in its offer too"
