@@ -28,7 +28,38 @@ pub data Listing {
   sale: Sale?,
 }
 
+// Whether this has the price and the sale that its item's last entry gives for that moment. A badge
+// is worked out from the sale alone.
+pub spec fn Listing.is_true_to(self, catalog: Catalog, now: Moment) -> Bool {
+  opaque
+  last = catalog.last_entry(@id) else return false
+  if last.sale is some(sale) and now < sale.closes {
+    @sale == sale and @price == sale.price
+  } else {
+    @sale is none and @price == last.regular
+  }
+}
+
+// So what's on the screen is what the history will say was shown, and later badges count it. That
+// leaves out a clock that has been set back to before the last entry.
+pub proof fn the_history_has_what_is_listed(
+  catalog: Catalog,
+  listing: Listing,
+  entries: [Entry],
+  now: Moment,
+) {
+  require catalog.is_in_order() and catalog.is_history_of(listing.id, entries)
+  require listing.is_true_to(catalog, now) and every entry in entries { entry.at <= now }
+  claim history.was_shown(entries, listing.price, now)
+  claim listing.sale == entries.last()?.sale_at(now)
+
+  prove entries.get(entries.size - 1) == catalog.prices.row((listing.id, entries.size - 1))
+  prove entries.last() == catalog.last_entry(listing.id)
+}
+
 pub fn Listing.new(catalog: Catalog, id: Int, item: Item, now: Moment) -> Listing {
+  claim result.id == id and result.is_true_to(catalog, now)
+
   shop = catalog.shops.get(item.seller_id) else panic("listing an item takes a shop")
   latest = catalog.latest(id)
   Listing {
@@ -56,6 +87,8 @@ fn Listing.matches(self, category: Category?, words: [Text]) -> Bool {
 pub data Card { listing: Listing, trend: List<Int> }
 
 pub fn Card.new(catalog: Catalog, listing: Listing, now: Moment) -> Card {
+  claim identical(result.listing, listing)
+
   Card { listing, trend: daily_lows(catalog.history_of(listing.id), now) + [listing.price] }
 }
 
@@ -75,9 +108,13 @@ pub data Board { cards: List<Card>, count: Int, badge_count: Int, page: Size, pa
 const page_size = 24
 
 pub fn Board.new(catalog: Catalog, filter: Filter, now: Moment) -> Board {
+  claim every card in result.cards { card.listing.is_true_to(catalog, now) }
+
   words = filter.search.words().list().map(word => text_search.fold(word))
   var found = List<Listing>()
   for row in catalog.items.all().reversed() {
+    invariant every listing in found { listing.is_true_to(catalog, now) }
+
     if row.value().retired is not none { continue }
     listing = Listing(catalog, row.key(), row.value(), now)
     if listing.matches(filter.category, words) { found.push(listing) }

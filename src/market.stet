@@ -35,9 +35,18 @@ pub fn ItemPage.new(catalog: Catalog, id: Int, now: Moment) -> ItemPage {
 }
 
 export query browse(_user: User?, db: State, now: Now, filter: Filter) -> Board by anyone {
+  claim succeeds and every card in result.cards { card.listing.is_true_to(db.catalog, now) }
+
   Board(db.catalog, filter, now)
 }
 
 export query item(_user: User?, db: State, now: Now, id: Int) -> ItemPage by anyone {
+  claim succeeds == (db.catalog.items.row(id) is some(saved) and saved.retired is none)
+  claim if succeeds {
+    result.listing.id == id and result.listing.is_true_to(db.catalog, now)
+  }
+
+  claim if succeeds and db.catalog.is_in_order() { db.catalog.is_history_of(id, result.history) }
+
   ItemPage(db.catalog, id, now)
 }

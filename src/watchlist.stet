@@ -2,6 +2,7 @@
 import server/backend { Now, Tx, User }
 import ./access
 import ./board { Card, Listing }
+import ./catalog { Catalog }
 import ./state { State, Watch }
 
 // `price_then` is what the item cost when the member began watching it.
@@ -9,10 +10,22 @@ pub data Watched { card: Card, price_then: Int, since: Moment }
 
 // The newest come first.
 export query list(user: User, db: State, now: Now) -> List<Watched> {
+  claim if succeeds {
+    every watched in result { watched.card.listing.is_true_to(db.catalog, now) }
+  }
+
+  with_cards(db.catalog, access.own_watches(db, user), now)
+}
+
+fn with_cards(catalog: Catalog, watches: [(Int, Watch)], now: Moment) -> List<Watched> {
+  claim if succeeds {
+    every watched in result { watched.card.listing.is_true_to(catalog, now) }
+  }
+
   var found = List<Watched>()
-  for (id, watch) in access.own_watches(db, user) {
-    if db.catalog.is_retired(id) { continue }
-    card = Card(db.catalog, Listing(db.catalog, id, db.catalog.item(id), now), now)
+  for (id, watch) in watches {
+    if catalog.is_retired(id) { continue }
+    card = Card(catalog, Listing(catalog, id, catalog.item(id), now), now)
     found.push(Watched { card, price_then: watch.price, since: watch.since })
   }
 
