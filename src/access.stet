@@ -4,7 +4,7 @@ import calls
 import server/backend { User }
 import server/private_rows { Private }
 import ./catalog { Item }
-import ./offer { Offer, OfferKey, Phase }
+import ./offer { Offer, OfferKey, Phase, phase_of }
 import ./roles { Role }
 import ./row_rules
 import ./state { State, Watch }
@@ -100,20 +100,23 @@ pub fn offer(db: State, user: User, key: OfferKey) -> Offer {
   fail calls.not_found("There's no such offer, or its seller has withdrawn it.")
 }
 
-pub fn offers_on(db: State, user: User, item_id: Int) -> List<(OfferKey, Offer)> {
+// Those of one item's offers that a user may see.
+pub type ItemOffers = List<(OfferKey, Offer)>
+
+pub fn offers_on(db: State, user: User, item_id: Int) -> ItemOffers {
   db.offers.all()
     .under(item_id)
     .to_list()
     .filter_map(((key, stored)) => (key, try readable(db, user, stored)))
 }
 
-pub fn visible_offers(db: State, user: User) -> List<(OfferKey, Offer)> {
+pub fn visible_offers(db: State, user: User) -> List<ItemOffers> {
   item_ids = match standing(db, user) {
     :manager => db.catalog.items.all().keys()
     else => own_item_ids(db, user)
   }
 
-  item_ids.flat_map(id => offers_on(db, user, id))
+  item_ids.map(id => offers_on(db, user, id))
 }
 
 pub type Action = revise | submit | cancel | approve | send_back | end
@@ -135,8 +138,7 @@ table suits(action: Action, phase: Phase) -> Bool {
 }
 
 // The page draws a button for each of these.
-pub fn allowed_actions(db: State, user: User, phase: Phase) -> List<Action> {
-  who = standing(db, user)
+pub fn allowed_actions(who: Standing, phase: Phase) -> List<Action> {
   Action.all.filter(action => is_for(action, who) and suits(action, phase))
 }
 
@@ -177,7 +179,7 @@ pub fn offer_to(action: Action, db: State, user: User, key: OfferKey, now: Momen
     fail calls.forbidden("Only {who} can do that.")
   }
 
-  phase = db.phase_of(key, found, now)
+  phase = phase_of(db.catalog, key, found, now)
   if not suits(action, phase) {
     fail calls.invalid("That can't be done now, since the offer's status is “{phase.label}”.")
   }

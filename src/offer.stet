@@ -4,6 +4,7 @@ import server/private_rows { Private }
 import server/store
 import ../share/forecast { Terms }
 import ../share/history { Sale }
+import ./catalog { Catalog }
 
 pub type Reason = Text
   where not it.is_blank() and it.char_count() <= 400,
@@ -59,6 +60,12 @@ pub fn Offer.phase(self, now: Moment) -> Phase {
     :lapsed(_) => :missed
     :canceled => :canceled
   }
+}
+
+// Taking an item off the board cancels its offers that haven't opened.
+pub fn phase_of(catalog: Catalog, key: OfferKey, offer: Offer, now: Moment) -> Phase {
+  if catalog.is_retired(key.0) and offer.status is not :opened(_) { return :canceled }
+  offer.phase(now)
 }
 
 // Whether this offer holds any of the time that `other` asks for. A draft holds none.

@@ -4,10 +4,11 @@ import server/backend { Now, User }
 import ../share/findings { Finding }
 import ../share/forecast { Forecast, Terms }
 import ../share/history { Entry, Sale }
-import ./access { Action }
+import ./access { Action, ItemOffers, Standing }
 import ./board { Listing }
+import ./catalog { Catalog }
 import ./market
-import ./offer { Offer, OfferKey, Phase }
+import ./offer { Offer, OfferKey, Phase, phase_of }
 import ./state { State }
 
 // All that a decision on an offer depends on. The page sends this back with the decision, which is
@@ -39,27 +40,55 @@ pub data OfferPage { offer: ShownOffer, history: List<Entry>, as_of: Moment }
 
 // A seller gets their own offers, and a manager all that have been submitted.
 export query list(user: User, db: State, now: Now) -> List<ShownOffer> {
-  access.visible_offers(db, user).map(((key, offer)) => shown(db, user, key, offer, now))
+  all_shown(db.catalog, access.standing(db, user), access.visible_offers(db, user), now)
 }
 
 export query on_item(user: User, db: State, now: Now, item_id: Int) -> List<ShownOffer> {
-  access.offers_on(db, user, item_id).map(((key, offer)) => shown(db, user, key, offer, now))
+  each_shown(db.catalog, access.standing(db, user), access.offers_on(db, user, item_id), now)
 }
 
 export query one(user: User, db: State, now: Now, item_id: Int, number: Int) -> OfferPage {
   key = (item_id, number)
   offer = access.offer(db, user, key)
+  visible = access.offers_on(db, user, item_id)
   OfferPage {
-    offer: shown(db, user, key, offer, now),
-    history: forecast_of(db, user, key, offer, now).entries,
+    offer: shown(db.catalog, access.standing(db, user), visible, key, offer, now),
+    history: forecast_of(db.catalog, visible, key, offer, now).entries,
     as_of: market.as_of(now),
   }
 }
 
-pub fn shown(db: State, user: User, key: OfferKey, offer: Offer, now: Moment) -> ShownOffer {
+// These are given only the Catalog and the offers that the user may see, so no other offer can
+// affect a screen.
+fn all_shown(
+  catalog: Catalog,
+  who: Standing,
+  by_item: [ItemOffers],
+  now: Moment,
+) -> List<ShownOffer> {
+  by_item.flat_map(visible => each_shown(catalog, who, visible, now))
+}
+
+fn each_shown(
+  catalog: Catalog,
+  who: Standing,
+  visible: ItemOffers,
+  now: Moment,
+) -> List<ShownOffer> {
+  visible.map(((key, offer)) => shown(catalog, who, visible, key, offer, now))
+}
+
+fn shown(
+  catalog: Catalog,
+  who: Standing,
+  visible: ItemOffers,
+  key: OfferKey,
+  offer: Offer,
+  now: Moment,
+) -> ShownOffer {
   (item_id, number) = key
-  Forecast { entries, regular, sale } = forecast_of(db, user, key, offer, now)
-  phase = db.phase_of(key, offer, now)
+  Forecast { entries, regular, sale } = forecast_of(catalog, visible, key, offer, now)
+  phase = phase_of(catalog, key, offer, now)
   ShownOffer {
     proposal: Proposal {
       item_id,
@@ -69,34 +98,38 @@ pub fn shown(db: State, user: User, key: OfferKey, offer: Offer, now: Moment) ->
       regular,
       lowest_before: sale.lowest_before,
     },
-    listing: Listing(db.catalog, item_id, db.catalog.item(item_id), now),
+    listing: Listing(catalog, item_id, catalog.item(item_id), now),
     sale,
     findings: findings.of(entries, sale),
     note: match offer.status {
       :sent_back(reason) => reason
       :lapsed(reason) => reason
-      _ if db.catalog.is_retired(item_id) => "The item was taken off the board."
+      _ if catalog.is_retired(item_id) => "The item was taken off the board."
       else => ""
     },
-    actions: access.allowed_actions(db, user, phase),
+    actions: access.allowed_actions(who, phase),
   }
 }
 
-fn forecast_of(db: State, user: User, key: OfferKey, offer: Offer, now: Moment) -> Forecast {
-  entries = db.catalog.history_of(key.0)
+fn forecast_of(
+  catalog: Catalog,
+  visible: ItemOffers,
+  key: OfferKey,
+  offer: Offer,
+  now: Moment,
+) -> Forecast {
+  entries = catalog.history_of(key.0)
   if offer.status is :opened(sale) {
     opening = entries.first_where(entry => entry.sale?.opened == sale.opened)
       else panic("opening an offer records its sale")
     return Forecast { regular: opening.regular, entries, sale }
   }
 
-  Forecast(entries, approved_terms(db, user, key.0), offer.terms, market.as_of(now))
+  Forecast(entries, approved_terms(visible), offer.terms, market.as_of(now))
 }
 
-fn approved_terms(db: State, user: User, item_id: Int) -> List<Terms> {
-  access.offers_on(db, user, item_id)
-    .filter(((_, offer)) => offer.status is :approved)
-    .map(((_, offer)) => offer.terms)
+fn approved_terms(visible: ItemOffers) -> List<Terms> {
+  visible.filter(((_, offer)) => offer.status is :approved).map(((_, offer)) => offer.terms)
 }
 
 // Returns the offer that the user is deciding on, if they may, and if it's still as they saw it.
@@ -115,6 +148,7 @@ pub fn to_decide(
 
   key = seen.value.key()
   offer = access.offer_to(action, db, user, key, now)
-  seen.check_unchanged(shown(db, user, key, offer, now).proposal)
+  (who, visible) = (access.standing(db, user), access.offers_on(db, user, key.0))
+  seen.check_unchanged(shown(db.catalog, who, visible, key, offer, now).proposal)
   offer
 }

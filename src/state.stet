@@ -6,7 +6,7 @@ import server/saved_state
 import server/store
 import ../share/rupiah { Rupiah }
 import ./catalog { Catalog }
-import ./offer { Offer, OfferKey, Offers, Phase }
+import ./offer { Offer, OfferKey, Offers }
 import ./roles { Role }
 import ./row_rules
 import ./validity { is_valid }
@@ -27,12 +27,6 @@ pub type State {
 }
 
 pub State is store.Tables
-
-// Taking an item off the board cancels its offers that haven't opened.
-pub fn State.phase_of(self, key: OfferKey, offer: Offer, now: Moment) -> Phase {
-  if @catalog.is_retired(key.0) and offer.status is not :opened(_) { return :canceled }
-  offer.phase(now)
-}
 
 pub inline fn State.replace_offer(edit self, key: OfferKey, offer: Offer) {
   claim identical(row_rules.inside(@offers.row(key)), some(offer))
