@@ -70,19 +70,40 @@ pub fn item_to_retire(db: State, user: User, id: Int) -> Item {
 
 pub fn watch_key(user: User, item_id: Int) -> (Text, Int) { (user.id, item_id) }
 
+// Whether these are all of the user's watches and no others, in the order of their items' ids.
+pub spec fn are_own_watches(db: State, user: User, found: [(Int, Watch)]) -> Bool {
+  opaque
+  (every i in 1..found.size { found[i - 1].0 < found[i].0 })
+    and (every (id, watch) in found { identical(db.watches.row((user.id, id)), some(watch)) })
+    and every id: Int {
+      db.watches.row((user.id, id)) is none or any row in found { row.0 == id }
+    }
+}
+
 // Each comes with its item's id.
 pub fn own_watches(db: State, user: User) -> List<(Int, Watch)> {
-  db.watches.all().under(user.id).map(row => (row.key().1, row.value()))
+  claim are_own_watches(db, user, result)
+
+  db.watches.all().under(user.id).to_list().map(((key, watch)) => (key.1, watch))
 }
 
 // ## Offers
+
+// All that the user may know of the offer with this key.
+pub spec fn known_offer(db: State, user: User, key: OfferKey) -> Offer? {
+  opaque
+  saved = try row_rules.inside(db.offers.row(key))
+  is_owner = db.offers.row(key)?.owner == user.id
+  is_manager = user.role >= Role.manager.rank() and db.catalog.shops.row(user.id) is none
+  if is_owner or (is_manager and saved.status is not (:draft | :canceled)) { saved } else { none }
+}
 
 // Returns the offer if the user may see it.
 pub fn readable(db: State, user: User, stored: Private<Offer>) -> Offer? {
   claim if result is some(found) and stored.owner != user.id {
     user.role >= Role.manager.rank()
       and not db.catalog.shops.has(user.id)
-      and found.status is not :draft
+      and found.status is not (:draft | :canceled)
   }
 
   inside = try stored.read(private_rows.read_as(stored.owner))
@@ -93,6 +114,12 @@ pub fn readable(db: State, user: User, stored: Private<Offer>) -> Offer? {
 
 // A hidden offer gets the same answer as one that doesn't exist.
 pub fn offer(db: State, user: User, key: OfferKey) -> Offer {
+  claim if succeeds {
+    identical(known_offer(db, user, key), some(result))
+  } else {
+    known_offer(db, user, key) is none
+  }
+
   if db.offers.get(key) is some(stored) and readable(db, user, stored) is some(found) {
     return found
   }
@@ -103,20 +130,53 @@ pub fn offer(db: State, user: User, key: OfferKey) -> Offer {
 // Those of one item's offers that a user may see.
 pub type ItemOffers = List<(OfferKey, Offer)>
 
-pub fn offers_on(db: State, user: User, item_id: Int) -> ItemOffers {
-  db.offers.all()
-    .under(item_id)
-    .to_list()
-    .filter_map(((key, stored)) => (key, try readable(db, user, stored)))
+// Whether these are all of those and no others, in order.
+pub spec fn are_offers_on(db: State, user: User, item_id: Int, found: [(OfferKey, Offer)]) -> Bool {
+  opaque
+  (every i in 1..found.size { found[i - 1].0.1 < found[i].0.1 })
+    and (every (key, saved) in found {
+      key.0 == item_id and identical(known_offer(db, user, key), some(saved))
+    })
+    and every key: OfferKey {
+      key.0 != item_id or known_offer(db, user, key) is none or any row in found { row.0 == key }
+    }
 }
 
-pub fn visible_offers(db: State, user: User) -> List<ItemOffers> {
-  item_ids = match standing(db, user) {
+pub fn offers_on(db: State, user: User, item_id: Int) -> ItemOffers {
+  claim are_offers_on(db, user, item_id, result)
+
+  rows = db.offers.all().under(item_id).to_list()
+  var found = ItemOffers()
+  for done, (key, stored) in rows {
+    invariant every row in found { done > 0 and row.0.1 <= rows[done - 1].0.1 }
+    invariant every i in 1..found.size { found[i - 1].0.1 < found[i].0.1 }
+    invariant every row in found {
+      row.0.0 == item_id and identical(known_offer(db, user, row.0), some(row.1))
+    }
+
+    invariant every i in 0..done {
+      known_offer(db, user, rows[i].0) is none or any row in found { row.0 == rows[i].0 }
+    }
+
+    if readable(db, user, stored) is some(saved) { found.push((key, saved)) }
+  }
+
+  found
+}
+
+pub fn offers_on_each(db: State, user: User, item_ids: [Int]) -> List<ItemOffers> {
+  claim result.size == item_ids.size
+  claim every i in 0..result.size { are_offers_on(db, user, item_ids[i], result[i]) }
+
+  item_ids.map(id => offers_on(db, user, id))
+}
+
+// The items on which the user may see offers.
+pub fn overseen_item_ids(db: State, user: User) -> List<Int> {
+  match standing(db, user) {
     :manager => db.catalog.items.all().keys()
     else => own_item_ids(db, user)
   }
-
-  item_ids.map(id => offers_on(db, user, id))
 }
 
 pub type Action = revise | submit | cancel | approve | send_back | end

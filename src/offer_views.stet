@@ -40,7 +40,8 @@ pub data OfferPage { offer: ShownOffer, history: List<Entry>, as_of: Moment }
 
 // A seller gets their own offers, and a manager all that have been submitted.
 export query list(user: User, db: State, now: Now) -> List<ShownOffer> {
-  all_shown(db.catalog, access.standing(db, user), access.visible_offers(db, user), now)
+  by_item = access.offers_on_each(db, user, access.overseen_item_ids(db, user))
+  all_shown(db.catalog, access.standing(db, user), by_item, now)
 }
 
 export query on_item(user: User, db: State, now: Now, item_id: Int) -> List<ShownOffer> {
