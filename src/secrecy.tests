@@ -1,36 +1,54 @@
-// The proofs cover the two public queries. These scenes cover every route: each is played with a
+// The proofs cover the routes that they list. These scenes cover every route: each is played with a
 // secret and without it, and fails if an outsider is sent anything different.
 import calls { Edit, Seen }
 import server/scenarios { TestClient, anonymous }
 import server/two_worlds
+import ../share/typed_terms { TypedTerms }
 import ./account { joined, signed_in }
-import ./drafting { change_terms, seen_by, submitted, terms }
-import ./listings { list_item }
+import ./drafting { change_terms, drafted, march, seen_by, submitted, terms }
+import ./listings { list_item, reprice }
 import ./main { play }
 import ./offer_views { Proposal }
-import ./review
-import ./sales
+import ./offer { Phase }
+import ./review { approved }
+import ./sales { wait_past }
 import ./shops { seller }
 import ./watchlist
 
 // These are the calls whose arguments `two_worlds` can't make up.
-pub fn guess_at_offers(outsider: TestClient, item_id: Int) {
-  guess = terms(80_000, 5, 8)
-  _ = outsider.post_call(Server.drafting.add(item_id, guess))
-  _ = outsider.post_call(Server.drafting.revise(item_id, 1, Edit.of(guess, guess)))
+fn try_every_step(outsider: TestClient, guess: Proposal) {
+  (seen, typed) = (Seen.of(guess), TypedTerms(guess.terms))
+  _ = outsider.post_call(Server.drafting.add(guess.item_id, typed))
+  _ = outsider.post_call(Server.drafting.revise(guess.item_id, guess.number, Edit.of(typed, typed)))
+  for call in [
+    Server.drafting.submit(seen),
+    Server.drafting.cancel(seen),
+    Server.review.approve(seen),
+    Server.review.send_back(seen, "No."),
+    Server.sales.end(seen),
+  ] {
+    _ = outsider.post_call(call)
+  }
+}
 
-  seen = Seen.of(Proposal {
-    item_id,
-    number: 1,
-    terms: guess.terms(),
-    phase: :scheduled,
+fn proposal(
+  key: OfferKey,
+  typed: TypedTerms,
+  phase: Phase,
+  lowest_before: Int = 100_000,
+) -> Proposal {
+  Proposal {
+    item_id: key.0,
+    number: key.1,
+    terms: typed.terms(),
+    phase,
     regular: 100_000,
-    lowest_before: 100_000,
-  })
+    lowest_before,
+  }
+}
 
-  _ = outsider.post_call(Server.review.approve(seen))
-  _ = outsider.post_call(Server.review.send_back(seen, "No."))
-  _ = outsider.post_call(Server.sales.end(seen))
+pub fn guess_at_offers(outsider: TestClient, item_id: Int) {
+  try_every_step(outsider, proposal((item_id, 1), terms(80_000, 5, 8), :scheduled))
 }
 
 // A rival also makes an item and an offer of their own, to look for a gap in the ids.
@@ -67,6 +85,56 @@ test "no shopper or rival can tell that an approved offer is about to open" with
 
     scenarios.wait(7h)
     probe(budi, rice)
+  })
+}
+
+test "an exact guess tells nothing of an offer at any step, behind one that's running"
+    with scenarios {
+  set_time_limit(5m)
+  two_worlds.run(play, worlds => {
+    (sari, budi, ani, manager) = (seller("sari"), seller("budi"), joined("ani"), signed_in("admin"))
+    rice = list_item(sari, "Rice", 100_000)
+    ani.send(Server.watchlist.add(rice))
+    running = approved(sari, rice, terms(90_000, 2, 4))
+    wait_past(march(2))
+
+    later = terms(80_000, 5, 8)
+    var guesses: List<Proposal> = [proposal(running, terms(90_000, 2, 4), :running)]
+    for i, phase in [Phase.canceled, :sent_back, :draft, :waiting] {
+      guesses.push(proposal((rice, i + 2), later, phase, lowest_before: 90_000))
+    }
+
+    guesses.push(proposal((rice, 6), terms(70_000, 8, 9), :scheduled, lowest_before: 90_000))
+    _ = worlds.secretly(owner: sari, outsiders: [budi, ani, anonymous()], () => {
+      sari.send(Server.drafting.cancel(seen_by(sari, drafted(sari, rice, later))))
+      manager.send(Server.review.send_back(seen_by(manager, submitted(sari, rice, later)), "No."))
+      change_terms(sari, submitted(sari, rice, terms(85_000, 5, 8)), later)
+      _ = submitted(sari, rice, later)
+      last = submitted(sari, rice, terms(70_000, 8, 9))
+      reply = manager.post_call(Server.review.approve(seen_by(manager, last)))
+      expect sari.send(Server.offer_views.list()).map(shown => shown.proposal) == guesses
+      reply
+    })
+
+    for outsider in [budi, ani, anonymous()] {
+      for guess in guesses { try_every_step(outsider, guess) }
+    }
+  })
+}
+
+test "an offer that lapses leaves no trace" with scenarios {
+  set_time_limit(5m)
+  two_worlds.run(play, worlds => {
+    (sari, budi, manager) = (seller("sari"), seller("budi"), signed_in("admin"))
+    rice = list_item(sari, "Rice", 200_000)
+    _ = worlds.secretly(owner: sari, outsiders: [budi, anonymous()], () => {
+      key = submitted(sari, rice, terms(150_000, 2, 8))
+      manager.post_call(Server.review.approve(seen_by(manager, key)))
+    })
+
+    reprice(sari, rice, 100_000)
+    wait_past(march(2))
+    try_every_step(budi, proposal((rice, 1), terms(150_000, 2, 8), :missed))
   })
 }
 
