@@ -1,0 +1,86 @@
+// Everyone tries every step on an offer in each phase. The proofs say what's never allowed, and a
+// server that refused everything would pass those, so this also says what has to be accepted.
+import calls { Edit, Seen }
+import server/scenarios { TestClient }
+import ../share/typed_terms { TypedTerms }
+import ./access { Action }
+import ./account { joined, signed_in }
+import ./drafting { drafted, march, offer_for, seen_by, terms }
+import ./listings { list_item }
+import ./main { play }
+import ./offer_views { Proposal }
+import ./review
+import ./sales { wait_past }
+import ./shops { seller }
+
+fn offer_that_is(phase: Phase, owner: TestClient, manager: TestClient) -> Proposal {
+  key = drafted(owner, list_item(owner, "Rice", 100_000), terms(80_000, 2, 3))
+  if phase is not :draft { owner.send(Server.drafting.submit(seen_by(owner, key))) }
+  seen = seen_by(owner, key)
+  match phase {
+    :sent_back => manager.send(Server.review.send_back(seen, "No."))
+    :canceled => owner.send(Server.drafting.cancel(seen))
+    :scheduled | :running | :ended => manager.send(Server.review.approve(seen))
+    :draft | :waiting | :missed => {}
+  }
+
+  if phase is :running { wait_past(march(2)) }
+  if phase is :ended | :missed { wait_past(march(3)) }
+  offer_for(owner, key).proposal
+}
+
+// Returns the refusal, if there is one.
+fn refusal_of(action: Action, client: TestClient, proposal: Proposal) -> calls.CallError? {
+  (seen, change) = (Seen.of(proposal), Edit.of(TypedTerms(proposal.terms), terms(70_000, 5, 8)))
+  {
+    match action {
+      :revise => _ = client.send(Server.drafting.revise(proposal.item_id, proposal.number, change))
+      :submit => client.send(Server.drafting.submit(seen))
+      :cancel => client.send(Server.drafting.cancel(seen))
+      :approve => client.send(Server.review.approve(seen))
+      :send_back => client.send(Server.review.send_back(seen, "No."))
+      :end => client.send(Server.sales.end(seen))
+    }
+  } catch refusal {
+    return refusal
+  }
+
+  none
+}
+
+type Insider = seller | manager
+
+// The phase that each step leads to, from NOTES.md. Any other step is refused.
+table leads_to(action: Action, who: Insider, phase: Phase) -> Phase? {
+  :revise    | :seller  | :draft or :waiting or :sent_back or :scheduled or :missed => :draft
+  :cancel    | :seller  | :draft or :waiting or :sent_back or :scheduled or :missed => :canceled
+  :submit    | :seller  | :draft or :sent_back   => :waiting
+  :approve   | :manager | :waiting               => :scheduled
+  :send_back | :manager | :waiting or :scheduled => :sent_back
+  :end       | _        | :running               => :ended
+  _          | _        | _                      => none
+}
+
+test "each step is taken by the right person, in the right phase, and by nobody else"
+    with scenarios {
+  set_time_limit(5m)
+  (phase, action, who) = (each(Phase.all), each(Action.all), each(Insider.all))
+  play(() => {
+    (sari, manager) = (seller("sari"), signed_in("admin"))
+    proposal = offer_that_is(phase, sari, manager)
+    expect proposal.phase == phase
+
+    for outsider in [seller("budi"), joined("ani")] {
+      if_missing = refusal_of(action, outsider, Proposal { ..proposal, number: 2 })
+      expect if_missing?.kind == :not_found and refusal_of(action, outsider, proposal) == if_missing
+    }
+
+    expected = leads_to(action, who, phase)
+    refusal = refusal_of(action, if who is :seller { sari } else { manager }, proposal)
+    expect (refusal is none) == (expected is not none)
+
+    // and not a broken rule
+    expect refusal?.kind is none | some(:invalid | :forbidden | :not_found)
+    expect offer_for(sari, proposal.key()).proposal.phase == (expected else phase)
+  })
+}
