@@ -1,3 +1,4 @@
+import tasks
 import server/scenarios { anonymous, checkpoint, kill, move_clock, start, wait }
 import ./account { signed_in }
 import ./board { Listing }
@@ -126,6 +127,20 @@ test "its seller or a manager can end an offer early, and its price still counts
     wait_past(march(3))
     expect sari.send(ending) fails e and e.message.contains("Ended")
     expect on_board(key.0).sale?.badge() == 10
+  })
+}
+
+test "when its seller and a manager end an offer at once, it ends once" with scenarios {
+  play(() => {
+    (sari, manager) = (seller("sari"), signed_in("admin"))
+    key = approved(sari, list_item(sari, "Rice", 100_000), terms(80_000, 2, 9))
+    wait_past(march(2))
+    ending = Server.sales.end(seen_by(sari, key))
+    racing = [sari.new_call(ending), manager.new_call(ending)]
+    replies = simulate(only: [], () => tasks.map_index(racing.size, i => racing[i].send()))
+    expect replies.map(reply => reply.status() / 100).sorted() == [2, 4]
+    expect anonymous().send(Server.market.item(key.0)).history.size == 3
+    expect on_board(key.0).sale is none and offer_for(sari, key).proposal.phase is :ended
   })
 }
 
