@@ -135,13 +135,21 @@ fn new_sale(before: State, key: (Int, Int), entry: Entry?) -> Sale? {
 
 pub fn opens_as_approved(before: State, tx: Tx, key: (Int, Int), entry: Entry?) -> Bool {
   sale = new_sale(before, key, entry) else return true
-  before.offers.all().under(key.0).values().any(stored => {
-    inside(stored) is some(offer)
-      and offer.status is :approved
-      and offer.terms.price == sale.price
-      and offer.terms.closes == sale.closes
-      and offer.terms.opens <= tx.now
-  })
+  has_approval_for(before.offers, key.0, sale, tx.now)
+}
+
+fn has_approval_for(offers: Offers, item_id: Int, sale: Sale, now: Moment) -> Bool {
+  claim every key: OfferKey { if key.0 == item_id and is_approval_for(offers.row(key), sale, now) { result } }
+
+  offers.all().under(item_id).keys().any(key => is_approval_for(offers.get(key), sale, now))
+}
+
+fn is_approval_for(row: Private<Offer>?, sale: Sale, now: Moment) -> Bool {
+  inside(row) is some(offer)
+    and offer.status is :approved
+    and offer.terms.price == sale.price
+    and offer.terms.closes == sale.closes
+    and offer.terms.opens <= now
 }
 
 pub fn opens_alone(before: State, tx: Tx, key: (Int, Int), entry: Entry?) -> Bool {
