@@ -53,8 +53,10 @@ pub proof fn the_history_has_what_is_listed(
   claim history.was_shown(entries, listing.price, now)
   claim listing.sale == entries.last()?.sale_at(now)
 
-  prove entries.get(entries.size - 1) == catalog.prices.row((listing.id, entries.size - 1))
-  prove entries.last() == catalog.last_entry(listing.id)
+  // With no gaps, the entry that `latest` finds by counting is the history's last.
+  prove entries.last() == catalog.last_entry(listing.id) by {
+    prove entries.get(entries.size - 1) == catalog.prices.row((listing.id, entries.size - 1))
+  }
 }
 
 pub fn Listing.new(catalog: Catalog, id: Int, item: Item, now: Moment) -> Listing {

@@ -118,9 +118,6 @@ proof fn places_count_up(rows: [((Int, Int), Entry)]) {
   require every i in 1..rows.size { rows[i - 1].0.1 < rows[i].0.1 }
   require every i in 0..rows.size { 0 <= rows[i].0.1 < rows.size }
   claim every i in 0..rows.size { rows[i].0.1 == i }
-
-  prove every i in 0..rows.size { rows[i].0.1 >= i }
-  prove every i in 0..rows.size { rows[rows.size - 1 - i].0.1 <= rows.size - 1 - i }
 }
 
 pub spec fn Catalog.last_entry(self, item_id: Int) -> Entry? {

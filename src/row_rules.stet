@@ -139,7 +139,9 @@ pub fn opens_as_approved(before: State, tx: Tx, key: (Int, Int), entry: Entry?) 
 }
 
 fn has_approval_for(offers: Offers, item_id: Int, sale: Sale, now: Moment) -> Bool {
-  claim every key: OfferKey { if key.0 == item_id and is_approval_for(offers.row(key), sale, now) { result } }
+  claim every key: OfferKey {
+    if key.0 == item_id and is_approval_for(offers.row(key), sale, now) { result }
+  }
 
   offers.all().under(item_id).keys().any(key => is_approval_for(offers.get(key), sale, now))
 }

@@ -243,22 +243,12 @@ inline fn find_same_offers_on_each(one: State, other: State, user: User, ids: [I
   prove every i in 0..ids.size { identical(a[i], b[i]) } by {
     same_offers(one, other, user, ids[i], a[i], b[i])
   }
-
-  prove identical(a, b)
 }
 
 proof fn same_watches(one: State, other: State, user: User, a: [(Int, Watch)], b: [(Int, Watch)]) {
   require look_alike(one, other, user)
   require access.are_own_watches(one, user, a) and access.are_own_watches(other, user, b)
   claim identical(a, b)
-
-  prove every x in a {
-    any y in b { identical(x, y) }
-  }
-
-  prove every x in b {
-    any y in a { identical(x, y) }
-  }
 
   same_members_sorted(a, b, (x, y) => x.0 < y.0)
 }
@@ -274,14 +264,6 @@ proof fn same_offers(
   require look_alike(one, other, user)
   require access.are_offers_on(one, user, id, a) and access.are_offers_on(other, user, id, b)
   claim identical(a, b)
-
-  prove every x in a {
-    any y in b { identical(x, y) }
-  }
-
-  prove every x in b {
-    any y in a { identical(x, y) }
-  }
 
   same_members_sorted(a, b, (x, y) => x.0.1 < y.0.1)
 }
