@@ -153,22 +153,24 @@ pub fn no_answer_tells_a_secret(
   one: State,
   other: State,
   user: User,
+  is_signed_in: Bool,
   now: Now,
   question: Question,
 ) -> ProofOnly<Bool> fails nothing {
   proved require look_alike(one, other, user)
   claim result
 
+  anyone: User? = if is_signed_in { user } else { none }
   match question {
-    :board(filter) => agree(one, other, db => market.browse(user, db, now, filter))
-    :item(id) => agree(one, other, db => market.item(user, db, now, id))
-    :rights(id) => agree(one, other, db => listings.rights(user, db, id))
+    :board(filter) => agree(one, other, db => market.browse(anyone, db, now, filter))
+    :item(id) => agree(one, other, db => market.item(anyone, db, now, id))
+    :rights(id) => agree(one, other, db => listings.rights(anyone, db, id))
     :own_items => agree(one, other, db => listings.list(user, db, now))
     :own_item(id) => agree(one, other, db => listings.one(user, db, now, id))
     :shop => agree(one, other, db => shops.mine(user, db))
-    :profile => agree(one, other, db => account.profile(user, db))
+    :profile => agree(one, other, db => account.profile(anyone, db))
     :name => agree(one, other, db => account.my_name(user, db))
-    :is_watching(id) => agree(one, other, db => watchlist.has(user, db, id))
+    :is_watching(id) => agree(one, other, db => watchlist.has(anyone, db, id))
     :terms(id, number) =>
       agree(one, other, db => drafting.terms_to_revise(user, db, now, id, number))
     :watchlist => {
