@@ -24,6 +24,7 @@ Past prices:
 
 Offers:
 - An offer opens only if a manager approved those very terms, and never before its opening time.
+- An approval opens its offer once. From then on the offer and the item's history have the same sale, which can only be cut short.
 - An item has one offer running at a time.
 - Until an offer opens, shoppers and rival sellers can't tell that it exists, and it makes no difference to how items are sorted.
 
@@ -35,7 +36,7 @@ Offers:
 - The board puts the largest badge first unless another order is chosen, and the newer of two items that tie. A search needs every word, in the item's name, kind, shop or city.
 - An offer has to be below the regular price, open in the future and within a year, and run for at most 30 days.
 - Drafts may overlap. An offer can't be submitted if it overlaps one on the same item that's submitted, approved or running.
-- Changing an offer's terms makes it a draft again. Managers don't see drafts or canceled offers.
+- Changing an offer's terms makes it a draft again. Managers don't see drafts or canceled offers, though a gap in an item's offer numbers shows them that there's one.
 - An offer that's approved after its opening time, or that came due while the server was down, opens then. Its thirty days count back from when it really opened.
 - An approved offer never opens if by then it's past its closing time, or the regular price is as low or lower. The seller is told why.
 - A manager can take back an approval until the offer opens, and has to give a reason.

@@ -12,19 +12,34 @@ Open http://127.0.0.1:8081, create an account with the code that the server prin
 NOTES.md has the rules, and the open questions.
 
 ## What's proved
-- **A badge is the true reduction, rounded down.** Whatever price an item's history shows in the thirty days before an offer, a shopper saves at least what the badge says. One point more would overstate the saving on the lowest of them. Every offer that opens is measured in that way. Fetching an item's history from the store, and putting the right sale on the screen, are only tested.
-- **No recorded price is ever changed, removed or backdated.** Only its seller sets an item's regular price or an offer's terms, and an item keeps its name and its shop.
-- **An offer opens only on the terms that were approved,** by a manager who has no shop. It never opens early, or while another on the item is running. That an approved offer does open, and closes on time, is only tested.
-- **Adding or changing an offer that hasn't opened makes no difference to the board,** with any search, order or page, **or to an item's public prices and history.**
-- **Only its seller, or a manager who has no shop, can read a saved offer,** and only the seller can read a draft. That leaves out an offer's key and, once it's approved, its opening time, which any of the server's code can look up. So that the other routes don't hint at one is only tested.
-- **Only its owner changes a watchlist.** That nobody else can see it is only tested.
+Badges and prices:
+- **A badge is the true reduction, rounded down.** Whatever price an item's history shows in the thirty days before an offer, a shopper saves at least what the badge says. One point more would overstate the saving on the lowest of them. Every offer that opens is measured in that way, against all of the item's saved prices.
+- **The board, an item's page and a watchlist are sent the price and the sale that the history has for that moment,** and an item's page is sent the whole history. If the clock is set back to before the last recorded price, they still go by that one. That the board and a watchlist leave no item out is only tested.
+- **No recorded price is ever changed, removed or backdated.** Only its seller sets an item's regular price, and an item keeps its name and its shop.
 
-The proofs trust Stet's store, and say nothing about how long a reply takes.
+Offers:
+- **Only its seller drafts, revises, submits or cancels an offer. Only a manager who has no shop approves it or sends it back. Only those two can end it early.** That they aren't refused is only tested.
+- **An offer opens only on the terms that were approved, and only once.** It never opens early, on an item that's off the board, or while another on the item is running, and it only lapses if it's due and can't open. That the server gets to it on time is only tested.
+- **An opened offer keeps its terms and its badge.** Its sale begins in the offer and in the public history together, and can only be cut short, in both at once.
+
+Secrets:
+- **Until an offer opens, nothing that's done to it changes the public shops, items or prices.** Nobody can record a price that only repeats the last.
+- **No answer depends on an offer that's hidden from the caller, or on someone else's watchlist.** That covers the board with any search, order or page, an item's page, the watchlist, and a seller's and a manager's screens. The queries are listed by hand, in src/secrecy.stet, and the list of people isn't among them.
+- **Any step on an offer that's hidden from the caller is refused just as if there were no such offer,** and so is a draft on someone else's item. That the answers to other changes give nothing away is only tested.
+- **Only its seller, or a manager who has no shop, can read a saved offer,** and only the seller can read a draft or a canceled one. That holds for routes that are added later too, but leaves out an offer's key and, once it's approved, its opening time, which any of the server's code can look up.
+- **Only its owner changes a watchlist.**
+
+The rules about saved data are proved for every route and job, and are also checked as each change is saved. Some proofs rely on the rows being valid, as src/validity.stet defines it. Every change is proved to keep them so, and the rows that a new build finds are checked as it starts. That check doesn't work out old badges again.
+
+The proofs trust Stet's store and its sign-in. They say nothing about a call that panics, or how long a reply takes.
 
 ## What's only tested
-All that the page shows, including the charts. So are forecasts of a badge, the warnings about a raised price or a short history, searching and sorting, the limits on an offer's terms, and accounts. Scenes try stale screens, people acting at once, lost replies, crashes, outages, a clock that's set back, and strangers who call the server directly.
+All that the page shows, including the charts and the drawing of a badge. So are forecasts of a badge, the warnings about a raised price or a short history, an item's trend and recent low, searching and sorting, the limits on an offer's terms, and accounts. Scenes try stale screens, people acting at once, lost replies, crashes, outages, a clock that's set back, and strangers who call the server directly.
 
-The secrecy tests play a scene with a hidden offer and without it, and compare what outsiders are sent. They can't make up calls that approve, send back or end an offer, so they try one guess at each. test/large_board.py runs the built server with 3,000 items. The board reads every item for each request, and a manager's page fetches every submitted offer, so a far larger marketplace would need more indexes and paging.
+- src/offer.tests has a seller, a manager, a rival and a shopper try every step on an offer in each phase.
+- src/main.tests plays generated months of prices and offers, and compares each price and badge with a shopper's diary.
+- src/secrecy.tests plays scenes with a secret and without it, and compares what outsiders are sent by every route but the one that sets a forgotten password. In one, they try every step with an exact guess at each of six offers, from a draft to a running one.
+- test/large_board.py runs the built server with 3,000 items. The board reads every item for each request, and a manager's page fetches every submitted offer, so a far larger marketplace would need more indexes and paging.
 
 ## Reading the code
 - share/ has the arithmetic, which the server and the page both use. Start at history.stet.
