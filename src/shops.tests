@@ -1,5 +1,6 @@
+import tasks
 import test_tabs { css, open_tab }
-import server/scenarios { TestClient }
+import server/scenarios { TestClient, wait }
 import ./account { join_by_form, joined, signed_in }
 import ./main { play }
 import ./people { invited }
@@ -40,5 +41,24 @@ test "a manager can't become a seller, nor a seller a manager" with scenarios {
     sari.send(opening)
     expect signed_in("admin").send(Server.people.set_role(sari_id, each(:manager, :admin))) fails e
       and e.message.contains("rivals' offers")
+  })
+}
+
+// A request carries the role that its sender had when it began to arrive.
+test "a member who's made a manager while their request is on its way can't open a shop"
+    with scenarios {
+  play(() => {
+    ((budi, budi_id), admin) = (invited("budi"), signed_in("admin"))
+    racing = [
+      budi.with_slow_body(10s).new_call(Server.shops.open(Shop { name: "Toko", city: "Solo" })),
+      admin.new_call(Server.people.set_role(budi_id, each(:manager, :admin))),
+    ]
+    replies = tasks.map_index(racing.size, i => {
+      wait(5s * i)
+      racing[i].send()
+    })
+
+    expect replies.map(reply => reply.status()) == [403, 200]
+    expect budi.send(Server.shops.mine()) is none
   })
 }
