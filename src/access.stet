@@ -1,7 +1,8 @@
 // Who may see and do what. Queries and mutations get their rows from these functions, and don't
 // test the user themselves.
 import calls
-import server/backend { User }
+import server/backend { Staff, User }
+import server/members { Member, Members }
 import server/private_rows { Private }
 import ./catalog { Item }
 import ./offer { Offer, OfferKey, Phase, phase_of }
@@ -33,6 +34,26 @@ pub fn check_is_manager(db: State, user: User) {
   if standing(db, user) is not :manager {
     fail calls.forbidden("Only a campaign manager can do that.")
   }
+}
+
+// ## Accounts
+
+pub fn accounts(db: State, staff: Staff, everyone: Members) -> List<Member> {
+  claim succeeds == (db.catalog.shops.row(staff.id) is none)
+
+  check_has_no_shop(db, staff)
+  everyone.list().items
+}
+
+pub fn power_over_accounts(db: State, staff: Staff) -> members.Permission {
+  claim succeeds == (db.catalog.shops.row(staff.id) is none)
+
+  check_has_no_shop(db, staff)
+  members.as_staff(staff)
+}
+
+fn check_has_no_shop(db: State, staff: Staff) {
+  if db.catalog.shops.has(staff.id) { fail calls.forbidden("A seller can't manage accounts.") }
 }
 
 // ## Items

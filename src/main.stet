@@ -10,6 +10,7 @@ import server/compression
 import server/config
 import server/earlier_pages
 import server/http
+import server/members
 import server/private_rows
 import server/saved_state
 import ./access
@@ -26,6 +27,10 @@ claim never uses private_rows.read_as except [
   state.State.invariants,
   state.State.rules,
 ]
+
+// A role alone gives no power over accounts, since its holder may have a shop.
+claim never uses members.as_staff except [access.power_over_accounts]
+claim never uses members.Members.list except [access.accounts]
 
 fn main() {
   system.private_file_modes()  // so that this machine's other users can't read what it saves

@@ -76,6 +76,20 @@ pub State is saved_state.Stored {
     kept_own_shop = tx.keeps_rule("a member opens their own shop, and it then stays", own_shop)
     proved require kept_own_shop
 
+    // These go by the saved roles. `tx.role` is from when the request began to arrive.
+    no_role = shops.all_changes(before.catalog.shops, (seller_id, _, _) => {
+      (tx.members.get(seller_id)?.role else 0) < Role.manager.rank()
+    })
+
+    kept_no_role = tx.keeps_rule("a manager doesn't open a shop", no_role)
+    proved require kept_no_role
+
+    no_shop = tx.members.new_roles().all(given => {
+      given.role < Role.manager.rank() or not shops.has(given.id)
+    })
+
+    tx.guard_rule("a seller isn't made a manager", no_shop)
+
     same_item = items.all_changes(before.catalog.items, (_, old_item, new_item) => {
       row_rules.is_same_item(old_item, new_item)
     })

@@ -1,5 +1,6 @@
 // These tests break each rule in `State.rules` on purpose. The mutations never do, so nothing else
 // would notice if a rule were weakened or removed.
+import server/password_reset
 import ../share/forecast { three_days_from }
 import ../share/history { Sale, day, regular }
 import ./catalog { Item, Shop }
@@ -59,6 +60,24 @@ test "a member opens their own shop, and it then stays" {
   expect broken("bo", db => db.catalog.shops.put("cy", shop)) == rule
   expect broken("ann", db => db.catalog.shops.put("ann", shop)) == rule
   expect broken("ann", db => db.catalog.shops.remove("ann")) == rule
+}
+
+test "nobody has both a shop and a role, whichever comes first" {
+  (role, is_shop_first) = (each(Role.all), each(true, false))
+  var tx = saved_state.fake_tx("", day(today))
+  id = copy password_reset.invite(edit tx, "bo@example.com", members.allowed_by_app(), database).id
+  members.set_role(edit tx, id, role.rank(), members.allowed_by_app(), database)
+
+  // Bo's request came with no role.
+  var with_shop = sample_state(), bos_tx = saved_state.fake_tx(id, day(today))
+  with_shop.catalog.shops.put(id, Shop { name: "Toko Baru", city: "Bogor" })
+  bos_tx.members = copy tx.members
+  before = if is_shop_first { copy with_shop } else { sample_state() }
+  saved_state.run_rules(before, with_shop, edit bos_tx)
+
+  rule = if is_shop_first { "a seller isn't made a manager" } else { "a manager doesn't open a shop" }
+  found = bos_tx.broken_rule.map(it => "{it.text()}")
+  expect if role is :member { found is none } else { found == rule }
 }
 
 test "an item keeps its name and shop" {
