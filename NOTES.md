@@ -12,7 +12,7 @@ Who may see and do what:
 - A **seller** is a member with a shop. Only they list its items, change their prices, and draft, submit or cancel their offers.
 - A **campaign manager** sees offers once they're submitted, and approves them or sends them back. They can also end a running offer, take an item off the board, and invite or disable members.
 - An **admin** is a manager who also gives out roles.
-- Nobody who has a shop acts as a manager, whatever their role, so nobody approves their own offer or sees a rival's.
+- A manager can't open a shop, and a seller can't be given a role. Nobody who has a shop acts as a manager, whatever their role, so nobody approves their own offer, sees a rival's, or disables a rival.
 
 Badges:
 - A badge never claims more than the true reduction. It's worked out from whole rupiah, and rounded down.

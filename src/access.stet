@@ -1,7 +1,7 @@
 // Who may see and do what. Queries and mutations get their rows from these functions, and don't
 // test the user themselves.
 import calls
-import server/backend { Staff, User }
+import server/backend { Staff, Tx, User }
 import server/members { Member, Members }
 import server/private_rows { Private }
 import ./catalog { Item }
@@ -21,12 +21,12 @@ pub fn standing(db: State, user: User) -> Standing {
   if user.role >= Role.manager.rank() { :manager } else { :shopper }
 }
 
-pub fn check_may_open_shop(db: State, user: User) {
-  match standing(db, user) {
-    :shopper => {}
-    :seller => fail calls.invalid("You already have a shop.")
-    :manager =>
-      fail calls.forbidden("Managers see every seller's offers, so they can't open a shop.")
+pub fn check_may_open_shop(db: State, tx: Tx, user: User) {
+  if db.catalog.shops.has(user.id) { fail calls.invalid("You already have a shop.") }
+
+  // `user.role` won't do, since they may have been promoted while their request was arriving.
+  if (tx.members.get(user.id)?.role else 0) >= Role.manager.rank() {
+    fail calls.forbidden("Managers see every seller's offers, so they can't open a shop.")
   }
 }
 

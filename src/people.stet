@@ -9,6 +9,7 @@ import fields
 import server/backend { After, Staff, Tx }
 import server/members
 import server/password_reset
+import ./access
 import ./account
 import ./account { UserName }
 import ./account_mail
@@ -42,7 +43,7 @@ pub data Person {
 pub Person is fields.Fields
 
 export query list(staff: Staff) -> List<Person> {
-  database.members().list().items.map(member => Person {
+  access.accounts(database.state(), staff, database.members()).map(member => Person {
     id: member.id,
     name: account.name_of(database.state(), member.id),
     email: member.name,
@@ -68,15 +69,16 @@ data Invitation { name: UserName, email: Text, role: Role }
 Invitation is backend.Change {
   fn save(self, staff: Staff, edit db: State, edit tx: Tx) {
     if @role is not :member { roles.check_at_least(staff.role, :admin) }
-    member = password_reset.invite(edit tx, @email, members.as_staff(staff), database)
-    members.set_role(edit tx, member.id, @role.rank(), members.as_staff(staff), database)
+    power = access.power_over_accounts(db, staff)
+    member = password_reset.invite(edit tx, @email, power, database)
+    members.set_role(edit tx, member.id, @role.rank(), power, database)
     db.names.put(member.id, @name)
   }
 }
 
 // Removes someone who hasn't accepted, which ends their link and frees their address.
 export mutation withdraw(staff: Staff, edit db: State, edit tx: Tx, id: Text) {
-  members.withdraw_invitation(edit tx, id, members.as_staff(staff), database)
+  members.withdraw_invitation(edit tx, id, access.power_over_accounts(db, staff), database)
   db.names.remove(id)
 }
 
@@ -86,20 +88,21 @@ export mutation set_role(staff: Staff, edit db: State, edit tx: Tx, id: Text, ro
     fail calls.invalid("A seller can't be given that role, since they'd see their rivals' offers.")
   }
 
-  members.set_role(edit tx, id, role.rank(), members.as_staff(staff), database)
+  members.set_role(edit tx, id, role.rank(), access.power_over_accounts(db, staff), database)
 }
 
 // For someone who has left. They're signed out and can't sign in, and their rows stay.
 export mutation set_disabled(
   staff: Staff,
-  edit _db: State,
+  edit db: State,
   edit tx: Tx,
   id: Text,
   is_disabled: Bool,
 ) {
+  power = access.power_over_accounts(db, staff)
   if is_disabled {
-    members.disable(edit tx, id, members.as_staff(staff), database)
+    members.disable(edit tx, id, power, database)
   } else {
-    members.enable(edit tx, id, members.as_staff(staff), database)
+    members.enable(edit tx, id, power, database)
   }
 }

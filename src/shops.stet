@@ -1,6 +1,6 @@
 // Opening a shop, which makes a member a seller.
 import calls
-import server/backend { User }
+import server/backend { Tx, User }
 import ./access
 import ./catalog { City, ShopName }
 import ./state { State }
@@ -12,8 +12,8 @@ export query mine(user: User, db: State) -> Shop? {
   Shop { name: saved.name, city: saved.city }
 }
 
-export mutation open(user: User, edit db: State, shop: Shop) {
-  access.check_may_open_shop(db, user)
+export mutation open(user: User, edit db: State, edit tx: Tx, shop: Shop) {
+  access.check_may_open_shop(db, tx, user)
   if db.catalog.has_shop_named(shop.name) {
     fail calls.invalid("Another shop has that name.", field: "name")
   }

@@ -84,9 +84,8 @@ pub State is saved_state.Stored {
     kept_no_role = tx.keeps_rule("a manager doesn't open a shop", no_role)
     proved require kept_no_role
 
-    no_shop = tx.members.new_roles().all(given => {
-      given.role < Role.manager.rank() or not shops.has(given.id)
-    })
+    no_shop = tx.members.new_roles()
+      .all(given => { given.role < Role.manager.rank() or not shops.has(given.id) })
 
     tx.guard_rule("a seller isn't made a manager", no_shop)
 

@@ -75,7 +75,12 @@ test "nobody has both a shop and a role, whichever comes first" {
   before = if is_shop_first { copy with_shop } else { sample_state() }
   saved_state.run_rules(before, with_shop, edit bos_tx)
 
-  rule = if is_shop_first { "a seller isn't made a manager" } else { "a manager doesn't open a shop" }
+  rule = if is_shop_first {
+    "a seller isn't made a manager"
+  } else {
+    "a manager doesn't open a shop"
+  }
+
   found = bos_tx.broken_rule.map(it => "{it.text()}")
   expect if role is :member { found is none } else { found == rule }
 }

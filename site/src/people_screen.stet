@@ -46,8 +46,8 @@ view PeopleTable(everyone: List<Person>, is_admin: Bool) {
 view PersonMenu(person: Person, is_admin: Bool) {
   <menus.Menu class="ghost icon" aria-label="Change {person.email}">
     view label() { <Icon name={icons.ellipsis}/> }
-    if is_admin and person.shop is none {
-      for role in Role.all.filter(it => it != person.role) key role {
+    if is_admin {
+      for role in roles_to_offer(person) key role {
         <menus.MenuItem on.click={await Server.people.set_role(person.id, role)}>
           "Make {role.name}"
         </menus.MenuItem>
@@ -62,6 +62,11 @@ view PersonMenu(person: Person, is_admin: Bool) {
       </menus.MenuItem>
     }
   </menus.Menu>
+}
+
+// A seller can lose a role, but can't be given one.
+fn roles_to_offer(person: Person) -> List<Role> {
+  Role.all.filter(role => role != person.role and (person.shop is none or role is :member))
 }
 
 view InviteForm(is_admin: Bool) {
