@@ -113,6 +113,16 @@ test "an item can't shed its history by being listed again under its name" with 
   })
 }
 
+test "nor under a name that the board would show in the same way" with scenarios {
+  play(() => {
+    sari = seller("sari")
+    _ = list_item(sari, "Rice 5 kg", 100_000)
+    for name in ["Rice  5 kg", "Rice\u{a0}5 kg", "Rice 5 kg\u{200b}", "Ri\u{ad}ce 5 kg"] {
+      expect list_item(sari, name, 200_000) fails e and e.field == "name"
+    }
+  })
+}
+
 // ## Through the page
 
 test "a seller lists an item, and is told if its price isn't whole rupiah"

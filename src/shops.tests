@@ -26,6 +26,14 @@ test "a newcomer joins and opens a shop, under a name that's free" with scenario
   })
 }
 
+test "a rival can't open a shop whose name the board would show as another's" with scenarios {
+  play(() => {
+    _ = seller("sari")
+    copycat = Shop { name: each("Toko  sari", "Toko sari\u{2060}"), city: "Bandung" }
+    expect joined("budi").send(Server.shops.open(copycat)) fails e and e.field == "name"
+  })
+}
+
 test "a seller has only one shop" with scenarios {
   play(() => {
     second = Server.shops.open(Shop { name: "Another", city: "Solo" })
