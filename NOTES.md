@@ -31,7 +31,8 @@ Offers:
 ## Other rules
 - Prices are whole rupiah, from Rp 1 to Rp 100 billion. They can be typed as 150000, 150.000 or Rp 150.000.
 - Every time is typed and shown in Western Indonesian Time (WIB), wherever the reader is. Thirty days is 720 hours.
-- A shop's name and city are fixed once it opens, and no two shops have the same name.
+- A shop's name and city are fixed once it opens, and it can't open under another shop's name.
+- Names of shops and items are the same if they differ only in case, spacing, invisible characters or the style of their letters, such as full-width ones. Accents and punctuation count.
 - A new price takes effect at once. Saving the same price again records nothing.
 - The board puts the largest badge first unless another order is chosen, and the newer of two items that tie. A search needs every word, in the item's name, kind, shop or city.
 - An offer has to be below the regular price, open in the future and within a year, and run for at most 30 days.

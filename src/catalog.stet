@@ -7,6 +7,25 @@ import ../share/goods { Kind }
 import ../share/history { Entry, Sale }
 import ../share/rupiah { Rupiah }
 
+// What names are compared by: the characters that a shopper can see, in any case or style.
+fn reading_of(name: Str) -> Text {
+  var visible = ""
+  for c in unicode.nfkd(name).chars {
+    if has_ink(c) { visible.push_char(c) }
+  }
+
+  unicode.name_key(visible)
+}
+
+const empty_braille_cell: Char = '\u{2800}'
+
+fn has_ink(c: Char) -> Bool {
+  not (c.is_space()
+    or unicode.is_default_ignorable(c)
+    or unicode.category(c) is :control
+    or c == empty_braille_cell)
+}
+
 pub type ShopName = Text
   where not it.is_blank() and it.char_count() <= 40, "Enter a shop name of up to 40 characters."
 
@@ -19,7 +38,9 @@ pub data ShopIndexes { name: store.Index<Text> }
 
 pub ShopIndexes is store.Indexes<Text, Shop> {
   fn add_keys(edit self, _seller_id: Text, shop: Shop) {
-    @name.add_unique(unicode.name_key(shop.name))
+    // A rule keeps new names unique. A unique index would stop the server from starting if two
+    // older shops' names read the same.
+    @name.add(reading_of(shop.name))
   }
 }
 
@@ -42,7 +63,7 @@ pub data ItemIndexes { seller: store.Index<Text>, name: store.Index<(Text, Text)
 pub ItemIndexes is store.Indexes<Int, Item> {
   fn add_keys(edit self, _id: Int, item: Item) {
     @seller.add(item.seller_id)
-    @name.add((item.seller_id, unicode.name_key(item.name)))
+    @name.add((item.seller_id, reading_of(item.name)))
   }
 }
 
@@ -58,12 +79,12 @@ pub data Catalog {
 
 pub Catalog is store.Tables
 
-pub fn Catalog.has_shop_named(self, name: Str) -> Bool {
-  @shops.find(it => it.name, unicode.name_key(name)) is not none
+pub fn Catalog.count_shops_named(self, name: Str) -> Int {
+  @shops.count_by(it => it.name, reading_of(name))
 }
 
 pub fn Catalog.items_named(self, seller_id: Str, name: Str) -> List<Item> {
-  @items.all_with_key(it => it.name, (seller_id, unicode.name_key(name))).values()
+  @items.all_with_key(it => it.name, (seller_id, reading_of(name))).values()
 }
 
 pub fn Catalog.item(self, id: Int) -> Item {

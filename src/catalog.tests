@@ -9,7 +9,7 @@ fn catalog_with(name: ShopName) -> Catalog {
 
 // Whether the name is taken among shops, and among Ann's items.
 fn is_taken(catalog: Catalog, name: Str) -> (Bool, Bool) {
-  (catalog.has_shop_named(name), not catalog.items_named("ann", name).is_empty())
+  (catalog.count_shops_named(name) > 0, not catalog.items_named("ann", name).is_empty())
 }
 
 fn chars_with(property: Str) -> List<Char> {

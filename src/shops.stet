@@ -14,7 +14,7 @@ export query mine(user: User, db: State) -> Shop? {
 
 export mutation open(user: User, edit db: State, edit tx: Tx, shop: Shop) {
   access.check_may_open_shop(db, tx, user)
-  if db.catalog.has_shop_named(shop.name) {
+  if db.catalog.count_shops_named(shop.name) > 0 {
     fail calls.invalid("Another shop has that name.", field: "name")
   }
 

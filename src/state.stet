@@ -76,6 +76,12 @@ pub State is saved_state.Stored {
     kept_own_shop = tx.keeps_rule("a member opens their own shop, and it then stays", own_shop)
     proved require kept_own_shop
 
+    free_name = shops.all_changes(before.catalog.shops, (_, _, shop) => {
+      shop is some(opened) and catalog.count_shops_named(opened.name) == 1
+    })
+
+    tx.guard_rule("a new shop's name reads like no other", free_name)
+
     // These go by the saved roles. `tx.role` is from when the request began to arrive.
     no_role = shops.all_changes(before.catalog.shops, (seller_id, _, _) => {
       (tx.members.get(seller_id)?.role else 0) < Role.manager.rank()

@@ -62,6 +62,18 @@ test "a member opens their own shop, and it then stays" {
   expect broken("ann", db => db.catalog.shops.remove("ann")) == rule
 }
 
+test "a new shop's name reads like no other" {
+  copycat = Shop { name: "TOKO  ANN", city: "Bogor" }
+  expect broken("bo", db => db.catalog.shops.put("bo", copycat))
+    == "a new shop's name reads like no other"
+
+  // Two that are already saved hold nobody else up.
+  var before = sample_state()
+  before.catalog.shops.put("bo", copycat)
+  other = Shop { name: "Toko Baru", city: "Bogor" }
+  expect broken_from(before, "cy", db => db.catalog.shops.put("cy", other)) is none
+}
+
 test "nobody has both a shop and a role, whichever comes first" {
   (role, is_shop_first) = (each(Role.all), each(true, false))
   var tx = saved_state.fake_tx("", day(today))
