@@ -99,6 +99,20 @@ test "retiring an item cancels its upcoming offers, and waits for a running one"
   })
 }
 
+test "a manager no longer sees the offers that retiring an item has canceled" with scenarios {
+  play(() => {
+    (sari, manager) = (seller("sari"), signed_in("admin"))
+    rice = list_item(sari, "Rice", 100_000)
+    (ended, upcoming) =
+      (approved(sari, rice, terms(80_000, 2, 3)), approved(sari, rice, terms(70_000, 5, 8)))
+    wait_past(march(3))
+    signed_in(each("sari", "admin")).send(Server.listings.retire(rice))
+    expect manager.send(Server.review.list()).map(shown => shown.proposal.key()) == [ended]
+    expect offer_for(manager, upcoming) fails e and e.kind is :not_found
+    expect offer_for(sari, upcoming).proposal.phase is :canceled
+  })
+}
+
 test "an item can't shed its history by being listed again under its name" with scenarios {
   play(() => {
     sari = seller("sari")
