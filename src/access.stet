@@ -3,7 +3,7 @@
 import calls
 import server/backend { Staff, Tx, User }
 import server/members { Member, Members }
-import server/private_rows { Private }
+import server/private_rows
 import ./catalog { Item }
 import ./offer { Offer, OfferKey, Phase, phase_of }
 import ./roles { Role }
@@ -120,13 +120,14 @@ pub spec fn known_offer(db: State, user: User, key: OfferKey) -> Offer? {
 }
 
 // Returns the offer if the user may see it.
-pub fn readable(db: State, user: User, stored: Private<Offer>) -> Offer? {
-  claim if result is some(found) and stored.owner != user.id {
-    user.role >= Role.manager.rank()
-      and not db.catalog.shops.has(user.id)
-      and found.status is not (:draft | :canceled)
+pub fn readable(db: State, user: User, key: OfferKey) -> Offer? {
+  claim if result is some(found) and db.offers.row(key)?.owner != user.id {
+    user.role >= Role.manager.rank() and not db.catalog.shops.has(user.id) and every now: Moment {
+      phase_of(db.catalog, key, found, now) is not (:draft | :canceled)
+    }
   }
 
+  stored = try db.offers.get(key)
   inside = try stored.read(private_rows.read_as(stored.owner))
   if stored.owner == user.id { return inside }
   is_manager = standing(db, user) is :manager
@@ -141,11 +142,8 @@ pub fn offer(db: State, user: User, key: OfferKey) -> Offer {
     known_offer(db, user, key) is none
   }
 
-  if db.offers.get(key) is some(stored) and readable(db, user, stored) is some(found) {
-    return found
-  }
-
-  fail calls.not_found("There's no such offer, or its seller has withdrawn it.")
+  readable(db, user, key)
+    else fail calls.not_found("There's no such offer, or its seller has withdrawn it.")
 }
 
 // Those of one item's offers that a user may see.
@@ -168,7 +166,7 @@ pub fn offers_on(db: State, user: User, item_id: Int) -> ItemOffers {
 
   rows = db.offers.all().under(item_id).to_list()
   var found = ItemOffers()
-  for done, (key, stored) in rows {
+  for done, (key, _) in rows {
     invariant every row in found { done > 0 and row.0.1 <= rows[done - 1].0.1 }
     invariant every i in 1..found.size { found[i - 1].0.1 < found[i].0.1 }
     invariant every row in found {
@@ -179,7 +177,7 @@ pub fn offers_on(db: State, user: User, item_id: Int) -> ItemOffers {
       known_offer(db, user, rows[i].0) is none or any row in found { row.0 == rows[i].0 }
     }
 
-    if readable(db, user, stored) is some(saved) { found.push((key, saved)) }
+    if readable(db, user, key) is some(saved) { found.push((key, saved)) }
   }
 
   found
