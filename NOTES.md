@@ -44,7 +44,7 @@ Offers:
 - A badge is fixed when its offer opens. Before that, the seller and the manager see a forecast, which counts the item's earlier approved offers.
 - A reduction of under 1% gets no badge. The crossed-out price is always the thirty days' lowest, and never the regular price.
 - While an offer runs, its terms and its badge are fixed, and the regular price has to stay above it. It can be ended early.
-- Taking an item off the board is for good, hides its page and cancels its upcoming offers. A running offer has to be ended first.
+- Taking an item off the board is for good, hides its page and cancels its offers that haven't opened. A running offer has to be ended first.
 - A shop can't list an item under a name that it has had on the board in the last thirty days.
 - Disabling a seller's account leaves their items and approved offers as they are.
 - If the server's clock is set back by over a minute, an item's prices can't change until it has caught up with the last one. After a smaller step they can, and may share one time. Each of those counts toward the thirty days' lowest, though the chart has only the last.

@@ -5,7 +5,7 @@ import server/backend { Staff, Tx, User }
 import server/members { Member, Members }
 import server/private_rows
 import ./catalog { Item }
-import ./offer { Offer, OfferKey, Phase, phase_of }
+import ./offer { Offer, OfferKey, Phase, is_canceled, phase_of }
 import ./roles { Role }
 import ./row_rules
 import ./state { State, Watch }
@@ -116,7 +116,14 @@ pub spec fn known_offer(db: State, user: User, key: OfferKey) -> Offer? {
   saved = try row_rules.inside(db.offers.row(key))
   is_owner = db.offers.row(key)?.owner == user.id
   is_manager = user.role >= Role.manager.rank() and db.catalog.shops.row(user.id) is none
-  if is_owner or (is_manager and saved.status is not (:draft | :canceled)) { saved } else { none }
+  is_on_board = db.catalog.items.row(key.0)?.retired is none
+  is_for_managers = match saved.status {
+    :draft | :canceled => false
+    :opened(_) => true
+    else => is_on_board
+  }
+
+  if is_owner or (is_manager and is_for_managers) { saved } else { none }
 }
 
 // Returns the offer if the user may see it.
@@ -130,8 +137,8 @@ pub fn readable(db: State, user: User, key: OfferKey) -> Offer? {
   stored = try db.offers.get(key)
   inside = try stored.read(private_rows.read_as(stored.owner))
   if stored.owner == user.id { return inside }
-  is_manager = standing(db, user) is :manager
-  if is_manager and inside.status is not (:draft | :canceled) { inside } else { none }
+  is_private = inside.status is :draft or is_canceled(db.catalog, key, inside)
+  if standing(db, user) is :manager and not is_private { inside } else { none }
 }
 
 // A hidden offer gets the same answer as one that doesn't exist.

@@ -63,9 +63,12 @@ pub fn Offer.phase(self, now: Moment) -> Phase {
 }
 
 // Taking an item off the board cancels its offers that haven't opened.
+pub fn is_canceled(catalog: Catalog, key: OfferKey, offer: Offer) -> Bool {
+  offer.status is :canceled or (catalog.is_retired(key.0) and offer.status is not :opened(_))
+}
+
 pub fn phase_of(catalog: Catalog, key: OfferKey, offer: Offer, now: Moment) -> Phase {
-  if catalog.is_retired(key.0) and offer.status is not :opened(_) { return :canceled }
-  offer.phase(now)
+  if is_canceled(catalog, key, offer) { :canceled } else { offer.phase(now) }
 }
 
 // Whether this offer holds any of the time that `other` asks for. A draft holds none.
