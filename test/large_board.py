@@ -1,5 +1,5 @@
 #!/usr/bin/env python3
-"""Fills the built server with thousands of items and one very long history, and reads them back."""
+"""Fills the built server with thousands of items, offers and prices, and reads them back."""
 import http.cookiejar
 import json
 import os
@@ -11,19 +11,27 @@ import urllib.error
 import urllib.request
 import uuid
 from concurrent.futures import ThreadPoolExecutor
+from datetime import datetime, timedelta, timezone
 from pathlib import Path
 
 ITEMS = 3000
 PRICE_CHANGES = 1000
+OFFERS = 1000
+BUSY_PRICE_CHANGES = 20_000
 HIGHEST_PRICE = 100_000_000_000
 URL = f"http://127.0.0.1:{os.environ['PORT']}"
-
-browser = urllib.request.build_opener(
-    urllib.request.ProxyHandler({}), urllib.request.HTTPCookieProcessor(http.cookiejar.CookieJar())
-)
+ADMIN = {"email": "admin@example.com", "password": "a-long-password"}
 
 
-def call(export, **arguments):
+def new_browser():
+    cookies = urllib.request.HTTPCookieProcessor(http.cookiejar.CookieJar())
+    return urllib.request.build_opener(urllib.request.ProxyHandler({}), cookies)
+
+
+seller, manager = new_browser(), new_browser()
+
+
+def call(export, browser=seller, **arguments):
     headers = {"Content-Type": "application/json", "Idempotency-Key": str(uuid.uuid4())}
     request = urllib.request.Request(f"{URL}/_calls/{export}", json.dumps(arguments).encode(), headers)
     try:
@@ -74,14 +82,49 @@ def fill_and_read():
     assert len(timed("listings/list")) == ITEMS
 
 
+def best_time(export, browser, **arguments):
+    times = []
+    for _ in range(5):
+        start = time.monotonic()
+        call(export, browser, **arguments)
+        times.append(time.monotonic() - start)
+    return min(times)
+
+
+def add_offers(item_id):
+    """They all open within thirty days, so today's prices count toward each of their badges."""
+    tomorrow = datetime.now(timezone(timedelta(hours=7))) + timedelta(days=1)
+    for i in range(OFFERS):
+        opens, closes = (f"{tomorrow + timedelta(minutes=30 * n):%Y-%m-%dT%H:%M}" for n in (i, i + 1))
+        call("drafting/add", item_id=item_id, typed={"price": "80000", "opens": opens, "closes": closes})
+    for offer in call("offer_views/on_item", item_id=item_id):
+        call("drafting/submit", seen=offer["proposal"])
+
+
+def check_that_prices_dont_slow_offers():
+    """An item's offers and its prices each cost time, but the two mustn't multiply."""
+    call("account/sign_in", manager, **ADMIN)
+    item_id = call("listings/add", name="Kopi", price="100000", details={"kind": "coffee", "description": ""})
+    add_offers(item_id)
+
+    before = best_time("review/list", manager)
+    for price in range(100_000, 100_000 + BUSY_PRICE_CHANGES):
+        call("listings/set_price", id=item_id, change={"was": str(price), "now": str(price + 1)})
+    after = best_time("review/list", manager)
+    print(f"review/list: {before * 1000:.0f} ms, and {after * 1000:.0f} ms with a long history")
+    assert after < 5 * before
+
+
 with tempfile.TemporaryDirectory() as folder:
     log = Path(folder, "log")
     settings = {**os.environ, "DATA": f"{folder}/data", "SMTP": "log"}
+    settings |= {"ADMIN_EMAIL": ADMIN["email"], "ADMIN_PASSWORD": ADMIN["password"]}
     server = subprocess.Popen([os.environ["PROGRAM"]], env=settings, stdout=log.open("w"), stderr=subprocess.STDOUT)
     try:
         wait_for(log, "ready")
         open_shop(log)
         fill_and_read()
+        check_that_prices_dont_slow_offers()
     finally:
         server.terminate()
         server.wait()
