@@ -101,18 +101,41 @@ def add_offers(item_id):
         call("drafting/submit", seen=offer["proposal"])
 
 
+def decide_offers(item_id):
+    """This goes from the last, since approving an offer changes the forecasts after it."""
+    for offer in reversed(call("offer_views/on_item", item_id=item_id)):
+        seen = offer["proposal"]
+        if seen["number"] % 8 < 4:
+            call("review/approve", manager, seen=seen)
+        elif seen["number"] % 8 == 4:
+            call("review/send_back", manager, seen=seen, reason="No.")
+        elif seen["number"] % 8 == 5:
+            call("drafting/cancel", seen=seen)
+
+
+def time_lists_of_offers(item_id):
+    return {
+        "the desk": best_time("review/list", manager),
+        "the shop's offers": best_time("offer_views/list", seller),
+        "the item's offers": best_time("offer_views/on_item", seller, item_id=item_id),
+    }
+
+
 def check_that_prices_dont_slow_offers():
-    """An item's offers and its prices each cost time, but the two mustn't multiply."""
+    """An item's offers, approvals and prices each cost time, but they mustn't multiply."""
     call("account/sign_in", manager, **ADMIN)
     item_id = call("listings/add", name="Kopi", price="100000", details={"kind": "coffee", "description": ""})
     add_offers(item_id)
+    before = time_lists_of_offers(item_id)
 
-    before = best_time("review/list", manager)
+    decide_offers(item_id)
     for price in range(100_000, 100_000 + BUSY_PRICE_CHANGES):
         call("listings/set_price", id=item_id, change={"was": str(price), "now": str(price + 1)})
-    after = best_time("review/list", manager)
-    print(f"review/list: {before * 1000:.0f} ms, and {after * 1000:.0f} ms with a long history")
-    assert after < 5 * before
+    after = time_lists_of_offers(item_id)
+
+    for name in before:
+        print(f"{name}: {before[name] * 1000:.0f} ms, and then {after[name] * 1000:.0f} ms")
+    assert all(after[name] < 5 * before[name] for name in before)
 
 
 with tempfile.TemporaryDirectory() as folder:
