@@ -9,6 +9,7 @@ import ./board { Listing }
 import ./catalog { Catalog }
 import ./market
 import ./offer { Offer, OfferKey, Phase, phase_of }
+import ./outlook { Outlook }
 import ./state { State }
 
 // All that a decision on an offer depends on. The page sends this back with the decision, which is
@@ -52,9 +53,10 @@ export query one(user: User, db: State, now: Now, item_id: Int, number: Int) -> 
   key = (item_id, number)
   offer = access.offer(db, user, key)
   visible = access.offers_on(db, user, item_id)
+  outlook = outlook_of(db.catalog, item_id, visible)
   OfferPage {
-    offer: shown(db.catalog, access.standing(db, user), visible, key, offer, now),
-    history: forecast_of(db.catalog, visible, key, offer, now).entries,
+    offer: shown(db.catalog, access.standing(db, user), outlook, key, offer, now),
+    history: history_to_chart(db.catalog.history_of(item_id), visible, offer, now),
     as_of: market.as_of(now),
   }
 }
@@ -76,19 +78,21 @@ fn each_shown(
   visible: ItemOffers,
   now: Moment,
 ) -> List<ShownOffer> {
-  visible.map(((key, offer)) => shown(catalog, who, visible, key, offer, now))
+  ((item_id, _), _) = visible.first() else return []
+  outlook = outlook_of(catalog, item_id, visible)
+  visible.map(((key, offer)) => shown(catalog, who, outlook, key, offer, now))
 }
 
 fn shown(
   catalog: Catalog,
   who: Standing,
-  visible: ItemOffers,
+  outlook: Outlook,
   key: OfferKey,
   offer: Offer,
   now: Moment,
 ) -> ShownOffer {
   (item_id, number) = key
-  Forecast { entries, regular, sale } = forecast_of(catalog, visible, key, offer, now)
+  Forecast { entries, regular, sale } = forecast_of(outlook, offer, now)
   phase = phase_of(catalog, key, offer, now)
   ShownOffer {
     proposal: Proposal {
@@ -112,21 +116,26 @@ fn shown(
   }
 }
 
-fn forecast_of(
-  catalog: Catalog,
+fn outlook_of(catalog: Catalog, item_id: Int, visible: ItemOffers) -> Outlook {
+  Outlook(catalog.history_of(item_id), approved_terms(visible))
+}
+
+fn forecast_of(outlook: Outlook, offer: Offer, now: Moment) -> Forecast {
+  :opened(sale) = offer.status else return outlook.forecast(offer.terms, market.as_of(now))
+  entries = outlook.leading_up_to(sale.opened)
+  opening = entries.first_where(entry => entry.sale?.opened == sale.opened)
+    else panic("opening an offer records its sale")
+  Forecast { regular: opening.regular, entries, sale }
+}
+
+fn history_to_chart(
+  take past: List<Entry>,
   visible: ItemOffers,
-  key: OfferKey,
   offer: Offer,
   now: Moment,
-) -> Forecast {
-  entries = catalog.history_of(key.0)
-  if offer.status is :opened(sale) {
-    opening = entries.first_where(entry => entry.sale?.opened == sale.opened)
-      else panic("opening an offer records its sale")
-    return Forecast { regular: opening.regular, entries, sale }
-  }
-
-  Forecast(entries, approved_terms(visible), offer.terms, market.as_of(now))
+) -> List<Entry> {
+  if offer.status is :opened(_) { return past }
+  Forecast(past, approved_terms(visible), offer.terms, market.as_of(now)).entries
 }
 
 fn approved_terms(visible: ItemOffers) -> List<Terms> {
@@ -149,7 +158,8 @@ pub fn to_decide(
 
   key = seen.value.key()
   offer = access.offer_to(action, db, user, key, now)
-  (who, visible) = (access.standing(db, user), access.offers_on(db, user, key.0))
-  seen.check_unchanged(shown(db.catalog, who, visible, key, offer, now).proposal)
+  outlook = outlook_of(db.catalog, key.0, access.offers_on(db, user, key.0))
+  current = shown(db.catalog, access.standing(db, user), outlook, key, offer, now)
+  seen.check_unchanged(current.proposal)
   offer
 }

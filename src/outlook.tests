@@ -1,0 +1,78 @@
+// An Outlook has to give what the whole history would. Times are whole steps of five days and there
+// are few prices, so that both often tie, and often fall on the edge of the thirty days.
+import ../share/findings
+import ../share/history { Sale, day, sale_for }
+
+type Steps = Int where 0 <= it <= 4
+type Level = Int where 1 <= it <= 6
+
+data Change { wait: Steps, regular: Level, sale_price: Level?, sale_length: Steps }
+data Plan { wait: Steps, price: Level, length: Steps }
+
+fn span(steps: Int) -> Duration { 24h * 5 * steps }
+
+fn history_from(changes: [Change]) -> List<Entry> {
+  var entries = List<Entry>(), at = day(0)
+  for change in changes {
+    at += span(change.wait)
+    sale = if change.sale_price is some(price) and price < change.regular {
+      some(sale_for(entries, 100 * price, at, at + span(change.sale_length)))
+    } else {
+      none
+    }
+
+    entries.push(Entry { at, regular: 100 * change.regular, sale })
+  }
+
+  entries
+}
+
+// Approved offers don't overlap each other, or a running one.
+fn approved_from(plans: [Plan], last: Entry) -> List<Terms> {
+  var approved = List<Terms>(), free = last.sale?.closes else last.at
+  for plan in plans {
+    opens = free + span(plan.wait)
+    free = opens + span(plan.length + 1)
+    approved.push(Terms { price: 100 * plan.price, opens, closes: free })
+  }
+
+  approved.reversed()
+}
+
+test "a forecast has the sale and the findings that the whole history gives" (
+  first: Change,
+  changes: List<Change>,
+  plans: List<Plan>,
+  draft: Plan,
+) {
+  entries = history_from([first] + changes)
+  last = entries[entries.size - 1]
+  approved = approved_from(plans[..min(4, plans.size)], last)
+  outlook = Outlook(entries, approved)
+  drafts = List.filled_by(10, delay => {
+    opens = last.at + span(delay - 1)
+    Terms { price: 100 * draft.price, opens, closes: opens + span(draft.length + 1) }
+  })
+
+  // The first two are for a clock that has been set back.
+  for now in [last.at - span(1), last.at, last.at + 1m, last.at + span(1), last.at + span(7)] {
+    for terms in drafts + approved {
+      (quick, whole) = (outlook.forecast(terms, now), Forecast(entries, approved, terms, now))
+      expect (quick.sale, quick.regular) == (whole.sale, whole.regular)
+      expect findings.of(quick.entries, quick.sale) == findings.of(whole.entries, whole.sale)
+    }
+  }
+}
+
+test "an opened offer has the findings that the whole history gives" (
+  first: Change,
+  changes: List<Change>,
+) {
+  entries = history_from([first] + changes)
+  outlook = Outlook(entries, [])
+  for entry in entries {
+    sale = entry.sale else continue
+    expect outlook.leading_up_to(sale.opened).has(entry)
+    expect findings.of(outlook.leading_up_to(sale.opened), sale) == findings.of(entries, sale)
+  }
+}
