@@ -128,3 +128,14 @@ test "Approve is stopped once if the offer changed while it was on the screen"
     expect offer_for(sari, key).proposal.phase is :waiting
   })
 }
+
+test "the desk says when an offer that was approved late really opened" with scenarios, test_tabs {
+  play(() => {
+    (sari, manager) = (seller("sari"), signed_in("admin"))
+    key = submitted(sari, list_item(sari, "Rice", 100_000), terms(80_000, 2, 9))
+    wait_past(march(5))
+    manager.send(Server.review.approve(seen_by(manager, key)))
+    scenarios.wait(3s)
+    expect manager.open_tab("/review?show=running").texts(css("tbody td"))[2] == "5 Mar 2027"
+  })
+}
