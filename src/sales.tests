@@ -1,4 +1,5 @@
 import tasks
+import test_tabs { css }
 import server/scenarios { anonymous, checkpoint, kill, move_clock, start, wait }
 import ./account { signed_in }
 import ./board { Listing }
@@ -181,5 +182,31 @@ test "a low price counts even if the clock stood still while it was shown" with 
     reprice(sari, key.0, 100_000)
     wait_past(march(2) + 1m)
     expect on_board(key.0).sale?.badge() == 5
+  })
+}
+
+// ## Through the page
+
+type Delay = on_time | late_approval | outage
+
+test "every screen has the day on which an offer really opened" with scenarios, test_tabs {
+  (delay, has_ended) = (each(Delay.all), each(false, true))
+  play(() => {
+    (sari, manager) = (seller("sari"), signed_in("admin"))
+    key = submitted(sari, list_item(sari, "Rice", 100_000), terms(80_000, 2, 9))
+    if delay is :late_approval { wait_past(march(5)) }
+    manager.send(Server.review.approve(seen_by(manager, key)))
+    if delay is :outage { kill() }
+    wait_past(march(5) + 1h)
+    if delay is :outage { start([]) }
+    wait_past(march(if has_ended { 9 } else { 6 }))
+
+    day = if delay is :on_time { "2 Mar 2027" } else { "5 Mar 2027" }
+    desk = manager.open_tab(if has_ended { "/review?show=other" } else { "/review?show=running" })
+    for tab in [desk, sari.open_tab("/shop?show=offers"), sari.open_tab("/shop/items/1")] {
+      expect tab.texts(css("tbody td")).has(day)
+    }
+
+    expect sari.open_tab("/offers/1/1").texts(css(".terms dd"))[1].starts_with(day)
   })
 }
