@@ -8,7 +8,7 @@ import ./discount_check { DiscountCheck }
 import ./item_screen { ItemHeader }
 import ./layout { Layout }
 import ./offer_buttons { OfferButtons }
-import ./offers_table { PhaseLabel }
+import ./offers_table { PhaseLabel, opening_time }
 
 view OfferScreen(item_id: Int, number: Int) at "/offers/{item_id}/{number}" in Layout {
   live found = await Server.offer_views.one(item_id, number)
@@ -36,11 +36,6 @@ view OfferScreen(item_id: Int, number: Int) at "/offers/{item_id}/{number}" in L
 
 view Summary(offer: ShownOffer) {
   live phase = offer.proposal.phase
-  live opens = if @phase is :running | :ended {
-    offer.sale.opened
-  } else {
-    offer.proposal.terms.opens
-  }
 
   <section class="card stack">
     <div class="row"><h2>"Offer"</h2><span class="end"><PhaseLabel phase={@phase}/></span></div>
@@ -48,7 +43,7 @@ view Summary(offer: ShownOffer) {
       <dt>"Price"</dt>
       <dd>{rupiah.text(offer.sale.price)}</dd>
       <dt>"Opens"</dt>
-      <dd>{wib.date_time(@opens)}</dd>
+      <dd>{wib.date_time(opening_time(offer))}</dd>
       <dt>"Closes"</dt>
       <dd>{wib.date_time(offer.sale.closes)}</dd>
     </dl>

@@ -36,13 +36,18 @@ fn Row.new(offer: ShownOffer) -> Row {
     name: offer.listing.name,
     kind: offer.listing.kind,
     shop: offer.listing.shop,
-    opens: proposal.terms.opens,
+    opens: opening_time(offer),
     price: proposal.terms.price,
     sale,
     badge: sale?.badge() else 0,
     flags: if sale is none { [] } else { offer.findings.map(finding => Text(finding.title())) },
     phase: proposal.phase,
   }
+}
+
+// An offer may have opened later than was planned.
+pub fn opening_time(offer: ShownOffer) -> Moment {
+  if offer.proposal.phase is :running | :ended { offer.sale.opened } else { offer.proposal.terms.opens }
 }
 
 pub view OffersTable(
