@@ -139,3 +139,22 @@ test "the desk says when an offer that was approved late really opened" with sce
     expect manager.open_tab("/review?show=running").texts(css("tbody td"))[2] == "5 Mar 2027"
   })
 }
+
+test "searching a table of offers finds whatever a row says" with scenarios, test_tabs {
+  play(() => {
+    sari = seller("sari")
+    rice = list_item(sari, "Rice", 100_000)
+    reprice(sari, rice, 160_000)
+    _ = submitted(sari, rice, terms(80_000, each(5, 32), 35))
+
+    // Day 32 is 1 April in WIB, and still March on this device.
+    tab = signed_in("admin").open_tab("/review")
+    said = tab.texts(css("tbody td")).filter(cell => not cell.is_blank())
+    expect said.has("Awaiting review")
+    for words in said {
+      tab.type("Search", words)
+      scenarios.wait(2s)
+      expect (copy words, tab.count(css("tbody .status"))) == (copy words, 1)
+    }
+  })
+}
