@@ -10,7 +10,7 @@ import ../../src/offer_views { ShownOffer }
 import ./item_art { RowTitle }
 import ./price_tag { Badge }
 
-// `sale` is none for an offer that will never open.
+// `sale` is none for an offer that will never open. `words` has what its cells say, for the search.
 data Row {
   item_id: Int,
   number: Int,
@@ -23,6 +23,7 @@ data Row {
   badge: Int,
   flags: List<Text>,
   phase: Phase,
+  words: Text,
 }
 
 Row is fields.Fields
@@ -30,18 +31,29 @@ Row is fields.Fields
 fn Row.new(offer: ShownOffer) -> Row {
   proposal = offer.proposal
   sale = if proposal.phase is :missed | :canceled { none } else { some(offer.sale) }
+  (opens, badge) = (opening_time(offer), sale?.badge() else 0)
+  flags: List<Text> = if sale is none { [] } else { offer.findings.map(finding => Text(finding.title())) }
+  words: List<Text> = [
+    wib.date(opens),
+    rupiah.text(proposal.terms.price),
+    if badge > 0 { "{badge}% off" } else { "None" },
+    flags.join(" "),
+    proposal.phase.label,
+  ]
+
   Row {
     item_id: proposal.item_id,
     number: proposal.number,
     name: offer.listing.name,
     kind: offer.listing.kind,
     shop: offer.listing.shop,
-    opens: opening_time(offer),
+    opens,
     price: proposal.terms.price,
     sale,
-    badge: sale?.badge() else 0,
-    flags: if sale is none { [] } else { offer.findings.map(finding => Text(finding.title())) },
+    badge,
+    flags,
     phase: proposal.phase,
+    words: words.join(" "),
   }
 }
 
@@ -57,7 +69,7 @@ pub view OffersTable(
   order: Str = "-opens",
 ) {
   live columns = [
-    data_table.column("name", "Item"),
+    data_table.column("name", "Item", also_shows: ["words"]),
     data_table.column("shop", "Shop", hidden: not shows_shop),
     data_table.column("opens", "Opens"),
     data_table.column("price", "Offer price"),
