@@ -1,9 +1,12 @@
 # Notes
 
 ## Open questions
-- **Should an item that's under thirty days old get a badge?** For now it does, from its lowest price since it was listed, and both the manager and the shoppers are told how short that history is. A seller could list an old item afresh, under a new name and at a high price, and only the manager would stop that.
-- **May an offer run if it's no true reduction?** For now the manager is warned and decides. If it runs, it has no badge and no crossed-out price.
-- **Should new shops be vetted?** For now any member may open one, and a manager can take an item off the board.
+- **Should an item that's under thirty days old get a badge?** For now it does, from its lowest price since it was listed, and the manager and the item's page say how short that history is. Its card on the board doesn't, and still says "30-day low". A seller could list an old item afresh, under a slightly different name and at a high price, and only the manager would stop that.
+- **May an offer run if it's no true reduction?** For now the manager is warned and decides. If it runs, it has no badge and no crossed-out price, though its card says when it ends.
+- **Should an offer go back to the manager if its badge grows after approval?** For now it doesn't. A seller can get 5% approved for over thirty days ahead, raise the regular price tenfold, and open at 90% with no warning. That's a true reduction from the thirty days' lowest, but no manager saw it.
+- **Should an item's description and kind be fixed while it has an offer?** For now its seller can always change them, and no earlier version is kept. So a hamper can become "empty box only" after approval, and keep the hamper's history and badge.
+- **Should a manager be able to send an offer back after its item's price has changed?** For now they have to look again first, so a seller who keeps changing the price can hold that off. The manager can still disable the seller, or take the item off the board.
+- **Should new shops be vetted, or limited?** For now any member may open one, and nothing limits its items, prices or offers. In half a minute, a script can put 30,000 offers on the managers' desk, which makes it a 15 MB download. A manager can only clear those by taking each item off the board. A shop can also imitate another's name, with a look-alike letter such as a Cyrillic "а".
 
 ## Rules that always hold
 Who may see and do what:
@@ -20,7 +23,7 @@ Badges:
 
 Past prices:
 - Nobody can change, remove or backdate a price once it's recorded.
-- An item keeps its name and its shop, so its history can't be handed to something else.
+- An item keeps its name and its shop.
 
 Offers:
 - An offer opens only if a manager approved those very terms, and never before its opening time.
@@ -47,5 +50,5 @@ Offers:
 - Taking an item off the board is for good, hides its page and cancels its offers that haven't opened. A running offer has to be ended first.
 - A shop can't list an item under a name that it has had on the board in the last thirty days.
 - Disabling a seller's account leaves their items and approved offers as they are.
-- If the server's clock is set back by over a minute, an item's prices can't change until it has caught up with the last one. After a smaller step they can, and may share one time. Each of those counts toward the thirty days' lowest, though the chart has only the last.
+- If the server's clock is set back by over a minute, an item's prices can't change, and its offer can't open or be ended early, until it has caught up with the last price. After a smaller step they can, and may share one time. Each of those counts toward the thirty days' lowest, though the chart has only the last.
 - A watchlist compares each item's price with what it was when the member began watching.
