@@ -32,7 +32,12 @@ fn Row.new(offer: ShownOffer) -> Row {
   proposal = offer.proposal
   sale = if proposal.phase is :missed | :canceled { none } else { some(offer.sale) }
   (opens, badge) = (opening_time(offer), sale?.badge() else 0)
-  flags: List<Text> = if sale is none { [] } else { offer.findings.map(finding => Text(finding.title())) }
+  flags: List<Text> = if sale is none {
+    []
+  } else {
+    offer.findings.map(finding => Text(finding.title()))
+  }
+
   words: List<Text> = [
     wib.date(opens),
     rupiah.text(proposal.terms.price),
@@ -59,7 +64,11 @@ fn Row.new(offer: ShownOffer) -> Row {
 
 // An offer may have opened later than was planned.
 pub fn opening_time(offer: ShownOffer) -> Moment {
-  if offer.proposal.phase is :running | :ended { offer.sale.opened } else { offer.proposal.terms.opens }
+  if offer.proposal.phase is :running | :ended {
+    offer.sale.opened
+  } else {
+    offer.proposal.terms.opens
+  }
 }
 
 pub view OffersTable(
