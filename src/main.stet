@@ -31,6 +31,7 @@ claim never uses private_rows.read_as except [
 // A role alone gives no power over accounts, since its holder may have a shop.
 claim never uses members.as_staff except [access.power_over_accounts]
 claim never uses members.Members.list except [access.accounts]
+claim never uses members.allowed_by_app
 
 fn main() {
   system.private_file_modes()  // so that this machine's other users can't read what it saves
