@@ -185,6 +185,34 @@ test "a low price counts even if the clock stood still while it was shown" with 
   })
 }
 
+// ## The badge that was approved
+
+// Day 62 is 1 May, so this is for 14 to 17 May.
+pub fn approved_at_five_percent() -> OfferKey {
+  sari = seller("sari")
+  key = approved(sari, list_item(sari, "Rice", 100_000), terms(95_000, 75, 78))
+  expect offer_for(sari, key).sale.badge() == 5
+  key
+}
+
+test "an offer that comes due with a larger badge than was approved awaits review again"
+    with scenarios {
+  play(() => {
+    key = approved_at_five_percent()
+    wait_past(march(2))
+    reprice(signed_in("sari"), key.0, 1_000_000)
+    wait_past(march(75))
+    expect on_board(key.0).price == 1_000_000 and on_board(key.0).sale is none
+    expect offer_for(signed_in("sari"), key).proposal.phase is :waiting
+
+    wait_past(march(76))
+    manager = signed_in("admin")
+    manager.send(Server.review.approve(seen_by(manager, key)))
+    wait(3s)
+    expect on_board(key.0).price == 95_000 and on_board(key.0).sale?.badge() == 90
+  })
+}
+
 // ## Through the page
 
 type Delay = on_time | late_approval | outage
