@@ -20,7 +20,9 @@ pub type Status =
   | lapsed(reason: Text)
   | canceled
 
-pub data Offer { terms: Terms, status: Status = :draft }
+// `approved_badge` is the one that was on the manager's screen. An approval from before those were
+// saved has none.
+pub data Offer { terms: Terms, status: Status = :draft, approved_badge: Int? = none }
 
 // The item's id, and the offer's number among that item's.
 pub type OfferKey = (Int, Int)

@@ -4,6 +4,7 @@ import server/backend { Now, User }
 import ../share/findings { Finding }
 import ../share/forecast { Forecast, Terms }
 import ../share/history { Entry, Sale }
+import ../share/rupiah { Rupiah }
 import ./access { Action, ItemOffers, Standing }
 import ./board { Listing }
 import ./catalog { Catalog }
@@ -20,7 +21,7 @@ pub data Proposal {
   terms: Terms,
   phase: Phase,
   regular: Int,
-  lowest_before: Int,
+  lowest_before: Rupiah,
 }
 
 pub fn Proposal.key(self) -> OfferKey { (@item_id, @number) }
@@ -155,6 +156,7 @@ pub fn to_decide(
   }
 
   claim if succeeds { access.has_right_to(action, db, user, seen.value.key()) }
+  claim if succeeds { result.terms == seen.value.terms }
 
   key = seen.value.key()
   offer = access.offer_to(action, db, user, key, now)

@@ -71,7 +71,18 @@ pub fn is_fairly_approved(
 ) -> Bool {
   offer = inside(new_row) else return true
   if offer.status is not :approved { return true }
-  is_manager(before, tx) and inside(old_row) == Offer { terms: offer.terms, status: :submitted }
+  was = inside(old_row) else return false
+  is_manager(before, tx)
+    and was.status is :submitted
+    and was.terms == offer.terms
+    and offer.approved_badge is not none
+}
+
+pub fn keeps_to_approved_badge(old_row: Private<Offer>?, new_row: Private<Offer>?) -> Bool {
+  if sale_in(old_row) is not none { return true }
+  sale = sale_in(new_row) else return true
+  approved_badge = inside(old_row)?.approved_badge else return true
+  sale.badge() <= approved_badge
 }
 
 pub fn is_moved_by_right(
@@ -241,7 +252,7 @@ pub fn opens_if_it_can(
   old_row: Private<Offer>?,
   new_row: Private<Offer>?,
 ) -> Bool {
-  Offer { terms, status } = inside(new_row) else return true
+  Offer { terms, status, approved_badge: _ } = inside(new_row) else return true
   if status is not (:opened(_) | :lapsed(_)) or sale_in(old_row) is not none { return true }
 
   latest =

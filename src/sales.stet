@@ -25,12 +25,12 @@ fn open(edit db: State, edit tx: Tx, key: OfferKey) {
   if offer.status is not :approved or tx.now < terms.opens { return }
 
   if obstacle(db.catalog, item_id, terms, tx.now) is some(reason) {
-    return db.replace_offer(key, Offer { terms, status: :lapsed(reason) })
+    return db.replace_offer(key, Offer { ..offer, status: :lapsed(reason) })
   }
 
   sale = sale_for(db.catalog.history_of(item_id), terms.price, tx.now, terms.closes)
   db.catalog.record(item_id, tx.now, db.catalog.latest(item_id).regular, sale)
-  db.replace_offer(key, Offer { terms, status: :opened(sale) })
+  db.replace_offer(key, Offer { ..offer, status: :opened(sale) })
   prove if is_valid(old db) { is_valid(db) } by {
     validity.opened_sales_agree(old db, db, key, tx.now)
   }

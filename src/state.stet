@@ -154,6 +154,14 @@ pub State is saved_state.Stored {
     kept_openings = tx.keeps_rule("an offer opens as approved, and never early", openings)
     proved require kept_openings
 
+    no_larger = offers.all_changes(before.offers, (_, old_row, new_row) => {
+      row_rules.keeps_to_approved_badge(old_row, new_row)
+    })
+
+    kept_no_larger =
+      tx.keeps_rule("no offer opens with a larger badge than was approved", no_larger)
+    proved require kept_no_larger
+
     one_sale = prices.all_changes(before.catalog.prices, (key, _, entry) => {
       row_rules.opens_alone(before, tx, key, entry)
     })

@@ -9,8 +9,13 @@ const today = 40
 const manager = Role.manager.rank()
 const rice = Item { seller_id: "ann", name: "Rice", kind: :staples }
 
-fn anns_offer(opening_day: Int, price: Int, status: offer.Status) -> Private<Offer> {
-  Private("ann", Offer { terms: three_days_from(opening_day, price), status })
+fn anns_offer(
+  opening_day: Int,
+  price: Int,
+  status: offer.Status,
+  approved_badge: Int? = none,
+) -> Private<Offer> {
+  Private("ann", Offer { terms: three_days_from(opening_day, price), status, approved_badge })
 }
 
 // Ann has a shop, and has sold rice in it since day 0. Of her offers, the first is approved and
@@ -176,10 +181,13 @@ test "only its seller sets an offer's terms" {
 
 test "a manager approves just what was submitted" {
   rule = "a manager approves just what was submitted"
-  approval = anns_offer(today, 60_000, :approved)
+  approval = anns_offer(today, 60_000, :approved, approved_badge: 40)
   expect broken("bo", manager, db => db.offers.put((1, 3), approval)) is none
   expect broken("bo", db => db.offers.put((1, 3), approval)) == rule
   expect broken("ann", manager, db => db.offers.put((1, each(1, 3, 9)), approval)) == rule
+
+  for_any_badge = anns_offer(today, 60_000, :approved)
+  expect broken("bo", manager, db => db.offers.put((1, 3), for_any_badge)) == rule
 }
 
 fn open_sale(edit db: State, price: Int, closing_day: Int, lowest_before: Int = 100_000) {
@@ -193,6 +201,22 @@ test "an offer opens as approved, and never early" {
   (price, closing_day) = each((79_000, 43), (80_000, 44), (70_000, 53), (60_000, 43))
   expect broken(each("", "ann"), db => open_sale(edit db, price, closing_day))
     == "an offer opens as approved, and never early"
+}
+
+// Ann's first offer would open at 20%.
+fn approved_at(approved_badge: Int?) -> State {
+  var db = sample_state()
+  db.offers.put((1, 1), anns_offer(today, 80_000, :approved, approved_badge: approved_badge))
+  db
+}
+
+test "no offer opens with a larger badge than was approved" {
+  for badge in [none, some(20), some(21)] {
+    expect broken_from(approved_at(badge), "", db => open_sale(edit db, 80_000, 43)) is none
+  }
+
+  expect broken_from(approved_at(each(0, 19)), "", db => open_sale(edit db, 80_000, 43))
+    == "no offer opens with a larger badge than was approved"
 }
 
 test "an item has one offer running at a time" {
