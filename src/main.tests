@@ -2,7 +2,7 @@
 import server/scenarios { TestClient, anonymous, kill, start }
 import ./account { joined, signed_in }
 import ./board { Filter }
-import ./drafting { march, seen_by, terms }
+import ./drafting { march, offer_for, seen_by, terms }
 import ./listings { list_item, reprice }
 import ./offer { OfferKey }
 import ./review { approved }
@@ -43,6 +43,7 @@ table Span | days: Int {
 type Move =
   | set_price(Price)
   | get_approval(price: Price, delay: Span, length: Span)
+  | get_early_approval(price: Price)
   | cancel_newest
   | end_sale
   | wait(Span)
@@ -50,10 +51,12 @@ type Move =
 
 type Moves = List<Move> where it.size <= 12
 
-data Plan { key: OfferKey, price: Int, opening_day: Int, closing_day: Int, badge: Int = 0 }
+// Until it opens, its `badge` is the one that the manager saw.
+data Plan { key: OfferKey, price: Int, opening_day: Int, closing_day: Int, badge: Int }
 
 // A model of one item, written from SPEC.md and NOTES.md. It shares no code with the server.
-// `seen` has each price that a shopper saw, with its day.
+// `seen` has each price that a shopper saw, with its day. An offer that has gone back for review
+// stays in `upcoming` until it closes, since it still holds its time.
 data Diary {
   today: Int = 1,
   regular: Int = 100_000,
@@ -70,14 +73,17 @@ fn Diary.next_day(edit self) {
   @today += 1
   today = @today
   if @running?.closing_day == today { @running = none }
+  var returned = List<Plan>()
   for plan in @upcoming {
     if plan.opening_day != today or plan.price >= @regular { continue }
     low = @seen.filter(it => it.0 >= today - 30).map(it => it.1).min() else panic("it's listed")
     badge = List.filled_by(100, i => i + 1).count(n => n * low <= (low - plan.price) * 100)
-    @running = Plan { ..plan, badge }
+    if badge > plan.badge { returned.push(plan) } else { @running = Plan { ..plan, badge } }
   }
 
-  @upcoming.retain(plan => plan.opening_day > today)
+  @upcoming.retain(
+    plan => plan.closing_day > today and (plan.opening_day != today or returned.has(plan))
+  )
   @look()
 }
 
@@ -92,6 +98,8 @@ fn Diary.make(edit self, move: Move, owner: TestClient) {
     }
     :get_approval(price, delay, length) =>
       @get_approval(owner, price.amount, @today + delay.days, @today + delay.days + length.days)
+    // A badge that's approved this far ahead can still grow.
+    :get_early_approval(price) => @get_approval(owner, price.amount, @today + 32, @today + 34)
     :cancel_newest => if @upcoming.pop() is some(plan) {
       owner.send(Server.drafting.cancel(seen_by(owner, plan.key)))
     }
@@ -124,7 +132,9 @@ fn Diary.get_approval(
   if price >= @regular or overlaps {
     expect approved(owner, 1, typed) fails e and e.kind is :invalid
   } else {
-    @upcoming.push(Plan { key: approved(owner, 1, typed), price, opening_day, closing_day })
+    key = approved(owner, 1, typed)
+    badge = offer_for(signed_in("admin"), key).sale.badge()
+    @upcoming.push(Plan { key, price, opening_day, closing_day, badge })
   }
 }
 
@@ -167,5 +177,17 @@ test "an ended offer's price counts for thirty days, and no longer" with scenari
   ]
   if delay is :day { moves.push(:wait(:month)) }
   moves += [:get_approval(:low, delay, :day), :wait(delay)]
+  play(() => { expect compare_with_diary(moves) == badge })
+}
+
+test "an offer opens only if a later price leaves its badge as large or smaller" with scenarios {
+  set_time_limit(2m)
+  (price, badge) = each<(Price, Int?)>((:fair, 24), (:usual, 39), (:raised, none))
+  moves: List<Move> = [
+    :get_early_approval(:low),
+    :set_price(price),
+    :wait(:month),
+    :wait(:two_days),
+  ]
   play(() => { expect compare_with_diary(moves) == badge })
 }

@@ -24,6 +24,10 @@ pub type Status =
 // saved has none.
 pub data Offer { terms: Terms, status: Status = :draft, approved_badge: Int? = none }
 
+pub fn Offer.is_outgrown_by(self, sale: Sale) -> Bool {
+  @approved_badge is some(badge) and sale.badge() > badge
+}
+
 // The item's id, and the offer's number among that item's.
 pub type OfferKey = (Int, Int)
 

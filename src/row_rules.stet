@@ -95,10 +95,11 @@ pub fn is_moved_by_right(
   is_seller = new_row?.owner == tx.user_id
   was_approved = inside(old_row)?.status is some(:approved)
   match offer.status {
-    :draft | :submitted | :canceled => is_seller
+    :draft | :canceled => is_seller
     :approved | :sent_back(_) => is_manager(before, tx)
 
-    // An approved offer opens or lapses by itself, and other rules say when.
+    // An approved offer opens, lapses or goes back for review by itself, and other rules say when.
+    :submitted => was_approved or is_seller
     :opened(_) | :lapsed(_) => was_approved or is_seller or is_manager(before, tx)
   }
 }
@@ -108,9 +109,9 @@ table may_become(was: Status, next: Status) -> Bool {
   :opened(_) or :canceled | _                        => false
   _                       | :draft or :canceled      => true
   :draft or :sent_back(_) | :submitted               => true
-  :submitted              | :approved                => true
-  :submitted or :approved | :sent_back(_)            => true
-  :approved               | :opened(_) or :lapsed(_) => true
+  :submitted | :approved => true
+  :submitted or :approved | :sent_back(_) => true
+  :approved               | :opened(_) or :lapsed(_) or :submitted => true
   _                       | _                        => false
 }
 
@@ -244,7 +245,8 @@ pub fn is_kept_in_the_history(
     and was.terms.opens <= tx.now
 }
 
-// Once it's due, an approved offer opens if it can, and only lapses if it can't.
+// Once it's due, an approved offer only lapses if it can't open, and only goes back for review if
+// it would open with a larger badge.
 pub fn opens_if_it_can(
   before: State,
   tx: Tx,
@@ -253,7 +255,15 @@ pub fn opens_if_it_can(
   new_row: Private<Offer>?,
 ) -> Bool {
   Offer { terms, status, approved_badge: _ } = inside(new_row) else return true
-  if status is not (:opened(_) | :lapsed(_)) or sale_in(old_row) is not none { return true }
+  is_returned = status is :submitted and inside(old_row)?.status is some(:approved)
+  is_settled = status is :opened(_) | :lapsed(_) and sale_in(old_row) is none
+  if not (is_returned or is_settled) { return true }
+
+  if is_returned {
+    approved_badge = inside(old_row)?.approved_badge else return false
+    sale = sale_for(before.catalog.history_of(item_id), terms.price, tx.now, terms.closes)
+    if sale.badge() <= approved_badge { return false }
+  }
 
   latest =
     previous_entry(before, (item_id, before.catalog.prices.count_under(item_id))) else return false
@@ -261,5 +271,5 @@ pub fn opens_if_it_can(
     and terms.price < latest.regular
     and latest.sale_at(tx.now) is none
     and before.catalog.items.get(item_id)?.retired is none
-  terms.opens <= tx.now and (status is :opened(_)) == can_open
+  terms.opens <= tx.now and (status is not :lapsed(_)) == can_open
 }

@@ -29,6 +29,10 @@ fn open(edit db: State, edit tx: Tx, key: OfferKey) {
   }
 
   sale = sale_for(db.catalog.history_of(item_id), terms.price, tx.now, terms.closes)
+  if offer.is_outgrown_by(sale) {
+    return db.replace_offer(key, Offer { ..offer, status: :submitted })
+  }
+
   db.catalog.record(item_id, tx.now, db.catalog.latest(item_id).regular, sale)
   db.replace_offer(key, Offer { ..offer, status: :opened(sale) })
   prove if is_valid(old db) { is_valid(db) } by {

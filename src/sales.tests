@@ -78,8 +78,8 @@ test "after an outage, what's still due opens, and what was missed leaves no tra
   play(() => {
     sari = seller("sari")
     rice = list_item(sari, "Rice", 100_000)
-    missed = approved(sari, rice, terms(50_000, 2, 3))
     _ = approved(sari, rice, terms(80_000, 3, 9))
+    missed = approved(sari, rice, terms(50_000, 2, 3))
     kill()
     wait_past(march(4))
     start([])
@@ -210,6 +210,20 @@ test "an offer that comes due with a larger badge than was approved awaits revie
     manager.send(Server.review.approve(seen_by(manager, key)))
     wait(3s)
     expect on_board(key.0).price == 95_000 and on_board(key.0).sale?.badge() == 90
+  })
+}
+
+test "so does one that was approved behind an offer that an outage skipped" with scenarios {
+  play(() => {
+    sari = seller("sari")
+    rice = list_item(sari, "Rice", 100_000)
+    _ = approved(sari, rice, terms(50_000, 2, 3))
+    without_badge = approved(sari, rice, terms(80_000, 3, 9))
+    kill()
+    wait_past(march(4))
+    start([])
+    wait(3s)
+    expect on_board(rice).sale is none and offer_for(sari, without_badge).proposal.phase is :waiting
   })
 }
 

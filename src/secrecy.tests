@@ -138,6 +138,22 @@ test "an offer that lapses leaves no trace" with scenarios {
   })
 }
 
+test "an offer that goes back for review leaves no trace" with scenarios {
+  set_time_limit(5m)
+  two_worlds.run(play, worlds => {
+    (sari, budi) = (seller("sari"), seller("budi"))
+    rice = list_item(sari, "Rice", 100_000)
+    _ = worlds.secretly(owner: sari, outsiders: [budi, anonymous()], () => {
+      first = approved(sari, rice, terms(80_000, 2, 3))
+      _ = approved(sari, rice, terms(72_000, 3, 8))
+      sari.post_call(Server.drafting.cancel(seen_by(sari, first)))
+    })
+
+    wait_past(march(3))
+    try_every_step(budi, proposal((rice, 2), terms(72_000, 3, 8), :waiting))
+  })
+}
+
 test "nobody can tell what a shopper is watching" with scenarios {
   set_time_limit(5m)
   two_worlds.run(play, worlds => {

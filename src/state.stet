@@ -212,7 +212,7 @@ pub State is saved_state.Stored {
       row_rules.opens_if_it_can(before, tx, key.0, old_row, new_row)
     })
 
-    kept_lapses = tx.keeps_rule("a due offer opens if it can, and otherwise lapses", lapses)
+    kept_lapses = tx.keeps_rule("a due offer opens unless it can't, or its badge has grown", lapses)
     proved require kept_lapses
 
     unseen = offers.all_changes(before.offers, (_, _, row) => row_rules.sale_in(row) is not none)

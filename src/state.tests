@@ -286,7 +286,7 @@ test "an offer takes its steps in order" {
   expect broken("ann", db => db.offers.put((1, 9), anns_offer(50, 5, :submitted))) == steps_rule
   expect broken("ann", db => db.offers.put((1, 3), anns_offer(50, 5, :submitted))) == steps_rule
   expect broken_by_step("ann", 0, :canceled, :draft) == steps_rule
-  expect broken_by_step("ann", 0, :approved, :submitted) == steps_rule
+  expect broken_by_step("ann", 0, :lapsed("Too late."), :submitted) == steps_rule
   expect broken_by_step("ann", 0, :submitted, :opened(rice_sale)) == steps_rule
   expect broken_by_step("ann", 0, :submitted, :lapsed("Too late.")) == steps_rule
   expect broken_by_step("bo", manager, :draft, :sent_back("No.")) == steps_rule
@@ -394,17 +394,32 @@ test "a running sale can only be cut short, and in both places at once" {
     == in_history_rule
 }
 
-test "a due offer opens if it can, and otherwise lapses" {
-  rule = "a due offer opens if it can, and otherwise lapses"
-  expect broken_by_step(each("", "bo"), 0, :approved, :lapsed("No reason.")) == rule
+const due_rule = "a due offer opens unless it can't, or its badge has grown"
+
+test "a due offer only lapses if it can't open" {
+  expect broken_by_step(each("", "bo"), 0, :approved, :lapsed("No reason.")) == due_rule
 
   var retired = sample_state()
   retired.catalog.items.put(1, Item { ..rice, retired: day(1) })
   expect broken_from(retired, "", db => set_status(edit db, :lapsed("Retired."))) is none
-  expect broken_from(retired, "", db => open_sale(edit db, 80_000, 43)) == rule
+  expect broken_from(retired, "", db => open_sale(edit db, 80_000, 43)) == due_rule
 
   not_due = anns_offer(50, 70_000, :lapsed("Retired."))
-  expect broken_from(retired, "", db => db.offers.put((1, 2), not_due)) == rule
+  expect broken_from(retired, "", db => db.offers.put((1, 2), not_due)) == due_rule
+}
+
+test "an approved offer only goes back for review if it's due, and its badge has grown" {
+  user_id = each("", "ann")
+  expect broken_from(approved_at(19), user_id, db => set_status(edit db, :submitted)) is none
+  for badge in [none, some(20)] {
+    expect broken_from(approved_at(badge), user_id, db => set_status(edit db, :submitted))
+      == due_rule
+  }
+
+  var early = sample_state()
+  early.offers.put((1, 2), anns_offer(50, 70_000, :approved, approved_badge: 5))
+  returned = anns_offer(50, 70_000, :submitted)
+  expect broken_from(early, user_id, db => db.offers.put((1, 2), returned)) == due_rule
 }
 
 // With no item in `before`, the invariants are tried as they are at a start.
