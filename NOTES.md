@@ -43,7 +43,8 @@ Offers:
 - Changing an offer's terms makes it a draft again. Managers don't see drafts or canceled offers, though a gap in an item's offer numbers shows them that there's one.
 - An offer that's approved after its opening time, or that came due while the server was down, opens then. Its thirty days count back from when it really opened.
 - An approved offer never opens if by then it's past its closing time, or the regular price is as low or lower. The seller is told why.
-- An offer that comes due with a larger badge than was approved doesn't open, and awaits review again. With an equal or smaller one, it opens.
+- While an offer's forecast is larger than its approved badge, for any reason, its seller and the managers see it flagged with both figures, in their lists and on its page. No badge counts as 0%. It stays under Upcoming on the desk, and a manager can approve the new badge or send it back.
+- An offer that comes due with a larger badge than was approved doesn't open, and awaits review again, still flagged. With an equal or smaller one, it opens.
 - A manager can take back an approval until the offer opens, and has to give a reason.
 - A badge is fixed when its offer opens. Before that, the seller and the manager see a forecast, which counts the item's earlier approved offers.
 - A reduction of under 1% gets no badge. The crossed-out price is always the thirty days' lowest, and never the regular price.

@@ -27,12 +27,13 @@ pub data Proposal {
 pub fn Proposal.key(self) -> OfferKey { (@item_id, @number) }
 
 // Until the offer opens, `sale` and `findings` are a forecast. `note` says why it was sent back, or
-// didn't open.
+// didn't open. `outgrown_badge` is the one that was approved, while the forecast is larger.
 pub data ShownOffer {
   proposal: Proposal,
   listing: Listing,
   sale: Sale,
   findings: List<Finding>,
+  outgrown_badge: Int?,
   note: Text,
   actions: List<Action>,
 }
@@ -95,6 +96,7 @@ fn shown(
   (item_id, number) = key
   Forecast { entries, regular, sale } = forecast_of(outlook, offer, now)
   phase = phase_of(catalog, key, offer, now)
+  has_grown = phase is :scheduled | :waiting and offer.is_outgrown_by(sale)
   ShownOffer {
     proposal: Proposal {
       item_id,
@@ -107,13 +109,14 @@ fn shown(
     listing: Listing(catalog, item_id, catalog.item(item_id), now),
     sale,
     findings: findings.of(entries, sale),
+    outgrown_badge: if has_grown { offer.approved_badge } else { none },
     note: match offer.status {
       :sent_back(reason) => reason
       :lapsed(reason) => reason
       _ if catalog.is_retired(item_id) => "The item was taken off the board."
       else => ""
     },
-    actions: access.allowed_actions(who, phase),
+    actions: access.allowed_actions(who, phase, has_grown),
   }
 }
 
@@ -162,6 +165,7 @@ pub fn to_decide(
   offer = access.offer_to(action, db, user, key, now)
   outlook = outlook_of(db.catalog, key.0, access.offers_on(db, user, key.0))
   current = shown(db.catalog, access.standing(db, user), outlook, key, offer, now)
+  if not current.actions.has(action) { fail calls.invalid("That offer is already approved.") }
   seen.check_unchanged(current.proposal)
   offer
 }

@@ -13,7 +13,8 @@ export query list(user: User, db: State, now: Now) -> List<ShownOffer> {
   offer_views.list(user, db, now)
 }
 
-// If its opening time has passed, the offer opens straight away, and isn't backdated.
+// If its opening time has passed, the offer opens straight away, and isn't backdated. This also
+// approves the new badge of an offer that has outgrown its approval.
 export mutation approve(user: User, edit db: State, edit tx: Tx, seen: Seen<Proposal>) {
   claim if succeeds {
     row_rules.inside(db.offers.row(seen.value.key())) is some(saved)

@@ -8,7 +8,7 @@ import ./listings { list_item, reprice }
 import ./main { play }
 import ./offer { OfferKey }
 import ./people { invited }
-import ./sales { wait_past }
+import ./sales { approved_at_five_percent, on_board, wait_past }
 import ./shops { seller }
 
 pub fn approved(owner: TestClient, item_id: Int, typed: TypedTerms) -> OfferKey {
@@ -156,5 +156,106 @@ test "searching a table of offers finds whatever a row says" with scenarios, tes
       scenarios.wait(2s)
       expect (copy words, tab.count(css("tbody .status"))) == (copy words, 1)
     }
+  })
+}
+
+// ## A badge that grows after its approval
+
+// Expects these figures, or none, in each list of offers and on the offer's page.
+fn expect_flag(key: OfferKey, figures: Text?) {
+  (sari, manager) = (signed_in("sari"), signed_in("admin"))
+  pile = if offer_for(sari, key).proposal.phase is :waiting { "waiting" } else { "upcoming" }
+  page = "/offers/{key.0}/{key.1}"
+  for tab in [
+    sari.open_tab("/shop?show=offers"),
+    sari.open_tab("/shop/items/{key.0}"),
+    sari.open_tab(page),
+    manager.open_tab("/review?show={pile}"),
+    manager.open_tab(page),
+  ] {
+    expect tab.screen().contains("Badge grew: {figures else ""}") == (figures is not none)
+    tab.close()
+  }
+}
+
+test "a badge that has grown is flagged with both figures, until it's approved or sent back"
+    with scenarios, test_tabs {
+  set_time_limit(2m)
+  (day, button) = (each(2, 75), each("Approve", "Send back"))
+  play(() => {
+    key = approved_at_five_percent()
+    expect offer_for(signed_in("admin"), key).actions == [:send_back]
+    reprice(signed_in("sari"), key.0, 1_000_000)
+    wait_past(march(day))
+    expect_flag(key, "5% approved, 90% forecast")
+
+    tab = signed_in("admin").open_tab("/offers/1/1")
+    if button == "Send back" { tab.type("Reason for sending it back", "That's not 5%.") }
+    tab.click(button)
+    tab.close()  // It would follow every change for months.
+    expect_flag(key, none)
+    wait_past(march(76))
+    expect on_board(key.0).sale?.badge() == if button == "Approve" { some(90) } else { none }
+  })
+}
+
+test "a late raise, a cut or a raise that's undone needs no second approval" with scenarios {
+  // Each change has its day, its price, and whether the offer is then flagged.
+  (changes, badge) = each<(List<(Int, Int, Bool)>, Int)>(
+    ([(62, 1_000_000, false)], 5),
+    ([(2, 98_000, false)], 3),
+    ([(2, 1_000_000, true), (3, 100_000, false)], 5),
+  )
+  play(() => {
+    key = approved_at_five_percent()
+    for (day, price, is_flagged) in changes {
+      wait_past(march(day))
+      reprice(signed_in("sari"), key.0, price)
+      for name in ["sari", "admin"] {
+        expect (offer_for(signed_in(name), key).outgrown_badge is not none) == is_flagged
+      }
+    }
+
+    wait_past(march(75) - 1m)
+    expect offer_for(signed_in("sari"), key).outgrown_badge is none
+    wait_past(march(75))
+    expect on_board(key.0).sale?.badge() == badge
+  })
+}
+
+test "canceling an earlier offer flags a later one, which opens once it's approved again"
+    with scenarios, test_tabs {
+  play(() => {
+    sari = seller("sari")
+    rice = list_item(sari, "Rice", 100_000)
+    (first, second) =
+      (approved(sari, rice, terms(80_000, 62, 64)), approved(sari, rice, terms(72_000, 71, 73)))
+    expect [first, second].map(key => offer_for(sari, key).sale.badge()) == [20, 10]
+
+    wait_past(march(51))
+    signed_in("sari").send(Server.drafting.cancel(seen_by(signed_in("sari"), first)))
+    expect_flag(second, "10% approved, 28% forecast")
+
+    // Two managers approve it at once.
+    wait_past(march(52))
+    (manager, dewi) = (signed_in("admin"), invited("dewi", :manager).0)
+    approval = Server.review.approve(seen_by(manager, second))
+    racing = [manager.new_call(approval), dewi.new_call(approval)]
+    replies = tasks.map_index(racing.size, i => racing[i].send())
+    expect replies.map(reply => reply.status() / 100).sorted() == [2, 4]
+    wait_past(march(71))
+    expect on_board(rice).sale?.badge() == 28
+  })
+}
+
+test "a second approval is refused if the badge has grown again since it was seen" with scenarios {
+  play(() => {
+    key = approved_at_five_percent()
+    (sari, manager) = (signed_in("sari"), signed_in("admin"))
+    reprice(sari, key.0, 200_000)
+    approval = Server.review.approve(seen_by(manager, key))
+    reprice(sari, key.0, 1_000_000)
+    expect manager.send(approval) fails e and e.code == "changed_elsewhere"
+    expect offer_for(sari, key).outgrown_badge == 5
   })
 }

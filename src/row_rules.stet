@@ -73,7 +73,7 @@ pub fn is_fairly_approved(
   if offer.status is not :approved { return true }
   was = inside(old_row) else return false
   is_manager(before, tx)
-    and was.status is :submitted
+    and was.status is :submitted | :approved
     and was.terms == offer.terms
     and offer.approved_badge is not none
 }
@@ -109,8 +109,7 @@ table may_become(was: Status, next: Status) -> Bool {
   :opened(_) or :canceled | _                        => false
   _                       | :draft or :canceled      => true
   :draft or :sent_back(_) | :submitted               => true
-  :submitted | :approved => true
-  :submitted or :approved | :sent_back(_) => true
+  :submitted or :approved | :approved or :sent_back(_) => true
   :approved               | :opened(_) or :lapsed(_) or :submitted => true
   _                       | _                        => false
 }

@@ -13,7 +13,7 @@ import ./market
 // Lets time pass until a few seconds after that moment.
 pub fn wait_past(moment: Moment) { wait(moment - Moment.from_ms(checkpoint().at) + 3s) }
 
-fn on_board(item_id: Int) -> Listing { anonymous().send(Server.market.item(item_id)).listing }
+pub fn on_board(item_id: Int) -> Listing { anonymous().send(Server.market.item(item_id)).listing }
 
 test "an offer opens and closes on time, with a badge that ignores a late raise" with scenarios {
   play(() => {

@@ -186,6 +186,12 @@ test "a manager approves just what was submitted" {
   expect broken("bo", db => db.offers.put((1, 3), approval)) == rule
   expect broken("ann", manager, db => db.offers.put((1, each(1, 3, 9)), approval)) == rule
 
+  larger = anns_offer(today, 80_000, :approved, approved_badge: 90)
+  expect broken("bo", manager, db => db.offers.put((1, 1), larger)) is none
+  for user_id in ["ann", "bo", ""] {
+    expect broken(user_id, db => db.offers.put((1, 1), larger)) == rule
+  }
+
   for_any_badge = anns_offer(today, 60_000, :approved)
   expect broken("bo", manager, db => db.offers.put((1, 3), for_any_badge)) == rule
 }

@@ -8,7 +8,7 @@ import ./discount_check { DiscountCheck }
 import ./item_screen { ItemHeader }
 import ./layout { Layout }
 import ./offer_buttons { OfferButtons }
-import ./offers_table { PhaseLabel, opening_time }
+import ./offers_table { PhaseLabel, growth, opening_time }
 
 view OfferScreen(item_id: Int, number: Int) at "/offers/{item_id}/{number}" in Layout {
   live found = await Server.offer_views.one(item_id, number)
@@ -48,6 +48,11 @@ view Summary(offer: ShownOffer) {
       <dd>{wib.date_time(offer.sale.closes)}</dd>
     </dl>
     if not offer.note.is_empty() { <p class="alert danger note">{offer.note}</p> }
+    if growth(offer) is some(figures) {
+      <p class="alert danger growth">
+        "Badge grew: {figures}. It won't open with that badge unless a manager approves it."
+      </p>
+    }
     if @phase is :draft | :waiting | :scheduled and offer.sale.price >= offer.proposal.regular {
       <p class="alert danger">
         "It can't open while the regular price is {rupiah.text(offer.proposal.regular)}."
@@ -62,7 +67,7 @@ table explanation(phase: Phase) -> Str {
   :draft     => "Only you can see this draft. It needs a campaign manager's approval to open."
   :waiting   => "It needs a manager's approval. If that comes after its opening time, it opens at once."
   :sent_back => "It won't open unless it's submitted again and approved."
-  :scheduled => "It's hidden until it opens. Its badge is fixed then, so a price change before that may alter it."
+  :scheduled => "It's hidden until it opens. Its badge is fixed then, and a price change before that may alter it. A larger one needs a new approval."
   :running   => "It's on the board now, and its badge is fixed."
   :ended     => "Its price counts toward any badge for 30 days after it closed."
   :missed    => "It can be given new times, and submitted again."

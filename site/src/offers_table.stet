@@ -32,11 +32,13 @@ fn Row.new(offer: ShownOffer) -> Row {
   proposal = offer.proposal
   sale = if proposal.phase is :missed | :canceled { none } else { some(offer.sale) }
   (opens, badge) = (opening_time(offer), sale?.badge() else 0)
-  flags: List<Text> = if sale is none {
+  var flags: List<Text> = if sale is none {
     []
   } else {
     offer.findings.map(finding => Text(finding.title()))
   }
+
+  if growth(offer) is some(figures) { flags.insert(0, "Badge grew: {figures}") }
 
   words: List<Text> = [
     wib.date(opens),
@@ -60,6 +62,11 @@ fn Row.new(offer: ShownOffer) -> Row {
     phase: proposal.phase,
     words: words.join(" "),
   }
+}
+
+// Both figures, if the offer's badge has grown since it was approved.
+pub fn growth(offer: ShownOffer) -> Text? {
+  "{try offer.outgrown_badge}% approved, {offer.sale.badge()}% forecast"
 }
 
 // An offer may have opened later than was planned.
