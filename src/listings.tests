@@ -21,6 +21,11 @@ fn price_change(id: Int, was: Int, amount: Int) -> calls.ExportCall<TypedPrice> 
   Server.listings.set_price(id, Edit.of(TypedPrice { amount: was }, TypedPrice { amount }))
 }
 
+pub fn change_details(owner: TestClient, id: Int, kind: Kind, description: Description) {
+  seen = owner.send(Server.listings.one(id)).details
+  _ = owner.send(Server.listings.describe(id, Edit.of(seen, Details { kind, description })))
+}
+
 fn entry_count() -> Int { stored_rows().count(row => row.table.ends_with("prices")) }
 
 test "a price is recorded once, even if it's sent again after a restart" with scenarios {
@@ -134,6 +139,15 @@ test "nor under a name that the board would show in the same way" with scenarios
     for name in ["Rice  5 kg", "Rice\u{a0}5 kg", "Rice 5 kg\u{200b}", "Ri\u{ad}ce 5 kg"] {
       expect list_item(sari, name, 200_000) fails e and e.field == "name"
     }
+  })
+}
+
+test "a hamper can't become an empty box once its offer is approved" with scenarios {
+  play(() => {
+    sari = seller("sari")
+    hamper = list_item(sari, "Hamper", 100_000, kind: :hampers)
+    _ = approved(sari, hamper, terms(80_000, 5, 8))
+    expect change_details(sari, hamper, :other, "Empty box only") fails e and e.kind is :invalid
   })
 }
 

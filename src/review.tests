@@ -1,10 +1,11 @@
 import tasks
 import test_tabs { css }
 import server/scenarios { TestClient }
+import ../share/goods { Kind }
 import ../share/typed_terms { TypedTerms }
 import ./account { signed_in }
 import ./drafting { change_terms, march, offer_for, seen_by, submitted, terms }
-import ./listings { list_item, reprice }
+import ./listings { change_details, list_item, reprice }
 import ./main { play }
 import ./offer { OfferKey }
 import ./people { invited }
@@ -42,6 +43,27 @@ test "an offer isn't approved if its terms or its item's price changed after it 
     }
 
     expect manager.send(Server.review.approve(seen)) fails e and e.code == "changed_elsewhere"
+  })
+}
+
+// The seller makes the offer a draft, changes its item, and submits the same terms again.
+fn swap_goods(owner: TestClient, key: OfferKey, kind: Kind, description: Str) {
+  usual = TypedTerms(offer_for(owner, key).proposal.terms)
+  change_terms(owner, key, terms(1, 5, 8))
+  change_details(owner, key.0, kind, description)
+  change_terms(owner, key, usual)
+  owner.send(Server.drafting.submit(seen_by(owner, key)))
+}
+
+test "nor if its item's kind or description did" with scenarios {
+  (kind, description) = each((Kind.hampers, "Empty box only"), (Kind.other, ""))
+  play(() => {
+    (sari, manager) = (seller("sari"), signed_in("admin"))
+    key = submitted(sari, list_item(sari, "Hamper", 100_000, kind: :hampers), terms(80_000, 5, 8))
+    approval = Server.review.approve(seen_by(manager, key))
+    swap_goods(sari, key, kind, description)
+    expect manager.send(approval) fails e and e.code == "changed_elsewhere"
+    manager.send(Server.review.approve(seen_by(manager, key)))
   })
 }
 
