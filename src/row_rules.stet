@@ -48,6 +48,37 @@ pub fn is_sellers_item(before: State, tx: Tx, old_item: Item?, new_item: Item?) 
   is_manager(before, tx) and old_item is some(was) and new_item == Item { ..was, retired: tx.now }
 }
 
+pub fn keeps_offered_goods(
+  before: State,
+  tx: Tx,
+  item_id: Int,
+  old_item: Item?,
+  new_item: Item?,
+) -> Bool {
+  was = old_item else return true
+  item = new_item else return true
+  (item.kind == was.kind and item.description == was.description)
+    or not has_offer_under_way(before.offers, item_id, tx.now)
+}
+
+fn has_offer_under_way(offers: Offers, item_id: Int, now: Moment) -> Bool {
+  claim if result {
+    any key: OfferKey { key.0 == item_id and is_under_way(offers.row(key), now) }
+  }
+
+  offers.all().under(item_id).keys().any(key => is_under_way(offers.get(key), now))
+}
+
+fn is_under_way(row: Private<Offer>?, now: Moment) -> Bool {
+  offer = inside(row) else return false
+  match offer.status {
+    :submitted => now < offer.terms.closes
+    :approved => true
+    :opened(sale) => now < sale.closes
+    else => false
+  }
+}
+
 // Opening or ending an offer adds an entry too, which repeats the regular price.
 pub fn is_sellers_price(
   before: State,

@@ -110,6 +110,12 @@ pub State is saved_state.Stored {
     kept_own_items = tx.keeps_rule("only its seller lists or edits an item", own_items)
     proved require kept_own_items
 
+    same_goods = items.all_changes(before.catalog.items, (id, old_item, new_item) => {
+      row_rules.keeps_offered_goods(before, tx, id, old_item, new_item)
+    })
+
+    tx.guard_rule("the goods stay the same while an offer is under way", same_goods)
+
     own_prices = prices.all_changes(before.catalog.prices, (key, _, entry) => {
       row_rules.is_sellers_price(before, after, tx, key, entry)
     })
@@ -237,6 +243,7 @@ pub State is saved_state.Stored {
 
     // These proofs rest on the invariants. Only a test that breaks a rule on purpose skips them.
     if not tx.skips_proof {
+      proved require if is_valid(before) { same_goods }
       proved require if is_valid(before) { enders }
       proved require if is_valid(before) { in_offer }
       proved require if is_valid(before) { in_history }

@@ -104,11 +104,39 @@ test "nobody has both a shop and a role, whichever comes first" {
 
 test "an item keeps its name and shop" {
   rule = "an item keeps its name and shop, and retires for good"
-  expect broken("ann", db => db.catalog.items.put(1, Item { ..rice, description: "New crop" }))
-    is none
+  new_crop = Item { ..rice, description: "New crop" }
+  expect broken_from(with_only(:draft), "ann", db => db.catalog.items.put(1, new_crop)) is none
   expect broken("ann", db => db.catalog.items.put(1, Item { ..rice, name: "Less rice" })) == rule
   expect broken("bo", db => db.catalog.items.put(1, Item { ..rice, seller_id: "bo" })) == rule
   expect broken("ann", db => db.catalog.items.remove(1)) == rule
+}
+
+// Ann's rice has just this offer.
+fn with_only(status: offer.Status, opening_day: Int = today) -> State {
+  var db = State { catalog: sample_state().catalog }
+  db.offers.insert((1, 1), anns_offer(opening_day, 80_000, status))
+  db
+}
+
+test "the goods stay the same while an offer is under way" {
+  changed = each(Item { ..rice, kind: :toys }, Item { ..rice, description: "Empty sack only" })
+  for before in [
+    with_only(:submitted),
+    with_only(:approved),
+    with_only(:approved, opening_day: today - 3),
+    with_only(:opened(rice_sale)),
+  ] {
+    expect broken_from(before, "ann", db => db.catalog.items.put(1, changed))
+      == "the goods stay the same while an offer is under way"
+  }
+
+  for before in [
+    with_only(:sent_back("No.")),
+    with_only(:submitted, opening_day: today - 3),
+    with_only(:opened(Sale { ..rice_sale, closes: day(today) })),
+  ] {
+    expect broken_from(before, "ann", db => db.catalog.items.put(1, changed)) is none
+  }
 }
 
 test "only its seller lists an item or sets its price" {
@@ -339,7 +367,7 @@ test "only its seller or a manager ends a sale" {
 
 test "an unopened offer leaves the catalog alone" {
   table_name = each("shops", "items", "prices")
-  var before = sample_state()
+  var before = with_only(:draft)
   before.catalog.shops.remove("ann")
   found = broken_from(before, "ann", db => {
     db.offers.put((1, 9), anns_offer(50, 80_000, :draft))
