@@ -3,7 +3,6 @@
 ## Open questions
 - **Should an item that's under thirty days old get a badge?** For now it does, from its lowest price since it was listed, and the manager and the item's page say how short that history is. Its card on the board doesn't, and still says "30-day low". A seller could list an old item afresh, under a slightly different name and at a high price, and only the manager would stop that.
 - **May an offer run if it's no true reduction?** For now the manager is warned and decides. If it runs, it has no badge and no crossed-out price, though its card says when it ends.
-- **Should an item's description and kind be fixed while it has an offer?** For now its seller can always change them, and no earlier version is kept. So a hamper can become "empty box only" after approval, and keep the hamper's history and badge.
 - **Should a manager be able to send an offer back after its item's price has changed?** For now they have to look again first, so a seller who keeps changing the price can hold that off. The manager can still disable the seller, or take the item off the board.
 - **Should new shops be vetted, or limited?** For now any member may open one, and nothing limits its items, prices or offers. In half a minute, a script can put 30,000 offers on the managers' desk, which makes it a 15 MB download. A manager can only clear those by taking each item off the board. A shop can also imitate another's name, with a look-alike letter such as a Cyrillic "а".
 
@@ -27,6 +26,7 @@ Past prices:
 Offers:
 - An offer opens only if a manager approved those very terms, and never before its opening time.
 - An approval is for the badge on the manager's screen, and never opens an offer with a larger one. Approvals from before badges were saved with them have no such limit.
+- An item keeps its kind and description while it has an offer that's awaiting review, approved or running.
 - An approval opens its offer once. From then on the offer and the item's history have the same sale, which can only be cut short.
 - An item has one offer running at a time.
 - Until an offer opens, shoppers and rival sellers can't tell that it exists, and it makes no difference to how items are sorted.

@@ -68,9 +68,22 @@ fn check_name_is_free(db: State, user: User, name: Str, now: Moment) {
   }
 }
 
-export mutation describe(user: User, edit db: State, id: Int, change: Edit<Details>) -> Details {
+export mutation describe(
+  user: User,
+  edit db: State,
+  edit tx: Tx,
+  id: Int,
+  change: Edit<Details>,
+) -> Details {
   item = access.own_item(db, user, id)
   details = change.over(details_of(item))
+  if details != details_of(item)
+      and access.offers_on(db, user, id).any(((_, offer)) => offer.holds_the_goods(tx.now)) {
+    fail calls.invalid(
+      "The kind and the description can't change while an offer is awaiting review, approved or running, since a manager approves it for those goods."
+    )
+  }
+
   db.catalog.items.put(id, Item { ..item, kind: details.kind, description: details.description })
   details
 }

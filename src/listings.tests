@@ -176,6 +176,18 @@ test "a seller lists an item, and is told if its price isn't whole rupiah"
   })
 }
 
+test "a seller is told why an item's details can't change" with scenarios, test_tabs {
+  play(() => {
+    sari = seller("sari")
+    _ = approved(sari, list_item(sari, "Hamper", 100_000), terms(80_000, 5, 8))
+    tab = sari.open_tab("/shop/items/1")
+    tab.type("Description", "Empty box only")
+    tab.click("Save details")
+    expect tab.screen()
+      .contains("can't change while an offer is awaiting review, approved or running")
+  })
+}
+
 test "a seller is told what a new price will mean before it's recorded" with scenarios, test_tabs {
   play(() => {
     sari = seller("sari")

@@ -77,6 +77,12 @@ pub fn phase_of(catalog: Catalog, key: OfferKey, offer: Offer, now: Moment) -> P
   if is_canceled(catalog, key, offer) { :canceled } else { offer.phase(now) }
 }
 
+// Whether its item has to keep its kind and description. An approval holds them until it has
+// lapsed, even past its closing time, since it could still open if the clock were set back.
+pub fn Offer.holds_the_goods(self, now: Moment) -> Bool {
+  @status is :approved or @phase(now) is :waiting | :running
+}
+
 // Whether this offer holds any of the time that `other` asks for. A draft holds none.
 pub fn Offer.is_in_the_way_of(self, other: Terms) -> Bool {
   closes = match @status {

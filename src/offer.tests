@@ -2,11 +2,12 @@
 // server that refused everything would pass those, so this also says what has to be accepted.
 import calls { Edit, Seen }
 import server/scenarios { TestClient }
+import ../share/goods { Kind }
 import ../share/typed_terms { TypedTerms }
 import ./access { Action }
 import ./account { joined, signed_in }
 import ./drafting { drafted, march, offer_for, seen_by, terms }
-import ./listings { list_item }
+import ./listings { Details, change_details, list_item }
 import ./main { play }
 import ./offer_views { Proposal }
 import ./review
@@ -82,5 +83,25 @@ test "each step is taken by the right person, in the right phase, and by nobody 
     // and not a broken rule
     expect refusal?.kind is none | some(:invalid | :forbidden | :not_found)
     expect offer_for(sari, proposal.key()).proposal.phase == (expected else phase)
+  })
+}
+
+test "an item's details can change unless an offer is awaiting review, approved or running"
+    with scenarios {
+  phase = each(Phase.all)
+  play(() => {
+    sari = seller("sari")
+    id = offer_that_is(phase, sari, signed_in("admin")).item_id
+    change_details(sari, id, :staples, "")  // Saving the same ones again is no change.
+    change_details(sari, list_item(sari, "Tea", 50_000), :coffee, "Loose leaf")
+    for (kind, description) in [(Kind.toys, ""), (Kind.staples, "Empty sack only")] {
+      if phase is :waiting | :scheduled | :running {
+        expect change_details(sari, id, kind, description) fails e
+          and e.message.contains("awaiting review, approved or running")
+      } else {
+        change_details(sari, id, kind, description)
+        expect sari.send(Server.listings.one(id)).details == Details { kind, description }
+      }
+    }
   })
 }
