@@ -215,14 +215,15 @@ table is_for(action: Action, who: Standing) -> Bool {
 }
 
 table suits(action: Action, phase: Phase) -> Bool {
-  :revise or :cancel | :draft or :waiting or :sent_back or :scheduled or :missed => true
+  :revise or :cancel     | :draft or :waiting or :sent_back or :scheduled or :missed => true
   :approve or :send_back | :waiting or :scheduled => true
-  :end               | :running               => true
-  :submit            | :draft or :sent_back   => true
-  _                  | _                      => false
+  :end                   | :running               => true
+  :submit                | :draft or :sent_back   => true
+  _                      | _                      => false
 }
 
-// The page draws a button for each of these. An offer is only approved again if its badge has grown.
+// The page draws a button for each of these. An offer is only approved again if its badge has
+// grown.
 pub fn allowed_actions(who: Standing, phase: Phase, has_grown: Bool) -> List<Action> {
   Action.all.filter(action => {
     is_needless = action is :approve and phase is :scheduled and not has_grown

@@ -18,7 +18,9 @@ pub data Details { kind: Kind, description: Description }
 // `recent_low` is what an offer that opened now would be measured from.
 pub data OwnItem { listing: Listing, details: Details, regular: TypedPrice, recent_low: Int }
 
-fn details_of(item: Item) -> Details { Details { kind: item.kind, description: item.description } }
+pub fn details_of(item: Item) -> Details {
+  Details { kind: item.kind, description: item.description }
+}
 
 fn OwnItem.new(catalog: Catalog, id: Int, item: Item, now: Moment) -> OwnItem {
   OwnItem {

@@ -10,7 +10,7 @@ import ./drafting { drafted, march, offer_for, seen_by, terms }
 import ./listings { Details, change_details, list_item }
 import ./main { play }
 import ./offer_views { Proposal }
-import ./review
+import ./review { approval_of }
 import ./sales { wait_past }
 import ./shops { seller }
 
@@ -21,7 +21,7 @@ fn offer_that_is(phase: Phase, owner: TestClient, manager: TestClient) -> Propos
   match phase {
     :sent_back => manager.send(Server.review.send_back(seen, "No."))
     :canceled => owner.send(Server.drafting.cancel(seen))
-    :scheduled | :running | :ended => manager.send(Server.review.approve(seen))
+    :scheduled | :running | :ended => manager.send(Server.review.approve(approval_of(seen.value)))
     :draft | :waiting | :missed => {}
   }
 
@@ -38,7 +38,7 @@ fn refusal_of(action: Action, client: TestClient, proposal: Proposal) -> calls.C
       :revise => _ = client.send(Server.drafting.revise(proposal.item_id, proposal.number, change))
       :submit => client.send(Server.drafting.submit(seen))
       :cancel => client.send(Server.drafting.cancel(seen))
-      :approve => client.send(Server.review.approve(seen))
+      :approve => client.send(Server.review.approve(approval_of(seen.value)))
       :send_back => client.send(Server.review.send_back(seen, "No."))
       :end => client.send(Server.sales.end(seen))
     }

@@ -8,13 +8,14 @@ import ../share/rupiah { Rupiah }
 import ./access { Action, ItemOffers, Standing }
 import ./board { Listing }
 import ./catalog { Catalog }
+import ./listings { Details, details_of }
 import ./market
 import ./offer { Offer, OfferKey, Phase, phase_of }
 import ./outlook { Outlook }
 import ./state { State }
 
-// All that a decision on an offer depends on. The page sends this back with the decision, which is
-// refused if any of it has changed since.
+// An offer, and the prices that it's measured against. The page sends this back with a decision,
+// which is refused if any of it has changed since.
 pub data Proposal {
   item_id: Int,
   number: Int,
@@ -38,8 +39,8 @@ pub data ShownOffer {
   actions: List<Action>,
 }
 
-// `history` is the item's, continued up to this offer.
-pub data OfferPage { offer: ShownOffer, history: List<Entry>, as_of: Moment }
+// `details` and `history` are the item's, and the history is continued up to this offer.
+pub data OfferPage { offer: ShownOffer, details: Details, history: List<Entry>, as_of: Moment }
 
 // A seller gets their own offers, and a manager all that have been submitted.
 export query list(user: User, db: State, now: Now) -> List<ShownOffer> {
@@ -58,6 +59,7 @@ export query one(user: User, db: State, now: Now, item_id: Int, number: Int) -> 
   outlook = outlook_of(db.catalog, item_id, visible)
   OfferPage {
     offer: shown(db.catalog, access.standing(db, user), outlook, key, offer, now),
+    details: details_of(db.catalog.item(item_id)),
     history: history_to_chart(db.catalog.history_of(item_id), visible, offer, now),
     as_of: market.as_of(now),
   }

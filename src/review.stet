@@ -3,6 +3,7 @@ import calls { Seen }
 import server/backend { Now, Tx, User }
 import ../share/rupiah { percent_off }
 import ./access
+import ./listings { Details, details_of }
 import ./offer { Offer, Reason }
 import ./offer_views { Proposal, ShownOffer, to_decide }
 import ./row_rules
@@ -13,18 +14,35 @@ export query list(user: User, db: State, now: Now) -> List<ShownOffer> {
   offer_views.list(user, db, now)
 }
 
+// All that a manager approves. The details aren't in the Proposal, since a list has one of those
+// for each offer.
+pub data Approval { proposal: Proposal, details: Details }
+
 // If its opening time has passed, the offer opens straight away, and isn't backdated. This also
 // approves the new badge of an offer that has outgrown its approval.
-export mutation approve(user: User, edit db: State, edit tx: Tx, seen: Seen<Proposal>) {
-  claim if succeeds {
-    row_rules.inside(db.offers.row(seen.value.key())) is some(saved)
-      and saved.terms == seen.value.terms
-      and saved.approved_badge == percent_off(seen.value.lowest_before, seen.value.terms.price)
-  }
+export mutation approve(user: User, edit db: State, edit tx: Tx, seen: Seen<Approval>) {
+  claim if succeeds { is_saved_as_seen(db, seen.value) }
 
-  offer = to_decide(db, user, seen, :approve, tx.now)
-  approved_badge = percent_off(seen.value.lowest_before, offer.terms.price)
-  db.replace_offer(seen.value.key(), Offer { ..offer, status: :approved, approved_badge })
+  proposal = seen.value.proposal
+  offer = to_decide(db, user, Seen.of(proposal), :approve, tx.now)
+  seen.check_unchanged(Approval {
+    proposal,
+    details: details_of(db.catalog.item(proposal.item_id)),
+  })
+
+  approved_badge = percent_off(proposal.lowest_before, proposal.terms.price)
+  db.replace_offer(proposal.key(), Offer { ..offer, status: :approved, approved_badge })
+}
+
+spec fn is_saved_as_seen(db: State, seen: Approval) -> Bool {
+  Approval { proposal, details } = seen
+  offer = row_rules.inside(db.offers.row((proposal.item_id, proposal.number))) else return false
+  item = db.catalog.items.row(proposal.item_id) else return false
+  offer.status is :approved
+    and offer.terms == proposal.terms
+    and offer.approved_badge == percent_off(proposal.lowest_before, proposal.terms.price)
+    and item.kind == details.kind
+    and item.description == details.description
 }
 
 // This also takes back an approval, until the offer opens.

@@ -12,9 +12,19 @@ import ./people { invited }
 import ./sales { approved_at_five_percent, on_board, wait_past }
 import ./shops { seller }
 
+pub fn approval_by(viewer: TestClient, key: OfferKey) -> Seen<Approval> {
+  page = viewer.send(Server.offer_views.one(key.0, key.1))
+  Seen.of(Approval { proposal: page.offer.proposal, details: page.details })
+}
+
+// For an item that `list_item` has listed with its usual details.
+pub fn approval_of(proposal: Proposal) -> Seen<Approval> {
+  Seen.of(Approval { proposal, details: Details { kind: :staples, description: "" } })
+}
+
 pub fn approved(owner: TestClient, item_id: Int, typed: TypedTerms) -> OfferKey {
   (key, manager) = (submitted(owner, item_id, typed), signed_in("admin"))
-  manager.send(Server.review.approve(seen_by(manager, key)))
+  manager.send(Server.review.approve(approval_by(manager, key)))
   key
 }
 
@@ -22,7 +32,10 @@ test "neither its seller nor a rival can decide on an offer" with scenarios {
   play(() => {
     (sari, budi) = (seller("sari"), seller("budi"))
     seen = seen_by(sari, submitted(sari, list_item(sari, "Rice", 100_000), terms(80_000, 5, 8)))
-    for decision in [Server.review.approve(seen), Server.review.send_back(seen, "No.")] {
+    for decision in [
+      Server.review.approve(approval_of(seen.value)),
+      Server.review.send_back(seen, "No."),
+    ] {
       expect sari.send(decision) fails e and e.message == "Only a campaign manager can do that."
       expect budi.send(decision) fails e and e.kind is :not_found
     }
@@ -34,7 +47,7 @@ test "an offer isn't approved if its terms or its item's price changed after it 
   play(() => {
     (sari, manager) = (seller("sari"), signed_in("admin"))
     key = submitted(sari, list_item(sari, "Rice", 100_000), terms(80_000, 5, 8))
-    seen = seen_by(manager, key)
+    seen = approval_by(manager, key)
     if each(true, false) {
       reprice(sari, key.0, 200_000)
     } else {
@@ -60,10 +73,10 @@ test "nor if its item's kind or description did" with scenarios {
   play(() => {
     (sari, manager) = (seller("sari"), signed_in("admin"))
     key = submitted(sari, list_item(sari, "Hamper", 100_000, kind: :hampers), terms(80_000, 5, 8))
-    approval = Server.review.approve(seen_by(manager, key))
+    approval = Server.review.approve(approval_by(manager, key))
     swap_goods(sari, key, kind, description)
     expect manager.send(approval) fails e and e.code == "changed_elsewhere"
-    manager.send(Server.review.approve(seen_by(manager, key)))
+    manager.send(Server.review.approve(approval_by(manager, key)))
   })
 }
 
@@ -73,7 +86,7 @@ test "when an approval races with new terms, the new terms are never approved" w
     key = submitted(sari, list_item(sari, "Rice", 100_000), terms(80_000, 5, 8))
     change = calls.Edit.of(terms(80_000, 5, 8), terms(99_000, 5, 8))
     racing = [
-      manager.new_call(Server.review.approve(seen_by(manager, key))),
+      manager.new_call(Server.review.approve(approval_by(manager, key))),
       sari.new_call(Server.drafting.revise(key.0, key.1, change)),
     ]
     _ = simulate(only: [], () => tasks.map_index(racing.size, i => racing[i].send()))
@@ -151,12 +164,33 @@ test "Approve is stopped once if the offer changed while it was on the screen"
   })
 }
 
+test "a manager reads the goods, and can't approve them from a screen that had older ones"
+    with scenarios, test_tabs {
+  play(() => {
+    sari = seller("sari")
+    hamper = list_item(sari, "Hamper", 100_000)
+    change_details(sari, hamper, :hampers, "Dates, tea and cookies")
+    key = submitted(sari, hamper, terms(80_000, 5, 8))
+    tab = signed_in("admin").open_tab("/offers/1/1")
+    expect tab.texts(css(".goods dd")) == ["Hampers & gifts", "Dates, tea and cookies"]
+
+    swap_goods(sari, key, :hampers, "Empty box only")
+    scenarios.wait(each(0s, 3s))
+    tab.click("Approve")
+    expect tab.has_text(css("body"), "has changed since")
+    expect offer_for(sari, key).proposal.phase is :waiting
+    expect tab.texts(css(".goods dd")) == ["Hampers & gifts", "Empty box only"]
+    tab.click("Approve")
+    expect offer_for(sari, key).proposal.phase is :scheduled
+  })
+}
+
 test "the desk says when an offer that was approved late really opened" with scenarios, test_tabs {
   play(() => {
     (sari, manager) = (seller("sari"), signed_in("admin"))
     key = submitted(sari, list_item(sari, "Rice", 100_000), terms(80_000, 2, 9))
     wait_past(march(5))
-    manager.send(Server.review.approve(seen_by(manager, key)))
+    manager.send(Server.review.approve(approval_by(manager, key)))
     scenarios.wait(3s)
     expect manager.open_tab("/review?show=running").texts(css("tbody td"))[2] == "5 Mar 2027"
   })
@@ -261,7 +295,7 @@ test "canceling an earlier offer flags a later one, which opens once it's approv
     // Two managers approve it at once.
     wait_past(march(52))
     (manager, dewi) = (signed_in("admin"), invited("dewi", :manager).0)
-    approval = Server.review.approve(seen_by(manager, second))
+    approval = Server.review.approve(approval_by(manager, second))
     racing = [manager.new_call(approval), dewi.new_call(approval)]
     replies = tasks.map_index(racing.size, i => racing[i].send())
     expect replies.map(reply => reply.status() / 100).sorted() == [2, 4]
@@ -275,7 +309,7 @@ test "a second approval is refused if the badge has grown again since it was see
     key = approved_at_five_percent()
     (sari, manager) = (signed_in("sari"), signed_in("admin"))
     reprice(sari, key.0, 200_000)
-    approval = Server.review.approve(seen_by(manager, key))
+    approval = Server.review.approve(approval_by(manager, key))
     reprice(sari, key.0, 1_000_000)
     expect manager.send(approval) fails e and e.code == "changed_elsewhere"
     expect offer_for(sari, key).outgrown_badge == 5

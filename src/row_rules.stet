@@ -136,13 +136,13 @@ pub fn is_moved_by_right(
 }
 
 table may_become(was: Status, next: Status) -> Bool {
-  :opened(_)              | :opened(_)               => true
-  :opened(_) or :canceled | _                        => false
-  _                       | :draft or :canceled      => true
-  :draft or :sent_back(_) | :submitted               => true
-  :submitted or :approved | :approved or :sent_back(_) => true
+  :opened(_)              | :opened(_)                             => true
+  :opened(_) or :canceled | _                                      => false
+  _                       | :draft or :canceled                    => true
+  :draft or :sent_back(_) | :submitted                             => true
+  :submitted or :approved | :approved or :sent_back(_)             => true
   :approved               | :opened(_) or :lapsed(_) or :submitted => true
-  _                       | _                        => false
+  _                       | _                                      => false
 }
 
 pub fn moves_in_order(old_row: Private<Offer>?, new_row: Private<Offer>?) -> Bool {

@@ -6,7 +6,7 @@ import ./board { Listing }
 import ./drafting { change_terms, march, offer_for, seen_by, submitted, terms }
 import ./listings { list_item, reprice }
 import ./main { play }
-import ./review { approved }
+import ./review { approval_by, approved }
 import ./shops { seller }
 import ./market
 
@@ -66,9 +66,9 @@ test "a late approval opens the offer then, and none is taken after the close" w
     (over, under_way) =
       (submitted(sari, rice, terms(70_000, 2, 3)), submitted(sari, rice, terms(80_000, 3, 9)))
     wait_past(march(4))
-    expect manager.send(Server.review.approve(seen_by(manager, over))) fails e
+    expect manager.send(Server.review.approve(approval_by(manager, over))) fails e
       and e.message.contains("Never opened")
-    manager.send(Server.review.approve(seen_by(manager, under_way)))
+    manager.send(Server.review.approve(approval_by(manager, under_way)))
     wait(3s)
     expect on_board(rice).sale is some(sale) and sale.opened > march(4) and sale.badge() == 20
   })
@@ -207,7 +207,7 @@ test "an offer that comes due with a larger badge than was approved awaits revie
 
     wait_past(march(76))
     manager = signed_in("admin")
-    manager.send(Server.review.approve(seen_by(manager, key)))
+    manager.send(Server.review.approve(approval_by(manager, key)))
     wait(3s)
     expect on_board(key.0).price == 95_000 and on_board(key.0).sale?.badge() == 90
   })
@@ -237,7 +237,7 @@ test "every screen has the day on which an offer really opened" with scenarios, 
     (sari, manager) = (seller("sari"), signed_in("admin"))
     key = submitted(sari, list_item(sari, "Rice", 100_000), terms(80_000, 2, 9))
     if delay is :late_approval { wait_past(march(5)) }
-    manager.send(Server.review.approve(seen_by(manager, key)))
+    manager.send(Server.review.approve(approval_by(manager, key)))
     if delay is :outage { kill() }
     wait_past(march(5) + 1h)
     if delay is :outage { start([]) }

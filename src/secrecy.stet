@@ -12,7 +12,7 @@ import ./listings
 import ./market
 import ./offer { Offer, OfferKey, Reason }
 import ./offer_views { Proposal }
-import ./review
+import ./review { Approval }
 import ./sales
 import ./shops
 import ./state { State, Watch }
@@ -31,7 +31,7 @@ pub type Step =
   | revise(key: OfferKey, change: Edit<TypedTerms>)
   | submit(seen: Seen<Proposal>)
   | cancel(seen: Seen<Proposal>)
-  | approve(seen: Seen<Proposal>)
+  | approve(seen: Seen<Approval>)
   | send_back(seen: Seen<Proposal>, reason: Reason)
   | end(seen: Seen<Proposal>)
 
@@ -201,7 +201,9 @@ pub spec fn is_prying(db: State, user: User, step: Step) -> Bool {
   match step {
     :draft(item_id, _) => db.catalog.items.row(item_id)?.seller_id != user.id
     :revise(key, _) => known_offer(db, user, key) is none
-    :submit(seen) | :cancel(seen) | :approve(seen) | :send_back(seen, _) | :end(seen) =>
+    :approve(seen) =>
+      known_offer(db, user, (seen.value.proposal.item_id, seen.value.proposal.number)) is none
+    :submit(seen) | :cancel(seen) | :send_back(seen, _) | :end(seen) =>
       known_offer(db, user, (seen.value.item_id, seen.value.number)) is none
   }
 }

@@ -10,7 +10,7 @@ import ./listings { list_item, reprice }
 import ./main { play }
 import ./offer_views { Proposal }
 import ./offer { Phase }
-import ./review { approved }
+import ./review { approval_by, approval_of, approved }
 import ./sales { wait_past }
 import ./shops { seller }
 import ./watchlist
@@ -23,7 +23,7 @@ fn try_every_step(outsider: TestClient, guess: Proposal) {
   for call in [
     Server.drafting.submit(seen),
     Server.drafting.cancel(seen),
-    Server.review.approve(seen),
+    Server.review.approve(approval_of(guess)),
     Server.review.send_back(seen, "No."),
     Server.sales.end(seen),
   ] {
@@ -80,7 +80,7 @@ test "no shopper or rival can tell that an approved offer is about to open" with
     ani.send(Server.watchlist.add(rice))
     _ = worlds.secretly(owner: sari, outsiders: [budi, ani, anonymous()], () => {
       key = submitted(sari, rice, terms(80_000, 2, 8))
-      manager.post_call(Server.review.approve(seen_by(manager, key)))
+      manager.post_call(Server.review.approve(approval_by(manager, key)))
     })
 
     scenarios.wait(7h)
@@ -111,7 +111,7 @@ test "an exact guess tells nothing of an offer at any step, behind one that's ru
       change_terms(sari, submitted(sari, rice, terms(85_000, 5, 8)), later)
       _ = submitted(sari, rice, later)
       last = submitted(sari, rice, terms(70_000, 8, 9))
-      reply = manager.post_call(Server.review.approve(seen_by(manager, last)))
+      reply = manager.post_call(Server.review.approve(approval_by(manager, last)))
       expect sari.send(Server.offer_views.list()).map(shown => shown.proposal) == guesses
       reply
     })
@@ -129,7 +129,7 @@ test "an offer that lapses leaves no trace" with scenarios {
     rice = list_item(sari, "Rice", 200_000)
     _ = worlds.secretly(owner: sari, outsiders: [budi, anonymous()], () => {
       key = submitted(sari, rice, terms(150_000, 2, 8))
-      manager.post_call(Server.review.approve(seen_by(manager, key)))
+      manager.post_call(Server.review.approve(approval_by(manager, key)))
     })
 
     reprice(sari, rice, 100_000)

@@ -21,6 +21,7 @@ BUSY_PRICE_CHANGES = 20_000
 HIGHEST_PRICE = 100_000_000_000
 URL = f"http://127.0.0.1:{os.environ['PORT']}"
 ADMIN = {"email": "admin@example.com", "password": "a-long-password"}
+COFFEE = {"kind": "coffee", "description": ""}
 
 
 def new_browser():
@@ -106,7 +107,7 @@ def decide_offers(item_id):
     for offer in reversed(call("offer_views/on_item", item_id=item_id)):
         seen = offer["proposal"]
         if seen["number"] % 8 < 4:
-            call("review/approve", manager, seen=seen)
+            call("review/approve", manager, seen={"proposal": seen, "details": COFFEE})
         elif seen["number"] % 8 == 4:
             call("review/send_back", manager, seen=seen, reason="No.")
         elif seen["number"] % 8 == 5:
@@ -124,7 +125,7 @@ def time_lists_of_offers(item_id):
 def check_that_prices_dont_slow_offers():
     """An item's offers, approvals and prices each cost time, but they mustn't multiply."""
     call("account/sign_in", manager, **ADMIN)
-    item_id = call("listings/add", name="Kopi", price="100000", details={"kind": "coffee", "description": ""})
+    item_id = call("listings/add", name="Kopi", price="100000", details=COFFEE)
     add_offers(item_id)
     before = time_lists_of_offers(item_id)
 

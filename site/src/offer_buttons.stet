@@ -4,12 +4,14 @@ import router
 import widgets/dialog
 import widgets/toasts
 import ../../src/drafting
+import ../../src/listings { Details }
 import ../../src/offer_views { ShownOffer }
-import ../../src/review
+import ../../src/review { Approval }
 import ../../src/sales
 
-pub view OfferButtons(offer: ShownOffer) {
+pub view OfferButtons(offer: ShownOffer, details: Details) {
   live decision = calls.deciding_on(offer.proposal)
+  live approval = calls.deciding_on(Approval { proposal: offer.proposal, details })
 
   if offer.actions.has(:submit) {
     <button class="primary" on.click={await Server.drafting.submit(@decision.seen)}>
@@ -42,7 +44,7 @@ pub view OfferButtons(offer: ShownOffer) {
     <button
       class="primary"
       on.click={
-        await Server.review.approve(@decision.seen)
+        await Server.review.approve(@approval.seen)
         back_to_desk("The offer has been approved.")
       }
     >

@@ -1,7 +1,7 @@
 // One offer, for its seller or a manager.
 import ../../share/rupiah
 import ../../share/wib
-import ../../src/listings
+import ../../src/listings { Details }
 import ../../src/offer { Phase }
 import ../../src/offer_views { ShownOffer }
 import ./discount_check { DiscountCheck }
@@ -22,8 +22,9 @@ view OfferScreen(item_id: Int, number: Int) at "/offers/{item_id}/{number}" in L
       <a class="button" href="/shop/items/{item_id}">"Manage item"</a>
     }
   </ItemHeader>
+  <Goods details={@found.details}/>
   <div class="with-side side-first">
-    <Summary offer={@offer}/>
+    <Summary offer={@offer} details={@found.details}/>
     if @offer.proposal.phase is :missed | :canceled {
       <p class="card empty">
         "Shoppers never saw this offer, so it isn't part of the price history."
@@ -34,7 +35,22 @@ view OfferScreen(item_id: Int, number: Int) at "/offers/{item_id}/{number}" in L
   </div>
 }
 
-view Summary(offer: ShownOffer) {
+view Goods(details: Details) {
+  <dl class="goods">
+    <dt>"Kind"</dt>
+    <dd>{details.kind.label}</dd>
+    <dt>"Description"</dt>
+    <dd>
+      if details.description.is_blank() {
+        <span class="muted">"None"</span>
+      } else {
+        {details.description}
+      }
+    </dd>
+  </dl>
+}
+
+view Summary(offer: ShownOffer, details: Details) {
   live phase = offer.proposal.phase
 
   <section class="card stack">
@@ -59,7 +75,9 @@ view Summary(offer: ShownOffer) {
       </p>
     }
     <p class="muted">{explanation(@phase)}</p>
-    if not offer.actions.is_empty() { <div class="buttons"><OfferButtons offer={offer}/></div> }
+    if not offer.actions.is_empty() {
+      <div class="buttons"><OfferButtons offer={offer} details={details}/></div>
+    }
   </section>
 }
 
