@@ -59,10 +59,18 @@ test "an offer isn't approved if its terms or its item's price changed after it 
   })
 }
 
-// The seller makes the offer a draft, changes its item, and submits the same terms again.
-fn swap_goods(owner: TestClient, key: OfferKey, kind: Kind, description: Str) {
+// The seller makes the offer a draft for `pause`, changes its item, and submits the same terms
+// again.
+fn swap_goods(
+  owner: TestClient,
+  key: OfferKey,
+  kind: Kind,
+  description: Str,
+  pause: Duration = 0s,
+) {
   usual = TypedTerms(offer_for(owner, key).proposal.terms)
   change_terms(owner, key, terms(1, 5, 8))
+  scenarios.wait(pause)
   change_details(owner, key.0, kind, description)
   change_terms(owner, key, usual)
   owner.send(Server.drafting.submit(seen_by(owner, key)))
@@ -174,8 +182,10 @@ test "a manager reads the goods, and can't approve them from a screen that had o
     tab = signed_in("admin").open_tab("/offers/1/1")
     expect tab.texts(css(".goods dd")) == ["Hampers & gifts", "Dates, tea and cookies"]
 
-    swap_goods(sari, key, :hampers, "Empty box only")
-    scenarios.wait(each(0s, 3s))
+    // A slow seller's offer leaves the screen, and then comes back.
+    (pause, delay) = each((0s, 0s), (0s, 3s), (20s, 20s))
+    swap_goods(sari, key, :hampers, "Empty box only", pause: pause)
+    scenarios.wait(delay)
     tab.click("Approve")
     expect tab.has_text(css("body"), "has changed since")
     expect offer_for(sari, key).proposal.phase is :waiting
