@@ -45,7 +45,7 @@ Offers:
 - An approved offer never opens if by then it's past its closing time, or the regular price is as low or lower. The seller is told why.
 - While an offer's forecast is larger than its approved badge, for any reason, its seller and the managers see it flagged with both figures, in their lists and on its page. No badge counts as 0%. It stays under Upcoming on the desk, and a manager can approve the new badge or send it back.
 - An offer that comes due with a larger badge than was approved doesn't open, and awaits review again, still flagged. With an equal or smaller one, it opens.
-- An offer's page shows its item's kind and description. Approve is refused if those, the terms, the status, the regular price or the thirty days' lowest aren't as the manager's screen had them.
+- An offer's page shows its item's kind and description. Approve is refused if those, the terms, the status, the regular price or the thirty days' lowest aren't as the manager's screen had them. If the offer left their open screen and came back, their first press is stopped too.
 - A manager can take back an approval until the offer opens, and has to give a reason.
 - A badge is fixed when its offer opens. Before that, the seller and the manager see a forecast, which counts the item's earlier approved offers.
 - A reduction of under 1% gets no badge. The crossed-out price is always the thirty days' lowest, and never the regular price.

@@ -195,6 +195,20 @@ test "a manager reads the goods, and can't approve them from a screen that had o
   })
 }
 
+test "a manager who opens a resubmitted offer afresh approves it with one press"
+    with scenarios, test_tabs {
+  play(() => {
+    sari = seller("sari")
+    key = submitted(sari, list_item(sari, "Hamper", 100_000), terms(80_000, 5, 8))
+    tab = signed_in("admin").open_tab("/offers/1/1")
+    swap_goods(sari, key, :hampers, "Empty box only", pause: 20s)
+    tab.click("Review")
+    tab.click("Hamper")
+    tab.click("Approve")
+    expect offer_for(sari, key).proposal.phase is :scheduled
+  })
+}
+
 test "the desk says when an offer that was approved late really opened" with scenarios, test_tabs {
   play(() => {
     (sari, manager) = (seller("sari"), signed_in("admin"))

@@ -9,9 +9,23 @@ import ../../src/offer_views { ShownOffer }
 import ../../src/review { Approval }
 import ../../src/sales
 
+// A withdrawn offer's screen gives way to an error, and starts over if the offer is submitted
+// again. `deciding_on` can't see across that, so this has the path at which the buttons have been
+// drawn.
+var drawn_at: List<Text>? = none
+
+task forget_on_leaving {
+  restart on router.segments()
+
+  if @drawn_at != router.segments() { @drawn_at = none }
+}
+
 pub view OfferButtons(offer: ShownOffer, details: Details) {
+  var has_come_back = @drawn_at == router.segments()
   live decision = calls.deciding_on(offer.proposal)
   live approval = calls.deciding_on(Approval { proposal: offer.proposal, details })
+
+  task remember { @drawn_at = router.segments() }
 
   if offer.actions.has(:submit) {
     <button class="primary" on.click={await Server.drafting.submit(@decision.seen)}>
@@ -44,6 +58,13 @@ pub view OfferButtons(offer: ShownOffer, details: Details) {
     <button
       class="primary"
       on.click={
+        if @has_come_back {
+          @has_come_back = false
+          fail calls.invalid(
+            "This offer has changed since you opened it. Check it, and then press again."
+          )
+        }
+
         await Server.review.approve(@approval.seen)
         back_to_desk("The offer has been approved.")
       }
