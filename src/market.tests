@@ -1,6 +1,7 @@
 // What shoppers see, read back from the page.
 import test_tabs { BrowserTab, css, open_tab, role }
 import server/scenarios { becomes_true }
+import ./account { signed_in }
 import ./drafting { march, terms }
 import ./listings { list_item, reprice }
 import ./main { play }
@@ -129,5 +130,37 @@ test "once an offer has closed, its price is the item's recent low" with scenari
     tab = open_tab("/items/2")
     expect tab.texts(css(".price-tag")) == ["Rp 100.000"]
     expect tab.is_visible("Its lowest price in the last 30 days was Rp 80.000.")
+  })
+}
+
+// On day 41, Kopi has been listed for forty days, Teh for 29 and Beras for two, and their offers
+// open.
+fn stock_old_and_new_listings() {
+  kopi = list_item(seller("sari"), "Kopi", 100_000)
+  wait_past(march(12))
+  teh = list_item(signed_in("sari"), "Teh", 50_000)
+  wait_past(march(39))
+  sari = signed_in("sari")
+  beras = list_item(sari, "Beras", 500_000)
+  _ = list_item(sari, "Gula", 15_000)
+  for (id, price) in [(kopi, 80_000), (beras, 100_000), (teh, 35_000)] {
+    _ = approved(sari, id, terms(price, 41, 45))
+  }
+}
+
+test "a new listing's badge is marked, and comes after the others" with scenarios, test_tabs {
+  play(() => {
+    stock_old_and_new_listings()
+    wait_past(march(each(41, 43)))
+    tab = open_tab("/")
+    expect tab.texts(css(".item-card h2")) == ["Kopi", "Beras", "Teh", "Gula"]
+    expect tab.texts(css(".discount")) == ["20% off", "80% off", "30% off"]
+    expect tab.texts(css(".price-tag small")) == [
+      "30-day low Rp 100.000",
+      "Lowest since listed Rp 500.000",
+      "Lowest since listed Rp 50.000",
+    ]
+    expect tab.texts(css(".item-card")).map(card => card.contains("New listing"))
+      == [false, true, true, false]
   })
 }
