@@ -69,3 +69,34 @@ test "a page that's out of range gives the nearest one" {
   expect Board(catalog, Filter { page: -1 }, day(41)).cards.size == 24
   expect Board(Catalog {}, Filter {}, day(41)).cards.is_empty()
 }
+
+// An item that's been listed for `age` days when its offer opens on day 40. No fifths off stands
+// for 0.1%, which gets no badge.
+type Age = Int where 28 <= it <= 31
+type Fifths = Int where 0 <= it <= 4
+data Stock { age: Age, fifths_off: Fifths }
+
+test "by biggest discount, new listings' badges come after other badges, and before no badge" (
+  stock: List<Stock>,
+) {
+  var catalog = Catalog {}, checked = List<Int>(), new = List<Int>(), plain = List<Int>()
+  catalog.shops.insert("ann", Shop { name: "Toko Ann", city: "Solo" })
+  for i, item in stock[..min(24, stock.size)] {
+    id = i + 1
+    catalog.items.insert(id, Item { seller_id: "ann", name: "Item {id}", kind: :toys })
+    catalog.record(id, day(40 - item.age), 1_000, none)
+    add_sale(edit catalog, id, min(999, 1_000 - 200 * item.fifths_off), 50)
+    if item.fifths_off == 0 {
+      plain.push(id)
+    } else if item.age < 30 {
+      new.push(id)
+    } else {
+      checked.push(id)
+    }
+  }
+
+  // Within each group, the largest badge is first, and the newer of two that tie.
+  expected =
+    [checked, new, plain].flat_map(ids => ids.sorted_by(id => (-stock[id - 1].fifths_off, -id)))
+  expect Board(catalog, Filter {}, day(45)).cards.map(card => card.listing.id) == expected
+}

@@ -1,13 +1,14 @@
 // What shoppers see, read back from the page.
 import test_tabs { BrowserTab, css, open_tab, role }
 import server/scenarios { becomes_true }
-import ./account { signed_in }
+import ./account { joined, signed_in }
 import ./drafting { march, terms }
 import ./listings { list_item, reprice }
 import ./main { play }
 import ./review { approved }
 import ./sales { wait_past }
 import ./shops { seller }
+import ./watchlist
 
 // From 3 to 6 March, the shirt's offer looks like 55% off and is 10% off, the coffee's is 20% off,
 // and the lamp's is no reduction. The rice's offer is still to come.
@@ -162,5 +163,30 @@ test "a new listing's badge is marked, and comes after the others" with scenario
     ]
     expect tab.texts(css(".item-card")).map(card => card.contains("New listing"))
       == [false, true, true, false]
+  })
+}
+
+test "each screen with a badge marks a new listing, and doesn't call its low a 30-day one"
+    with scenarios, test_tabs {
+  set_time_limit(2m)
+
+  // The item is listed a few seconds into day 2, so on day 32 it's just short of thirty days old.
+  (opening_day, is_new) = each((3, true), (32, true), (33, false))
+  play(() => {
+    (sari, ani) = (seller("sari"), joined("ani"))
+    wait_past(march(2))
+    rice = list_item(sari, "Rice", 100_000)
+    ani.send(Server.watchlist.add(rice))
+    _ = approved(sari, rice, terms(80_000, opening_day, opening_day + 5))
+    wait_past(march(opening_day + 2))
+    tab = signed_in("ani").open_tab("/")
+    for screen in ["/", "/watchlist", "/items/1"] {
+      tab.visit(screen)
+      text = tab.screen()
+      badges = tab.count(css(".discount"))
+      expect badges > 0 and tab.count(css(".new-listing")) == if is_new { badges } else { 0 }
+      expect text.contains("Lowest since listed") == is_new
+      expect text.contains("30-day low") == not is_new
+    }
   })
 }
