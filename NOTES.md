@@ -1,8 +1,6 @@
 # Notes
 
 ## Open questions
-- **Should an item that's under thirty days old get a badge?** For now it does, from its lowest price since it was listed, and the manager and the item's page say how short that history is. Its card on the board doesn't, and still says "30-day low". A seller could list an old item afresh, under a slightly different name and at a high price, and only the manager would stop that.
-- **May an offer run if it's no true reduction?** For now the manager is warned and decides. If it runs, it has no badge and no crossed-out price, though its card says when it ends.
 - **Should a manager be able to send an offer back after its item's price has changed?** For now they have to look again first, so a seller who keeps changing the price can hold that off. The manager can still disable the seller, or take the item off the board.
 - **Should new shops be vetted, or limited?** For now any member may open one, and nothing limits its items, prices or offers. In half a minute, a script can put 30,000 offers on the managers' desk, which makes it a 15 MB download. A manager can only clear those by taking each item off the board. A shop can also imitate another's name, with a look-alike letter such as a Cyrillic "а".
 
@@ -37,7 +35,7 @@ Offers:
 - A shop's name and city are fixed once it opens, and it can't open under another shop's name.
 - Names of shops and items are the same if they differ only in case, spacing, invisible characters or the style of their letters, such as full-width ones. Accents and punctuation count.
 - A new price takes effect at once. Saving the same price again records nothing.
-- The board puts the largest badge first unless another order is chosen, and the newer of two items that tie. A search needs every word, in the item's name, kind, shop or city.
+- The board puts the largest badge first unless another order is chosen, and the newer of two items that tie. Badges on new listings come after all other badges, and before items with none. A search needs every word, in the item's name, kind, shop or city.
 - An offer has to be below the regular price, open in the future and within a year, and run for at most 30 days.
 - Drafts may overlap. An offer can't be submitted if it overlaps one on the same item that's submitted, approved or running.
 - Changing an offer's terms makes it a draft again. Managers don't see drafts or canceled offers, though a gap in an item's offer numbers shows them that there's one.
@@ -49,6 +47,8 @@ Offers:
 - A manager can take back an approval until the offer opens, and has to give a reason.
 - A badge is fixed when its offer opens. Before that, the seller and the manager see a forecast, which counts the item's earlier approved offers.
 - A reduction of under 1% gets no badge. The crossed-out price is always the thirty days' lowest, and never the regular price.
+- An offer that's no true reduction may run, if the manager approves it despite the warning. It has no badge and no crossed-out price, though its card says when it ends.
+- If an item had been listed for under thirty days when its offer opened, shoppers see "New listing" beside the badge for as long as it runs, and its crossed-out price is called "Lowest since listed". Tables of offers flag it as "Short history".
 - While an offer runs, its terms and its badge are fixed, and the regular price has to stay above it. It can be ended early.
 - Taking an item off the board is for good, hides its page and cancels its offers that haven't opened. A running offer has to be ended first.
 - A shop can't list an item under a name that it has had on the board in the last thirty days.

@@ -13,8 +13,8 @@ pub fn of(entries: [Entry], sale: Sale) -> List<Finding> {
   var found = List<Finding>()
   if latest_raise(entries, sale) is some(raise) { found.push(raise) }
 
-  age = sale.opened - (entries.first()?.at else sale.opened)
-  if age < thirty_days { found.push(:short_history(age / 24h)) }
+  listed = entries.first()?.at else sale.opened
+  if sale.is_on_new_listing(listed) { found.push(:short_history((sale.opened - listed) / 24h)) }
 
   if sale.price >= sale.lowest_before {
     found.push(:no_reduction(sale.lowest_before))

@@ -16,6 +16,9 @@ pub Sale is Json
 // The percentage on its badge. At 0 there's no badge.
 pub fn Sale.badge(self) -> Int { percent_off(@lowest_before, @price) }
 
+// Whether it opened before its item had been listed for thirty days.
+pub fn Sale.is_on_new_listing(self, listed: Moment) -> Bool { @opened - listed < thirty_days }
+
 // An item's prices from the time `at`. A sale needs no entry to close it on time.
 pub data Entry { at: Moment, regular: Rupiah, sale: Sale? = none }
   where (sale?.price else 0) < regular
@@ -34,6 +37,11 @@ pub fn Entry.price_at(self, moment: Moment) -> Rupiah {
   }
 
   @sale_at(moment)?.price else @regular
+}
+
+// `entries` has to go back to the item's first price, or to thirty days before the sale.
+pub fn is_new_listing(entries: [Entry], sale: Sale) -> Bool {
+  sale.is_on_new_listing(entries.first()?.at else sale.opened)
 }
 
 // Whether shoppers were shown this price at this moment.

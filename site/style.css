@@ -53,6 +53,14 @@
   font-weight: 700;
   white-space: nowrap;
 }
+.new-listing {
+  padding: 0.05em 0.45em;
+  border: 1px solid var(--muted-foreground);
+  border-radius: 0.35em;
+  font-size: 0.8rem;
+  font-weight: 600;
+  white-space: nowrap;
+}
 
 .steps { display: grid; gap: 1.25rem; align-content: start; margin: 0; padding-inline-start: 1.5rem }
 .steps li::marker { color: var(--primary-text); font-weight: 700 }

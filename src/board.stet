@@ -17,7 +17,8 @@ pub data Filter {
   page: Int = 1,
 }
 
-// An item as shoppers see it now. `price` is what they'd pay.
+// An item as shoppers see it now. `price` is what they'd pay. `is_new_listing` is about its sale,
+// so it's false if there's none.
 pub data Listing {
   key id: Int,
   name: Text,
@@ -26,17 +27,22 @@ pub data Listing {
   city: Text,
   price: Int,
   sale: Sale?,
+  is_new_listing: Bool,
 }
 
 // Whether this has the price and the sale that its item's last entry gives for that moment. A badge
-// is worked out from the sale alone.
+// is worked out from the sale alone, and marked if that opened within thirty days of the first
+// entry.
 pub spec fn Listing.is_true_to(self, catalog: Catalog, now: Moment) -> Bool {
   opaque
   last = catalog.last_entry(@id) else return false
   if last.sale is some(sale) and now < sale.closes {
-    @sale == sale and @price == sale.price
+    first = catalog.prices.row((@id, 0)) else return false
+    @sale == sale
+      and @price == sale.price
+      and @is_new_listing == (sale.opened - first.at < 30 * 24h)
   } else {
-    @sale is none and @price == last.regular
+    @sale is none and @price == last.regular and not @is_new_listing
   }
 }
 
@@ -64,6 +70,7 @@ pub fn Listing.new(catalog: Catalog, id: Int, item: Item, now: Moment) -> Listin
 
   shop = catalog.shops.get(item.seller_id) else panic("listing an item takes a shop")
   latest = catalog.latest(id)
+  sale = latest.sale_at(now)
   Listing {
     id,
     name: item.name,
@@ -71,7 +78,8 @@ pub fn Listing.new(catalog: Catalog, id: Int, item: Item, now: Moment) -> Listin
     shop: shop.name,
     city: shop.city,
     price: latest.price_at(now),
-    sale: latest.sale_at(now),
+    sale,
+    is_new_listing: sale is some(running) and running.is_on_new_listing(catalog.listed_at(id)),
   }
 }
 
@@ -138,6 +146,8 @@ pub fn Board.new(catalog: Catalog, filter: Filter, now: Moment) -> Board {
 
 fn sort_key(listing: Listing, order: Order) -> Int {
   match order {
+    // A badge is under 100, so this puts all others ahead of those on new listings.
+    :discount if listing.badge() > 0 and not listing.is_new_listing => -100 - listing.badge()
     :discount => -listing.badge()
     :ending => listing.sale?.closes.micros() else Int.max_value()
     :cheapest => listing.price

@@ -154,6 +154,10 @@ pub inline fn Catalog.latest(self, item_id: Int) -> Entry {
     else panic("an item is listed with a price")
 }
 
+pub fn Catalog.listed_at(self, item_id: Int) -> Moment {
+  @prices.get((item_id, 0))?.at else panic("an item is listed with a price")
+}
+
 // Whether this item has a new last entry, with this time and sale, and no other item does.
 pub spec fn Catalog.adds_entry_to(
   self,

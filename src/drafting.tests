@@ -135,12 +135,13 @@ test "a seller sees the badge as they type, and then submits the offer" with sce
     expect tab.has_text(css("form"), "has to be below the regular price, Rp 100.000.")
 
     tab.type("Offer price (Rp)", "60.000")
-    expect tab.texts(css(".sum dd")) == ["Rp 100.000", "Rp 60.000", "Rp 40.000", "40% off"]
+    expect tab.texts(css(".sum dd"))
+      == ["Rp 100.000", "Rp 60.000", "Rp 40.000", "40% off New listing"]
 
     // By then, shoppers will have seen the offer that's already approved.
     tab.type("Opens (WIB)", "2027-03-20T09:30")
     tab.type("Closes (WIB)", "2027-03-21T21:00")
-    after_the_other: List<Text> = ["Rp 80.000", "Rp 60.000", "Rp 20.000", "25% off"]
+    after_the_other: List<Text> = ["Rp 80.000", "Rp 60.000", "Rp 20.000", "25% off New listing"]
     expect tab.texts(css(".sum dd")) == after_the_other
     tab.click("Save draft")
     expect tab.texts(css(".sum dd")) == after_the_other and tab.is_visible("20 Mar 2027, 09:30 WIB")

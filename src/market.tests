@@ -82,7 +82,8 @@ test "an item's page shows how its badge was worked out, and every past price"
     wait_past(march(3))
     tab = open_tab("/")
     tab.click("Shirt")
-    expect tab.texts(css(".sum dd")) == ["Rp 200.000", "Rp 179.000", "Rp 21.000", "10% off"]
+    expect tab.texts(css(".sum dd"))
+      == ["Rp 200.000", "Rp 179.000", "Rp 21.000", "10% off New listing"]
     expect tab.texts(css(".finding")) == [
       "Price raised. The regular price went up from Rp 200.000 to Rp 400.000 by 2 Mar 2027, in the 30 days before the offer.",
       "Short history. The item was listed only 1 day before the offer.",

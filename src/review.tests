@@ -136,7 +136,8 @@ test "a manager sees a raised price flagged, approves the offer, and later ends 
     later.click("End it")
     expect later.is_visible("Ended") and later.texts(css(".price-tag")) == ["Rp 160.000"]
     expect later.texts(css(".terms dd")).last() == "2 Mar 2027, 00:00 WIB"
-    expect later.texts(css(".sum dd")) == ["Rp 100.000", "Rp 80.000", "Rp 20.000", "20% off"]
+    expect later.texts(css(".sum dd"))
+      == ["Rp 100.000", "Rp 80.000", "Rp 20.000", "20% off New listing"]
   })
 }
 

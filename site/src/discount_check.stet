@@ -1,16 +1,18 @@
 // How a badge was worked out. Shoppers, sellers and managers are all shown the same check.
 import icons { Icon }
 import ../../share/findings
-import ../../share/history { Entry, Sale }
+import ../../share/history { Entry, Sale, is_new_listing }
 import ../../share/rupiah
 import ./price_chart { PriceChart }
-import ./price_tag { Badge }
+import ./price_tag { Badge, low_label }
 
 pub view DiscountCheck(entries: List<Entry>, sale: Sale, now: Moment) {
+  live is_new = is_new_listing(entries, sale)
+
   <section class="card stack discount-check">
     <h2><Icon name={icons.shield_check}/>"Discount check"</h2>
     <dl class="sum">
-      <div><dt>"30-day low"</dt><dd>{rupiah.text(sale.lowest_before)}</dd></div>
+      <div><dt>{low_label(@is_new)}</dt><dd>{rupiah.text(sale.lowest_before)}</dd></div>
       <div><dt>"Offer price"</dt><dd>{rupiah.text(sale.price)}</dd></div>
       <div>
         <dt>
@@ -21,7 +23,7 @@ pub view DiscountCheck(entries: List<Entry>, sale: Sale, now: Moment) {
       <div>
         <dt>"Badge, rounded down"</dt>
         <dd>
-          if sale.badge() > 0 { <Badge sale={sale}/> } else { "None" }
+          if sale.badge() > 0 { <Badge sale={sale} is_new_listing={@is_new}/> } else { "None" }
         </dd>
       </div>
     </dl>

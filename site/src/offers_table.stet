@@ -112,7 +112,7 @@ pub view OffersTable(
         "opens" => "{wib.date(row.opens)}"
         "price" => "{rupiah.text(row.price)}"
         "badge" => if row.sale is some(sale) and row.badge > 0 {
-          <Badge sale={sale}/>
+          <Badge sale={sale} is_new_listing={false}/>  // Its flags say "Short history" instead.
         } else {
           "None"
         }

@@ -1,9 +1,10 @@
 // An item's price history, with a block for each price that shoppers were shown.
-import ../../share/history { Entry, Sale, thirty_days }
+import ../../share/history { Entry, Sale, is_new_listing, thirty_days }
 import ../../share/periods { Period }
 import ../../share/rupiah
 import ../../share/wib
 import ./chart_scale { Scale, time_range }
+import ./price_tag { low_label }
 
 // If there's a `sale`, the chart marks the thirty days before it, and their lowest price.
 pub view PriceChart(entries: List<Entry>, sale: Sale?, now: Moment) {
@@ -32,7 +33,10 @@ pub view PriceChart(entries: List<Entry>, sale: Sale?, now: Moment) {
       <span><i class="key-regular"></i>"Regular price"</span>
       <span><i class="key-offer"></i>"Offer"</span>
       if sale is some(checked) {
-        <span><i class="key-lowest"></i>"30-day low, {rupiah.text(checked.lowest_before)}"</span>
+        <span>
+          <i class="key-lowest"></i>
+          "{low_label(is_new_listing(entries, checked))}, {rupiah.text(checked.lowest_before)}"
+        </span>
       }
       if now < @scale.end { <span><i class="key-future"></i>"Still to come"</span> }
     </figcaption>

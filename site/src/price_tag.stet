@@ -3,8 +3,16 @@ import ../../share/history { Sale }
 import ../../share/rupiah
 import ../../src/board { Listing }
 
-pub view Badge(sale: Sale) {
-  if sale.badge() > 0 { <span class="discount">"{sale.badge()}% off"</span> }
+pub view Badge(sale: Sale, is_new_listing: Bool) {
+  if sale.badge() > 0 {
+    <span class="discount">"{sale.badge()}% off"</span>
+    if is_new_listing { " " <span class="new-listing">"New listing"</span> }
+  }
+}
+
+// What a sale's `lowest_before` is called.
+pub fn low_label(is_new_listing: Bool) -> Str {
+  if is_new_listing { "Lowest since listed" } else { "30-day low" }
 }
 
 // What's crossed out is the lowest price before the offer, and never the regular one, which the
@@ -13,8 +21,8 @@ pub view PriceTag(listing: Listing) {
   <p class="price-tag">
     <strong>{rupiah.text(listing.price)}</strong>
     if listing.sale is some(sale) and sale.badge() > 0 {
-      <Badge sale={sale}/>
-      <small>"30-day low " <s>{rupiah.text(sale.lowest_before)}</s></small>
+      <Badge sale={sale} is_new_listing={listing.is_new_listing}/>
+      <small>"{low_label(listing.is_new_listing)} " <s>{rupiah.text(sale.lowest_before)}</s></small>
     }
   </p>
 }
