@@ -210,6 +210,27 @@ test "a manager who opens a resubmitted offer afresh approves it with one press"
   })
 }
 
+test "after a price change, Approve is refused and Send back goes through"
+    with scenarios, test_tabs {
+  // After three seconds the new price has reached the screen.
+  (delay, tries_approve) = (each(0s, 3s), each(false, true))
+  play(() => {
+    sari = seller("sari")
+    key = submitted(sari, list_item(sari, "Rice", 100_000), terms(80_000, 5, 8))
+    tab = signed_in("admin").open_tab("/offers/1/1")
+    tab.type("Reason for sending it back", "No.")
+    reprice(sari, key.0, 100_001)
+    scenarios.wait(delay)
+    if tries_approve {
+      tab.click("Approve")
+      expect tab.has_text(css("body"), "has changed since")
+    }
+
+    tab.click("Send back")
+    expect offer_for(sari, key).proposal.phase is :sent_back
+  })
+}
+
 test "the desk says when an offer that was approved late really opened" with scenarios, test_tabs {
   play(() => {
     (sari, manager) = (seller("sari"), signed_in("admin"))
