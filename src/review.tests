@@ -3,6 +3,7 @@ import test_tabs { css }
 import server/scenarios { TestClient }
 import ../share/goods { Kind }
 import ../share/typed_terms { TypedTerms }
+import ./access { Action }
 import ./account { signed_in }
 import ./drafting { change_terms, march, offer_for, seen_by, submitted, terms }
 import ./listings { change_details, list_item, reprice }
@@ -99,6 +100,59 @@ test "when an approval races with new terms, the new terms are never approved" w
     ]
     _ = simulate(only: [], () => tasks.map_index(racing.size, i => racing[i].send()))
     expect offer_for(sari, key).proposal.phase is :draft
+  })
+}
+
+// All the ways in which an item's prices, or a later offer's forecast, can move.
+type Meddling = new_price(steps: i8) | cheaper_offer | cancel_it | wait_a_day | end_it
+type Meddlings = List<Meddling> where it.size <= 6
+
+fn meddle(owner: TestClient, item_id: Int, meddlings: [Meddling]) {
+  var today = 1, earlier: OfferKey? = none
+  for meddling in meddlings {
+    actions: List<Action> = if earlier is some(key) { offer_for(owner, key).actions } else { [] }
+    match (meddling, earlier) {
+      (:new_price(steps), _) => reprice(owner, item_id, 100_000 + 200 * Int(steps))
+      (:cheaper_offer, none) => earlier = approved(owner, item_id, terms(50_000, today + 1, 10))
+      (:cancel_it, some(key)) if actions.has(:cancel) =>
+        owner.send(Server.drafting.cancel(seen_by(owner, key)))
+      (:end_it, some(key)) if actions.has(:end) => owner.send(Server.sales.end(seen_by(owner, key)))
+      else => {
+        today += 1
+        wait_past(march(today))
+      }
+    }
+  }
+}
+
+test "Send back goes through whatever has happened to the item's prices" (
+  meddlings: Meddlings,
+  is_approved: Bool,
+) with scenarios {
+  play(() => {
+    (sari, manager, usual) = (seller("sari"), signed_in("admin"), terms(80_000, 20, 23))
+    rice = list_item(sari, "Rice", 100_000)
+    key = if is_approved { approved(sari, rice, usual) } else { submitted(sari, rice, usual) }
+    sending_back = Server.review.send_back(seen_by(manager, key), "No.")
+    meddle(sari, rice, meddlings)
+    manager.send(sending_back)
+    expect offer_for(sari, key).proposal.phase is :sent_back
+  })
+}
+
+test "Send back is refused if the offer's terms or status have changed" with scenarios {
+  play(() => {
+    (sari, manager) = (seller("sari"), signed_in("admin"))
+    key = submitted(sari, list_item(sari, "Rice", 100_000), terms(80_000, 5, 8))
+    sending_back = Server.review.send_back(seen_by(manager, key), "No.")
+    if each(true, false) {
+      manager.send(Server.review.approve(approval_by(manager, key)))
+    } else {
+      change_terms(sari, key, each(terms(70_000, 5, 8), terms(80_000, 6, 8), terms(80_000, 5, 9)))
+      sari.send(Server.drafting.submit(seen_by(sari, key)))
+    }
+
+    expect manager.send(sending_back) fails e and e.code == "changed_elsewhere"
   })
 }
 
