@@ -1,7 +1,6 @@
 # Notes
 
 ## Open questions
-- **Should a manager be able to send an offer back after its item's price has changed?** For now they have to look again first, so a seller who keeps changing the price can hold that off. The manager can still disable the seller, or take the item off the board.
 - **Should new shops be vetted, or limited?** For now any member may open one, and nothing limits its items, prices or offers. In half a minute, a script can put 30,000 offers on the managers' desk, which makes it a 15 MB download. A manager can only clear those by taking each item off the board. A shop can also imitate another's name, with a look-alike letter such as a Cyrillic "а".
 
 ## Rules that always hold
@@ -44,7 +43,7 @@ Offers:
 - While an offer's forecast is larger than its approved badge, for any reason, its seller and the managers see it flagged with both figures, in their lists and on its page. No badge counts as 0%. It stays under Upcoming on the desk, and a manager can approve the new badge or send it back.
 - An offer that comes due with a larger badge than was approved doesn't open, and awaits review again, still flagged. With an equal or smaller one, it opens.
 - An offer's page shows its item's kind and description. Approve is refused if those, the terms, the status, the regular price or the thirty days' lowest aren't as the manager's screen had them. If the offer left their open screen and came back, their first press is stopped too.
-- A manager can take back an approval until the offer opens, and has to give a reason.
+- A manager can take back an approval until the offer opens, and has to give a reason. Send back goes through whatever has happened to the item's prices, so long as the offer's terms and status are as the manager saw them.
 - A badge is fixed when its offer opens. Before that, the seller and the manager see a forecast, which counts the item's earlier approved offers.
 - A reduction of under 1% gets no badge. The crossed-out price is always the thirty days' lowest, and never the regular price.
 - An offer that's no true reduction may run, if the manager approves it despite the warning. It has no badge and no crossed-out price, though its card says when it ends.

@@ -8,7 +8,7 @@ import ./drafting { change_terms, drafted, seen_by, submitted, terms }
 import ./listings { list_item, reprice }
 import ./main { play }
 import ./people { invited }
-import ./review { approved }
+import ./review { approved, submission_by }
 import ./roles { Role }
 import ./sales { wait_past }
 import ./secrecy { guess_at_offers }
@@ -76,7 +76,7 @@ fn stock_shop(name: Str, owner: TestClient, manager: TestClient) {
   change_terms(owner, drafted(owner, item_id, terms(70_000, 3, 4)), terms(75_000, 3, 4))
   _ = submitted(owner, item_id, terms(80_000, 5, 8))
   refused = submitted(owner, item_id, terms(85_000, 8, 9))
-  manager.send(Server.review.send_back(seen_by(manager, refused), "Not now, {name}."))
+  manager.send(Server.review.send_back(submission_by(manager, refused), "Not now, {name}."))
 
   soon = Clock.now().round_down(1m) + 2m
   brief =

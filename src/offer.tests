@@ -10,7 +10,7 @@ import ./drafting { drafted, march, offer_for, seen_by, terms }
 import ./listings { Details, change_details, list_item }
 import ./main { play }
 import ./offer_views { Proposal }
-import ./review { approval_of }
+import ./review { approval_of, submission_of }
 import ./sales { wait_past }
 import ./shops { seller }
 
@@ -19,7 +19,7 @@ fn offer_that_is(phase: Phase, owner: TestClient, manager: TestClient) -> Propos
   if phase is not :draft { owner.send(Server.drafting.submit(seen_by(owner, key))) }
   seen = seen_by(owner, key)
   match phase {
-    :sent_back => manager.send(Server.review.send_back(seen, "No."))
+    :sent_back => manager.send(Server.review.send_back(submission_of(seen.value), "No."))
     :canceled => owner.send(Server.drafting.cancel(seen))
     :scheduled | :running | :ended => manager.send(Server.review.approve(approval_of(seen.value)))
     :draft | :waiting | :missed => {}
@@ -39,7 +39,7 @@ fn refusal_of(action: Action, client: TestClient, proposal: Proposal) -> calls.C
       :submit => client.send(Server.drafting.submit(seen))
       :cancel => client.send(Server.drafting.cancel(seen))
       :approve => client.send(Server.review.approve(approval_of(seen.value)))
-      :send_back => client.send(Server.review.send_back(seen, "No."))
+      :send_back => client.send(Server.review.send_back(submission_of(seen.value), "No."))
       :end => client.send(Server.sales.end(seen))
     }
   } catch refusal {

@@ -1,10 +1,11 @@
 // A campaign manager's decisions on offers.
 import calls { Seen }
 import server/backend { Now, Tx, User }
+import ../share/forecast { Terms }
 import ../share/rupiah { percent_off }
 import ./access
 import ./listings { Details, details_of }
-import ./offer { Offer, Reason }
+import ./offer { Offer, OfferKey, Phase, Reason }
 import ./offer_views { Proposal, ShownOffer, to_decide }
 import ./row_rules
 import ./state { State }
@@ -45,15 +46,25 @@ spec fn is_saved_as_seen(db: State, seen: Approval) -> Bool {
     and item.description == details.description
 }
 
+// All that sending an offer back depends on. It has no prices, or a seller could hold that off by
+// changing them.
+pub data Submission { offer_key: OfferKey, terms: Terms, phase: Phase }
+
 // This also takes back an approval, until the offer opens.
 export mutation send_back(
   user: User,
   edit db: State,
   edit tx: Tx,
-  seen: Seen<Proposal>,
+  seen: Seen<Submission>,
   reason: Reason,
 ) {
-  offer = to_decide(db, user, seen, :send_back, tx.now)
-  sent_back = Offer { ..offer, status: :sent_back(reason), approved_badge: none }
-  db.replace_offer(seen.value.key(), sent_back)
+  key = seen.value.offer_key
+  offer = access.offer_to(:send_back, db, user, key, tx.now)
+  seen.check_unchanged(Submission {
+    offer_key: key,
+    terms: offer.terms,
+    phase: offer.phase(tx.now),
+  })
+
+  db.replace_offer(key, Offer { ..offer, status: :sent_back(reason), approved_badge: none })
 }

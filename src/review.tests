@@ -23,6 +23,14 @@ pub fn approval_of(proposal: Proposal) -> Seen<Approval> {
   Seen.of(Approval { proposal, details: Details { kind: :staples, description: "" } })
 }
 
+pub fn submission_of(proposal: Proposal) -> Seen<Submission> {
+  Seen.of(Submission { offer_key: proposal.key(), terms: proposal.terms, phase: proposal.phase })
+}
+
+pub fn submission_by(viewer: TestClient, key: OfferKey) -> Seen<Submission> {
+  submission_of(offer_for(viewer, key).proposal)
+}
+
 pub fn approved(owner: TestClient, item_id: Int, typed: TypedTerms) -> OfferKey {
   (key, manager) = (submitted(owner, item_id, typed), signed_in("admin"))
   manager.send(Server.review.approve(approval_by(manager, key)))
@@ -35,7 +43,7 @@ test "neither its seller nor a rival can decide on an offer" with scenarios {
     seen = seen_by(sari, submitted(sari, list_item(sari, "Rice", 100_000), terms(80_000, 5, 8)))
     for decision in [
       Server.review.approve(approval_of(seen.value)),
-      Server.review.send_back(seen, "No."),
+      Server.review.send_back(submission_of(seen.value), "No."),
     ] {
       expect sari.send(decision) fails e and e.message == "Only a campaign manager can do that."
       expect budi.send(decision) fails e and e.kind is :not_found
@@ -133,7 +141,7 @@ test "Send back goes through whatever has happened to the item's prices" (
     (sari, manager, usual) = (seller("sari"), signed_in("admin"), terms(80_000, 20, 23))
     rice = list_item(sari, "Rice", 100_000)
     key = if is_approved { approved(sari, rice, usual) } else { submitted(sari, rice, usual) }
-    sending_back = Server.review.send_back(seen_by(manager, key), "No.")
+    sending_back = Server.review.send_back(submission_by(manager, key), "No.")
     meddle(sari, rice, meddlings)
     manager.send(sending_back)
     expect offer_for(sari, key).proposal.phase is :sent_back
@@ -144,7 +152,7 @@ test "Send back is refused if the offer's terms or status have changed" with sce
   play(() => {
     (sari, manager) = (seller("sari"), signed_in("admin"))
     key = submitted(sari, list_item(sari, "Rice", 100_000), terms(80_000, 5, 8))
-    sending_back = Server.review.send_back(seen_by(manager, key), "No.")
+    sending_back = Server.review.send_back(submission_by(manager, key), "No.")
     if each(true, false) {
       manager.send(Server.review.approve(approval_by(manager, key)))
     } else {
@@ -280,6 +288,22 @@ test "after a price change, Approve is refused and Send back goes through"
       expect tab.has_text(css("body"), "has changed since")
     }
 
+    tab.click("Send back")
+    expect offer_for(sari, key).proposal.phase is :sent_back
+  })
+}
+
+test "Send back is stopped once if another manager approved the offer meanwhile"
+    with scenarios, test_tabs {
+  play(() => {
+    (sari, dewi) = (seller("sari"), invited("dewi", :manager).0)
+    key = submitted(sari, list_item(sari, "Rice", 100_000), terms(80_000, 5, 8))
+    tab = signed_in("admin").open_tab("/offers/1/1")
+    tab.type("Reason for sending it back", "No.")
+    dewi.send(Server.review.approve(approval_by(dewi, key)))
+    scenarios.wait(3s)
+    tab.click("Send back")
+    expect offer_for(sari, key).proposal.phase is :scheduled
     tab.click("Send back")
     expect offer_for(sari, key).proposal.phase is :sent_back
   })

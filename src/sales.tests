@@ -6,7 +6,7 @@ import ./board { Listing }
 import ./drafting { change_terms, march, offer_for, seen_by, submitted, terms }
 import ./listings { list_item, reprice }
 import ./main { play }
-import ./review { approval_by, approved }
+import ./review { approval_by, approved, submission_by }
 import ./shops { seller }
 import ./market
 
@@ -53,7 +53,9 @@ test "an offer doesn't open unless it's still approved" with scenarios {
     _ = submitted(sari, ids[0], usual)
     change_terms(sari, approved(sari, ids[1], usual), terms(90_000, 2, 3))
     sari.send(Server.drafting.cancel(seen_by(sari, approved(sari, ids[2], usual))))
-    manager.send(Server.review.send_back(seen_by(manager, approved(sari, ids[3], usual)), "No."))
+    manager.send(
+      Server.review.send_back(submission_by(manager, approved(sari, ids[3], usual)), "No.")
+    )
     wait_past(march(2))
     expect ids.all(id => on_board(id).price == 100_000)
   })

@@ -12,7 +12,7 @@ import ./listings
 import ./market
 import ./offer { Offer, OfferKey, Reason }
 import ./offer_views { Proposal }
-import ./review { Approval }
+import ./review { Approval, Submission }
 import ./sales
 import ./shops
 import ./state { State, Watch }
@@ -32,7 +32,7 @@ pub type Step =
   | submit(seen: Seen<Proposal>)
   | cancel(seen: Seen<Proposal>)
   | approve(seen: Seen<Approval>)
-  | send_back(seen: Seen<Proposal>, reason: Reason)
+  | send_back(seen: Seen<Submission>, reason: Reason)
   | end(seen: Seen<Proposal>)
 
 fn take_step(user: User, edit db: State, edit tx: Tx, step: Step) {
@@ -203,7 +203,8 @@ pub spec fn is_prying(db: State, user: User, step: Step) -> Bool {
     :revise(key, _) => known_offer(db, user, key) is none
     :approve(seen) =>
       known_offer(db, user, (seen.value.proposal.item_id, seen.value.proposal.number)) is none
-    :submit(seen) | :cancel(seen) | :send_back(seen, _) | :end(seen) =>
+    :send_back(seen, _) => known_offer(db, user, seen.value.offer_key) is none
+    :submit(seen) | :cancel(seen) | :end(seen) =>
       known_offer(db, user, (seen.value.item_id, seen.value.number)) is none
   }
 }

@@ -10,7 +10,7 @@ import ./listings { list_item, reprice }
 import ./main { play }
 import ./offer_views { Proposal }
 import ./offer { Phase }
-import ./review { approval_by, approval_of, approved }
+import ./review { approval_by, approval_of, approved, submission_by, submission_of }
 import ./sales { wait_past }
 import ./shops { seller }
 import ./watchlist
@@ -24,7 +24,7 @@ fn try_every_step(outsider: TestClient, guess: Proposal) {
     Server.drafting.submit(seen),
     Server.drafting.cancel(seen),
     Server.review.approve(approval_of(guess)),
-    Server.review.send_back(seen, "No."),
+    Server.review.send_back(submission_of(guess), "No."),
     Server.sales.end(seen),
   ] {
     _ = outsider.post_call(call)
@@ -107,7 +107,9 @@ test "an exact guess tells nothing of an offer at any step, behind one that's ru
     guesses.push(proposal((rice, 6), terms(70_000, 8, 9), :scheduled, lowest_before: 90_000))
     _ = worlds.secretly(owner: sari, outsiders: [budi, ani, anonymous()], () => {
       sari.send(Server.drafting.cancel(seen_by(sari, drafted(sari, rice, later))))
-      manager.send(Server.review.send_back(seen_by(manager, submitted(sari, rice, later)), "No."))
+      manager.send(
+        Server.review.send_back(submission_by(manager, submitted(sari, rice, later)), "No.")
+      )
       change_terms(sari, submitted(sari, rice, terms(85_000, 5, 8)), later)
       _ = submitted(sari, rice, later)
       last = submitted(sari, rice, terms(70_000, 8, 9))

@@ -102,6 +102,11 @@ def add_offers(item_id):
         call("drafting/submit", seen=offer["proposal"])
 
 
+def submission(proposal):
+    key = [proposal["item_id"], proposal["number"]]
+    return {"offer_key": key, "terms": proposal["terms"], "phase": proposal["phase"]}
+
+
 def decide_offers(item_id):
     """This goes from the last, since approving an offer changes the forecasts after it."""
     for offer in reversed(call("offer_views/on_item", item_id=item_id)):
@@ -109,7 +114,7 @@ def decide_offers(item_id):
         if seen["number"] % 8 < 4:
             call("review/approve", manager, seen={"proposal": seen, "details": COFFEE})
         elif seen["number"] % 8 == 4:
-            call("review/send_back", manager, seen=seen, reason="No.")
+            call("review/send_back", manager, seen=submission(seen), reason="No.")
         elif seen["number"] % 8 == 5:
             call("drafting/cancel", seen=seen)
 

@@ -6,7 +6,7 @@ import widgets/toasts
 import ../../src/drafting
 import ../../src/listings { Details }
 import ../../src/offer_views { ShownOffer }
-import ../../src/review { Approval }
+import ../../src/review { Approval, Submission }
 import ../../src/sales
 
 // A withdrawn offer's screen gives way to an error, and starts over if the offer is submitted
@@ -24,6 +24,11 @@ pub view OfferButtons(offer: ShownOffer, details: Details) {
   var has_come_back = @drawn_at == router.segments()
   live decision = calls.deciding_on(offer.proposal)
   live approval = calls.deciding_on(Approval { proposal: offer.proposal, details })
+  live submission = calls.deciding_on(Submission {
+    offer_key: (offer.proposal.item_id, offer.proposal.number),
+    terms: offer.proposal.terms,
+    phase: offer.proposal.phase,
+  })
 
   task remember { @drawn_at = router.segments() }
 
@@ -75,7 +80,7 @@ pub view OfferButtons(offer: ShownOffer, details: Details) {
   if offer.actions.has(:send_back) {
     <form
       on.submit={
-        await Server.review.send_back(@decision.seen, form)
+        await Server.review.send_back(@submission.seen, form)
         back_to_desk("The offer has been sent back.")
       }
     >
