@@ -5,7 +5,7 @@ import ./account { joined, sign_in_by_form, signed_in }
 import ./listings { list_item, reprice }
 import ./main { play }
 import ./offer_views { ShownOffer }
-import ./review { approved }
+import ./review { approval_by, approved }
 import ./shops { seller }
 
 // Midnight in WIB, at the start of that day. A scene begins on the 1st, and day 32 is 1 April.
@@ -113,6 +113,38 @@ test "to a rival or a shopper, an offer isn't there" with scenarios {
         and e.kind is :not_found
       expect drafted(stranger, key.0, terms(5, 10, 11)) fails e and e.kind is :forbidden
     }
+  })
+}
+
+// Submits ten offers on each of `count` new items, and returns them.
+fn fill_desk(owner: TestClient, count: Int) -> List<OfferKey> {
+  var keys = List<OfferKey>()
+  for number in 0..count {
+    item_id = list_item(owner, "Item {number}", 100_000)
+    for day in 2..12 {
+      keys.push(submitted(owner, item_id, terms(80_000, day, day + 1)))
+    }
+  }
+
+  keys
+}
+
+test "a shop with 500 offers awaiting review can't submit another, until one is decided"
+    with scenarios, test_tabs {
+  set_time_limit(3m)
+  play(() => {
+    (sari, budi, manager) = (seller("sari"), seller("budi"), signed_in("admin"))
+    waiting = fill_desk(sari, 50)
+    key = drafted(sari, list_item(sari, "Rice", 100_000), terms(80_000, 5, 8))
+    tab = sari.open_tab("/offers/{key.0}/{key.1}")
+    tab.click("Submit for review")
+    expect offer_for(sari, key).proposal.phase is :draft
+    expect tab.screen().contains("up to 500 offers awaiting review")
+    _ = submitted(budi, list_item(budi, "Rice", 100_000), terms(80_000, 5, 8))
+
+    manager.send(Server.review.approve(approval_by(manager, waiting[0])))
+    tab.click("Submit for review")
+    expect offer_for(sari, key).proposal.phase is :waiting
   })
 }
 
