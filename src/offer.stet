@@ -43,6 +43,9 @@ pub OfferIndexes is store.Indexes<OfferKey, Private<Offer>> {
 // Each row's owner is the item's seller.
 pub type Offers = store.Table<OfferKey, Private<Offer>, store.InMemory, OfferIndexes>
 
+// A shop can't submit an offer while it has this many awaiting review.
+pub const most_waiting = 500
+
 // Where an offer stands, once the time is taken into account.
 pub table Phase | label: Str {
   draft         | "Draft"

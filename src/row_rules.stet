@@ -4,7 +4,7 @@ import server/private_rows { Private }
 import server/saved_state { Tx }
 import ../share/history { Entry, Sale, sale_for }
 import ./catalog { Catalog, Item }
-import ./offer { Offer, OfferKey, Offers, Status }
+import ./offer { Offer, OfferKey, Offers, Status, most_waiting }
 import ./roles { Role }
 import ./state { State }
 
@@ -149,6 +149,29 @@ pub fn moves_in_order(old_row: Private<Offer>?, new_row: Private<Offer>?) -> Boo
   offer = inside(new_row) else return true
   was = inside(old_row) else return offer.status is :draft
   may_become(was.status, offer.status) and (offer.terms == was.terms or offer.status is :draft)
+}
+
+// An offer that goes back for review by itself isn't a submission, so it may pass the limit.
+pub fn fits_on_the_desk(
+  after: State,
+  tx: Tx,
+  old_row: Private<Offer>?,
+  new_row: Private<Offer>?,
+) -> Bool {
+  row = new_row else return true
+  if inside(new_row)?.status != :submitted or inside(old_row)?.status == :approved { return true }
+
+  var waiting = 0
+  for item_id in after.catalog.items.all_with_key(it => it.seller, row.owner).keys() {
+    if after.catalog.is_retired(item_id) { continue }
+    for stored in after.offers.all().under(item_id).values() {
+      if inside(stored) is some(offer) and offer.status is :submitted and tx.now < offer.terms.closes {
+        waiting += 1
+      }
+    }
+  }
+
+  waiting <= most_waiting
 }
 
 // The running sale that this entry cuts short.

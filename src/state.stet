@@ -196,6 +196,12 @@ pub State is saved_state.Stored {
     kept_steps = tx.keeps_rule("an offer takes its steps in order, on the same terms", steps)
     proved require kept_steps
 
+    room = offers.all_changes(before.offers, (_, old_row, new_row) => {
+      row_rules.fits_on_the_desk(after, tx, old_row, new_row)
+    })
+
+    tx.guard_rule("a shop submits no more offers than the desk has room for", room)
+
     enders = prices.all_changes(before.catalog.prices, (key, _, entry) => {
       row_rules.is_ended_by_right(before, after, tx, key, entry)
     })

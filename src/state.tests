@@ -326,6 +326,29 @@ test "an offer takes its steps in order" {
   expect broken_by_step("bo", manager, :draft, :sent_back("No.")) == steps_rule
 }
 
+test "a shop submits no more offers than the desk has room for" {
+  // One is already waiting, and the last is on another of her items.
+  var full = sample_state()
+  full.catalog.items.insert(2, rice)
+  full.catalog.record(2, day(0), 100_000, none)
+  for number in 10..508 {
+    full.offers.put((1, number), anns_offer(50, 80_000, :submitted))
+  }
+
+  full.offers.put((2, 1), anns_offer(50, 80_000, :submitted))
+  set_status(edit full, each<offer.Status>(:draft, :sent_back("No.")))
+  expect broken_from(full, "ann", db => set_status(edit db, :submitted))
+    == "a shop submits no more offers than the desk has room for"
+
+  var (retired, missed, grown) = (copy full, copy full, copy full)
+  retired.catalog.items.put(2, Item { ..rice, retired: day(1) })
+  missed.offers.put((2, 1), anns_offer(today - 3, 80_000, :submitted))
+  grown.offers.put((1, 1), anns_offer(today, 80_000, :approved, approved_badge: 5))
+  for before in [retired, missed, grown] {
+    expect broken_from(before, "ann", db => set_status(edit db, :submitted)) is none
+  }
+}
+
 // Ann's first offer has just opened.
 fn running_state() -> State {
   var db = with_status(:opened(rice_sale))
