@@ -1,7 +1,7 @@
 # Notes
 
 ## Open questions
-- **Should new shops be vetted, or limited?** For now any member may open one, and nothing limits its items, prices or offers. In half a minute, a script can put 30,000 offers on the managers' desk, which makes it a 15 MB download. A manager can only clear those by taking each item off the board. A shop can also imitate another's name, with a look-alike letter such as a Cyrillic "а".
+- **Should a shop be able to imitate another's name?** For now it can, with a look-alike letter such as a Cyrillic "а".
 
 ## Rules that always hold
 Who may see and do what:
@@ -37,6 +37,7 @@ Offers:
 - The board puts the largest badge first unless another order is chosen, and the newer of two items that tie. Badges on new listings come after all other badges, and before items with none. A search needs every word, in the item's name, kind, shop or city.
 - An offer has to be below the regular price, open in the future and within a year, and run for at most 30 days.
 - Drafts may overlap. An offer can't be submitted if it overlaps one on the same item that's submitted, approved or running.
+- A shop can't submit an offer while it has 500 or more awaiting review. One that has passed its closing time, or whose item is off the board, isn't awaiting review. One that goes back for review because its badge grew is, even if that takes the shop over the limit.
 - Changing an offer's terms makes it a draft again. Managers don't see drafts or canceled offers, though a gap in an item's offer numbers shows them that there's one.
 - An offer that's approved after its opening time, or that came due while the server was down, opens then. Its thirty days count back from when it really opened.
 - An approved offer never opens if by then it's past its closing time, or the regular price is as low or lower. The seller is told why.

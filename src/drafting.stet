@@ -8,7 +8,7 @@ import ../share/rupiah
 import ../share/typed_terms { TypedTerms }
 import ../share/wib
 import ./access
-import ./offer { Offer, OfferKey }
+import ./offer { Offer, OfferKey, most_waiting, phase_of }
 import ./offer_views { Proposal, to_decide }
 import ./state { State }
 
@@ -62,6 +62,7 @@ export mutation submit(user: User, edit db: State, edit tx: Tx, seen: Seen<Propo
   (key, offer) = (seen.value.key(), to_decide(db, user, seen, :submit, tx.now))
   check_terms(db, key.0, offer.terms, tx.now)
   check_time_is_free(db, user, key, offer.terms)
+  check_desk_has_room(db, user, tx.now)
   db.replace_offer(key, Offer { ..offer, status: :submitted })
 }
 
@@ -104,5 +105,18 @@ fn check_time_is_free(db: State, user: User, key: OfferKey, terms: Terms) {
         "That overlaps this item's offer from {wib.date_time(other.terms.opens)}. Change the times of one, or cancel it."
       )
     }
+  }
+}
+
+fn check_desk_has_room(db: State, user: User, now: Moment) {
+  waiting = access.own_item_ids(db, user).sum(id => {
+    access.offers_on(db, user, id)
+      .count(((key, offer)) => phase_of(db.catalog, key, offer, now) is :waiting)
+  })
+
+  if waiting >= most_waiting {
+    fail calls.invalid(
+      "A shop can have up to {most_waiting} offers awaiting review. Submit this one once a manager has decided on some, or cancel one."
+    )
   }
 }

@@ -1,3 +1,4 @@
+import tasks
 import test_tabs { css, open_blank_tab }
 import time
 import server/scenarios { TestClient }
@@ -6,6 +7,7 @@ import ./listings { list_item, reprice }
 import ./main { play }
 import ./offer_views { ShownOffer }
 import ./review { approval_by, approved }
+import ./sales { wait_past }
 import ./shops { seller }
 
 // Midnight in WIB, at the start of that day. A scene begins on the 1st, and day 32 is 1 April.
@@ -145,6 +147,30 @@ test "a shop with 500 offers awaiting review can't submit another, until one is 
     manager.send(Server.review.approve(approval_by(manager, waiting[0])))
     tab.click("Submit for review")
     expect offer_for(sari, key).proposal.phase is :waiting
+  })
+}
+
+test "an offer stops counting when it's canceled or closes, and only one submission gets its place"
+    with scenarios {
+  set_time_limit(3m)
+  play(() => {
+    sari = seller("sari")
+    waiting = fill_desk(sari, 50)
+    rice = list_item(sari, "Rice", 100_000)
+    drafts = List.filled_by(5, i => drafted(sari, rice, terms(80_000, 5 + i, 6 + i)))
+    sari.send(Server.drafting.cancel(seen_by(sari, waiting[0])))
+    racing = drafts[..3].map(key => sari.new_call(Server.drafting.submit(seen_by(sari, key))))
+    replies = tasks.map_index(racing.size, i => racing[i].send())
+    expect replies.map(reply => reply.status()).sorted() == [200, 400, 400]
+
+    // Each of these frees more places.
+    if each(true, false) {
+      sari.send(Server.listings.retire(waiting[1].0))
+    } else {
+      wait_past(march(3))
+    }
+
+    for key in drafts[3..] { sari.send(Server.drafting.submit(seen_by(sari, key))) }
   })
 }
 

@@ -165,7 +165,9 @@ pub fn fits_on_the_desk(
   for item_id in after.catalog.items.all_with_key(it => it.seller, row.owner).keys() {
     if after.catalog.is_retired(item_id) { continue }
     for stored in after.offers.all().under(item_id).values() {
-      if inside(stored) is some(offer) and offer.status is :submitted and tx.now < offer.terms.closes {
+      if inside(stored) is some(offer)
+          and offer.status is :submitted
+          and tx.now < offer.terms.closes {
         waiting += 1
       }
     }

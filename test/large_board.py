@@ -17,6 +17,7 @@ from pathlib import Path
 ITEMS = 3000
 PRICE_CHANGES = 1000
 OFFERS = 1000
+MOST_WAITING = 500
 BUSY_PRICE_CHANGES = 20_000
 HIGHEST_PRICE = 100_000_000_000
 URL = f"http://127.0.0.1:{os.environ['PORT']}"
@@ -98,8 +99,15 @@ def add_offers(item_id):
     for i in range(OFFERS):
         opens, closes = (f"{tomorrow + timedelta(minutes=30 * n):%Y-%m-%dT%H:%M}" for n in (i, i + 1))
         call("drafting/add", item_id=item_id, typed={"price": "80000", "opens": opens, "closes": closes})
-    for offer in call("offer_views/on_item", item_id=item_id):
-        call("drafting/submit", seen=offer["proposal"])
+
+    # Only half of them can await review at once, so the first half are sent back.
+    drafts = [offer["proposal"] for offer in call("offer_views/on_item", item_id=item_id)]
+    for draft in drafts[:-MOST_WAITING]:
+        call("drafting/submit", seen=draft)
+        call("review/send_back", manager, seen=submission({**draft, "phase": "waiting"}), reason="Later.")
+    for draft in drafts[-MOST_WAITING:-1]:
+        call("drafting/submit", seen=draft)
+    timed("drafting/submit", seen=drafts[-1])
 
 
 def submission(proposal):
@@ -111,6 +119,9 @@ def decide_offers(item_id):
     """This goes from the last, since approving an offer changes the forecasts after it."""
     for offer in reversed(call("offer_views/on_item", item_id=item_id)):
         seen = offer["proposal"]
+        if seen["phase"] == "sent_back":
+            call("drafting/submit", seen=seen)
+            seen["phase"] = "waiting"
         if seen["number"] % 8 < 4:
             call("review/approve", manager, seen={"proposal": seen, "details": COFFEE})
         elif seen["number"] % 8 == 4:
