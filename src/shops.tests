@@ -34,6 +34,20 @@ test "a rival can't open a shop whose name the board would show as another's" wi
   })
 }
 
+test "a rival can't copy a name with a Cyrillic letter, and is told why" with scenarios, test_tabs {
+  play(() => {
+    _ = seller("sari")
+    tab = joined("budi").open_tab("/shop")
+    tab.type("Shop name", "Toko s\u{430}ri")
+    tab.type("City", "Bandung")
+    tab.click("Open my shop")
+    expect tab.screen().contains("Cyrillic or Greek letters, since they can pass for")
+    tab.type("Shop name", "Kafé Sari")
+    tab.click("Open my shop")
+    expect tab.texts(css("h1")) == ["Kafé Sari"]
+  })
+}
+
 test "a seller has only one shop" with scenarios {
   play(() => {
     second = Server.shops.open(Shop { name: "Another", city: "Solo" })
