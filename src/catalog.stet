@@ -26,6 +26,16 @@ fn has_ink(c: Char) -> Bool {
     or c == empty_braille_cell)
 }
 
+// That includes one in another style, such as a mathematical bold alpha, which has no script
+// itself.
+pub fn has_cyrillic_or_greek(name: Str) -> Bool {
+  for c in "{name}{unicode.nfkd(name)}".chars {
+    if unicode.is_letter(c) and unicode.script(c) is :cyrillic | :greek { return true }
+  }
+
+  false
+}
+
 pub type ShopName = Text
   where not it.is_blank() and it.char_count() <= 40, "Enter a shop name of up to 40 characters."
 

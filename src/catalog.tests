@@ -56,3 +56,18 @@ test "a name that reads differently is free" {
   name = each("Kopi Cafe 1,5", "Kopi Café 15", "Kopi Café 1,6", "Kopi Café", "Kopi Café 1,5 ☕")
   expect is_taken(catalog_with("Kopi Café 1,5"), name) == (false, false)
 }
+
+test "every Cyrillic or Greek letter is found, wherever it is" {
+  letters = Set.of(chars_with("Letter"))
+  for c in ["Cyrillic", "Greek"].flat_map(chars_with).filter(c => letters.has(c)) {
+    expect ["{c}", "{c}oko", "Toko s{c}ri", "Toko {c}"].all(has_cyrillic_or_greek)
+  }
+
+  // A mathematical bold capital alpha and small omicron, and the micro sign.
+  expect has_cyrillic_or_greek(each("Toko \u{1d6a8}nn", "T\u{1d6d0}ko", "Toko \u{b5}"))
+}
+
+test "no Latin letter is taken for one, and nor is another script" {
+  for c in chars_with("Latin") { expect not has_cyrillic_or_greek("Toko {c}") }
+  expect not has_cyrillic_or_greek(each("Kafe\u{301} №1 ☕", "ꦠꦺꦴꦏꦺꦴ", "大华商店", "متجر"))
+}

@@ -5,7 +5,7 @@ import server/private_rows { Private }
 import server/saved_state
 import server/store
 import ../share/rupiah { Rupiah }
-import ./catalog { Catalog }
+import ./catalog { Catalog, has_cyrillic_or_greek }
 import ./offer { Offer, OfferKey, Offers }
 import ./roles { Role }
 import ./row_rules
@@ -81,6 +81,14 @@ pub State is saved_state.Stored {
     })
 
     tx.guard_rule("a new shop's name reads like no other", free_name)
+
+    // ShopName can't say this, since older shops keep their names.
+    plain_name = shops.all_changes(before.catalog.shops, (_, _, shop) => {
+      shop is some(opened) and not has_cyrillic_or_greek(opened.name)
+    })
+
+    kept_plain_name = tx.keeps_rule("a new shop's name has no Cyrillic or Greek letter", plain_name)
+    proved require kept_plain_name
 
     // These go by the saved roles. `tx.role` is from when the request began to arrive.
     no_role = shops.all_changes(before.catalog.shops, (seller_id, _, _) => {

@@ -79,6 +79,17 @@ test "a new shop's name reads like no other" {
   expect broken_from(before, "cy", db => db.catalog.shops.put("cy", other)) is none
 }
 
+test "a new shop's name has no Cyrillic or Greek letter" {
+  copycat = Shop { name: each("Toko \u{410}nn", "Tok\u{3bf} Ann"), city: "Bogor" }
+  expect broken("bo", db => db.catalog.shops.put("bo", copycat))
+    == "a new shop's name has no Cyrillic or Greek letter"
+
+  // One that's already saved can go on selling.
+  var before = sample_state()
+  before.catalog.shops.put("ann", copycat)
+  expect broken_from(before, "ann", db => db.catalog.record(1, day(today), 5, none)) is none
+}
+
 test "nobody has both a shop and a role, whichever comes first" {
   (role, is_shop_first) = (each(Role.all), each(true, false))
   var tx = saved_state.fake_tx("", day(today))
