@@ -1,7 +1,7 @@
 # Notes
 
 ## Open questions
-- **Should a shop be able to imitate another's name?** For now it can, with a look-alike letter such as a Cyrillic "а".
+None.
 
 ## Rules that always hold
 Who may see and do what:
@@ -32,6 +32,7 @@ Offers:
 - Prices are whole rupiah, from Rp 1 to Rp 100 billion. They can be typed as 150000, 150.000 or Rp 150.000.
 - Every time is typed and shown in Western Indonesian Time (WIB), wherever the reader is. Thirty days is 720 hours.
 - A shop's name and city are fixed once it opens, and it can't open under another shop's name.
+- A new shop's name can't have a Cyrillic or Greek letter, in any style, which includes the micro sign. Older shops keep theirs.
 - Names of shops and items are the same if they differ only in case, spacing, invisible characters or the style of their letters, such as full-width ones. Accents and punctuation count.
 - A new price takes effect at once. Saving the same price again records nothing.
 - The board puts the largest badge first unless another order is chosen, and the newer of two items that tie. Badges on new listings come after all other badges, and before items with none. A search needs every word, in the item's name, kind, shop or city.

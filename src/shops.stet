@@ -2,7 +2,7 @@
 import calls
 import server/backend { Tx, User }
 import ./access
-import ./catalog { City, ShopName }
+import ./catalog { City, ShopName, has_cyrillic_or_greek }
 import ./state { State }
 
 pub data Shop { name: ShopName, city: City }
@@ -14,6 +14,13 @@ export query mine(user: User, db: State) -> Shop? {
 
 export mutation open(user: User, edit db: State, edit tx: Tx, shop: Shop) {
   access.check_may_open_shop(db, tx, user)
+  if has_cyrillic_or_greek(shop.name) {
+    fail calls.invalid(
+      "A shop's name can't have Cyrillic or Greek letters, since they can pass for another shop's Latin ones.",
+      field: "name",
+    )
+  }
+
   if db.catalog.count_shops_named(shop.name) > 0 {
     fail calls.invalid("Another shop has that name.", field: "name")
   }
