@@ -191,3 +191,20 @@ test "each screen with a badge marks a new listing, and doesn't call its low a 3
     }
   })
 }
+
+test "an item's page agrees with itself when the clock is set back" with scenarios, test_tabs {
+  play(() => {
+    sari = seller("sari")
+    rice = list_item(sari, "Rice", 100_000)
+    scenarios.wait(10m)
+    reprice(sari, rice, 90_000)
+    scenarios.move_clock(-5m)
+    tab = open_tab("/items/1")
+    expect tab.texts(css(".price-tag")) == ["Rp 90.000"]
+    expect tab.texts(css("tbody td")).chunks(4).map(cells => cells.join(" | ")) == [
+      "1 Mar 2027, 16:10 WIB | Now | Regular | Rp 90.000",
+      "1 Mar 2027, 16:00 WIB | 1 Mar 2027, 16:10 WIB | Regular | Rp 100.000",
+    ]
+    expect tab.is_visible("Its lowest price in the last 30 days was Rp 90.000.")
+  })
+}
