@@ -48,5 +48,10 @@ export query item(_user: User?, db: State, now: Now, id: Int) -> ItemPage by any
 
   claim if succeeds and db.catalog.is_in_order() { db.catalog.is_history_of(id, result.history) }
 
+  // The page draws its table and its chart up to `as_of`, so no price may come after that.
+  claim if succeeds {
+    db.catalog.last_entry(id) is some(last) and last.at < result.as_of
+  }
+
   ItemPage(db.catalog, id, now)
 }

@@ -1,14 +1,17 @@
 // What shoppers see, read back from the page.
 import test_tabs { BrowserTab, css, open_tab, role }
 import server/scenarios { becomes_true }
+import ../share/periods
 import ./account { joined, signed_in }
-import ./drafting { march, terms }
+import ./drafting { march, submitted, terms }
 import ./listings { list_item, reprice }
 import ./main { play }
+import ./offer { OfferKey }
 import ./review { approved }
 import ./sales { wait_past }
 import ./shops { seller }
 import ./watchlist
+import ./offer_views
 
 // From 3 to 6 March, the shirt's offer looks like 55% off and is 10% off, the coffee's is 20% off,
 // and the lamp's is no reduction. The rice's offer is still to come.
@@ -207,4 +210,48 @@ test "an item's page agrees with itself when the clock is set back" with scenari
     ]
     expect tab.is_visible("Its lowest price in the last 30 days was Rp 90.000.")
   })
+}
+
+type Cut = Int where 0 <= it <= 9
+type Cuts = List<Cut> where 1 <= it.size <= 4
+
+table Step | length: Duration {
+  minutes  | 5m
+  hours    | 9h
+  weeks    | 24h * 35
+}
+
+test "every figure that's sent about an item's past is the same after the clock is set back" (
+  cuts: Cuts,
+  step: Step,
+) with scenarios {
+  play(() => {
+    rice = list_item(seller("sari"), "Rice", 100_000)
+    key = submitted(signed_in("sari"), rice, terms(50_000, 2, 12))
+    for i, cut in cuts {
+      wait_past(march(2 + i))
+      reprice(signed_in("sari"), rice, 99_000 - 1_000 * cut + i)
+    }
+
+    before = figures(key)
+    scenarios.move_clock(-step.length)
+    expect figures(key) == before
+  })
+}
+
+// The prices in the page's table, the card's trend, and each lowest price that's given.
+fn figures(key: OfferKey) -> List<List<Int>> {
+  sari = signed_in("sari")
+  (page, offer) =
+    (sari.send(Server.market.item(key.0)), sari.send(Server.offer_views.one(key.0, key.1)))
+  [
+    periods.between(page.history, Moment.epoch(), page.as_of).map(period => period.price),
+    periods.between(offer.history, Moment.epoch(), offer.as_of).map(period => period.price),
+    copy sari.send(Server.market.browse(Filter {})).cards[0].trend,
+    [
+      page.recent_low,
+      sari.send(Server.listings.one(key.0)).recent_low,
+      offer.offer.sale.lowest_before,
+    ],
+  ]
 }
