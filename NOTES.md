@@ -54,5 +54,5 @@ Offers:
 - Taking an item off the board is for good, hides its page and cancels its offers that haven't opened. A running offer has to be ended first.
 - A shop can't list an item under a name that it has had on the board in the last thirty days.
 - Disabling a seller's account leaves their items and approved offers as they are.
-- If the server's clock is set back by over a minute, an item's prices can't change, and its offer can't open or be ended early, until it has caught up with the last price. After a smaller step they can, and may share one time. Each of those counts toward the thirty days' lowest, though the chart has only the last.
+- If the server's clock is set back by over a minute, an item's prices can't change, and its offer can't open or be ended early, until it has caught up with the last price. Meanwhile that price is the current one on every screen, and in the item's recent low and its forecasts. After a smaller step they can, and may share one time. Each of those counts toward the thirty days' lowest, though the chart has only the last.
 - A watchlist compares each item's price with what it was when the member began watching.

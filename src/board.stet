@@ -99,7 +99,8 @@ pub data Card { listing: Listing, trend: List<Int> }
 pub fn Card.new(catalog: Catalog, listing: Listing, now: Moment) -> Card {
   claim identical(result.listing, listing)
 
-  Card { listing, trend: daily_lows(catalog.history_of(listing.id), now) + [listing.price] }
+  lows = daily_lows(catalog.history_of(listing.id), catalog.present(listing.id, now))
+  Card { listing, trend: lows + [listing.price] }
 }
 
 fn daily_lows(entries: [Entry], now: Moment) -> List<Int> {

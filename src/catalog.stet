@@ -164,6 +164,9 @@ pub inline fn Catalog.latest(self, item_id: Int) -> Entry {
     else panic("an item is listed with a price")
 }
 
+// The time to read an item's history up to. It's later than `now` if the clock has been set back.
+pub fn Catalog.present(self, item_id: Int, now: Moment) -> Moment { max(now, @latest(item_id).at) }
+
 pub fn Catalog.listed_at(self, item_id: Int) -> Moment {
   @prices.get((item_id, 0))?.at else panic("an item is listed with a price")
 }
@@ -191,9 +194,13 @@ pub inline fn Catalog.record(edit self, item_id: Int, now: Moment, regular: Rupi
   place = @prices.count_under(item_id)
 
   // If the clock has been set back, this entry would cover up a price that shoppers have seen.
-  if place > 0 and now < @latest(item_id).at {
-    fail error.bad_request("The server's clock is behind this item's last price. Try again later.")
-  }
+  if place > 0 { @check_clock(item_id, now) }
 
   @prices.insert((item_id, place), Entry { at: now, regular, sale })
+}
+
+pub fn Catalog.check_clock(self, item_id: Int, now: Moment) {
+  if now < @latest(item_id).at {
+    fail error.bad_request("The server's clock is behind this item's last price. Try again later.")
+  }
 }

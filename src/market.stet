@@ -5,14 +5,17 @@ import ./board { Board, Filter, Listing }
 import ./catalog { Catalog }
 import ./state { State }
 
-// The end of the current minute, which a reply gives as the time. With the exact time in it, a page
-// that's following changes would be sent every reply again and again.
-pub fn as_of(now: Moment) -> Moment { now.round_down(1m) + 1m }
+// The end of the item's present minute, which a reply gives as the time. With the exact time in it,
+// a page that's following changes would be sent every reply again and again.
+pub fn as_of(catalog: Catalog, id: Int, now: Moment) -> Moment {
+  catalog.present(id, now).round_down(1m) + 1m
+}
 
 // The lowest price of the last thirty days, including the current one.
 pub fn recent_low(catalog: Catalog, id: Int, now: Moment) -> Int {
-  low = lowest(catalog.history_of(id), now - thirty_days, as_of(now))
-  low?.price else catalog.latest(id).price_at(now)
+  start = catalog.present(id, now) - thirty_days
+  lowest(catalog.history_of(id), start, as_of(catalog, id, now))?.price
+    else panic("the last entry is before `as_of`")
 }
 
 pub data ItemPage {
@@ -30,7 +33,7 @@ pub fn ItemPage.new(catalog: Catalog, id: Int, now: Moment) -> ItemPage {
     description: saved.description,
     history: catalog.history_of(id),
     recent_low: recent_low(catalog, id, now),
-    as_of: as_of(now),
+    as_of: as_of(catalog, id, now),
   }
 }
 
@@ -48,9 +51,9 @@ export query item(_user: User?, db: State, now: Now, id: Int) -> ItemPage by any
 
   claim if succeeds and db.catalog.is_in_order() { db.catalog.is_history_of(id, result.history) }
 
-  // The page draws its table and its chart up to `as_of`, so no price may come after that.
+  // The page draws its table and its chart up to `as_of`, so each price has to begin before that.
   claim if succeeds {
-    db.catalog.last_entry(id) is some(last) and last.at < result.as_of
+    db.catalog.last_entry(id) is some(last) and last.at + 1us <= result.as_of
   }
 
   ItemPage(db.catalog, id, now)

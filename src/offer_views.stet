@@ -57,11 +57,12 @@ export query one(user: User, db: State, now: Now, item_id: Int, number: Int) -> 
   offer = access.offer(db, user, key)
   visible = access.offers_on(db, user, item_id)
   outlook = outlook_of(db.catalog, item_id, visible)
+  as_of = market.as_of(db.catalog, item_id, now)
   OfferPage {
     offer: shown(db.catalog, access.standing(db, user), outlook, key, offer, now),
     details: details_of(db.catalog.item(item_id)),
-    history: history_to_chart(db.catalog.history_of(item_id), visible, offer, now),
-    as_of: market.as_of(now),
+    history: history_to_chart(db.catalog.history_of(item_id), visible, offer, as_of),
+    as_of,
   }
 }
 
@@ -96,7 +97,8 @@ fn shown(
   now: Moment,
 ) -> ShownOffer {
   (item_id, number) = key
-  Forecast { entries, regular, sale } = forecast_of(outlook, offer, now)
+  Forecast { entries, regular, sale } =
+    forecast_of(outlook, offer, market.as_of(catalog, item_id, now))
   phase = phase_of(catalog, key, offer, now)
   has_grown = phase is :scheduled | :waiting and offer.is_outgrown_by(sale)
   ShownOffer {
@@ -126,8 +128,8 @@ fn outlook_of(catalog: Catalog, item_id: Int, visible: ItemOffers) -> Outlook {
   Outlook(catalog.history_of(item_id), approved_terms(visible))
 }
 
-fn forecast_of(outlook: Outlook, offer: Offer, now: Moment) -> Forecast {
-  :opened(sale) = offer.status else return outlook.forecast(offer.terms, market.as_of(now))
+fn forecast_of(outlook: Outlook, offer: Offer, as_of: Moment) -> Forecast {
+  :opened(sale) = offer.status else return outlook.forecast(offer.terms, as_of)
   entries = outlook.leading_up_to(sale.opened)
   opening = entries.first_where(entry => entry.sale?.opened == sale.opened)
     else panic("opening an offer records its sale")
@@ -138,10 +140,10 @@ fn history_to_chart(
   take past: List<Entry>,
   visible: ItemOffers,
   offer: Offer,
-  now: Moment,
+  as_of: Moment,
 ) -> List<Entry> {
   if offer.status is :opened(_) { return past }
-  Forecast(past, approved_terms(visible), offer.terms, market.as_of(now)).entries
+  Forecast(past, approved_terms(visible), offer.terms, as_of).entries
 }
 
 fn approved_terms(visible: ItemOffers) -> List<Terms> {

@@ -28,6 +28,9 @@ fn open(edit db: State, edit tx: Tx, key: OfferKey) {
     return db.replace_offer(key, Offer { ..offer, status: :lapsed(reason) })
   }
 
+  // Until the clock catches up, the badge would leave out the last prices, and might seem to have
+  // grown.
+  db.catalog.check_clock(item_id, tx.now)
   sale = sale_for(db.catalog.history_of(item_id), terms.price, tx.now, terms.closes)
   if offer.is_outgrown_by(sale) {
     return db.replace_offer(key, Offer { ..offer, status: :submitted })

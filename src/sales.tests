@@ -229,6 +229,22 @@ test "so does one that was approved behind an offer that an outage skipped" with
   })
 }
 
+test "an offer that's approved while the clock is behind waits for it, and then opens"
+    with scenarios {
+  play(() => {
+    (sari, manager) = (seller("sari"), signed_in("admin"))
+    key = submitted(sari, list_item(sari, "Rice", 100_000), terms(80_000, 2, 3))
+    wait_past(march(2) + 10m)
+    reprice(sari, key.0, 90_000)
+    move_clock(-5m)
+    manager.send(Server.review.approve(approval_by(manager, key)))
+    wait(1m)
+    expect offer_for(sari, key).proposal.phase is :scheduled and on_board(key.0).sale is none
+    wait(6m)
+    expect on_board(key.0).sale?.badge() == 11
+  })
+}
+
 // ## Through the page
 
 type Delay = on_time | late_approval | outage
