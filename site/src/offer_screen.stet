@@ -85,7 +85,7 @@ table explanation(phase: Phase) -> Str {
   :draft     => "Only you can see this draft. It needs a campaign manager's approval to open."
   :waiting   => "It needs a manager's approval. If that comes after its opening time, it opens at once."
   :sent_back => "It won't open unless it's submitted again and approved."
-  :scheduled => "It's hidden until it opens. Its badge is fixed then, and a price change before that may alter it. A larger one needs a new approval."
+  :scheduled => "It's hidden until it opens. Its badge is fixed then, so a price change before that may alter it."
   :running   => "It's on the board now, and its badge is fixed."
   :ended     => "Its price counts toward any badge for 30 days after it closed."
   :missed    => "It can be given new times, and submitted again."
