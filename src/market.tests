@@ -125,6 +125,10 @@ test "the chart draws each price, the thirty days and their low to scale"
     expect percent(tab, css(".window"), "left") == 22.0
     expect percent(tab, css(".window"), "width") == 65.0
     expect percent(tab, css(".lowest"), "bottom") == 40.0
+
+    // The shirt was listed 32 hours before its offer.
+    expect percent(tab, css(".lowest"), "left") == 84.0
+      and percent(tab, css(".lowest"), "width") == 9.0
   })
 }
 

@@ -25,7 +25,7 @@ view BoardScreen(
   <div class="banner">
     <h1>"Holiday prices, honestly marked"</h1>
     <p>
-      "Every discount here is measured from the item's lowest price in the 30 days before the offer, and rounded down."
+      "Every discount here is measured from the item's lowest price in the 30 days before the offer, and rounded down. A newly listed item has fewer days to go by, and is marked."
     </p>
   </div>
   <div id="filters" class="filters">

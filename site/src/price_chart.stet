@@ -20,7 +20,9 @@ pub view PriceChart(entries: List<Entry>, sale: Sale?, now: Moment) {
       for price in @scale.price_marks() {
         <div class="rule" style.bottom="{@scale.y(price)}%"></div>
       }
-      if sale is some(checked) { <ThirtyDays sale={checked} scale={@scale}/> }
+      if sale is some(checked) {
+        <ThirtyDays sale={checked} listed={entries.first()?.at else checked.opened} scale={@scale}/>
+      }
       for i, period in @shown key i { <Block period={period} scale={@scale}/> }
       if now < @scale.end { <div class="future" style.left="{@scale.x(now)}%"></div> }
     </div>
@@ -43,16 +45,18 @@ pub view PriceChart(entries: List<Entry>, sale: Sale?, now: Moment) {
   </figure>
 }
 
-view ThirtyDays(sale: Sale, scale: Scale) {
+// The lowest price isn't drawn over days before the item was listed.
+view ThirtyDays(sale: Sale, listed: Moment, scale: Scale) {
   live left = scale.x(sale.opened - thirty_days)
+  live low_left = max(@left, scale.x(listed))
 
   <div class="window" style.left="{@left}%" style.width="{scale.x(sale.opened) - @left}%">
     "30 days before the offer"
   </div>
   <div
     class="lowest"
-    style.left="{@left}%"
-    style.width="{scale.x(sale.closes) - @left}%"
+    style.left="{@low_left}%"
+    style.width="{scale.x(sale.closes) - @low_left}%"
     style.bottom="{scale.y(sale.lowest_before)}%"
   ></div>
 }
