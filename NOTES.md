@@ -1,7 +1,7 @@
 # Notes
 
 ## Open questions
-None.
+- **Should anything limit the offers that aren't awaiting review?** For now nothing does. One that closes unreviewed frees its place among the shop's 500, and stays under "Closed or sent back". So a script that submits short offers can still make the desk a large download, though more slowly, and not in "To review". Each new shop also gets its own 500.
 
 ## Rules that always hold
 Who may see and do what:
@@ -46,7 +46,7 @@ Offers:
 - An offer that comes due with a larger badge than was approved doesn't open, and awaits review again, still flagged. With an equal or smaller one, it opens.
 - An offer's page shows its item's kind and description. Approve is refused if those, the terms, the status, the regular price or the thirty days' lowest aren't as the manager's screen had them. If the offer left their open screen and came back, their first press is stopped too.
 - A manager can take back an approval until the offer opens, and has to give a reason. Send back goes through whatever has happened to the item's prices, so long as the offer's terms and status are as the manager saw them.
-- A badge is fixed when its offer opens. Before that, the seller and the manager see a forecast, which counts the item's earlier approved offers.
+- A badge is fixed when its offer opens. Before that, the seller and the manager see a forecast, which counts the item's earlier approved offers, even flagged ones.
 - A reduction of under 1% gets no badge. The crossed-out price is always the thirty days' lowest, and never the regular price.
 - An offer that's no true reduction may run, if the manager approves it despite the warning. It has no badge and no crossed-out price, though its card says when it ends.
 - If an item had been listed for under thirty days when its offer opened, shoppers see "New listing" beside the badge for as long as it runs, and its crossed-out price is called "Lowest since listed". Tables of offers flag it as "Short history".

@@ -1,6 +1,6 @@
 # Harga Jujur
 
-"Honest price" is a sale board for an Indonesian marketplace. Sellers list items, record prices and draft offers, and a campaign manager approves them. Each offer stays hidden until it opens, and its badge is then measured from the lowest price that shoppers were shown in the thirty days before. Anyone can browse the board and see an item's price chart, and members can keep a watchlist. It doesn't take orders.
+"Honest price" is a sale board for an Indonesian marketplace. Sellers list items, record prices and draft offers, and a campaign manager approves each for the goods and the badge that they see. Each offer stays hidden until it opens, and its badge is then measured from the lowest price that shoppers were shown in the thirty days before. If that badge is larger than was approved, the offer goes back for review. Anyone can browse the board and see an item's price chart, and members can keep a watchlist. It doesn't take orders.
 
     ADMIN_EMAIL=you@example.com ADMIN_PASSWORD=a-long-password stet run --watch
 
@@ -16,12 +16,15 @@ NOTES.md has the rules, and the open questions.
 ## What's proved
 Badges and prices:
 - **A badge is the true reduction, rounded down.** Whatever price an item's history shows in the thirty days before an offer, a shopper saves at least what the badge says. One point more would overstate the saving on the lowest of them. Every offer that opens is measured in that way, against all of the item's saved prices. Goods that are listed again under another name are a new item, with no history.
-- **The board, an item's page and a watchlist are sent the price and the sale that the history has for that moment,** and an item's page is sent the whole history. If the clock is set back to before the last recorded price, they still go by that one. Which items the board and a watchlist include is only tested.
+- **The board, an item's page and a watchlist are sent the price and the sale that the history has for that moment,** and an item's page is sent the whole history. If the clock is set back to before the last recorded price, they still go by that one, and the time that an item's page is given to draw up to is after it. A sale is sent as a new listing's just if it opened within thirty days of the item's first price. Which items the board and a watchlist include is only tested.
 - **No recorded price is ever changed, removed or backdated.** Only its seller sets an item's regular price, and an item keeps its name and its shop.
 
 Offers:
 - **Only its seller drafts, revises, submits or cancels an offer. Only a manager who has no shop approves it or sends it back. Only those two can end it early.** That they aren't refused is only tested.
-- **An offer opens only on the terms that were approved, and only once.** It never opens early, on an item that's off the board, or while another on the item is running, and it only lapses if it's due and can't open. An approval is for a price and two times, and not for a badge or a description, which can still change. That a manager approves just what was on their screen, and that the server opens it on time, are only tested.
+- **An offer opens only on the terms that were approved, and only once.** It never opens early, on an item that's off the board, or while another on the item is running, and it only lapses if it's due and can't open. That the server opens it on time is only tested.
+- **An offer never opens with a larger badge than was approved,** and only goes back for review by itself if it's due and its badge has grown. That leaves out approvals from before badges were saved with them.
+- **An item keeps its kind and description while an offer on it is awaiting review, approved or running.** That they can change at other times is only tested.
+- **Approve saves the terms and the badge that the manager's page sent, and only if the item has the kind and description that it sent.** That the page sends what it showed, and that a screen with an older price is refused, are only tested.
 - **An opened offer keeps its terms and its badge.** Its sale begins in the offer and in the public history together, and can only be cut short, in both at once.
 
 Secrets:
@@ -33,21 +36,22 @@ Secrets:
 
 Accounts:
 - **A manager can't open a shop, and nobody who has a shop can list or manage other people's accounts.**
+- **No shop opens with a name in which a Cyrillic or Greek letter is found.** Finding them is only tested, on every such letter.
 
-Two rules aren't proved, but are checked as each change is saved: a seller isn't made a manager, and a new shop's name is free.
+Three rules aren't proved, but are checked as each change is saved: a seller isn't made a manager, a new shop's name is free, and no submission takes a shop over 500 offers awaiting review.
 
 The proved rules about saved data hold for every route and job, and are also checked as each change is saved. Some proofs rely on the rows being valid, as src/validity.stet defines it. Every change is proved to keep them so, and the rows that a new build finds are checked as it starts. That check doesn't work out old badges again.
 
 The proofs trust Stet's store and its sign-in. They say nothing about a call that panics, or how long a reply takes.
 
 ## What's only tested
-All that the page shows, including the charts and the drawing of a badge. So are forecasts of a badge, the warnings about a raised price or a short history, an item's trend and recent low, searching and sorting, which names count as the same, the limits on an offer's terms, and the rest of accounts. Scenes try stale screens, people acting at once, lost replies, crashes, outages, a clock that's set back, and strangers who call the server directly.
+All that the page shows, including the charts and the drawing of a badge. So are forecasts of a badge, the warnings about a raised price, a short history or a badge that has grown, that no price change holds off Send back, an item's trend and recent low, searching and sorting, which names count as the same, the limits on an offer's terms, and the rest of accounts. Scenes try stale screens, people acting at once, lost replies, crashes, outages, a clock that's set back, and strangers who call the server directly.
 
 - src/offer.tests has a seller, a manager, a rival and a shopper try every step on an offer in each phase.
 - src/main.tests plays generated months of prices and offers, and compares each price and badge with a shopper's diary.
 - src/secrecy.tests plays scenes with a secret and without it, and compares what outsiders are sent by every route but the one that sets a forgotten password. In one, they try every step with an exact guess at each of six offers, from a draft to a running one.
 - src/outlook.tests checks the quick forecasts in a list of offers against forecasts from the whole history.
-- test/large_board.py runs the built server with 3,000 items, and with one that has 1,000 offers and 20,000 prices. The board reads every item for each request, and a manager's page fetches every submitted offer, so a far larger marketplace would need more indexes and paging.
+- test/large_board.py runs the built server with 3,000 items, and with one that has 1,000 offers and 20,000 prices. The board reads every item for each request, a submission counts through all of its shop's offers, and a manager's page fetches every submitted offer, so a far larger marketplace would need more indexes and paging.
 
 ## Reading the code
 - share/ has the arithmetic, which the server and the page both use. Start at history.stet.
