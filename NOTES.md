@@ -1,14 +1,14 @@
 # Notes
 
 ## Open questions
-- **Should anything limit the offers that aren't awaiting review?** For now nothing does. One that closes unreviewed frees its place among the shop's 500, and stays under "Closed or sent back". So a script that submits short offers can still make the desk a large download, though more slowly, and not in "To review". Each new shop also gets its own 500.
+- **Should a manager give a reason for calling a campaign off?** For now they don't. Each seller is told that their entry was canceled because that campaign was called off.
 
 ## Rules that always hold
 Who may see and do what:
 - A **visitor** browses the board, and sees each item's current price and its past prices.
 - A **member** has signed in. They can also keep a watchlist, which nobody else sees, and open one shop.
 - A **seller** is a member with a shop. Only they list its items, change their prices, and draft, submit or cancel their offers.
-- A **campaign manager** sees offers once they're submitted, and approves them or sends them back. They can also end a running offer, take an item off the board, and invite or disable members.
+- A **campaign manager** sees offers once they're submitted, and approves them or sends them back. They can also set up a campaign or call one off, end a running offer, take an item off the board, and invite or disable members.
 - An **admin** is a manager who also gives out roles.
 - A manager can't open a shop, and a seller can't be given a role. Nobody who has a shop acts as a manager, whatever their role, so nobody approves their own offer, sees a rival's, or disables a rival.
 
@@ -28,17 +28,24 @@ Offers:
 - An item has one offer running at a time.
 - Until an offer opens, shoppers and rival sellers can't tell that it exists, and it makes no difference to how items are sorted.
 
+Campaigns:
+- An offer that shoppers see under a campaign's name has a true badge of at least that campaign's least discount, isn't a new listing's, and runs only within the campaign's times.
+- A campaign is never edited. It can be called off until it opens, and that's for good.
+- An entry is an offer with its campaign's times, and every rule for offers applies. It stays in that campaign, and only its price can change.
+- From the deadline on, an entry can't be made, changed or submitted.
+- Acting on many at once does nothing that the same person couldn't do singly.
+
 ## Other rules
-- Prices are whole rupiah, from Rp 1 to Rp 100 billion. They can be typed as 150000, 150.000 or Rp 150.000.
+- Prices are whole rupiah, from Rp 1 to Rp 100 billion. They can be typed as 150000 or 150.000, with "Rp" or "Rp." before that in either case, and ",-" after it. Any other comma is refused.
 - Every time is typed and shown in Western Indonesian Time (WIB), wherever the reader is. Thirty days is 720 hours.
 - A shop's name and city are fixed once it opens, and it can't open under another shop's name.
 - A new shop's name can't have a Cyrillic or Greek letter, in any style, which includes the micro sign. Older shops keep theirs.
-- Names of shops and items are the same if they differ only in case, spacing, invisible characters or the style of their letters, such as full-width ones. Accents and punctuation count.
+- Names of shops, items and campaigns are the same if they differ only in case, spacing, invisible characters or the style of their letters, such as full-width ones. Accents and punctuation count.
 - A new price takes effect at once. Saving the same price again records nothing.
 - The board puts the largest badge first unless another order is chosen, and the newer of two items that tie. Badges on new listings come after all other badges, and before items with none. A search needs every word, in the item's name, kind, shop or city.
 - An offer has to be below the regular price, open in the future and within a year, and run for at most 30 days.
 - Drafts may overlap. An offer can't be submitted if it overlaps one on the same item that's submitted, approved or running.
-- A shop can't submit an offer while it has 500 or more awaiting review. One that has passed its closing time, or whose item is off the board, isn't awaiting review. One that goes back for review because its badge grew is, even if that takes the shop over the limit.
+- A shop can't submit an offer while it has 500 or more awaiting review. One that has passed its closing time, whose item is off the board or whose campaign was called off isn't awaiting review, and such offers have no limit. One that goes back for review because its badge grew is, even if that takes the shop over the limit.
 - Changing an offer's terms makes it a draft again. Managers don't see drafts or canceled offers, though a gap in an item's offer numbers shows them that there's one.
 - An offer that's approved after its opening time, or that came due while the server was down, opens then. Its thirty days count back from when it really opened.
 - An approved offer never opens if by then it's past its closing time, or the regular price is as low or lower. The seller is told why.
@@ -55,4 +62,19 @@ Offers:
 - A shop can't list an item under a name that it has had on the board in the last thirty days.
 - Disabling a seller's account leaves their items and approved offers as they are.
 - If the server's clock is set back by over a minute, an item's prices can't change, and its offer can't open or be ended early, until it has caught up with the last price. Meanwhile that price is the current one on every screen, and in the item's recent low and its forecasts. After a smaller step they can, and may share one time. Each of those counts toward the thirty days' lowest, though the chart has only the last.
+- Discount check has its green tick only if it has no warning, and the offer isn't flagged.
+- The chart marks when the 30-day low was first shown in those days, however briefly. With no offer, that's the low of the last thirty days.
 - A watchlist compares each item's price with what it was when the member began watching.
+
+Campaigns:
+- A campaign has a name of up to 60 characters that no coming or running campaign has, times within an offer's limits, a deadline that's in the future and no later than its opening, and a least discount from 1% to 90%. Campaigns may overlap.
+- Calling one off cancels its entries, which frees their times, their items' details and their places among the 500. Their sellers are told why. Its name is free again, and its page says that it was called off.
+- A seller enters items on one screen, which has each one's forecast 30-day low and the highest price that qualifies. A percentage fills in every item's price from that low, rounded down, and only the ticked ones are submitted.
+- Items are judged singly, oldest listing first. One is also refused if its price can't be read, its forecast is under the least discount, or it would be a new listing at the campaign's opening. Nothing is saved for those, and they're listed with reasons.
+- A new price for an entry has to qualify too. It makes the entry a draft, which has to be submitted again before the deadline. After the deadline an entry can still be canceled, approved or sent back.
+- While an entry's forecast is under the least discount, its seller and the managers see it flagged with both figures, and it can't be approved. If an approved one comes due like that, it never opens, and the seller is told why.
+- The board announces coming and running campaigns, soonest opening first. A campaign's page lists just its running entries, and afterwards says that it has ended. A running entry's card and its item's page name the campaign, which makes no difference to the board's order.
+
+Deciding many at once:
+- A manager can narrow the desk to a campaign or a shop, and tick offers under To review or Upcoming: singly, all that match, or all that match and have no flag. Any warning in the Flags column counts. Changing the tab, the campaign or the shop clears the ticks.
+- Ticked offers are judged as they would be singly, earliest opening first, against what the screen showed when each was ticked. So approving one can change a later one's forecast, which is then refused. Those that are refused are left alone, and listed with reasons.
