@@ -32,8 +32,9 @@ pub TypedPrice is FromText {
   misfit = "must be whole rupiah, such as 150.000"
 
   fn read(typed: Str) -> TypedPrice? {
-    trimmed = typed.trim()
-    number = (trimmed.strip_prefix("Rp") else trimmed).trim()
+    lower = typed.trim().lower_ascii()
+    rest = lower.strip_prefix("rp.") else lower.strip_prefix("rp") else lower[..]
+    number = (rest.strip_suffix(",-") else rest).trim()
     amount = try Rupiah.of(try number.replace(".", "").parse_digits(10))
 
     // A dot anywhere else, as in "150.00", is a slip or a fraction.

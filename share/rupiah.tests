@@ -14,6 +14,16 @@ test "a price can be typed in the usual ways" {
   expect TypedPrice.read(each("150000", "150.000", " Rp 150.000 ", "Rp150000"))?.amount == 150_000
 }
 
+test "a price can be typed as it's written on a shelf" {
+  typed = each("Rp. 150.000", "rp 150.000", "150.000,-", "RP.150000", "Rp. 150.000,- ")
+  expect TypedPrice.read(typed)?.amount == 150_000
+}
+
+test "those marks don't let a fraction through, or stand for a price" {
+  typed = each("150.000,50", "Rp 150,000,-", "150.00,-", "150.000,", "150-", "Rp.,-", "Rp..150")
+  expect TypedPrice.read(typed) is none
+}
+
 test "a price that's unclear or out of range isn't guessed at" {
   typed = each("", "0", "-5", "150.00", "1.5", "150,000", "150rb", ".150", "100.000.000.001")
   expect TypedPrice.read(typed) is none
