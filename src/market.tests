@@ -8,7 +8,7 @@ import ./listings { list_item, reprice }
 import ./main { play }
 import ./offer { OfferKey }
 import ./review { approved }
-import ./sales { wait_past }
+import ./sales { approved_at_five_percent, wait_past }
 import ./shops { seller }
 import ./watchlist
 import ./offer_views
@@ -101,6 +101,41 @@ test "an item's page shows how its badge was worked out, and every past price"
     expect tab.is_visible("Dearer by") and tab.count(css("s")) == 0
     tab.visit("/items/9")
     expect tab.is_visible("There's no such item.")
+  })
+}
+
+pub fn has_green_tick(tab: BrowserTab) -> Bool {
+  expect tab.is_visible("Discount check")
+  tab.count(css(".discount-check h2 svg")) > 0
+}
+
+test "Discount check has its green tick only if there's no warning" with scenarios, test_tabs {
+  // These have no warning, a raised price, under 1% off and no true reduction.
+  (regular, price, has_tick) = each(
+    (100_000, 80_000, true),
+    (120_000, 80_000, false),
+    (100_000, 99_500, false),
+    (120_000, 110_000, false),
+  )
+  play(() => {
+    rice = list_item(seller("sari"), "Rice", 100_000)
+    wait_past(march(39))
+    sari = signed_in("sari")
+    reprice(sari, rice, regular)
+    _ = approved(sari, rice, terms(price, 40, 43))
+    wait_past(march(40))
+    expect has_green_tick(open_tab("/items/1")) == has_tick
+  })
+}
+
+test "nor does an offer have the tick while it's flagged" with scenarios, test_tabs {
+  play(() => {
+    key = approved_at_five_percent()
+    (sari, address) = (signed_in("sari"), each("/offers/1/1", "/offers/1/1/edit"))
+    expect has_green_tick(sari.open_tab(address))
+    reprice(sari, key.0, 200_000)
+    tab = sari.open_tab(address)
+    expect tab.count(css(".finding")) == 0 and not has_green_tick(tab)
   })
 }
 

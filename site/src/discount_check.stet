@@ -6,11 +6,16 @@ import ../../share/rupiah
 import ./price_chart { PriceChart }
 import ./price_tag { Badge, low_label }
 
-pub view DiscountCheck(entries: List<Entry>, sale: Sale, now: Moment) {
+// `is_flagged` is for a flag that only the seller and the managers see.
+pub view DiscountCheck(entries: List<Entry>, sale: Sale, now: Moment, is_flagged: Bool = false) {
   live is_new = is_new_listing(entries, sale)
+  live warnings = findings.of(entries, sale)
 
   <section class="card stack discount-check">
-    <h2><Icon name={icons.shield_check}/>"Discount check"</h2>
+    <h2>
+      if @warnings.is_empty() and not is_flagged { <Icon name={icons.shield_check}/> }
+      "Discount check"
+    </h2>
     <dl class="sum">
       <div><dt>{low_label(@is_new)}</dt><dd>{rupiah.text(sale.lowest_before)}</dd></div>
       <div><dt>"Offer price"</dt><dd>{rupiah.text(sale.price)}</dd></div>
@@ -27,7 +32,7 @@ pub view DiscountCheck(entries: List<Entry>, sale: Sale, now: Moment) {
         </dd>
       </div>
     </dl>
-    for i, finding in findings.of(entries, sale) key i {
+    for i, finding in @warnings key i {
       <p class="alert warning finding">
         <span><strong>"{finding.title()}. "</strong>{finding.detail()}</span>
       </p>

@@ -50,6 +50,7 @@ view ReviseOfferScreen(id: Int, number: Int) at "/offers/{id}/{number}/edit" in 
   live public_page = await Server.market.item(id)
   live offers = await Server.offer_views.on_item(id)
   live others = @offers.filter(offer => offer.proposal.number != number)
+  live has_grown = @offers.any(offer => offer.proposal.number == number and offer.outgrown_badge is not none)
   var draft = Draft.of(@saved)
 
   <title>"Edit offer"</title>
@@ -72,7 +73,7 @@ view ReviseOfferScreen(id: Int, number: Int) at "/offers/{id}/{number}/edit" in 
         <button type="button" on.click={router.push("/offers/{id}/{number}")}>"Cancel"</button>
       </footer>
     </form>
-    <Preview typed={@draft.value()} item={@public_page} others={@others}/>
+    <Preview typed={@draft.value()} item={@public_page} others={@others} is_flagged={@has_grown and @draft.value() == @saved}/>
   </div>
 }
 
@@ -82,13 +83,13 @@ view TermsFields(edit terms: Draft<TypedTerms>) {
   <Field label="Closes (WIB)" type="datetime-local" value={edit @terms.closes} required/>
 }
 
-view Preview(typed: TypedTerms?, item: ItemPage, others: List<ShownOffer>) {
+view Preview(typed: TypedTerms?, item: ItemPage, others: List<ShownOffer>, is_flagged: Bool = false) {
   live approved =
     others.filter(offer => offer.proposal.phase is :scheduled).map(offer => offer.proposal.terms)
 
   if typed?.terms() is some(terms) and max(terms.opens, item.as_of) < terms.closes {
     expected = Forecast(item.history, @approved, terms, item.as_of)
-    <DiscountCheck entries={expected.entries} sale={expected.sale} now={item.as_of}/>
+    <DiscountCheck entries={expected.entries} sale={expected.sale} now={item.as_of} is_flagged={is_flagged}/>
   } else {
     <PriceHistory item={item}/>
   }

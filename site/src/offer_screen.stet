@@ -30,7 +30,7 @@ view OfferScreen(item_id: Int, number: Int) at "/offers/{item_id}/{number}" in L
         "Shoppers never saw this offer, so it isn't part of the price history."
       </p>
     } else {
-      <DiscountCheck entries={@found.history} sale={@offer.sale} now={@found.as_of}/>
+      <DiscountCheck entries={@found.history} sale={@offer.sale} now={@found.as_of} is_flagged={growth(@offer) is not none}/>
     }
   </div>
 }
