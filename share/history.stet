@@ -100,6 +100,20 @@ pub fn sale_for(entries: [Entry], price: Rupiah, opened: Moment, closes: Moment)
   Sale { price, lowest_before: if has_past { low } else { price }, opened, closes }
 }
 
+// Where a sale's `lowest_before` comes from, in a history that may go on past its opening.
+pub fn low_before(entries: [Entry], sale: Sale) -> Low? {
+  opening = entries.find_where(entry => {
+    entry.sale is some(own) and Sale { ..own, closes: sale.closes } == sale
+  })
+
+  low = try lowest(
+    entries[..(opening else entries.size)],
+    sale.opened - thirty_days,
+    sale.opened + 1us,
+  )
+  if low.price == sale.lowest_before { low } else { none }
+}
+
 // Whatever price a shopper saw in the thirty days before a sale, they save at least what its badge
 // says.
 pub proof fn no_shopper_is_misled(

@@ -82,3 +82,14 @@ test "the lowest price is what a shopper who looked every day would find" (
 
   expect lowest(entries, day(start), day(start + length * 3))?.price == (seen + glimpsed).min()
 }
+
+test "a sale's low is found where it was first shown, and isn't the sale's own price" {
+  past = [regular(0, 100_000), regular(20, 85_000), regular(20, 100_000), regular(30, 85_000)]
+  sale = sale_on(40, past, 50_000)
+  entries = past[..] + [Entry { at: day(40), regular: 85_000, sale }]
+  for shown in [sale, Sale { ..sale, closes: day(41) }] {
+    expect low_before(entries, shown) == Low { price: 85_000, at: day(20) }
+  }
+
+  expect low_before(past, sale_on(70, past, 90_000)) == Low { price: 85_000, at: day(40) }
+}

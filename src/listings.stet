@@ -27,7 +27,7 @@ fn OwnItem.new(catalog: Catalog, id: Int, item: Item, now: Moment) -> OwnItem {
     listing: Listing(catalog, id, item, now),
     details: details_of(item),
     regular: TypedPrice { amount: catalog.latest(id).regular },
-    recent_low: market.recent_low(catalog, id, now),
+    recent_low: market.recent_low(catalog, id, now).price,
   }
 }
 

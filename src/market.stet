@@ -1,6 +1,7 @@
 // What anyone can read, with or without an account.
 import server/backend { Now, User }
-import ../share/history { Entry, lowest, thirty_days }
+import ../share/history { Entry, Low, lowest, thirty_days }
+import ../share/rupiah { Rupiah }
 import ./board { Board, Filter, Listing }
 import ./catalog { Catalog }
 import ./state { State }
@@ -12,27 +13,31 @@ pub fn as_of(catalog: Catalog, id: Int, now: Moment) -> Moment {
 }
 
 // The lowest price of the last thirty days, including the current one.
-pub fn recent_low(catalog: Catalog, id: Int, now: Moment) -> Int {
+pub fn recent_low(catalog: Catalog, id: Int, now: Moment) -> Low {
   start = catalog.present(id, now) - thirty_days
-  lowest(catalog.history_of(id), start, as_of(catalog, id, now))?.price
+  lowest(catalog.history_of(id), start, as_of(catalog, id, now))
     else panic("the last entry is before `as_of`")
 }
 
+// `recent_low_at` is to the minute, for the same reason as `as_of`.
 pub data ItemPage {
   listing: Listing,
   description: Text,
   history: List<Entry>,
-  recent_low: Int,
+  recent_low: Rupiah,
+  recent_low_at: Moment,
   as_of: Moment,
 }
 
 pub fn ItemPage.new(catalog: Catalog, id: Int, now: Moment) -> ItemPage {
   saved = catalog.item_on_board(id)
+  low = recent_low(catalog, id, now)
   ItemPage {
     listing: Listing(catalog, id, saved, now),
     description: saved.description,
     history: catalog.history_of(id),
-    recent_low: recent_low(catalog, id, now),
+    recent_low: low.price,
+    recent_low_at: low.at.round_down(1m),
     as_of: as_of(catalog, id, now),
   }
 }

@@ -167,6 +167,31 @@ test "the chart draws each price, the thirty days and their low to scale"
   })
 }
 
+test "the chart marks a low that lasted five seconds, with an offer or without"
+    with scenarios, test_tabs {
+  set_time_limit(2m)
+  play(() => {
+    lamp = list_item(seller("sari"), "Lamp", 300_000)
+    wait_past(march(40))
+    sari = signed_in("sari")
+    reprice(sari, lamp, 30_000)
+    scenarios.wait(5s)
+    reprice(sari, lamp, 300_000)
+    _ = approved(sari, lamp, terms(200_000, 47, 50))
+
+    // Each chart goes up to Rp 400.000. An offer's spans 46 days, of which 33 are before the low.
+    mark = role(:img, "Lowest: Rp 30.000, on 9 Apr, 00:00 WIB")
+    plain = open_tab("/items/1")
+    expect percent(plain, mark, "left") == 93.0 and percent(plain, mark, "bottom") == 8.0
+    plain.close()
+    is_open = each(false, true)
+    if is_open { wait_past(march(47)) }
+    tab = signed_in("sari").open_tab(if is_open { "/items/1" } else { "/offers/1/1" })
+    expect percent(tab, mark, "left") == 72.0 and percent(tab, mark, "bottom") == 8.0
+    expect tab.has_text(css(".discount-check"), "No true reduction") and not has_green_tick(tab)
+  })
+}
+
 test "once an offer has closed, its price is the item's recent low" with scenarios, test_tabs {
   play(() => {
     stock_the_board()

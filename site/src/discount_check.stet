@@ -1,7 +1,7 @@
 // How a badge was worked out. Shoppers, sellers and managers are all shown the same check.
 import icons { Icon }
 import ../../share/findings
-import ../../share/history { Entry, Sale, is_new_listing }
+import ../../share/history { Entry, Sale, is_new_listing, low_before }
 import ../../share/rupiah
 import ./price_chart { PriceChart }
 import ./price_tag { Badge, low_label }
@@ -37,6 +37,6 @@ pub view DiscountCheck(entries: List<Entry>, sale: Sale, now: Moment, is_flagged
         <span><strong>"{finding.title()}. "</strong>{finding.detail()}</span>
       </p>
     }
-    <PriceChart entries={entries} sale={sale} now={now}/>
+    <PriceChart entries={entries} sale={sale} low={low_before(entries, sale)} now={now}/>
   </section>
 }

@@ -18,6 +18,8 @@ figure {
 .rule { width: 100%; border-top: 1px solid var(--border) }
 .future { top: 0; right: 0; border-left: 1px solid #8885; background: var(--hatch); pointer-events: none }
 .lowest { z-index: 1; margin-bottom: -2px; border-top: 3px dashed var(--lowest); pointer-events: none }
+.low-mark, .key-low-mark { width: 0.9rem; height: 0.9rem; border-radius: 50%; background: var(--lowest) }
+.low-mark { z-index: 2; translate: -50% 50%; box-shadow: 0 0 0 2px var(--card), 0 0 0 4px var(--lowest) }
 
 .window {
   top: -1.3rem;

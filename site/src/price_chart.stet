@@ -1,13 +1,14 @@
 // An item's price history, with a block for each price that shoppers were shown.
-import ../../share/history { Entry, Sale, is_new_listing, thirty_days }
+import ../../share/history { Entry, Low, Sale, is_new_listing, thirty_days }
 import ../../share/periods { Period }
 import ../../share/rupiah
 import ../../share/wib
 import ./chart_scale { Scale, time_range }
 import ./price_tag { low_label }
 
-// If there's a `sale`, the chart marks the thirty days before it, and their lowest price.
-pub view PriceChart(entries: List<Entry>, sale: Sale?, now: Moment) {
+// If there's a `sale`, the chart marks the thirty days before it, and their lowest price. `low`
+// gets a mark of its own, since its block may be too narrow to see.
+pub view PriceChart(entries: List<Entry>, sale: Sale?, low: Low?, now: Moment) {
   live range = time_range(entries, sale, now)
   live shown = periods.between(entries, @range.0, @range.1)
   live scale = Scale(@range.0, @range.1, @shown.map(period => period.price).max() else 1)
@@ -24,6 +25,7 @@ pub view PriceChart(entries: List<Entry>, sale: Sale?, now: Moment) {
         <ThirtyDays sale={checked} listed={entries.first()?.at else checked.opened} scale={@scale}/>
       }
       for i, period in @shown key i { <Block period={period} scale={@scale}/> }
+      if low is some(marked) { <LowMark low={marked} scale={@scale}/> }
       if now < @scale.end { <div class="future" style.left="{@scale.x(now)}%"></div> }
     </div>
     <div class="day-marks" aria-hidden="true">
@@ -39,6 +41,9 @@ pub view PriceChart(entries: List<Entry>, sale: Sale?, now: Moment) {
           <i class="key-lowest"></i>
           "{low_label(is_new_listing(entries, checked))}, {rupiah.text(checked.lowest_before)}"
         </span>
+      }
+      if low is some(marked) {
+        <span><i class="key-low-mark"></i>"Lowest on {wib.day_time(marked.at)}"</span>
       }
       if now < @scale.end { <span><i class="key-future"></i>"Still to come"</span> }
     </figcaption>
@@ -58,6 +63,20 @@ view ThirtyDays(sale: Sale, listed: Moment, scale: Scale) {
     style.left="{@low_left}%"
     style.width="{scale.x(sale.closes) - @low_left}%"
     style.bottom="{scale.y(sale.lowest_before)}%"
+  ></div>
+}
+
+view LowMark(low: Low, scale: Scale) {
+  live summary = "Lowest: {rupiah.text(low.price)}, on {wib.day_time(low.at)}"
+
+  <div
+    class="low-mark"
+    role="img"
+    tabindex="0"
+    aria-label={@summary}
+    data-tip={@summary}
+    style.left="{scale.x(low.at)}%"
+    style.bottom="{scale.y(low.price)}%"
   ></div>
 }
 
