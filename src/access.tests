@@ -4,6 +4,7 @@ import server/two_worlds
 import ../share/forecast { Terms }
 import ../share/typed_terms { TypedTerms }
 import ./account { joined, signed_in }
+import ./campaigns { drop_campaign, plan, set_up }
 import ./drafting { change_terms, drafted, seen_by, submitted, terms }
 import ./listings { list_item, reprice }
 import ./main { play }
@@ -63,7 +64,7 @@ fn set_up_users(name: Str) -> Customer {
   Customer {
     people: [user],
     staff: [copy admin, copy clerk],  // They may see every user's data.
-    staff_only: ["/_calls/people/*", "/_calls/review/*"],
+    staff_only: ["/_calls/people/*", "/_calls/review/*", "/_calls/campaigns/*"],
     refused: [(signed_out, "/_calls/account/my_name"), (clerk, only_for_admins)],
     leavers: [(leaver, admin.new_call(Server.people.set_disabled(leaver_id, true)))],
   }
@@ -77,6 +78,8 @@ fn stock_shop(name: Str, owner: TestClient, manager: TestClient) {
   _ = submitted(owner, item_id, terms(80_000, 5, 8))
   refused = submitted(owner, item_id, terms(85_000, 8, 9))
   manager.send(Server.review.send_back(submission_by(manager, refused), "Not now, {name}."))
+
+  drop_campaign(set_up(plan(name: "Dropped for {name}")))
 
   soon = Clock.now().round_down(1m) + 2m
   brief =

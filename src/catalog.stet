@@ -3,6 +3,7 @@ import calls
 import error
 import unicode
 import server/store
+import ../share/campaign { Campaign }
 import ../share/goods { Kind }
 import ../share/history { Entry, Sale }
 import ../share/rupiah { Rupiah }
@@ -85,6 +86,8 @@ pub data Catalog {
   items: store.Table<Int, Item, store.InMemory, ItemIndexes> = store.Table(),
   // By the item's id, and the entry's place in its history.
   prices: store.Table<(Int, Int), Entry> = store.Table(),
+  // Numbered from 1, as items are.
+  campaigns: store.Table<Int, Campaign> = store.Table(),
 }
 
 pub Catalog is store.Tables
@@ -95,6 +98,17 @@ pub fn Catalog.count_shops_named(self, name: Str) -> Int {
 
 pub fn Catalog.items_named(self, seller_id: Str, name: Str) -> List<Item> {
   @items.all_with_key(it => it.name, (seller_id, reading_of(name))).values()
+}
+
+// This leaves out those that have ended or been called off.
+pub fn Catalog.count_campaigns_named(self, name: Str, now: Moment) -> Int {
+  @campaigns.all().values().count(other => {
+    other.stage(now).is_announced and reading_of(other.name) == reading_of(name)
+  })
+}
+
+pub fn Catalog.campaign(self, id: Int) -> Campaign {
+  @campaigns.get(id) else fail calls.not_found("There's no such campaign.")
 }
 
 pub fn Catalog.item(self, id: Int) -> Item {

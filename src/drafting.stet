@@ -80,21 +80,26 @@ fn check_terms(db: State, item_id: Int, terms: Terms, now: Moment) {
     )
   }
 
-  if terms.opens <= now {
+  check_times("An", "offer", terms.opens, terms.closes, now)
+}
+
+// A campaign's times have the same limits as an offer's.
+pub fn check_times(article: Str, noun: Str, opens: Moment, closes: Moment, now: Moment) {
+  if opens <= now {
     fail calls.invalid("The opening time has already passed.", field: "opens")
   }
 
-  if terms.opens > now + furthest_opening {
-    fail calls.invalid("The offer has to open within a year.", field: "opens")
+  if opens > now + furthest_opening {
+    fail calls.invalid("The {noun} has to open within a year.", field: "opens")
   }
 
-  if terms.closes <= terms.opens {
-    fail calls.invalid("The offer has to close after it opens.", field: "closes")
+  if closes <= opens {
+    fail calls.invalid("The {noun} has to close after it opens.", field: "closes")
   }
 
   // After that long, the offer's price would be the only one that shoppers had recently seen.
-  if terms.closes - terms.opens > thirty_days {
-    fail calls.invalid("An offer can run for up to 30 days.", field: "closes")
+  if closes - opens > thirty_days {
+    fail calls.invalid("{article} {noun} can run for up to 30 days.", field: "closes")
   }
 }
 

@@ -1,5 +1,6 @@
 // What anyone can read, with or without an account.
 import server/backend { Now, User }
+import ../share/campaign { Campaign, Stage }
 import ../share/history { Entry, Low, lowest, thirty_days }
 import ../share/rupiah { Rupiah }
 import ./board { Board, Filter, Listing }
@@ -62,4 +63,20 @@ export query item(_user: User?, db: State, now: Now, id: Int) -> ItemPage by any
   }
 
   ItemPage(db.catalog, id, now)
+}
+
+pub data ShownCampaign { key id: Int, campaign: Campaign, stage: Stage }
+
+pub fn all_campaigns(catalog: Catalog, now: Moment) -> List<ShownCampaign> {
+  catalog.campaigns.all().to_list().map(((id, saved)) => ShownCampaign { id, campaign: saved, stage: saved.stage(now) })
+}
+
+// The coming and running campaigns, soonest opening first.
+export query announced(_user: User?, db: State, now: Now) -> List<ShownCampaign> by anyone {
+  all_campaigns(db.catalog, now).filter(shown => shown.stage.is_announced).sorted_by(shown => shown.campaign.opens)
+}
+
+export query one_campaign(_user: User?, db: State, now: Now, id: Int) -> ShownCampaign by anyone {
+  saved = db.catalog.campaign(id)
+  ShownCampaign { id, campaign: saved, stage: saved.stage(now) }
 }

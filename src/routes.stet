@@ -3,6 +3,7 @@ import server/backend
 import server/http
 import ./account
 import ./account_mail
+import ./campaigns
 import ./drafting
 import ./listings
 import ./market
@@ -25,6 +26,7 @@ pub fn config() -> http.Config {
 // A file's add_routes serves its queries and mutations.
 pub fn add(edit router: backend.Router) {
   account.add_routes(edit router)
+  campaigns.add_routes(edit router)
   drafting.add_routes(edit router)
   listings.add_routes(edit router)
   market.add_routes(edit router)

@@ -2,6 +2,7 @@
 // `before` is the State as it was before that change.
 import server/private_rows { Private }
 import server/saved_state { Tx }
+import ../share/campaign { Campaign }
 import ../share/history { Entry, Sale, sale_for }
 import ./catalog { Catalog, Item }
 import ./offer { Offer, OfferKey, Offers, Status, most_waiting }
@@ -238,10 +239,11 @@ pub fn is_news(before: State, tx: Tx, key: (Int, Int), entry: Entry?) -> Bool {
 }
 
 pub inline fn is_same_catalog(before: Catalog, after: Catalog) -> Bool {
-  Catalog { shops, items, prices } = after  // A new table won't compile until it's listed here.
+  Catalog { shops, items, prices, campaigns } = after  // A new table won't compile until it's listed here.
   shops.all_changes(before.shops, (_, _, _) => false)
     and items.all_changes(before.items, (_, _, _) => false)
     and prices.all_changes(before.prices, (_, _, _) => false)
+    and campaigns.all_changes(before.campaigns, (_, _, _) => false)
 }
 
 // ## An opened offer's sale, which is kept both in the offer and in the history
@@ -327,4 +329,17 @@ pub fn opens_if_it_can(
     and latest.sale_at(tx.now) is none
     and before.catalog.items.get(item_id)?.retired is none
   terms.opens <= tx.now and (status is not :lapsed(_)) == can_open
+}
+
+// ## Campaigns
+
+pub fn is_set_up_or_called_off(before: State, tx: Tx, old_campaign: Campaign?, new_campaign: Campaign?) -> Bool {
+  campaign = new_campaign else return false
+  if not is_manager(before, tx) { return false }
+  if old_campaign is some(was) {
+    return tx.now < was.opens and campaign == Campaign { ..was, is_called_off: true }
+  }
+
+  tx.now < campaign.deadline <= campaign.opens < campaign.closes
+    and campaign.closes - campaign.opens <= 30 * 24h
 }

@@ -7,6 +7,7 @@ import ../share/typed_terms { TypedTerms }
 import ./access { known_offer }
 import ./account
 import ./board { Filter }
+import ./campaigns
 import ./drafting
 import ./listings
 import ./market
@@ -135,6 +136,9 @@ inline fn agree<T, E>(one: State, other: State, ask: fn(State) -> T fails E) -> 
 pub type Question =
   | board(filter: Filter)
   | item(id: Int)
+  | announced
+  | campaign(id: Int)
+  | all_campaigns
   | rights(id: Int)
   | own_items
   | own_item(id: Int)
@@ -164,6 +168,9 @@ pub fn no_answer_tells_a_secret(
   match question {
     :board(filter) => agree(one, other, db => market.browse(anyone, db, now, filter))
     :item(id) => agree(one, other, db => market.item(anyone, db, now, id))
+    :announced => agree(one, other, db => market.announced(anyone, db, now))
+    :campaign(id) => agree(one, other, db => market.one_campaign(anyone, db, now, id))
+    :all_campaigns => agree(one, other, db => campaigns.list(user, db, now))
     :rights(id) => agree(one, other, db => listings.rights(anyone, db, id))
     :own_items => agree(one, other, db => listings.list(user, db, now))
     :own_item(id) => agree(one, other, db => listings.one(user, db, now, id))

@@ -5,6 +5,7 @@ import server/scenarios { TestClient, anonymous }
 import server/two_worlds
 import ../share/typed_terms { TypedTerms }
 import ./account { joined, signed_in }
+import ./campaigns { plan }
 import ./drafting { change_terms, drafted, march, seen_by, submitted, terms }
 import ./listings { list_item, reprice }
 import ./main { play }
@@ -20,6 +21,7 @@ fn try_every_step(outsider: TestClient, guess: Proposal) {
   (seen, typed) = (Seen.of(guess), TypedTerms(guess.terms))
   _ = outsider.post_call(Server.drafting.add(guess.item_id, typed))
   _ = outsider.post_call(Server.drafting.revise(guess.item_id, guess.number, Edit.of(typed, typed)))
+  _ = outsider.post_call(Server.campaigns.add(plan()))
   for call in [
     Server.drafting.submit(seen),
     Server.drafting.cancel(seen),

@@ -57,7 +57,7 @@ pub State is saved_state.Stored {
   // nothing is saved. Each `proved require` shows that no change ever tries to break its rule.
   fn rules(before: State, after: State, edit tx: saved_state.Tx) {
     State { names, catalog, offers, watches } = after
-    Catalog { shops, items, prices } = catalog
+    Catalog { shops, items, prices, campaigns } = catalog
 
     only_own_name = names.all_changes(before.names, (member_id, _, _) => member_id == tx.user_id)
     tx.guard_rule(
@@ -137,6 +137,23 @@ pub State is saved_state.Stored {
 
     kept_past = tx.keeps_rule("nobody changes, removes or backdates a price", only_appended)
     proved require kept_past
+
+    planned = campaigns.all_changes(before.catalog.campaigns, (_, old_campaign, new_campaign) => {
+      row_rules.is_set_up_or_called_off(before, tx, old_campaign, new_campaign)
+    })
+
+    kept_planned = tx.keeps_rule(
+      "a manager sets a campaign up, and can only call it off before it opens",
+      planned,
+    )
+    proved require kept_planned
+
+    distinct = campaigns.all_changes(before.catalog.campaigns, (_, old_campaign, new_campaign) => {
+      old_campaign is not none
+        or (new_campaign is some(added) and catalog.count_campaigns_named(added.name, tx.now) == 1)
+    })
+
+    tx.guard_rule("a new campaign's name reads like no coming or running one's", distinct)
 
     sellers_offers = offers.all_changes(before.offers, (key, old_row, new_row) => {
       row = new_row else return false

@@ -1,6 +1,7 @@
 // These tests break each rule in `State.rules` on purpose. The mutations never do, so nothing else
 // would notice if a rule were weakened or removed.
 import server/password_reset
+import ../share/campaign { Campaign }
 import ../share/forecast { three_days_from }
 import ../share/history { Sale, day, regular }
 import ./catalog { Item, Shop }
@@ -488,6 +489,60 @@ test "an approved offer only goes back for review if it's due, and its badge has
   early.offers.put((1, 2), anns_offer(50, 70_000, :approved, approved_badge: 5))
   returned = anns_offer(50, 70_000, :submitted)
   expect broken_from(early, user_id, db => db.offers.put((1, 2), returned)) == due_rule
+}
+
+// ## Campaigns
+
+const promo = Campaign {
+  name: "Promo",
+  deadline: day(45),
+  opens: day(50),
+  closes: day(53),
+  least_discount: 20,
+}
+
+fn with_campaign(campaign: Campaign) -> State {
+  var db = sample_state()
+  db.catalog.campaigns.insert(1, campaign)
+  db
+}
+
+const planning_rule = "a manager sets a campaign up, and can only call it off before it opens"
+
+test "only a manager who has no shop sets a campaign up, with its times in order" {
+  expect broken("bo", manager, db => db.catalog.campaigns.put(1, promo)) is none
+  expect broken("bo", db => db.catalog.campaigns.put(1, promo)) == planning_rule
+  expect broken("ann", manager, db => db.catalog.campaigns.put(1, promo)) == planning_rule
+  for wrong in [
+    Campaign { ..promo, deadline: day(today) },
+    Campaign { ..promo, deadline: day(51) },
+    Campaign { ..promo, closes: day(50) },
+    Campaign { ..promo, closes: day(81) },
+  ] {
+    expect broken("bo", manager, db => db.catalog.campaigns.put(1, wrong)) == planning_rule
+  }
+}
+
+test "a campaign can only be called off, before it opens, and for good" {
+  (off, due) = (Campaign { ..promo, is_called_off: true }, Campaign { ..promo, opens: day(today) })
+  expect broken_from(with_campaign(promo), "bo", manager, db => db.catalog.campaigns.put(1, off))
+    is none
+  expect broken_from(with_campaign(promo), "bo", manager, db => db.catalog.campaigns.remove(1))
+    == planning_rule
+  for (was, next) in [
+    (promo, Campaign { ..promo, least_discount: 10 }),
+    (off, promo),
+    (due, Campaign { ..due, is_called_off: true }),
+  ] {
+    expect broken_from(with_campaign(was), "bo", manager, db => db.catalog.campaigns.put(1, next))
+      == planning_rule
+  }
+}
+
+test "a new campaign's name reads like no coming or running one's" {
+  twin = Campaign { ..promo, name: " PROMO" }
+  expect broken_from(with_campaign(promo), "bo", manager, db => db.catalog.campaigns.put(2, twin))
+    == "a new campaign's name reads like no coming or running one's"
 }
 
 // With no item in `before`, the invariants are tried as they are at a start.

@@ -1,0 +1,99 @@
+import tasks
+import server/scenarios { anonymous }
+import ./account { joined, signed_in }
+import ./drafting { march }
+import ./main { play }
+import ./people { invited }
+import ./sales { wait_past }
+import ./shops { seller }
+
+pub fn april(day: Int) -> Moment { march(31 + day) }
+
+pub fn may(day: Int) -> Moment { april(30 + day) }
+
+pub fn plan(
+  name: Str = "Promo 5.5",
+  deadline: Moment = april(28),
+  opens: Moment = may(5),
+  closes: Moment = may(8),
+) -> Plan {
+  Plan {
+    name,
+    deadline: TypedTime { at: deadline },
+    opens: TypedTime { at: opens },
+    closes: TypedTime { at: closes },
+    least_discount: 20,
+  }
+}
+
+pub fn set_up(wanted: Plan) -> Int { signed_in("admin").send(Server.campaigns.add(wanted)) }
+
+pub fn drop_campaign(id: Int) { signed_in("admin").send(Server.campaigns.call_off(id)) }
+
+fn announced_names() -> List<Text> {
+  anonymous().send(Server.market.announced()).map(shown => Text(shown.campaign.name))
+}
+
+test "only a manager sets a campaign up or calls it off" with scenarios {
+  play(() => {
+    id = invited("dewi", :manager).0.send(Server.campaigns.add(plan()))
+    for other in [seller("sari"), joined("ani")] {
+      expect other.send(Server.campaigns.add(plan(name: "Mine"))) fails e and e.kind is :forbidden
+      expect other.send(Server.campaigns.call_off(id)) fails e and e.kind is :forbidden
+    }
+
+    expect announced_names() == ["Promo 5.5"]
+  })
+}
+
+test "a campaign that makes no sense is refused, with the reason" with scenarios {
+  play(() => {
+    wait_past(april(1))
+    _ = set_up(plan())
+    for (wrong, reason) in [
+      (plan(name: "Late", deadline: may(5) + 1m), "can't be after the opening"),
+      (plan(name: "Past", deadline: april(1)), "deadline has already passed"),
+      (plan(name: "Long", closes: may(36)), "A campaign can run for up to 30 days"),
+      (plan(name: "Short", closes: may(5)), "close after it opens"),
+      (plan(name: "Far", opens: may(400), closes: may(401)), "within a year"),
+      (plan(name: "promo  5.5"), "has that name"),
+      (plan(name: "\u{ff30}romo\u{200b} 5.5"), "has that name"),
+    ] {
+      expect set_up(wrong) fails e and e.kind is :invalid and e.message.contains(reason)
+    }
+
+    _ = set_up(plan(name: "é".repeat(60), deadline: may(5), closes: may(35)))
+  })
+}
+
+test "of two managers who set up the same name at once, one succeeds" with scenarios {
+  play(() => {
+    managers = [signed_in("admin"), invited("dewi", :manager).0]
+    replies = tasks.map_index(2, i => managers[i].post_call(Server.campaigns.add(plan())))
+    expect replies.map(reply => reply.status()).sorted() == [200, 400]
+  })
+}
+
+test "coming and running campaigns are announced, soonest first, and hold their names till then"
+    with scenarios {
+  play(() => {
+    promo = set_up(plan())
+    early = set_up(plan(name: "Early", opens: may(1), closes: may(6)))
+    dropped = set_up(plan(name: "Dropped", opens: may(2)))
+    expect announced_names() == ["Early", "Dropped", "Promo 5.5"]
+
+    wait_past(may(1))
+    drop_campaign(dropped)
+    expect drop_campaign(dropped) fails e and e.message.contains("already been called off")
+    expect drop_campaign(early) fails e and e.message.contains("once it has opened")
+    expect set_up(plan(name: "Early", deadline: may(2))) fails e and e.field == "name"
+    expect announced_names() == ["Early", "Promo 5.5"]
+
+    wait_past(may(6))
+    expect drop_campaign(promo) fails e and e.message.contains("once it has opened")
+    expect announced_names() == ["Promo 5.5"]
+    for name in ["Early", "Dropped"] {
+      _ = set_up(plan(name: name, deadline: may(9), opens: may(9), closes: may(10)))
+    }
+  })
+}
