@@ -1,4 +1,5 @@
 import tasks
+import test_tabs { css, open_tab }
 import server/scenarios { anonymous }
 import ./account { joined, signed_in }
 import ./drafting { march }
@@ -95,5 +96,70 @@ test "coming and running campaigns are announced, soonest first, and hold their 
     for name in ["Early", "Dropped"] {
       _ = set_up(plan(name: name, deadline: may(9), opens: may(9), closes: may(10)))
     }
+  })
+}
+
+// ## Through the page
+
+test "a manager sets a campaign up, and a visitor sees it announced" with scenarios, test_tabs {
+  play(() => {
+    wait_past(april(1))
+    expect seller("sari").open_tab("/campaigns").is_visible("Only a campaign manager can do that.")
+    tab = signed_in("admin").open_tab("/")
+    tab.click("Campaigns")
+    tab.click("New campaign")
+    tab.type("Name", "x".repeat(61))
+    tab.type("Entry deadline (WIB)", "2027-04-28T00:00")
+    tab.type("Opens (WIB)", "2027-05-05T00:00")
+    tab.type("Closes (WIB)", "2027-05-08T00:00")
+    for least in ["0", "91", "20.5"] {
+      tab.type("Least discount (%)", least)
+      tab.click("Set it up")
+      expect tab.count(css(".field-error")) == 2 and announced_names().is_empty()
+    }
+
+    tab.type("Name", "Promo 5.5")
+    tab.type("Least discount (%)", "20")
+    tab.click("Set it up")
+    expect tab.texts(css("tbody td"))[..6].join(" | ")
+      == "Promo 5.5 | 28 Apr 2027, 00:00 WIB | 5 May 2027, 00:00 WIB | 8 May 2027, 00:00 WIB | 20% | Taking entries"
+    tab.close()
+  })
+}
+
+test "a visitor sees a campaign announced until it ends, and then its page says so"
+    with scenarios, test_tabs {
+  play(() => {
+    _ = set_up(plan())
+    wait_past(may(4))
+    (tab, times) = (open_tab("/"), "5 May 2027, 00:00 WIB to 8 May 2027, 00:00 WIB")
+    expect tab.texts(css(".announcements div > *"))
+      == ["Promo 5.5", "Coming: 20% off or more", times]
+    tab.click("Promo 5.5")
+    expect tab.texts(css(".banner > *"))
+      == ["Promo 5.5", "20% off or more, measured from each item's 30-day low.", times]
+    expect tab.is_visible("Its offers will be here from 5 May 2027, 00:00 WIB.")
+    tab.close()
+
+    wait_past(may(8) - 1m)
+    later = open_tab("/")
+    expect later.is_visible("On now: 20% off or more")
+    wait_past(may(8) + 10s)
+    expect later.count(css(".announcements")) == 0
+    later.visit("/campaigns/1")
+    expect later.is_visible("This campaign has ended.")
+    later.visit("/campaigns/2")
+    expect later.is_visible("There's no such campaign.")
+  })
+}
+
+test "a manager calls a campaign off, and it's no longer announced" with scenarios, test_tabs {
+  play(() => {
+    _ = set_up(plan())
+    tab = signed_in("admin").open_tab("/campaigns")
+    tab.click("Call off Promo 5.5")
+    tab.click("Call it off")
+    expect tab.is_visible("Called off") and announced_names().is_empty()
+    expect open_tab("/campaigns/1").is_visible("This campaign was called off.")
   })
 }

@@ -3,6 +3,8 @@
 import calls { CallError }
 import site
 import ./board_screen
+import ./campaign_screen
+import ./campaigns_screen
 import ./item_screen
 import ./layout { Layout }
 import ./account_screen

@@ -6,8 +6,8 @@
   color: #fff;
   background: linear-gradient(100deg, #1e2870 45%, #1e287000), url(./kawung.svg) 0 0 / 64px, #3446ad;
 }
-h1 { margin: 0; font-size: clamp(1.5rem, 3.5vw, 2.3rem); color: inherit }
-.banner p { margin: 0; max-width: 34rem; color: #dfe3ff }
+h1 { margin: 0; font-size: clamp(1.5rem, 3.5vw, 2.3rem); color: inherit; overflow-wrap: anywhere }
+.banner :global(p) { margin: 0; max-width: 34rem; color: #dfe3ff }
 
 .filters { display: flex; flex-wrap: wrap; gap: 0.75rem }
 .filters input { flex: 1 1 15rem }

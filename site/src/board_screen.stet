@@ -3,6 +3,7 @@ import extra/data_table/pagination
 import ../../share/goods { Category }
 import ../../src/board { Filter, Order, SearchText }
 import ../../src/market
+import ./campaign_parts { Announcements }
 import ./cards { CardGrid, ItemCard }
 import ./layout { Layout }
 
@@ -18,16 +19,17 @@ view BoardScreen(
     order: @order,
     page: @page,
   })
+  live announced = await Server.market.announced()
 
   fn choose(choice: Category?) { (@category, @page) = (choice, 1) }
 
   <title>"Sale board · Harga Jujur"</title>
-  <div class="banner">
-    <h1>"Holiday prices, honestly marked"</h1>
+  <Banner title="Holiday prices, honestly marked">
     <p>
       "Every discount here is measured from the item's lowest price in the 30 days before the offer, and rounded down. A newly listed item has fewer days to go by, and is marked."
     </p>
-  </div>
+  </Banner>
+  <Announcements campaigns={@announced}/>
   <div id="filters" class="filters">
     <input
       type="search"
@@ -77,6 +79,8 @@ view BoardScreen(
     />
   }
 }
+
+pub view Banner(title: Str, children: view()) { <div class="banner"><h1>{title}</h1>children()</div> }
 
 table order_label(order: Order) -> Str {
   :discount => "Biggest discount"

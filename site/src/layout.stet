@@ -42,6 +42,7 @@ view TopBar(profile: Profile?) {
         :seller => <NavLink section="shop" icon={icons.store} label="My shop"/>
         :manager => {
           <NavLink section="review" icon={icons.clipboard_check} label="Review"/>
+          <NavLink section="campaigns" icon={icons.megaphone} label="Campaigns"/>
           <NavLink section="people" icon={icons.users} label="People"/>
         }
       }
