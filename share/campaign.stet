@@ -1,5 +1,8 @@
 // A sale that many sellers enter their items in. All of it is public, but its entries aren't.
 import json { Json }
+import ./forecast { Terms }
+import ./history { thirty_days }
+import ./rupiah { Rupiah }
 
 pub type CampaignName = Text
   where not it.is_blank() and it.char_count() <= 60, "Enter a name of up to 60 characters."
@@ -32,3 +35,8 @@ pub fn Campaign.stage(self, now: Moment) -> Stage {
   if now >= @opens { return :running }
   if now >= @deadline { :coming } else { :taking_entries }
 }
+
+pub fn Campaign.terms_at(self, price: Rupiah) -> Terms { Terms { price, opens: @opens, closes: @closes } }
+
+// Whether an item that was listed then would be a new listing at the opening.
+pub fn Campaign.has_as_new(self, listed: Moment) -> Bool { @opens - listed < thirty_days }

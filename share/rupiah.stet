@@ -15,6 +15,16 @@ pub fn percent_off(reference: Rupiah, price: Rupiah) -> Int {
   if price >= reference { 0 } else { (reference - price) * 100 / reference }
 }
 
+// The highest price that's at least `percent` below `reference`, if there's any.
+pub fn reduced(reference: Rupiah, percent: Int) -> Rupiah? {
+  require 1 <= percent <= 100
+  claim every price: Rupiah {
+    (percent_off(reference, price) >= percent) == (result is some(highest) and price <= highest)
+  }
+
+  Rupiah.of(reference * (100 - percent) / 100)
+}
+
 // Writes an amount as Indonesians do, as in "Rp 1.250.000".
 pub fn text(amount: Int) -> Text { "Rp {grouped(amount)}" }
 

@@ -6,6 +6,12 @@ test "a percentage is rounded down" {
   expect percent_off(100_000_000_000, 1) == 99
 }
 
+test "a reduced price is rounded down" {
+  expect reduced(100_000, 20) == 80_000 and reduced(99_999, 20) == 79_999
+  expect reduced(99_999, 25) == 74_999 and reduced(100_000_000_000, 1) == 99_000_000_000
+  expect reduced(1, 1) is none and reduced(100_000, 100) is none
+}
+
 test "thousands are set apart by dots" {
   expect text(500) == "Rp 500" and text(1_250_000) == "Rp 1.250.000"
 }

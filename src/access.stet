@@ -64,6 +64,12 @@ pub fn check_may_list(db: State, user: User) {
   }
 }
 
+pub fn check_may_enter(db: State, user: User) {
+  if not db.catalog.shops.has(user.id) {
+    fail calls.forbidden("Only a seller can enter a campaign.")
+  }
+}
+
 pub fn own_item_ids(db: State, user: User) -> List<Int> {
   db.catalog.items.all_with_key(it => it.seller, user.id).keys()
 }
@@ -224,10 +230,16 @@ table suits(action: Action, phase: Phase) -> Bool {
 
 // The page draws a button for each of these. An offer is only approved again if its badge has
 // grown.
-pub fn allowed_actions(who: Standing, phase: Phase, has_grown: Bool) -> List<Action> {
+pub fn allowed_actions(
+  who: Standing,
+  phase: Phase,
+  has_grown: Bool,
+  is_past_deadline: Bool,
+) -> List<Action> {
   Action.all.filter(action => {
     is_needless = action is :approve and phase is :scheduled and not has_grown
-    is_for(action, who) and suits(action, phase) and not is_needless
+    is_late = action is :revise | :submit and is_past_deadline
+    is_for(action, who) and suits(action, phase) and not is_needless and not is_late
   })
 }
 
@@ -261,6 +273,7 @@ pub spec fn has_right_to(action: Action, db: State, user: User, key: OfferKey) -
 pub fn offer_to(action: Action, db: State, user: User, key: OfferKey, now: Moment) -> Offer {
   claim if succeeds { is_ready_to(action, db, key, result, now) }
   claim if succeeds { has_right_to(action, db, user, key) }
+  claim if succeeds and action is :revise | :submit { not result.is_past_deadline(db.catalog, now) }
 
   found = offer(db, user, key)
   if not is_for(action, standing(db, user)) {
@@ -271,6 +284,12 @@ pub fn offer_to(action: Action, db: State, user: User, key: OfferKey, now: Momen
   phase = phase_of(db.catalog, key, found, now)
   if not suits(action, phase) {
     fail calls.invalid("That can't be done now, since the offer's status is “{phase.label}”.")
+  }
+
+  if action is :revise | :submit and found.is_past_deadline(db.catalog, now) {
+    fail calls.invalid(
+      "The campaign's deadline has passed, so this entry can't be changed or submitted."
+    )
   }
 
   found

@@ -6,6 +6,7 @@ import ../share/typed_terms { TypedTerms }
 import ./account { joined, signed_in }
 import ./campaigns { drop_campaign, plan, set_up }
 import ./drafting { change_terms, drafted, seen_by, submitted, terms }
+import ./entering { entered }
 import ./listings { list_item, reprice }
 import ./main { play }
 import ./people { invited }
@@ -26,6 +27,10 @@ test "each route keeps users apart" with scenarios {
     // Anyone may watch any item. secrecy.tests shows that nobody else can tell.
     :shared_input("POST /_calls/watchlist/*", "item_id"),
     :shared_reply("POST /_calls/watchlist/list"),
+    // Every item's public page asks this, and the answer is only about the caller.
+    :shared_input("POST /_calls/listings/rights", "id"),
+    // Any seller may enter any campaign.
+    :shared_input("POST /_calls/entering/*", "campaign_id"),
   ])
 }
 
@@ -79,6 +84,8 @@ fn stock_shop(name: Str, owner: TestClient, manager: TestClient) {
   refused = submitted(owner, item_id, terms(85_000, 8, 9))
   manager.send(Server.review.send_back(submission_by(manager, refused), "Not now, {name}."))
 
+  tea = list_item(owner, "Tea from {name}", 100_000)
+  _ = entered(owner, tea, 50_000, campaign_id: set_up(plan(name: "Promo for {name}")))
   drop_campaign(set_up(plan(name: "Dropped for {name}")))
 
   soon = Clock.now().round_down(1m) + 2m

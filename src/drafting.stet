@@ -8,7 +8,7 @@ import ../share/rupiah
 import ../share/typed_terms { TypedTerms }
 import ../share/wib
 import ./access
-import ./offer { Offer, OfferKey, most_waiting, phase_of }
+import ./offer { Offer, most_waiting, phase_of }
 import ./offer_views { Proposal, to_decide }
 import ./state { State }
 
@@ -51,8 +51,10 @@ export mutation revise(
   offer = access.offer_to(:revise, db, user, (item_id, number), tx.now)
   typed = change.over(TypedTerms(offer.terms))
   if typed.terms() != offer.terms {
-    check_terms(db, item_id, typed.terms(), tx.now)
-    db.replace_offer((item_id, number), Offer { terms: typed.terms() })
+    revised = Offer { terms: typed.terms(), campaign_id: offer.campaign_id }
+    check_terms(db, item_id, revised.terms, tx.now)
+    check_qualifies(db, user, item_id, revised, tx.now)
+    db.replace_offer((item_id, number), revised)
   }
 
   typed
@@ -60,15 +62,32 @@ export mutation revise(
 
 export mutation submit(user: User, edit db: State, edit tx: Tx, seen: Seen<Proposal>) {
   (key, offer) = (seen.value.key(), to_decide(db, user, seen, :submit, tx.now))
-  check_terms(db, key.0, offer.terms, tx.now)
-  check_time_is_free(db, user, key, offer.terms)
-  check_desk_has_room(db, user, tx.now)
+  check_submission(db, user, key.0, offer, count_waiting(db, user, tx.now), tx.now)
   db.replace_offer(key, Offer { ..offer, status: :submitted })
 }
 
 export mutation cancel(user: User, edit db: State, edit tx: Tx, seen: Seen<Proposal>) {
   offer = to_decide(db, user, seen, :cancel, tx.now)
   db.replace_offer(seen.value.key(), Offer { ..offer, status: :canceled })
+}
+
+// `waiting` is how many offers the shop has awaiting review.
+pub fn check_submission(
+  db: State,
+  user: User,
+  item_id: Int,
+  offer: Offer,
+  waiting: Int,
+  now: Moment,
+) {
+  check_terms(db, item_id, offer.terms, now)
+  check_qualifies(db, user, item_id, offer, now)
+  check_time_is_free(db, user, item_id, offer.terms)
+  if waiting >= most_waiting {
+    fail calls.invalid(
+      "A shop can have up to {most_waiting} offers awaiting review. Submit this one once a manager has decided on some, or cancel one."
+    )
+  }
 }
 
 fn check_terms(db: State, item_id: Int, terms: Terms, now: Moment) {
@@ -103,8 +122,31 @@ pub fn check_times(article: Str, noun: Str, opens: Moment, closes: Moment, now: 
   }
 }
 
-fn check_time_is_free(db: State, user: User, key: OfferKey, terms: Terms) {
-  for (_, other) in access.offers_on(db, user, key.0) {
+// What a campaign asks of its entries.
+fn check_qualifies(db: State, user: User, item_id: Int, offer: Offer, now: Moment) {
+  campaign = offer.campaign(db.catalog) else return
+  if offer.terms != campaign.terms_at(offer.terms.price) {
+    fail calls.invalid("An entry has its campaign's times, so only its price can be changed.")
+  }
+
+  if campaign.has_as_new(db.catalog.listed_at(item_id)) {
+    fail calls.invalid(
+      "The item would be a new listing, since it won't have been listed for 30 days when the campaign opens."
+    )
+  }
+
+  visible = access.offers_on(db, user, item_id)
+  badge = offer_views.expected_sale(db.catalog, item_id, visible, offer.terms, now).badge()
+  if badge < campaign.least_discount {
+    fail calls.invalid(
+      "Its forecast badge is {badge}%, and the campaign needs {campaign.least_discount}%.",
+      field: "price",
+    )
+  }
+}
+
+fn check_time_is_free(db: State, user: User, item_id: Int, terms: Terms) {
+  for (_, other) in access.offers_on(db, user, item_id) {
     if other.is_in_the_way_of(terms) {
       fail calls.invalid(
         "That overlaps this item's offer from {wib.date_time(other.terms.opens)}. Change the times of one, or cancel it."
@@ -113,15 +155,9 @@ fn check_time_is_free(db: State, user: User, key: OfferKey, terms: Terms) {
   }
 }
 
-fn check_desk_has_room(db: State, user: User, now: Moment) {
-  waiting = access.own_item_ids(db, user).sum(id => {
+pub fn count_waiting(db: State, user: User, now: Moment) -> Int {
+  access.own_item_ids(db, user).sum(id => {
     access.offers_on(db, user, id)
       .count(((key, offer)) => phase_of(db.catalog, key, offer, now) is :waiting)
   })
-
-  if waiting >= most_waiting {
-    fail calls.invalid(
-      "A shop can have up to {most_waiting} offers awaiting review. Submit this one once a manager has decided on some, or cancel one."
-    )
-  }
 }

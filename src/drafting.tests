@@ -5,6 +5,7 @@ import server/scenarios { TestClient }
 import ./account { joined, sign_in_by_form, signed_in }
 import ./listings { list_item, reprice }
 import ./main { play }
+import ./offer { OfferKey }
 import ./offer_views { ShownOffer }
 import ./review { approval_by, approved }
 import ./sales { wait_past }
@@ -119,7 +120,7 @@ test "to a rival or a shopper, an offer isn't there" with scenarios {
 }
 
 // Submits ten offers on each of `count` new items, and returns them.
-fn fill_desk(owner: TestClient, count: Int) -> List<OfferKey> {
+pub fn fill_desk(owner: TestClient, count: Int) -> List<OfferKey> {
   var keys = List<OfferKey>()
   for number in 0..count {
     item_id = list_item(owner, "Item {number}", 100_000)

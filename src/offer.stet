@@ -2,6 +2,7 @@
 // shoppers only ever see the Sale that it then adds to the item's history.
 import server/private_rows { Private }
 import server/store
+import ../share/campaign { Campaign }
 import ../share/forecast { Terms }
 import ../share/history { Sale }
 import ./catalog { Catalog }
@@ -21,8 +22,14 @@ pub type Status =
   | canceled
 
 // `approved_badge` is the one that was on the manager's screen. An approval from before those were
-// saved has none.
-pub data Offer { terms: Terms, status: Status = :draft, approved_badge: Int? = none }
+// saved has none. An offer that has a `campaign_id` is called an entry.
+pub data Offer { terms: Terms, status: Status = :draft, approved_badge: Int? = none, campaign_id: Int? = none }
+
+pub fn Offer.campaign(self, catalog: Catalog) -> Campaign? { catalog.campaigns.get(try @campaign_id) }
+
+pub fn Offer.is_past_deadline(self, catalog: Catalog, now: Moment) -> Bool {
+  @campaign(catalog) is some(entered) and now >= entered.deadline
+}
 
 pub fn Offer.is_outgrown_by(self, sale: Sale) -> Bool {
   @approved_badge is some(badge) and sale.badge() > badge

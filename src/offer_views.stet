@@ -120,8 +120,13 @@ fn shown(
       _ if catalog.is_retired(item_id) => "The item was taken off the board."
       else => ""
     },
-    actions: access.allowed_actions(who, phase, has_grown),
+    actions: access.allowed_actions(who, phase, has_grown, offer.is_past_deadline(catalog, now)),
   }
+}
+
+// The sale that an offer on these terms is expected to become.
+pub fn expected_sale(catalog: Catalog, item_id: Int, visible: ItemOffers, terms: Terms, now: Moment) -> Sale {
+  outlook_of(catalog, item_id, visible).forecast(terms, market.as_of(catalog, item_id, now)).sale
 }
 
 fn outlook_of(catalog: Catalog, item_id: Int, visible: ItemOffers) -> Outlook {
@@ -164,6 +169,7 @@ pub fn to_decide(
 
   claim if succeeds { access.has_right_to(action, db, user, seen.value.key()) }
   claim if succeeds { result.terms == seen.value.terms }
+  claim if succeeds and action is :submit { not result.is_past_deadline(db.catalog, now) }
 
   key = seen.value.key()
   offer = access.offer_to(action, db, user, key, now)

@@ -5,6 +5,7 @@ import ./account
 import ./account_mail
 import ./campaigns
 import ./drafting
+import ./entering
 import ./listings
 import ./market
 import ./offer_views
@@ -28,6 +29,7 @@ pub fn add(edit router: backend.Router) {
   account.add_routes(edit router)
   campaigns.add_routes(edit router)
   drafting.add_routes(edit router)
+  entering.add_routes(edit router)
   listings.add_routes(edit router)
   market.add_routes(edit router)
   offer_views.add_routes(edit router)

@@ -148,22 +148,19 @@ table may_become(was: Status, next: Status) -> Bool {
 
 pub fn moves_in_order(old_row: Private<Offer>?, new_row: Private<Offer>?) -> Bool {
   offer = inside(new_row) else return true
-  was = inside(old_row) else return offer.status is :draft
+  is_new_entry = offer.status is :submitted and offer.campaign_id is not none
+  was = inside(old_row) else return offer.status is :draft or is_new_entry
   may_become(was.status, offer.status) and (offer.terms == was.terms or offer.status is :draft)
 }
 
 // An offer that goes back for review by itself isn't a submission, so it may pass the limit.
-pub fn fits_on_the_desk(
-  after: State,
-  tx: Tx,
-  old_row: Private<Offer>?,
-  new_row: Private<Offer>?,
-) -> Bool {
-  row = new_row else return true
-  if inside(new_row)?.status != :submitted or inside(old_row)?.status == :approved { return true }
+pub fn is_submission(old_row: Private<Offer>?, new_row: Private<Offer>?) -> Bool {
+  inside(new_row)?.status == :submitted and inside(old_row)?.status != :approved
+}
 
+pub fn fits_on_the_desk(after: State, tx: Tx) -> Bool {
   var waiting = 0
-  for item_id in after.catalog.items.all_with_key(it => it.seller, row.owner).keys() {
+  for item_id in after.catalog.items.all_with_key(it => it.seller, tx.user_id).keys() {
     if after.catalog.is_retired(item_id) { continue }
     for stored in after.offers.all().under(item_id).values() {
       if inside(stored) is some(offer)
@@ -311,7 +308,7 @@ pub fn opens_if_it_can(
   old_row: Private<Offer>?,
   new_row: Private<Offer>?,
 ) -> Bool {
-  Offer { terms, status, approved_badge: _ } = inside(new_row) else return true
+  Offer { terms, status, approved_badge: _, campaign_id: _ } = inside(new_row) else return true
   is_returned = status is :submitted and inside(old_row)?.status is some(:approved)
   is_settled = status is :opened(_) | :lapsed(_) and sale_in(old_row) is none
   if not (is_returned or is_settled) { return true }
@@ -342,4 +339,25 @@ pub fn is_set_up_or_called_off(before: State, tx: Tx, old_campaign: Campaign?, n
 
   tx.now < campaign.deadline <= campaign.opens < campaign.closes
     and campaign.closes - campaign.opens <= 30 * 24h
+}
+
+// An offer never joins or leaves a campaign, and an entry has its campaign's times.
+pub fn keeps_to_its_campaign(before: State, old_row: Private<Offer>?, new_row: Private<Offer>?) -> Bool {
+  offer = inside(new_row) else return true
+  if inside(old_row) is some(was) {
+    if was.campaign_id != offer.campaign_id { return false }
+    if was.terms == offer.terms { return true }
+  }
+
+  id = offer.campaign_id else return true
+  before.catalog.campaigns.get(id) is some(campaign)
+    and offer.terms.opens == campaign.opens
+    and offer.terms.closes == campaign.closes
+}
+
+pub fn meets_the_deadline(before: State, tx: Tx, old_row: Private<Offer>?, new_row: Private<Offer>?) -> Bool {
+  offer = inside(new_row) else return true
+  id = offer.campaign_id else return true
+  campaign = before.catalog.campaigns.get(id) else return true
+  tx.now < campaign.deadline or not (offer.status is :draft or is_submission(old_row, new_row))
 }

@@ -221,11 +221,26 @@ pub State is saved_state.Stored {
     kept_steps = tx.keeps_rule("an offer takes its steps in order, on the same terms", steps)
     proved require kept_steps
 
+    // Only its seller submits an offer, so one count serves however many a change submits.
     room = offers.all_changes(before.offers, (_, old_row, new_row) => {
-      row_rules.fits_on_the_desk(after, tx, old_row, new_row)
-    })
+      not row_rules.is_submission(old_row, new_row)
+    }) or row_rules.fits_on_the_desk(after, tx)
 
     tx.guard_rule("a shop submits no more offers than the desk has room for", room)
+
+    same_times = offers.all_changes(before.offers, (_, old_row, new_row) => {
+      row_rules.keeps_to_its_campaign(before, old_row, new_row)
+    })
+
+    kept_same_times = tx.keeps_rule("an entry keeps its campaign, and that one's times", same_times)
+    proved require kept_same_times
+
+    in_time = offers.all_changes(before.offers, (_, old_row, new_row) => {
+      row_rules.meets_the_deadline(before, tx, old_row, new_row)
+    })
+
+    kept_in_time = tx.keeps_rule("no entry is changed or submitted from its deadline on", in_time)
+    proved require kept_in_time
 
     enders = prices.all_changes(before.catalog.prices, (key, _, entry) => {
       row_rules.is_ended_by_right(before, after, tx, key, entry)

@@ -545,6 +545,56 @@ test "a new campaign's name reads like no coming or running one's" {
     == "a new campaign's name reads like no coming or running one's"
 }
 
+fn anns_entry(
+  campaign: Campaign,
+  price: Int,
+  status: offer.Status,
+  approved_badge: Int? = none,
+) -> Private<Offer> {
+  Private("ann", Offer { terms: campaign.terms_at(price), status, approved_badge, campaign_id: 1 })
+}
+
+// Ann's only offer is this entry.
+fn with_entry(campaign: Campaign, entry: Private<Offer>) -> State {
+  var db = State { catalog: with_campaign(campaign).catalog }
+  db.offers.insert((1, 1), entry)
+  db
+}
+
+test "an entry keeps its campaign, and that one's times" {
+  (rule, draft) =
+    ("an entry keeps its campaign, and that one's times", anns_entry(promo, 80_000, :draft))
+  before = with_entry(promo, draft)
+  expect broken_from(before, "ann", db => db.offers.put((1, 1), anns_entry(promo, 70_000, :draft)))
+    is none
+  expect broken_from(before, "ann", db => db.offers.put((1, 2), anns_entry(promo, 5, :submitted)))
+    is none
+  expect broken_from(before, "ann", db => db.offers.put((1, 1), anns_offer(50, 80_000, :draft)))
+    == rule
+  expect broken_from(with_campaign(promo), "ann", db => db.offers.put((1, 2), draft)) == rule
+  expect broken("ann", db => db.offers.put((1, 9), draft)) == rule
+
+  moved = each(Campaign { ..promo, opens: day(49) }, Campaign { ..promo, closes: day(54) })
+  expect broken_from(
+    before,
+    "ann",
+    db => db.offers.put((1, each(1, 2)), anns_entry(moved, 5, :draft)),
+  ) == rule
+}
+
+test "no entry is changed or submitted from its deadline on" {
+  closed = Campaign { ..promo, deadline: day(today) }
+  before = with_entry(closed, anns_entry(closed, 80_000, :sent_back("No.")))
+  expect broken_from(
+    before,
+    "ann",
+    db => db.offers.put((1, 1), anns_entry(closed, 80_000, :canceled)),
+  ) is none
+  late = anns_entry(closed, 80_000, each<offer.Status>(:draft, :submitted))
+  expect broken_from(before, "ann", db => db.offers.put((1, each(1, 2)), late))
+    == "no entry is changed or submitted from its deadline on"
+}
+
 // With no item in `before`, the invariants are tried as they are at a start.
 test "a build doesn't start on rows that aren't valid" {
   var (stray_offer, gap) = (State {}, State {})
