@@ -36,7 +36,9 @@ pub fn Campaign.stage(self, now: Moment) -> Stage {
   if now >= @deadline { :coming } else { :taking_entries }
 }
 
-pub fn Campaign.terms_at(self, price: Rupiah) -> Terms { Terms { price, opens: @opens, closes: @closes } }
+pub fn Campaign.terms_at(self, price: Rupiah) -> Terms {
+  Terms { price, opens: @opens, closes: @closes }
+}
 
 // Whether an item that was listed then would be a new listing at the opening.
 pub fn Campaign.has_as_new(self, listed: Moment) -> Bool { @opens - listed < thirty_days }

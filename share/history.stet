@@ -9,7 +9,13 @@ import ./rupiah { Rupiah, percent_off }
 pub const thirty_days = 720h
 
 // An offer that has opened. `lowest_before` is the lowest price of the thirty days before it did.
-pub data Sale { price: Rupiah, lowest_before: Rupiah, opened: Moment, closes: Moment }
+pub data Sale {
+  price: Rupiah,
+  lowest_before: Rupiah,
+  opened: Moment,
+  closes: Moment,
+  campaign_id: Int? = none,
+}
 
 pub Sale is Json
 
@@ -91,13 +97,20 @@ pub fn lowest(entries: [Entry], start: Moment, end: Moment) -> Low? {
 
 // The sale that an offer becomes when it opens. An item with no past has nothing to be reduced
 // from, so it gets no badge.
-pub fn sale_for(entries: [Entry], price: Rupiah, opened: Moment, closes: Moment) -> Sale {
+pub fn sale_for(
+  entries: [Entry],
+  price: Rupiah,
+  opened: Moment,
+  closes: Moment,
+  campaign_id: Int? = none,
+) -> Sale {
   claim result.price == price and result.opened == opened and result.closes == closes
+  claim result.campaign_id == campaign_id
 
   // An entry that shares its time with the opening came first, so the thirty days take that in.
   low = lowest(entries, opened - thirty_days, opened + 1us)?.price else price
   has_past = entries.any(entry => entry.at < opened)
-  Sale { price, lowest_before: if has_past { low } else { price }, opened, closes }
+  Sale { price, lowest_before: if has_past { low } else { price }, opened, closes, campaign_id }
 }
 
 // Where a sale's `lowest_before` comes from, in a history that may go on past its opening.
@@ -122,7 +135,8 @@ pub proof fn no_shopper_is_misled(
   seen_price: Rupiah,
   seen_at: Moment,
 ) {
-  require sale == sale_for(entries, sale.price, sale.opened, sale.closes)
+  require sale
+    == sale_for(entries, sale.price, sale.opened, sale.closes, campaign_id: sale.campaign_id)
   require sale.opened - 30 * 24h <= seen_at < sale.opened + 1us
   require was_shown(entries, seen_price, seen_at)
   claim sale.badge() == 0 or sale.badge() * seen_price <= (seen_price - sale.price) * 100
@@ -135,7 +149,8 @@ pub proof fn no_seller_is_shortchanged(
   seen_price: Rupiah,
   seen_at: Moment,
 ) {
-  require sale == sale_for(entries, sale.price, sale.opened, sale.closes)
+  require sale
+    == sale_for(entries, sale.price, sale.opened, sale.closes, campaign_id: sale.campaign_id)
   require sale.opened - 30 * 24h <= seen_at < sale.opened
   require was_shown(entries, seen_price, seen_at)
   claim (sale.badge() + 1) * sale.lowest_before > (sale.lowest_before - sale.price) * 100

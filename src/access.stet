@@ -229,17 +229,18 @@ table suits(action: Action, phase: Phase) -> Bool {
 }
 
 // The page draws a button for each of these. An offer is only approved again if its badge has
-// grown.
+// grown, and an entry isn't approved while it falls short of its campaign's least discount.
 pub fn allowed_actions(
   who: Standing,
   phase: Phase,
   has_grown: Bool,
+  falls_short: Bool,
   is_past_deadline: Bool,
 ) -> List<Action> {
   Action.all.filter(action => {
-    is_needless = action is :approve and phase is :scheduled and not has_grown
+    is_barred = action is :approve and (falls_short or (phase is :scheduled and not has_grown))
     is_late = action is :revise | :submit and is_past_deadline
-    is_for(action, who) and suits(action, phase) and not is_needless and not is_late
+    is_for(action, who) and suits(action, phase) and not is_barred and not is_late
   })
 }
 

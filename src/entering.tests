@@ -1,4 +1,5 @@
 import tasks
+import test_tabs { css }
 import server/scenarios { TestClient }
 import ../share/forecast { Terms }
 import ../share/typed_terms { TypedTerms }
@@ -7,10 +8,11 @@ import ./campaigns { april, may, plan, set_up }
 import ./drafting { change_terms, fill_desk, offer_for, seen_by, terms }
 import ./listings { list_item, reprice }
 import ./main { play }
+import ./market { has_green_tick }
 import ./offer { OfferKey }
 import ./offer_views
 import ./review { approval_by, submission_by }
-import ./sales { wait_past }
+import ./sales { on_board, wait_past }
 import ./shops { seller }
 
 // Sari lists Kopi on 1 March, and Promo 5.5 is set up on 1 April. Both have the id 1, and
@@ -142,9 +144,9 @@ test "from the deadline on, an entry can only be canceled, approved or sent back
     late = signed_in("admin")
     late.send(Server.review.approve(approval_by(late, gula)))
     scenarios.wait(3s)
-    expect sales.on_board(3).price == 80_000
+    expect on_board(3).price == 80_000
     wait_past(may(8))
-    expect sales.on_board(3).price == 100_000
+    expect on_board(3).price == 100_000
   })
 }
 
@@ -160,5 +162,93 @@ test "the last places on the desk go to the oldest listings, even from two devic
     refused = tasks.map_index(2, _ => sari.send(call)).sorted_by(it => it.size)
     expect refused[0].map(it => it.item_id) == [3, 4, 5] and refused[1].size == 5
     expect refused[0].all(it => it.reason.contains("up to 500 offers awaiting review"))
+  })
+}
+
+// ## A forecast that changes
+
+test "an entry that falls short is flagged with both figures, and never opens"
+    with scenarios, test_tabs {
+  play(() => {
+    key = approved_entry(start_promo(), 1, 80_000)
+    wait_past(april(20))
+    (sari, manager) = (signed_in("sari"), signed_in("admin"))
+    reprice(sari, 1, 95_000)
+    for tab in [
+      sari.open_tab("/shop?show=offers"),
+      sari.open_tab("/shop/items/1"),
+      sari.open_tab("/offers/1/1"),
+      manager.open_tab("/review?show=upcoming"),
+      manager.open_tab("/offers/1/1"),
+    ] {
+      expect tab.screen().contains("Under the least discount: 15% forecast, 20% needed")
+      expect tab.screen().contains("Promo 5.5") and tab.count(css(".discount-check h2 svg")) == 0
+      tab.close()
+    }
+
+    wait_past(may(5))
+    expect on_board(1).price == 95_000 and on_board(1).sale is none
+    later = signed_in("sari").open_tab("/offers/1/1")
+    expect later.texts(css(".note"))
+      == ["When it came due, its badge was 15%, and the campaign needs 20%."]
+    expect later.is_visible(
+      "The campaign's deadline has passed, so it can't be changed or submitted again."
+    )
+    expect offer_for(signed_in("sari"), key).proposal.phase is :missed
+  })
+}
+
+test "an entry opens at its least discount or more, unless its badge has grown" with scenarios {
+  (price, day, regular, badge) = each<(Int, Int, Int, Int?)>(
+    (75_000, 20, 95_000, 21),
+    (76_000, 20, 95_000, 20),
+    (80_000, 2, 200_000, none),
+  )
+  play(() => {
+    key = approved_entry(start_promo(), 1, price)
+    wait_past(april(day))
+    reprice(signed_in("sari"), 1, regular)
+    wait_past(may(5))
+    expect on_board(1).sale?.badge() == badge
+    if badge is not none { return }
+
+    manager = signed_in("admin")
+    expect offer_for(manager, key).proposal.phase is :waiting
+      and offer_for(manager, key).sale.badge() == 60
+    manager.send(Server.review.approve(approval_by(manager, key)))
+    scenarios.wait(3s)
+    expect on_board(1).sale?.badge() == 60 and on_board(1).sale?.campaign_id == 1
+  })
+}
+
+test "an entry can't be approved while it falls short" with scenarios {
+  play(() => {
+    (sari, manager) = (start_promo(), signed_in("admin"))
+    key = entered(sari, 1, 80_000)
+    reprice(sari, 1, 99_999)
+    expect offer_for(manager, key).actions == [:send_back]
+    expect manager.send(Server.review.approve(approval_by(manager, key))) fails e
+      and e.message == "Its forecast badge is 19%, and the campaign needs 20%."
+
+    // By the opening, that price is over thirty days old.
+    reprice(sari, 1, 100_000)
+    manager.send(Server.review.approve(approval_by(manager, key)))
+  })
+}
+
+test "a seller changes an entry's price, and submits it again" with scenarios, test_tabs {
+  play(() => {
+    sari = start_promo()
+    key = approved_entry(sari, 1, 80_000)
+    tab = sari.open_tab("/offers/1/1/edit")
+    expect tab.attribute("Opens (WIB)", "readonly") is not none and has_green_tick(tab)
+    tab.type("Offer price (Rp)", "81.000")
+    expect not has_green_tick(tab)
+    tab.type("Offer price (Rp)", "70.000")
+    tab.click("Save draft")
+    tab.click("Submit for review")
+    expect tab.texts(css(".terms dd")).join(" | ")
+      == "Rp 70.000 | 5 May 2027, 00:00 WIB | 8 May 2027, 00:00 WIB | Promo 5.5 | 28 Apr 2027, 00:00 WIB"
+    expect offer_for(sari, key).proposal.phase is :waiting
   })
 }

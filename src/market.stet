@@ -67,16 +67,21 @@ export query item(_user: User?, db: State, now: Now, id: Int) -> ItemPage by any
 
 pub data ShownCampaign { key id: Int, campaign: Campaign, stage: Stage }
 
+pub fn ShownCampaign.new(id: Int, campaign: Campaign, now: Moment) -> ShownCampaign {
+  ShownCampaign { id, campaign, stage: campaign.stage(now) }
+}
+
 pub fn all_campaigns(catalog: Catalog, now: Moment) -> List<ShownCampaign> {
-  catalog.campaigns.all().to_list().map(((id, saved)) => ShownCampaign { id, campaign: saved, stage: saved.stage(now) })
+  catalog.campaigns.all().to_list().map(((id, saved)) => ShownCampaign(id, saved, now))
 }
 
 // The coming and running campaigns, soonest opening first.
 export query announced(_user: User?, db: State, now: Now) -> List<ShownCampaign> by anyone {
-  all_campaigns(db.catalog, now).filter(shown => shown.stage.is_announced).sorted_by(shown => shown.campaign.opens)
+  all_campaigns(db.catalog, now)
+    .filter(shown => shown.stage.is_announced)
+    .sorted_by(shown => shown.campaign.opens)
 }
 
 export query one_campaign(_user: User?, db: State, now: Now, id: Int) -> ShownCampaign by anyone {
-  saved = db.catalog.campaign(id)
-  ShownCampaign { id, campaign: saved, stage: saved.stage(now) }
+  ShownCampaign(id, db.catalog.campaign(id), now)
 }

@@ -23,9 +23,21 @@ pub type Status =
 
 // `approved_badge` is the one that was on the manager's screen. An approval from before those were
 // saved has none. An offer that has a `campaign_id` is called an entry.
-pub data Offer { terms: Terms, status: Status = :draft, approved_badge: Int? = none, campaign_id: Int? = none }
+pub data Offer {
+  terms: Terms,
+  status: Status = :draft,
+  approved_badge: Int? = none,
+  campaign_id: Int? = none,
+}
 
-pub fn Offer.campaign(self, catalog: Catalog) -> Campaign? { catalog.campaigns.get(try @campaign_id) }
+pub fn Offer.campaign(self, catalog: Catalog) -> Campaign? {
+  catalog.campaigns.get(try @campaign_id)
+}
+
+// Whether this is an entry, and that sale's badge is under its campaign's least discount.
+pub fn Offer.falls_short_with(self, catalog: Catalog, sale: Sale) -> Bool {
+  @campaign(catalog) is some(entered) and sale.badge() < entered.least_discount
+}
 
 pub fn Offer.is_past_deadline(self, catalog: Catalog, now: Moment) -> Bool {
   @campaign(catalog) is some(entered) and now >= entered.deadline

@@ -9,7 +9,7 @@ import ./access { Action, ItemOffers, Standing }
 import ./board { Listing }
 import ./catalog { Catalog }
 import ./listings { Details, details_of }
-import ./market
+import ./market { ShownCampaign }
 import ./offer { Offer, OfferKey, Phase, phase_of }
 import ./outlook { Outlook }
 import ./state { State }
@@ -28,13 +28,16 @@ pub data Proposal {
 pub fn Proposal.key(self) -> OfferKey { (@item_id, @number) }
 
 // Until the offer opens, `sale` and `findings` are a forecast. `note` says why it was sent back, or
-// didn't open. `outgrown_badge` is the one that was approved, while the forecast is larger.
+// didn't open. `outgrown_badge` is the one that was approved, while the forecast is larger, and
+// `missed_discount` is the campaign's least, while the forecast is under that.
 pub data ShownOffer {
   proposal: Proposal,
   listing: Listing,
   sale: Sale,
   findings: List<Finding>,
   outgrown_badge: Int?,
+  campaign: ShownCampaign?,
+  missed_discount: Int?,
   note: Text,
   actions: List<Action>,
 }
@@ -101,6 +104,8 @@ fn shown(
     forecast_of(outlook, offer, market.as_of(catalog, item_id, now))
   phase = phase_of(catalog, key, offer, now)
   has_grown = phase is :scheduled | :waiting and offer.is_outgrown_by(sale)
+  falls_short =
+    phase is :draft | :waiting | :sent_back | :scheduled and offer.falls_short_with(catalog, sale)
   ShownOffer {
     proposal: Proposal {
       item_id,
@@ -114,18 +119,36 @@ fn shown(
     sale,
     findings: findings.of(entries, sale),
     outgrown_badge: if has_grown { offer.approved_badge } else { none },
+    campaign: campaign_of(catalog, offer, now),
+    missed_discount: if falls_short { offer.campaign(catalog)?.least_discount } else { none },
     note: match offer.status {
       :sent_back(reason) => reason
       :lapsed(reason) => reason
       _ if catalog.is_retired(item_id) => "The item was taken off the board."
       else => ""
     },
-    actions: access.allowed_actions(who, phase, has_grown, offer.is_past_deadline(catalog, now)),
+    actions: access.allowed_actions(
+      who,
+      phase,
+      has_grown,
+      falls_short,
+      offer.is_past_deadline(catalog, now),
+    ),
   }
 }
 
+fn campaign_of(catalog: Catalog, offer: Offer, now: Moment) -> ShownCampaign? {
+  ShownCampaign(try offer.campaign_id, try offer.campaign(catalog), now)
+}
+
 // The sale that an offer on these terms is expected to become.
-pub fn expected_sale(catalog: Catalog, item_id: Int, visible: ItemOffers, terms: Terms, now: Moment) -> Sale {
+pub fn expected_sale(
+  catalog: Catalog,
+  item_id: Int,
+  visible: ItemOffers,
+  terms: Terms,
+  now: Moment,
+) -> Sale {
   outlook_of(catalog, item_id, visible).forecast(terms, market.as_of(catalog, item_id, now)).sale
 }
 
@@ -175,6 +198,12 @@ pub fn to_decide(
   offer = access.offer_to(action, db, user, key, now)
   outlook = outlook_of(db.catalog, key.0, access.offers_on(db, user, key.0))
   current = shown(db.catalog, access.standing(db, user), outlook, key, offer, now)
+  if action is :approve and current.missed_discount is some(needed) {
+    fail calls.invalid(
+      "Its forecast badge is {current.sale.badge()}%, and the campaign needs {needed}%."
+    )
+  }
+
   if not current.actions.has(action) { fail calls.invalid("That offer is already approved.") }
   seen.check_unchanged(current.proposal)
   offer

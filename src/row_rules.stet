@@ -3,6 +3,7 @@
 import server/private_rows { Private }
 import server/saved_state { Tx }
 import ../share/campaign { Campaign }
+import ../share/forecast { Terms }
 import ../share/history { Entry, Sale, sale_for }
 import ./catalog { Catalog, Item }
 import ./offer { Offer, OfferKey, Offers, Status, most_waiting }
@@ -216,6 +217,7 @@ fn is_approval_for(row: Private<Offer>?, sale: Sale, now: Moment) -> Bool {
     and offer.status is :approved
     and offer.terms.price == sale.price
     and offer.terms.closes == sale.closes
+    and offer.campaign_id == sale.campaign_id
     and offer.terms.opens <= now
 }
 
@@ -225,7 +227,13 @@ pub fn opens_alone(before: State, tx: Tx, key: (Int, Int), entry: Entry?) -> Boo
 
 pub fn is_measured_truly(before: State, tx: Tx, key: (Int, Int), entry: Entry?) -> Bool {
   sale = new_sale(before, key, entry) else return true
-  sale == sale_for(before.catalog.history_of(key.0), sale.price, tx.now, sale.closes)
+  sale == sale_for(
+    before.catalog.history_of(key.0),
+    sale.price,
+    tx.now,
+    sale.closes,
+    campaign_id: sale.campaign_id,
+  )
 }
 
 // An entry that only repeated the last would tell everyone that something hidden had happened.
@@ -236,7 +244,8 @@ pub fn is_news(before: State, tx: Tx, key: (Int, Int), entry: Entry?) -> Bool {
 }
 
 pub inline fn is_same_catalog(before: Catalog, after: Catalog) -> Bool {
-  Catalog { shops, items, prices, campaigns } = after  // A new table won't compile until it's listed here.
+  // A new table won't compile until it's listed here.
+  Catalog { shops, items, prices, campaigns } = after
   shops.all_changes(before.shops, (_, _, _) => false)
     and items.all_changes(before.items, (_, _, _) => false)
     and prices.all_changes(before.prices, (_, _, _) => false)
@@ -296,11 +305,12 @@ pub fn is_kept_in_the_history(
 
   new_sale(before, entry_key, entry) == sale
     and (sale.price, sale.closes) == (was.terms.price, was.terms.closes)
+    and sale.campaign_id == was.campaign_id
     and was.terms.opens <= tx.now
 }
 
 // Once it's due, an approved offer only lapses if it can't open, and only goes back for review if
-// it would open with a larger badge.
+// it would open with a larger badge. An entry can't open under its campaign's least discount.
 pub fn opens_if_it_can(
   before: State,
   tx: Tx,
@@ -308,7 +318,7 @@ pub fn opens_if_it_can(
   old_row: Private<Offer>?,
   new_row: Private<Offer>?,
 ) -> Bool {
-  Offer { terms, status, approved_badge: _, campaign_id: _ } = inside(new_row) else return true
+  Offer { terms, status, approved_badge: _, campaign_id } = inside(new_row) else return true
   is_returned = status is :submitted and inside(old_row)?.status is some(:approved)
   is_settled = status is :opened(_) | :lapsed(_) and sale_in(old_row) is none
   if not (is_returned or is_settled) { return true }
@@ -325,12 +335,18 @@ pub fn opens_if_it_can(
     and terms.price < latest.regular
     and latest.sale_at(tx.now) is none
     and before.catalog.items.get(item_id)?.retired is none
+    and campaign_lets_open(before, tx, item_id, terms, campaign_id)
   terms.opens <= tx.now and (status is not :lapsed(_)) == can_open
 }
 
 // ## Campaigns
 
-pub fn is_set_up_or_called_off(before: State, tx: Tx, old_campaign: Campaign?, new_campaign: Campaign?) -> Bool {
+pub fn is_set_up_or_called_off(
+  before: State,
+  tx: Tx,
+  old_campaign: Campaign?,
+  new_campaign: Campaign?,
+) -> Bool {
   campaign = new_campaign else return false
   if not is_manager(before, tx) { return false }
   if old_campaign is some(was) {
@@ -342,7 +358,11 @@ pub fn is_set_up_or_called_off(before: State, tx: Tx, old_campaign: Campaign?, n
 }
 
 // An offer never joins or leaves a campaign, and an entry has its campaign's times.
-pub fn keeps_to_its_campaign(before: State, old_row: Private<Offer>?, new_row: Private<Offer>?) -> Bool {
+pub fn keeps_to_its_campaign(
+  before: State,
+  old_row: Private<Offer>?,
+  new_row: Private<Offer>?,
+) -> Bool {
   offer = inside(new_row) else return true
   if inside(old_row) is some(was) {
     if was.campaign_id != offer.campaign_id { return false }
@@ -355,9 +375,46 @@ pub fn keeps_to_its_campaign(before: State, old_row: Private<Offer>?, new_row: P
     and offer.terms.closes == campaign.closes
 }
 
-pub fn meets_the_deadline(before: State, tx: Tx, old_row: Private<Offer>?, new_row: Private<Offer>?) -> Bool {
+pub fn meets_the_deadline(
+  before: State,
+  tx: Tx,
+  old_row: Private<Offer>?,
+  new_row: Private<Offer>?,
+) -> Bool {
   offer = inside(new_row) else return true
   id = offer.campaign_id else return true
   campaign = before.catalog.campaigns.get(id) else return true
   tx.now < campaign.deadline or not (offer.status is :draft or is_submission(old_row, new_row))
+}
+
+pub fn is_approved_at_its_discount(before: State, new_row: Private<Offer>?) -> Bool {
+  offer = inside(new_row) else return true
+  id = offer.campaign_id else return true
+  campaign = before.catalog.campaigns.get(id) else return true
+  offer.status is not :approved or (offer.approved_badge else 0) >= campaign.least_discount
+}
+
+fn campaign_lets_open(
+  before: State,
+  tx: Tx,
+  item_id: Int,
+  terms: Terms,
+  campaign_id: Int?,
+) -> Bool {
+  id = campaign_id else return true
+  campaign = before.catalog.campaigns.get(id) else return true
+  sale = sale_for(before.catalog.history_of(item_id), terms.price, tx.now, terms.closes)
+  sale.badge() >= campaign.least_discount
+}
+
+// What a shopper may take for granted of a sale that has a campaign's name.
+pub fn is_worthy_of_its_campaign(before: State, key: (Int, Int), entry: Entry?) -> Bool {
+  sale = new_sale(before, key, entry) else return true
+  id = sale.campaign_id else return true
+  campaign = before.catalog.campaigns.get(id) else return false
+  first = before.catalog.prices.get((key.0, 0)) else return false
+  sale.badge() >= campaign.least_discount
+    and sale.opened - first.at >= 30 * 24h
+    and campaign.opens <= sale.opened
+    and sale.closes <= campaign.closes
 }

@@ -31,7 +31,18 @@ fn open(edit db: State, edit tx: Tx, key: OfferKey) {
   // Until the clock catches up, the badge would leave out the last prices, and might seem to have
   // grown.
   db.catalog.check_clock(item_id, tx.now)
-  sale = sale_for(db.catalog.history_of(item_id), terms.price, tx.now, terms.closes)
+  sale = sale_for(
+    db.catalog.history_of(item_id),
+    terms.price,
+    tx.now,
+    terms.closes,
+    campaign_id: offer.campaign_id,
+  )
+  if offer.campaign(db.catalog) is some(campaign) and sale.badge() < campaign.least_discount {
+    reason = "When it came due, its badge was {sale.badge()}%, and the campaign needs {campaign.least_discount}%."
+    return db.replace_offer(key, Offer { ..offer, status: :lapsed(reason) })
+  }
+
   if offer.is_outgrown_by(sale) {
     return db.replace_offer(key, Offer { ..offer, status: :submitted })
   }

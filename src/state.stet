@@ -242,6 +242,19 @@ pub State is saved_state.Stored {
     kept_in_time = tx.keeps_rule("no entry is changed or submitted from its deadline on", in_time)
     proved require kept_in_time
 
+    deep_enough = offers.all_changes(before.offers, (_, _, row) => {
+      row_rules.is_approved_at_its_discount(before, row)
+    })
+
+    kept_deep_enough = tx.keeps_rule("no entry is approved under its least discount", deep_enough)
+    proved require kept_deep_enough
+
+    worthy = prices.all_changes(before.catalog.prices, (key, _, entry) => {
+      row_rules.is_worthy_of_its_campaign(before, key, entry)
+    })
+
+    tx.guard_rule("a campaign's sale has its discount and times, and is no new listing's", worthy)
+
     enders = prices.all_changes(before.catalog.prices, (key, _, entry) => {
       row_rules.is_ended_by_right(before, after, tx, key, entry)
     })

@@ -595,6 +595,61 @@ test "no entry is changed or submitted from its deadline on" {
     == "no entry is changed or submitted from its deadline on"
 }
 
+test "no entry is approved under its least discount" {
+  before = with_entry(promo, anns_entry(promo, 80_000, :submitted))
+  badge = each(19, 20)
+  approval = anns_entry(promo, 80_000, :approved, approved_badge: badge)
+  found = broken_from(before, "bo", manager, db => db.offers.put((1, 1), approval))
+  expect if badge == 20 {
+    found is none
+  } else {
+    found == "no entry is approved under its least discount"
+  }
+}
+
+const due_promo = Campaign { ..promo, deadline: day(30), opens: day(today), closes: day(43) }
+
+// The entry was approved for `due_promo`, whatever the saved campaign says.
+fn due_entry(saved: Campaign, price: Int) -> State {
+  with_entry(saved, anns_entry(due_promo, price, :approved, approved_badge: 20))
+}
+
+fn open_entry(edit db: State, price: Int, campaign_id: Int? = 1) {
+  sale = Sale { ..rice_sale, price, campaign_id }
+  db.catalog.record(1, day(today), 100_000, sale)
+  db.offers.put((1, 1), anns_entry(due_promo, price, :opened(sale)))
+}
+
+test "a campaign's sale has its discount and times, and is no new listing's" {
+  rule = "a campaign's sale has its discount and times, and is no new listing's"
+  expect broken_from(due_entry(due_promo, 80_000), "", db => open_entry(edit db, 80_000)) is none
+  expect broken_from(due_entry(due_promo, 80_001), "", db => open_entry(edit db, 80_001)) == rule
+
+  var new_listing = due_entry(due_promo, 80_000)
+  new_listing.catalog.prices.put((1, 0), regular(today - 29, 100_000))
+  for before in [
+    new_listing,
+    due_entry(Campaign { ..due_promo, opens: day(41) }, 80_000),
+    due_entry(Campaign { ..due_promo, closes: day(42) }, 80_000),
+  ] {
+    expect broken_from(before, "", db => open_entry(edit db, 80_000)) == rule
+  }
+}
+
+test "an entry opens under its own campaign's name, and only lapses if it falls short" {
+  other_id = each<Int?>(none, 2)
+  expect broken_from(
+    due_entry(due_promo, 80_000),
+    "",
+    db => open_entry(edit db, 80_000, campaign_id: other_id),
+  ) == "an offer opens as approved, and never early"
+
+  price = each(80_000, 80_001)
+  lapsed = anns_entry(due_promo, price, :lapsed("Too dear."))
+  found = broken_from(due_entry(due_promo, price), "", db => db.offers.put((1, 1), lapsed))
+  expect if price == 80_001 { found is none } else { found == due_rule }
+}
+
 // With no item in `before`, the invariants are tried as they are at a start.
 test "a build doesn't start on rows that aren't valid" {
   var (stray_offer, gap) = (State {}, State {})

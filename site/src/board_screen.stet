@@ -19,6 +19,7 @@ view BoardScreen(
     order: @order,
     page: @page,
   })
+
   live announced = await Server.market.announced()
 
   fn choose(choice: Category?) { (@category, @page) = (choice, 1) }
@@ -80,7 +81,9 @@ view BoardScreen(
   }
 }
 
-pub view Banner(title: Str, children: view()) { <div class="banner"><h1>{title}</h1>children()</div> }
+pub view Banner(title: Str, children: view()) {
+  <div class="banner"><h1>{title}</h1>children()</div>
+}
 
 table order_label(order: Order) -> Str {
   :discount => "Biggest discount"

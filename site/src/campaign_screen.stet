@@ -15,8 +15,8 @@ view CampaignScreen(id: Int) at "/campaigns/{id}" in Layout {
     <p>{times(@campaign)}</p>
   </Banner>
   match @shown.stage {
-    :taking_entries | :coming =>
-      <Notice text="Its offers will be here from {wib.date_time(@campaign.opens)}."/>
+    :taking_entries
+      | :coming => <Notice text="Its offers will be here from {wib.date_time(@campaign.opens)}."/>
     :running => {}
     :ended => <Notice text="This campaign has ended."/>
     :called_off => <Notice text="This campaign was called off."/>

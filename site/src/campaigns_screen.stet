@@ -50,7 +50,15 @@ view NewCampaignDialog(on.close) {
   </dialog.Dialog>
 }
 
-data Row { id: Int, name: Text, deadline: Moment, opens: Moment, closes: Moment, least: Int, stage: Stage }
+data Row {
+  id: Int,
+  name: Text,
+  deadline: Moment,
+  opens: Moment,
+  closes: Moment,
+  least: Int,
+  stage: Stage,
+}
 
 Row is fields.Fields
 
@@ -77,7 +85,12 @@ view CampaignsTable(all: List<ShownCampaign>) {
     data_table.column("stage", "Status"),
     data_table.actions_column("Actions", width: 104),
   ]
-  live table = data_table.table(all.map(shown => Row(shown)), row => "{row.id}", @columns, default_sort: "-opens")
+  live table = data_table.table(
+    all.map(shown => Row(shown)),
+    row => "{row.id}",
+    @columns,
+    default_sort: "-opens",
+  )
 
   <DataTable table={@table} label="Campaigns" empty="No campaign has been set up yet.">
     view cell(row, field) {
@@ -89,7 +102,9 @@ view CampaignsTable(all: List<ShownCampaign>) {
         "least" => "{row.least}%"
         "stage" => <StageLabel stage={row.stage}/>
         else => if row.stage is :taking_entries | :coming {
-          <button class="small" aria-label="Call off {row.name}" on.click={await call_off(row)}>"Call off"</button>
+          <button class="small" aria-label="Call off {row.name}" on.click={await call_off(row)}>
+            "Call off"
+          </button>
         }
       }
     }

@@ -64,7 +64,12 @@ pub view PriceHistory(item: ItemPage) {
       <p class="muted">
         "Its lowest price in the last 30 days was {rupiah.text(item.recent_low)}."
       </p>
-      <PriceChart entries={item.history} sale={none} low={Low { price: item.recent_low, at: item.recent_low_at }} now={item.as_of}/>
+      <PriceChart
+        entries={item.history}
+        sale={none}
+        low={Low { price: item.recent_low, at: item.recent_low_at }}
+        now={item.as_of}
+      />
     </section>
   }
 }

@@ -8,6 +8,7 @@ import ../../src/drafting
 import ../../src/listings
 import ../../src/market { ItemPage }
 import ../../src/offer_views { ShownOffer }
+import ./campaign_parts { promise }
 import ./discount_check { DiscountCheck }
 import ./item_screen { ItemHeader, PriceHistory }
 import ./layout { Field, Layout }
@@ -50,7 +51,7 @@ view ReviseOfferScreen(id: Int, number: Int) at "/offers/{id}/{number}/edit" in 
   live public_page = await Server.market.item(id)
   live offers = await Server.offer_views.on_item(id)
   live others = @offers.filter(offer => offer.proposal.number != number)
-  live has_grown = @offers.any(offer => offer.proposal.number == number and offer.outgrown_badge is not none)
+  live own = @offers.first_where(offer => offer.proposal.number == number)
   var draft = Draft.of(@saved)
 
   <title>"Edit offer"</title>
@@ -66,30 +67,64 @@ view ReviseOfferScreen(id: Int, number: Int) at "/offers/{id}/{number}/edit" in 
       }
     >
       <h2>"Edit offer"</h2>
-      <TermsFields terms={edit @draft}/>
+      <TermsFields terms={edit @draft} is_entry={@own?.campaign is not none}/>
       <small class="muted">"Any change makes it a draft, which has to be submitted again."</small>
+      if @own?.campaign is some(entered) {
+        <small class="muted">
+          "It keeps the times of {entered.campaign.name}, needs {promise(entered.campaign)}, and can be submitted until {wib.date_time(entered.campaign.deadline)}."
+        </small>
+      }
       <footer>
         <button class="primary">"Save draft"</button>
         <button type="button" on.click={router.push("/offers/{id}/{number}")}>"Cancel"</button>
       </footer>
     </form>
-    <Preview typed={@draft.value()} item={@public_page} others={@others} is_flagged={@has_grown and @draft.value() == @saved}/>
+    <Preview
+      typed={@draft.value()}
+      item={@public_page}
+      others={@others}
+      has_grown={@own?.outgrown_badge is not none and @draft.value() == @saved}
+      least_discount={@own?.campaign?.campaign.least_discount else 0}
+    />
   </div>
 }
 
-view TermsFields(edit terms: Draft<TypedTerms>) {
+view TermsFields(edit terms: Draft<TypedTerms>, is_entry: Bool = false) {
   <Field label="Offer price (Rp)" inputmode="numeric" value={edit @terms.price} required autofocus/>
-  <Field label="Opens (WIB)" type="datetime-local" value={edit @terms.opens} required/>
-  <Field label="Closes (WIB)" type="datetime-local" value={edit @terms.closes} required/>
+  <Field
+    label="Opens (WIB)"
+    type="datetime-local"
+    value={edit @terms.opens}
+    required
+    readonly={is_entry}
+  />
+  <Field
+    label="Closes (WIB)"
+    type="datetime-local"
+    value={edit @terms.closes}
+    required
+    readonly={is_entry}
+  />
 }
 
-view Preview(typed: TypedTerms?, item: ItemPage, others: List<ShownOffer>, is_flagged: Bool = false) {
+view Preview(
+  typed: TypedTerms?,
+  item: ItemPage,
+  others: List<ShownOffer>,
+  has_grown: Bool = false,
+  least_discount: Int = 0,
+) {
   live approved =
     others.filter(offer => offer.proposal.phase is :scheduled).map(offer => offer.proposal.terms)
 
   if typed?.terms() is some(terms) and max(terms.opens, item.as_of) < terms.closes {
     expected = Forecast(item.history, @approved, terms, item.as_of)
-    <DiscountCheck entries={expected.entries} sale={expected.sale} now={item.as_of} is_flagged={is_flagged}/>
+    <DiscountCheck
+      entries={expected.entries}
+      sale={expected.sale}
+      now={item.as_of}
+      is_flagged={has_grown or expected.sale.badge() < least_discount}
+    />
   } else {
     <PriceHistory item={item}/>
   }

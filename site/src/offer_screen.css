@@ -2,7 +2,7 @@
 .terms { margin: 0 }
 dt { color: var(--muted-foreground) }
 dd { margin: 0 }
-.terms dd { font-weight: 600; text-align: end }
+.terms dd { font-weight: 600; text-align: end; overflow-wrap: anywhere }
 .goods dd { white-space: pre-line; overflow-wrap: anywhere }
 p { margin: 0; max-width: none; overflow-wrap: anywhere }
 

@@ -8,7 +8,7 @@ import ./discount_check { DiscountCheck }
 import ./item_screen { ItemHeader }
 import ./layout { Layout }
 import ./offer_buttons { OfferButtons }
-import ./offers_table { PhaseLabel, growth, opening_time }
+import ./offers_table { PhaseLabel, growth, opening_time, shortfall }
 
 view OfferScreen(item_id: Int, number: Int) at "/offers/{item_id}/{number}" in Layout {
   live found = await Server.offer_views.one(item_id, number)
@@ -30,7 +30,12 @@ view OfferScreen(item_id: Int, number: Int) at "/offers/{item_id}/{number}" in L
         "Shoppers never saw this offer, so it isn't part of the price history."
       </p>
     } else {
-      <DiscountCheck entries={@found.history} sale={@offer.sale} now={@found.as_of} is_flagged={growth(@offer) is not none}/>
+      <DiscountCheck
+        entries={@found.history}
+        sale={@offer.sale}
+        now={@found.as_of}
+        is_flagged={growth(@offer) is not none or shortfall(@offer) is not none}
+      />
     }
   </div>
 }
@@ -62,6 +67,12 @@ view Summary(offer: ShownOffer, details: Details) {
       <dd>{wib.date_time(opening_time(offer))}</dd>
       <dt>"Closes"</dt>
       <dd>{wib.date_time(offer.sale.closes)}</dd>
+      if offer.campaign is some(entered) {
+        <dt>"Campaign"</dt>
+        <dd><a href="/campaigns/{entered.id}">{entered.campaign.name}</a></dd>
+        <dt>"Deadline"</dt>
+        <dd>{wib.date_time(entered.campaign.deadline)}</dd>
+      }
     </dl>
     if not offer.note.is_empty() { <p class="alert danger note">{offer.note}</p> }
     if growth(offer) is some(figures) {
@@ -69,12 +80,25 @@ view Summary(offer: ShownOffer, details: Details) {
         "Badge grew: {figures}. It won't open with that badge unless a manager approves it."
       </p>
     }
+    if shortfall(offer) is some(figures) {
+      <p class="alert danger shortfall">
+        "Under the least discount: {figures}. It can't be approved or open like that."
+      </p>
+    }
     if @phase is :draft | :waiting | :scheduled and offer.sale.price >= offer.proposal.regular {
       <p class="alert danger">
         "It can't open while the regular price is {rupiah.text(offer.proposal.regular)}."
       </p>
     }
-    <p class="muted">{explanation(@phase)}</p>
+    <p class="muted">
+      if @phase is :draft | :sent_back | :missed
+          and offer.campaign is not none
+          and not offer.actions.has(:revise) {
+        "The campaign's deadline has passed, so it can't be changed or submitted again."
+      } else {
+        {explanation(@phase)}
+      }
+    </p>
     if not offer.actions.is_empty() {
       <div class="buttons"><OfferButtons offer={offer} details={details}/></div>
     }

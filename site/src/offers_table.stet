@@ -17,6 +17,7 @@ data Row {
   name: Text,
   kind: Kind,
   shop: Text,
+  campaign: Text,
   opens: Moment,
   price: Int,
   sale: Sale?,
@@ -39,6 +40,7 @@ fn Row.new(offer: ShownOffer) -> Row {
   }
 
   if growth(offer) is some(figures) { flags.insert(0, "Badge grew: {figures}") }
+  if shortfall(offer) is some(figures) { flags.insert(0, "Under the least discount: {figures}") }
 
   words: List<Text> = [
     wib.date(opens),
@@ -54,6 +56,7 @@ fn Row.new(offer: ShownOffer) -> Row {
     name: offer.listing.name,
     kind: offer.listing.kind,
     shop: offer.listing.shop,
+    campaign: offer.campaign?.campaign.name else "",
     opens,
     price: proposal.terms.price,
     sale,
@@ -67,6 +70,11 @@ fn Row.new(offer: ShownOffer) -> Row {
 // Both figures, if the offer's badge has grown since it was approved.
 pub fn growth(offer: ShownOffer) -> Text? {
   "{try offer.outgrown_badge}% approved, {offer.sale.badge()}% forecast"
+}
+
+// Both figures, if an entry's forecast is under its campaign's least discount.
+pub fn shortfall(offer: ShownOffer) -> Text? {
+  "{offer.sale.badge()}% forecast, {try offer.missed_discount}% needed"
 }
 
 // An offer may have opened later than was planned.
@@ -87,6 +95,12 @@ pub view OffersTable(
   live columns = [
     data_table.column("name", "Item", also_shows: ["words"]),
     data_table.column("shop", "Shop", hidden: not shows_shop),
+    data_table.column(
+      "campaign",
+      "Campaign",
+      hidden: offers.all(offer => offer.campaign is none),
+      cell_class: "wrap",
+    ),
     data_table.column("opens", "Opens"),
     data_table.column("price", "Offer price"),
     data_table.column("badge", "Badge"),
@@ -109,6 +123,7 @@ pub view OffersTable(
           href="/offers/{row.item_id}/{row.number}"
         />
         "shop" => "{row.shop}"
+        "campaign" => "{row.campaign}"
         "opens" => "{wib.date(row.opens)}"
         "price" => "{rupiah.text(row.price)}"
         "badge" => if row.sale is some(sale) and row.badge > 0 {
