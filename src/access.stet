@@ -123,10 +123,12 @@ pub spec fn known_offer(db: State, user: User, key: OfferKey) -> Offer? {
   is_owner = db.offers.row(key)?.owner == user.id
   is_manager = user.role >= Role.manager.rank() and db.catalog.shops.row(user.id) is none
   is_on_board = db.catalog.items.row(key.0)?.retired is none
+  is_called_off =
+    saved.campaign_id is some(id) and db.catalog.campaigns.row(id)?.is_called_off == true
   is_for_managers = match saved.status {
     :draft | :canceled => false
     :opened(_) => true
-    else => is_on_board
+    else => is_on_board and not is_called_off
   }
 
   if is_owner or (is_manager and is_for_managers) { saved } else { none }

@@ -147,7 +147,7 @@ fn check_qualifies(db: State, user: User, item_id: Int, offer: Offer, now: Momen
 
 fn check_time_is_free(db: State, user: User, item_id: Int, terms: Terms) {
   for (_, other) in access.offers_on(db, user, item_id) {
-    if other.is_in_the_way_of(terms) {
+    if other.is_in_the_way_of(db.catalog, terms) {
       fail calls.invalid(
         "That overlaps this item's offer from {wib.date_time(other.terms.opens)}. Change the times of one, or cancel it."
       )

@@ -1,17 +1,17 @@
 import tasks
 import test_tabs { css }
-import server/scenarios { TestClient }
+import server/scenarios { TestClient, move_clock }
 import ../share/forecast { Terms }
 import ../share/typed_terms { TypedTerms }
 import ./account { joined, signed_in }
-import ./campaigns { april, may, plan, set_up }
+import ./campaigns { april, drop_campaign, may, plan, set_up }
 import ./drafting { change_terms, fill_desk, offer_for, seen_by, terms }
-import ./listings { list_item, reprice }
+import ./listings { change_details, list_item, reprice }
 import ./main { play }
 import ./market { has_green_tick }
 import ./offer { OfferKey }
 import ./offer_views
-import ./review { approval_by, submission_by }
+import ./review { approval_by, approved, submission_by }
 import ./sales { on_board, wait_past }
 import ./shops { seller }
 
@@ -162,6 +162,10 @@ test "the last places on the desk go to the oldest listings, even from two devic
     refused = tasks.map_index(2, _ => sari.send(call)).sorted_by(it => it.size)
     expect refused[0].map(it => it.item_id) == [3, 4, 5] and refused[1].size == 5
     expect refused[0].all(it => it.reason.contains("up to 500 offers awaiting review"))
+
+    // Calling the campaign off frees those two.
+    drop_campaign(1)
+    expect sari.send(entry_call(ids.map(id => (id, 80_000)), campaign_id: set_up(plan()))).size == 3
   })
 }
 
@@ -250,5 +254,68 @@ test "a seller changes an entry's price, and submits it again" with scenarios, t
     expect tab.texts(css(".terms dd")).join(" | ")
       == "Rp 70.000 | 5 May 2027, 00:00 WIB | 8 May 2027, 00:00 WIB | Promo 5.5 | 28 Apr 2027, 00:00 WIB"
     expect offer_for(sari, key).proposal.phase is :waiting
+  })
+}
+
+// ## Calling a campaign off
+
+test "calling a campaign off cancels every entry, and tells their sellers why"
+    with scenarios, test_tabs {
+  play(() => {
+    (sari, manager) = (start_promo(others: ["Teh", "Gula", "Beras", "Lamp"]), signed_in("admin"))
+    keys = [
+      approved_entry(sari, 1, 75_000),
+      entered(sari, 2, 80_000),
+      entered(sari, 3, 80_000),
+      entered(sari, 4, 80_000),
+    ]
+    manager.send(Server.review.send_back(submission_by(manager, keys[2]), "No."))
+    change_terms(sari, keys[3], promo_terms(70_000))
+    _ = approved(sari, 5, promo_terms(50_000))
+    stale = Server.review.approve(approval_by(manager, keys[1]))
+    drop_campaign(1)
+    expect manager.send(stale) fails e and e.kind is :not_found
+    expect sari.send(entry_call([(2, 50_000)])) fails e and e.message.contains("called off")
+
+    for moment in [may(1), may(5)] {
+      wait_past(moment)
+      owner = signed_in("sari")
+      for shown in keys.map(key => offer_for(owner, key)) {
+        expect shown.proposal.phase is :canceled and shown.actions.is_empty()
+        expect shown.note == "Its campaign was called off."
+      }
+
+      expect signed_in("admin").send(Server.offer_views.list()).map(it => it.proposal.item_id)
+        == [5]
+    }
+
+    expect List.filled_by(5, i => on_board(i + 1).price)
+      == [100_000, 100_000, 100_000, 100_000, 50_000]
+    expect signed_in("sari").open_tab("/offers/1/1").is_visible("Its campaign was called off.")
+  })
+}
+
+test "a called-off entry no longer holds its time or its goods, or counts in a forecast"
+    with scenarios {
+  play(() => {
+    sari = start_promo()
+    _ = if each(true, false) { approved_entry(sari, 1, 80_000) } else { entered(sari, 1, 80_000) }
+    expect change_details(sari, 1, :toys, "") fails e and e.kind is :invalid
+    drop_campaign(1)
+    change_details(sari, 1, :toys, "")
+    key = approved(sari, 1, terms(60_000, 67, 70))
+    expect offer_for(sari, key).sale.badge() == 40
+    wait_past(may(6))
+    expect on_board(1).sale?.badge() == 40
+  })
+}
+
+test "a campaign that has opened can't be called off, even if the clock is set back"
+    with scenarios {
+  play(() => {
+    _ = approved_entry(start_promo(), 1, 80_000)
+    wait_past(may(5))
+    move_clock(-1h)
+    expect drop_campaign(1) fails e and e.message.contains("once it has opened")
   })
 }

@@ -90,9 +90,15 @@ pub fn Offer.phase(self, now: Moment) -> Phase {
   }
 }
 
-// Taking an item off the board cancels its offers that haven't opened.
+pub fn Offer.is_called_off(self, catalog: Catalog) -> Bool {
+  @campaign(catalog)?.is_called_off == true
+}
+
+// Taking an item off the board cancels its offers that haven't opened, and calling a campaign off
+// cancels its entries.
 pub fn is_canceled(catalog: Catalog, key: OfferKey, offer: Offer) -> Bool {
-  offer.status is :canceled or (catalog.is_retired(key.0) and offer.status is not :opened(_))
+  is_dropped = catalog.is_retired(key.0) or offer.is_called_off(catalog)
+  offer.status is :canceled or (is_dropped and offer.status is not :opened(_))
 }
 
 pub fn phase_of(catalog: Catalog, key: OfferKey, offer: Offer, now: Moment) -> Phase {
@@ -101,14 +107,15 @@ pub fn phase_of(catalog: Catalog, key: OfferKey, offer: Offer, now: Moment) -> P
 
 // Whether its item has to keep its kind and description. An approval holds them until it has
 // lapsed, even past its closing time, since it could still open if the clock were set back.
-pub fn Offer.holds_the_goods(self, now: Moment) -> Bool {
-  @status is :approved or @phase(now) is :waiting | :running
+pub fn Offer.holds_the_goods(self, catalog: Catalog, now: Moment) -> Bool {
+  phase = @phase(now)
+  phase is :running or ((@status is :approved or phase is :waiting) and not @is_called_off(catalog))
 }
 
 // Whether this offer holds any of the time that `other` asks for. A draft holds none.
-pub fn Offer.is_in_the_way_of(self, other: Terms) -> Bool {
+pub fn Offer.is_in_the_way_of(self, catalog: Catalog, other: Terms) -> Bool {
   closes = match @status {
-    :submitted | :approved => @terms.closes
+    :submitted | :approved if not @is_called_off(catalog) => @terms.closes
     :opened(sale) => sale.closes
     else => return false
   }

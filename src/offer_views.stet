@@ -64,7 +64,12 @@ export query one(user: User, db: State, now: Now, item_id: Int, number: Int) -> 
   OfferPage {
     offer: shown(db.catalog, access.standing(db, user), outlook, key, offer, now),
     details: details_of(db.catalog.item(item_id)),
-    history: history_to_chart(db.catalog.history_of(item_id), visible, offer, as_of),
+    history: history_to_chart(
+      db.catalog.history_of(item_id),
+      approved_terms(db.catalog, visible),
+      offer,
+      as_of,
+    ),
     as_of,
   }
 }
@@ -122,6 +127,7 @@ fn shown(
     campaign: campaign_of(catalog, offer, now),
     missed_discount: if falls_short { offer.campaign(catalog)?.least_discount } else { none },
     note: match offer.status {
+      _ if phase is :canceled and offer.is_called_off(catalog) => "Its campaign was called off."
       :sent_back(reason) => reason
       :lapsed(reason) => reason
       _ if catalog.is_retired(item_id) => "The item was taken off the board."
@@ -153,7 +159,7 @@ pub fn expected_sale(
 }
 
 fn outlook_of(catalog: Catalog, item_id: Int, visible: ItemOffers) -> Outlook {
-  Outlook(catalog.history_of(item_id), approved_terms(visible))
+  Outlook(catalog.history_of(item_id), approved_terms(catalog, visible))
 }
 
 fn forecast_of(outlook: Outlook, offer: Offer, as_of: Moment) -> Forecast {
@@ -166,16 +172,18 @@ fn forecast_of(outlook: Outlook, offer: Offer, as_of: Moment) -> Forecast {
 
 fn history_to_chart(
   take past: List<Entry>,
-  visible: ItemOffers,
+  approved: [Terms],
   offer: Offer,
   as_of: Moment,
 ) -> List<Entry> {
   if offer.status is :opened(_) { return past }
-  Forecast(past, approved_terms(visible), offer.terms, as_of).entries
+  Forecast(past, approved, offer.terms, as_of).entries
 }
 
-fn approved_terms(visible: ItemOffers) -> List<Terms> {
-  visible.filter(((_, offer)) => offer.status is :approved).map(((_, offer)) => offer.terms)
+fn approved_terms(catalog: Catalog, visible: ItemOffers) -> List<Terms> {
+  visible
+    .filter(((_, offer)) => offer.status is :approved and not offer.is_called_off(catalog))
+    .map(((_, offer)) => offer.terms)
 }
 
 // Returns the offer that the user is deciding on, if they may, and if it's still as they saw it.

@@ -60,22 +60,24 @@ pub fn keeps_offered_goods(
   was = old_item else return true
   item = new_item else return true
   (item.kind == was.kind and item.description == was.description)
-    or not has_offer_under_way(before.offers, item_id, tx.now)
+    or not has_offer_under_way(before.catalog, before.offers, item_id, tx.now)
 }
 
-fn has_offer_under_way(offers: Offers, item_id: Int, now: Moment) -> Bool {
+fn has_offer_under_way(catalog: Catalog, offers: Offers, item_id: Int, now: Moment) -> Bool {
   claim if result {
-    any key: OfferKey { key.0 == item_id and is_under_way(offers.row(key), now) }
+    any key: OfferKey {
+      key.0 == item_id and is_under_way(catalog, offers.row(key), now)
+    }
   }
 
-  offers.all().under(item_id).keys().any(key => is_under_way(offers.get(key), now))
+  offers.all().under(item_id).keys().any(key => is_under_way(catalog, offers.get(key), now))
 }
 
-fn is_under_way(row: Private<Offer>?, now: Moment) -> Bool {
+fn is_under_way(catalog: Catalog, row: Private<Offer>?, now: Moment) -> Bool {
   offer = inside(row) else return false
   match offer.status {
-    :submitted => now < offer.terms.closes
-    :approved => true
+    :submitted => now < offer.terms.closes and not is_called_off(catalog, offer)
+    :approved => not is_called_off(catalog, offer)
     :opened(sale) => now < sale.closes
     else => false
   }
@@ -166,7 +168,8 @@ pub fn fits_on_the_desk(after: State, tx: Tx) -> Bool {
     for stored in after.offers.all().under(item_id).values() {
       if inside(stored) is some(offer)
           and offer.status is :submitted
-          and tx.now < offer.terms.closes {
+          and tx.now < offer.terms.closes
+          and not is_called_off(after.catalog, offer) {
         waiting += 1
       }
     }
@@ -310,7 +313,8 @@ pub fn is_kept_in_the_history(
 }
 
 // Once it's due, an approved offer only lapses if it can't open, and only goes back for review if
-// it would open with a larger badge. An entry can't open under its campaign's least discount.
+// it would open with a larger badge. An entry can't open under its campaign's least discount,
+// or once that's been called off.
 pub fn opens_if_it_can(
   before: State,
   tx: Tx,
@@ -340,6 +344,10 @@ pub fn opens_if_it_can(
 }
 
 // ## Campaigns
+
+fn is_called_off(catalog: Catalog, offer: Offer) -> Bool {
+  offer.campaign_id is some(id) and catalog.campaigns.get(id)?.is_called_off == true
+}
 
 pub fn is_set_up_or_called_off(
   before: State,
@@ -404,7 +412,7 @@ fn campaign_lets_open(
   id = campaign_id else return true
   campaign = before.catalog.campaigns.get(id) else return true
   sale = sale_for(before.catalog.history_of(item_id), terms.price, tx.now, terms.closes)
-  sale.badge() >= campaign.least_discount
+  sale.badge() >= campaign.least_discount and not campaign.is_called_off
 }
 
 // What a shopper may take for granted of a sale that has a campaign's name.
@@ -417,4 +425,5 @@ pub fn is_worthy_of_its_campaign(before: State, key: (Int, Int), entry: Entry?) 
     and sale.opened - first.at >= 30 * 24h
     and campaign.opens <= sale.opened
     and sale.closes <= campaign.closes
+    and not campaign.is_called_off
 }

@@ -3,7 +3,6 @@ import calls { Seen }
 import server/backend { Tx, User }
 import server/jobs
 import server/private_rows
-import ../share/forecast { Terms }
 import ../share/history { Sale, sale_for }
 import ./catalog { Catalog }
 import ./offer { Offer, OfferKey }
@@ -24,7 +23,7 @@ fn open(edit db: State, edit tx: Tx, key: OfferKey) {
   (item_id, terms) = (key.0, offer.terms)
   if offer.status is not :approved or tx.now < terms.opens { return }
 
-  if obstacle(db.catalog, item_id, terms, tx.now) is some(reason) {
+  if obstacle(db.catalog, item_id, offer, tx.now) is some(reason) {
     return db.replace_offer(key, Offer { ..offer, status: :lapsed(reason) })
   }
 
@@ -54,8 +53,9 @@ fn open(edit db: State, edit tx: Tx, key: OfferKey) {
   }
 }
 
-fn obstacle(catalog: Catalog, item_id: Int, terms: Terms, now: Moment) -> Text? {
-  latest = catalog.latest(item_id)
+fn obstacle(catalog: Catalog, item_id: Int, offer: Offer, now: Moment) -> Text? {
+  (latest, terms) = (catalog.latest(item_id), offer.terms)
+  if offer.is_called_off(catalog) { return "Its campaign was called off." }
   if catalog.is_retired(item_id) { return "The item was taken off the board." }
   if now >= terms.closes { return "Its closing time passed before it could open." }
   if latest.sale_at(now) is not none { return "Another offer on the item was still running." }

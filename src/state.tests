@@ -629,6 +629,7 @@ test "a campaign's sale has its discount and times, and is no new listing's" {
   new_listing.catalog.prices.put((1, 0), regular(today - 29, 100_000))
   for before in [
     new_listing,
+    due_entry(Campaign { ..due_promo, is_called_off: true }, 80_000),
     due_entry(Campaign { ..due_promo, opens: day(41) }, 80_000),
     due_entry(Campaign { ..due_promo, closes: day(42) }, 80_000),
   ] {
