@@ -38,6 +38,8 @@
 .row-title { --art-size: 2.1rem; display: flex; align-items: center; gap: 0.6rem; padding-block: 0.2rem; white-space: normal; overflow-wrap: anywhere }
 .row-title .art { border-radius: 0.5rem; background-image: none }
 
+.batch-bar { display: flex; flex-wrap: wrap; align-items: end; gap: 0.5rem }
+
 .flags { display: flex; flex-wrap: wrap; gap: 0.25rem }
 
 .price-tag { display: flex; flex-wrap: wrap; align-items: center; gap: 0 0.5rem; margin: 0.3rem 0 0 }

@@ -1,13 +1,68 @@
 // How a seller enters many items in a campaign at once.
 import calls
-import server/backend { Tx, User }
+import server/backend { Now, Tx, User }
 import server/private_rows { Private }
-import ../share/rupiah { TypedPrice }
+import ../share/goods { Kind }
+import ../share/rupiah { Rupiah, TypedPrice }
 import ../share/wib
-import ./access
+import ./access { ItemOffers }
+import ./catalog { Catalog }
 import ./drafting
-import ./offer { Offer }
+import ./offer { Offer, Phase, phase_of }
+import ./offer_views
 import ./state { State }
+
+// An item as the seller weighs it up for one campaign. `low` is its forecast 30-day low, and
+// `highest` the highest price that qualifies, if any does. `entry` is how its latest one stands.
+pub data Candidate {
+  item_id: Int,
+  name: Text,
+  kind: Kind,
+  low: Rupiah,
+  is_new_listing: Bool,
+  highest: Rupiah?,
+  entry: Phase?,
+}
+
+export query candidates(user: User, db: State, now: Now, campaign_id: Int) -> List<Candidate> {
+  access.check_may_enter(db, user)
+  item_ids = access.own_item_ids(db, user)
+  all_candidates(db.catalog, campaign_id, item_ids, access.offers_on_each(db, user, item_ids), now)
+}
+
+// This is given only the Catalog and the seller's own offers, so no other offer can affect it.
+fn all_candidates(
+  catalog: Catalog,
+  campaign_id: Int,
+  item_ids: [Int],
+  by_item: [ItemOffers],
+  now: Moment,
+) -> List<Candidate> {
+  campaign = catalog.campaign(campaign_id)
+  var found = List<Candidate>()
+  for i, item_id in item_ids {
+    if catalog.is_retired(item_id) { continue }
+    (item, visible) = (catalog.item(item_id), by_item[i])
+
+    // An offer's own price makes no difference to its low.
+    terms = campaign.terms_at(catalog.latest(item_id).regular)
+    low = offer_views.expected_sale(catalog, item_id, visible, terms, now).lowest_before
+    is_new_listing = campaign.has_as_new(catalog.listed_at(item_id))
+    found.push(Candidate {
+      item_id,
+      name: item.name,
+      kind: item.kind,
+      low,
+      is_new_listing,
+      highest: if is_new_listing { none } else { rupiah.reduced(low, campaign.least_discount) },
+      entry: visible
+        .last_where(((_, offer)) => offer.campaign_id == campaign_id)
+        .map(((key, offer)) => phase_of(catalog, key, offer, now)),
+    })
+  }
+
+  found
+}
 
 // The price is as it was typed, so that one that can't be read holds up only its own item.
 pub data TickedItem { item_id: Int, price: Text }

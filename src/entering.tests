@@ -319,3 +319,104 @@ test "a campaign that has opened can't be called off, even if the clock is set b
     expect drop_campaign(1) fails e and e.message.contains("once it has opened")
   })
 }
+
+// ## The screen for entering
+
+test "a seller fills in prices from one percentage, and is told which items were refused"
+    with scenarios, test_tabs {
+  play(() => {
+    owner = seller("sari")
+    for (name, price) in [
+      ("Kopi", 100_000), ("Teh", 99_999), ("Batik", 200_000), ("Beras", 60_000),
+    ] {
+      _ = list_item(owner, name, price)
+    }
+
+    _ = approved(owner, 4, terms(50_000, 68, 71))
+    _ = set_up(plan())
+    wait_past(april(10))
+    reprice(signed_in("sari"), 3, 400_000)
+    _ = list_item(signed_in("sari"), "Gula", 20_000)
+    wait_past(april(15))
+
+    sari = signed_in("sari")
+    tab = sari.open_tab("/shop")
+    tab.click("Enter Promo 5.5")
+    expect tab.texts(css("tbody td")).chunks(6).map(cells => cells[1..4].join(" | ")) == [
+      "Kopi | Rp 100.000 | Rp 80.000",
+      "Teh | Rp 99.999 | Rp 79.999",
+      "Batik | Rp 200.000 | Rp 160.000",
+      "Beras | Rp 60.000 | Rp 48.000",
+      "Gula | Rp 20.000 | None: new listing",
+    ]
+    tab.type("Percentage off each low", "25")
+    tab.click("Fill in the prices")
+    expect ["Kopi", "Teh", "Batik"].map(name => tab.value("Price for {name}"))
+      == ["75.000", "74.999", "150.000"]
+    for (name, price) in [("Teh", "80.000"), ("Gula", "10.000"), ("Beras", "30.000")] {
+      tab.type("Price for {name}", price)
+    }
+
+    tab.click("Tick all that match")
+    tab.click("Submit 5 for review")
+    expect tab.texts(css(".report :is(p, li)")) == [
+      "2 entries submitted for review. 3 not submitted:",
+      "Teh: Its forecast badge is 19%, and the campaign needs 20%.",
+      "Beras: That overlaps this item's offer from 7 May 2027, 00:00 WIB. Change the times of one, or cancel it.",
+      "Gula: The item would be a new listing, since it won't have been listed for 30 days when the campaign opens.",
+    ]
+    expect tab.texts(css("tbody .status")) == ["Awaiting review", "Awaiting review"]
+    expect sari.send(Server.offer_views.list())
+        .map(it => (it.proposal.item_id, it.proposal.terms.price))
+      == [(1, 75_000), (3, 150_000), (4, 50_000)]
+  })
+}
+
+test "the low counts an earlier approved offer, and only ticked items are entered, until the deadline"
+    with scenarios, test_tabs {
+  play(() => {
+    _ = approved(start_promo(others: ["Teh"]), 1, terms(90_000, 62, 64))
+    wait_past(april(28) - 1m)
+    sari = signed_in("sari")
+    tab = sari.open_tab("/shop/campaigns/1")
+    expect tab.texts(css("tbody td"))[1..4] == ["Kopi", "Rp 90.000", "Rp 72.000"]
+    tab.type("Percentage off each low", "20")
+    tab.click("Fill in the prices")
+    tab.click("Select Kopi")
+    tab.click("Submit 1 for review")
+    expect sari.send(Server.offer_views.list()).map(it => it.proposal.terms.price)
+      == [90_000, 72_000]
+
+    wait_past(april(28) + 10s)
+    expect tab.is_visible("The deadline has passed.")
+    expect sari.open_tab("/shop").count(css(".announcements")) == 0
+    expect joined("ani")
+      .open_tab("/shop/campaigns/1")
+      .is_visible("Only a seller can enter a campaign.")
+  })
+}
+
+test "every price field takes a price as it's written on a shelf" with scenarios, test_tabs {
+  typed = each("Rp. 150.000", "rp 150.000", "150.000,-", "150.000,50", "150,000")
+  play(() => {
+    sari = seller("sari")
+    (kopi, teh) = (list_item(sari, "Kopi", 300_000), list_item(sari, "Teh", 300_000))
+    _ = set_up(plan())
+    tab = sari.open_tab("/shop/items/{kopi}/new-offer")
+    tab.type("Offer price (Rp)", typed)
+    tab.click("Save draft")
+    tab.visit("/shop/campaigns/1")
+    tab.type("Price for Teh", typed)
+    tab.click("Select Teh")
+    tab.click("Submit 1 for review")
+    tab.visit("/shop/items/{teh}")
+    tab.type("Regular price (Rp)", typed)
+    tab.click("Record price")
+    if tab.is_visible("Record it") { tab.click("Record it") }
+
+    prices = sari.send(Server.offer_views.list()).map(it => it.proposal.terms.price)
+      + [on_board(teh).price]
+    expect prices
+      == if typed.ends_with("50") or typed == "150,000" { [300_000][..] } else { [150_000; 3][..] }
+  })
+}

@@ -9,6 +9,7 @@ import ./account
 import ./board { Filter }
 import ./campaigns
 import ./drafting
+import ./entering
 import ./listings
 import ./market
 import ./offer { Offer, OfferKey, Reason }
@@ -147,6 +148,7 @@ pub type Question =
   | name
   | watchlist
   | is_watching(id: Int)
+  | candidates(campaign_id: Int)
   | offers
   | review_desk
   | offers_on(id: Int)
@@ -183,6 +185,10 @@ pub fn no_answer_tells_a_secret(
     :watchlist => {
       find_same_watches(one, other, user)
       agree(one, other, db => watchlist.list(user, db, now))
+    }
+    :candidates(id) => {
+      find_same_offers_on_each(one, other, user, access.own_item_ids(one, user))
+      agree(one, other, db => entering.candidates(user, db, now, id))
     }
     :offers => {
       find_same_offers_on_each(one, other, user, access.overseen_item_ids(one, user))

@@ -5,6 +5,7 @@ import site
 import ./board_screen
 import ./campaign_screen
 import ./campaigns_screen
+import ./entry_screen
 import ./item_screen
 import ./layout { Layout }
 import ./account_screen

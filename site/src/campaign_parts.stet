@@ -11,19 +11,33 @@ pub fn times(campaign: Campaign) -> Text {
 }
 
 pub view Announcements(campaigns: List<ShownCampaign>) {
+  <Notices campaigns={campaigns}>
+    view about(shown) {
+      <a href="/campaigns/{shown.id}">{shown.campaign.name}</a>
+      <span>
+        "{if shown.stage is :running { "On now" } else { "Coming" }}: {promise(shown.campaign)}"
+      </span>
+      <small class="muted">{times(shown.campaign)}</small>
+    }
+  </Notices>
+}
+
+// The campaigns that a seller can enter.
+pub view Invitations(campaigns: List<ShownCampaign>) {
+  <Notices campaigns={campaigns}>
+    view about(shown) {
+      <a href="/shop/campaigns/{shown.id}">"Enter {shown.campaign.name}"</a>
+      <span>"{promise(shown.campaign)}, from {wib.date(shown.campaign.opens)}"</span>
+      <small class="muted">"Enter before {wib.date_time(shown.campaign.deadline)}"</small>
+    }
+  </Notices>
+}
+
+view Notices(campaigns: List<ShownCampaign>, about: view(ShownCampaign)) {
   if not campaigns.is_empty() {
     <ul class="announcements" aria-label="Campaigns">
       for shown in campaigns {
-        <li class="card">
-          <Icon name={icons.megaphone}/>
-          <div>
-            <a href="/campaigns/{shown.id}">{shown.campaign.name}</a>
-            <span>
-              "{if shown.stage is :running { "On now" } else { "Coming" }}: {promise(shown.campaign)}"
-            </span>
-            <small class="muted">{times(shown.campaign)}</small>
-          </div>
-        </li>
+        <li class="card"><Icon name={icons.megaphone}/><div>about(shown)</div></li>
       }
     </ul>
   }

@@ -2,9 +2,11 @@
 import icons { Icon }
 import widgets/tabs
 import ../../src/listings { OwnItem }
+import ../../src/market
 import ../../src/offer { Phase }
 import ../../src/offer_views { ShownOffer }
 import ../../src/shops { Shop }
+import ./campaign_parts { Invitations }
 import ./item_forms { NewItemDialog }
 import ./items_table { ItemsTable }
 import ./layout { Field, Layout }
@@ -19,9 +21,11 @@ view ShopScreen(edit show: Tab = :items) at "/shop" in Layout {
   live shop = await Server.shops.mine()
   live items = await Server.listings.list()
   live offers = await Server.offer_views.list()
+  live announced = await Server.market.announced()
 
   if @shop is some(shop) {
     <ShopHeader shop={shop}/>
+    <Invitations campaigns={@announced.filter(shown => shown.stage is :taking_entries)}/>
     <OfferCounts offers={@offers}/>
     <tabs.Tabs
       id="shop"
