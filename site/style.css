@@ -64,6 +64,10 @@
   white-space: nowrap;
 }
 
+/* This is above the link that covers a card. */
+.campaign-link { position: relative; display: flex; align-items: center; gap: 0.35rem; width: fit-content; font-size: 0.85rem; font-weight: 600; text-decoration: none }
+.campaign-link svg { flex: none }
+
 .steps { display: grid; gap: 1.25rem; align-content: start; margin: 0; padding-inline-start: 1.5rem }
 .steps li::marker { color: var(--primary-text); font-weight: 700 }
 .steps strong { display: block }

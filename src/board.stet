@@ -10,15 +10,17 @@ pub type Order = discount | ending | cheapest | dearest | newest
 
 pub type SearchText = Text where it.size <= 400, "Search for something shorter."
 
+// With a `campaign_id`, it finds just that campaign's running entries.
 pub data Filter {
   search: SearchText = "",
   category: Category? = none,
   order: Order = :discount,
   page: Int = 1,
+  campaign_id: Int? = none,
 }
 
-// An item as shoppers see it now. `price` is what they'd pay. `is_new_listing` is about its sale,
-// so it's false if there's none.
+// An item as shoppers see it now. `price` is what they'd pay. `is_new_listing` and `campaign_name`
+// are about its sale, so they're false and none if there isn't one.
 pub data Listing {
   key id: Int,
   name: Text,
@@ -28,6 +30,7 @@ pub data Listing {
   price: Int,
   sale: Sale?,
   is_new_listing: Bool,
+  campaign_name: Text?,
 }
 
 // Whether this has the price and the sale that its item's last entry gives for that moment. A badge
@@ -41,8 +44,13 @@ pub spec fn Listing.is_true_to(self, catalog: Catalog, now: Moment) -> Bool {
     @sale == sale
       and @price == sale.price
       and @is_new_listing == (sale.opened - first.at < 30 * 24h)
+      and if sale.campaign_id is some(id) {
+        @campaign_name == catalog.campaigns.row(id)?.name
+      } else {
+        @campaign_name is none
+      }
   } else {
-    @sale is none and @price == last.regular and not @is_new_listing
+    @sale is none and @price == last.regular and not @is_new_listing and @campaign_name is none
   }
 }
 
@@ -80,6 +88,11 @@ pub fn Listing.new(catalog: Catalog, id: Int, item: Item, now: Moment) -> Listin
     price: latest.price_at(now),
     sale,
     is_new_listing: sale is some(running) and running.is_on_new_listing(catalog.listed_at(id)),
+    campaign_name: if sale?.campaign_id is some(entered) {
+      catalog.campaigns.get(entered)?.name
+    } else {
+      none
+    },
   }
 }
 
@@ -120,14 +133,24 @@ const page_size = 24
 
 pub fn Board.new(catalog: Catalog, filter: Filter, now: Moment) -> Board {
   claim every card in result.cards { card.listing.is_true_to(catalog, now) }
+  claim every card in result.cards {
+    filter.campaign_id is none or card.listing.sale?.campaign_id == filter.campaign_id
+  }
 
   words = filter.search.words().list().map(word => text_search.fold(word))
   var found = List<Listing>()
   for row in catalog.items.all().reversed() {
     invariant every listing in found { listing.is_true_to(catalog, now) }
+    invariant every listing in found {
+      filter.campaign_id is none or listing.sale?.campaign_id == filter.campaign_id
+    }
 
     if row.value().retired is not none { continue }
     listing = Listing(catalog, row.key(), row.value(), now)
+    if filter.campaign_id is not none and listing.sale?.campaign_id != filter.campaign_id {
+      continue
+    }
+
     if listing.matches(filter.category, words) { found.push(listing) }
   }
 

@@ -1,10 +1,12 @@
 import tasks
 import test_tabs { css, open_tab }
-import server/scenarios { anonymous }
+import server/scenarios { anonymous, becomes_true }
 import ./account { joined, signed_in }
-import ./drafting { march }
+import ./drafting { march, seen_by }
+import ./entering { approved_entry, promo_terms, start_promo }
 import ./main { play }
 import ./people { invited }
+import ./review { approved }
 import ./sales { wait_past }
 import ./shops { seller }
 
@@ -161,5 +163,47 @@ test "a manager calls a campaign off, and it's no longer announced" with scenari
     tab.click("Call it off")
     expect tab.is_visible("Called off") and announced_names().is_empty()
     expect open_tab("/campaigns/1").is_visible("This campaign was called off.")
+  })
+}
+
+// Kopi is entered at 20% and Teh at 25%, and Gula has an ordinary offer at 50%. Beras's entry is in
+// another campaign, which opens a day later.
+fn stock_the_promo() {
+  sari = start_promo(others: ["Teh", "Gula", "Beras"])
+  (_, _) = (approved_entry(sari, 1, 80_000), approved_entry(sari, 2, 75_000))
+  _ = approved(sari, 3, promo_terms(50_000))
+  _ = approved_entry(sari, 4, 70_000, campaign_id: set_up(plan(name: "Other", opens: may(6))))
+}
+
+test "a campaign's page has just its running entries, and only those name it"
+    with scenarios, test_tabs {
+  play(() => {
+    stock_the_promo()
+    wait_past(may(5))
+    (tab, names) = (open_tab("/"), css(".item-card h2"))
+    expect tab.texts(names) == ["Gula", "Teh", "Kopi", "Beras"]
+    expect tab.texts(css(".item-card:has(.campaign-link) h2")) == ["Teh", "Kopi"]
+    tab.click("Teh")
+    tab.click("Promo 5.5")
+    expect tab.address() == "/campaigns/1" and tab.texts(names) == ["Teh", "Kopi"]
+    expect tab.texts(css(".discount")) == ["25% off", "20% off"]
+    tab.type("Sort by", "Highest price")
+    expect tab.texts(names) == ["Kopi", "Teh"]
+    tab.type("Search", "coffee")
+    expect becomes_true(1s, () => tab.texts(names) == ["Kopi"])
+    tab.close()
+
+    wait_past(may(6))
+    expect drop_campaign(1) fails e and e.message.contains("once it has opened")
+    sari = signed_in("sari")
+    sari.send(Server.sales.end(seen_by(sari, (2, 1))))
+    later = open_tab("/campaigns/1")
+    expect later.texts(names) == ["Kopi"]
+    later.visit("/")
+    expect later.texts(css(".campaign-link")) == ["Other", "Promo 5.5"]
+    later.close()
+
+    wait_past(may(8))
+    expect open_tab("/items/1").count(css(".campaign-link")) == 0
   })
 }

@@ -45,6 +45,9 @@ pub fn ItemPage.new(catalog: Catalog, id: Int, now: Moment) -> ItemPage {
 
 export query browse(_user: User?, db: State, now: Now, filter: Filter) -> Board by anyone {
   claim succeeds and every card in result.cards { card.listing.is_true_to(db.catalog, now) }
+  claim if succeeds and filter.campaign_id is some(id) {
+    every card in result.cards { card.listing.sale?.campaign_id == id }
+  }
 
   Board(db.catalog, filter, now)
 }

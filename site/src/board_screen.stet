@@ -1,7 +1,7 @@
 // The sale board, which anyone can browse. Its filters are kept in the address.
 import extra/data_table/pagination
 import ../../share/goods { Category }
-import ../../src/board { Filter, Order, SearchText }
+import ../../src/board { Board, Filter, Order, SearchText }
 import ../../src/market
 import ./campaign_parts { Announcements }
 import ./cards { CardGrid, ItemCard }
@@ -22,8 +22,6 @@ view BoardScreen(
 
   live announced = await Server.market.announced()
 
-  fn choose(choice: Category?) { (@category, @page) = (choice, 1) }
-
   <title>"Sale board · Harga Jujur"</title>
   <Banner title="Holiday prices, honestly marked">
     <p>
@@ -31,6 +29,29 @@ view BoardScreen(
     </p>
   </Banner>
   <Announcements campaigns={@announced}/>
+  <Browser
+    found={@found}
+    search={edit @search}
+    category={edit @category}
+    order={edit @order}
+    page={edit @page}
+  >
+    <p>"Nothing is on sale yet."</p>
+    <a href="/shop">"List the first item"</a>
+  </Browser>
+}
+
+// The search, the orders and the cards. `children` are for when there's nothing to search.
+pub view Browser(
+  found: Board,
+  edit search: SearchText,
+  edit category: Category?,
+  edit order: Order,
+  edit page: Int,
+  children: view(),
+) {
+  fn choose(choice: Category?) { (@category, @page) = (choice, 1) }
+
   <div id="filters" class="filters">
     <input
       type="search"
@@ -49,7 +70,7 @@ view BoardScreen(
   </div>
   <div class="row">
     <p class="muted tally" role="status">
-      "{@found.count.with_noun("item", "items")}, {@found.badge_count} discounted"
+      "{found.count.with_noun("item", "items")}, {found.badge_count} discounted"
     </p>
     <select class="end" aria-label="Sort by" value={edit @order} on.change={@page = 1}>
       for choice in Order.all key choice {
@@ -57,22 +78,19 @@ view BoardScreen(
       }
     </select>
   </div>
-  if @found.count > 0 {
+  if found.count > 0 {
     <CardGrid>
-      for card in @found.cards key card.listing.id { <ItemCard card={card}/> }
+      for card in found.cards key card.listing.id { <ItemCard card={card}/> }
     </CardGrid>
   } else if @search.is_blank() and @category is none {
-    <div class="empty">
-      <p>"Nothing is on sale yet."</p>
-      <a href="/shop">"List the first item"</a>
-    </div>
+    <div class="empty">children()</div>
   } else {
     <p class="empty">"Nothing matches. Try fewer words, or another category."</p>
   }
-  if @found.page_count > 1 {
+  if found.page_count > 1 {
     <pagination.Pagination
-      page={@found.page}
-      page_count={@found.page_count}
+      page={found.page}
+      page_count={found.page_count}
       on.change={
         @page = value
         Window.scroll_to("filters")

@@ -2,7 +2,7 @@
 import ../../share/wib
 import ../../src/board { Card }
 import ./item_art { ItemArt }
-import ./price_tag { PriceTag }
+import ./price_tag { CampaignLink, PriceTag }
 
 pub view CardGrid(children: view()) { <ul class="item-cards">children()</ul> }
 
@@ -16,6 +16,7 @@ pub view ItemCard(card: Card, children: view()) {
       <h2><a href="/items/{@listing.id}">{@listing.name}</a></h2>
       <small class="muted">"{@listing.shop} · {@listing.city}"</small>
       <PriceTag listing={@listing}/>
+      <CampaignLink listing={@listing}/>
       children()
       <footer>
         <small>

@@ -14,7 +14,7 @@ import ./item_art { ItemArt }
 import ./item_forms { RetireButton }
 import ./layout { Layout }
 import ./price_chart { PriceChart }
-import ./price_tag { PriceTag }
+import ./price_tag { CampaignLink, PriceTag }
 import ./watchlist_screen { WatchButton }
 
 view ItemScreen(id: Int) at "/items/{id}" in Layout {
@@ -45,6 +45,7 @@ pub view ItemHeader(listing: Listing, children: view()) {
       <h1>{listing.name}</h1>
       <p class="muted"><a href="/?search={listing.shop}">{listing.shop}</a>" · {listing.city}"</p>
       <PriceTag listing={listing}/>
+      <CampaignLink listing={listing}/>
       if listing.sale is some(sale) {
         <small class="muted">"Offer ends {wib.date_time(sale.closes)}"</small>
       } else {

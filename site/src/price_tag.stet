@@ -1,4 +1,5 @@
 // Every badge and crossed-out price on the site is drawn here.
+import icons { Icon }
 import ../../share/history { Sale }
 import ../../share/rupiah
 import ../../src/board { Listing }
@@ -13,6 +14,12 @@ pub view Badge(sale: Sale, is_new_listing: Bool) {
 // What a sale's `lowest_before` is called.
 pub fn low_label(is_new_listing: Bool) -> Str {
   if is_new_listing { "Lowest since listed" } else { "30-day low" }
+}
+
+pub view CampaignLink(listing: Listing) {
+  if listing.sale?.campaign_id is some(id) and listing.campaign_name is some(name) {
+    <a class="campaign-link" href="/campaigns/{id}"><Icon name={icons.megaphone}/>{name}</a>
+  }
 }
 
 // What's crossed out is the lowest price before the offer, and never the regular one, which the
