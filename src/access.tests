@@ -10,7 +10,7 @@ import ./entering { entered }
 import ./listings { list_item, reprice }
 import ./main { play }
 import ./people { invited }
-import ./review { approved, submission_by }
+import ./review { approval_by, approved, submission_by }
 import ./roles { Role }
 import ./sales { wait_past }
 import ./secrecy { guess_at_offers }
@@ -86,6 +86,10 @@ fn stock_shop(name: Str, owner: TestClient, manager: TestClient) {
 
   tea = list_item(owner, "Tea from {name}", 100_000)
   _ = entered(owner, tea, 50_000, campaign_id: set_up(plan(name: "Promo for {name}")))
+  key = submitted(owner, tea, terms(90_000, 5, 8))
+  expect manager.send(Server.review.approve_many([approval_by(manager, key).value])) == []
+  expect manager.send(Server.review.send_back_many([submission_by(manager, key).value], "No."))
+    == []
   drop_campaign(set_up(plan(name: "Dropped for {name}")))
 
   soon = Clock.now().round_down(1m) + 2m

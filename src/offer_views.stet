@@ -186,6 +186,11 @@ fn approved_terms(catalog: Catalog, visible: ItemOffers) -> List<Terms> {
     .map(((_, offer)) => offer.terms)
 }
 
+pub fn as_it_stands(db: State, user: User, key: OfferKey, offer: Offer, now: Moment) -> ShownOffer {
+  outlook = outlook_of(db.catalog, key.0, access.offers_on(db, user, key.0))
+  shown(db.catalog, access.standing(db, user), outlook, key, offer, now)
+}
+
 // Returns the offer that the user is deciding on, if they may, and if it's still as they saw it.
 pub fn to_decide(
   db: State,
@@ -204,8 +209,7 @@ pub fn to_decide(
 
   key = seen.value.key()
   offer = access.offer_to(action, db, user, key, now)
-  outlook = outlook_of(db.catalog, key.0, access.offers_on(db, user, key.0))
-  current = shown(db.catalog, access.standing(db, user), outlook, key, offer, now)
+  current = as_it_stands(db, user, key, offer, now)
   if action is :approve and current.missed_discount is some(needed) {
     fail calls.invalid(
       "Its forecast badge is {current.sale.badge()}%, and the campaign needs {needed}%."

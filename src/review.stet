@@ -22,7 +22,7 @@ pub data Approval { proposal: Proposal, details: Details }
 // If its opening time has passed, the offer opens straight away, and isn't backdated. This also
 // approves the new badge of an offer that has outgrown its approval.
 export mutation approve(user: User, edit db: State, edit tx: Tx, seen: Seen<Approval>) {
-  claim if succeeds { is_saved_as_seen(db, seen.value) }
+  claim if succeeds { is_saved_as_seen(db, seen.value) } else { identical(db, old db) }
 
   proposal = seen.value.proposal
   offer = to_decide(db, user, Seen.of(proposal), :approve, tx.now)
@@ -58,6 +58,8 @@ export mutation send_back(
   seen: Seen<Submission>,
   reason: Reason,
 ) {
+  claim if fails { identical(db, old db) }
+
   key = seen.value.offer_key
   offer = access.offer_to(:send_back, db, user, key, tx.now)
   seen.check_unchanged(Submission {
@@ -67,4 +69,73 @@ export mutation send_back(
   })
 
   db.replace_offer(key, Offer { ..offer, status: :sent_back(reason), approved_badge: none })
+}
+
+// ## Deciding many at once
+// Each of these takes what the screen showed of each offer when it was ticked. It makes the single
+// decision on each, earliest opening first, and returns those that were refused.
+
+pub data RefusedOffer { offer_key: OfferKey, reason: Text }
+
+export mutation approve_many(
+  user: User,
+  edit db: State,
+  edit tx: Tx,
+  ticked: List<Approval>,
+) -> List<RefusedOffer> {
+  access.check_is_manager(db, user)
+  var refused = List<RefusedOffer>()
+  for approval in ticked.sorted_by(it => (it.proposal.terms.opens, it.proposal.key())) {
+    approve(user, edit db, edit tx, Seen.of(approval)) catch calls.CallError(refusal) {
+      reason = if is_stale(refusal) {
+        what_changed(db, user, approval.proposal, tx.now)
+      } else {
+        refusal.message
+      }
+
+      refused.push(RefusedOffer { offer_key: approval.proposal.key(), reason })
+    }
+  }
+
+  refused
+}
+
+export mutation send_back_many(
+  user: User,
+  edit db: State,
+  edit tx: Tx,
+  ticked: List<Submission>,
+  reason: Reason,
+) -> List<RefusedOffer> {
+  access.check_is_manager(db, user)
+  var refused = List<RefusedOffer>()
+  for submission in ticked.sorted_by(it => (it.terms.opens, it.offer_key)) {
+    send_back(user, edit db, edit tx, Seen.of(submission), reason) catch calls.CallError(refusal) {
+      refused.push(RefusedOffer {
+        offer_key: submission.offer_key,
+        reason: if is_stale(refusal) { new_terms } else { refusal.message },
+      })
+    }
+  }
+
+  refused
+}
+
+fn is_stale(refusal: calls.CallError) -> Bool { refusal.code == "changed_elsewhere" }
+
+const new_terms = "Its terms or its status changed after it was ticked."
+
+fn what_changed(db: State, user: User, seen: Proposal, now: Moment) -> Text {
+  offer = access.readable(db, user, seen.key()) else panic("only a visible offer is compared")
+  current = offer_views.as_it_stands(db, user, seen.key(), offer, now)
+  (badge, seen_badge) = (current.sale.badge(), percent_off(seen.lowest_before, seen.terms.price))
+  if (current.proposal.terms, current.proposal.phase) != (seen.terms, seen.phase) {
+    new_terms
+  } else if badge != seen_badge {
+    "Its forecast badge is now {badge}%, and was {seen_badge}% when it was ticked."
+  } else if current.proposal != seen {
+    "The item's regular price or its 30-day low changed after it was ticked."
+  } else {
+    "The item's kind or description changed after it was ticked."
+  }
 }

@@ -7,6 +7,7 @@ import ../share/typed_terms { TypedTerms }
 import ./account { joined, signed_in }
 import ./campaigns { plan }
 import ./drafting { change_terms, drafted, march, seen_by, submitted, terms }
+import ./entering { TickedItem }
 import ./listings { list_item, reprice }
 import ./main { play }
 import ./offer_views { Proposal }
@@ -22,6 +23,11 @@ fn try_every_step(outsider: TestClient, guess: Proposal) {
   _ = outsider.post_call(Server.drafting.add(guess.item_id, typed))
   _ = outsider.post_call(Server.drafting.revise(guess.item_id, guess.number, Edit.of(typed, typed)))
   _ = outsider.post_call(Server.campaigns.add(plan()))
+  _ = outsider.post_call(Server.entering.enter(1, [
+    TickedItem { item_id: guess.item_id, price: "{guess.terms.price}" },
+  ]))
+  _ = outsider.post_call(Server.review.approve_many([approval_of(guess).value]))
+  _ = outsider.post_call(Server.review.send_back_many([submission_of(guess).value], "No."))
   for call in [
     Server.drafting.submit(seen),
     Server.drafting.cancel(seen),
