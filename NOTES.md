@@ -76,5 +76,5 @@ Campaigns:
 - The board announces coming and running campaigns, soonest opening first. A campaign's page lists just its running entries, and afterwards says that it has ended. A running entry's card and its item's page name the campaign, which makes no difference to the board's order.
 
 Deciding many at once:
-- A manager can narrow the desk to a campaign or a shop, and tick offers under To review or Upcoming: singly, all that match, or all that match and have no flag. Any warning in the Flags column counts. Changing the tab, the campaign or the shop clears the ticks.
+- A manager can narrow the desk to a campaign or a shop, and tick offers under To review or Upcoming: singly, all that match, or all that match and have no flag. Any warning in the list counts as a flag, and either button replaces the earlier ticks. Changing the tab, the campaign or the shop clears the ticks.
 - Ticked offers are judged as they would be singly, earliest opening first, against what the screen showed when each was ticked. So approving one can change a later one's forecast, which is then refused. Those that are refused are left alone, and listed with reasons.

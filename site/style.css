@@ -38,9 +38,25 @@
 .row-title { --art-size: 2.1rem; display: flex; align-items: center; gap: 0.6rem; padding-block: 0.2rem; white-space: normal; overflow-wrap: anywhere }
 .row-title .art { border-radius: 0.5rem; background-image: none }
 
-.batch-bar { display: flex; flex-wrap: wrap; align-items: end; gap: 0.5rem }
+.tick { display: flex; align-items: center; gap: 0.75rem }
+.tick > input { flex: none }
+.batch-bar {
+  position: sticky;
+  bottom: 0;
+  z-index: 2;
+  display: flex;
+  flex-wrap: wrap;
+  align-items: start;
+  gap: 0.5rem;
+  padding-block: 0.6rem;
+  border-top: 1px solid var(--border);
+  background: var(--background);
+}
+/* On a phone, the nav is at the bottom. */
+@media (max-width: 48rem) { .batch-bar { bottom: calc(var(--look-bars) - 3.25rem) } }
 
 .flags { display: flex; flex-wrap: wrap; gap: 0.25rem }
+.flags .badge { max-width: min(100%, 13rem); height: auto; white-space: normal }
 
 .price-tag { display: flex; flex-wrap: wrap; align-items: center; gap: 0 0.5rem; margin: 0.3rem 0 0 }
 .price-tag strong { font-size: 1.25em; font-weight: 700 }

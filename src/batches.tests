@@ -1,10 +1,11 @@
 // Deciding many offers at once.
 import calls { Seen }
 import tasks
+import test_tabs { css }
 import server/scenarios { TestClient }
 import ./account { joined, signed_in }
 import ./campaigns { plan, set_up }
-import ./drafting { change_terms, offer_for, seen_by, submitted, terms }
+import ./drafting { change_terms, fill_desk, offer_for, seen_by, submitted, terms }
 import ./entering { entered, entry_call, promo_terms, start_promo }
 import ./listings { change_details, list_item, reprice }
 import ./main { play }
@@ -173,5 +174,117 @@ test "deciding many at once leaves a shop's offers as deciding them singly leave
     })
 
     expect states[0] == states[1] and refused.size == refused_singly
+  })
+}
+
+// ## Through the page
+
+const report_lines = ".report :is(p, li)"
+
+test "of 200 ticked entries, the two that changed are listed, and the rest are approved"
+    with scenarios, test_tabs {
+  set_time_limit(5m)
+
+  // After three seconds the changes have reached the screen.
+  delay = each(0s, 3s)
+  play(() => {
+    sari = start_promo(others: List.filled_by(199, i => "Item {i + 2}"))
+    expect sari.send(entry_call(List.filled_by(200, i => (i + 1, 80_000)))) == []
+    tab = signed_in("admin").open_tab("/review")
+    tab.click("Tick all that match")
+    reprice(sari, 1, 100_001)
+    sari.send(Server.drafting.cancel(seen_by(sari, (2, 1))))
+    scenarios.wait(delay)
+    tab.click("Approve 200")
+    expect tab.texts(css(report_lines)) == [
+      "198 offers approved. 2 not approved:",
+      "Kopi (Toko sari): The item's regular price or its 30-day low changed after it was ticked.",
+      "Item 2 (Toko sari): There's no such offer, or its seller has withdrawn it.",
+    ]
+    expect phases(sari) == [Phase.waiting, :canceled][..] + List.filled(198, Phase.scheduled)
+  })
+}
+
+test "a manager narrows the desk to a shop, and sends its 500 offers back with one reason"
+    with scenarios, test_tabs {
+  set_time_limit(5m)
+  play(() => {
+    (sari, budi) = (seller("sari"), seller("budi"))
+    _ = fill_desk(sari, 50)
+    _ = submitted(budi, list_item(budi, "Rice", 100_000), terms(80_000, 5, 8))
+    tab = signed_in("admin").open_tab("/review")
+    tab.click("Tick all that match")
+    tab.type(css("select", showing: "All shops"), "Toko sari")
+    expect tab.count(css(".batch-bar")) == 0 and tab.is_visible("To review (500)")
+    tab.click("Tick all that match")
+    tab.click("Send back 500")
+    expect tab.is_visible("Tell the seller why, in up to 400 characters.")
+    tab.type("Reason for sending them back", "Too many.")
+    tab.click("Send back 500")
+    expect tab.texts(css(report_lines)) == ["500 offers sent back."]
+    expect sari.send(Server.offer_views.list())
+        .count(it => it.proposal.phase is :sent_back and it.note == "Too many.")
+      == 500
+    expect phases(budi) == [:waiting]
+  })
+}
+
+test "a manager narrows the desk to a campaign, reads the goods, and ticks those with no flag"
+    with scenarios, test_tabs {
+  play(() => {
+    sari = start_promo(others: ["Teh", "Gula", "Beras"])
+    change_details(sari, 1, :coffee, "Gayo beans, 250 g")
+    expect sari.send(entry_call([(1, 70_000), (2, 80_000), (3, 80_000)])) == []
+    _ = submitted(sari, 4, promo_terms(80_000))
+    reprice(sari, 2, 95_000)
+    tab = signed_in("admin").open_tab("/review")
+    tab.type("Campaign", "Promo 5.5 (5 May 2027)")
+    expect tab.texts(css("tbody td"))[..8] == [
+      "Kopi Coffee & tea Gayo beans, 250 g",
+      "Toko sari Promo 5.5",
+      "5 May 2027, 00:00 WIB to 8 May 2027, 00:00 WIB",
+      "Rp 100.000",
+      "Rp 100.000",
+      "Rp 70.000",
+      "30% off",
+      "Awaiting review",
+    ]
+    tab.click("Tick all that match")
+    expect tab.is_visible("Approve 3")
+    tab.click("Tick all with no flag")
+    tab.click("Tick Gula, offer 1 from Toko sari")
+    tab.click("Approve 1")
+    expect phases(sari) == [:scheduled, :waiting, :waiting, :waiting]
+
+    // A search narrows what's ticked too, and an approval can be taken back.
+    tab.type("Search", "gula")
+    scenarios.wait(2s)
+    tab.click("Tick all that match")
+    tab.click("Approve 1")
+    tab.click("Upcoming (2)")
+    tab.click("Tick Kopi, offer 1 from Toko sari")
+    tab.type("Reason for sending them back", "No.")
+    tab.click("Send back 1")
+    expect phases(sari) == [:sent_back, :waiting, :scheduled, :waiting]
+  })
+}
+
+test "an offer that leaves the screen and comes back is judged by what was ticked"
+    with scenarios, test_tabs {
+  play(() => {
+    sari = start_promo()
+    key = entered(sari, 1, 80_000)
+    tab = signed_in("admin").open_tab("/review")
+    tab.click("Tick Kopi, offer 1 from Toko sari")
+    change_terms(sari, key, promo_terms(70_000))
+    scenarios.wait(5s)
+    expect tab.is_visible("That includes 1 no longer in this list.")
+    change_details(sari, 1, :coffee, "Empty bag only")
+    change_terms(sari, key, promo_terms(80_000))
+    sari.send(Server.drafting.submit(seen_by(sari, key)))
+    scenarios.wait(5s)
+    tab.click("Approve 1")
+    expect tab.has_text(css(".report"), "kind or description changed")
+      and phases(sari) == [:waiting]
   })
 }

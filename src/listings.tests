@@ -112,7 +112,7 @@ test "a manager no longer sees the offers that retiring an item has canceled" wi
       (approved(sari, rice, terms(80_000, 2, 3)), approved(sari, rice, terms(70_000, 5, 8)))
     wait_past(march(3))
     signed_in(each("sari", "admin")).send(Server.listings.retire(rice))
-    expect manager.send(Server.review.list()).map(shown => shown.proposal.key()) == [ended]
+    expect manager.send(Server.review.list()).offers.map(shown => shown.proposal.key()) == [ended]
     expect offer_for(manager, upcoming) fails e and e.kind is :not_found
     expect offer_for(sari, upcoming).proposal.phase is :canceled
   })

@@ -4,15 +4,31 @@ import server/backend { Now, Tx, User }
 import ../share/forecast { Terms }
 import ../share/rupiah { percent_off }
 import ./access
+import ./catalog { Catalog }
 import ./listings { Details, details_of }
 import ./offer { Offer, OfferKey, Phase, Reason }
 import ./offer_views { Proposal, ShownOffer, to_decide }
 import ./row_rules
 import ./state { State }
 
-export query list(user: User, db: State, now: Now) -> List<ShownOffer> {
+// `details` has those of each item with an offer to decide on, by its id.
+pub data Desk { offers: List<ShownOffer>, details: Map<Int, Details> }
+
+export query list(user: User, db: State, now: Now) -> Desk {
   access.check_is_manager(db, user)
-  offer_views.list(user, db, now)
+  Desk(db.catalog, offer_views.list(user, db, now))
+}
+
+fn Desk.new(catalog: Catalog, take offers: List<ShownOffer>) -> Desk {
+  var details = Map<Int, Details>()
+  for offer in offers {
+    id = offer.proposal.item_id
+    if offer.proposal.phase is :waiting | :scheduled and not details.has(id) {
+      details[id] = details_of(catalog.item(id))
+    }
+  }
+
+  Desk { offers, details }
 }
 
 // All that a manager approves. The details aren't in the Proposal, since a list has one of those

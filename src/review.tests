@@ -177,8 +177,15 @@ test "a manager sees a raised price flagged, approves the offer, and later ends 
 
     dewi = invited("dewi", :manager).0
     tab = dewi.open_tab("/review")
-    expect tab.texts(css("tbody td"))[..5]
-      == ["Rice", "Toko sari", "2 Mar 2027", "Rp 80.000", "20% off"]
+    expect tab.texts(css("tbody td"))[..7] == [
+      "Rice Rice & staples",
+      "Toko sari",
+      "2 Mar 2027, 00:00 WIB to 8 Mar 2027, 00:00 WIB",
+      "Rp 160.000",
+      "Rp 100.000",
+      "Rp 80.000",
+      "20% off",
+    ]
     expect tab.texts(css(".flags .badge")) == ["Price raised", "Short history"]
     tab.click("Rice")
     expect tab.texts(css(".terms dd"))
@@ -328,9 +335,10 @@ test "searching a table of offers finds whatever a row says" with scenarios, tes
     _ = submitted(sari, rice, terms(80_000, each(5, 32), 35))
 
     // Day 32 is 1 April in WIB, and still March on this device.
-    tab = signed_in("admin").open_tab("/review")
+    (name, address) = each(("admin", "/review"), ("sari", "/shop?show=offers"))
+    tab = signed_in(name).open_tab(address)
     said = tab.texts(css("tbody td")).filter(cell => not cell.is_blank())
-    expect said.has("Awaiting review")
+    expect tab.texts(css("tbody .status")) == ["Awaiting review"]
     for words in said {
       tab.type("Search", words)
       scenarios.wait(2s)

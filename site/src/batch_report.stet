@@ -6,7 +6,7 @@ pub data Refused { name: Text, href: Href, reason: Text }
 pub data Report { summary: Text, heading: Text, refused: List<Refused> }
 
 pub view BatchReport(report: Report) {
-  <section
+  <div
     id="report"
     class="alert report"
     class.success={report.refused.is_empty()}
@@ -24,5 +24,5 @@ pub view BatchReport(report: Report) {
         }
       </ul>
     }
-  </section>
+  </div>
 }

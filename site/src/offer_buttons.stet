@@ -5,7 +5,7 @@ import widgets/dialog
 import widgets/toasts
 import ../../src/drafting
 import ../../src/listings { Details }
-import ../../src/offer_views { ShownOffer }
+import ../../src/offer_views { Proposal, ShownOffer }
 import ../../src/review { Approval, Submission }
 import ../../src/sales
 
@@ -24,11 +24,7 @@ pub view OfferButtons(offer: ShownOffer, details: Details) {
   var has_come_back = @drawn_at == router.segments()
   live decision = calls.deciding_on(offer.proposal)
   live approval = calls.deciding_on(Approval { proposal: offer.proposal, details })
-  live submission = calls.deciding_on(Submission {
-    offer_key: (offer.proposal.item_id, offer.proposal.number),
-    terms: offer.proposal.terms,
-    phase: offer.proposal.phase,
-  })
+  live submission = calls.deciding_on(submission_of(offer.proposal))
 
   task remember { @drawn_at = router.segments() }
 
@@ -104,6 +100,14 @@ pub view OfferButtons(offer: ShownOffer, details: Details) {
     >
       "End offer early"
     </button>
+  }
+}
+
+pub fn submission_of(proposal: Proposal) -> Submission {
+  Submission {
+    offer_key: (proposal.item_id, proposal.number),
+    terms: proposal.terms,
+    phase: proposal.phase,
   }
 }
 

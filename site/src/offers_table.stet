@@ -33,15 +33,7 @@ fn Row.new(offer: ShownOffer) -> Row {
   proposal = offer.proposal
   sale = if proposal.phase is :missed | :canceled { none } else { some(offer.sale) }
   (opens, badge) = (opening_time(offer), sale?.badge() else 0)
-  var flags: List<Text> = if sale is none {
-    []
-  } else {
-    offer.findings.map(finding => Text(finding.title()))
-  }
-
-  if growth(offer) is some(figures) { flags.insert(0, "Badge grew: {figures}") }
-  if shortfall(offer) is some(figures) { flags.insert(0, "Under the least discount: {figures}") }
-
+  flags: List<Text> = if sale is none { [] } else { flags_of(offer) }
   words: List<Text> = [
     wib.date(opens),
     rupiah.text(proposal.terms.price),
@@ -65,6 +57,19 @@ fn Row.new(offer: ShownOffer) -> Row {
     phase: proposal.phase,
     words: words.join(" "),
   }
+}
+
+pub fn flags_of(offer: ShownOffer) -> List<Text> {
+  var flags = offer.findings.map(finding => Text(finding.title()))
+  if growth(offer) is some(figures) { flags.insert(0, "Badge grew: {figures}") }
+  if shortfall(offer) is some(figures) { flags.insert(0, "Under the least discount: {figures}") }
+  flags
+}
+
+pub view Flags(flags: List<Text>) {
+  <span class="flags">
+    for flag in flags { <span class="badge warning">{flag}</span> }
+  </span>
 }
 
 // Both figures, if the offer's badge has grown since it was approved.
@@ -131,9 +136,7 @@ pub view OffersTable(
         } else {
           "None"
         }
-        "flags" => <span class="flags">
-          for flag in row.flags { <span class="badge warning">{flag}</span> }
-        </span>
+        "flags" => <Flags flags={row.flags}/>
         else => <PhaseLabel phase={row.phase}/>
       }
     }
