@@ -1,5 +1,5 @@
 import tasks
-import test_tabs { css }
+import test_tabs { css, role }
 import server/scenarios { TestClient, move_clock }
 import ../share/forecast { Terms }
 import ../share/typed_terms { TypedTerms }
@@ -342,7 +342,7 @@ test "a seller fills in prices from one percentage, and is told which items were
     sari = signed_in("sari")
     tab = sari.open_tab("/shop")
     tab.click("Enter Promo 5.5")
-    expect tab.texts(css("tbody td")).chunks(6).map(cells => cells[1..4].join(" | ")) == [
+    expect tab.texts(css("tbody td")).chunks(5).map(cells => cells[..3].join(" | ")) == [
       "Kopi | Rp 100.000 | Rp 80.000",
       "Teh | Rp 99.999 | Rp 79.999",
       "Batik | Rp 200.000 | Rp 160.000",
@@ -365,6 +365,7 @@ test "a seller fills in prices from one percentage, and is told which items were
       "Beras: That overlaps this item's offer from 7 May 2027, 00:00 WIB. Change the times of one, or cancel it.",
       "Gula: The item would be a new listing, since it won't have been listed for 30 days when the campaign opens.",
     ]
+    expect tab.is_visible("Submit 3 for review") and tab.is_checked(role(:checkbox, "Teh"))
     expect tab.texts(css("tbody .status")) == ["Awaiting review", "Awaiting review"]
     expect sari.send(Server.offer_views.list())
         .map(it => (it.proposal.item_id, it.proposal.terms.price))
@@ -379,10 +380,12 @@ test "the low counts an earlier approved offer, and only ticked items are entere
     wait_past(april(28) - 1m)
     sari = signed_in("sari")
     tab = sari.open_tab("/shop/campaigns/1")
-    expect tab.texts(css("tbody td"))[1..4] == ["Kopi", "Rp 90.000", "Rp 72.000"]
+    expect tab.texts(css("tbody td"))[..3] == ["Kopi", "Rp 90.000", "Rp 72.000"]
     tab.type("Percentage off each low", "20")
     tab.click("Fill in the prices")
-    tab.click("Select Kopi")
+    tab.click("Kopi")
+    tab.type("Search", "teh")  // A tick outlasts a search.
+    scenarios.wait(2s)
     tab.click("Submit 1 for review")
     expect sari.send(Server.offer_views.list()).map(it => it.proposal.terms.price)
       == [90_000, 72_000]
@@ -407,7 +410,7 @@ test "every price field takes a price as it's written on a shelf" with scenarios
     tab.click("Save draft")
     tab.visit("/shop/campaigns/1")
     tab.type("Price for Teh", typed)
-    tab.click("Select Teh")
+    tab.click("Teh")
     tab.click("Submit 1 for review")
     tab.visit("/shop/items/{teh}")
     tab.type("Regular price (Rp)", typed)

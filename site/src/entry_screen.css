@@ -1,3 +1,5 @@
 hgroup { overflow-wrap: anywhere }
-.fill { display: flex; flex-wrap: wrap; align-items: end; gap: 0.5rem }
-input { width: 9rem; text-align: end }
+fieldset { display: flex; flex-flow: row wrap; align-items: end; gap: 0.5rem; padding: 0; border: 0 }
+fieldset > * { align-self: end }
+[inputmode] { width: 9rem }
+.price { text-align: end }

@@ -11,7 +11,7 @@ import ../../src/offer { Phase }
 import ./batch_report { BatchReport, Refused, Report }
 import ./campaign_parts { promise, times }
 import ./item_art { ItemArt }
-import ./layout { Field, Layout }
+import ./layout { Layout }
 import ./offers_table { PhaseLabel }
 
 view EntryScreen(id: Int) at "/shop/campaigns/{id}" in Layout {
@@ -60,6 +60,8 @@ fn Row.new(item: Candidate) -> Row {
 type Percentage = Int where 1 <= it <= 99, "Enter a whole percentage from 1 to 99."
 
 view EntryTable(campaign_id: Int, candidates: List<Candidate>) {
+  // The table's own selection would be cleared by each search.
+  var ticks = Set<Int>()
   var prices = Map<Int, Text>()
   var report: Report? = none
   live columns = [
@@ -69,12 +71,8 @@ view EntryTable(campaign_id: Int, candidates: List<Candidate>) {
     data_table.column("price", "Your price (Rp)", has_data: false),
     data_table.column("entry", "Entry"),
   ]
-  live table = data_table.table(
-    candidates.map(item => Row(item)),
-    row => "{row.id}",
-    @columns,
-    selectable: true,
-  )
+  live table = data_table.table(candidates.map(item => Row(item)), row => "{row.id}", @columns)
+  live ticked = candidates.filter(item => @ticks.has(item.item_id))
 
   fn fill_in(percentage: Percentage) {
     for item in candidates {
@@ -84,13 +82,12 @@ view EntryTable(campaign_id: Int, candidates: List<Candidate>) {
   }
 
   fn submit() {
-    rows = @table.selected_rows()
-    if rows.is_empty() { fail calls.invalid("Tick the items to enter.") }
-    ticked = rows.map(row => TickedItem { item_id: row.id, price: @prices.get(row.id) else "" })
-    refused = await Server.entering.enter(campaign_id, ticked)
-    names = Map.of(rows, row => (row.id, row.name))
+    if @ticked.is_empty() { fail calls.invalid("Tick the items to enter.") }
+    names = Map.of(@ticked, item => (item.item_id, item.name))
+    typed = names.keys().map(item_id => TickedItem { item_id, price: @prices.get(item_id) else "" })
+    refused = await Server.entering.enter(campaign_id, typed)
     @report = Report {
-      summary: "{(rows.size - refused.size).with_noun("entry", "entries")} submitted for review.",
+      summary: "{(names.size - refused.size).with_noun("entry", "entries")} submitted for review.",
       heading: "{refused.size} not submitted:",
       refused: refused.map(item => Refused {
         name: names.get(item.item_id) else panic("only a ticked item is refused"),
@@ -99,22 +96,37 @@ view EntryTable(campaign_id: Int, candidates: List<Candidate>) {
       }),
     }
 
-    @table.clear_selection()
+    // These stay ticked, for another try.
+    @ticks = Set.of(refused.map(item => item.item_id))
     Window.scroll_to("report")
   }
 
   if @report is some(latest) { <BatchReport report={latest}/> }
-  <form class="fill" on.submit={fill_in(form)}>
-    <Field label="Percentage off each low" name="percentage" inputmode="numeric" required/>
-    <button>"Fill in the prices"</button>
+  <form on.submit={fill_in(form)}>
+    <fieldset name="percentage">
+      <label>
+        "Percentage off each low" <input name="percentage" inputmode="numeric" required/>
+      </label>
+      <button>"Fill in the prices"</button>
+    </fieldset>
   </form>
+  <div class="row">
+    <button class="small" on.click={for row in @table.matching_rows() { @ticks.add(row.id) }}>
+      "Tick all that match"
+    </button>
+    <button class="small ghost" on.click={@ticks = Set()}>"Untick all"</button>
+  </div>
   <DataTable table={@table} label="Items" empty="You haven't listed anything yet.">
-    view buttons() {
-      <button on.click={@table.select_all()}>"Tick all that match"</button>
-    }
     view cell(row, field) {
       match field {
-        "name" => <span class="row-title"><ItemArt kind={row.kind}/>{row.name}</span>
+        "name" => <label class="tick">
+          <input
+            type="checkbox"
+            checked={@ticks.has(row.id)}
+            on.change={if checked { @ticks.add(row.id) } else { _ = @ticks.swap_remove(row.id) }}
+          />
+          <span class="row-title"><ItemArt kind={row.kind}/>{row.name}</span>
+        </label>
         "low" => "{rupiah.text(row.low)}"
         "highest" => if row.highest is some(highest) {
           "{rupiah.text(highest)}"
@@ -122,6 +134,7 @@ view EntryTable(campaign_id: Int, candidates: List<Candidate>) {
           "None{if row.is_new_listing { ": new listing" } else { "" }}"
         }
         "price" => <input
+          class="price"
           aria-label="Price for {row.name}"
           inputmode="numeric"
           autocomplete="off"
@@ -133,8 +146,6 @@ view EntryTable(campaign_id: Int, candidates: List<Candidate>) {
     }
   </DataTable>
   <div class="batch-bar">
-    <button class="primary" on.click={await submit()}>
-      "Submit {@table.selected.size} for review"
-    </button>
+    <button class="primary" on.click={await submit()}>"Submit {@ticked.size} for review"</button>
   </div>
 }
