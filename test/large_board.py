@@ -19,6 +19,7 @@ PRICE_CHANGES = 1000
 OFFERS = 1000
 MOST_WAITING = 500
 BUSY_PRICE_CHANGES = 20_000
+BATCH = 250  # as the page sends them
 HIGHEST_PRICE = 100_000_000_000
 URL = f"http://127.0.0.1:{os.environ['PORT']}"
 ADMIN = {"email": "admin@example.com", "password": "a-long-password"}
@@ -155,6 +156,46 @@ def check_that_prices_dont_slow_offers():
     assert all(after[name] < 5 * before[name] for name in before)
 
 
+def decide_in_batches(export, ticked, **arguments):
+    batches = [ticked[i:i + BATCH] for i in range(0, len(ticked), BATCH)]
+    return [refusal for batch in batches for refusal in timed(export, browser=manager, ticked=batch, **arguments)]
+
+
+def tick_all():
+    desk = timed("review/list", browser=manager)
+    details = dict(desk["details"])
+    waiting = [offer["proposal"] for offer in desk["offers"] if offer["proposal"]["phase"] == "waiting"]
+    return [{"proposal": seen, "details": details[seen["item_id"]]} for seen in waiting]
+
+
+def decide_the_busy_items_offers():
+    ticked = tick_all()
+    assert len(ticked) == BATCH
+    refused = {tuple(refusal["offer_key"]) for refusal in decide_in_batches("review/approve_many", ticked)}
+    left = [submission(it["proposal"]) for it in tick_all()]
+    assert refused == {tuple(it["offer_key"]) for it in left}
+    assert decide_in_batches("review/send_back_many", left, reason="No.") == []
+
+
+def run_campaign():
+    """Every item is entered with one press, and the oldest 500 fill the desk."""
+    opens = datetime.now(timezone(timedelta(hours=7))) + timedelta(days=40)
+    start, end = (f"{opens + timedelta(days=n):%Y-%m-%dT%H:%M}" for n in (0, 30))
+    plan = {"name": "é" * 60, "deadline": start, "opens": start, "closes": end, "least_discount": 90}
+    campaign_id = call("campaigns/add", manager, plan=plan)
+    candidates = timed("entering/candidates", campaign_id=campaign_id)
+    ticked = [{"item_id": item["item_id"], "price": str(item["highest"])} for item in candidates]
+    refused = timed("entering/enter", campaign_id=campaign_id, ticked=ticked)
+    assert [refusal["item_id"] for refusal in refused] == list(range(MOST_WAITING + 1, ITEMS + 2))
+
+    ticked = tick_all()
+    assert len(ticked) == MOST_WAITING and decide_in_batches("review/approve_many", ticked) == []
+    approved = [submission({**it["proposal"], "phase": "scheduled"}) for it in ticked]
+    assert decide_in_batches("review/send_back_many", approved, reason="é" * 400) == []
+    assert timed("market/browse", filter={"campaign_id": campaign_id})["count"] == 0
+    timed("campaigns/call_off", browser=manager, id=campaign_id)
+
+
 with tempfile.TemporaryDirectory() as folder:
     log = Path(folder, "log")
     settings = {**os.environ, "DATA": f"{folder}/data", "SMTP": "log"}
@@ -165,6 +206,8 @@ with tempfile.TemporaryDirectory() as folder:
         open_shop(log)
         fill_and_read()
         check_that_prices_dont_slow_offers()
+        decide_the_busy_items_offers()
+        run_campaign()
     finally:
         server.terminate()
         server.wait()
