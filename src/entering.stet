@@ -86,7 +86,12 @@ export mutation enter(
 
   // Counting goes through all of the shop's offers, so it's only done once.
   var waiting = drafting.count_waiting(db, user, tx.now), refused = List<RefusedItem>()
+  var judged = Set<Int>()
   for item in ticked.sorted_by(it => it.item_id) {
+    // Otherwise one call could hold up every other change, by repeating an item with a long
+    // history.
+    if judged.has(item.item_id) { fail calls.invalid("An item can only be ticked once.") }
+    judged.add(item.item_id)
     enter_one(user, edit db, campaign_id, item, waiting, tx.now) catch refusal {
       refused.push(RefusedItem { item_id: item.item_id, reason: refusal.message })
       continue

@@ -63,7 +63,7 @@ test "each item is judged by itself, and nothing is saved for one that's refused
     sari.send(Server.listings.retire(5))
     typed = [
       (7, "5"), (6, "5"), (5, "5"), (4, "150,000"), (3, "100.000"), (2, "80.001"),
-      (1, "Rp. 80.000,-"), (1, "5"),
+      (1, "Rp. 80.000,-"),
     ]
     refused = sari.send(Server.entering.enter(1, typed.map(((item_id, price)) => TickedItem {
       item_id,
@@ -71,7 +71,6 @@ test "each item is judged by itself, and nothing is saved for one that's refused
     })))
 
     expect refused.map(it => "{it.item_id}: {it.reason}") == [
-      "1: That overlaps this item's offer from 5 May 2027, 00:00 WIB. Change the times of one, or cancel it.",
       "2: Its forecast badge is 19%, and the campaign needs 20%.",
       "3: The offer has to be below the regular price, Rp 100.000.",
       "4: Its price must be whole rupiah, such as 150.000.",
@@ -79,6 +78,7 @@ test "each item is judged by itself, and nothing is saved for one that's refused
       "6: That isn't your item.",
       "7: There's no such item.",
     ]
+    expect sari.send(entry_call([(2, 5), (3, 5), (3, 6)])) fails e and e.message.contains("once")
     expect sari.send(Server.offer_views.list())
         .map(it => (it.proposal.key(), it.proposal.terms, it.proposal.phase))
       == [((1, 1), promo_terms(80_000).terms(), :waiting)]
