@@ -276,6 +276,7 @@ pub spec fn has_right_to(action: Action, db: State, user: User, key: OfferKey) -
 pub fn offer_to(action: Action, db: State, user: User, key: OfferKey, now: Moment) -> Offer {
   claim if succeeds { is_ready_to(action, db, key, result, now) }
   claim if succeeds { has_right_to(action, db, user, key) }
+  claim if succeeds { suits(action, phase_of(db.catalog, key, result, now)) }
   claim if succeeds and action is :revise | :submit { not result.is_past_deadline(db.catalog, now) }
 
   found = offer(db, user, key)

@@ -203,6 +203,10 @@ pub spec fn Catalog.adds_entry_to(
 
 pub inline fn Catalog.record(edit self, item_id: Int, now: Moment, regular: Rupiah, sale: Sale?) {
   claim if succeeds { @adds_entry_to(old self, item_id, now, sale) }
+  claim every key: (Int, Int) {
+    (old self).prices.row(key) is none or @prices.row(key) == (old self).prices.row(key)
+  }
+
   claim if (old self).is_in_order() and @items.row(item_id) is not none { @is_in_order() }
 
   place = @prices.count_under(item_id)

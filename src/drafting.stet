@@ -124,7 +124,7 @@ pub fn check_times(article: Str, noun: Str, opens: Moment, closes: Moment, now: 
 
 // What a campaign asks of its entries.
 fn check_qualifies(db: State, user: User, item_id: Int, offer: Offer, now: Moment) {
-  campaign = offer.campaign(db.catalog) else return
+  campaign = db.catalog.campaign(offer.campaign_id else return)
   if offer.terms != campaign.terms_at(offer.terms.price) {
     fail calls.invalid("An entry has its campaign's times, so only its price can be changed.")
   }

@@ -8,9 +8,11 @@ import ../share/wib
 import ./access { ItemOffers }
 import ./catalog { Catalog }
 import ./drafting
-import ./offer { Offer, Phase, phase_of }
+import ./offer { Offer, OfferKey, Phase, phase_of }
 import ./offer_views
+import ./row_rules
 import ./state { State }
+import ./validity
 
 // An item as the seller weighs it up for one campaign. `low` is its forecast 30-day low, and
 // `highest` the highest price that qualifies, if any does. `entry` is how its latest one stands.
@@ -77,6 +79,8 @@ export mutation enter(
   campaign_id: Int,
   ticked: List<TickedItem>,
 ) -> List<RefusedItem> {
+  claim only_adds_entries(old db, db, user, campaign_id)
+
   access.check_may_enter(db, user)
   campaign = db.catalog.campaign(campaign_id)
   if campaign.is_called_off { fail calls.invalid("This campaign was called off.") }
@@ -88,6 +92,8 @@ export mutation enter(
   var waiting = drafting.count_waiting(db, user, tx.now), refused = List<RefusedItem>()
   var judged = Set<Int>()
   for item in ticked.sorted_by(it => it.item_id) {
+    invariant only_adds_entries(old db, db, user, campaign_id)
+
     // Otherwise one call could hold up every other change, by repeating an item with a long
     // history.
     if judged.has(item.item_id) { fail calls.invalid("An item can only be ticked once.") }
@@ -111,7 +117,7 @@ pub fn enter_one(
   waiting: Int,
   now: Moment,
 ) {
-  claim if fails { identical(db, old db) }
+  claim if fails { identical(db, old db) } else { only_adds_entries(old db, db, user, campaign_id) }
 
   _ = access.own_item(db, user, item.item_id)
   price = TypedPrice.read(item.price)
@@ -120,4 +126,18 @@ pub fn enter_one(
   entry = Offer { terms, status: :submitted, campaign_id }
   drafting.check_submission(db, user, item.item_id, entry, waiting, now)
   db.offers.insert((item.item_id, db.offers.count_under(item.item_id) + 1), Private(user.id, entry))
+}
+
+// Whether all that has changed is that the user's items have new entries, awaiting review.
+spec fn only_adds_entries(before: State, after: State, user: User, campaign_id: Int) -> Bool {
+  identical(after, State { ..before, offers: after.offers }) and every key: OfferKey {
+    identical(after.offers.row(key), before.offers.row(key))
+      or (before.offers.row(key) is none
+        and after.offers.row(key)?.owner == user.id
+        and before.catalog.items.row(key.0)?.seller_id == user.id
+        and row_rules.inside(after.offers.row(key)) is some(entry)
+        and entry.status is :submitted
+        and entry.campaign_id == campaign_id
+        and validity.fits_its_campaign(before.catalog, key.0, entry))
+  }
 }

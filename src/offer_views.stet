@@ -4,7 +4,7 @@ import server/backend { Now, User }
 import ../share/findings { Finding }
 import ../share/forecast { Forecast, Terms }
 import ../share/history { Entry, Sale }
-import ../share/rupiah { Rupiah }
+import ../share/rupiah { Rupiah, percent_off }
 import ./access { Action, ItemOffers, Standing }
 import ./board { Listing }
 import ./catalog { Catalog }
@@ -104,6 +104,12 @@ fn shown(
   offer: Offer,
   now: Moment,
 ) -> ShownOffer {
+  claim if succeeds
+      and phase_of(catalog, key, offer, now) is :waiting | :scheduled
+      and result.missed_discount is none {
+    meets_least_discount(catalog, offer, result.proposal)
+  }
+
   (item_id, number) = key
   Forecast { entries, regular, sale } =
     forecast_of(outlook, offer, market.as_of(catalog, item_id, now))
@@ -143,6 +149,12 @@ fn shown(
   }
 }
 
+spec fn meets_least_discount(catalog: Catalog, offer: Offer, proposal: Proposal) -> Bool {
+  id = offer.campaign_id else return true
+  campaign = catalog.campaigns.row(id) else return true
+  percent_off(proposal.lowest_before, offer.terms.price) >= campaign.least_discount
+}
+
 fn campaign_of(catalog: Catalog, offer: Offer, now: Moment) -> ShownCampaign? {
   ShownCampaign(try offer.campaign_id, try offer.campaign(catalog), now)
 }
@@ -163,6 +175,8 @@ fn outlook_of(catalog: Catalog, item_id: Int, visible: ItemOffers) -> Outlook {
 }
 
 fn forecast_of(outlook: Outlook, offer: Offer, as_of: Moment) -> Forecast {
+  claim offer.status is :opened(_) or result.sale.price == offer.terms.price
+
   :opened(sale) = offer.status else return outlook.forecast(offer.terms, as_of)
   entries = outlook.leading_up_to(sale.opened)
   opening = entries.first_where(entry => entry.sale?.opened == sale.opened)
@@ -205,6 +219,7 @@ pub fn to_decide(
 
   claim if succeeds { access.has_right_to(action, db, user, seen.value.key()) }
   claim if succeeds { result.terms == seen.value.terms }
+  claim if succeeds and action is :approve { meets_least_discount(db.catalog, result, seen.value) }
   claim if succeeds and action is :submit { not result.is_past_deadline(db.catalog, now) }
 
   key = seen.value.key()

@@ -58,6 +58,7 @@ spec fn is_saved_as_seen(db: State, seen: Approval) -> Bool {
   offer.status is :approved
     and offer.terms == proposal.terms
     and offer.approved_badge == percent_off(proposal.lowest_before, proposal.terms.price)
+    and (offer.approved_badge else 0) >= (offer.campaign(db.catalog)?.least_discount else 0)
     and item.kind == details.kind
     and item.description == details.description
 }
@@ -99,9 +100,13 @@ export mutation approve_many(
   edit tx: Tx,
   ticked: List<Approval>,
 ) -> List<RefusedOffer> {
+  claim approves_only(ticked, old db, db)
+
   access.check_is_manager(db, user)
   var refused = List<RefusedOffer>()
   for approval in ticked.sorted_by(it => (it.proposal.terms.opens, it.proposal.key())) {
+    invariant approves_only(ticked, old db, db) and keeps_sales_and_campaigns(old db, db)
+
     approve(user, edit db, edit tx, Seen.of(approval)) catch calls.CallError(refusal) {
       reason = if is_stale(refusal) {
         what_changed(db, user, approval.proposal, tx.now)
@@ -116,6 +121,14 @@ export mutation approve_many(
   refused
 }
 
+spec fn approves_only(ticked: [Approval], before: State, after: State) -> Bool {
+  identical(after, State { ..before, offers: after.offers }) and every key: OfferKey {
+    identical(after.offers.row(key), before.offers.row(key)) or any seen in ticked {
+      (seen.proposal.item_id, seen.proposal.number) == key and is_saved_as_seen(after, seen)
+    }
+  }
+}
+
 export mutation send_back_many(
   user: User,
   edit db: State,
@@ -123,9 +136,13 @@ export mutation send_back_many(
   ticked: List<Submission>,
   reason: Reason,
 ) -> List<RefusedOffer> {
+  claim sends_back_only(ticked, reason, old db, db)
+
   access.check_is_manager(db, user)
   var refused = List<RefusedOffer>()
   for submission in ticked.sorted_by(it => (it.terms.opens, it.offer_key)) {
+    invariant sends_back_only(ticked, reason, old db, db) and keeps_sales_and_campaigns(old db, db)
+
     send_back(user, edit db, edit tx, Seen.of(submission), reason) catch calls.CallError(refusal) {
       refused.push(RefusedOffer {
         offer_key: submission.offer_key,
@@ -135,6 +152,26 @@ export mutation send_back_many(
   }
 
   refused
+}
+
+spec fn sends_back_only(ticked: [Submission], reason: Reason, before: State, after: State) -> Bool {
+  identical(after, State { ..before, offers: after.offers }) and every key: OfferKey {
+    identical(after.offers.row(key), before.offers.row(key))
+      or (row_rules.inside(after.offers.row(key)) is some(offer)
+        and offer.status == :sent_back(reason)
+        and any seen in ticked { seen.offer_key == key and seen.terms == offer.terms })
+  }
+}
+
+// Why the rows stay valid: no decision touches an offer's sale, its terms or its campaign.
+spec fn keeps_sales_and_campaigns(before: State, after: State) -> Bool {
+  every key: OfferKey {
+    row_rules.sale_in(after.offers.row(key)) == row_rules.sale_in(before.offers.row(key))
+      and row_rules.inside(after.offers.row(key))?.terms
+        == row_rules.inside(before.offers.row(key))?.terms
+      and row_rules.inside(after.offers.row(key))?.campaign_id
+        == row_rules.inside(before.offers.row(key))?.campaign_id
+  }
 }
 
 fn is_stale(refusal: calls.CallError) -> Bool { refusal.code == "changed_elsewhere" }

@@ -9,7 +9,7 @@ import ./account
 import ./board { Filter }
 import ./campaigns
 import ./drafting
-import ./entering
+import ./entering { TickedItem }
 import ./listings
 import ./market
 import ./offer { Offer, OfferKey, Reason }
@@ -36,6 +36,9 @@ pub type Step =
   | approve(seen: Seen<Approval>)
   | send_back(seen: Seen<Submission>, reason: Reason)
   | end(seen: Seen<Proposal>)
+  | enter(campaign_id: Int, item: TickedItem, waiting: Int)  // one of the items that were ticked
+  | approve_many(ticked: List<Approval>)
+  | send_back_many(ticked: List<Submission>, reason: Reason)
 
 fn take_step(user: User, edit db: State, edit tx: Tx, step: Step) {
   match step {
@@ -46,6 +49,10 @@ fn take_step(user: User, edit db: State, edit tx: Tx, step: Step) {
     :approve(seen) => review.approve(user, edit db, edit tx, seen)
     :send_back(seen, reason) => review.send_back(user, edit db, edit tx, seen, reason)
     :end(seen) => sales.end(user, edit db, edit tx, seen)
+    :enter(id, item, waiting) => entering.enter_one(user, edit db, id, item, waiting, tx.now)
+    :approve_many(ticked) => _ = review.approve_many(user, edit db, edit tx, ticked)
+    :send_back_many(ticked, reason) =>
+      _ = review.send_back_many(user, edit db, edit tx, ticked, reason)
   }
 }
 
@@ -209,10 +216,14 @@ pub fn no_answer_tells_a_secret(
   }
 }
 
-// Whether the step is on an offer that the user can't see, or would draft one on another's item.
+// Whether the step is on an offer that the user can't see, or would make one on another's item.
+// Deciding many at once is prying for anyone but a manager.
 pub spec fn is_prying(db: State, user: User, step: Step) -> Bool {
   match step {
     :draft(item_id, _) => db.catalog.items.row(item_id)?.seller_id != user.id
+    :enter(_, item, _) => db.catalog.items.row(item.item_id)?.seller_id != user.id
+    :approve_many(_) | :send_back_many(_, _) =>
+      user.role == 0 or db.catalog.shops.row(user.id) is not none
     :revise(key, _) => known_offer(db, user, key) is none
     :approve(seen) =>
       known_offer(db, user, (seen.value.proposal.item_id, seen.value.proposal.number)) is none
@@ -235,6 +246,11 @@ pub fn no_refusal_tells_a_secret(
 
   first = outcome(() => take_step(user, edit one, edit tx, step))
   second = outcome(() => take_step(user, edit other, edit tx, step))
+
+  // The search is too long unless these are taken one at a time.
+  prove if step is :enter(_, _, _) { first is :refused(_) and identical(first, second) }
+  prove if step is :approve_many(_) { first is :refused(_) and identical(first, second) }
+  prove if step is :send_back_many(_, _) { first is :refused(_) and identical(first, second) }
   proof_only(first is :refused(_) and identical(first, second))
 }
 

@@ -303,6 +303,7 @@ pub State is saved_state.Stored {
     // These proofs rest on the invariants. Only a test that breaks a rule on purpose skips them.
     if not tx.skips_proof {
       proved require if is_valid(before) { same_goods }
+      proved require if is_valid(before) { worthy }
       proved require if is_valid(before) { enders }
       proved require if is_valid(before) { in_offer }
       proved require if is_valid(before) { in_history }
@@ -326,7 +327,15 @@ pub State is saved_state.Stored {
     sales = is_under_way or validity.check_sales(after)
     checks.guard_rule("a running offer has its item's latest sale", sales)
 
-    proved require if is_valid(before) and checks.have_passed() and owners and in_order and sales {
+    entries = is_under_way or validity.check_entries(after)
+    checks.guard_rule("an entry has its campaign's times, and is no new listing's", entries)
+
+    proved require if is_valid(before)
+        and checks.have_passed()
+        and owners
+        and in_order
+        and sales
+        and entries {
       is_valid(after)
     }
   }

@@ -2,12 +2,12 @@
 // guards this, and proves that every change and every start keeps it.
 import ../share/history { Entry, Sale }
 import ./catalog { Catalog }
-import ./offer { OfferKey }
-import ./row_rules { sale_in }
+import ./offer { Offer, OfferKey }
+import ./row_rules { inside, sale_in }
 import ./state { State }
 
 pub spec fn is_valid(db: State) -> Bool {
-  owners_are_sellers(db) and db.catalog.is_in_order() and sales_agree(db)
+  owners_are_sellers(db) and db.catalog.is_in_order() and sales_agree(db) and entries_fit(db)
 }
 
 pub proof fn new_state_is_valid() { claim is_valid(State {}) }
@@ -40,6 +40,22 @@ spec fn sales_agree(db: State) -> Bool {
       }
     }
   }
+}
+
+// An entry has its campaign's times, and its item was listed thirty days before that opens.
+spec fn entries_fit(db: State) -> Bool {
+  every key: OfferKey {
+    if inside(db.offers.row(key)) is some(offer) { fits_its_campaign(db.catalog, key.0, offer) }
+  }
+}
+
+pub spec fn fits_its_campaign(catalog: Catalog, item_id: Int, offer: Offer) -> Bool {
+  id = offer.campaign_id else return true
+  campaign = catalog.campaigns.row(id) else return false
+  first = catalog.prices.row((item_id, 0)) else return false
+  offer.terms.opens == campaign.opens
+    and offer.terms.closes == campaign.closes
+    and campaign.opens - first.at >= 30 * 24h
 }
 
 // ## Why each kind of change keeps the sales in agreement
@@ -128,4 +144,16 @@ pub fn check_sales(db: State) -> Bool {
   }
 
   true
+}
+
+pub fn check_entries(db: State) -> Bool {
+  claim if result { entries_fit(db) }
+
+  db.offers.all().keys().all(key => {
+    offer = inside(db.offers.get(key)) else return true
+    id = offer.campaign_id else return true
+    campaign = db.catalog.campaigns.get(id) else return false
+    first = db.catalog.prices.get((key.0, 0)) else return false
+    offer.terms == campaign.terms_at(offer.terms.price) and not campaign.has_as_new(first.at)
+  })
 }

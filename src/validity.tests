@@ -1,8 +1,8 @@
 import server/private_rows { Private }
+import ../share/campaign { Campaign }
 import ../share/forecast { three_days_from }
 import ../share/history { Sale, day, regular }
 import ./catalog { Item }
-import ./offer { Offer }
 
 const rice = Item { seller_id: "ann", name: "Rice", kind: :staples }
 
@@ -46,4 +46,25 @@ test "a running offer has to be its item's only one, and have its latest sale" {
   expect not sales_pass(none, [running])
   expect not sales_pass(running, [running, running])
   expect not sales_pass(running, [Sale { ..running, lowest_before: 200_000 }])
+}
+
+test "an entry has to have its campaign's times, on an item that isn't new by then" {
+  promo = Campaign {
+    name: "Promo",
+    deadline: day(35),
+    opens: day(40),
+    closes: day(43),
+    least_discount: 20,
+  }
+
+  (listed, opening_day, campaign_id) = (each(10, 11), each(40, 41), each(1, 2))
+  var db = State {}
+  db.catalog.campaigns.insert(1, promo)
+  db.catalog.record(1, day(listed), 100_000, none)
+  db.offers.insert((1, 1), Private("ann", Offer {
+    terms: three_days_from(opening_day, 5),
+    campaign_id,
+  }))
+
+  expect check_entries(db) == ((listed, opening_day, campaign_id) == (10, 40, 1))
 }
