@@ -2,6 +2,8 @@
 import server/scenarios { TestClient, anonymous, kill, start }
 import ./account { joined, signed_in }
 import ./board { Filter }
+import ./campaigns { drop_campaign, set_up }
+import ./entering { approved_entry, entry_call }
 import ./drafting { march, offer_for, seen_by, terms }
 import ./listings { list_item, reprice }
 import ./offer { OfferKey }
@@ -44,6 +46,8 @@ type Move =
   | set_price(Price)
   | get_approval(price: Price, delay: Span, length: Span)
   | get_early_approval(price: Price)
+  | enter_campaign(price: Price)
+  | call_off_newest
   | cancel_newest
   | end_sale
   | wait(Span)
@@ -51,8 +55,15 @@ type Move =
 
 type Moves = List<Move> where it.size <= 12
 
-// Until it opens, its `badge` is the one that the manager saw.
-data Plan { key: OfferKey, price: Int, opening_day: Int, closing_day: Int, badge: Int }
+// Until it opens, its `badge` is the one that the manager saw. Each campaign is for 20% or more.
+data Plan {
+  key: OfferKey,
+  price: Int,
+  opening_day: Int,
+  closing_day: Int,
+  badge: Int,
+  campaign_id: Int? = none,
+}
 
 // A model of one item, written from SPEC.md and NOTES.md. It shares no code with the server.
 // `seen` has each price that a shopper saw, with its day. An offer that has gone back for review
@@ -60,6 +71,7 @@ data Plan { key: OfferKey, price: Int, opening_day: Int, closing_day: Int, badge
 data Diary {
   today: Int = 1,
   regular: Int = 100_000,
+  campaign_count: Int = 0,
   upcoming: List<Plan> = [],
   running: Plan? = none,
   seen: List<(Int, Int)> = [(1, 100_000)],
@@ -78,6 +90,7 @@ fn Diary.next_day(edit self) {
     if plan.opening_day != today or plan.price >= @regular { continue }
     low = @seen.filter(it => it.0 >= today - 30).map(it => it.1).min() else panic("it's listed")
     badge = List.filled_by(100, i => i + 1).count(n => n * low <= (low - plan.price) * 100)
+    if plan.campaign_id is not none and badge < 20 { continue }
     if badge > plan.badge { returned.push(plan) } else { @running = Plan { ..plan, badge } }
   }
 
@@ -100,6 +113,13 @@ fn Diary.make(edit self, move: Move, owner: TestClient) {
       @get_approval(owner, price.amount, @today + delay.days, @today + delay.days + length.days)
     // A badge that's approved this far ahead can still grow.
     :get_early_approval(price) => @get_approval(owner, price.amount, @today + 32, @today + 34)
+    :enter_campaign(price) => @enter_campaign(owner, price.amount, @today + 32, @today + 34)
+    :call_off_newest => if @upcoming.last() is some(plan)
+        and plan.campaign_id is some(id)
+        and @today < plan.opening_day {
+      drop_campaign(id)
+      _ = @upcoming.pop()
+    }
     :cancel_newest => if @upcoming.pop() is some(plan) {
       owner.send(Server.drafting.cancel(seen_by(owner, plan.key)))
     }
@@ -127,14 +147,48 @@ fn Diary.get_approval(
   closing_day: Int,
 ) {
   typed = terms(price, opening_day, closing_day)
-  overlaps = opening_day < (@running?.closing_day else 0)
-    or @upcoming.any(plan => plan.opening_day < closing_day and opening_day < plan.closing_day)
-  if price >= @regular or overlaps {
+  if price >= @regular or @is_taken(opening_day, closing_day) {
     expect approved(owner, 1, typed) fails e and e.kind is :invalid
   } else {
     key = approved(owner, 1, typed)
     badge = offer_for(signed_in("admin"), key).sale.badge()
     @upcoming.push(Plan { key, price, opening_day, closing_day, badge })
+  }
+}
+
+fn Diary.is_taken(self, opening_day: Int, closing_day: Int) -> Bool {
+  opening_day < (@running?.closing_day else 0)
+    or @upcoming.any(plan => plan.opening_day < closing_day and opening_day < plan.closing_day)
+}
+
+// The campaign is so far ahead that only offers can put its low under the regular price.
+fn Diary.enter_campaign(
+  edit self,
+  owner: TestClient,
+  price: Int,
+  opening_day: Int,
+  closing_day: Int,
+) {
+  @campaign_count += 1
+  (opens, closes) = (march(opening_day), march(closing_day))
+  id = set_up(
+    campaigns.plan(name: "Promo {@campaign_count}", deadline: opens, opens: opens, closes: closes)
+  )
+
+  var low = @regular
+  if @running is some(plan) and plan.closing_day > opening_day - 30 { low = plan.price }
+  for plan in @upcoming {
+    if @today < plan.opening_day < opening_day and plan.closing_day > opening_day - 30 {
+      low = min(low, plan.price)
+    }
+  }
+
+  if price * 100 > low * 80 or @is_taken(opening_day, closing_day) {
+    expect owner.send(entry_call([(1, price)], campaign_id: id)).size == 1
+  } else {
+    key = approved_entry(owner, 1, price, campaign_id: id)
+    badge = (low - price) * 100 / low
+    @upcoming.push(Plan { key, price, opening_day, closing_day, badge, campaign_id: id })
   }
 }
 
@@ -150,6 +204,7 @@ fn compare_with_diary(moves: [Move]) -> Int? {
       signed_in("ani").send(Server.watchlist.list())[0].card.listing,
     ] {
       expect listing.price == diary.price() and listing.sale?.badge() == diary.running?.badge
+      expect listing.campaign_name == diary.running?.campaign_id.map(id => "Promo {id}")
     }
   }
 
@@ -189,5 +244,18 @@ test "an offer opens only if a later price leaves its badge as large or smaller"
     :wait(:month),
     :wait(:two_days),
   ]
+  play(() => { expect compare_with_diary(moves) == badge })
+}
+
+test "an entry opens only if a later price leaves its badge between the least and the approved"
+    with scenarios {
+  set_time_limit(2m)
+  (move, badge) = each<(Move, Int?)>(
+    (:crash, 20),
+    (:set_price(:raised), none),
+    (:get_approval(:low, :two_days, :day), none),
+    (:call_off_newest, none),
+  )
+  moves: List<Move> = [:enter_campaign(:fair), move, :wait(:month), :wait(:two_days)]
   play(() => { expect compare_with_diary(moves) == badge })
 }

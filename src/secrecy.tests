@@ -5,9 +5,9 @@ import server/scenarios { TestClient, anonymous }
 import server/two_worlds
 import ../share/typed_terms { TypedTerms }
 import ./account { joined, signed_in }
-import ./campaigns { plan }
+import ./campaigns { drop_campaign, plan, set_up }
 import ./drafting { change_terms, drafted, march, seen_by, submitted, terms }
-import ./entering { TickedItem }
+import ./entering { TickedItem, approved_entry, entry_call, promo_terms }
 import ./listings { list_item, reprice }
 import ./main { play }
 import ./offer_views { Proposal }
@@ -161,6 +161,54 @@ test "an offer that goes back for review leaves no trace" with scenarios {
 
     wait_past(march(3))
     try_every_step(budi, proposal((rice, 2), terms(72_000, 3, 8), :waiting))
+  })
+}
+
+test "no shopper or rival can tell that a campaign has entries, or had any" with scenarios {
+  set_time_limit(5m)
+  two_worlds.run(play, worlds => {
+    (sari, budi, ani) = (seller("sari"), seller("budi"), joined("ani"))
+    (rice, tea) = (list_item(sari, "Rice", 100_000), list_item(budi, "Tea", 100_000))
+    (_, dropped) =
+      (set_up(plan()), set_up(plan(name: "Dropped", opens: march(70), closes: march(71))))
+    _ = worlds.secretly(owner: sari, outsiders: [budi, ani, anonymous()], () => {
+      _ = approved_entry(sari, rice, 80_000)
+      sari.post_call(entry_call([(rice, 50_000)], campaign_id: dropped))
+    })
+
+    drop_campaign(dropped)
+    _ = budi.send(entry_call([(rice, 80_000), (tea, 80_000)]))
+    try_every_step(budi, proposal((rice, 1), promo_terms(80_000), :scheduled))
+  })
+}
+
+// All that a visitor and a rival are sent about the campaign.
+fn seen_by_outsiders() -> List<Text> {
+  [anonymous(), signed_in("budi")].flat_map(outsider => [
+    outsider.post_call(Server.market.announced()).body,
+    outsider.post_call(Server.market.one_campaign(1)).body,
+    outsider.post_call(Server.market.browse(Filter {})).body,
+    outsider.post_call(Server.market.browse(Filter { campaign_id: 1 })).body,
+    outsider.post_call(Server.market.item(1)).body,
+    outsider.post_call(Server.entering.candidates(1)).body,
+    outsider.post_call(Server.offer_views.list()).body,
+  ])
+}
+
+test "outsiders are sent the same with 200 approved entries as with none" with scenarios {
+  set_time_limit(3m)
+  play(() => {
+    sari = seller("sari")
+    ids = List.filled_by(200, i => list_item(sari, "Item {i}", 100_000))
+    _ = list_item(seller("budi"), "Tea", 100_000)
+    _ = set_up(plan(deadline: march(66)))
+    wait_past(march(65))
+    with_none = seen_by_outsiders()
+    manager = signed_in("admin")
+    expect signed_in("sari").send(entry_call(ids.map(id => (id, 80_000)))) == []
+    ticked = manager.send(Server.review.list()).offers.map(it => approval_of(it.proposal).value)
+    expect ticked.size == 200 and manager.send(Server.review.approve_many(ticked)) == []
+    expect seen_by_outsiders() == with_none
   })
 }
 
