@@ -2,9 +2,11 @@
 
 "Honest price" is a sale board for an Indonesian marketplace. Sellers list items, record prices and draft offers, and a campaign manager approves each for the goods and the badge that they see. Each offer stays hidden until it opens, and its badge is then measured from the lowest price that shoppers were shown in the thirty days before. If that badge is larger than was approved, the offer goes back for review. Anyone can browse the board and see an item's price chart, and members can keep a watchlist. It doesn't take orders.
 
+A manager can also run a campaign, with fixed times and a least discount. Sellers enter any number of items from one screen, managers approve or send back many offers in one press, and shoppers browse the campaign on a page of its own.
+
     ADMIN_EMAIL=you@example.com ADMIN_PASSWORD=a-long-password stet run --watch
 
-Open http://127.0.0.1:8081, create an account with the code that the server prints, and choose Sell to open a shop. Sign in as the admin to review offers, and to appoint managers under People. Admins can demote or disable each other. The server also starts with no settings, but then has nobody to approve offers. The tests and `--watch` need Node 22.15 or later, and one test script needs Python 3.
+Open http://127.0.0.1:8081, create an account with the code that the server prints, and choose Sell to open a shop. Sign in as the admin to review offers, to set up a sale under Campaigns, and to appoint managers under People. Admins can demote or disable each other. The server also starts with no settings, but then has nobody to approve offers. The tests and `--watch` need Node 22.15 or later, and one test script needs Python 3.
 
     stet prove --thorough
     stet test --thorough --scripts
@@ -20,47 +22,56 @@ Badges and prices:
 - **No recorded price is ever changed, removed or backdated.** Only its seller sets an item's regular price, and an item keeps its name and its shop.
 
 Offers:
-- **Only its seller drafts, revises, submits or cancels an offer. Only a manager who has no shop approves it or sends it back. Only those two can end it early.** That they aren't refused is only tested.
-- **An offer opens only on the terms that were approved, and only once.** It never opens early, on an item that's off the board, or while another on the item is running, and it only lapses if it's due and can't open. That the server opens it on time is only tested.
+- **Only its seller drafts, revises, submits or cancels an offer. Only a manager who has no shop approves it or sends it back. Only those two can end it early.** That they aren't refused is only tested. An offer also counts as canceled if its item is taken off the board or its campaign is called off, which a manager can do.
+- **An offer opens only on the terms that were approved, and only once.** It never opens early, on an item that's off the board, or while another on the item is running, and it only lapses if it's due and can't open, which includes an entry that's under its least discount or called off. That the server opens it on time is only tested.
 - **An offer never opens with a larger badge than was approved,** and only goes back for review by itself if it's due and its badge has grown. That leaves out approvals from before badges were saved with them.
 - **An item keeps its kind and description while an offer on it is awaiting review, approved or running.** That they can change at other times is only tested.
 - **Approve saves the terms and the badge that the manager's page sent, and only if the item has the kind and description that it sent.** That the page sends what it showed, and that a screen with an older price is refused, are only tested.
 - **An opened offer keeps its terms and its badge.** Its sale begins in the offer and in the public history together, and can only be cut short, in both at once.
 
+Campaigns:
+- **A sale that has a campaign's name has a true badge of at least its least discount, isn't a new listing's, and opens and closes within its times.** None opens once the campaign has been called off. A card or an item's page is sent the name of its running sale's campaign and no other, and a campaign's page is sent only its running entries. That it gets all of them is only tested.
+- **Only a manager who has no shop sets a campaign up or calls it off, and nobody edits it.** It can only be called off before its opening time, and that's for good.
+- **An entry keeps its campaign and that one's times, isn't made, changed or submitted from the deadline on, and is never approved for a badge under the least discount.** That it's refused at submission for a low forecast is only tested.
+- **Entering many items only adds entries that await review, on the seller's own items. Approving many changes only the ticked offers, each to the terms, badge and goods that the page sent. Sending many back changes only the ticked ones, on the terms that it sent.** All the rules above hold for these too, and nothing is saved for one that's refused. That the rest go through, their order, and that the page sends what was ticked are only tested.
+- **The highest price that qualifies is exactly that,** for the low that it's given. Forecasting that low is only tested.
+
 Secrets:
-- **Until an offer opens, nothing that's done to it changes the public shops, items or prices.** Nobody can record a price that only repeats the last.
-- **No answer depends on an offer that's hidden from the caller, or on someone else's watchlist.** That covers the board with any search, order or page, an item's page, the watchlist, and a seller's and a manager's screens. The queries are listed by hand, in src/secrecy.stet, and the list of people isn't among them. A manager can still tell from a gap in an item's offer numbers that there's a draft or a canceled one.
-- **Any step on an offer that's hidden from the caller is refused just as if there were no such offer,** and so is a draft on someone else's item. That the answers to other changes give nothing away is only tested.
-- **Only its seller, or a manager who has no shop, can read a saved offer,** and only the seller can read a draft or a canceled one, including one that was canceled by taking its item off the board. That holds for routes that are added later too, but leaves out an offer's key and, once it's approved, its opening time, which any of the server's code can look up.
+- **Until an offer opens, nothing that's done to it changes the public shops, items, prices or campaigns.** Nobody can record a price that only repeats the last.
+- **No answer depends on an offer that's hidden from the caller, or on someone else's watchlist.** That covers the board with any search, order or page, an item's page, the campaigns, the watchlist, and a seller's and a manager's screens. The queries are listed by hand, in src/secrecy.stet, and the list of people isn't among them. A manager can still tell from a gap in an item's offer numbers that there's a draft or a canceled one.
+- **Any step on an offer that's hidden from the caller is refused just as if there were no such offer,** and so is a draft or an entry on someone else's item, and deciding many at once by anyone but a manager. That the answers to other changes give nothing away is only tested.
+- **Only its seller, or a manager who has no shop, can read a saved offer,** and only the seller can read a draft or a canceled one, including one that was canceled by taking its item off the board or calling its campaign off. That holds for routes that are added later too, but leaves out an offer's key and, once it's approved, its opening time, which any of the server's code can look up.
 - **Only its owner changes a watchlist.**
 
 Accounts:
 - **A manager can't open a shop, and nobody who has a shop can list or manage other people's accounts.**
 - **No shop opens with a name in which a Cyrillic or Greek letter is found.** Finding them is only tested, on every such letter.
 
-Three rules aren't proved, but are checked as each change is saved: a seller isn't made a manager, a new shop's name is free, and no submission takes a shop over 500 offers awaiting review.
+Four rules aren't proved, but are checked as each change is saved: a seller isn't made a manager, a new shop's name is free, so is a new campaign's, and no submission takes a shop over 500 offers awaiting review.
 
 The proved rules about saved data hold for every route and job, and are also checked as each change is saved. Some proofs rely on the rows being valid, as src/validity.stet defines it. Every change is proved to keep them so, and the rows that a new build finds are checked as it starts. That check doesn't work out old badges again.
 
 The proofs trust Stet's store and its sign-in. They say nothing about a call that panics, or how long a reply takes.
 
 ## What's only tested
-All that the page shows, including the charts and the drawing of a badge. So are forecasts of a badge, the warnings about a raised price, a short history or a badge that has grown, that no price change holds off Send back, an item's trend and recent low, searching and sorting, which names count as the same, the limits on an offer's terms, and the rest of accounts. Scenes try stale screens, people acting at once, lost replies, crashes, outages, a clock that's set back, and strangers who call the server directly.
+All that the page shows, including the charts and the drawing of a badge. So are forecasts of a badge, the warnings about a raised price, a short history, a badge that has grown or an entry that falls short, which campaigns are announced, that no price change holds off Send back, an item's trend and recent low, searching and sorting, which names count as the same, the limits on an offer's terms, and the rest of accounts. Scenes try stale screens, people acting at once, lost replies, crashes, outages, a clock that's set back, and strangers who call the server directly.
 
 - src/offer.tests has a seller, a manager, a rival and a shopper try every step on an offer in each phase.
-- src/main.tests plays generated months of prices and offers, and compares each price and badge with a shopper's diary.
+- src/main.tests plays generated months of prices, offers and campaigns, and compares each price and badge with a shopper's diary.
 - src/secrecy.tests plays scenes with a secret and without it, and compares what outsiders are sent by every route but the one that sets a forgotten password. In one, they try every step with an exact guess at each of six offers, from a draft to a running one.
+- src/batches.tests decides generated batches of offers, and compares them with the same decisions made singly.
 - src/outlook.tests checks the quick forecasts in a list of offers against forecasts from the whole history.
-- test/large_board.py runs the built server with 3,000 items, and with one that has 1,000 offers and 20,000 prices. The board reads every item for each request, a submission counts through all of its shop's offers, and a manager's page fetches every submitted offer, so a far larger marketplace would need more indexes and paging.
+- test/large_board.py runs the built server with 3,000 items, and with one that has 1,000 offers and 20,000 prices, and enters them all in a campaign. The board reads every item for each request, a submission counts through all of its shop's offers, and a manager's page fetches every submitted offer, so a far larger marketplace would need more indexes and paging.
 
 ## Reading the code
 - share/ has the arithmetic, which the server and the page both use. Start at history.stet.
-- src/ is the server. catalog.stet is the public data and offer.stet the private, and sales.stet is the only way from one to the other. state.stet has the rules for every change, and access.stet says who may see and do what.
+- src/ is the server. catalog.stet is the public data and offer.stet the private, and sales.stet is the only way from one to the other. state.stet has the rules for every change, and access.stet says who may see and do what. A campaign is public, so it's in the Catalog, and an entry is an offer that names one.
 - site/ is the page, which starts in site/src/app.stet.
 
-The page uses Stet's look, data tables, pagination, dialogs, menus, tabs, toasts, tooltips and icons. The chart is our own, since Stet has no part for one. We left out two parts:
+The page uses Stet's look, data tables, pagination, dialogs, menus, tabs, toasts, tooltips and icons. The chart is our own, since Stet has no part for one. We left out these:
 - `uploads`. An item has a picture for its kind, and no photo, because this copy of Stet can't remove the location from a seller's photo.
-- `combobox`. There are only 21 kinds of item, which a plain select shows in groups.
+- `combobox`. There are only 21 kinds of item, which a plain select shows in groups. The desk's two choices are plain selects too, since they list only the campaigns and shops that have an offer there, and aren't part of a form.
+- The data table's own checkboxes. Its selection is cleared by a search, and drops a row that has gone, but a manager has to be told about a ticked offer that was withdrawn.
 
 ## Putting it online
 Stet's pages are experimental.
