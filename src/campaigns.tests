@@ -1,9 +1,10 @@
 import tasks
 import test_tabs { css, open_tab }
-import server/scenarios { anonymous, becomes_true }
+import server/scenarios { TestClient, anonymous, becomes_true }
 import ./account { joined, signed_in }
 import ./drafting { march, seen_by }
-import ./entering { approved_entry, promo_terms, start_promo }
+import ./entering { approved_entry, entered, promo_terms, start_promo }
+import ./listings { list_item, reprice }
 import ./main { play }
 import ./people { invited }
 import ./review { approved }
@@ -206,4 +207,36 @@ test "a campaign's page has just its running entries, and only those name it"
     wait_past(may(8))
     expect open_tab("/items/1").count(css(".campaign-link")) == 0
   })
+}
+
+test "each screen with a campaign fits a phone, even with the longest name"
+    with scenarios, test_tabs {
+  set_time_limit(3m)
+  play(() => {
+    sari = seller("sari")
+    (kopi, teh) = (list_item(sari, "K".repeat(80), 100_000), list_item(sari, "Teh", 100_000))
+    id = set_up(plan(name: "W".repeat(60)))
+    _ = approved_entry(sari, kopi, 80_000)
+    _ = entered(sari, teh, 80_000)
+    reprice(sari, teh, 95_000)
+    expect_to_fit(sari, [
+      "/shop?show=offers",
+      "/shop/campaigns/{id}",
+      "/offers/2/1",
+      "/offers/2/1/edit",
+    ])
+    expect_to_fit(signed_in("admin"), ["/campaigns", "/review", "/review?show=upcoming"])
+    wait_past(may(5))
+    expect_to_fit(signed_in("sari"), ["/", "/campaigns/{id}", "/items/{kopi}"])
+  })
+}
+
+fn expect_to_fit(client: TestClient, addresses: [Str]) {
+  for address in addresses {
+    tab = client.open_tab(address)
+    tab.resize(360, 740)
+    expect tab.screen().contains("W".repeat(60))
+    expect (address, tab.overflows_horizontally(css("html"))) == (address, false)
+    tab.close()
+  }
 }
