@@ -1,7 +1,7 @@
 # Notes
 
 ## Open questions
-- **Should a manager give a reason for calling a campaign off?** For now they don't. Each seller is told that their entry was canceled because that campaign was called off.
+- **Should a price that was typed too low, and then undone, still count toward the thirty days' lowest?** For now it does, since shoppers were shown it, and a badge never claims more than the true reduction. So a missing zero can cost an item its badges for thirty days, even if it's undone at once.
 
 ## Rules that always hold
 Who may see and do what:
@@ -19,6 +19,9 @@ Badges:
 Past prices:
 - Nobody can change, remove or backdate a price once it's recorded.
 - An item keeps its name and its shop.
+- Only an item's seller can undo, and only its latest change of regular price, for less than ten minutes. An undo can't be undone, and neither can a first price.
+- Undo either puts back exactly the regular price from before that change, or is refused and changes nothing.
+- An undo is a new price on the record. The undone one stays in the history and the chart, and counts toward the thirty days' lowest.
 
 Offers:
 - An offer opens only if a manager approved those very terms, and never before its opening time.
@@ -42,6 +45,9 @@ Campaigns:
 - A new shop's name can't have a Cyrillic or Greek letter, in any style, which includes the micro sign. Older shops keep theirs.
 - Names of shops, items and campaigns are the same if they differ only in case, spacing, invisible characters or the style of their letters, such as full-width ones. Accents and punctuation count.
 - A new price takes effect at once. Saving the same price again records nothing.
+- A seller's screen for an item offers Undo on any device, names the price that it goes back to, and asks no question. It's refused, with the reason, if the regular price has been changed again since the screen showed it, even to the same amount.
+- An offer that opens or ends in the ten minutes isn't a price change, and Undo leaves it as it is. Undo is refused while a running offer's price isn't below the old regular price. It doesn't bring back an offer that lapsed, or went back for review, in the meantime.
+- "Price raised" takes no notice of an undone change or its undo, on any screen, even if the offer opened between the two. Other raises keep their own figures and dates. Typing the old price again isn't an undo.
 - The board puts the largest badge first unless another order is chosen, and the newer of two items that tie. Badges on new listings come after all other badges, and before items with none. A search needs every word, in the item's name, kind, shop or city.
 - An offer has to be below the regular price, open in the future and within a year, and run for at most 30 days.
 - Drafts may overlap. An offer can't be submitted if it overlaps one on the same item that's submitted, approved or running.
@@ -68,7 +74,7 @@ Campaigns:
 
 Campaigns:
 - A campaign has a name of up to 60 characters that no coming or running campaign has, times within an offer's limits, a deadline that's in the future and no later than its opening, and a least discount from 1% to 90%. Campaigns may overlap.
-- Calling one off cancels its entries, which frees their times, their items' details and their places among the 500. Their sellers are told why. Its name is free again, and its page says that it was called off.
+- Calling one off needs no typed reason. It cancels its entries, which frees their times, their items' details and their places among the 500. Their sellers are told why. Its name is free again, and its page says that it was called off.
 - A seller enters items on one screen, which has each one's forecast 30-day low and the highest price that qualifies. A percentage fills in every item's price from that low, rounded down, and only the ticked ones are submitted.
 - Items are judged singly, oldest listing first. One is refused for any rule on offers, or if its price can't be read, its forecast is under the least discount, or it would be a new listing at the campaign's opening. Nothing is saved for those, and they're listed with reasons and stay ticked.
 - A new price for an entry has to qualify too. It makes the entry a draft, which has to be submitted again before the deadline. After the deadline an entry can still be canceled, approved or sent back.
