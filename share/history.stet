@@ -25,8 +25,9 @@ pub fn Sale.badge(self) -> Int { percent_off(@lowest_before, @price) }
 // Whether it opened before its item had been listed for thirty days.
 pub fn Sale.is_on_new_listing(self, listed: Moment) -> Bool { @opened - listed < thirty_days }
 
-// An item's prices from the time `at`. A sale needs no entry to close it on time.
-pub data Entry { at: Moment, regular: Rupiah, sale: Sale? = none }
+// An item's prices from the time `at`. A sale needs no entry to close it on time. An entry
+// that `is_undo` puts back the regular price from before the latest change.
+pub data Entry { at: Moment, regular: Rupiah, sale: Sale? = none, is_undo: Bool = false }
   where (sale?.price else 0) < regular
 
 pub Entry is Json

@@ -15,6 +15,7 @@ import ./roles { Role }
 import ./sales { wait_past }
 import ./secrecy { guess_at_offers }
 import ./shops { seller }
+import ./undoing { undo_latest }
 
 // This fails if a user can see or change what's another's, or use what's only for staff. It finds
 // each export by itself, and the list has those that are meant for everyone.
@@ -78,6 +79,8 @@ fn set_up_users(name: Str) -> Customer {
 // Takes offers through each of their steps, so that the test has a working call to every route.
 fn stock_shop(name: Str, owner: TestClient, manager: TestClient) {
   item_id = list_item(owner, "Rice from {name}", 100_000)
+  reprice(owner, item_id, 1_200_000)
+  undo_latest(owner, item_id)
   reprice(owner, item_id, 120_000)
   change_terms(owner, drafted(owner, item_id, terms(70_000, 3, 4)), terms(75_000, 3, 4))
   _ = submitted(owner, item_id, terms(80_000, 5, 8))

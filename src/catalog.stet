@@ -185,6 +185,15 @@ pub fn Catalog.listed_at(self, item_id: Int) -> Moment {
   @prices.get((item_id, 0))?.at else panic("an item is listed with a price")
 }
 
+// The place of the entry that last changed the item's regular price, or 0 if none has. Any later
+// entries only open or end offers.
+pub fn Catalog.place_of_latest_change(self, item_id: Int) -> Int {
+  regular = @latest(item_id).regular
+  var place = @prices.count_under(item_id) - 1
+  while place > 0 and @prices.get((item_id, place - 1))?.regular == regular { place -= 1 }
+  place
+}
+
 // Whether this item has a new last entry, with this time and sale, and no other item does.
 pub spec fn Catalog.adds_entry_to(
   self,
@@ -201,7 +210,7 @@ pub spec fn Catalog.adds_entry_to(
     and every id: Int { id == item_id or @last_entry(id) == before.last_entry(id) }
 }
 
-pub inline fn Catalog.record(edit self, item_id: Int, now: Moment, regular: Rupiah, sale: Sale?) {
+pub inline fn Catalog.record(edit self, item_id: Int, now: Moment, regular: Rupiah, sale: Sale?, is_undo: Bool = false) {
   claim if succeeds { @adds_entry_to(old self, item_id, now, sale) }
   claim every key: (Int, Int) {
     (old self).prices.row(key) is none or @prices.row(key) == (old self).prices.row(key)
@@ -214,7 +223,7 @@ pub inline fn Catalog.record(edit self, item_id: Int, now: Moment, regular: Rupi
   // If the clock has been set back, this entry would cover up a price that shoppers have seen.
   if place > 0 { @check_clock(item_id, now) }
 
-  @prices.insert((item_id, place), Entry { at: now, regular, sale })
+  @prices.insert((item_id, place), Entry { at: now, regular, sale, is_undo })
 }
 
 pub fn Catalog.check_clock(self, item_id: Int, now: Moment) {

@@ -3,7 +3,7 @@ import calls { Edit }
 import server/backend { Now, Tx, User }
 import ../share/goods { Kind }
 import ../share/history { thirty_days }
-import ../share/rupiah { TypedPrice }
+import ../share/rupiah { Rupiah, TypedPrice }
 import ./access
 import ./board { Listing }
 import ./catalog { Catalog, Description, Item, ItemName }
@@ -99,21 +99,31 @@ export mutation set_price(
   change: Edit<TypedPrice>,
 ) -> TypedPrice {
   _ = access.own_item(db, user, id)
+  price = change.over(TypedPrice { amount: db.catalog.latest(id).regular })
+  record_price(edit db, id, price.amount, tx.now)
+  price
+}
+
+// A running offer carries on, so the regular price has to stay above it.
+pub inline fn record_price(
+  edit db: State,
+  id: Int,
+  regular: Rupiah,
+  now: Moment,
+  is_undo: Bool = false,
+) {
   latest = db.catalog.latest(id)
-  price = change.over(TypedPrice { amount: latest.regular })
-  running = latest.sale_at(tx.now)
-  if running is some(sale) and price.amount <= sale.price {
+  running = latest.sale_at(now)
+  if running is some(sale) and regular <= sale.price {
     fail calls.invalid(
       "That isn't above the running offer's {rupiah.text(sale.price)}. End the offer first."
     )
   }
 
-  if price.amount != latest.regular {
-    db.catalog.record(id, tx.now, price.amount, running)
-    proof validity.repriced_sales_agree(old db, db, id, tx.now)
+  if regular != latest.regular {
+    db.catalog.record(id, now, regular, running, is_undo: is_undo)
+    proof validity.repriced_sales_agree(old db, db, id, now)
   }
-
-  price
 }
 
 pub data Rights { may_manage: Bool = false, may_retire: Bool = false }

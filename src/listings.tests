@@ -17,7 +17,7 @@ pub fn reprice(owner: TestClient, id: Int, amount: Int) {
   _ = owner.send(price_change(id, seen.amount, amount))
 }
 
-fn price_change(id: Int, was: Int, amount: Int) -> calls.ExportCall<TypedPrice> {
+pub fn price_change(id: Int, was: Int, amount: Int) -> calls.ExportCall<TypedPrice> {
   Server.listings.set_price(id, Edit.of(TypedPrice { amount: was }, TypedPrice { amount }))
 }
 

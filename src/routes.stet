@@ -15,6 +15,7 @@ import ./review
 import ./sales
 import ./shops
 import ./state { database }
+import ./undoing
 import ./watchlist
 
 // To keep one user from filling the server, add `calls_per_tenant` (`stet doc OVERLOAD`).
@@ -38,6 +39,7 @@ pub fn add(edit router: backend.Router) {
   review.add_routes(edit router)
   sales.add_routes(edit router)
   shops.add_routes(edit router)
+  undoing.add_routes(edit router)
   watchlist.add_routes(edit router)
   backend.add_sign_out(edit router, database)
   router.background(() => sales.open_when_due())

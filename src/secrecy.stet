@@ -18,6 +18,7 @@ import ./review { Approval, Submission }
 import ./sales
 import ./shops
 import ./state { State, Watch }
+import ./undoing
 import ./watchlist
 
 // A refusal could give a secret away too, so it's compared as a reply is.
@@ -150,6 +151,7 @@ pub type Question =
   | rights(id: Int)
   | own_items
   | own_item(id: Int)
+  | undo(id: Int)
   | shop
   | profile
   | name
@@ -183,6 +185,7 @@ pub fn no_answer_tells_a_secret(
     :rights(id) => agree(one, other, db => listings.rights(anyone, db, id))
     :own_items => agree(one, other, db => listings.list(user, db, now))
     :own_item(id) => agree(one, other, db => listings.one(user, db, now, id))
+    :undo(id) => agree(one, other, db => undoing.offered(user, db, now, id))
     :shop => agree(one, other, db => shops.mine(user, db))
     :profile => agree(one, other, db => account.profile(anyone, db))
     :name => agree(one, other, db => account.my_name(user, db))

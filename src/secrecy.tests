@@ -15,6 +15,7 @@ import ./offer { Phase }
 import ./review { approval_by, approval_of, approved, submission_by, submission_of }
 import ./sales { wait_past }
 import ./shops { seller }
+import ./undoing { Undo }
 import ./watchlist
 
 // These are the calls whose arguments `two_worlds` can't make up.
@@ -28,7 +29,9 @@ fn try_every_step(outsider: TestClient, guess: Proposal) {
   ]))
   _ = outsider.post_call(Server.review.approve_many([approval_of(guess).value]))
   _ = outsider.post_call(Server.review.send_back_many([submission_of(guess).value], "No."))
+  undo = Undo { item_id: guess.item_id, place: 1, back_to: guess.regular, until: guess.terms.opens }
   for call in [
+    Server.undoing.undo(Seen.of(undo)),
     Server.drafting.submit(seen),
     Server.drafting.cancel(seen),
     Server.review.approve(approval_of(guess)),

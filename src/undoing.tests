@@ -1,0 +1,237 @@
+import tasks
+import server/scenarios { TestClient, anonymous, kill, move_clock, start, wait }
+import ./account { joined, signed_in }
+import ./drafting { march, offer_for, seen_by, terms }
+import ./listings { list_item, reprice }
+import ./main { play }
+import ./review { approved }
+import ./sales { on_board, wait_past }
+import ./shops { seller }
+import ./market
+import ../share/history
+
+fn april(day: Int) -> Moment { march(31 + day) }
+
+pub fn undo_on_screen(owner: TestClient, id: Int) -> Seen<Undo> {
+  Seen.of(owner.send(Server.undoing.offered(id)) else panic("no Undo is offered"))
+}
+
+pub fn undo_latest(owner: TestClient, id: Int) {
+  owner.send(Server.undoing.undo(undo_on_screen(owner, id)))
+}
+
+fn history_of(id: Int) -> List<history.Entry> { anonymous().send(Server.market.item(id)).history }
+
+fn regular_prices(id: Int) -> List<Int> { history_of(id).map(entry => Int(entry.regular)) }
+
+// Returns the seller, whose only item this is.
+fn sell_lampu() -> TestClient {
+  sari = seller("sari")
+  _ = list_item(sari, "Lampu", 300_000)
+  sari
+}
+
+// The seller signs in again, since a session doesn't last that long.
+fn seller_at(moment: Moment) -> TestClient {
+  wait_past(moment - 3s)
+  signed_in("sari")
+}
+
+test "a change can be undone until ten minutes have passed, even after a restart" with scenarios {
+  (delay, is_in_time) = each((9m + 59s, true), (10m, false))
+  play(() => {
+    _ = sell_lampu()
+    sari = seller_at(april(10) + 10h)
+    reprice(sari, 1, 3_000_000)
+    (seen, changed) = (undo_on_screen(sari, 1), history_of(1)[1].at)
+    expect seen.value.back_to == 300_000 and seen.value.until == changed + 10m
+    kill()
+    start([])
+    wait_past(changed + delay - 3s)
+    if is_in_time {
+      sari.send(Server.undoing.undo(seen))
+      expect regular_prices(1) == [300_000, 3_000_000, 300_000]
+    } else {
+      expect sari.send(Server.undoing.undo(seen)) fails e and e.message.contains("ten minutes")
+      expect regular_prices(1) == [300_000, 3_000_000]
+    }
+
+    expect sari.send(Server.undoing.offered(1)) is none
+  })
+}
+
+test "only the latest change can be undone, and not an undo or a first price" with scenarios {
+  play(() => {
+    sari = sell_lampu()
+    wait(1m)
+    expect sari.send(Server.undoing.offered(1)) is none
+    reprice(sari, 1, 310_000)
+    first = undo_on_screen(sari, 1)
+    wait(2m)
+    reprice(sari, 1, 3_100_000)
+    second = undo_on_screen(sari, 1)
+    wait(1m)
+    sari.send(Server.undoing.undo(second))
+    wait(1m)
+    of_the_undo = Undo {
+      item_id: 1,
+      place: 3,
+      back_to: 3_100_000,
+      until: history_of(1)[3].at + 10m,
+    }
+
+    for seen in [first, second, Seen.of(of_the_undo)] {
+      expect sari.send(Server.undoing.undo(seen)) fails e and e.message.contains("changed again")
+    }
+
+    expect sari.send(Server.undoing.offered(1)) is none
+    expect regular_prices(1) == [300_000, 310_000, 3_100_000, 310_000]
+
+    // A new change has an Undo of its own, and saving the same price again isn't one.
+    reprice(sari, 1, 31_000)
+    reprice(sari, 1, 31_000)
+    undo_latest(sari, 1)
+    expect on_board(1).price == 310_000
+  })
+}
+
+test "an Undo isn't taken for a later one, with the same prices and at the same time"
+    with scenarios {
+  play(() => {
+    sari = sell_lampu()
+    move_clock(-30s)  // The store's time stands still.
+    reprice(sari, 1, 3_000_000)
+    stale = undo_on_screen(sari, 1)
+    reprice(sari, 1, 300_000)
+    reprice(sari, 1, 3_000_000)
+    expect sari.send(Server.undoing.undo(stale)) fails e and e.message.contains("changed again")
+    undo_latest(sari, 1)
+    expect regular_prices(1) == [300_000, 3_000_000, 300_000, 3_000_000, 300_000]
+  })
+}
+
+test "a seller can't choose the price that an undo gives, or its time limit" with scenarios {
+  play(() => {
+    sari = sell_lampu()
+    reprice(sari, 1, 3_000_000)
+    real = undo_on_screen(sari, 1).value
+    for forged in [
+      Undo { ..real, back_to: 400_000 },
+      Undo { ..real, until: real.until + 1h },
+      Undo { ..real, place: each(-1, 0, Int.max_value()) },
+    ] {
+      expect sari.send(Server.undoing.undo(Seen.of(forged))) fails e and e.kind is :invalid
+    }
+
+    expect regular_prices(1) == [300_000, 3_000_000]
+  })
+}
+
+test "a rival, a manager, a shopper and a visitor can't undo, and the seller still can"
+    with scenarios {
+  play(() => {
+    sari = sell_lampu()
+    reprice(sari, 1, 3_000_000)
+    call = Server.undoing.undo(undo_on_screen(sari, 1))
+    wait(1m)
+    for stranger in [seller("budi"), signed_in("admin"), joined("ani")] {
+      expect stranger.send(Server.undoing.offered(1)) fails e and e.kind is :forbidden
+      expect stranger.send(call) fails e and e.kind is :forbidden
+    }
+
+    expect anonymous().send(call) fails e and e.kind is :signed_out
+    sari.send(call)
+    expect regular_prices(1) == [300_000, 3_000_000, 300_000]
+  })
+}
+
+test "of two undos and a new price that are sent at once, one succeeds" with scenarios {
+  play(() => {
+    sari = sell_lampu()
+    reprice(sari, 1, 3_000_000)
+    (seen, typing_device) = (undo_on_screen(sari, 1), each(0, 2))
+    statuses = tasks.map_index(3, device => {
+      if device == typing_device {
+        sari.post_call(listings.price_change(1, 3_000_000, 320_000)).status()
+      } else {
+        sari.post_call(Server.undoing.undo(seen)).status()
+      }
+    })
+
+    expect statuses.count(status => status < 300) == 1
+    last = if statuses[typing_device] < 300 { 320_000 } else { 300_000 }
+    expect regular_prices(1) == [300_000, 3_000_000, last]
+  })
+}
+
+test "an undo is refused on an item that's off the board, or while the clock is behind"
+    with scenarios {
+  play(() => {
+    sari = sell_lampu()
+    reprice(sari, 1, 3_000_000)
+    call = Server.undoing.undo(undo_on_screen(sari, 1))
+    move_clock(-5m)
+    expect sari.send(call) fails e and e.message.contains("clock")
+    expect regular_prices(1) == [300_000, 3_000_000]
+    move_clock(5m)
+    sari.send(Server.listings.retire(1))
+    expect sari.send(call) fails e and e.message.contains("taken off")
+  })
+}
+
+// ## With offers
+
+test "a running offer runs on through an undo" with scenarios {
+  play(() => {
+    _ = approved(sell_lampu(), 1, terms(240_000, 31 + 9, 31 + 12))
+    sari = seller_at(april(10))
+    reprice(sari, 1, 3_000_000)
+    undo_latest(sari, 1)
+    expect on_board(1).price == 240_000 and on_board(1).sale?.badge() == 20
+    wait_past(april(12))
+    expect on_board(1).price == 300_000 and on_board(1).sale is none
+  })
+}
+
+test "an offer that opens, closes or is ended in the ten minutes stays that way" with scenarios {
+  (moment, is_ended, price) =
+    each((april(9), false, 240_000), (april(9), true, 300_000), (april(12), false, 300_000))
+  play(() => {
+    key = approved(sell_lampu(), 1, terms(240_000, 31 + 9, 31 + 12))
+    sari = seller_at(moment - 5m)
+    reprice(sari, 1, 3_000_000)
+    seen = undo_on_screen(sari, 1)
+    wait_past(moment)
+    if is_ended { sari.send(Server.sales.end(seen_by(sari, key))) }
+    sari.send(Server.undoing.undo(seen))
+    expect on_board(1).price == price and regular_prices(1).last() == 300_000
+  })
+}
+
+test "an undo can't take the regular price down to a running offer's" with scenarios {
+  play(() => {
+    _ = sell_lampu()
+    sari = seller_at(april(9) - 5m)
+    reprice(sari, 1, 3_000_000)
+    key = approved(sari, 1, terms(each(300_000, 400_000), 31 + 9, 31 + 12))
+    wait_past(april(9))
+    before = history_of(1)
+    expect undo_latest(sari, 1) fails e and e.message.contains("End the offer first")
+    expect history_of(1) == before
+    sari.send(Server.sales.end(seen_by(sari, key)))
+    undo_latest(sari, 1)
+    expect on_board(1).price == 300_000
+  })
+}
+
+test "a low price that was undone still counts toward a badge" with scenarios {
+  play(() => {
+    key = approved(sell_lampu(), 1, terms(240_000, 31 + 17, 31 + 19))
+    sari = seller_at(april(10))
+    reprice(sari, 1, 250_000)
+    undo_latest(sari, 1)
+    expect offer_for(sari, key).sale.badge() == 4
+    wait_past(april(17))
+    expect on_board(1).sale?.badge() == 4
+  })
+}
