@@ -94,6 +94,17 @@ pub fn is_sellers_price(
   is_seller_of(key.0, after, tx) or entry?.regular == previous_entry(before, key)?.regular
 }
 
+// An undo puts back the price from before the latest change, unless that was an undo too.
+pub fn is_fair_undo(before: State, tx: Tx, item_id: Int, entry: Entry?) -> Bool {
+  if entry?.is_undo != true { return true }
+  if not is_seller_of(item_id, before, tx) { return false }
+  key = (item_id, before.catalog.place_of_latest_change(item_id))
+  change = before.catalog.prices.get(key) else return false
+  not change.is_undo
+    and tx.now - change.at < 10m
+    and entry?.regular == previous_entry(before, key)?.regular
+}
+
 pub fn has_sellers_terms(tx: Tx, old_row: Private<Offer>?, new_row: Private<Offer>?) -> Bool {
   new_row?.owner == tx.user_id or inside(new_row)?.terms == inside(old_row)?.terms
 }

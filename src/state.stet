@@ -138,6 +138,13 @@ pub State is saved_state.Stored {
     kept_past = tx.keeps_rule("nobody changes, removes or backdates a price", only_appended)
     proved require kept_past
 
+    undos = prices.all_changes(before.catalog.prices, (key, _, entry) => {
+      row_rules.is_fair_undo(before, tx, key.0, entry)
+    })
+
+    kept_undos = tx.keeps_rule("an undo is its seller's, exact, and within ten minutes", undos)
+    proved require kept_undos
+
     planned = campaigns.all_changes(before.catalog.campaigns, (_, old_campaign, new_campaign) => {
       row_rules.is_set_up_or_called_off(before, tx, old_campaign, new_campaign)
     })

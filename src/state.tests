@@ -202,6 +202,40 @@ test "a price isn't dated earlier than the one before it" {
     == "nobody changes, removes or backdates a price"
 }
 
+const undo_rule = "an undo is its seller's, exact, and within ten minutes"
+
+// Ann changed her rice to 110.000 and then to 1.100.000, that long ago.
+fn mistyped(ago: Duration) -> State {
+  var db = sample_state()
+  for price in [110_000, 1_100_000] { db.catalog.record(1, day(today) - ago, price, none) }
+  db
+}
+
+fn undo_to(edit db: State, price: Rupiah) {
+  db.catalog.record(1, day(today), price, none, is_undo: true)
+}
+
+test "an undo is its seller's, exact, and within ten minutes" {
+  expect broken_from(mistyped(10m - 1us), "ann", db => undo_to(edit db, 110_000)) is none
+  expect broken_from(mistyped(10m), "ann", db => undo_to(edit db, 110_000)) == undo_rule
+  for price in [100_000, 110_001, 1_100_000] {
+    expect broken_from(mistyped(1m), "ann", db => undo_to(edit db, price)) == undo_rule
+  }
+
+  expect broken_from(mistyped(1m), "bo", manager, db => undo_to(edit db, 110_000))
+    == "only its seller sets an item's price"
+  expect broken_from(mistyped(1m), "bo", manager, db => undo_to(edit db, 1_100_000)) == undo_rule
+}
+
+test "an undo or a first price can't be undone" {
+  var undone = mistyped(1m), fresh = sample_state()
+  undo_to(edit undone, 110_000)
+  expect broken_from(undone, "ann", db => undo_to(edit db, each(100_000, 1_100_000))) == undo_rule
+
+  fresh.catalog.prices.put((1, 0), regular(today, 100_000))
+  expect broken_from(fresh, "ann", db => undo_to(edit db, 90_000)) == undo_rule
+}
+
 test "an offer belongs to its item's seller" {
   rule = "an offer belongs to its item's seller"
   draft = Offer { terms: three_days_from(50, 80_000) }
