@@ -1,6 +1,6 @@
 // What a manager or a shopper should know about a sale, besides its badge.
 import ./history { Entry, Sale, thirty_days }
-import ./rupiah
+import ./rupiah { Rupiah }
 import ./wib
 
 pub type Finding =
@@ -9,11 +9,28 @@ pub type Finding =
   | no_reduction(lowest: Int)
   | under_one_percent
 
-pub fn of(entries: [Entry], sale: Sale) -> List<Finding> {
-  var found = List<Finding>()
-  if latest_raise(entries, sale) is some(raise) { found.push(raise) }
+// A regular price, and when the seller set it.
+pub data Change { at: Moment, regular: Rupiah }
 
-  listed = entries.first()?.at else sale.opened
+// A whole history's first price and each change to it, apart from undone changes and their undos.
+pub fn lasting_changes(entries: [Entry]) -> List<Change> {
+  var changes = List<Change>()
+  for entry in entries {
+    if entry.is_undo {
+      _ = changes.pop()
+    } else if entry.regular != changes.last()?.regular {
+      changes.push(Change { at: entry.at, regular: entry.regular })
+    }
+  }
+
+  changes
+}
+
+pub fn of(changes: [Change], sale: Sale) -> List<Finding> {
+  var found = List<Finding>()
+  if latest_raise(changes, sale) is some(raise) { found.push(raise) }
+
+  listed = changes.first()?.at else sale.opened
   if sale.is_on_new_listing(listed) { found.push(:short_history((sale.opened - listed) / 24h)) }
 
   if sale.price >= sale.lowest_before {
@@ -27,18 +44,16 @@ pub fn of(entries: [Entry], sale: Sale) -> List<Finding> {
 
 // A raise is measured from the lowest regular price before it, so that a seller can't hide a large
 // one behind a small one.
-fn latest_raise(entries: [Entry], sale: Sale) -> Finding? {
-  var low = try entries.first()?.regular, previous = low, found: Finding? = none
-  for entry in entries {
-    if entry.at >= sale.opened { break }
+fn latest_raise(changes: [Change], sale: Sale) -> Finding? {
+  var low = try changes.first()?.regular, found: Finding? = none
+  for change in changes {
+    if change.at >= sale.opened { break }
 
-    if entry.at <= sale.opened - thirty_days or entry.regular <= low {
-      (low, found) = (entry.regular, none)
-    } else if entry.regular != previous {
-      found = :raised(low, entry.regular, entry.at)
+    if change.at <= sale.opened - thirty_days or change.regular <= low {
+      (low, found) = (change.regular, none)
+    } else {
+      found = :raised(low, change.regular, change.at)
     }
-
-    previous = entry.regular
   }
 
   found

@@ -111,7 +111,7 @@ fn shown(
   }
 
   (item_id, number) = key
-  Forecast { entries, regular, sale } =
+  Forecast { entries: _, regular, sale } =
     forecast_of(outlook, offer, market.as_of(catalog, item_id, now))
   phase = phase_of(catalog, key, offer, now)
   has_grown = phase is :scheduled | :waiting and offer.is_outgrown_by(sale)
@@ -128,7 +128,7 @@ fn shown(
     },
     listing: Listing(catalog, item_id, catalog.item(item_id), now),
     sale,
-    findings: findings.of(entries, sale),
+    findings: outlook.findings_on(sale),
     outgrown_badge: if has_grown { offer.approved_badge } else { none },
     campaign: campaign_of(catalog, offer, now),
     missed_discount: if falls_short { offer.campaign(catalog)?.least_discount } else { none },

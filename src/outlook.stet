@@ -1,26 +1,26 @@
 // An item's history and its approved offers, arranged so that a list can check each of the item's
 // offers without going through the whole history again. outlook.tests compares the answers.
+import ../share/findings { Change, Finding }
 import ../share/forecast { Forecast, Terms }
-import ../share/history { Entry, thirty_days }
+import ../share/history { Entry, Sale, thirty_days }
 
-// For each place in `entries`, `cheapest` has the place of the lowest price from there on, and
-// `lowest_regular` that of the lowest regular price. `last_change` is where the regular price last
-// changed.
+// For each place in `entries`, `cheapest` has the place of the lowest price from there on.
+// `lowest_regular` has the same for `changes`.
 pub type Outlook {
   entries: List<Entry>,
+  changes: List<Change>,
   approved: List<Terms>,
   cheapest: List<Int>,
   lowest_regular: List<Int>,
-  last_change: Int,
 }
 
 pub fn Outlook.new(take entries: List<Entry>, take approved: List<Terms>) -> Outlook {
-  regular = entries.last()?.regular else panic("an item is listed with a price")
+  changes = findings.lasting_changes(entries)
   Outlook {
     cheapest: places_of_lowest(entries.map(entry => entry.price_at(entry.at))),
-    lowest_regular: places_of_lowest(entries.map(entry => entry.regular)),
-    last_change: (entries.find_last_where(entry => entry.regular != regular) else -1) + 1,
+    lowest_regular: places_of_lowest(changes.map(change => change.regular)),
     entries,
+    changes,
     approved,
   }
 }
@@ -41,8 +41,8 @@ pub fn Outlook.leading_up_to(self, opened: Moment) -> List<Entry> {
   copy @entries[first..@entries.partition_point(entry => entry.at <= opened)]
 }
 
-// This has the same sale and findings as a forecast from the whole history, but it has too few
-// entries for a chart.
+// This has the same sale as a forecast from the whole history, but it has too few entries for a
+// chart or for findings.
 pub fn Outlook.forecast(self, terms: Terms, now: Moment) -> Forecast {
   opening = max(terms.opens, now)
   start = opening - thirty_days
@@ -60,20 +60,23 @@ pub fn Outlook.forecast(self, terms: Terms, now: Moment) -> Forecast {
   Forecast(@deciding_entries(start), cheapest, terms, now)
 }
 
-// The entry that's in force at `start`, the two lowest from then on, and both sides of the last
-// change.
+// The entry that's in force at `start`, the lowest from then on, and the last.
 fn Outlook.deciding_entries(self, start: Moment) -> List<Entry> {
   last = @entries.size - 1
   before = @entries.partition_point(entry => entry.at < start)
   through = @entries.partition_point(entry => entry.at <= start)
-  places = [
-    through - 1,
-    @cheapest[min(before, last)],
-    @lowest_regular[min(through, last)],
-    @last_change - 1,
-    @last_change,
-  ]
 
   // An item that was listed after `start` has nothing before it, so its first entry stands in.
-  Set.of(places.map(place => max(0, place)).sorted()).map(place => @entries[place])
+  Set.of([max(0, through - 1), @cheapest[min(before, last)], last].sorted())
+    .map(place => @entries[place])
+}
+
+// These are the findings that the whole history gives.
+pub fn Outlook.findings_on(self, sale: Sale) -> List<Finding> {
+  first = max(0, @changes.partition_point(change => change.at <= sale.opened - thirty_days) - 1)
+  last = @changes.size - 1
+  if sale.opened <= @changes[last].at { return findings.of(@changes[first..], sale) }
+
+  // Only the price that the thirty days began with, their lowest and their last can matter.
+  findings.of([first, @lowest_regular[first], last].map(place => @changes[place]), sale)
 }

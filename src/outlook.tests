@@ -1,27 +1,39 @@
 // An Outlook has to give what the whole history would. Times are whole steps of five days and there
 // are few prices, so that both often tie, and often fall on the edge of the thirty days.
-import ../share/findings
+import ../share/findings { lasting_changes }
 import ../share/history { Sale, day, sale_for }
 
 type Steps = Int where 0 <= it <= 4
 type Level = Int where 1 <= it <= 6
 
-data Change { wait: Steps, regular: Level, sale_price: Level?, sale_length: Steps }
+data Move { wait: Steps, regular: Level, sale_price: Level?, sale_length: Steps, undoes: Bool }
 data Plan { wait: Steps, price: Level, length: Steps }
 
 fn span(steps: Int) -> Duration { 24h * 5 * steps }
 
-fn history_from(changes: [Change]) -> List<Entry> {
-  var entries = List<Entry>(), at = day(0)
-  for change in changes {
-    at += span(change.wait)
-    sale = if change.sale_price is some(price) and price < change.regular {
-      some(sale_for(entries, 100 * price, at, at + span(change.sale_length)))
+// A move that `undoes` does so if there's a change to undo, however long ago that was.
+fn history_from(moves: [Move]) -> List<Entry> {
+  var entries = List<Entry>(), at = day(0), back_to: Int? = none
+  for move in moves {
+    at += span(move.wait)
+    is_undo = move.undoes and back_to is not none
+    regular = if move.undoes and back_to is some(old_price) {
+      old_price
+    } else {
+      100 * move.regular
+    }
+
+    if regular != entries.last()?.regular {
+      back_to = if is_undo { none } else { entries.last()?.regular }
+    }
+
+    sale = if move.sale_price is some(price) and 100 * price < regular {
+      some(sale_for(entries, 100 * price, at, at + span(move.sale_length)))
     } else {
       none
     }
 
-    entries.push(Entry { at, regular: 100 * change.regular, sale })
+    entries.push(Entry { at, regular, sale, is_undo })
   }
 
   entries
@@ -40,12 +52,12 @@ fn approved_from(plans: [Plan], last: Entry) -> List<Terms> {
 }
 
 test "a forecast has the sale and the findings that the whole history gives" (
-  first: Change,
-  changes: List<Change>,
+  first: Move,
+  moves: List<Move>,
   plans: List<Plan>,
   draft: Plan,
 ) {
-  entries = history_from([first] + changes)
+  entries = history_from([first] + moves)
   last = entries[entries.size - 1]
   approved = approved_from(plans[..min(4, plans.size)], last)
   outlook = Outlook(entries, approved)
@@ -59,20 +71,21 @@ test "a forecast has the sale and the findings that the whole history gives" (
     for terms in drafts + approved {
       (quick, whole) = (outlook.forecast(terms, now), Forecast(entries, approved, terms, now))
       expect (quick.sale, quick.regular) == (whole.sale, whole.regular)
-      expect findings.of(quick.entries, quick.sale) == findings.of(whole.entries, whole.sale)
+      expect outlook.findings_on(quick.sale)
+        == findings.of(lasting_changes(whole.entries), whole.sale)
     }
   }
 }
 
 test "an opened offer has the findings that the whole history gives" (
-  first: Change,
-  changes: List<Change>,
+  first: Move,
+  moves: List<Move>,
 ) {
-  entries = history_from([first] + changes)
+  entries = history_from([first] + moves)
   outlook = Outlook(entries, [])
   for entry in entries {
     sale = entry.sale else continue
     expect outlook.leading_up_to(sale.opened).has(entry)
-    expect findings.of(outlook.leading_up_to(sale.opened), sale) == findings.of(entries, sale)
+    expect outlook.findings_on(sale) == findings.of(lasting_changes(entries), sale)
   }
 }

@@ -1,10 +1,11 @@
 import tasks
+import test_tabs { css }
 import server/scenarios { TestClient, anonymous, kill, move_clock, start, wait }
 import ./account { joined, signed_in }
-import ./drafting { march, offer_for, seen_by, terms }
+import ./drafting { march, offer_for, seen_by, submitted, terms }
 import ./listings { list_item, reprice }
 import ./main { play }
-import ./review { approved }
+import ./review { approval_by, approved }
 import ./sales { on_board, wait_past }
 import ./shops { seller }
 import ./market
@@ -233,5 +234,86 @@ test "a low price that was undone still counts toward a badge" with scenarios {
     expect offer_for(sari, key).sale.badge() == 4
     wait_past(april(17))
     expect on_board(1).sale?.badge() == 4
+  })
+}
+
+// ## "Price raised"
+
+// The warnings in the Discount check at this address.
+fn warnings_at(viewer: TestClient, address: Str) -> List<Text> {
+  tab = viewer.open_tab(address)
+  expect tab.is_visible("Discount check")
+  found = tab.texts(css(".finding"))
+  tab.close()
+  found
+}
+
+fn raise_warning(was: Str, to: Str, date: Str) -> Text {
+  "Price raised. The regular price went up from Rp {was} to Rp {to} by {date} 2027, in the 30 days before the offer."
+}
+
+test "a slip that's undone is no raise on any screen, but one that's retyped is"
+    with scenarios, test_tabs {
+  set_time_limit(2m)
+  is_undone = each(true, false)
+  play(() => {
+    owner = seller("sari")
+    tas = list_item(owner, "Tas", 300_000)
+    _ = approved(owner, tas, terms(150_000, 31 + 2, 31 + 4))
+    sari = seller_at(april(10))
+    reprice(sari, tas, 200_000)
+    wait(1m)
+    if is_undone { undo_latest(sari, tas) } else { reprice(sari, tas, 300_000) }
+    (key, manager) = (submitted(sari, tas, terms(120_000, 31 + 17, 31 + 19)), signed_in("admin"))
+    expected: List<Text> = if is_undone {
+      []
+    } else {
+      [raise_warning("200.000", "300.000", "10 Apr")]
+    }
+
+    for (viewer, address) in [(sari, "/shop?show=offers"), (manager, "/review")] {
+      tab = viewer.open_tab(address)
+      expect tab.screen().contains("20% off")
+      expect tab.screen().contains("Price raised") == not is_undone
+      tab.close()
+      expect warnings_at(viewer, "/offers/1/2") == expected
+    }
+
+    desk = manager.open_tab("/review")
+    desk.click("Tick all with no flag")
+    expect desk.is_checked("Tick Tas, offer 2 from Toko sari") == is_undone
+    desk.close()
+
+    manager.send(Server.review.approve(approval_by(manager, key)))
+    wait_past(april(17))
+    expect on_board(tas).sale?.badge() == 20 and warnings_at(anonymous(), "/items/1") == expected
+  })
+}
+
+test "an earlier raise keeps its own figures and date" with scenarios, test_tabs {
+  play(() => {
+    batik = list_item(seller("sari"), "Batik", 200_000)
+    reprice(seller_at(april(2)), batik, 400_000)
+    sari = seller_at(april(10))
+    reprice(sari, batik, 4_000_000)
+    undo_latest(sari, batik)
+    offer = offer_for(sari, submitted(sari, batik, terms(150_000, 31 + 17, 31 + 19)))
+    expect offer.sale.badge() == 25
+    expect offer.findings == [:raised(200_000, 400_000, history_of(batik)[1].at)]
+    expect warnings_at(signed_in("admin"), "/offers/1/1")
+      == [raise_warning("200.000", "400.000", "2 Apr")]
+  })
+}
+
+test "an offer that opens between a slip and its undo loses its warning" with scenarios, test_tabs {
+  play(() => {
+    key = approved(sell_lampu(), 1, terms(240_000, 31 + 9, 31 + 12))
+    sari = seller_at(april(9) - 5m)
+    reprice(sari, 1, 3_000_000)
+    wait_past(april(9))
+    expect offer_for(sari, key).findings.map(it => Text(it.title())) == ["Price raised"]
+    undo_latest(sari, 1)
+    expect offer_for(sari, key).findings == []
+    expect warnings_at(sari, "/offers/1/1") == [] and warnings_at(anonymous(), "/items/1") == []
   })
 }

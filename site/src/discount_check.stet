@@ -9,7 +9,7 @@ import ./price_tag { Badge, low_label }
 // `is_flagged` is for a flag that only the seller and the managers see.
 pub view DiscountCheck(entries: List<Entry>, sale: Sale, now: Moment, is_flagged: Bool = false) {
   live is_new = is_new_listing(entries, sale)
-  live warnings = findings.of(entries, sale)
+  live warnings = findings.of(findings.lasting_changes(entries), sale)
 
   <section class="card stack discount-check">
     <h2>
