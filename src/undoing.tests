@@ -1,6 +1,7 @@
 import tasks
-import test_tabs { css }
-import server/scenarios { TestClient, anonymous, kill, move_clock, start, wait }
+import test_server
+import test_tabs { BrowserTab, css }
+import server/scenarios { TestClient, anonymous, becomes_true, kill, move_clock, start, wait }
 import ./account { joined, signed_in }
 import ./drafting { march, offer_for, seen_by, submitted, terms }
 import ./listings { list_item, reprice }
@@ -9,6 +10,7 @@ import ./review { approval_by, approved }
 import ./sales { on_board, wait_past }
 import ./shops { seller }
 import ./market
+import ./watchlist
 import ../share/history
 
 fn april(day: Int) -> Moment { march(31 + day) }
@@ -315,5 +317,121 @@ test "an offer that opens between a slip and its undo loses its warning" with sc
     undo_latest(sari, 1)
     expect offer_for(sari, key).findings == []
     expect warnings_at(sari, "/offers/1/1") == [] and warnings_at(anonymous(), "/items/1") == []
+  })
+}
+
+// ## Through the page
+
+fn record_in(tab: BrowserTab, price: Str) {
+  tab.type("Regular price (Rp)", price)
+  tab.click("Record price")
+  tab.click("Record it")
+}
+
+fn undo_buttons(tab: BrowserTab) -> List<Text> { tab.texts(css(".undo button")) }
+
+test "one press puts the price back for everyone, even after a reload" with scenarios, test_tabs {
+  set_time_limit(2m)
+  network = each<test_server.NetworkMode>(:ok, :lost_reply(1))
+  play(() => {
+    _ = sell_lampu()
+    joined("ani").send(Server.watchlist.add(1))
+    tab = seller_at(april(10) + 10h).open_tab("/shop/items/1")
+    expect undo_buttons(tab) == []
+    record_in(tab, "3.000.000")
+    expect undo_buttons(tab) == ["Undo, back to Rp 300.000"]
+    expect tab.has_text(css(".undo"), "until 10 Apr, 10:10 WIB")
+    tab.reload()
+
+    wait_past(april(10) + 10h + 9m + 50s)
+    ani = signed_in("ani")
+    others = ["/", "/items/1", "/watchlist"].map(address => ani.open_tab(address))
+    expect others.all(other => other.texts(css(".price-tag strong")) == ["Rp 3.000.000"])
+    wait_past(april(10) + 10h + 9m + 56s)
+    tab.set_network(network, only: "/_calls/undoing/undo", optional: true)
+    tab.click("Undo, back to Rp 300.000")
+    expect becomes_true(45s, () => tab.is_visible("The regular price is Rp 300.000 again."))
+    expect becomes_true(2s, () => {
+      others.all(other => other.texts(css(".price-tag strong")) == ["Rp 300.000"])
+    })
+
+    expect undo_buttons(tab) == [] and tab.value("Regular price (Rp)") == "300.000"
+    expect regular_prices(1) == [300_000, 3_000_000, 300_000]
+
+    // The form carries on from the price that was put back.
+    record_in(tab, "330.000")
+    expect on_board(1).price == 330_000 and undo_buttons(tab) == ["Undo, back to Rp 300.000"]
+  })
+}
+
+test "Undo comes to a screen that's open, and leaves it after ten minutes"
+    with scenarios, test_tabs {
+  set_time_limit(2m)
+  play(() => {
+    sari = sell_lampu()
+    tab = sari.open_tab("/shop/items/1")
+    for price in [310_000, 3_100_000] {
+      wait(2m + 700ms)
+      reprice(sari, 1, price)
+    }
+
+    until = undo_on_screen(sari, 1).value.until
+    wait_past(until - 3s - 100ms)
+    expect undo_buttons(tab) == ["Undo, back to Rp 310.000"]
+    wait_past(until - 3s + 100ms)
+    expect undo_buttons(tab) == []
+    tab.reload()
+    expect undo_buttons(tab) == [] and on_board(1).price == 3_100_000
+  })
+}
+
+test "Undo goes by the server's clock, and not the device's" with scenarios, test_tabs {
+  set_time_limit(2m)
+  skew = each(1h, -1h)
+  play(() => {
+    sari = seller("sari")
+    move_clock(skew)
+    wait(2h)
+    _ = list_item(sari, "Lampu", 300_000)
+    reprice(sari, 1, 3_000_000)
+    tab = sari.open_tab("/shop/items/1")
+    wait(9m + 55s)
+    expect undo_buttons(tab) == ["Undo, back to Rp 300.000"]
+    wait(8s)
+    expect undo_buttons(tab) == []
+  })
+}
+
+test "a laptop's Undo is refused once a phone has changed the price again"
+    with scenarios, test_tabs {
+  set_time_limit(2m)
+  play(() => {
+    laptop = sell_lampu().open_tab("/shop/items/1")
+    record_in(laptop, "3.000.000")
+    laptop.set_network(:offline)
+    phone = signed_in("sari").open_tab("/shop/items/1", browser: "phone")
+    record_in(phone, "320.000")
+    record_in(phone, "3.000.000")
+
+    laptop.click("Undo, back to Rp 300.000")
+    laptop.set_network(:ok)
+    expect becomes_true(20s, () => laptop.screen().contains("has been changed again since"))
+    expect becomes_true(20s, () => undo_buttons(laptop) == ["Undo, back to Rp 320.000"])
+    expect laptop.screen().contains("nothing was undone") and on_board(1).price == 3_000_000
+    phone.click("Undo, back to Rp 320.000")
+    expect on_board(1).price == 320_000
+  })
+}
+
+test "Undo fits a phone, even with the highest price" with scenarios, test_tabs {
+  play(() => {
+    sari = seller("sari")
+    tab = sari.open_tab("/shop/items/{list_item(sari, "Lampu", 100_000_000_000)}")
+    tab.resize(320, 640)
+    record_in(tab, "99.000.000.000")
+    expect not tab.overflows_horizontally(css("html"))
+    expect not tab.overflows_horizontally(css(".undo"))
+    tab.tap("Undo, back to Rp 100.000.000.000")
+    expect becomes_true(2s, () => on_board(1).price == 100_000_000_000)
   })
 }

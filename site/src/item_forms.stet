@@ -1,12 +1,15 @@
-// The forms that list an item, change its price, describe it and retire it.
-import calls { Edit }
+// The forms that list an item, change its price, undo that, describe it and retire it.
+import calls { Edit, Seen }
 import editing { Draft }
+import icons { Icon }
 import router
 import widgets/dialog
 import widgets/toasts
 import ../../share/goods { Category, Kind }
 import ../../share/rupiah { TypedPrice }
+import ../../share/wib
 import ../../src/listings { OwnItem }
+import ../../src/undoing { Undo }
 import ./layout { Field }
 
 pub view NewItemDialog(on.close) {
@@ -94,6 +97,32 @@ fn consequence(item: OwnItem, price: Int) -> Text {
   }
 
   "The price goes on the item's record at once, and can't be removed. {effect}"
+}
+
+pub view UndoCard(undo: Undo) {
+  live back_to = rupiah.text(undo.back_to)
+
+  // The server withdraws it, since the device's clock may be wrong. This only asks at the right time.
+  task ask_when_due {
+    await sleep(undo.until - Clock.now())
+    Server.refresh()
+  }
+
+  <section class="card stack undo">
+    <h2>"Mistyped the price?"</h2>
+    <p class="muted">
+      "You can undo the change until {wib.day_time(undo.until)}. The mistyped price stays on the item's record, and counts toward its 30-day low."
+    </p>
+    <button
+      on.click={
+        news = "The regular price is {@back_to} again."
+        await Server.undoing.undo(Seen.of(undo))
+        toasts.show(news, kind: :success)
+      }
+    >
+      <Icon name={icons.undo_2}/>"Undo, back to {@back_to}"
+    </button>
+  </section>
 }
 
 pub view DetailsForm(item: OwnItem) {

@@ -2,7 +2,8 @@
 import ../../src/listings
 import ../../src/market
 import ../../src/offer_views
-import ./item_forms { DetailsForm, PriceForm, RetireButton }
+import ../../src/undoing
+import ./item_forms { DetailsForm, PriceForm, RetireButton, UndoCard }
 import ./item_screen { ItemHeader, PriceHistory }
 import ./layout { Layout }
 import ./offers_table { OffersTable }
@@ -11,6 +12,7 @@ view ManageItemScreen(id: Int) at "/shop/items/{id}" in Layout {
   live item = await Server.listings.one(id)
   live public_page = await Server.market.item(id)
   live offers = await Server.offer_views.on_item(id)
+  live undo = await Server.undoing.offered(id)
 
   <title>{@item.listing.name}</title>
   <ItemHeader listing={@item.listing}>
@@ -22,6 +24,7 @@ view ManageItemScreen(id: Int) at "/shop/items/{id}" in Layout {
     <PriceHistory item={@public_page}/>
     <div class="stack">
       <PriceForm item={@item}/>
+      if @undo is some(undo) { <UndoCard undo={undo} key={undo.place}/> }
       <DetailsForm item={@item}/>
     </div>
   </div>
