@@ -10,6 +10,7 @@ import ./offer { OfferKey }
 import ./review { approved }
 import ./sales { wait_past }
 import ./shops { seller }
+import ./undoing { undo_latest }
 import ./watchlist
 import ./market
 
@@ -44,6 +45,7 @@ table Span | days: Int {
 
 type Move =
   | set_price(Price)
+  | undo
   | get_approval(price: Price, delay: Span, length: Span)
   | get_early_approval(price: Price)
   | enter_campaign(price: Price)
@@ -67,10 +69,12 @@ data Plan {
 
 // A model of one item, written from SPEC.md and NOTES.md. It shares no code with the server.
 // `seen` has each price that a shopper saw, with its day. An offer that has gone back for review
-// stays in `upcoming` until it closes, since it still holds its time.
+// stays in `upcoming` until it closes, since it still holds its time. `back_to` is the price that
+// Undo would give. Only a wait takes as long as ten minutes.
 data Diary {
   today: Int = 1,
   regular: Int = 100_000,
+  back_to: Int? = none,
   campaign_count: Int = 0,
   upcoming: List<Plan> = [],
   running: Plan? = none,
@@ -83,6 +87,7 @@ fn Diary.look(edit self) { @seen.push((@today, @price())) }
 
 fn Diary.next_day(edit self) {
   @today += 1
+  @back_to = none
   today = @today
   if @running?.closing_day == today { @running = none }
   var returned = List<Plan>()
@@ -107,7 +112,12 @@ fn Diary.make(edit self, move: Move, owner: TestClient) {
       expect reprice(owner, 1, price.amount) fails e and e.message.contains("End the offer")
     } else {
       reprice(owner, 1, price.amount)
+      if price.amount != @regular { @back_to = @regular }
       @regular = price.amount
+    }
+    :undo => if @back_to.take() is some(price) {
+      undo_latest(owner, 1)
+      @regular = price
     }
     :get_approval(price, delay, length) =>
       @get_approval(owner, price.amount, @today + delay.days, @today + delay.days + length.days)
@@ -198,6 +208,7 @@ fn compare_with_diary(moves: [Move]) -> Int? {
   var diary = Diary {}
   for move in moves {
     diary.make(move, signed_in("sari"))
+    expect signed_in("sari").send(Server.undoing.offered(1))?.back_to == diary.back_to
     for listing in [
       anonymous().send(Server.market.browse(Filter {})).cards[0].listing,
       anonymous().send(Server.market.item(1)).listing,
@@ -232,6 +243,21 @@ test "an ended offer's price counts for thirty days, and no longer" with scenari
   ]
   if delay is :day { moves.push(:wait(:month)) }
   moves += [:get_approval(:low, delay, :day), :wait(delay)]
+  play(() => { expect compare_with_diary(moves) == badge })
+}
+
+test "an undone price counts for thirty days, and no longer" with scenarios {
+  set_time_limit(2m)
+  (delay, badge) = each((Span.day, 24), (Span.month, 39))
+  moves: List<Move> = [
+    :set_price(:fair),
+    :crash,
+    :undo,
+    :undo,
+    :wait(:day),
+    :get_approval(:low, delay, :day),
+    :wait(delay),
+  ]
   play(() => { expect compare_with_diary(moves) == badge })
 }
 

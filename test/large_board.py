@@ -156,6 +156,17 @@ def check_that_prices_dont_slow_offers():
     assert all(after[name] < 5 * before[name] for name in before)
 
 
+def undo_a_slip(item_id):
+    """On the busy item, this has to leave every offer's figures and warnings as they were."""
+    before = call("offer_views/on_item", item_id=item_id)
+    regular = before[0]["proposal"]["regular"]
+    call("listings/set_price", id=item_id, change={"was": str(regular), "now": str(HIGHEST_PRICE)})
+    assert call("offer_views/on_item", item_id=item_id) != before
+    timed("undoing/undo", seen=timed("undoing/offered", id=item_id))
+    assert call("offer_views/on_item", item_id=item_id) == before
+    assert call("undoing/offered", id=item_id) is None
+
+
 def decide_in_batches(export, ticked, **arguments):
     batches = [ticked[i:i + BATCH] for i in range(0, len(ticked), BATCH)]
     return [refusal for batch in batches for refusal in timed(export, browser=manager, ticked=batch, **arguments)]
@@ -206,6 +217,7 @@ with tempfile.TemporaryDirectory() as folder:
         open_shop(log)
         fill_and_read()
         check_that_prices_dont_slow_offers()
+        undo_a_slip(ITEMS + 1)
         decide_the_busy_items_offers()
         run_campaign()
     finally:
