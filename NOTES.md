@@ -45,7 +45,7 @@ Campaigns:
 - A new shop's name can't have a Cyrillic or Greek letter, in any style, which includes the micro sign. Older shops keep theirs.
 - Names of shops, items and campaigns are the same if they differ only in case, spacing, invisible characters or the style of their letters, such as full-width ones. Accents and punctuation count.
 - A new price takes effect at once. Saving the same price again records nothing.
-- A seller's screen for an item offers Undo on any device, names the price that it goes back to, and asks no question. It's refused, with the reason, if the regular price has been changed again since the screen showed it, even to the same amount.
+- A seller's screen for an item offers Undo on any device, names the price that it goes back to, and asks no question. It's refused, with the reason, if the regular price has been changed again since the screen showed it, even to the same amount. If another device's change replaces the Undo on an open screen, the first press there is stopped too.
 - An offer that opens or ends in the ten minutes isn't a price change, and Undo leaves it as it is. Undo is refused while a running offer's price isn't below the old regular price. It doesn't bring back an offer that lapsed, or went back for review, in the meantime.
 - "Price raised" takes no notice of an undone change or its undo, on any screen, even if the offer opened between the two. Other raises keep their own figures and dates. Typing the old price again isn't an undo.
 - The board puts the largest badge first unless another order is chosen, and the newer of two items that tie. Badges on new listings come after all other badges, and before items with none. A search needs every word, in the item's name, kind, shop or city.

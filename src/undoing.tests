@@ -423,6 +423,27 @@ test "a laptop's Undo is refused once a phone has changed the price again"
   })
 }
 
+test "a screen that has followed another device's change stops the first press, but not its own"
+    with scenarios, test_tabs {
+  set_time_limit(2m)
+  play(() => {
+    sari = sell_lampu()
+    laptop = sari.open_tab("/shop/items/1")
+    reprice(sari, 1, 3_000_000)
+    wait(3s)
+    laptop.click("Undo, back to Rp 300.000")
+    expect on_board(1).price == 300_000
+
+    record_in(laptop, "3.000.000")
+    for price in [320_000, 3_000_000] { reprice(sari, 1, price) }
+    wait(3s)
+    laptop.click("Undo, back to Rp 320.000")
+    expect laptop.screen().contains("has been changed again") and on_board(1).price == 3_000_000
+    laptop.click("Undo, back to Rp 320.000")
+    expect on_board(1).price == 320_000
+  })
+}
+
 test "Undo fits a phone, even with the highest price" with scenarios, test_tabs {
   play(() => {
     sari = seller("sari")

@@ -1,5 +1,5 @@
 // The forms that list an item, change its price, undo that, describe it and retire it.
-import calls { Edit, Seen }
+import calls { Edit }
 import editing { Draft }
 import icons { Icon }
 import router
@@ -100,12 +100,27 @@ fn consequence(item: OwnItem, price: Int) -> Text {
 }
 
 pub view UndoCard(undo: Undo) {
+  live decision = calls.deciding_on(undo)
   live back_to = rupiah.text(undo.back_to)
 
   // The server withdraws it, since the device's clock may be wrong. This only asks at the right time.
   task ask_when_due {
+    restart on undo.until
+
     await sleep(undo.until - Clock.now())
     Server.refresh()
+  }
+
+  fn put_back() {
+    news = "The regular price is {@back_to} again."
+    await Server.undoing.undo(@decision.seen) catch error {
+      if error.code != "changed_elsewhere" { fail error }
+      fail calls.invalid(
+        "The regular price has been changed again, so nothing was undone. Check it, and then press again."
+      )
+    }
+
+    toasts.show(news, kind: :success)
   }
 
   <section class="card stack undo">
@@ -113,13 +128,7 @@ pub view UndoCard(undo: Undo) {
     <p class="muted">
       "You can undo the change until {wib.day_time(undo.until)}. The mistyped price stays on the item's record, and counts toward its 30-day low."
     </p>
-    <button
-      on.click={
-        news = "The regular price is {@back_to} again."
-        await Server.undoing.undo(Seen.of(undo))
-        toasts.show(news, kind: :success)
-      }
-    >
+    <button on.click={await put_back()}>
       <Icon name={icons.undo_2}/>"Undo, back to {@back_to}"
     </button>
   </section>

@@ -24,7 +24,7 @@ view ManageItemScreen(id: Int) at "/shop/items/{id}" in Layout {
     <PriceHistory item={@public_page}/>
     <div class="stack">
       <PriceForm item={@item}/>
-      if @undo is some(undo) { <UndoCard undo={undo} key={undo.place}/> }
+      if @undo is some(undo) { <UndoCard undo={undo}/> }
       <DetailsForm item={@item}/>
     </div>
   </div>
