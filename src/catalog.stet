@@ -185,13 +185,42 @@ pub fn Catalog.listed_at(self, item_id: Int) -> Moment {
   @prices.get((item_id, 0))?.at else panic("an item is listed with a price")
 }
 
-// The place of the entry that last changed the item's regular price, or 0 if none has. Any later
-// entries only open or end offers.
+// Whether the entry at this place set the item's regular price, and every later one repeats that.
+pub spec fn Catalog.is_latest_change(self, item_id: Int, place: Int) -> Bool {
+  change = @prices.row((item_id, place)) else return false
+  0 <= place < @prices.count_in(:under(item_id))
+    and (place == 0 or @prices.row((item_id, place - 1))?.regular != change.regular)
+    and every later: Int {
+      if place < later < @prices.count_in(:under(item_id)) {
+        @prices.row((item_id, later))?.regular == change.regular
+      }
+    }
+}
+
+// It's 0 if the item still has its first price. Any later entries only open or end offers.
 pub fn Catalog.place_of_latest_change(self, item_id: Int) -> Int {
+  claim every place: Int { @is_latest_change(item_id, place) == (place == result) }
+
   regular = @latest(item_id).regular
   var place = @prices.count_under(item_id) - 1
   while place > 0 and @prices.get((item_id, place - 1))?.regular == regular { place -= 1 }
+  prove @is_latest_change(item_id, place)
+  prove every other: Int { other == place or not @is_latest_change(item_id, other) } by {
+    one_change_is_latest(self, item_id, place, other)
+  }
+
   place
+}
+
+proof fn one_change_is_latest(catalog: Catalog, item_id: Int, place: Int, other: Int) {
+  require catalog.is_latest_change(item_id, place)
+  claim other == place or not catalog.is_latest_change(item_id, other)
+
+  // Otherwise the later of the two would repeat the entry before it.
+  prove if catalog.is_latest_change(item_id, other) and other != place {
+    catalog.prices.row((item_id, max(place, other) - 1))?.regular
+      == catalog.prices.row((item_id, min(place, other)))?.regular
+  }
 }
 
 // Whether this item has a new last entry, with this time and sale, and no other item does.
@@ -210,7 +239,14 @@ pub spec fn Catalog.adds_entry_to(
     and every id: Int { id == item_id or @last_entry(id) == before.last_entry(id) }
 }
 
-pub inline fn Catalog.record(edit self, item_id: Int, now: Moment, regular: Rupiah, sale: Sale?, is_undo: Bool = false) {
+pub inline fn Catalog.record(
+  edit self,
+  item_id: Int,
+  now: Moment,
+  regular: Rupiah,
+  sale: Sale?,
+  is_undo: Bool = false,
+) {
   claim if succeeds { @adds_entry_to(old self, item_id, now, sale) }
   claim every key: (Int, Int) {
     (old self).prices.row(key) is none or @prices.row(key) == (old self).prices.row(key)

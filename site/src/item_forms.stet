@@ -103,7 +103,8 @@ pub view UndoCard(undo: Undo) {
   live decision = calls.deciding_on(undo)
   live back_to = rupiah.text(undo.back_to)
 
-  // The server withdraws it, since the device's clock may be wrong. This only asks at the right time.
+  // The server withdraws it, since the device's clock may be wrong. This only asks at the right
+  // time.
   task ask_when_due {
     restart on undo.until
 
