@@ -2,6 +2,8 @@
 
 "Honest price" is a sale board for an Indonesian marketplace. Sellers list items, record prices and draft offers, and a campaign manager approves each for the goods and the badge that they see. Each offer stays hidden until it opens, and its badge is then measured from the lowest price that shoppers were shown in the thirty days before. If that badge is larger than was approved, the offer goes back for review. Anyone can browse the board and see an item's price chart, and members can keep a watchlist. It doesn't take orders.
 
+A seller who mistypes a price has ten minutes to undo it. It stays in the history, and counts toward the thirty days' lowest, but brings no "Price raised" warning.
+
 A manager can also run a campaign, with fixed times and a least discount. Sellers enter any number of items from one screen, managers approve or send back many offers in one press, and shoppers browse the campaign on a page of its own.
 
     ADMIN_EMAIL=you@example.com ADMIN_PASSWORD=a-long-password stet run --watch
@@ -20,6 +22,8 @@ Badges and prices:
 - **A badge is the true reduction, rounded down.** Whatever price an item's history shows in the thirty days before an offer, a shopper saves at least what the badge says. One point more would overstate the saving on the lowest of them. Every offer that opens is measured in that way, against all of the item's saved prices. Goods that are listed again under another name are a new item, with no history.
 - **The board, an item's page and a watchlist are sent the price and the sale that the history has for that moment,** and an item's page is sent the whole history. If the clock is set back to before the last recorded price, they still go by that one, and the time that an item's page is given to draw up to is after it. A sale is sent as a new listing's just if it opened within thirty days of the item's first price. Which items the board and a watchlist include is only tested.
 - **No recorded price is ever changed, removed or backdated.** Only its seller sets an item's regular price, and an item keeps its name and its shop.
+- **Only its seller can undo an item's price change, only the latest, and only for ten minutes.** An undo or a first price can't be undone. Their screen is sent an Undo just when there's such a change, and it then goes through unless a running offer's price is too high or the clock is behind.
+- **Undo puts back exactly the regular price from before that change, which is the one that it named, or is refused and changes nothing.** It leaves a running offer as it is. That the page shows that price, and takes the button away on time, is only tested.
 
 Offers:
 - **Only its seller drafts, revises, submits or cancels an offer. Only a manager who has no shop approves it or sends it back. Only those two can end it early.** That they aren't refused is only tested. An offer also counts as canceled if its item is taken off the board or its campaign is called off, which a manager can do.
@@ -54,13 +58,13 @@ The proved rules about saved data hold for every route and job, and are also che
 The proofs trust Stet's store and its sign-in. They say nothing about a call that panics, or how long a reply takes.
 
 ## What's only tested
-All that the page shows, including the charts and the drawing of a badge. So are forecasts of a badge, the warnings about a raised price, a short history, a badge that has grown or an entry that falls short, which campaigns are announced, that no price change holds off Send back, an item's trend and recent low, searching and sorting, which names count as the same, the limits on an offer's terms, and the rest of accounts. Scenes try stale screens, people acting at once, lost replies, crashes, outages, a clock that's set back, and strangers who call the server directly.
+All that the page shows, including the charts and the drawing of a badge. So are forecasts of a badge, the warnings about a raised price (and that they leave out an undone change), a short history, a badge that has grown or an entry that falls short, which campaigns are announced, that no price change holds off Send back, an item's trend and recent low, searching and sorting, which names count as the same, the limits on an offer's terms, and the rest of accounts. Scenes try stale screens, people acting at once, lost replies, crashes, outages, a clock that's set back, and strangers who call the server directly.
 
 - src/offer.tests has a seller, a manager, a rival and a shopper try every step on an offer in each phase.
-- src/main.tests plays generated months of prices, offers and campaigns, and compares each price and badge with a shopper's diary.
+- src/main.tests plays generated months of prices, undos, offers and campaigns, and compares each price and badge with a shopper's diary.
 - src/secrecy.tests plays scenes with a secret and without it, and compares what outsiders are sent by every route but the one that sets a forgotten password. In one, they try every step with an exact guess at each of six offers, from a draft to a running one.
 - src/batches.tests decides generated batches of offers, and compares them with the same decisions made singly.
-- src/outlook.tests checks the quick forecasts in a list of offers against forecasts from the whole history.
+- src/outlook.tests checks the quick forecasts and warnings in a list of offers against those from the whole history.
 - test/large_board.py runs the built server with 3,000 items, and with one that has 1,000 offers and 20,000 prices, and enters them all in a campaign. The board reads every item for each request, a submission counts through all of its shop's offers, and a manager's page fetches every submitted offer, so a far larger marketplace would need more indexes and paging.
 
 ## Reading the code
@@ -70,6 +74,7 @@ All that the page shows, including the charts and the drawing of a badge. So are
 
 The page uses Stet's look, data tables, pagination, dialogs, menus, tabs, toasts, tooltips and icons. The chart is our own, since Stet has no part for one. We left out these:
 - `uploads`. An item has a picture for its kind, and no photo, because this copy of Stet can't remove the location from a seller's photo.
+- A toast for Undo, which has to be there after a reload and on other devices, so it's a card under the price form.
 - `combobox`. There are only 21 kinds of item, which a plain select shows in groups. The desk's two choices are plain selects too, since they list only the campaigns and shops that have an offer there, and aren't part of a form.
 - The data table's own checkboxes. Its selection is cleared by a search, and drops a row that has gone, but a manager has to be told about a ticked offer that was withdrawn.
 
