@@ -18,40 +18,43 @@ Any member may open a shop. It can't have another's name, or a Cyrillic or Greek
 NOTES.md has the rules, and the open questions.
 
 ## What's proved
+These are about what the server saves and sends. That the page shows what it's sent, and sends what was shown, typed or ticked, is only tested.
+
 Badges and prices:
-- **A badge is the true reduction, rounded down.** Whatever price an item's history shows in the thirty days before an offer, a shopper saves at least what the badge says. One point more would overstate the saving on the lowest of them. Every offer that opens is measured in that way, against all of the item's saved prices. Goods that are listed again under another name are a new item, with no history.
-- **The board, an item's page and a watchlist are sent the price and the sale that the history has for that moment,** and an item's page is sent the whole history. If the clock is set back to before the last recorded price, they still go by that one, and the time that an item's page is given to draw up to is after it. A sale is sent as a new listing's just if it opened within thirty days of the item's first price. Which items the board and a watchlist include is only tested.
+- **A badge is the true reduction, rounded down.** It's measured from the lowest price that the item's history has in the thirty days before the offer opened, so a shopper saves at least that much on any price from those days. Goods that are listed again under another name are a new item, with no history.
+- **The board, an item's page and a watchlist get the latest price and sale in the item's history,** even if the clock is set back, and an item's page gets the whole history. A sale is marked as a new listing's if, and only if, it opened within thirty days of the item's first price. Which items the board and a watchlist include is only tested.
 - **No recorded price is ever changed, removed or backdated.** Only its seller sets an item's regular price, and an item keeps its name and its shop.
-- **Only its seller can undo an item's price change, only the latest, and only for ten minutes.** An undo or a first price can't be undone. Their screen is sent an Undo just when there's such a change, and it then goes through unless a running offer's price is too high or the clock is behind.
-- **Undo puts back exactly the regular price from before that change, which is the one that it named, or is refused and changes nothing.** It leaves a running offer as it is. That the page shows that price, and takes the button away on time, is only tested.
+- **Only its seller can undo an item's price change, only the latest, and only for ten minutes.** An undo or a first price can't be undone. Otherwise Undo is offered for that long, if the item is on the board, and goes through unless the old price isn't above a running offer's, or the server's clock is behind.
+- **Undo puts back exactly the regular price from before that change, or is refused and changes nothing.** That's the price that it named. It leaves a running offer as it is.
 
 Offers:
-- **Only its seller drafts, revises, submits or cancels an offer. Only a manager who has no shop approves it or sends it back. Only those two can end it early.** That they aren't refused is only tested. An offer also counts as canceled if its item is taken off the board or its campaign is called off, which a manager can do.
-- **An offer opens only on the terms that were approved, and only once.** It never opens early, on an item that's off the board, or while another on the item is running, and it only lapses if it's due and can't open, which includes an entry that's under its least discount or called off. That the server opens it on time is only tested.
-- **An offer never opens with a larger badge than was approved,** and only goes back for review by itself if it's due and its badge has grown. That leaves out approvals from before badges were saved with them.
+- **Only its seller drafts, revises, submits or cancels an offer. Only a manager who has no shop approves it or sends it back. Only those two can end it early.** That these go through for the right person is only tested. A manager can also cancel an offer by taking its item off the board, or calling its campaign off.
+- **An offer opens only on the terms that were approved, and only once.** It never opens early, on an item that's off the board, or while another on the item is running. The server only gives up on an approved offer that's due and can't open. That it opens one on time is only tested.
+- **An offer never opens with a larger badge than was approved,** unless an older release saved its approval without a badge. It only goes back for review by itself if it's due and its badge has grown.
 - **An item keeps its kind and description while an offer on it is awaiting review, approved or running.** That they can change at other times is only tested.
-- **Approve saves the terms and the badge that the manager's page sent, and only if the item has the kind and description that it sent.** That the page sends what it showed, and that a screen with an older price is refused, are only tested.
-- **An opened offer keeps its terms and its badge.** Its sale begins in the offer and in the public history together, and can only be cut short, in both at once.
+- **An approval is for the terms, badge, kind and description that the manager's page sent.** It's refused if the terms, kind or description have changed since. That it's refused if the item's prices have changed is only tested.
+- **An opened offer keeps its terms and its badge, and can only be cut short.** The offer and the item's public history always agree on its sale.
 
 Campaigns:
-- **A sale that has a campaign's name has a true badge of at least its least discount, isn't a new listing's, and opens and closes within its times.** None opens once the campaign has been called off. A card or an item's page is sent the name of its running sale's campaign and no other, and a campaign's page is sent only its running entries. That it gets all of them is only tested.
+- **A sale that has a campaign's name has a true badge of at least its least discount, isn't a new listing's, and opens and closes within its times.** None opens once the campaign has been called off. A card or an item's page names only its running sale's campaign, and a campaign's page gets only its running entries. That it gets all of them is only tested.
 - **Only a manager who has no shop sets a campaign up or calls it off, and nobody edits it.** It can only be called off before its opening time, and that's for good.
-- **An entry keeps its campaign and that one's times, isn't made, changed or submitted from the deadline on, and is never approved for a badge under the least discount.** That it's refused at submission for a low forecast is only tested.
-- **Entering many items only adds entries that await review, on the seller's own items. Approving many changes only the ticked offers, each to the terms, badge and goods that the page sent. Sending many back changes only the ticked ones, on the terms that it sent.** All the rules above hold for these too, and nothing is saved for one that's refused. That the rest go through, their order, and that the page sends what was ticked are only tested.
-- **The highest price that qualifies is exactly that,** for the low that it's given. Forecasting that low is only tested.
+- **An entry keeps its campaign and that one's times, isn't made, revised or submitted from the deadline on, and is never approved for a badge under the least discount.** That it's refused at submission for a low forecast is only tested.
+- **Entering many items only adds entries that await review, on the seller's own items.** That they're for just the ticked items, at the prices that were typed, is only tested.
+- **Approving or sending back many offers changes only the ticked ones, on the terms that the page sent.** All the rules above hold for a batch of entries or decisions, and a refusal saves nothing for its item. That the rest go through, in order, and that the list of refusals is right, are only tested.
+- **The highest price that qualifies is exact, for a given 30-day low and least discount.** That a seller's screen gets it for the right low and discount is only tested.
 
-Secrets:
-- **Until an offer opens, nothing that's done to it changes the public shops, items, prices or campaigns.** Nobody can record a price that only repeats the last.
-- **No answer depends on an offer that's hidden from the caller, or on someone else's watchlist.** That covers the board with any search, order or page, an item's page, the campaigns, the watchlist, and a seller's and a manager's screens. The queries are listed by hand, in src/secrecy.stet, and the list of people isn't among them. A manager can still tell from a gap in an item's offer numbers that there's a draft or a canceled one.
-- **Any step on an offer that's hidden from the caller is refused just as if there were no such offer,** and so is a draft or an entry on someone else's item, and deciding many at once by anyone but a manager. That the answers to other changes give nothing away is only tested.
-- **Only its seller, or a manager who has no shop, can read a saved offer,** and only the seller can read a draft or a canceled one, including one that was canceled by taking its item off the board or calling its campaign off. That holds for routes that are added later too, but leaves out an offer's key and, once it's approved, its opening time, which any of the server's code can look up.
+Secrets. An offer is hidden from everyone but its seller and the managers who have no shop, and only its seller sees a draft or a canceled one. Once it opens, its sale is public:
+- **Until an offer opens, nothing that's done to it changes the public shops, items, prices or campaigns.** Nor can a history gain a line that only repeats the last, which would hint at something hidden.
+- **Nothing that a screen is sent depends on an offer that's hidden from its reader, or on someone else's watchlist.** That covers the board with any search, order or page, an item's page, the campaigns, the watchlist, and a seller's and a manager's screens. It leaves out the list of people, and any new query until it's added to src/secrecy.stet. A manager can still tell from a gap in an item's offer numbers that there's a draft or a canceled one.
+- **Trying to act on a hidden offer is refused just as if there were no such offer.** Nor does anyone learn of one by drafting or entering on another's item, or by trying a manager's batch. The proof leaves out a hidden offer in a real manager's batch, and the answers to all other changes.
+- **No route can read an offer that's hidden from its caller,** even a route that's added later. Any of the server's code can still look up an offer's item and number and, once it's approved, its opening time.
 - **Only its owner changes a watchlist.**
 
 Accounts:
 - **A manager can't open a shop, and nobody who has a shop can list or manage other people's accounts.**
 - **No shop opens with a name in which a Cyrillic or Greek letter is found.** Finding them is only tested, on every such letter.
 
-Four rules aren't proved, but are checked as each change is saved: a seller isn't made a manager, a new shop's name is free, so is a new campaign's, and no submission takes a shop over 500 offers awaiting review.
+These rules aren't proved, but are checked as each change is saved: a seller isn't made a manager, only a manager or an admin sets someone else's name, a new shop's name is free, so is a new campaign's, and no submission takes a shop over 500 offers awaiting review. A name that counts as free can still look just like another, as REVIEWS.md shows.
 
 The proved rules about saved data hold for every route and job, and are also checked as each change is saved. Some proofs rely on the rows being valid, as src/validity.stet defines it. Every change is proved to keep them so, and the rows that a new build finds are checked as it starts. That check doesn't work out old badges again.
 
