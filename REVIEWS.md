@@ -36,3 +36,38 @@ I saw each of these. README.md or NOTES.md allows it, or doesn't speak of it, bu
 - **Disabling a seller doesn't stop their sales.** Their items stayed on the board, and an approved offer opened afterward. A manager has to deal with each item too.
 - **One shop can keep making the managers' desk larger.** Offers that close unreviewed have no limit, and every load of the desk fetches them. A script added 500 about every two minutes, and the desk's reply was 756 KB after three rounds.
 - **The screen for entering a campaign forgets its prices and ticks.** A reload clears the prices. Following a refused item's link and pressing Back clears both, so a seller with many prices has to type them again.
+
+## 8 January 2027, a second review, of 7ca3748
+I found three more bugs. None gives shoppers a wrong badge or price, shows a hidden offer, or loses saved data. The code hasn't changed since the review above, so its three are still open.
+
+### What I tried
+I looked where that review didn't, with the built server and Chromium, and used scenes where weeks had to pass.
+- **Accounts:** joining, resetting a password, Back after signing out, another member signing in where a session had ended, and a manager demoted with the desk open. I tried invitations to taken and higher-ranked addresses, two admins removing each other at once, and a mail relay that was down across a restart.
+- **Screens:** I pressed each kind of link and button as a visitor, a member, a seller and an admin, and checked each screen's width on a phone. I tried odd addresses, searching on a slow or dead line, and offers that open and close back to back on an open board.
+- **Saved data:** upgrades from ac610dd and 5100132 with offers running and due, a second server on the same folder, and a journal cut short. The upgrades kept their prices and offers, and the server refused the other two.
+- **Size:** an item's page with 20,000 prices drew in a second. I also pressed Approve twice, changed tabs and reloaded during a batch of 1,000.
+
+### Bugs, worst first
+1. **"Sale board", the first link in the site's navigation, does nothing.**
+   - Input: open /items/1, /watchlist, /shop or /review, and press "Sale board". It's the same for a visitor, a seller and an admin, and in a phone's bottom bar.
+   - Right answer: the board opens, as it does from the "Harga Jujur" logo.
+   - What happened: the screen stayed where it was, with no message. The console had an uncaught "this link has data that doesn't fit in its address, such as an empty part of its path". No test presses that link.
+
+2. **An entry that's approved just as its flag clears can be lost for good.** It takes a late approval, within one particular minute.
+   - Input: Kopi costs Rp 100.000, and is entered at Rp 75.000 in a campaign that runs from 5 to 8 May and needs 20%. On 6 April at about 10:00:43 its price is mistyped as Rp 10.000, and undone. The entry is then flagged, and can't be approved. On 6 May at 10:00:05 its page has dropped the flag, and shows "25% off" and Approve. The manager presses that.
+   - Right answer: it stays flagged until the low price is really thirty days old, and then opens at 25%. NOTES.md says that an entry can't be approved while it falls short, and no price changed between the screen and the press.
+   - What happened: the approval was taken, and the entry became "Never opened": "When it came due, its badge was 0%, and the campaign needs 20%." The deadline had passed, so its seller could only cancel it.
+
+3. **A shop, a city and an item can have a name that shows as nothing.**
+   - Input: open a shop whose name and city are each just U+200E, an invisible direction mark, and list an item with that name.
+   - Right answer: each is refused, as an empty name is. NOTES.md says that invisible characters don't make a name different.
+   - What happened: all were accepted. The board had a card at Rp 5.000 with no name, and only "·" for its shop and city.
+
+### For the owner to decide
+I saw each of these. README.md or NOTES.md allows it, or doesn't speak of it, but it could hurt someone.
+- **A seller can give a costly item's history to cheaper goods.** "Hampers Lebaran" cost Rp 1.000.000 for 40 days, described as "Twelve jars". Its seller changed that to "One jar", and then submitted an offer at Rp 200.000. "Tick all with no flag" ticked it, and it opened at "80% off" with no warning. Neither the manager nor shoppers are told that the description changed.
+- **Disabling an admin leaves their invitations working.** An admin invited another address as an admin, and was then disabled. The link still made a working admin. People lists the invitation, but not who sent it.
+- **Inviting someone again replaces their role.** That's the way to send a new link, and the form's role starts at "member". An invited manager who was invited again as that became a member.
+- **Changing the desk's tab during a batch loses its report.** On a slow line, a manager pressed "Approve 3" and then "Upcoming". Two were approved and one was refused, and nothing said so on either tab.
+- **A watchlist counts an undone slip as a saving.** A member began watching while Rp 100.000 was mistyped as Rp 1.000.000. After the undo, their card said "Rp 900.000 less than on 9 Jan".
+- **A rival can appear under another shop's link.** The link on an item's page is a search, so "Toko sari" also listed another shop's "Kopi seperti Toko sari", and put it first.
