@@ -38,6 +38,9 @@ Campaigns:
 - From the deadline on, an entry can't be made, changed or submitted.
 - Acting on many at once does nothing that the same person couldn't do singly.
 
+Screens:
+- Every link in the navigation opens its screen, for every role. A visitor is asked to sign in first, where the screen needs that.
+
 ## Other rules
 - Prices are whole rupiah, from Rp 1 to Rp 100 billion. They can be typed as 150000 or 150.000, with "Rp" or "Rp." before that in either case, and ",-" after it. Any other comma is refused.
 - Every time is typed and shown in Western Indonesian Time (WIB), wherever the reader is. Thirty days is 720 hours.

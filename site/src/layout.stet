@@ -35,15 +35,15 @@ view TopBar(profile: Profile?) {
   <header>
     <a class="brand" href="/"><Icon name={icons.badge_percent}/>"Harga Jujur"</a>
     <nav>
-      <NavLink section="" icon={icons.tags} label="Sale board"/>
-      <NavLink section="watchlist" icon={icons.eye} label="Watchlist"/>
+      <NavLink href="/" icon={icons.tags} label="Sale board"/>
+      <NavLink href="/watchlist" icon={icons.eye} label="Watchlist"/>
       match profile?.standing else :shopper {
-        :shopper => <NavLink section="shop" icon={icons.store} label="Sell"/>
-        :seller => <NavLink section="shop" icon={icons.store} label="My shop"/>
+        :shopper => <NavLink href="/shop" icon={icons.store} label="Sell"/>
+        :seller => <NavLink href="/shop" icon={icons.store} label="My shop"/>
         :manager => {
-          <NavLink section="review" icon={icons.clipboard_check} label="Review"/>
-          <NavLink section="campaigns" icon={icons.megaphone} label="Campaigns"/>
-          <NavLink section="people" icon={icons.users} label="People"/>
+          <NavLink href="/review" icon={icons.clipboard_check} label="Review"/>
+          <NavLink href="/campaigns" icon={icons.megaphone} label="Campaigns"/>
+          <NavLink href="/people" icon={icons.users} label="People"/>
         }
       }
     </nav>
@@ -54,17 +54,17 @@ view TopBar(profile: Profile?) {
           <span class="wide-only">{member.name}</span>
         </a>
         <button class="ghost small" on.click={Server.sign_out("/")}>"Sign out"</button>
-      } else if not is_in("sign-in") {
+      } else if not is_in("/sign-in") {
         <a class="button" href="/sign-in">"Sign in or join"</a>
       }
     </div>
   </header>
 }
 
-fn is_in(section: Str) -> Bool { (router.segments().first() else "") == section }
+fn is_in(section: Str) -> Bool { "/{router.segments().first() else ""}" == section }
 
-view NavLink(section: Str, icon: icons.Drawing, label: Str) {
-  <a href="/{section}" aria-current={if is_in(section) { "page" }}>
+view NavLink(href: Href, icon: icons.Drawing, label: Str) {
+  <a href={href} aria-current={if is_in(href) { "page" }}>
     <Icon name={icon}/>{label}
   </a>
 }
