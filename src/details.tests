@@ -2,6 +2,7 @@
 import test_tabs { css, open_tab }
 import server/scenarios { TestClient }
 import ../share/goods { Kind }
+import ../share/rupiah { TypedPrice }
 import ./account { signed_in }
 import ./campaigns { april, may, plan, set_up }
 import ./entering { entered }
@@ -10,7 +11,6 @@ import ./main { play }
 import ./market { has_green_tick }
 import ./sales { wait_past }
 import ./shops { seller }
-import ../share/rupiah { TypedPrice }
 
 // Kopi and Teh are listed on 1 March, at Rp 100.000 for twelve jars, and Promo 5.5 is set up.
 fn sell_jars() {

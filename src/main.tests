@@ -1,11 +1,14 @@
 // Scenes run the real main on a simulated network, disk and clock.
 import server/scenarios { TestClient, anonymous, kill, start }
+import ../share/findings { Finding }
+import ../share/goods { Kind }
+import ../share/wib
 import ./account { joined, signed_in }
 import ./board { Filter }
 import ./campaigns { drop_campaign, set_up }
 import ./entering { approved_entry, entry_call }
 import ./drafting { march, offer_for, seen_by, terms }
-import ./listings { list_item, reprice }
+import ./listings { change_details, list_item, reprice }
 import ./offer { OfferKey }
 import ./review { approved }
 import ./sales { wait_past }
@@ -43,9 +46,16 @@ table Span | days: Int {
   month    | 30
 }
 
+table Goods  | kind: Kind | description: Str {
+  as_listed  | :staples   | ""
+  smaller    | :staples   | "Half a sack"
+  other_kind | :toys      | ""
+}
+
 type Move =
   | set_price(Price)
   | undo
+  | describe(Goods)
   | get_approval(price: Price, delay: Span, length: Span)
   | get_early_approval(price: Price)
   | enter_campaign(price: Price)
@@ -70,7 +80,8 @@ data Plan {
 // A model of one item, written from SPEC.md and NOTES.md. It shares no code with the server.
 // `seen` has each price that a shopper saw, with its day. An offer that has gone back for review
 // stays in `upcoming` until it closes, since it still holds its time. `back_to` is the price that
-// Undo would give. Only a wait takes as long as ten minutes.
+// Undo would give. Only a wait takes as long as ten minutes. `warned_of` has each offer that has
+// opened, and the day that its "Details changed" names, if it has that warning.
 data Diary {
   today: Int = 1,
   regular: Int = 100_000,
@@ -79,6 +90,9 @@ data Diary {
   upcoming: List<Plan> = [],
   running: Plan? = none,
   seen: List<(Int, Int)> = [(1, 100_000)],
+  goods: Goods = :as_listed,
+  redescribed_on: List<Int> = [],
+  warned_of: Map<OfferKey, Int?> = Map(),
 }
 
 fn Diary.price(self) -> Int { @running?.price else @regular }
@@ -96,7 +110,12 @@ fn Diary.next_day(edit self) {
     low = @seen.filter(it => it.0 >= today - 30).map(it => it.1).min() else panic("it's listed")
     badge = List.filled_by(100, i => i + 1).count(n => n * low <= (low - plan.price) * 100)
     if plan.campaign_id is not none and badge < 20 { continue }
-    if badge > plan.badge { returned.push(plan) } else { @running = Plan { ..plan, badge } }
+    if badge > plan.badge {
+      returned.push(plan)
+    } else {
+      @running = Plan { ..plan, badge }
+      @warned_of[plan.key] = @redescribed_on.filter(day => day >= today - 30).max()
+    }
   }
 
   @upcoming.retain(
@@ -119,6 +138,7 @@ fn Diary.make(edit self, move: Move, owner: TestClient) {
       undo_latest(owner, 1)
       @regular = price
     }
+    :describe(goods) => @describe(owner, goods)
     :get_approval(price, delay, length) =>
       @get_approval(owner, price.amount, @today + delay.days, @today + delay.days + length.days)
     // A badge that's approved this far ahead can still grow.
@@ -147,6 +167,16 @@ fn Diary.make(edit self, move: Move, owner: TestClient) {
   }
 
   @look()
+}
+
+fn Diary.describe(edit self, owner: TestClient, goods: Goods) {
+  if goods != @goods and (@running is not none or not @upcoming.is_empty()) {
+    expect change_details(owner, 1, goods.kind, goods.description) fails e and e.kind is :invalid
+  } else {
+    change_details(owner, 1, goods.kind, goods.description)
+    if goods != @goods { @redescribed_on.push(@today) }
+    @goods = goods
+  }
 }
 
 fn Diary.get_approval(
@@ -202,6 +232,25 @@ fn Diary.enter_campaign(
   }
 }
 
+// An offer keeps the warning that it opened with, whatever is changed once it's over.
+fn Diary.check_warnings(self) {
+  for key, day in @warned_of {
+    expect_warning_of(day, offer_for(signed_in("sari"), key).findings)
+    if @running?.key != key { continue }
+    page = anonymous().send(Server.market.item(1))
+    sale = page.listing.sale else panic("it's running")
+    expect_warning_of(day, findings.of(findings.lasting_changes(page.history), sale))
+  }
+}
+
+fn expect_warning_of(day: Int?, found: [Finding]) {
+  warning = found.first_where(finding => finding.title() == "Details changed")?.detail()
+  expect (warning is none) == (day is none)
+  if day is some(changed) {
+    expect warning?.contains(" on {wib.date(march(changed))},") == true
+  }
+}
+
 // Returns the last badge.
 fn compare_with_diary(moves: [Move]) -> Int? {
   joined("ani").send(Server.watchlist.add(list_item(seller("sari"), "Rice", 100_000)))
@@ -209,6 +258,7 @@ fn compare_with_diary(moves: [Move]) -> Int? {
   for move in moves {
     diary.make(move, signed_in("sari"))
     expect signed_in("sari").send(Server.undoing.offered(1))?.back_to == diary.back_to
+    diary.check_warnings()
     for listing in [
       anonymous().send(Server.market.browse(Filter {})).cards[0].listing,
       anonymous().send(Server.market.item(1)).listing,
@@ -222,7 +272,7 @@ fn compare_with_diary(moves: [Move]) -> Int? {
   diary.running?.badge
 }
 
-test "every screen has the price and the badge that a shopper's diary gives" (moves: Moves)
+test "every screen has the price, badge and warning that a shopper's diary gives" (moves: Moves)
     with scenarios {
   set_time_limit(5m)
 
@@ -284,4 +334,39 @@ test "an entry opens only if a later price leaves its badge between the least an
   )
   moves: List<Move> = [:enter_campaign(:fair), move, :wait(:month), :wait(:two_days)]
   play(() => { expect compare_with_diary(moves) == badge })
+}
+
+test "a change of details counts for thirty days, and for no offer that opened before it"
+    with scenarios {
+  set_time_limit(2m)
+  gap = each<List<Move>>([], [:wait(:day)])
+  moves: List<Move> = [:describe(:smaller)] + gap + [
+    :get_approval(:fair, :month, :day),
+    :wait(:month),
+    :describe(:other_kind),
+    :end_sale,
+    :describe(:other_kind),
+    :get_approval(:low, :day, :day),
+    :wait(:day),
+  ]
+  play(() => { expect compare_with_diary(moves) == 24 })
+}
+
+// Most of the diary's moves never change the details, so here each offer follows a try at that.
+data Round { goods: Goods, pause: Span?, delay: Span }
+
+type Rounds = List<Round> where 1 <= it.size <= 3
+
+test "each offer has the warning if, and only if, its goods changed in the thirty days" (
+  rounds: Rounds,
+) with scenarios {
+  set_time_limit(5m)
+  var moves = List<Move>()
+  for round in rounds {
+    moves.push(:describe(round.goods))
+    if round.pause is some(span) { moves.push(:wait(span)) }
+    moves += [:get_approval(:low, round.delay, :day), :wait(round.delay), :end_sale]
+  }
+
+  play(() => { _ = compare_with_diary(moves) })
 }
