@@ -27,6 +27,7 @@ Offers:
 - An offer opens only if a manager approved those very terms, and never before its opening time.
 - An approval is for the badge on the manager's screen, and never opens an offer with a larger one. Approvals from before badges were saved with them have no such limit.
 - An item keeps its kind and description while it has an offer that's awaiting review, approved or running.
+- No offer opens without the warning "Details changed" if its item's kind or description changed in the thirty days before. Changes from before those were dated give no warning.
 - An approval opens its offer once. From then on the offer and the item's history have the same sale, which can only be cut short.
 - An item has one offer running at a time.
 - Until an offer opens, shoppers and rival sellers can't tell that it exists, and it makes no difference to how items are sorted.
@@ -51,6 +52,7 @@ Screens:
 - A seller's screen for an item offers Undo on any device, names the price that it goes back to, and asks no question. It's refused, with the reason, if the regular price has been changed again since the screen showed it, even to the same amount. If another device's change replaces the Undo on an open screen, the first press there is stopped too.
 - An offer that opens or ends in the ten minutes isn't a price change, and Undo leaves it as it is. Undo is refused while a running offer's price isn't below the old regular price. It doesn't bring back an offer that lapsed, or went back for review, in the meantime.
 - "Price raised" takes no notice of an undone change or its undo, on any screen, even if the offer opened between the two. Other raises keep their own figures and dates. Typing the old price again isn't an undo.
+- "Details changed" has the date of the latest change in the thirty days, even one that changed them back. It shows and counts wherever "Price raised" does, and alters no badge. Listing an item, or saving the same details, isn't a change. An opened offer keeps the warning that it opened with, whatever is changed later.
 - The board puts the largest badge first unless another order is chosen, and the newer of two items that tie. Badges on new listings come after all other badges, and before items with none. A search needs every word, in the item's name, kind, shop or city.
 - An offer has to be below the regular price, open in the future and within a year, and run for at most 30 days.
 - Drafts may overlap. An offer can't be submitted if it overlaps one on the same item that's submitted, approved or running.

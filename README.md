@@ -4,6 +4,8 @@
 
 A seller who mistypes a price has ten minutes to undo it. It stays in the history, and counts toward the thirty days' lowest, but brings no "Price raised" warning.
 
+An offer has the warning "Details changed" if its item's kind or description changed in the thirty days before it opens. Nobody can tell a corrected word from different goods, so every change brings that warning, and none alters the badge. An earlier change brings none, and nor does one that an older release saved without a date.
+
 A manager can also run a campaign, with fixed times and a least discount. Sellers enter any number of items from one screen, managers approve or send back many offers in one press, and shoppers browse the campaign on a page of its own.
 
     ADMIN_EMAIL=you@example.com ADMIN_PASSWORD=a-long-password stet run --watch

@@ -5,6 +5,7 @@ import ./wib
 
 pub type Finding =
   | raised(was: Int, to: Int, at: Moment)
+  | details_changed(at: Moment)
   | short_history(days: Int)
   | no_reduction(lowest: Int)
   | under_one_percent
@@ -27,8 +28,18 @@ pub fn lasting_changes(entries: [Entry]) -> List<Change> {
 }
 
 pub fn of(changes: [Change], sale: Sale) -> List<Finding> {
+  claim every at: Moment {
+    result.has(:details_changed(at))
+      == (sale.details_changed == at and sale.opened - 30 * 24h <= at)
+  }
+
   var found = List<Finding>()
   if latest_raise(changes, sale) is some(raise) { found.push(raise) }
+
+  // It came before the opening, even if a clock that was set back has dated it later.
+  if sale.details_changed is some(at) and at >= sale.opened - thirty_days {
+    found.push(:details_changed(at))
+  }
 
   listed = changes.first()?.at else sale.opened
   if sale.is_on_new_listing(listed) { found.push(:short_history((sale.opened - listed) / 24h)) }
@@ -60,15 +71,17 @@ fn latest_raise(changes: [Change], sale: Sale) -> Finding? {
 }
 
 pub table Finding.title(self) -> Str {
-  :raised(_, _, _)   => "Price raised"
-  :short_history(_)  => "Short history"
-  :no_reduction(_)   => "No true reduction"
-  :under_one_percent => "Under 1%"
+  :raised(_, _, _)    => "Price raised"
+  :details_changed(_) => "Details changed"
+  :short_history(_)   => "Short history"
+  :no_reduction(_)    => "No true reduction"
+  :under_one_percent  => "Under 1%"
 }
 
 pub fn Finding.detail(self) -> Text {
   match self {
     :raised(was, to, at) => "The regular price went up from {rupiah.text(was)} to {rupiah.text(to)} by {wib.date(at)}, in the 30 days before the offer."
+    :details_changed(at) => "The item's kind or description was changed on {wib.date(at)}, in the 30 days before the offer."
     :short_history(0) => "The item was listed less than a day before the offer."
     :short_history(days) =>
       "The item was listed only {days.with_noun("day", "days")} before the offer."

@@ -25,6 +25,16 @@ test "a short history, and the reason for having no badge, are reported" {
   expect on_day_40([regular(0, 1_000)], 991) == [:under_one_percent]
 }
 
+test "changed details are reported from the first moment of the thirty days" {
+  entries = [regular(0, 100)]
+  (at, is_reported) =
+    each((day(10) - 1ms, false), (day(10), true), (day(40), true), (day(41), true))
+  sale = sale_for(entries, 80, day(40), day(43), details_changed: at)
+  expect sale.badge() == 20
+  expect of(lasting_changes(entries), sale)
+    == if is_reported { [Finding.details_changed(at)][..] } else { [] }
+}
+
 fn undo(on_day: Int, price: Rupiah) -> Entry { Entry { ..regular(on_day, price), is_undo: true } }
 
 test "an undone change is no raise, even if the thirty days begin or end before its undo" {

@@ -1,4 +1,4 @@
-// An offer's terms, and what would come of them if no price changed in the meantime.
+// An offer's terms, and what would come of them if nothing changed in the meantime.
 import json { Json }
 import ./history { Entry, Sale, sale_for }
 import ./rupiah { Rupiah }
@@ -12,20 +12,34 @@ pub data Forecast { entries: List<Entry>, regular: Rupiah, sale: Sale }
 
 // `approved` has the item's other approved offers. Shoppers will have seen those that come first,
 // so their prices count too.
-pub fn Forecast.new(past: [Entry], approved: [Terms], terms: Terms, now: Moment) -> Forecast {
+pub fn Forecast.new(
+  past: [Entry],
+  details_changed: Moment?,
+  approved: [Terms],
+  terms: Terms,
+  now: Moment,
+) -> Forecast {
   regular = past.last()?.regular else panic("an item is listed with a price")
   var entries: List<Entry> = copy past
   for earlier in approved.sorted_by(other => other.opens) {
-    if earlier.opens < terms.opens { _ = play_out(edit entries, regular, earlier, now) }
+    if earlier.opens < terms.opens {
+      _ = play_out(edit entries, regular, details_changed, earlier, now)
+    }
   }
 
-  sale = play_out(edit entries, regular, terms, now)
+  sale = play_out(edit entries, regular, details_changed, terms, now)
   Forecast { entries, regular, sale }
 }
 
-fn play_out(edit entries: List<Entry>, regular: Rupiah, terms: Terms, now: Moment) -> Sale {
+fn play_out(
+  edit entries: List<Entry>,
+  regular: Rupiah,
+  details_changed: Moment?,
+  terms: Terms,
+  now: Moment,
+) -> Sale {
   at = max(terms.opens, now)
-  sale = sale_for(entries, terms.price, at, terms.closes)
+  sale = sale_for(entries, terms.price, at, terms.closes, details_changed: details_changed)
   if terms.price < regular and at < terms.closes { entries.push(Entry { at, regular, sale }) }
   sale
 }

@@ -9,12 +9,14 @@ import ./rupiah { Rupiah, percent_off }
 pub const thirty_days = 720h
 
 // An offer that has opened. `lowest_before` is the lowest price of the thirty days before it did.
+// `details_changed` is its item's as it opened, so no later change or clock can alter its warning.
 pub data Sale {
   price: Rupiah,
   lowest_before: Rupiah,
   opened: Moment,
   closes: Moment,
   campaign_id: Int? = none,
+  details_changed: Moment? = none,
 }
 
 pub Sale is Json
@@ -104,14 +106,16 @@ pub fn sale_for(
   opened: Moment,
   closes: Moment,
   campaign_id: Int? = none,
+  details_changed: Moment? = none,
 ) -> Sale {
   claim result.price == price and result.opened == opened and result.closes == closes
-  claim result.campaign_id == campaign_id
+  claim result.campaign_id == campaign_id and result.details_changed == details_changed
 
   // An entry that shares its time with the opening came first, so the thirty days take that in.
   low = lowest(entries, opened - thirty_days, opened + 1us)?.price else price
   has_past = entries.any(entry => entry.at < opened)
-  Sale { price, lowest_before: if has_past { low } else { price }, opened, closes, campaign_id }
+  lowest_before = if has_past { low } else { price }
+  Sale { price, lowest_before, opened, closes, campaign_id, details_changed }
 }
 
 // Where a sale's `lowest_before` comes from, in a history that may go on past its opening.
@@ -136,8 +140,14 @@ pub proof fn no_shopper_is_misled(
   seen_price: Rupiah,
   seen_at: Moment,
 ) {
-  require sale
-    == sale_for(entries, sale.price, sale.opened, sale.closes, campaign_id: sale.campaign_id)
+  require sale == sale_for(
+    entries,
+    sale.price,
+    sale.opened,
+    sale.closes,
+    campaign_id: sale.campaign_id,
+    details_changed: sale.details_changed,
+  )
   require sale.opened - 30 * 24h <= seen_at < sale.opened + 1us
   require was_shown(entries, seen_price, seen_at)
   claim sale.badge() == 0 or sale.badge() * seen_price <= (seen_price - sale.price) * 100
@@ -150,8 +160,14 @@ pub proof fn no_seller_is_shortchanged(
   seen_price: Rupiah,
   seen_at: Moment,
 ) {
-  require sale
-    == sale_for(entries, sale.price, sale.opened, sale.closes, campaign_id: sale.campaign_id)
+  require sale == sale_for(
+    entries,
+    sale.price,
+    sale.opened,
+    sale.closes,
+    campaign_id: sale.campaign_id,
+    details_changed: sale.details_changed,
+  )
   require sale.opened - 30 * 24h <= seen_at < sale.opened
   require was_shown(entries, seen_price, seen_at)
   claim (sale.badge() + 1) * sale.lowest_before > (sale.lowest_before - sale.price) * 100

@@ -60,13 +60,15 @@ pub type ItemName = Text
 
 pub type Description = Text where it.char_count() <= 600, "Keep the description to 600 characters."
 
-// `retired` is when it was taken off the board, which is for good.
+// `retired` is when it was taken off the board, which is for good. `details_changed` is when its
+// kind or description last changed, unless that was before such changes were dated.
 pub data Item {
   seller_id: Text,
   name: ItemName,
   kind: Kind,
   description: Description = "",
   retired: Moment? = none,
+  details_changed: Moment? = none,
 }
 
 pub data ItemIndexes { seller: store.Index<Text>, name: store.Index<(Text, Text)> }

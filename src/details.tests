@@ -1,14 +1,17 @@
 // The warning that an item's kind or description changed shortly before its offer.
 import test_tabs { css, open_tab }
-import server/scenarios { TestClient }
+import server/scenarios { TestClient, move_clock }
 import ../share/goods { Kind }
 import ../share/rupiah { TypedPrice }
+import ../share/forecast { Terms }
+import ../share/typed_terms { TypedTerms }
 import ./account { signed_in }
 import ./campaigns { april, may, plan, set_up }
 import ./entering { entered }
 import ./listings { Details, change_details, list_item }
 import ./main { play }
 import ./market { has_green_tick }
+import ./review { approved }
 import ./sales { wait_past }
 import ./shops { seller }
 
@@ -88,5 +91,23 @@ test "only a change in the thirty days counts, even if it's changed back"
     _ = (entered(sari, 1, 20_000), entered(sari, 2, 20_000))
     expect has_green_tick(sari.open_tab("/offers/1/1"))
     expect sari.open_tab("/offers/2/1").texts(css(".finding")) == [warning("7 Apr")]
+  })
+}
+
+test "a clock that's set back can't hide a change from an offer that opens after it"
+    with scenarios, test_tabs {
+  play(() => {
+    sell_jars()
+    sari = describe_at(april(10) + 2m, 1, "Two jars")
+    move_clock(-5m)
+    change_details(sari, 1, :coffee, "One jar")
+    _ = approved(sari, 1, TypedTerms(Terms {
+      price: 20_000,
+      opens: april(10) - 1m,
+      closes: april(12),
+    }))
+
+    scenarios.wait(3m)
+    expect open_tab("/items/1").texts(css(".finding")) == [warning("10 Apr")]
   })
 }

@@ -79,15 +79,17 @@ export mutation describe(
 ) -> Details {
   item = access.own_item(db, user, id)
   details = change.over(details_of(item))
-  if details != details_of(item)
-      and access.offers_on(db, user, id)
-        .any(((_, offer)) => offer.holds_the_goods(db.catalog, tx.now)) {
+  if details == details_of(item) { return details }
+  if access.offers_on(db, user, id).any(((_, offer)) => offer.holds_the_goods(db.catalog, tx.now)) {
     fail calls.invalid(
       "The kind and the description can't change while an offer is awaiting review, approved or running, since a manager approves it for those goods."
     )
   }
 
-  db.catalog.items.put(id, Item { ..item, kind: details.kind, description: details.description })
+  // A clock that's been set back mustn't cut short the warning of an earlier change.
+  details_changed = max(tx.now, item.details_changed else tx.now)
+  Details { kind, description } = details
+  db.catalog.items.put(id, Item { ..item, kind, description, details_changed })
   details
 }
 

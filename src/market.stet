@@ -24,6 +24,7 @@ pub fn recent_low(catalog: Catalog, id: Int, now: Moment) -> Low {
 pub data ItemPage {
   listing: Listing,
   description: Text,
+  details_changed: Moment?,
   history: List<Entry>,
   recent_low: Rupiah,
   recent_low_at: Moment,
@@ -36,6 +37,7 @@ pub fn ItemPage.new(catalog: Catalog, id: Int, now: Moment) -> ItemPage {
   ItemPage {
     listing: Listing(catalog, id, saved, now),
     description: saved.description,
+    details_changed: saved.details_changed,
     history: catalog.history_of(id),
     recent_low: low.price,
     recent_low_at: low.at.round_down(1m),

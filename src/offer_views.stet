@@ -66,6 +66,7 @@ export query one(user: User, db: State, now: Now, item_id: Int, number: Int) -> 
     details: details_of(db.catalog.item(item_id)),
     history: history_to_chart(
       db.catalog.history_of(item_id),
+      db.catalog.item(item_id).details_changed,
       approved_terms(db.catalog, visible),
       offer,
       as_of,
@@ -171,7 +172,11 @@ pub fn expected_sale(
 }
 
 fn outlook_of(catalog: Catalog, item_id: Int, visible: ItemOffers) -> Outlook {
-  Outlook(catalog.history_of(item_id), approved_terms(catalog, visible))
+  Outlook(
+    catalog.history_of(item_id),
+    catalog.item(item_id).details_changed,
+    approved_terms(catalog, visible),
+  )
 }
 
 fn forecast_of(outlook: Outlook, offer: Offer, as_of: Moment) -> Forecast {
@@ -186,12 +191,13 @@ fn forecast_of(outlook: Outlook, offer: Offer, as_of: Moment) -> Forecast {
 
 fn history_to_chart(
   take past: List<Entry>,
+  details_changed: Moment?,
   approved: [Terms],
   offer: Offer,
   as_of: Moment,
 ) -> List<Entry> {
   if offer.status is :opened(_) { return past }
-  Forecast(past, approved, offer.terms, as_of).entries
+  Forecast(past, details_changed, approved, offer.terms, as_of).entries
 }
 
 fn approved_terms(catalog: Catalog, visible: ItemOffers) -> List<Terms> {

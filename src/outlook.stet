@@ -8,18 +8,24 @@ import ../share/history { Entry, Sale, thirty_days }
 // `lowest_regular` has the same for `changes`.
 pub type Outlook {
   entries: List<Entry>,
+  details_changed: Moment?,
   changes: List<Change>,
   approved: List<Terms>,
   cheapest: List<Int>,
   lowest_regular: List<Int>,
 }
 
-pub fn Outlook.new(take entries: List<Entry>, take approved: List<Terms>) -> Outlook {
+pub fn Outlook.new(
+  take entries: List<Entry>,
+  details_changed: Moment?,
+  take approved: List<Terms>,
+) -> Outlook {
   changes = findings.lasting_changes(entries)
   Outlook {
     cheapest: places_of_lowest(entries.map(entry => entry.price_at(entry.at))),
     lowest_regular: places_of_lowest(changes.map(change => change.regular)),
     entries,
+    details_changed,
     changes,
     approved,
   }
@@ -47,7 +53,9 @@ pub fn Outlook.forecast(self, terms: Terms, now: Moment) -> Forecast {
   opening = max(terms.opens, now)
   start = opening - thirty_days
   is_clock_behind = now <= @entries[@entries.size - 1].at
-  if is_clock_behind { return Forecast(@entries, @approved, terms, now) }
+  if is_clock_behind {
+    return Forecast(@entries, @details_changed, @approved, terms, now)
+  }
 
   // Of the earlier offers that shoppers will see in the thirty days, only the cheapest matters.
   earlier = @approved.filter(other => other.opens < terms.opens and other.closes > max(start, now))
@@ -57,7 +65,7 @@ pub fn Outlook.forecast(self, terms: Terms, now: Moment) -> Forecast {
     []
   }
 
-  Forecast(@deciding_entries(start), cheapest, terms, now)
+  Forecast(@deciding_entries(start), @details_changed, cheapest, terms, now)
 }
 
 // The entry that's in force at `start`, the lowest from then on, and the last.

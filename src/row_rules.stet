@@ -50,6 +50,19 @@ pub fn is_sellers_item(before: State, tx: Tx, old_item: Item?, new_item: Item?) 
   is_manager(before, tx) and old_item is some(was) and new_item == Item { ..was, retired: tx.now }
 }
 
+// A change is dated now, unless the one before has a later date. Nothing else moves that date.
+pub fn dates_changed_details(tx: Tx, old_item: Item?, new_item: Item?) -> Bool {
+  item = new_item else return true
+  was = old_item else return item.details_changed is none
+  is_same = item.kind == was.kind and item.description == was.description
+  keeps_date = is_same or (was.details_changed is some(last) and last > tx.now)
+  if keeps_date {
+    item.details_changed == was.details_changed
+  } else {
+    item.details_changed == tx.now
+  }
+}
+
 pub fn keeps_offered_goods(
   before: State,
   tx: Tx,
@@ -247,7 +260,13 @@ pub fn is_measured_truly(before: State, tx: Tx, key: (Int, Int), entry: Entry?) 
     tx.now,
     sale.closes,
     campaign_id: sale.campaign_id,
+    details_changed: sale.details_changed,
   )
+}
+
+pub fn tells_of_changed_details(before: State, key: (Int, Int), entry: Entry?) -> Bool {
+  sale = new_sale(before, key, entry) else return true
+  sale.details_changed == before.catalog.items.get(key.0)?.details_changed
 }
 
 // An entry that only repeated the last would tell everyone that something hidden had happened.

@@ -36,6 +36,7 @@ fn open(edit db: State, edit tx: Tx, key: OfferKey) {
     tx.now,
     terms.closes,
     campaign_id: offer.campaign_id,
+    details_changed: db.catalog.items.get(item_id)?.details_changed,
   )
   if offer.campaign(db.catalog) is some(campaign) and sale.badge() < campaign.least_discount {
     reason = "When it came due, its badge was {sale.badge()}%, and the campaign needs {campaign.least_discount}%."

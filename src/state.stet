@@ -124,6 +124,13 @@ pub State is saved_state.Stored {
 
     tx.guard_rule("the goods stay the same while an offer is under way", same_goods)
 
+    dated = items.all_changes(before.catalog.items, (_, old_item, new_item) => {
+      row_rules.dates_changed_details(tx, old_item, new_item)
+    })
+
+    kept_dated = tx.keeps_rule("an item has the date of its latest change of details", dated)
+    proved require kept_dated
+
     own_prices = prices.all_changes(before.catalog.prices, (key, _, entry) => {
       row_rules.is_sellers_price(before, after, tx, key, entry)
     })
@@ -213,6 +220,13 @@ pub State is saved_state.Stored {
 
     kept_badges = tx.keeps_rule("a badge starts from the thirty days' lowest price", badges)
     proved require kept_badges
+
+    told = prices.all_changes(before.catalog.prices, (key, _, entry) => {
+      row_rules.tells_of_changed_details(before, key, entry)
+    })
+
+    kept_told = tx.keeps_rule("a sale says when its item's details last changed", told)
+    proved require kept_told
 
     movers = offers.all_changes(before.offers, (_, old_row, new_row) => {
       row_rules.is_moved_by_right(before, tx, old_row, new_row)

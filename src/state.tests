@@ -116,7 +116,7 @@ test "nobody has both a shop and a role, whichever comes first" {
 
 test "an item keeps its name and shop" {
   rule = "an item keeps its name and shop, and retires for good"
-  new_crop = Item { ..rice, description: "New crop" }
+  new_crop = Item { ..rice, description: "New crop", details_changed: day(today) }
   expect broken_from(with_only(:draft), "ann", db => db.catalog.items.put(1, new_crop)) is none
   expect broken("ann", db => db.catalog.items.put(1, Item { ..rice, name: "Less rice" })) == rule
   expect broken("bo", db => db.catalog.items.put(1, Item { ..rice, seller_id: "bo" })) == rule
@@ -130,8 +130,28 @@ fn with_only(status: offer.Status, opening_day: Int = today) -> State {
   db
 }
 
+fn other_goods() -> Item {
+  each(Item { ..rice, kind: :toys }, Item { ..rice, description: "Empty sack only" })
+}
+
+test "an item has the date of its latest change of details" {
+  rule = "an item has the date of its latest change of details"
+  (last, next) = each<(Int?, Int)>((none, today), (5, today), (today + 1, today + 1))
+  (goods, dated) = (other_goods(), each<Int?>(none, 5, today, today + 1))
+  var before = with_only(:draft)
+  before.catalog.items.put(1, Item { ..rice, details_changed: last.map(day) })
+  for (item, right) in [(goods, some(next)), (rice, last)] {
+    saved = Item { ..item, details_changed: dated.map(day) }
+    found = broken_from(before, "ann", db => db.catalog.items.put(1, saved))
+    expect if dated == right { found is none } else { found == rule }
+  }
+
+  expect broken("ann", db => db.catalog.items.put(2, Item { ..rice, details_changed: day(today) }))
+    == rule
+}
+
 test "the goods stay the same while an offer is under way" {
-  changed = each(Item { ..rice, kind: :toys }, Item { ..rice, description: "Empty sack only" })
+  changed = Item { ..other_goods(), details_changed: day(today) }
   for before in [
     with_only(:submitted),
     with_only(:approved),
@@ -324,6 +344,23 @@ const rice_sale = Sale {
   closes: day(43),
 }
 
+test "a sale says when its item's details last changed" {
+  (changed, told) = (each<Int?>(none, 5, 39), each<Int?>(none, 5, 39))
+  var before = sample_state()
+  before.catalog.items.put(1, Item { ..rice, details_changed: changed.map(day) })
+  sale = Sale { ..rice_sale, details_changed: told.map(day) }
+  found = broken_from(before, "", db => {
+    db.catalog.record(1, day(today), 100_000, sale)
+    set_status(edit db, :opened(sale))
+  })
+
+  expect if told == changed {
+    found is none
+  } else {
+    found == "a sale says when its item's details last changed"
+  }
+}
+
 fn set_status(edit db: State, status: offer.Status) {
   db.offers.put((1, 1), anns_offer(today, 80_000, status))
 }
@@ -442,7 +479,11 @@ test "an unopened offer leaves the catalog alone" {
     db.offers.put((1, 9), anns_offer(50, 80_000, :draft))
     match table_name {
       "shops" => db.catalog.shops.put("ann", Shop { name: "Toko Ann", city: "Solo" })
-      "items" => db.catalog.items.put(1, Item { ..rice, description: "On sale soon" })
+      "items" => db.catalog.items.put(1, Item {
+        ..rice,
+        description: "On sale soon",
+        details_changed: day(today),
+      })
       else => db.catalog.record(1, day(today), 200_000, none)
     }
   })

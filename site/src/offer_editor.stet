@@ -118,7 +118,7 @@ view Preview(
     others.filter(offer => offer.proposal.phase is :scheduled).map(offer => offer.proposal.terms)
 
   if typed?.terms() is some(terms) and max(terms.opens, item.as_of) < terms.closes {
-    expected = Forecast(item.history, @approved, terms, item.as_of)
+    expected = Forecast(item.history, item.details_changed, @approved, terms, item.as_of)
     <DiscountCheck
       entries={expected.entries}
       sale={expected.sale}
