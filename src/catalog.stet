@@ -37,6 +37,23 @@ pub fn has_cyrillic_or_greek(name: Str) -> Bool {
   false
 }
 
+// These can turn a name round, so that it's drawn as another. They're Unicode's Bidi_Control.
+fn has_direction_mark(name: Str) -> Bool {
+  for c in name.chars {
+    if c is '\u{61c}' | '\u{200e}' | '\u{200f}' | '\u{202a}'..='\u{202e}'
+        | '\u{2066}'..='\u{2069}' {
+      return true
+    }
+  }
+
+  false
+}
+
+// The types of names can't say this, since those that are already saved stay.
+pub fn is_legible(name: Str) -> Bool {
+  not has_direction_mark(name) and not reading_of(name).is_empty()
+}
+
 pub type ShopName = Text
   where not it.is_blank() and it.char_count() <= 40, "Enter a shop name of up to 40 characters."
 

@@ -22,9 +22,10 @@ fn chars_with(property: Str) -> List<Char> {
   found
 }
 
-// The last is an empty Braille cell.
+// The last are an empty Braille cell, and the four others that Chromium draws as nothing.
 fn inkless_chars() -> List<Char> {
-  ["White_Space", "Default_Ignorable_Code_Point", "Cc"].flat_map(chars_with) + ['\u{2800}']
+  ["White_Space", "Default_Ignorable_Code_Point", "Cc"].flat_map(chars_with)
+    + ['\u{2800}', '\u{fff9}', '\u{fffa}', '\u{fffb}', '\u{fffc}']
 }
 
 test "no character without ink makes a name free" {
@@ -70,4 +71,24 @@ test "every Cyrillic or Greek letter is found, wherever it is" {
 test "no Latin letter is taken for one, and nor is another script" {
   for c in chars_with("Latin") { expect not has_cyrillic_or_greek("Toko {c}") }
   expect not has_cyrillic_or_greek(each("Kafe\u{301} №1 ☕", "ꦠꦺꦴꦏꦺꦴ", "大华商店", "متجر"))
+}
+
+test "a name with something visible is legible unless it has one of Unicode's direction marks" {
+  marks = Set.of(chars_with("Bidi_Control"))
+  for c in inkless_chars() + marks.keys() {
+    for name in ["{c}Toko", "To{c}ko", "Toko{c}"] { expect is_legible(name) == not marks.has(c) }
+  }
+}
+
+test "no character without ink is legible by itself" {
+  for c in inkless_chars() { expect not is_legible("{c}") }
+}
+
+test "nor are several together" (choices: List<u16>) {
+  inkless = inkless_chars()
+  expect not is_legible(choices.map(choice => "{inkless[Int(choice) % inkless.size]}").join(""))
+}
+
+test "one letter, digit or picture is enough, in any script" {
+  expect is_legible(each("a", "5", "-", "☕", "ꦠ", "华", "م", "א", "\u{3164}a"))
 }

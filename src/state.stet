@@ -5,7 +5,7 @@ import server/private_rows { Private }
 import server/saved_state
 import server/store
 import ../share/rupiah { Rupiah }
-import ./catalog { Catalog, has_cyrillic_or_greek }
+import ./catalog { Catalog, has_cyrillic_or_greek, is_legible }
 import ./offer { Offer, OfferKey, Offers }
 import ./roles { Role }
 import ./row_rules
@@ -89,6 +89,27 @@ pub State is saved_state.Stored {
 
     kept_plain_name = tx.keeps_rule("a new shop's name has no Cyrillic or Greek letter", plain_name)
     proved require kept_plain_name
+
+    legible_shop = shops.all_changes(before.catalog.shops, (_, _, shop) => {
+      shop is some(opened) and is_legible(opened.name) and is_legible(opened.city)
+    })
+
+    legible_item = items.all_changes(before.catalog.items, (_, old_item, new_item) => {
+      old_item is not none or (new_item is some(listed) and is_legible(listed.name))
+    })
+
+    legible_campaign = campaigns.all_changes(
+      before.catalog.campaigns,
+      (_, old_campaign, new_campaign) => {
+        old_campaign is not none or (new_campaign is some(added) and is_legible(added.name))
+      },
+    )
+
+    kept_legible = tx.keeps_rule(
+      "a new name has something visible, and no direction mark",
+      legible_shop and legible_item and legible_campaign,
+    )
+    proved require kept_legible
 
     // These go by the saved roles. `tx.role` is from when the request began to arrive.
     no_role = shops.all_changes(before.catalog.shops, (seller_id, _, _) => {

@@ -91,6 +91,37 @@ test "a new shop's name has no Cyrillic or Greek letter" {
   expect broken_from(before, "ann", db => db.catalog.record(1, day(today), 5, none)) is none
 }
 
+test "a new name has something visible, and no direction mark" {
+  (rule, name) =
+    ("a new name has something visible, and no direction mark", each("\u{202e}nnA", "\u{3164}"))
+  for shop in [Shop { name, city: "Bogor" }, Shop { name: "Toko Baru", city: name }] {
+    expect broken("bo", db => db.catalog.shops.put("bo", shop)) == rule
+  }
+
+  expect broken("ann", db => db.catalog.items.put(2, Item { ..rice, name })) == rule
+  expect broken("bo", manager, db => db.catalog.campaigns.put(1, Campaign { ..promo, name }))
+    == rule
+}
+
+test "a shop, an item or a campaign that already has such a name goes on working" {
+  name = each("\u{202e}nnA", "\u{3164}")
+  (item, campaign) = (Item { ..rice, name }, Campaign { ..promo, name })
+  var before = sample_state()
+  before.catalog.shops.put("ann", Shop { name, city: name })
+  before.catalog.items.put(1, item)
+  before.catalog.campaigns.put(1, campaign)
+  expect broken_from(before, "ann", db => {
+    db.catalog.items.put(2, rice)
+    for id in [1, 2] { db.catalog.record(id, day(today), 5, none) }
+  }) is none
+
+  expect broken_from(before, "", db => open_sale(edit db, 80_000, 43)) is none
+  expect broken_from(before, "bo", manager, db => {
+    db.catalog.items.put(1, Item { ..item, retired: day(today) })
+    db.catalog.campaigns.put(1, Campaign { ..campaign, is_called_off: true })
+  }) is none
+}
+
 test "nobody has both a shop and a role, whichever comes first" {
   (role, is_shop_first) = (each(Role.all), each(true, false))
   var tx = saved_state.fake_tx("", day(today))
