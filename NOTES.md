@@ -47,6 +47,7 @@ Screens:
 - Every time is typed and shown in Western Indonesian Time (WIB), wherever the reader is. Thirty days is 720 hours.
 - A shop's name and city are fixed once it opens, and it can't open under another shop's name.
 - A new shop's name can't have a Cyrillic or Greek letter, in any style, which includes the micro sign. Older shops keep theirs.
+- A new shop, city, item or campaign name needs something visible, and can't have an invisible direction mark, such as U+200E or U+202E. Other invisible characters are allowed, such as the joiner in an emoji. Names that are already saved stay, and keep working.
 - Names of shops, items and campaigns are the same if they differ only in case, spacing, invisible characters or the style of their letters, such as full-width ones. Accents and punctuation count.
 - A new price takes effect at once. Saving the same price again records nothing.
 - A seller's screen for an item offers Undo on any device, names the price that it goes back to, and asks no question. It's refused, with the reason, if the regular price has been changed again since the screen showed it, even to the same amount. If another device's change replaces the Undo on an open screen, the first press there is stopped too.

@@ -15,7 +15,7 @@ Open http://127.0.0.1:8081, create an account with the code that the server prin
     stet prove --thorough
     stet test --thorough --scripts
 
-Any member may open a shop. It can't have another's name, or a Cyrillic or Greek letter in its own, but other near names get through, such as "Toko Sarl" or "Toko Sari." beside "Toko Sari", or one with a look-alike letter from another script.
+Any member may open a shop. It can't have another's name, or a Cyrillic or Greek letter in its own, but other near names get through, such as "Toko Sarl" or "Toko Sari." beside "Toko Sari", or one with a look-alike letter from another script. A new shop, city, item or campaign name needs something visible, and can't have an invisible direction mark.
 
 NOTES.md has the rules, and the open questions.
 

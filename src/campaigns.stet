@@ -4,7 +4,7 @@ import server/backend { Now, Tx, User }
 import ../share/campaign { Campaign, CampaignName, LeastDiscount }
 import ../share/wib { TypedTime }
 import ./access
-import ./catalog { Catalog }
+import ./catalog { Catalog, check_is_legible }
 import ./drafting
 import ./market { ShownCampaign }
 import ./state { State }
@@ -25,6 +25,7 @@ pub data Plan {
 // Returns the new campaign's id.
 export mutation add(user: User, edit db: State, edit tx: Tx, plan: Plan) -> Int {
   access.check_is_manager(db, user)
+  check_is_legible(plan.name, "name")
   (deadline, opens, closes) = (plan.deadline.at, plan.opens.at, plan.closes.at)
   drafting.check_times("A", "campaign", opens, closes, tx.now)
   if deadline <= tx.now {

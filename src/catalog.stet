@@ -18,13 +18,15 @@ fn reading_of(name: Str) -> Text {
   unicode.name_key(visible)
 }
 
-const empty_braille_cell: Char = '\u{2800}'
+// An empty Braille cell, and the marks for annotations and embedded objects. Unicode doesn't call
+// these ignorable, but they're drawn as nothing.
+fn is_drawn_blank(c: Char) -> Bool { c is '\u{2800}' | '\u{fff9}'..='\u{fffc}' }
 
 fn has_ink(c: Char) -> Bool {
   not (c.is_space()
     or unicode.is_default_ignorable(c)
     or unicode.category(c) is :control
-    or c == empty_braille_cell)
+    or is_drawn_blank(c))
 }
 
 // That includes one in another style, such as a mathematical bold alpha, which has no script
@@ -52,6 +54,21 @@ fn has_direction_mark(name: Str) -> Bool {
 // The types of names can't say this, since those that are already saved stay.
 pub fn is_legible(name: Str) -> Bool {
   not has_direction_mark(name) and not reading_of(name).is_empty()
+}
+
+pub fn check_is_legible(name: Str, field: Literal) {
+  claim succeeds == is_legible(name)
+
+  if has_direction_mark(name) {
+    fail calls.invalid(
+      "A name can't have an invisible direction mark, since that can make it pass for another. If you pasted it, try typing it.",
+      field: field,
+    )
+  }
+
+  if reading_of(name).is_empty() {
+    fail calls.invalid("A name needs something visible.", field: field)
+  }
 }
 
 pub type ShopName = Text

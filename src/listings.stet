@@ -6,7 +6,7 @@ import ../share/history { thirty_days }
 import ../share/rupiah { Rupiah, TypedPrice }
 import ./access
 import ./board { Listing }
-import ./catalog { Catalog, Description, Item, ItemName }
+import ./catalog { Catalog, Description, Item, ItemName, check_is_legible }
 import ./market
 import ./state { State }
 import ./validity
@@ -50,6 +50,7 @@ export mutation add(
   details: Details,
 ) -> Int {
   access.check_may_list(db, user)
+  check_is_legible(name, "name")
   check_name_is_free(db, user, name, tx.now)
   id = db.catalog.items.size() + 1
   Details { kind, description } = details

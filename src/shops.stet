@@ -2,7 +2,7 @@
 import calls
 import server/backend { Tx, User }
 import ./access
-import ./catalog { City, ShopName, has_cyrillic_or_greek }
+import ./catalog { City, ShopName, check_is_legible, has_cyrillic_or_greek }
 import ./state { State }
 
 pub data Shop { name: ShopName, city: City }
@@ -14,6 +14,8 @@ export query mine(user: User, db: State) -> Shop? {
 
 export mutation open(user: User, edit db: State, edit tx: Tx, shop: Shop) {
   access.check_may_open_shop(db, tx, user)
+  check_is_legible(shop.name, "name")
+  check_is_legible(shop.city, "city")
   if has_cyrillic_or_greek(shop.name) {
     fail calls.invalid(
       "A shop's name can't have Cyrillic or Greek letters, since they can pass for another shop's Latin ones.",
