@@ -1,0 +1,68 @@
+// An offer that's approved late opens at once, so its forecast is for that very moment.
+import test_tabs { css }
+import server/scenarios { wait }
+import ./account { signed_in }
+import ./campaigns { april, may }
+import ./drafting { offer_for, submitted }
+import ./entering { entered, promo_terms, start_promo }
+import ./listings { reprice }
+import ./main { play }
+import ./offer { OfferKey }
+import ./review { approval_by }
+import ./sales { on_board, wait_past }
+import ./undoing { undo_latest }
+
+fn wait_until(moment: Moment) { wait_past(moment - 3s) }
+
+// Kopi is offered at Rp 75.000, and on 6 April it's at Rp 10.000 from 10:00:43 to 10:00:46.
+fn offer_before_a_slip(is_entry: Bool) -> OfferKey {
+  owner = start_promo()
+  key = if is_entry { entered(owner, 1, 75_000) } else { submitted(owner, 1, promo_terms(75_000)) }
+  wait_until(april(6) + 10h)
+  sari = signed_in("sari")
+  wait_until(april(6) + 10h + 43s)
+  reprice(sari, 1, 10_000)
+  wait(3s)
+  undo_latest(sari, 1)
+  key
+}
+
+test "an entry stays flagged until its low price is really thirty days old"
+    with scenarios, test_tabs {
+  play(() => {
+    key = offer_before_a_slip(true)
+    wait_until(may(6) + 10h + 5s)
+    manager = signed_in("admin")
+    tab = manager.open_tab("/offers/1/1")
+    expect tab.screen().contains("Under the least discount: 0% forecast, 20% needed")
+    expect tab.count(css(".discount")) == 0 and not tab.is_visible("Approve")
+    expect manager.send(Server.review.approve(approval_by(manager, key))) fails e
+      and e.message == "Its forecast badge is 0%, and the campaign needs 20%."
+    expect offer_for(manager, key).proposal.phase is :waiting
+
+    wait_until(may(6) + 10h + 65s)
+    tab.reload()
+    expect tab.texts(css(".discount")) == ["25% off"] and tab.count(css(".shortfall")) == 0
+    tab.click("Approve")
+    wait(3s)
+    expect on_board(1).sale?.badge() == 25
+  })
+}
+
+test "an ordinary offer has no badge until then, on any screen" with scenarios, test_tabs {
+  play(() => {
+    _ = offer_before_a_slip(false)
+    wait_until(may(6) + 10h + 5s)
+    (sari, manager) = (signed_in("sari"), signed_in("admin"))
+    for (viewer, address) in [
+      (manager, "/review"),
+      (manager, "/offers/1/1"),
+      (sari, "/shop/items/1"),
+      (sari, "/offers/1/1/edit"),
+    ] {
+      tab = viewer.open_tab(address)
+      expect tab.screen().contains("No true reduction") and tab.count(css(".discount")) == 0
+      tab.close()
+    }
+  })
+}
