@@ -11,6 +11,8 @@ import ./offer { OfferKey }
 import ./review { approval_by }
 import ./sales { on_board, wait_past }
 import ./undoing { undo_latest }
+import ./offer_views
+import ./market
 
 fn wait_until(moment: Moment) { wait_past(moment - 3s) }
 
@@ -64,5 +66,54 @@ test "an ordinary offer has no badge until then, on any screen" with scenarios, 
       expect tab.screen().contains("No true reduction") and tab.count(css(".discount")) == 0
       tab.close()
     }
+  })
+}
+
+type Seconds = Int where 1 <= it <= 40
+type Stays = List<Seconds> where 1 <= it.size <= 3
+
+// From 10:00 on 6 April, Kopi's price climbs from Rp 50.000 back to Rp 100.000, and stays at each
+// step for some seconds. Thirty days on, the manager looks every second, and then approves.
+test "the forecast has each price for just thirty days, and the offer opens as it was shown" (
+  stays: Stays,
+  patience: u8,
+) with scenarios {
+  play(() => {
+    key = submitted(start_promo(), 1, promo_terms(40_000))
+    wait_until(april(6) + 10h - 1m)
+    sari = signed_in("sari")
+    var prices = List<Int>()  // for each second
+    for step, stay in stays + [40] {
+      price = if step < stays.size { 50_000 + 10_000 * step } else { 100_000 }
+      wait_until(april(6) + 10h + 1s * prices.size)
+      reprice(sari, 1, price)
+      prices.grow_by(stay, price)
+    }
+
+    wait_until(may(6) + 10h - 1m)
+    manager = signed_in("admin")
+    last = Int(patience) % prices.size
+    for second in 0..=last {
+      wait_until(may(6) + 10h + 1s * second + 500ms)
+      expect offer_for(manager, key).sale.lowest_before == prices[second]
+    }
+
+    manager.send(Server.review.approve(approval_by(manager, key)))
+    wait(3s)
+    expect on_board(1).sale?.lowest_before == prices[last]
+  })
+}
+
+// Or a page that's following changes would be sent it again and again.
+test "an overdue offer's reply stays the same through a minute in which nothing changes"
+    with scenarios {
+  play(() => {
+    _ = offer_before_a_slip(false)
+    wait_until(may(6) + 10h + 47s)
+    manager = signed_in("admin")
+    (page, item) = (Server.offer_views.one(1, 1), Server.market.item(1))
+    before = (manager.send(page), manager.send(item))
+    wait(10s)
+    expect (manager.send(page), manager.send(item)) == before
   })
 }
