@@ -59,7 +59,7 @@ Screens:
 - Drafts may overlap. An offer can't be submitted if it overlaps one on the same item that's submitted, approved or running.
 - A shop can't submit an offer while it has 500 or more awaiting review. One that has passed its closing time, whose item is off the board or whose campaign was called off isn't awaiting review, and such offers have no limit. One that goes back for review because its badge grew is, even if that takes the shop over the limit.
 - Changing an offer's terms makes it a draft again. Managers don't see drafts or canceled offers, though a gap in an item's offer numbers shows them that there's one.
-- An offer that's approved after its opening time, or that came due while the server was down, opens then. Its thirty days count back from when it really opened.
+- An offer that's approved after its opening time, or that came due while the server was down, opens then. Its thirty days count back from when it really opened. While it's overdue, its forecast has the low that it would open with at that very second, though "Details changed" may stay until the minute is over.
 - An approved offer never opens if by then it's past its closing time, or the regular price is as low or lower. The seller is told why.
 - While an offer's forecast is larger than its approved badge, for any reason, its seller and the managers see it flagged with both figures, in their lists and on its page. No badge counts as 0%. It stays under Upcoming on the desk, and a manager can approve the new badge or send it back.
 - An offer that comes due with a larger badge than was approved doesn't open, and awaits review again, still flagged. With an equal or smaller one, it opens.

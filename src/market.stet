@@ -1,6 +1,7 @@
 // What anyone can read, with or without an account.
 import server/backend { Now, User }
 import ../share/campaign { Campaign, Stage }
+import ../share/forecast { earliest_opening }
 import ../share/history { Entry, Low, lowest, thirty_days }
 import ../share/rupiah { Rupiah }
 import ./board { Board, Filter, Listing }
@@ -8,7 +9,8 @@ import ./catalog { Catalog }
 import ./state { State }
 
 // The end of the item's present minute, which a reply gives as the time. With the exact time in it,
-// a page that's following changes would be sent every reply again and again.
+// a page that's following changes would be sent every reply again and again. It's only for
+// drawing up to, since thirty days that ended then would leave out prices that still count.
 pub fn as_of(catalog: Catalog, id: Int, now: Moment) -> Moment {
   catalog.present(id, now).round_down(1m) + 1m
 }
@@ -29,16 +31,19 @@ pub data ItemPage {
   recent_low: Rupiah,
   recent_low_at: Moment,
   as_of: Moment,
+  earliest_opening: Moment,
 }
 
 pub fn ItemPage.new(catalog: Catalog, id: Int, now: Moment) -> ItemPage {
   saved = catalog.item_on_board(id)
   low = recent_low(catalog, id, now)
+  entries = catalog.history_of(id)
   ItemPage {
     listing: Listing(catalog, id, saved, now),
     description: saved.description,
     details_changed: saved.details_changed,
-    history: catalog.history_of(id),
+    earliest_opening: earliest_opening(entries, now),
+    history: entries,
     recent_low: low.price,
     recent_low_at: low.at.round_down(1m),
     as_of: as_of(catalog, id, now),

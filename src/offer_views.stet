@@ -60,7 +60,6 @@ export query one(user: User, db: State, now: Now, item_id: Int, number: Int) -> 
   offer = access.offer(db, user, key)
   visible = access.offers_on(db, user, item_id)
   outlook = outlook_of(db.catalog, item_id, visible)
-  as_of = market.as_of(db.catalog, item_id, now)
   OfferPage {
     offer: shown(db.catalog, access.standing(db, user), outlook, key, offer, now),
     details: details_of(db.catalog.item(item_id)),
@@ -69,9 +68,9 @@ export query one(user: User, db: State, now: Now, item_id: Int, number: Int) -> 
       db.catalog.item(item_id).details_changed,
       approved_terms(db.catalog, visible),
       offer,
-      as_of,
+      outlook.earliest_opening(now),
     ),
-    as_of,
+    as_of: market.as_of(db.catalog, item_id, now),
   }
 }
 
@@ -112,8 +111,7 @@ fn shown(
   }
 
   (item_id, number) = key
-  Forecast { entries: _, regular, sale } =
-    forecast_of(outlook, offer, market.as_of(catalog, item_id, now))
+  Forecast { entries: _, regular, sale } = forecast_of(outlook, offer, now)
   phase = phase_of(catalog, key, offer, now)
   has_grown = phase is :scheduled | :waiting and offer.is_outgrown_by(sale)
   falls_short =
@@ -168,7 +166,8 @@ pub fn expected_sale(
   terms: Terms,
   now: Moment,
 ) -> Sale {
-  outlook_of(catalog, item_id, visible).forecast(terms, market.as_of(catalog, item_id, now)).sale
+  outlook = outlook_of(catalog, item_id, visible)
+  outlook.forecast(terms, outlook.earliest_opening(now)).sale
 }
 
 fn outlook_of(catalog: Catalog, item_id: Int, visible: ItemOffers) -> Outlook {
@@ -179,10 +178,10 @@ fn outlook_of(catalog: Catalog, item_id: Int, visible: ItemOffers) -> Outlook {
   )
 }
 
-fn forecast_of(outlook: Outlook, offer: Offer, as_of: Moment) -> Forecast {
+fn forecast_of(outlook: Outlook, offer: Offer, now: Moment) -> Forecast {
   claim offer.status is :opened(_) or result.sale.price == offer.terms.price
 
-  :opened(sale) = offer.status else return outlook.forecast(offer.terms, as_of)
+  :opened(sale) = offer.status else return outlook.forecast(offer.terms, outlook.earliest_opening(now))
   entries = outlook.leading_up_to(sale.opened)
   opening = entries.first_where(entry => entry.sale?.opened == sale.opened)
     else panic("opening an offer records its sale")
@@ -194,10 +193,10 @@ fn history_to_chart(
   details_changed: Moment?,
   approved: [Terms],
   offer: Offer,
-  as_of: Moment,
+  earliest_opening: Moment,
 ) -> List<Entry> {
   if offer.status is :opened(_) { return past }
-  Forecast(past, details_changed, approved, offer.terms, as_of).entries
+  Forecast(past, details_changed, approved, offer.terms, earliest_opening).entries
 }
 
 fn approved_terms(catalog: Catalog, visible: ItemOffers) -> List<Terms> {

@@ -1,7 +1,7 @@
 // An item's history and its approved offers, arranged so that a list can check each of the item's
 // offers without going through the whole history again. outlook.tests compares the answers.
 import ../share/findings { Change, Finding }
-import ../share/forecast { Forecast, Terms }
+import ../share/forecast { Forecast, Terms, earliest_opening }
 import ../share/history { Entry, Sale, thirty_days }
 
 // For each place in `entries`, `cheapest` has the place of the lowest price from there on.
@@ -46,6 +46,8 @@ pub fn Outlook.leading_up_to(self, opened: Moment) -> List<Entry> {
   first = max(0, @entries.partition_point(entry => entry.at < opened - thirty_days) - 1)
   copy @entries[first..@entries.partition_point(entry => entry.at <= opened)]
 }
+
+pub fn Outlook.earliest_opening(self, now: Moment) -> Moment { earliest_opening(@entries, now) }
 
 // This has the same sale as a forecast from the whole history, but it has too few entries for a
 // chart or for findings.

@@ -117,8 +117,8 @@ view Preview(
   live approved =
     others.filter(offer => offer.proposal.phase is :scheduled).map(offer => offer.proposal.terms)
 
-  if typed?.terms() is some(terms) and max(terms.opens, item.as_of) < terms.closes {
-    expected = Forecast(item.history, item.details_changed, @approved, terms, item.as_of)
+  if typed?.terms() is some(terms) and max(terms.opens, item.earliest_opening) < terms.closes {
+    expected = Forecast(item.history, item.details_changed, @approved, terms, item.earliest_opening)
     <DiscountCheck
       entries={expected.entries}
       sale={expected.sale}
