@@ -1,12 +1,14 @@
 // Every screen agrees on whether an offer is approved, running or over.
+import calls { Edit, Seen }
 import test_tabs { css }
 import server/scenarios { TestClient }
 import ./account { signed_in }
-import ./drafting { seen_by }
-import ./entering { entered, start_promo }
+import ./drafting { offer_for, seen_by }
+import ./entering { entered, promo_terms, start_promo }
+import ./listings { Details }
 import ./main { play }
 import ./offer { OfferKey }
-import ./review { approval_by, submission_by }
+import ./review { Approval, approval_by, submission_by, submission_of }
 
 // ## An item with several entries
 
@@ -39,5 +41,40 @@ test "the screen for entering has the entry that's approved or awaiting review, 
     expect entry_status(sari) == ["Awaiting review"]
     manager.send(Server.review.approve(approval_by(manager, first)))
     expect entry_status(sari) == ["Approved"]
+  })
+}
+
+type EntryStep = revise | submit | cancel | approve | send_back
+type EntryNumber = Int where 1 <= it <= 3
+type EntrySteps = List<(EntryStep, EntryNumber)> where 4 <= it.size <= 16
+
+// A step that doesn't suit its entry is refused, and changes nothing.
+fn try_step(step: EntryStep, key: OfferKey, owner: TestClient, manager: TestClient) {
+  shown = offer_for(owner, key)
+  (proposal, seen) = (shown.proposal, Seen.of(shown.proposal))
+  cheaper = Edit.of(promo_terms(proposal.terms.price), promo_terms(proposal.terms.price - 1))
+  approval = Approval { proposal, details: Details { kind: :coffee, description: "" } }
+  _ = match step {
+    :revise => owner.post_call(Server.drafting.revise(key.0, key.1, cheaper))
+    :submit => owner.post_call(Server.drafting.submit(seen))
+    :cancel => owner.post_call(Server.drafting.cancel(seen))
+    :approve => manager.post_call(Server.review.approve(Seen.of(approval)))
+    :send_back => manager.post_call(Server.review.send_back(submission_of(proposal), "No."))
+  }
+}
+
+test "it agrees with the entries' own pages, whatever is done to each" (steps: EntrySteps)
+    with scenarios {
+  play(() => {
+    (sari, manager) = (start_promo(), signed_in("admin"))
+    for _ in 0..3 { send_back(entered(sari, 1, 80_000)) }
+    for (step, number) in steps {
+      try_step(step, (1, number), sari, manager)
+      phases = [1, 2, 3].map(n => offer_for(sari, (1, n)).proposal.phase)
+      in_the_sale = phases.filter(phase => phase is :waiting | :scheduled)
+      expect in_the_sale.size <= 1
+      expect sari.send(Server.entering.candidates(1))[0].entry
+        == (in_the_sale.first() else phases[2])
+    }
   })
 }
