@@ -81,7 +81,7 @@ Screens:
 Campaigns:
 - A campaign has a name of up to 60 characters that no coming or running campaign has, times within an offer's limits, a deadline that's in the future and no later than its opening, and a least discount from 1% to 90%. Campaigns may overlap.
 - Calling one off needs no typed reason. It cancels its entries, which frees their times, their items' details and their places among the 500. Their sellers are told why. Its name is free again, and its page says that it was called off.
-- A seller enters items on one screen, which has each one's forecast 30-day low and the highest price that qualifies. A percentage fills in every item's price from that low, rounded down, and only the ticked ones are submitted.
+- A seller enters items on one screen, which has each one's forecast 30-day low and the highest price that qualifies. A percentage fills in every item's price from that low, rounded down, and only the ticked ones are submitted. The screen shows an item's entry that's approved or awaiting review, if there's one, and otherwise its newest.
 - Items are judged singly, oldest listing first. One is refused for any rule on offers, or if its price can't be read, its forecast is under the least discount, or it would be a new listing at the campaign's opening. Nothing is saved for those, and they're listed with reasons and stay ticked.
 - A new price for an entry has to qualify too. It makes the entry a draft, which has to be submitted again before the deadline. After the deadline an entry can still be canceled, approved or sent back.
 - While an entry's forecast is under the least discount, its seller and the managers see it flagged with both figures, and it can't be approved. If an approved one comes due like that, it never opens, and the seller is told why.

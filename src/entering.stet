@@ -15,7 +15,8 @@ import ./state { State }
 import ./validity
 
 // An item as the seller weighs it up for one campaign. `low` is its forecast 30-day low, and
-// `highest` the highest price that qualifies, if any does. `entry` is how its latest one stands.
+// `highest` the highest price that qualifies, if any does. `entry` is how its entry stands: the
+// one that's approved or awaiting review, or else its newest.
 pub data Candidate {
   item_id: Int,
   name: Text,
@@ -50,6 +51,10 @@ fn all_candidates(
     terms = campaign.terms_at(catalog.latest(item_id).regular)
     low = offer_views.expected_sale(catalog, item_id, visible, terms, now).lowest_before
     is_new_listing = campaign.has_as_new(catalog.listed_at(item_id))
+    entries = visible
+      .filter(((_, offer)) => offer.campaign_id == campaign_id)
+      .map(((key, offer)) => phase_of(catalog, key, offer, now))
+    under_way = entries.last_where(phase => phase is :waiting | :scheduled | :running)
     found.push(Candidate {
       item_id,
       name: item.name,
@@ -57,9 +62,7 @@ fn all_candidates(
       low,
       is_new_listing,
       highest: if is_new_listing { none } else { rupiah.reduced(low, campaign.least_discount) },
-      entry: visible
-        .last_where(((_, offer)) => offer.campaign_id == campaign_id)
-        .map(((key, offer)) => phase_of(catalog, key, offer, now)),
+      entry: under_way else entries.last(),
     })
   }
 
