@@ -1,14 +1,17 @@
 // Every screen agrees on whether an offer is approved, running or over.
 import calls { Edit, Seen }
-import test_tabs { css }
-import server/scenarios { TestClient }
+import test_tabs { css, open_tab }
+import server/scenarios { TestClient, move_clock }
 import ./account { signed_in }
-import ./drafting { offer_for, seen_by }
-import ./entering { entered, promo_terms, start_promo }
-import ./listings { Details }
+import ./campaigns { may }
+import ./drafting { march, offer_for, seen_by, terms }
+import ./entering { approved_entry, entered, promo_terms, start_promo }
+import ./listings { Details, list_item }
 import ./main { play }
 import ./offer { OfferKey }
-import ./review { Approval, approval_by, submission_by, submission_of }
+import ./review { Approval, approval_by, approved, submission_by, submission_of }
+import ./sales { wait_past }
+import ./shops { seller }
 
 // ## An item with several entries
 
@@ -75,6 +78,47 @@ test "it agrees with the entries' own pages, whatever is done to each" (steps: E
       expect in_the_sale.size <= 1
       expect sari.send(Server.entering.candidates(1))[0].entry
         == (in_the_sale.first() else phases[2])
+    }
+  })
+}
+
+// ## A clock that's set back
+
+test "an offer that was ended has still ended after the clock is set back"
+    with scenarios, test_tabs {
+  play(() => {
+    owner = seller("sari")
+    key = approved(owner, list_item(owner, "Kopi", 100_000), terms(75_000, 2, 9))
+    wait_past(march(3))
+    (sari, manager) = (signed_in("sari"), signed_in("admin"))
+    sari.send(Server.sales.end(seen_by(sari, key)))
+    move_clock(-5m)
+    for (viewer, address) in [
+      (sari, "/offers/1/1"),
+      (sari, "/shop?show=offers"),
+      (sari, "/shop/items/1"),
+      (manager, "/offers/1/1"),
+      (manager, "/review?show=other"),
+    ] {
+      tab = viewer.open_tab(address)
+      expect tab.texts(css(".status")) == ["Ended"] and not tab.is_visible("End offer early")
+      tab.close()
+    }
+
+    expect manager.open_tab("/review").is_visible("Running (0)")
+    expect sari.open_tab("/shop").texts(css(".stats dd")).first() == "0 offers"
+    expect open_tab("/items/1").texts(css(".price-tag")) == ["Rp 100.000"]
+  })
+}
+
+test "a campaign's page still has its running entries after the clock is set back"
+    with scenarios, test_tabs {
+  play(() => {
+    _ = approved_entry(start_promo(), 1, 75_000)
+    wait_past(may(5))
+    move_clock(-5m)
+    for address in ["/", "/campaigns/1"] {
+      expect open_tab(address).texts(css(".item-card .discount")) == ["25% off"]
     }
   })
 }
