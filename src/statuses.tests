@@ -2,16 +2,19 @@
 import calls { Edit, Seen }
 import test_tabs { css, open_tab }
 import server/scenarios { TestClient, move_clock }
+import ../share/forecast { Terms }
+import ../share/typed_terms { TypedTerms }
 import ./account { signed_in }
 import ./campaigns { may }
 import ./drafting { march, offer_for, seen_by, terms }
 import ./entering { approved_entry, entered, promo_terms, start_promo }
-import ./listings { Details, list_item }
+import ./listings { Details, list_item, price_change }
 import ./main { play }
 import ./offer { OfferKey }
 import ./review { Approval, approval_by, approved, submission_by, submission_of }
 import ./sales { wait_past }
 import ./shops { seller }
+import ./offer_views
 
 // ## An item with several entries
 
@@ -119,6 +122,51 @@ test "a campaign's page still has its running entries after the clock is set bac
     move_clock(-5m)
     for address in ["/", "/campaigns/1"] {
       expect open_tab(address).texts(css(".item-card .discount")) == ["25% off"]
+    }
+  })
+}
+
+table Setback | length: Duration {
+  seconds     | 30s
+  minutes     | 5m
+  hours       | 9h
+}
+
+type Minutes = Int where 1 <= it <= 4
+type Event = end | change_price | pass(Minutes) | set_back(Setback)
+type Events = List<Event> where 2 <= it.size <= 10
+
+// Three offers of three minutes each run back to back, and the first has just opened.
+test "the offer that's running is the one that shoppers see, whatever the clock does" (
+  events: Events,
+) with scenarios {
+  play(() => {
+    sari = seller("sari")
+    kopi = list_item(sari, "Kopi", 100_000)
+    for i in 0..3 {
+      opens = march(2) + 3m * i
+      _ = approved(sari, kopi, TypedTerms(Terms { price: 75_000 - i, opens, closes: opens + 3m }))
+    }
+
+    wait_past(march(2))
+    for i, event in events + [:end, :set_back(:minutes)] {
+      offers = sari.send(Server.offer_views.on_item(kopi))
+      match event {
+        // These two are refused while the clock is behind.
+        :end => if offers.first_where(it => it.proposal.phase is :running) is some(running) {
+          _ = sari.post_call(Server.sales.end(Seen.of(running.proposal)))
+        }
+        :change_price => {
+          regular = sari.send(Server.listings.one(kopi)).regular.amount
+          _ = sari.post_call(price_change(kopi, regular, 100_001 + i))
+        }
+        :pass(minutes) => scenarios.wait(1m * minutes)
+        :set_back(setback) => move_clock(-setback.length)
+      }
+
+      for offer in sari.send(Server.offer_views.on_item(kopi)) {
+        expect (offer.proposal.phase is :running) == (offer.listing.price == offer.sale.price)
+      }
     }
   })
 }

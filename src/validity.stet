@@ -1,8 +1,9 @@
 // What's always true of the saved rows, so that other proofs may rely on it. `State.invariants`
 // guards this, and proves that every change and every start keeps it.
 import ../share/history { Entry, Sale }
+import ./board { Listing }
 import ./catalog { Catalog }
-import ./offer { Offer, OfferKey }
+import ./offer { Offer, OfferKey, phase_of }
 import ./row_rules { inside, sale_in }
 import ./state { State }
 
@@ -39,6 +40,15 @@ spec fn sales_agree(db: State) -> Bool {
         if other.0 == key.0 and is_current(db, other) { other == key }
       }
     }
+  }
+}
+
+// So an offer only reads "Running" while shoppers see its sale, whatever the clock has done.
+pub proof fn a_running_offer_is_on_the_board(db: State, key: OfferKey, offer: Offer, listing: Listing, now: Moment) {
+  require is_valid(db) and identical(inside(db.offers.row(key)), some(offer))
+  require listing.id == key.0 and listing.is_true_to(db.catalog, now)
+  claim if phase_of(db.catalog, key, offer, now) is :running {
+    listing.sale is some(sale) and offer.status == :opened(sale)
   }
 }
 
