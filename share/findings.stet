@@ -56,6 +56,8 @@ pub fn of(changes: [Change], sale: Sale) -> List<Finding> {
 // A raise is measured from the lowest regular price before it, so that a seller can't hide a large
 // one behind a small one.
 fn latest_raise(changes: [Change], sale: Sale) -> Finding? {
+  claim result is none | some(:raised(_, _, _))
+
   var low = try changes.first()?.regular, found: Finding? = none
   for change in changes {
     if change.at >= sale.opened { break }
