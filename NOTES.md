@@ -41,6 +41,7 @@ Campaigns:
 
 Screens:
 - Every link in the navigation opens its screen, for every role. A visitor is asked to sign in first, where the screen needs that.
+- Every screen agrees on whether an offer is approved, running or over.
 
 ## Other rules
 - Prices are whole rupiah, from Rp 1 to Rp 100 billion. They can be typed as 150000 or 150.000, with "Rp" or "Rp." before that in either case, and ",-" after it. Any other comma is refused.
@@ -74,6 +75,7 @@ Screens:
 - A shop can't list an item under a name that it has had on the board in the last thirty days.
 - Disabling a seller's account leaves their items and approved offers as they are.
 - If the server's clock is set back by over a minute, an item's prices can't change, and its offer can't open or be ended early, until it has caught up with the last price. Meanwhile that price is the current one on every screen, and in the item's recent low and its forecasts. After a smaller step they can, and may share one time. Each of those counts toward the thirty days' lowest, though the chart has only the last.
+- An offer that was ended early stays ended if the clock is set back. So does one that closed on time, once its item has had a later price or offer, and otherwise it runs again on every screen until its closing time. A campaign's page goes on listing its running entries, though its announcement, its deadline and the managers' list go by the clock.
 - Discount check has its green tick only if it has no warning, and the offer isn't flagged.
 - The chart marks when the 30-day low was first shown in those days, however briefly. With no offer, that's the low of the last thirty days.
 - A watchlist compares each item's price with what it was when the member began watching.

@@ -4,7 +4,7 @@ import server/backend { Now, Tx, User }
 import ../share/campaign { Campaign, CampaignName, LeastDiscount }
 import ../share/wib { TypedTime }
 import ./access
-import ./catalog { Catalog, check_is_legible }
+import ./catalog { check_is_legible }
 import ./drafting
 import ./market { ShownCampaign }
 import ./state { State }
@@ -60,14 +60,9 @@ export mutation call_off(user: User, edit db: State, edit tx: Tx, id: Int) {
     fail calls.invalid("That campaign has already been called off.")
   }
 
-  if tx.now >= campaign.opens or has_had_a_sale(db.catalog, id) {
+  if tx.now >= campaign.opens or db.catalog.has_had_a_sale(id) {
     fail calls.invalid("A campaign can't be called off once it has opened.")
   }
 
   db.catalog.campaigns.put(id, Campaign { ..campaign, is_called_off: true })
-}
-
-// If the clock has been set back, this may be so before the opening time.
-fn has_had_a_sale(catalog: Catalog, id: Int) -> Bool {
-  catalog.items.all().keys().any(item_id => catalog.latest(item_id).sale?.campaign_id == id)
 }

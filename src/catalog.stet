@@ -147,6 +147,11 @@ pub fn Catalog.campaign(self, id: Int) -> Campaign {
   @campaigns.get(id) else fail calls.not_found("There's no such campaign.")
 }
 
+// If the clock has been set back, this may be so before the campaign's opening time.
+pub fn Catalog.has_had_a_sale(self, campaign_id: Int) -> Bool {
+  @items.all().keys().any(item_id => @latest(item_id).sale?.campaign_id == campaign_id)
+}
+
 pub fn Catalog.item(self, id: Int) -> Item {
   @items.get(id) else fail calls.not_found("There's no such item.")
 }
@@ -215,7 +220,10 @@ pub inline fn Catalog.latest(self, item_id: Int) -> Entry {
 }
 
 // The time to read an item's history up to. It's later than `now` if the clock has been set back.
-pub fn Catalog.present(self, item_id: Int, now: Moment) -> Moment { max(now, @latest(item_id).at) }
+pub fn Catalog.present(self, item_id: Int, now: Moment) -> Moment {
+  last = @prices.get((item_id, @prices.count_under(item_id) - 1))
+  if last is some(entry) { max(now, entry.at) } else { now }
+}
 
 pub fn Catalog.listed_at(self, item_id: Int) -> Moment {
   @prices.get((item_id, 0))?.at else panic("an item is listed with a price")

@@ -81,7 +81,8 @@ export mutation describe(
   item = access.own_item(db, user, id)
   details = change.over(details_of(item))
   if details == details_of(item) { return details }
-  if access.offers_on(db, user, id).any(((_, offer)) => offer.holds_the_goods(db.catalog, tx.now)) {
+  if access.offers_on(db, user, id)
+      .any(((_, offer)) => offer.holds_the_goods(db.catalog, id, tx.now)) {
     fail calls.invalid(
       "The kind and the description can't change while an offer is awaiting review, approved or running, since a manager approves it for those goods."
     )

@@ -93,5 +93,9 @@ export query announced(_user: User?, db: State, now: Now) -> List<ShownCampaign>
 }
 
 export query one_campaign(_user: User?, db: State, now: Now, id: Int) -> ShownCampaign by anyone {
-  ShownCampaign(id, db.catalog.campaign(id), now)
+  saved = db.catalog.campaign(id)
+
+  // Its page has to list the entries that the board has, even if the clock has been set back.
+  has_opened = now < saved.opens and db.catalog.has_had_a_sale(id)
+  ShownCampaign(id, saved, if has_opened { saved.opens } else { now })
 }

@@ -77,14 +77,15 @@ pub table Phase | label: Str {
   canceled      | "Canceled"
 }
 
-pub fn Offer.phase(self, now: Moment) -> Phase {
+// A sale that the item's history has closed stays closed, even if the clock is set back.
+fn Offer.phase(self, catalog: Catalog, item_id: Int, now: Moment) -> Phase {
   match @status {
     :submitted | :approved if now >= @terms.closes => :missed
     :draft => :draft
     :submitted => :waiting
     :sent_back(_) => :sent_back
     :approved => :scheduled
-    :opened(sale) => if now < sale.closes { :running } else { :ended }
+    :opened(sale) => if catalog.present(item_id, now) < sale.closes { :running } else { :ended }
     :lapsed(_) => :missed
     :canceled => :canceled
   }
@@ -102,13 +103,13 @@ pub fn is_canceled(catalog: Catalog, key: OfferKey, offer: Offer) -> Bool {
 }
 
 pub fn phase_of(catalog: Catalog, key: OfferKey, offer: Offer, now: Moment) -> Phase {
-  if is_canceled(catalog, key, offer) { :canceled } else { offer.phase(now) }
+  if is_canceled(catalog, key, offer) { :canceled } else { offer.phase(catalog, key.0, now) }
 }
 
 // Whether its item has to keep its kind and description. An approval holds them until it has
 // lapsed, even past its closing time, since it could still open if the clock were set back.
-pub fn Offer.holds_the_goods(self, catalog: Catalog, now: Moment) -> Bool {
-  phase = @phase(now)
+pub fn Offer.holds_the_goods(self, catalog: Catalog, item_id: Int, now: Moment) -> Bool {
+  phase = @phase(catalog, item_id, now)
   phase is :running or ((@status is :approved or phase is :waiting) and not @is_called_off(catalog))
 }
 

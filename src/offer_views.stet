@@ -181,7 +181,8 @@ fn outlook_of(catalog: Catalog, item_id: Int, visible: ItemOffers) -> Outlook {
 fn forecast_of(outlook: Outlook, offer: Offer, now: Moment) -> Forecast {
   claim offer.status is :opened(_) or result.sale.price == offer.terms.price
 
-  :opened(sale) = offer.status else return outlook.forecast(offer.terms, outlook.earliest_opening(now))
+  :opened(sale) =
+    offer.status else return outlook.forecast(offer.terms, outlook.earliest_opening(now))
   entries = outlook.leading_up_to(sale.opened)
   opening = entries.first_where(entry => entry.sale?.opened == sale.opened)
     else panic("opening an offer records its sale")

@@ -6,7 +6,7 @@ import ../share/rupiah { percent_off }
 import ./access
 import ./catalog { Catalog }
 import ./listings { Details, details_of }
-import ./offer { Offer, OfferKey, Phase, Reason }
+import ./offer { Offer, OfferKey, Phase, Reason, phase_of }
 import ./offer_views { Proposal, ShownOffer, to_decide }
 import ./row_rules
 import ./state { State }
@@ -82,7 +82,7 @@ export mutation send_back(
   seen.check_unchanged(Submission {
     offer_key: key,
     terms: offer.terms,
-    phase: offer.phase(tx.now),
+    phase: phase_of(db.catalog, key, offer, tx.now),
   })
 
   db.replace_offer(key, Offer { ..offer, status: :sent_back(reason), approved_badge: none })
@@ -163,10 +163,12 @@ spec fn sends_back_only(ticked: [Submission], reason: Reason, before: State, aft
   }
 }
 
-// Why the rows stay valid: no decision touches an offer's sale, its terms or its campaign.
+// Why the rows stay valid: no decision touches an offer's owner, its sale, its terms or its
+// campaign.
 spec fn keeps_sales_and_campaigns(before: State, after: State) -> Bool {
   every key: OfferKey {
-    row_rules.sale_in(after.offers.row(key)) == row_rules.sale_in(before.offers.row(key))
+    after.offers.row(key)?.owner == before.offers.row(key)?.owner
+      and row_rules.sale_in(after.offers.row(key)) == row_rules.sale_in(before.offers.row(key))
       and row_rules.inside(after.offers.row(key))?.terms
         == row_rules.inside(before.offers.row(key))?.terms
       and row_rules.inside(after.offers.row(key))?.campaign_id

@@ -79,19 +79,22 @@ pub fn keeps_offered_goods(
 fn has_offer_under_way(catalog: Catalog, offers: Offers, item_id: Int, now: Moment) -> Bool {
   claim if result {
     any key: OfferKey {
-      key.0 == item_id and is_under_way(catalog, offers.row(key), now)
+      key.0 == item_id and is_under_way(catalog, item_id, offers.row(key), now)
     }
   }
 
-  offers.all().under(item_id).keys().any(key => is_under_way(catalog, offers.get(key), now))
+  offers.all()
+    .under(item_id)
+    .keys()
+    .any(key => is_under_way(catalog, item_id, offers.get(key), now))
 }
 
-fn is_under_way(catalog: Catalog, row: Private<Offer>?, now: Moment) -> Bool {
+fn is_under_way(catalog: Catalog, item_id: Int, row: Private<Offer>?, now: Moment) -> Bool {
   offer = inside(row) else return false
   match offer.status {
     :submitted => now < offer.terms.closes and not is_called_off(catalog, offer)
     :approved => not is_called_off(catalog, offer)
-    :opened(sale) => now < sale.closes
+    :opened(sale) => catalog.present(item_id, now) < sale.closes
     else => false
   }
 }

@@ -8,7 +8,7 @@ import ./account { signed_in }
 import ./campaigns { may }
 import ./drafting { march, offer_for, seen_by, terms }
 import ./entering { approved_entry, entered, promo_terms, start_promo }
-import ./listings { Details, list_item, price_change }
+import ./listings { Details, change_details, list_item, price_change }
 import ./main { play }
 import ./offer { OfferKey }
 import ./review { Approval, approval_by, approved, submission_by, submission_of }
@@ -111,6 +111,10 @@ test "an offer that was ended has still ended after the clock is set back"
     expect manager.open_tab("/review").is_visible("Running (0)")
     expect sari.open_tab("/shop").texts(css(".stats dd")).first() == "0 offers"
     expect open_tab("/items/1").texts(css(".price-tag")) == ["Rp 100.000"]
+
+    // Nor does it hold the goods, and their change comes too late for a warning.
+    change_details(sari, 1, :toys, "")
+    expect offer_for(sari, key).findings.map(finding => Text(finding.title())) == ["Short history"]
   })
 }
 

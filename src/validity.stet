@@ -44,7 +44,13 @@ spec fn sales_agree(db: State) -> Bool {
 }
 
 // So an offer only reads "Running" while shoppers see its sale, whatever the clock has done.
-pub proof fn a_running_offer_is_on_the_board(db: State, key: OfferKey, offer: Offer, listing: Listing, now: Moment) {
+pub proof fn a_running_offer_is_on_the_board(
+  db: State,
+  key: OfferKey,
+  offer: Offer,
+  listing: Listing,
+  now: Moment,
+) {
   require is_valid(db) and identical(inside(db.offers.row(key)), some(offer))
   require listing.id == key.0 and listing.is_true_to(db.catalog, now)
   claim if phase_of(db.catalog, key, offer, now) is :running {
