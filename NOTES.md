@@ -1,7 +1,7 @@
 # Notes
 
 ## Open questions
-- **Should a price that was typed too low, and then undone, still count toward the thirty days' lowest?** For now it does, since shoppers were shown it, and a badge never claims more than the true reduction. So a missing zero can cost an item its badges for thirty days, even if it's undone at once.
+None.
 
 ## Rules that always hold
 Who may see and do what:
@@ -21,7 +21,7 @@ Past prices:
 - An item keeps its name and its shop.
 - Only an item's seller can undo, and only its latest change of regular price, for less than ten minutes. An undo can't be undone, and neither can a first price.
 - Undo either puts back exactly the regular price from before that change, or is refused and changes nothing.
-- An undo is a new price on the record. The undone one stays in the history and the chart, and counts toward the thirty days' lowest.
+- An undo is a new price on the record. The undone one stays in the history and the chart, and counts toward the thirty days' lowest, even if it was typed too low.
 
 Offers:
 - An offer opens only if a manager approved those very terms, and never before its opening time.

@@ -2,7 +2,7 @@
 
 "Honest price" is a sale board for an Indonesian marketplace. Sellers list items, record prices and draft offers, and a campaign manager approves each for the goods and the badge that they see. Each offer stays hidden until it opens, and its badge is then measured from the lowest price that shoppers were shown in the thirty days before. If that badge is larger than was approved, the offer goes back for review. Anyone can browse the board and see an item's price chart, and members can keep a watchlist. It doesn't take orders.
 
-A seller who mistypes a price has ten minutes to undo it. It stays in the history, and counts toward the thirty days' lowest, but brings no "Price raised" warning.
+A seller who mistypes a price has ten minutes to undo it. It stays in the history, and counts toward the thirty days' lowest, since shoppers were shown it, but brings no "Price raised" warning. The ten minutes go by the server's clock, so setting that back can bring Undo back.
 
 An offer has the warning "Details changed" if its item's kind or description changed in the thirty days before it opens. Nobody can tell a corrected word from different goods, so every change brings that warning, and none alters the badge. An earlier change brings none, and nor does one that an older release saved without a date.
 

@@ -182,6 +182,18 @@ test "an undo is refused on an item that's off the board, or while the clock is 
   })
 }
 
+test "setting the server's clock back can bring Undo back" with scenarios {
+  play(() => {
+    sari = sell_lampu()
+    reprice(sari, 1, 3_000_000)
+    wait(12m)
+    expect sari.send(Server.undoing.offered(1)) is none
+    move_clock(-5m)
+    undo_latest(sari, 1)
+    expect regular_prices(1) == [300_000, 3_000_000, 300_000]
+  })
+}
+
 // ## With offers
 
 test "a running offer runs on through an undo" with scenarios {
