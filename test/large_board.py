@@ -24,6 +24,7 @@ HIGHEST_PRICE = 100_000_000_000
 URL = f"http://127.0.0.1:{os.environ['PORT']}"
 ADMIN = {"email": "admin@example.com", "password": "a-long-password"}
 COFFEE = {"kind": "coffee", "description": ""}
+TEA = {"kind": "coffee", "description": "Tea"}
 
 
 def new_browser():
@@ -142,7 +143,8 @@ def time_lists_of_offers(item_id):
 def check_that_prices_dont_slow_offers():
     """An item's offers, approvals and prices each cost time, but they mustn't multiply."""
     call("account/sign_in", manager, **ADMIN)
-    item_id = call("listings/add", name="Kopi", price="100000", details=COFFEE)
+    item_id = call("listings/add", name="Kopi", price="100000", details=TEA)
+    call("listings/describe", id=item_id, change={"was": TEA, "now": COFFEE})
     add_offers(item_id)
     before = time_lists_of_offers(item_id)
 
@@ -150,6 +152,8 @@ def check_that_prices_dont_slow_offers():
     for price in range(100_000, 100_000 + BUSY_PRICE_CHANGES):
         call("listings/set_price", id=item_id, change={"was": str(price), "now": str(price + 1)})
     after = time_lists_of_offers(item_id)
+    offers = call("offer_views/on_item", item_id=item_id)
+    assert all("details_changed" in json.dumps(offer["findings"]) for offer in offers)
 
     for name in before:
         print(f"{name}: {before[name] * 1000:.0f} ms, and then {after[name] * 1000:.0f} ms")
@@ -194,6 +198,7 @@ def run_campaign():
     start, end = (f"{opens + timedelta(days=n):%Y-%m-%dT%H:%M}" for n in (0, 30))
     plan = {"name": "é" * 60, "deadline": start, "opens": start, "closes": end, "least_discount": 90}
     campaign_id = call("campaigns/add", manager, plan=plan)
+    timed("market/one_campaign", id=campaign_id)
     candidates = timed("entering/candidates", campaign_id=campaign_id)
     ticked = [{"item_id": item["item_id"], "price": str(item["highest"])} for item in candidates]
     refused = timed("entering/enter", campaign_id=campaign_id, ticked=ticked)
