@@ -34,8 +34,10 @@ Offers:
 - **An offer opens only on the terms that were approved, and only once.** It never opens early, on an item that's off the board, or while another on the item is running. The server only gives up on an approved offer that's due and can't open. That it opens one on time is only tested.
 - **An offer never opens with a larger badge than was approved,** unless an older release saved its approval without a badge. It only goes back for review by itself if it's due and its badge has grown.
 - **An item keeps its kind and description while an offer on it is awaiting review, approved or running.** That they can change at other times is only tested.
+- **An offer that opens has "Details changed" if, and only if, its item's kind or description changed since its thirty days began,** with the date of the latest change. That leaves out changes that an older release saved. The proof is of the dates that are saved, and of the warning that a sale's date gives. That each screen has it, and that a forecast does, are only tested.
 - **An approval is for the terms, badge, kind and description that the manager's page sent.** It's refused if the terms, kind or description have changed since. That it's refused if the item's prices have changed is only tested.
 - **An opened offer keeps its terms and its badge, and can only be cut short.** The offer and the item's public history always agree on its sale.
+- **An offer's status is only "Running" while shoppers are sent its sale,** even if the clock is set back. That it's always "Running" then, that each screen has that status, and which entry the screen for entering picks, are only tested.
 
 Campaigns:
 - **A sale that has a campaign's name has a true badge of at least its least discount, isn't a new listing's, and opens and closes within its times.** None opens once the campaign has been called off. A card or an item's page names only its running sale's campaign, and a campaign's page gets only its running entries. That it gets all of them is only tested.
@@ -55,6 +57,7 @@ Secrets. An offer is hidden from everyone but its seller and the managers who ha
 Accounts:
 - **A manager can't open a shop, and nobody who has a shop can list or manage other people's accounts.**
 - **No shop opens with a name in which a Cyrillic or Greek letter is found.** Finding them is only tested, on every such letter.
+- **No new shop, city, item or campaign has a name in which a direction mark is found, or nothing visible is.** Finding those is only tested, on every direction mark and every character that's known to have no ink. So is that other names are accepted, and that older ones keep working.
 
 These rules aren't proved, but are checked as each change is saved: a seller isn't made a manager, only a manager or an admin sets someone else's name, a new shop's name is free, so is a new campaign's, and no submission takes a shop over 500 offers awaiting review. A name that counts as free can still look just like another, as REVIEWS.md shows.
 
@@ -63,13 +66,16 @@ The proved rules about saved data hold for every route and job, and are also che
 The proofs trust Stet's store and its sign-in. They say nothing about a call that panics, or how long a reply takes.
 
 ## What's only tested
-All that the page shows, including the charts and the drawing of a badge. So are forecasts of a badge, the warnings about a raised price (and that they leave out an undone change), a short history, a badge that has grown or an entry that falls short, which campaigns are announced, that no price change holds off Send back, an item's trend and recent low, searching and sorting, which names count as the same, the limits on an offer's terms, and the rest of accounts. Scenes try stale screens, people acting at once, lost replies, crashes, outages, a clock that's set back, and strangers who call the server directly.
+All that the page shows, including the charts, the drawing of a badge and the links in the navigation. So are forecasts of a badge, the warnings about a raised price (and that they leave out an undone change), a short history, a badge that has grown or an entry that falls short, which campaigns are announced, that no price change holds off Send back, an item's trend and recent low, searching and sorting, which names count as the same, the limits on an offer's terms, and the rest of accounts. Scenes try stale screens, people acting at once, lost replies, crashes, outages, a clock that's set back, and strangers who call the server directly.
 
 - src/offer.tests has a seller, a manager, a rival and a shopper try every step on an offer in each phase.
-- src/main.tests plays generated months of prices, undos, offers and campaigns, and compares each price and badge with a shopper's diary.
+- src/main.tests plays generated months of prices, undos, changes of details, offers and campaigns, and compares each price, badge and "Details changed" with a shopper's diary.
 - src/secrecy.tests plays scenes with a secret and without it, and compares what outsiders are sent by every route but the one that sets a forgotten password. In one, they try every step with an exact guess at each of six offers, from a draft to a running one.
 - src/batches.tests decides generated batches of offers, and compares them with the same decisions made singly.
 - src/outlook.tests checks the quick forecasts and warnings in a list of offers against those from the whole history.
+- src/late_approvals.tests checks an overdue offer's forecast at every second as its low prices become thirty days old, and that it opens as it was shown.
+- src/statuses.tests compares an offer's status between screens, after generated steps on entries and steps of the clock.
+- slow/upgrade.py starts the built server on an older release's data. It takes a few minutes, so run it by hand, after `stet build`.
 - test/large_board.py runs the built server with 3,000 items, and with one that has 1,000 offers and 20,000 prices, and enters them all in a campaign. The board reads every item for each request, a submission counts through all of its shop's offers, and a manager's page fetches every submitted offer, so a far larger marketplace would need more indexes and paging.
 
 ## Reading the code

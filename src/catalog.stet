@@ -221,6 +221,9 @@ pub inline fn Catalog.latest(self, item_id: Int) -> Entry {
 
 // The time to read an item's history up to. It's later than `now` if the clock has been set back.
 pub fn Catalog.present(self, item_id: Int, now: Moment) -> Moment {
+  claim never panics
+  claim result == max(now, @last_entry(item_id)?.at else now)
+
   last = @prices.get((item_id, @prices.count_under(item_id) - 1))
   if last is some(entry) { max(now, entry.at) } else { now }
 }
