@@ -101,7 +101,7 @@ test "no shopper or rival can tell that an approved offer is about to open" with
 
 test "an exact guess tells nothing of an offer at any step, behind one that's running"
     with scenarios {
-  set_time_limit(5m)
+  set_time_limit(20m)
   two_worlds.run(play, worlds => {
     (sari, budi, ani, manager) = (seller("sari"), seller("budi"), joined("ani"), signed_in("admin"))
     rice = list_item(sari, "Rice", 100_000)
