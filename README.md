@@ -76,7 +76,7 @@ All that the page shows, including the charts, the drawing of a badge and the li
 - src/late_approvals.tests checks an overdue offer's forecast at every second as its low prices become thirty days old, and that it opens as it was shown.
 - src/statuses.tests compares an offer's status between screens, after generated steps on entries and steps of the clock.
 - slow/upgrade.py starts the built server on an older release's data. It takes a few minutes, so run it by hand, after `stet build`.
-- test/large_board.py runs the built server with 3,000 items, and with one that has 1,000 offers and 20,000 prices, and enters them all in a campaign. The board reads every item for each request, a submission counts through all of its shop's offers, and a manager's page fetches every submitted offer, so a far larger marketplace would need more indexes and paging.
+- test/large_board.py runs the built server with 1,000 items, and with one that has 1,000 offers and 4,000 prices, and enters them all in a campaign. slow/large_board.sh does that with 3,000 items and 20,000 prices, and is run by hand too. The board reads every item for each request, a submission counts through all of its shop's offers, and a manager's page fetches every submitted offer, so a far larger marketplace would need more indexes and paging.
 
 ## Reading the code
 - share/ has the arithmetic, which the server and the page both use. Start at history.stet.

@@ -14,11 +14,12 @@ from concurrent.futures import ThreadPoolExecutor
 from datetime import datetime, timedelta, timezone
 from pathlib import Path
 
-ITEMS = 3000
+IS_FULL_SIZE = "FULL_SIZE" in os.environ  # as in slow/large_board.sh
+ITEMS = 3000 if IS_FULL_SIZE else 1000
 PRICE_CHANGES = 1000
 OFFERS = 1000
 MOST_WAITING = 500
-BUSY_PRICE_CHANGES = 20_000
+BUSY_PRICE_CHANGES = 20_000 if IS_FULL_SIZE else 4000
 BATCH = 250  # as the page sends them
 HIGHEST_PRICE = 100_000_000_000
 URL = f"http://127.0.0.1:{os.environ['PORT']}"
