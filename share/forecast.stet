@@ -7,8 +7,23 @@ pub data Terms { price: Rupiah, opens: Moment, closes: Moment }
 
 pub Terms is Json
 
-// `entries` is the item's history, continued up to the sale. `regular` is its price without it.
-pub data Forecast { entries: List<Entry>, regular: Rupiah, sale: Sale }
+// All that an item's forecasts go by. `approved` has the terms of its approved offers. An offer
+// whose opening time is before `earliest_opening` is forecast to open then.
+pub data Basis {
+  history: List<Entry>,
+  details_changed: Moment?,
+  approved: List<Terms>,
+  earliest_opening: Moment,
+} where history.last() is some(last) and last.at < earliest_opening
+
+pub fn Basis.new(
+  take history: List<Entry>,
+  details_changed: Moment?,
+  take approved: List<Terms>,
+  now: Moment,
+) -> Basis {
+  Basis { earliest_opening: earliest_opening(history, now), history, details_changed, approved }
+}
 
 // The time that a forecast takes as the present. An offer that opened then would have the same low
 // as one that opened `now`, and come after every price. The exact time won't do, since a page
@@ -25,36 +40,26 @@ pub fn earliest_opening(past: [Entry], now: Moment) -> Moment {
   max(settled, min(present, past[aged - 1].at + thirty_days + 1ms))
 }
 
-// `approved` has the item's other approved offers. Shoppers will have seen those that come first,
-// so their prices count too.
-pub fn Forecast.new(
-  past: [Entry],
-  details_changed: Moment?,
-  approved: [Terms],
-  terms: Terms,
-  now: Moment,
-) -> Forecast {
-  regular = past.last()?.regular else panic("an item is listed with a price")
-  var entries: List<Entry> = copy past
-  for earlier in approved.sorted_by(other => other.opens) {
-    if earlier.opens < terms.opens {
-      _ = play_out(edit entries, regular, details_changed, earlier, now)
-    }
+// The item's price without an offer.
+pub fn Basis.regular(self) -> Rupiah { @history[@history.size - 1].regular }
+
+// `entries` is all of the Basis's history, continued up to the sale.
+pub data Forecast { entries: List<Entry>, sale: Sale }
+
+// Shoppers will have seen the approved offers that come first, so their prices count too.
+pub fn Forecast.new(basis: Basis, terms: Terms) -> Forecast {
+  var entries = copy basis.history
+  for earlier in basis.approved.sorted_by(other => other.opens) {
+    if earlier.opens < terms.opens { _ = play_out(edit entries, basis, earlier) }
   }
 
-  sale = play_out(edit entries, regular, details_changed, terms, now)
-  Forecast { entries, regular, sale }
+  sale = play_out(edit entries, basis, terms)
+  Forecast { entries, sale }
 }
 
-fn play_out(
-  edit entries: List<Entry>,
-  regular: Rupiah,
-  details_changed: Moment?,
-  terms: Terms,
-  now: Moment,
-) -> Sale {
-  at = max(terms.opens, now)
-  sale = sale_for(entries, terms.price, at, terms.closes, details_changed: details_changed)
+fn play_out(edit entries: List<Entry>, basis: Basis, terms: Terms) -> Sale {
+  (at, regular) = (max(terms.opens, basis.earliest_opening), basis.regular())
+  sale = sale_for(entries, terms.price, at, terms.closes, details_changed: basis.details_changed)
   if terms.price < regular and at < terms.closes { entries.push(Entry { at, regular, sale }) }
   sale
 }

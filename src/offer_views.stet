@@ -2,7 +2,7 @@
 import calls { Seen }
 import server/backend { Now, User }
 import ../share/findings { Finding }
-import ../share/forecast { Forecast, Terms }
+import ../share/forecast { Basis, Forecast, Terms }
 import ../share/history { Entry, Sale }
 import ../share/rupiah { Rupiah, percent_off }
 import ./access { Action, ItemOffers, Standing }
@@ -58,18 +58,11 @@ export query on_item(user: User, db: State, now: Now, item_id: Int) -> List<Show
 export query one(user: User, db: State, now: Now, item_id: Int, number: Int) -> OfferPage {
   key = (item_id, number)
   offer = access.offer(db, user, key)
-  visible = access.offers_on(db, user, item_id)
-  outlook = outlook_of(db.catalog, item_id, visible)
+  outlook = outlook_of(db.catalog, item_id, access.offers_on(db, user, item_id), now)
   OfferPage {
     offer: shown(db.catalog, access.standing(db, user), outlook, key, offer, now),
     details: details_of(db.catalog.item(item_id)),
-    history: history_to_chart(
-      db.catalog.history_of(item_id),
-      db.catalog.item(item_id).details_changed,
-      approved_terms(db.catalog, visible),
-      offer,
-      outlook.earliest_opening(now),
-    ),
+    history: history_to_chart(outlook.basis, offer),
     as_of: market.as_of(db.catalog, item_id, now),
   }
 }
@@ -92,7 +85,7 @@ fn each_shown(
   now: Moment,
 ) -> List<ShownOffer> {
   ((item_id, _), _) = visible.first() else return []
-  outlook = outlook_of(catalog, item_id, visible)
+  outlook = outlook_of(catalog, item_id, visible, now)
   visible.map(((key, offer)) => shown(catalog, who, outlook, key, offer, now))
 }
 
@@ -111,7 +104,11 @@ fn shown(
   }
 
   (item_id, number) = key
-  Forecast { entries: _, regular, sale } = forecast_of(outlook, offer, now)
+  (sale, regular) = match offer.status {
+    :opened(opened) => (opened, outlook.regular_at_opening(opened))
+    else => (outlook.expected_sale(offer.terms), outlook.basis.regular())
+  }
+
   phase = phase_of(catalog, key, offer, now)
   has_grown = phase is :scheduled | :waiting and offer.is_outgrown_by(sale)
   falls_short =
@@ -166,48 +163,22 @@ pub fn expected_sale(
   terms: Terms,
   now: Moment,
 ) -> Sale {
-  outlook = outlook_of(catalog, item_id, visible)
-  outlook.forecast(terms, outlook.earliest_opening(now)).sale
+  outlook_of(catalog, item_id, visible, now).expected_sale(terms)
 }
 
-fn outlook_of(catalog: Catalog, item_id: Int, visible: ItemOffers) -> Outlook {
-  Outlook(
-    catalog.history_of(item_id),
-    catalog.item(item_id).details_changed,
-    approved_terms(catalog, visible),
-  )
-}
-
-fn forecast_of(outlook: Outlook, offer: Offer, now: Moment) -> Forecast {
-  claim offer.status is :opened(_) or result.sale.price == offer.terms.price
-
-  :opened(sale) =
-    offer.status else return outlook.forecast(offer.terms, outlook.earliest_opening(now))
-  entries = outlook.leading_up_to(sale.opened)
-  opening = entries.first_where(entry => entry.sale?.opened == sale.opened)
-    else panic("opening an offer records its sale")
-  Forecast { regular: opening.regular, entries, sale }
-}
-
-fn history_to_chart(
-  take past: List<Entry>,
-  details_changed: Moment?,
-  approved: [Terms],
-  offer: Offer,
-  earliest_opening: Moment,
-) -> List<Entry> {
-  if offer.status is :opened(_) { return past }
-  Forecast(past, details_changed, approved, offer.terms, earliest_opening).entries
-}
-
-fn approved_terms(catalog: Catalog, visible: ItemOffers) -> List<Terms> {
-  visible
+fn outlook_of(catalog: Catalog, item_id: Int, visible: ItemOffers, now: Moment) -> Outlook {
+  approved = visible
     .filter(((_, offer)) => offer.status is :approved and not offer.is_called_off(catalog))
     .map(((_, offer)) => offer.terms)
+  Outlook(Basis(catalog.history_of(item_id), catalog.item(item_id).details_changed, approved, now))
+}
+
+fn history_to_chart(basis: Basis, offer: Offer) -> List<Entry> {
+  if offer.status is :opened(_) { basis.history } else { Forecast(basis, offer.terms).entries }
 }
 
 pub fn as_it_stands(db: State, user: User, key: OfferKey, offer: Offer, now: Moment) -> ShownOffer {
-  outlook = outlook_of(db.catalog, key.0, access.offers_on(db, user, key.0))
+  outlook = outlook_of(db.catalog, key.0, access.offers_on(db, user, key.0), now)
   shown(db.catalog, access.standing(db, user), outlook, key, offer, now)
 }
 

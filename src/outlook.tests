@@ -62,7 +62,6 @@ test "a forecast has the sale and the findings that the whole history gives" (
   last = entries[entries.size - 1]
   approved = approved_from(plans[..min(4, plans.size)], last)
   details_changed = described.map(steps => last.at - span(steps))
-  outlook = Outlook(entries, details_changed, approved)
   drafts = List.filled_by(10, delay => {
     opens = last.at + span(delay - 1)
     Terms { price: 100 * draft.price, opens, closes: opens + span(draft.length + 1) }
@@ -70,12 +69,12 @@ test "a forecast has the sale and the findings that the whole history gives" (
 
   // The first two are for a clock that has been set back.
   for now in [last.at - span(1), last.at, last.at + 1m, last.at + span(1), last.at + span(7)] {
+    basis = Basis(entries, details_changed, approved, now)
+    outlook = Outlook(basis)
     for terms in drafts + approved {
-      (quick, whole) =
-        (outlook.forecast(terms, now), Forecast(entries, details_changed, approved, terms, now))
-      expect (quick.sale, quick.regular) == (whole.sale, whole.regular)
-      expect outlook.findings_on(quick.sale)
-        == findings.of(lasting_changes(whole.entries), whole.sale)
+      (quick, whole) = (outlook.expected_sale(terms), Forecast(basis, terms))
+      expect (quick, outlook.basis.regular()) == (whole.sale, last.regular)
+      expect outlook.findings_on(quick) == findings.of(lasting_changes(whole.entries), whole.sale)
     }
   }
 }
@@ -85,7 +84,7 @@ test "an opened offer has the findings that the whole history gives" (
   moves: List<Move>,
 ) {
   entries = history_from([first] + moves)
-  outlook = Outlook(entries, none, [])
+  outlook = Outlook(Basis(entries, none, [], day(0)))
   for entry in entries {
     sale = entry.sale else continue
     expect outlook.leading_up_to(sale.opened).has(entry)

@@ -38,11 +38,11 @@ pub fn Scale.day_marks(self) -> List<Moment> {
 }
 
 // The times to chart: those around a sale if there is one, and otherwise up to the last 90 days.
-pub fn time_range(entries: [Entry], sale: Sale?, now: Moment) -> (Moment, Moment) {
+pub fn time_range(entries: [Entry], sale: Sale?, as_of: Moment) -> (Moment, Moment) {
   if sale is some(shown) {
     return (shown.opened - 24h * 40, max(shown.opened, shown.closes) + 72h)
   }
 
-  start = max(now - 24h * 90, min(entries.first()?.at else now, now - 24h * 7))
-  (start, now + 72h)
+  start = max(as_of - 24h * 90, min(entries.first()?.at else as_of, as_of - 24h * 7))
+  (start, as_of + 72h)
 }

@@ -7,7 +7,7 @@ import ./price_chart { PriceChart }
 import ./price_tag { Badge, low_label }
 
 // `is_flagged` is for a flag that only the seller and the managers see.
-pub view DiscountCheck(entries: List<Entry>, sale: Sale, now: Moment, is_flagged: Bool = false) {
+pub view DiscountCheck(entries: List<Entry>, sale: Sale, as_of: Moment, is_flagged: Bool = false) {
   live is_new = is_new_listing(entries, sale)
   live warnings = findings.of(findings.lasting_changes(entries), sale)
 
@@ -37,6 +37,6 @@ pub view DiscountCheck(entries: List<Entry>, sale: Sale, now: Moment, is_flagged
         <span><strong>"{finding.title()}. "</strong>{finding.detail()}</span>
       </p>
     }
-    <PriceChart entries={entries} sale={sale} low={low_before(entries, sale)} now={now}/>
+    <PriceChart entries={entries} sale={sale} low={low_before(entries, sale)} as_of={as_of}/>
   </section>
 }

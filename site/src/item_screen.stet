@@ -58,7 +58,7 @@ pub view ItemHeader(listing: Listing, children: view()) {
 
 pub view PriceHistory(item: ItemPage) {
   if item.listing.sale is some(sale) {
-    <DiscountCheck entries={item.history} sale={sale} now={item.as_of}/>
+    <DiscountCheck entries={item.history} sale={sale} as_of={item.as_of}/>
   } else {
     <section class="card stack">
       <h2>"Price history"</h2>
@@ -69,7 +69,7 @@ pub view PriceHistory(item: ItemPage) {
         entries={item.history}
         sale={none}
         low={Low { price: item.recent_low, at: item.recent_low_at }}
-        now={item.as_of}
+        as_of={item.as_of}
       />
     </section>
   }

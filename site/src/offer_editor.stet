@@ -1,7 +1,7 @@
 // Drafting and revising an offer, with its discount check kept up to date as the seller types.
 import editing { Draft }
 import router
-import ../../share/forecast { Forecast }
+import ../../share/forecast { Basis, Forecast }
 import ../../share/typed_terms { TypedTerms }
 import ../../share/wib { TypedTime }
 import ../../src/drafting
@@ -114,18 +114,28 @@ view Preview(
   has_grown: Bool = false,
   least_discount: Int = 0,
 ) {
-  live approved =
-    others.filter(offer => offer.proposal.phase is :scheduled).map(offer => offer.proposal.terms)
+  live basis = basis_of(item, others)
 
-  if typed?.terms() is some(terms) and max(terms.opens, item.earliest_opening) < terms.closes {
-    expected = Forecast(item.history, item.details_changed, @approved, terms, item.earliest_opening)
+  if typed?.terms() is some(terms) and max(terms.opens, @basis.earliest_opening) < terms.closes {
+    expected = Forecast(@basis, terms)
     <DiscountCheck
       entries={expected.entries}
       sale={expected.sale}
-      now={item.as_of}
+      as_of={item.as_of}
       is_flagged={has_grown or expected.sale.badge() < least_discount}
     />
   } else {
     <PriceHistory item={item}/>
+  }
+}
+
+// The server has worked out the earliest opening, since this device's clock may be wrong.
+fn basis_of(item: ItemPage, others: [ShownOffer]) -> Basis {
+  approved = others.filter(offer => offer.proposal.phase is :scheduled)
+  Basis {
+    history: item.history,
+    details_changed: item.details_changed,
+    approved: approved.map(offer => offer.proposal.terms),
+    earliest_opening: item.earliest_opening,
   }
 }

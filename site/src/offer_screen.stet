@@ -33,7 +33,7 @@ view OfferScreen(item_id: Int, number: Int) at "/offers/{item_id}/{number}" in L
       <DiscountCheck
         entries={@found.history}
         sale={@offer.sale}
-        now={@found.as_of}
+        as_of={@found.as_of}
         is_flagged={growth(@offer) is not none or shortfall(@offer) is not none}
       />
     }

@@ -7,9 +7,10 @@ import ./chart_scale { Scale, time_range }
 import ./price_tag { low_label }
 
 // If there's a `sale`, the chart marks the thirty days before it, and their lowest price. `low`
-// gets a mark of its own, since its block may be too narrow to see.
-pub view PriceChart(entries: List<Entry>, sale: Sale?, low: Low?, now: Moment) {
-  live range = time_range(entries, sale, now)
+// gets a mark of its own, since its block may be too narrow to see. What's after `as_of`, the
+// time that the server's reply gives, is marked as still to come.
+pub view PriceChart(entries: List<Entry>, sale: Sale?, low: Low?, as_of: Moment) {
+  live range = time_range(entries, sale, as_of)
   live shown = periods.between(entries, @range.0, @range.1)
   live scale = Scale(@range.0, @range.1, @shown.map(period => period.price).max() else 1)
 
@@ -26,7 +27,7 @@ pub view PriceChart(entries: List<Entry>, sale: Sale?, low: Low?, now: Moment) {
       }
       for i, period in @shown key i { <Block period={period} scale={@scale}/> }
       if low is some(marked) { <LowMark low={marked} scale={@scale}/> }
-      if now < @scale.end { <div class="future" style.left="{@scale.x(now)}%"></div> }
+      if as_of < @scale.end { <div class="future" style.left="{@scale.x(as_of)}%"></div> }
     </div>
     <div class="day-marks" aria-hidden="true">
       for i, at in @scale.day_marks() key i {
@@ -45,7 +46,7 @@ pub view PriceChart(entries: List<Entry>, sale: Sale?, low: Low?, now: Moment) {
       if low is some(marked) {
         <span><i class="key-low-mark"></i>"Lowest on {wib.day_time(marked.at)}"</span>
       }
-      if now < @scale.end { <span><i class="key-future"></i>"Still to come"</span> }
+      if as_of < @scale.end { <span><i class="key-future"></i>"Still to come"</span> }
     </figcaption>
   </figure>
 }
