@@ -7,7 +7,7 @@ import server/private_rows
 import ./catalog { Item }
 import ./offer { Offer, OfferKey, Phase, is_canceled, phase_of }
 import ./roles { Role }
-import ./row_rules
+import ./rules/saved_rows
 import ./state { State, Watch }
 
 pub type Standing = shopper | seller | manager
@@ -119,7 +119,7 @@ pub fn own_watches(db: State, user: User) -> List<(Int, Watch)> {
 // All that the user may know of the offer with this key.
 pub spec fn known_offer(db: State, user: User, key: OfferKey) -> Offer? {
   opaque
-  saved = try row_rules.inside(db.offers.row(key))
+  saved = try saved_rows.inside(db.offers.row(key))
   is_owner = db.offers.row(key)?.owner == user.id
   is_manager = user.role >= Role.manager.rank() and db.catalog.shops.row(user.id) is none
   is_on_board = db.catalog.items.row(key.0)?.retired is none
@@ -254,7 +254,7 @@ pub spec fn is_ready_to(
   found: Offer,
   now: Moment,
 ) -> Bool {
-  identical(row_rules.inside(db.offers.row(key)), some(found))
+  identical(saved_rows.inside(db.offers.row(key)), some(found))
     and if found.status is :opened(sale) {
       action is :end and now < sale.closes
     } else {

@@ -10,7 +10,7 @@ import ./catalog { Catalog }
 import ./drafting
 import ./offer { Offer, OfferKey, Phase, phase_of }
 import ./offer_views
-import ./row_rules
+import ./rules/saved_rows
 import ./state { State }
 import ./validity
 
@@ -138,7 +138,7 @@ spec fn only_adds_entries(before: State, after: State, user: User, campaign_id: 
       or (before.offers.row(key) is none
         and after.offers.row(key)?.owner == user.id
         and before.catalog.items.row(key.0)?.seller_id == user.id
-        and row_rules.inside(after.offers.row(key)) is some(entry)
+        and saved_rows.inside(after.offers.row(key)) is some(entry)
         and entry.status is :submitted
         and entry.campaign_id == campaign_id
         and validity.fits_its_campaign(before.catalog, key.0, entry))

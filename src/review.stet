@@ -8,7 +8,7 @@ import ./catalog { Catalog }
 import ./listings { Details, details_of }
 import ./offer { Offer, OfferKey, Phase, Reason, phase_of }
 import ./offer_views { Proposal, ShownOffer, to_decide }
-import ./row_rules
+import ./rules/saved_rows
 import ./state { State }
 
 // `details` has those of each item with an offer to decide on, by its id.
@@ -53,7 +53,7 @@ export mutation approve(user: User, edit db: State, edit tx: Tx, seen: Seen<Appr
 
 spec fn is_saved_as_seen(db: State, seen: Approval) -> Bool {
   Approval { proposal, details } = seen
-  offer = row_rules.inside(db.offers.row((proposal.item_id, proposal.number))) else return false
+  offer = saved_rows.inside(db.offers.row((proposal.item_id, proposal.number))) else return false
   item = db.catalog.items.row(proposal.item_id) else return false
   offer.status is :approved
     and offer.terms == proposal.terms
@@ -157,7 +157,7 @@ export mutation send_back_many(
 spec fn sends_back_only(ticked: [Submission], reason: Reason, before: State, after: State) -> Bool {
   identical(after, State { ..before, offers: after.offers }) and every key: OfferKey {
     identical(after.offers.row(key), before.offers.row(key))
-      or (row_rules.inside(after.offers.row(key)) is some(offer)
+      or (saved_rows.inside(after.offers.row(key)) is some(offer)
         and offer.status == :sent_back(reason)
         and any seen in ticked { seen.offer_key == key and seen.terms == offer.terms })
   }
@@ -168,11 +168,11 @@ spec fn sends_back_only(ticked: [Submission], reason: Reason, before: State, aft
 spec fn keeps_sales_and_campaigns(before: State, after: State) -> Bool {
   every key: OfferKey {
     after.offers.row(key)?.owner == before.offers.row(key)?.owner
-      and row_rules.sale_in(after.offers.row(key)) == row_rules.sale_in(before.offers.row(key))
-      and row_rules.inside(after.offers.row(key))?.terms
-        == row_rules.inside(before.offers.row(key))?.terms
-      and row_rules.inside(after.offers.row(key))?.campaign_id
-        == row_rules.inside(before.offers.row(key))?.campaign_id
+      and saved_rows.sale_in(after.offers.row(key)) == saved_rows.sale_in(before.offers.row(key))
+      and saved_rows.inside(after.offers.row(key))?.terms
+        == saved_rows.inside(before.offers.row(key))?.terms
+      and saved_rows.inside(after.offers.row(key))?.campaign_id
+        == saved_rows.inside(before.offers.row(key))?.campaign_id
   }
 }
 

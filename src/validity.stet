@@ -4,7 +4,7 @@ import ../share/history { Entry, Sale }
 import ./board { Listing }
 import ./catalog { Catalog }
 import ./offer { Offer, OfferKey, phase_of }
-import ./row_rules { inside, sale_in }
+import ./rules/saved_rows { inside, sale_in }
 import ./state { State }
 
 pub spec fn is_valid(db: State) -> Bool {
