@@ -4,8 +4,8 @@ import calls
 import server/backend { Staff, Tx, User }
 import server/members { Member, Members }
 import server/private_rows
-import ./catalog { Item }
-import ./offer { Offer, OfferKey, Phase, is_canceled, phase_of }
+import ./catalog { Catalog, Item }
+import ./offer { Flags, Offer, OfferKey, Phase, is_canceled, phase_of }
 import ./roles { Role }
 import ./rules/saved_rows
 import ./state { State, Watch }
@@ -213,6 +213,10 @@ pub fn overseen_item_ids(db: State, user: User) -> List<Int> {
   }
 }
 
+// ## Steps on an offer
+// The page's buttons and the mutations both go by `refusal_of`, and then `refusal_for_flags`. The
+// second is apart because it takes a forecast, which reads the item's whole history.
+
 pub type Action = revise | submit | cancel | approve | send_back | end
 
 // Who may do each thing to an offer that they can see.
@@ -230,19 +234,69 @@ table suits(action: Action, phase: Phase) -> Bool {
   _                      | _                      => false
 }
 
-// The page draws a button for each of these. An offer is only approved again if its badge has
-// grown, and an entry isn't approved while it falls short of its campaign's least discount.
-pub fn allowed_actions(
+// Someone who can see an offer, and how that offer stands.
+pub data Situation { who: Standing, phase: Phase, is_past_deadline: Bool }
+
+pub fn Situation.new(
   who: Standing,
-  phase: Phase,
-  has_grown: Bool,
-  falls_short: Bool,
-  is_past_deadline: Bool,
-) -> List<Action> {
+  catalog: Catalog,
+  key: OfferKey,
+  found: Offer,
+  now: Moment,
+) -> Situation {
+  Situation {
+    who,
+    phase: phase_of(catalog, key, found, now),
+    is_past_deadline: found.is_past_deadline(catalog, now),
+  }
+}
+
+type Refusal =
+  | only_for_seller
+  | only_for_manager
+  | wrong_phase(Phase)
+  | past_deadline
+  | falls_short(badge: Int, needed: Int)
+  | already_approved
+
+fn refusal_of(action: Action, situation: Situation) -> Refusal? {
+  if not is_for(action, situation.who) {
+    return if is_for(action, :seller) { :only_for_seller } else { :only_for_manager }
+  }
+
+  if not suits(action, situation.phase) { return :wrong_phase(situation.phase) }
+  if action is :revise | :submit and situation.is_past_deadline { return :past_deadline }
+  none
+}
+
+// Flags only matter to an approval. An offer is approved a second time only for a larger badge.
+fn refusal_for_flags(action: Action, phase: Phase, flags: Flags) -> Refusal? {
+  if action is not :approve { return none }
+  if flags.missed_discount is some(needed) { return :falls_short(flags.badge, needed) }
+  if phase is :scheduled and flags.outgrown_badge is none { return :already_approved }
+  none
+}
+
+fn Refusal.error(self) -> calls.CallError {
+  match self {
+    :only_for_seller => calls.forbidden("Only the offer's seller can do that.")
+    :only_for_manager => calls.forbidden("Only a campaign manager can do that.")
+    :wrong_phase(phase) =>
+      calls.invalid("That can't be done now, since the offer's status is “{phase.label}”.")
+    :past_deadline => calls.invalid(
+      "The campaign's deadline has passed, so this entry can't be changed or submitted."
+    )
+    :falls_short(badge, needed) =>
+      calls.invalid("Its forecast badge is {badge}%, and the campaign needs {needed}%.")
+    :already_approved => calls.invalid("That offer is already approved.")
+  }
+}
+
+// The page draws a button for each of these.
+pub fn allowed_actions(situation: Situation, flags: Flags) -> List<Action> {
   Action.all.filter(action => {
-    is_barred = action is :approve and (falls_short or (phase is :scheduled and not has_grown))
-    is_late = action is :revise | :submit and is_past_deadline
-    is_for(action, who) and suits(action, phase) and not is_barred and not is_late
+    refusal_of(action, situation) is none
+      and refusal_for_flags(action, situation.phase, flags) is none
   })
 }
 
@@ -272,7 +326,7 @@ pub spec fn has_right_to(action: Action, db: State, user: User, key: OfferKey) -
   }
 }
 
-// Returns the offer if the user may do that to it now.
+// Returns the offer if the user may do that to it now. An approval needs `check_flags_allow` too.
 pub fn offer_to(action: Action, db: State, user: User, key: OfferKey, now: Moment) -> Offer {
   claim if succeeds { is_ready_to(action, db, key, result, now) }
   claim if succeeds { has_right_to(action, db, user, key) }
@@ -280,21 +334,11 @@ pub fn offer_to(action: Action, db: State, user: User, key: OfferKey, now: Momen
   claim if succeeds and action is :revise | :submit { not result.is_past_deadline(db.catalog, now) }
 
   found = offer(db, user, key)
-  if not is_for(action, standing(db, user)) {
-    who = if is_for(action, :seller) { "the offer's seller" } else { "a campaign manager" }
-    fail calls.forbidden("Only {who} can do that.")
-  }
-
-  phase = phase_of(db.catalog, key, found, now)
-  if not suits(action, phase) {
-    fail calls.invalid("That can't be done now, since the offer's status is “{phase.label}”.")
-  }
-
-  if action is :revise | :submit and found.is_past_deadline(db.catalog, now) {
-    fail calls.invalid(
-      "The campaign's deadline has passed, so this entry can't be changed or submitted."
-    )
-  }
-
+  situation = Situation(standing(db, user), db.catalog, key, found, now)
+  if refusal_of(action, situation) is some(refusal) { fail refusal.error() }
   found
+}
+
+pub fn check_flags_allow(action: Action, phase: Phase, flags: Flags) {
+  if refusal_for_flags(action, phase, flags) is some(refusal) { fail refusal.error() }
 }

@@ -34,11 +34,6 @@ pub fn Offer.campaign(self, catalog: Catalog) -> Campaign? {
   catalog.campaigns.get(try @campaign_id)
 }
 
-// Whether this is an entry, and that sale's badge is under its campaign's least discount.
-pub fn Offer.falls_short_with(self, catalog: Catalog, sale: Sale) -> Bool {
-  @campaign(catalog) is some(entered) and sale.badge() < entered.least_discount
-}
-
 pub fn Offer.is_past_deadline(self, catalog: Catalog, now: Moment) -> Bool {
   @campaign(catalog) is some(entered) and now >= entered.deadline
 }
@@ -104,6 +99,42 @@ pub fn is_canceled(catalog: Catalog, key: OfferKey, offer: Offer) -> Bool {
 
 pub fn phase_of(catalog: Catalog, key: OfferKey, offer: Offer, now: Moment) -> Phase {
   if is_canceled(catalog, key, offer) { :canceled } else { offer.phase(catalog, key.0, now) }
+}
+
+pub const campaign_was_called_off = "Its campaign was called off."
+pub const item_was_retired = "The item was taken off the board."
+
+// What its seller is told of why it was sent back or didn't open. It's empty if there's nothing.
+pub fn note_on(catalog: Catalog, key: OfferKey, offer: Offer) -> Text {
+  // This replaces any earlier reason, since every seller in the campaign has to learn of it.
+  if offer.is_called_off(catalog) and offer.status is not :opened(_) {
+    return campaign_was_called_off
+  }
+
+  // These outlast the item's retirement, since they had already stopped the offer.
+  if offer.status is :sent_back(reason) { return reason }
+  if offer.status is :lapsed(reason) { return reason }
+  if catalog.is_retired(key.0) { item_was_retired } else { "" }
+}
+
+// An offer's badge, and what's wrong with it while it's a forecast. `outgrown_badge` is the one
+// that was approved, if this is larger. `missed_discount` is the campaign's least, if this is
+// under.
+pub data Flags { badge: Int, outgrown_badge: Int?, missed_discount: Int? }
+
+pub fn Offer.flags(self, catalog: Catalog, phase: Phase, sale: Sale) -> Flags {
+  has_grown = phase is :waiting | :scheduled and @is_outgrown_by(sale)
+  least = if phase is :draft | :waiting | :sent_back | :scheduled {
+    @campaign(catalog)?.least_discount
+  } else {
+    none
+  }
+
+  Flags {
+    badge: sale.badge(),
+    outgrown_badge: if has_grown { @approved_badge } else { none },
+    missed_discount: if least is some(needed) and sale.badge() < needed { needed } else { none },
+  }
 }
 
 // Whether its item has to keep its kind and description. An approval holds them until it has

@@ -5,12 +5,12 @@ import ../share/findings { Finding }
 import ../share/forecast { Basis, Forecast, Terms }
 import ../share/history { Entry, Sale }
 import ../share/rupiah { Rupiah, percent_off }
-import ./access { Action, ItemOffers, Standing }
+import ./access { Action, ItemOffers, Situation, Standing }
 import ./board { Listing }
 import ./catalog { Catalog }
 import ./listings { Details, details_of }
 import ./market { ShownCampaign }
-import ./offer { Offer, OfferKey, Phase, phase_of }
+import ./offer { Flags, Offer, OfferKey, Phase, note_on, phase_of }
 import ./outlook { Outlook }
 import ./state { State }
 
@@ -27,9 +27,8 @@ pub data Proposal {
 
 pub fn Proposal.key(self) -> OfferKey { (@item_id, @number) }
 
-// Until the offer opens, `sale` and `findings` are a forecast. `note` says why it was sent back, or
-// didn't open. `outgrown_badge` is the one that was approved, while the forecast is larger, and
-// `missed_discount` is the campaign's least, while the forecast is under that.
+// Until the offer opens, `sale` and `findings` are a forecast. `outgrown_badge` and
+// `missed_discount` are those of its Flags.
 pub data ShownOffer {
   proposal: Proposal,
   listing: Listing,
@@ -40,6 +39,10 @@ pub data ShownOffer {
   missed_discount: Int?,
   note: Text,
   actions: List<Action>,
+}
+
+fn ShownOffer.flags(self) -> Flags {
+  Flags { badge: @sale.badge(), outgrown_badge: @outgrown_badge, missed_discount: @missed_discount }
 }
 
 // `details` and `history` are the item's, and the history is continued up to this offer.
@@ -109,39 +112,25 @@ fn shown(
     else => (outlook.expected_sale(offer.terms), outlook.basis.regular())
   }
 
-  phase = phase_of(catalog, key, offer, now)
-  has_grown = phase is :scheduled | :waiting and offer.is_outgrown_by(sale)
-  falls_short =
-    phase is :draft | :waiting | :sent_back | :scheduled and offer.falls_short_with(catalog, sale)
+  situation = Situation(who, catalog, key, offer, now)
+  flags = offer.flags(catalog, situation.phase, sale)
   ShownOffer {
     proposal: Proposal {
       item_id,
       number,
       terms: offer.terms,
-      phase,
+      phase: situation.phase,
       regular,
       lowest_before: sale.lowest_before,
     },
     listing: Listing(catalog, item_id, catalog.item(item_id), now),
     sale,
     findings: outlook.findings_on(sale),
-    outgrown_badge: if has_grown { offer.approved_badge } else { none },
+    outgrown_badge: flags.outgrown_badge,
     campaign: campaign_of(catalog, offer, now),
-    missed_discount: if falls_short { offer.campaign(catalog)?.least_discount } else { none },
-    note: match offer.status {
-      _ if phase is :canceled and offer.is_called_off(catalog) => "Its campaign was called off."
-      :sent_back(reason) => reason
-      :lapsed(reason) => reason
-      _ if catalog.is_retired(item_id) => "The item was taken off the board."
-      else => ""
-    },
-    actions: access.allowed_actions(
-      who,
-      phase,
-      has_grown,
-      falls_short,
-      offer.is_past_deadline(catalog, now),
-    ),
+    missed_discount: flags.missed_discount,
+    note: note_on(catalog, key, offer),
+    actions: access.allowed_actions(situation, flags),
   }
 }
 
@@ -202,13 +191,7 @@ pub fn to_decide(
   key = seen.value.key()
   offer = access.offer_to(action, db, user, key, now)
   current = as_it_stands(db, user, key, offer, now)
-  if action is :approve and current.missed_discount is some(needed) {
-    fail calls.invalid(
-      "Its forecast badge is {current.sale.badge()}%, and the campaign needs {needed}%."
-    )
-  }
-
-  if not current.actions.has(action) { fail calls.invalid("That offer is already approved.") }
+  access.check_flags_allow(action, current.proposal.phase, current.flags())
   seen.check_unchanged(current.proposal)
   offer
 }

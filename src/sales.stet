@@ -5,7 +5,7 @@ import server/jobs
 import server/private_rows
 import ../share/history { Sale, sale_for }
 import ./catalog { Catalog }
-import ./offer { Offer, OfferKey }
+import ./offer { Offer, OfferKey, campaign_was_called_off, item_was_retired }
 import ./offer_views { Proposal, to_decide }
 import ./state { State, database }
 import ./validity { is_valid }
@@ -56,8 +56,8 @@ fn open(edit db: State, edit tx: Tx, key: OfferKey) {
 
 fn obstacle(catalog: Catalog, item_id: Int, offer: Offer, now: Moment) -> Text? {
   (latest, terms) = (catalog.latest(item_id), offer.terms)
-  if offer.is_called_off(catalog) { return "Its campaign was called off." }
-  if catalog.is_retired(item_id) { return "The item was taken off the board." }
+  if offer.is_called_off(catalog) { return campaign_was_called_off }
+  if catalog.is_retired(item_id) { return item_was_retired }
   if now >= terms.closes { return "Its closing time passed before it could open." }
   if latest.sale_at(now) is not none { return "Another offer on the item was still running." }
   if terms.price >= latest.regular {
