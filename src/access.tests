@@ -3,19 +3,15 @@ import server/scenarios { TestClient, anonymous }
 import server/two_worlds
 import ../share/forecast { Terms }
 import ../share/typed_terms { TypedTerms }
-import ./account { joined, signed_in }
-import ./campaigns { drop_campaign, plan, set_up }
-import ./drafting { change_terms, drafted, seen_by, submitted, terms }
-import ./entering { entered }
-import ./listings { list_item, reprice }
-import ./main { play }
-import ./people { invited }
-import ./review { approval_by, approved, submission_by }
 import ./roles { Role }
-import ./sales { wait_past }
-import ./secrecy { guess_at_offers }
-import ./shops { seller }
-import ./undoing { undo_latest }
+import ./scenes {
+  approval_by, approved, change_terms, drafted, drop_campaign, entered, guess_at_offers, invited,
+  joined, list_item, plan, play, reprice, seen_by, seller, set_up, signed_in, submission_by,
+  submitted, terms, undo_latest, wait_past,
+}
+import ./people
+import ./review
+import ./sales
 
 // This fails if a user can see or change what's another's, or use what's only for staff. It finds
 // each export by itself, and the list has those that are meant for everyone.

@@ -3,17 +3,15 @@ import calls { Seen }
 import tasks
 import test_tabs { css }
 import server/scenarios { TestClient }
-import ./account { joined, signed_in }
-import ./campaigns { plan, set_up }
-import ./drafting { change_terms, fill_desk, offer_for, seen_by, submitted, terms }
-import ./entering { entered, entry_call, promo_terms, start_promo }
-import ./listings { change_details, list_item, reprice }
-import ./main { play }
 import ./offer { OfferKey, Phase }
 import ./offer_views
-import ./people { invited }
-import ./review { Approval, RefusedOffer, approval_by, submission_by, submission_of }
-import ./shops { seller }
+import ./review { Approval, RefusedOffer }
+import ./scenes {
+  approval_by, change_details, change_terms, entered, entry_call, fill_desk, invited, joined,
+  list_item, offer_for, plan, play, promo_terms, reprice, seen_by, seller, set_up, signed_in,
+  start_promo, submission_by, submission_of, submitted, terms,
+}
+import ./drafting
 
 fn tick(manager: TestClient, keys: [OfferKey]) -> List<Approval> {
   keys.map(key => approval_by(manager, key).value)

@@ -1,38 +1,11 @@
 import tasks
 import test_tabs { css, open_tab }
 import server/scenarios { TestClient, anonymous, becomes_true }
-import ./account { joined, signed_in }
-import ./drafting { march, seen_by }
-import ./entering { approved_entry, entered, promo_terms, start_promo }
-import ./listings { list_item, reprice }
-import ./main { play }
-import ./people { invited }
-import ./review { approved }
-import ./sales { wait_past }
-import ./shops { seller }
-
-pub fn april(day: Int) -> Moment { march(31 + day) }
-
-pub fn may(day: Int) -> Moment { april(30 + day) }
-
-pub fn plan(
-  name: Str = "Promo 5.5",
-  deadline: Moment = april(28),
-  opens: Moment = may(5),
-  closes: Moment = may(8),
-) -> Plan {
-  Plan {
-    name,
-    deadline: TypedTime { at: deadline },
-    opens: TypedTime { at: opens },
-    closes: TypedTime { at: closes },
-    least_discount: 20,
-  }
+import ./scenes {
+  approved, approved_entry, april, drop_campaign, entered, invited, joined, list_item, may, plan,
+  play, promo_terms, reprice, seen_by, seller, set_up, signed_in, start_promo, wait_past,
 }
-
-pub fn set_up(wanted: Plan) -> Int { signed_in("admin").send(Server.campaigns.add(wanted)) }
-
-pub fn drop_campaign(id: Int) { signed_in("admin").send(Server.campaigns.call_off(id)) }
+import ./sales
 
 fn announced_names() -> List<Text> {
   anonymous().send(Server.market.announced()).map(shown => Text(shown.campaign.name))

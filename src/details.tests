@@ -5,15 +5,11 @@ import ../share/goods { Kind }
 import ../share/rupiah { TypedPrice }
 import ../share/forecast { Terms }
 import ../share/typed_terms { TypedTerms }
-import ./account { signed_in }
-import ./campaigns { april, may, plan, set_up }
-import ./entering { entered }
-import ./listings { Details, change_details, list_item }
-import ./main { play }
-import ./market { has_green_tick }
-import ./review { approved }
-import ./sales { wait_past }
-import ./shops { seller }
+import ./listings { Details }
+import ./scenes {
+  approved, april, change_details, entered, has_green_tick, may, plan, play, seller, set_up,
+  signed_in, wait_past,
+}
 
 // Kopi and Teh are listed on 1 March, at Rp 100.000 for twelve jars, and Promo 5.5 is set up.
 fn sell_jars() {

@@ -1,47 +1,13 @@
 import tasks
 import test_tabs { css, open_blank_tab }
-import time
 import server/scenarios { TestClient }
-import ./account { joined, sign_in_by_form, signed_in }
-import ./listings { list_item, reprice }
-import ./main { play }
-import ./offer { OfferKey }
 import ./offer_views { ShownOffer }
-import ./review { approval_by, approved }
-import ./sales { wait_past }
-import ./shops { seller }
-
-// Midnight in WIB, at the start of that day. A scene begins on the 1st, and day 32 is 1 April.
-pub fn march(day: Int) -> Moment {
-  (time.parse("2027-03-01T00:00:00+07:00") else panic("that's a time")) + 24h * (day - 1)
+import ./scenes {
+  approval_by, approved, change_terms, drafted, fill_desk, joined, list_item, march, offer_for,
+  play, reprice, seen_by, seller, sign_in_by_form, signed_in, submitted, terms, wait_past,
 }
-
-pub fn terms(price: Int, opening_day: Int, closing_day: Int) -> TypedTerms {
-  TypedTerms(Terms { price, opens: march(opening_day), closes: march(closing_day) })
-}
-
-pub fn drafted(owner: TestClient, item_id: Int, typed: TypedTerms) -> OfferKey {
-  (item_id, owner.send(Server.drafting.add(item_id, typed)))
-}
-
-pub fn submitted(owner: TestClient, item_id: Int, typed: TypedTerms) -> OfferKey {
-  key = drafted(owner, item_id, typed)
-  owner.send(Server.drafting.submit(seen_by(owner, key)))
-  key
-}
-
-pub fn offer_for(viewer: TestClient, key: OfferKey) -> ShownOffer {
-  viewer.send(Server.offer_views.one(key.0, key.1)).offer
-}
-
-pub fn seen_by(viewer: TestClient, key: OfferKey) -> Seen<Proposal> {
-  Seen.of(offer_for(viewer, key).proposal)
-}
-
-pub fn change_terms(owner: TestClient, key: OfferKey, typed: TypedTerms) {
-  saved = TypedTerms(offer_for(owner, key).proposal.terms)
-  _ = owner.send(Server.drafting.revise(key.0, key.1, Edit.of(saved, typed)))
-}
+import ./review
+import ./listings
 
 test "terms that make no sense are refused, with the reason" with scenarios {
   play(() => {
@@ -117,19 +83,6 @@ test "to a rival or a shopper, an offer isn't there" with scenarios {
       expect drafted(stranger, key.0, terms(5, 10, 11)) fails e and e.kind is :forbidden
     }
   })
-}
-
-// Submits ten offers on each of `count` new items, and returns them.
-pub fn fill_desk(owner: TestClient, count: Int) -> List<OfferKey> {
-  var keys = List<OfferKey>()
-  for number in 0..count {
-    item_id = list_item(owner, "Item {number}", 100_000)
-    for day in 2..12 {
-      keys.push(submitted(owner, item_id, terms(80_000, day, day + 1)))
-    }
-  }
-
-  keys
 }
 
 test "a shop with 500 offers awaiting review can't submit another, until one is decided"

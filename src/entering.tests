@@ -1,60 +1,15 @@
 import tasks
 import test_tabs { css, role }
 import server/scenarios { TestClient, move_clock }
-import ../share/forecast { Terms }
-import ../share/typed_terms { TypedTerms }
-import ./account { joined, signed_in }
-import ./campaigns { april, drop_campaign, may, plan, set_up }
-import ./drafting { change_terms, fill_desk, offer_for, seen_by, terms }
-import ./listings { change_details, list_item, reprice }
-import ./main { play }
-import ./market { has_green_tick }
-import ./offer { OfferKey }
 import ./offer_views
-import ./review { approval_by, approved, submission_by }
-import ./sales { on_board, wait_past }
-import ./shops { seller }
-
-// Sari lists Kopi on 1 March, and Promo 5.5 is set up on 1 April. Both have the id 1, and
-// every item costs Rp 100.000.
-pub fn start_promo(others: List<Text> = []) -> TestClient {
-  sari = seller("sari")
-  _ = list_item(sari, "Kopi", 100_000, kind: :coffee)
-  for name in others { _ = list_item(sari, name, 100_000) }
-  wait_past(april(1))
-  _ = set_up(plan())
-  signed_in("sari")
+import ./scenes {
+  approval_by, approved, approved_entry, april, change_details, change_terms, drop_campaign,
+  entered, entry_call, fill_desk, has_green_tick, joined, list_item, may, offer_for, on_board, plan,
+  play, promo_terms, reprice, seen_by, seller, set_up, signed_in, start_promo, submission_by, terms,
+  wait_past,
 }
-
-pub fn entry_call(
-  prices: [(Int, Int)],
-  campaign_id: Int = 1,
-) -> calls.ExportCall<List<RefusedItem>> {
-  Server.entering.enter(campaign_id, prices.map(((item_id, price)) => TickedItem {
-    item_id,
-    price: "{price}",
-  }))
-}
-
-pub fn entered(owner: TestClient, item_id: Int, price: Int, campaign_id: Int = 1) -> OfferKey {
-  expect owner.send(entry_call([(item_id, price)], campaign_id: campaign_id)) == []
-  (item_id, owner.send(Server.offer_views.on_item(item_id)).size)
-}
-
-pub fn approved_entry(
-  owner: TestClient,
-  item_id: Int,
-  price: Int,
-  campaign_id: Int = 1,
-) -> OfferKey {
-  (key, manager) = (entered(owner, item_id, price, campaign_id: campaign_id), signed_in("admin"))
-  manager.send(Server.review.approve(approval_by(manager, key)))
-  key
-}
-
-pub fn promo_terms(price: Int) -> TypedTerms {
-  TypedTerms(Terms { price, opens: may(5), closes: may(8) })
-}
+import ./listings
+import ./review
 
 test "each item is judged by itself, and nothing is saved for one that's refused" with scenarios {
   play(() => {

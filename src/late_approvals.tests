@@ -1,20 +1,14 @@
 // An offer that's approved late opens at once, so its forecast is for that very moment.
 import test_tabs { css }
 import server/scenarios { wait }
-import ./account { signed_in }
-import ./campaigns { april, may }
-import ./drafting { offer_for, submitted }
-import ./entering { entered, promo_terms, start_promo }
-import ./listings { reprice }
-import ./main { play }
 import ./offer { OfferKey }
-import ./review { approval_by }
-import ./sales { on_board, wait_past }
-import ./undoing { undo_latest }
 import ./offer_views
 import ./market
-
-fn wait_until(moment: Moment) { wait_past(moment - 3s) }
+import ./scenes {
+  approval_by, april, entered, may, offer_for, on_board, play, promo_terms, reprice, signed_in,
+  start_promo, submitted, undo_latest, wait_until,
+}
+import ./review
 
 // Kopi is offered at Rp 75.000, and on 6 April it's at Rp 10.000 from 10:00:43 to 10:00:46.
 fn offer_before_a_slip(is_entry: Bool) -> OfferKey {

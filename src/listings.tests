@@ -1,30 +1,12 @@
 import tasks
 import test_tabs { css }
 import server/scenarios { TestClient, anonymous, becomes_true, kill, start, stored_rows }
-import ./account { joined, signed_in }
-import ./drafting { change_terms, march, offer_for, terms }
-import ./main { play }
-import ./review { approved }
-import ./sales { wait_past }
-import ./shops { seller }
-
-pub fn list_item(owner: TestClient, name: Str, amount: Int, kind: Kind = :staples) -> Int {
-  owner.send(Server.listings.add(name, TypedPrice { amount }, Details { kind, description: "" }))
+import ./scenes {
+  approved, change_details, change_terms, joined, list_item, march, offer_for, play, price_change,
+  reprice, seller, signed_in, terms, wait_past,
 }
-
-pub fn reprice(owner: TestClient, id: Int, amount: Int) {
-  seen = owner.send(Server.listings.one(id)).regular
-  _ = owner.send(price_change(id, seen.amount, amount))
-}
-
-pub fn price_change(id: Int, was: Int, amount: Int) -> calls.ExportCall<TypedPrice> {
-  Server.listings.set_price(id, Edit.of(TypedPrice { amount: was }, TypedPrice { amount }))
-}
-
-pub fn change_details(owner: TestClient, id: Int, kind: Kind, description: Description) {
-  seen = owner.send(Server.listings.one(id)).details
-  _ = owner.send(Server.listings.describe(id, Edit.of(seen, Details { kind, description })))
-}
+import ./shops
+import ./review
 
 fn entry_count() -> Int { stored_rows().count(row => row.table.ends_with("prices")) }
 

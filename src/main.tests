@@ -1,36 +1,18 @@
-// Scenes run the real main on a simulated network, disk and clock.
+// The server against a shopper's diary.
 import server/scenarios { TestClient, anonymous, kill, start }
 import ../share/findings { Finding }
 import ../share/goods { Kind }
 import ../share/wib
-import ./account { joined, signed_in }
 import ./board { Filter }
-import ./campaigns { drop_campaign, set_up }
-import ./entering { approved_entry, entry_call }
-import ./drafting { march, offer_for, seen_by, terms }
-import ./listings { change_details, list_item, reprice }
 import ./offer { OfferKey }
-import ./review { approved }
-import ./sales { wait_past }
-import ./shops { seller }
-import ./undoing { undo_latest }
+import ./scenes {
+  approved, approved_entry, change_details, drop_campaign, entry_call, joined, list_item, march,
+  offer_for, play, reprice, seen_by, seller, set_up, signed_in, terms, undo_latest, wait_past,
+}
 import ./watchlist
 import ./market
-
-// Starts the server and runs a scene. Put any settings that the server needs here, as in "LIMIT=5".
-pub fn play(scene: fn()) {
-  settings: [Str] = [
-    "ADMIN_EMAIL=admin@example.com",
-    "ADMIN_PASSWORD=a-password",
-    "SMTP={scenarios.mail_relay_address("smtp")}",
-    "MAIL_FROM=app@example.com",
-    "SITE_URL=https://app.example",
-  ]
-
-  scenarios.run(main, settings: settings, scene)
-}
-
-// ## The server against a shopper's diary
+import ./drafting
+import ./undoing
 
 // There are few prices, so that they often tie, and most pairs need rounding.
 table Price | amount: Int {
@@ -212,7 +194,7 @@ fn Diary.enter_campaign(
   @campaign_count += 1
   (opens, closes) = (march(opening_day), march(closing_day))
   id = set_up(
-    campaigns.plan(name: "Promo {@campaign_count}", deadline: opens, opens: opens, closes: closes)
+    scenes.plan(name: "Promo {@campaign_count}", deadline: opens, opens: opens, closes: closes)
   )
 
   var low = @regular

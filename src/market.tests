@@ -2,16 +2,14 @@
 import test_tabs { BrowserTab, css, open_tab, role }
 import server/scenarios { becomes_true }
 import ../share/periods
-import ./account { joined, signed_in }
-import ./drafting { march, submitted, terms }
-import ./listings { list_item, reprice }
-import ./main { play }
 import ./offer { OfferKey }
-import ./review { approved }
-import ./sales { approved_at_five_percent, wait_past }
-import ./shops { seller }
+import ./scenes {
+  approved, approved_at_five_percent, has_green_tick, joined, list_item, march, play, reprice,
+  seller, signed_in, submitted, terms, wait_past,
+}
 import ./watchlist
 import ./offer_views
+import ./listings
 
 // From 3 to 6 March, the shirt's offer looks like 55% off and is 10% off, the coffee's is 20% off,
 // and the lamp's is no reduction. The rice's offer is still to come.
@@ -102,11 +100,6 @@ test "an item's page shows how its badge was worked out, and every past price"
     tab.visit("/items/9")
     expect tab.is_visible("There's no such item.")
   })
-}
-
-pub fn has_green_tick(tab: BrowserTab) -> Bool {
-  expect tab.is_visible("Discount check")
-  tab.count(css(".discount-check h2 svg")) > 0
 }
 
 test "Discount check has its green tick only if there's no warning" with scenarios, test_tabs {

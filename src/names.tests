@@ -1,11 +1,9 @@
 // What a new shop, city, item or campaign may be called.
 import test_tabs { css }
 import server/scenarios { TestClient, stored_rows }
-import ./account { joined, signed_in }
-import ./campaigns { plan }
-import ./listings { list_item }
-import ./main { play }
-import ./shops { Shop, seller }
+import ./scenes { joined, list_item, plan, play, seller, signed_in }
+import ./shops { Shop }
+import ./campaigns
 
 type Named = shop | city | item | campaign
 

@@ -1,11 +1,7 @@
 // The links in the site's navigation.
 import test_tabs { BrowserTab, css, open_tab }
 import server/scenarios { TestClient, anonymous }
-import ./account { joined, signed_in }
-import ./listings { list_item }
-import ./main { play }
-import ./people { invited }
-import ./shops { seller }
+import ./scenes { invited, joined, list_item, play, seller, signed_in }
 
 test "Sale board opens the board from an item's page" with scenarios, test_tabs {
   play(() => {

@@ -5,14 +5,15 @@ import server/scenarios { TestClient }
 import ../share/goods { Kind }
 import ../share/typed_terms { TypedTerms }
 import ./access { Action }
-import ./account { joined, signed_in }
-import ./drafting { drafted, march, offer_for, seen_by, terms }
-import ./listings { Details, change_details, list_item }
-import ./main { play }
+import ./listings { Details }
 import ./offer_views { Proposal }
-import ./review { approval_of, submission_of }
-import ./sales { wait_past }
-import ./shops { seller }
+import ./scenes {
+  approval_of, change_details, drafted, joined, list_item, march, offer_for, play, seen_by, seller,
+  signed_in, submission_of, terms, wait_past,
+}
+import ./drafting
+import ./review
+import ./sales
 
 fn offer_that_is(phase: Phase, owner: TestClient, manager: TestClient) -> Proposal {
   key = drafted(owner, list_item(owner, "Rice", 100_000), terms(80_000, 2, 3))

@@ -4,38 +4,14 @@ import server/scenarios { TestClient }
 import ../share/goods { Kind }
 import ../share/typed_terms { TypedTerms }
 import ./access { Action }
-import ./account { signed_in }
-import ./drafting { change_terms, march, offer_for, seen_by, submitted, terms }
-import ./listings { change_details, list_item, reprice }
-import ./main { play }
 import ./offer { OfferKey }
-import ./people { invited }
-import ./sales { approved_at_five_percent, on_board, wait_past }
-import ./shops { seller }
-
-pub fn approval_by(viewer: TestClient, key: OfferKey) -> Seen<Approval> {
-  page = viewer.send(Server.offer_views.one(key.0, key.1))
-  Seen.of(Approval { proposal: page.offer.proposal, details: page.details })
+import ./scenes {
+  approval_by, approval_of, approved, approved_at_five_percent, change_details, change_terms,
+  invited, list_item, march, offer_for, on_board, play, reprice, seen_by, seller, signed_in,
+  submission_by, submission_of, submitted, terms, wait_past,
 }
-
-// For an item that `list_item` has listed with its usual details.
-pub fn approval_of(proposal: Proposal) -> Seen<Approval> {
-  Seen.of(Approval { proposal, details: Details { kind: :staples, description: "" } })
-}
-
-pub fn submission_of(proposal: Proposal) -> Seen<Submission> {
-  Seen.of(Submission { offer_key: proposal.key(), terms: proposal.terms, phase: proposal.phase })
-}
-
-pub fn submission_by(viewer: TestClient, key: OfferKey) -> Seen<Submission> {
-  submission_of(offer_for(viewer, key).proposal)
-}
-
-pub fn approved(owner: TestClient, item_id: Int, typed: TypedTerms) -> OfferKey {
-  (key, manager) = (submitted(owner, item_id, typed), signed_in("admin"))
-  manager.send(Server.review.approve(approval_by(manager, key)))
-  key
-}
+import ./drafting
+import ./sales
 
 test "neither its seller nor a rival can decide on an offer" with scenarios {
   play(() => {

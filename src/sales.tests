@@ -1,19 +1,13 @@
 import tasks
 import test_tabs { css }
 import server/scenarios { anonymous, checkpoint, kill, move_clock, start, wait }
-import ./account { signed_in }
-import ./board { Listing }
-import ./drafting { change_terms, march, offer_for, seen_by, submitted, terms }
-import ./listings { list_item, reprice }
-import ./main { play }
-import ./review { approval_by, approved, submission_by }
-import ./shops { seller }
 import ./market
-
-// Lets time pass until a few seconds after that moment.
-pub fn wait_past(moment: Moment) { wait(moment - Moment.from_ms(checkpoint().at) + 3s) }
-
-pub fn on_board(item_id: Int) -> Listing { anonymous().send(Server.market.item(item_id)).listing }
+import ./scenes {
+  approval_by, approved, approved_at_five_percent, change_terms, list_item, march, offer_for,
+  on_board, play, reprice, seen_by, seller, signed_in, submission_by, submitted, terms, wait_past,
+}
+import ./drafting
+import ./review
 
 test "an offer opens and closes on time, with a badge that ignores a late raise" with scenarios {
   play(() => {
@@ -188,14 +182,6 @@ test "a low price counts even if the clock stood still while it was shown" with 
 }
 
 // ## The badge that was approved
-
-// Day 62 is 1 May, so this is for 14 to 17 May.
-pub fn approved_at_five_percent() -> OfferKey {
-  sari = seller("sari")
-  key = approved(sari, list_item(sari, "Rice", 100_000), terms(95_000, 75, 78))
-  expect offer_for(sari, key).sale.badge() == 5
-  key
-}
 
 test "an offer that comes due with a larger badge than was approved awaits review again"
     with scenarios {

@@ -3,64 +3,15 @@
 import calls { Edit, Seen }
 import server/scenarios { TestClient, anonymous }
 import server/two_worlds
-import ../share/typed_terms { TypedTerms }
-import ./account { joined, signed_in }
-import ./campaigns { drop_campaign, plan, set_up }
-import ./drafting { change_terms, drafted, march, seen_by, submitted, terms }
-import ./entering { TickedItem, approved_entry, entry_call, promo_terms }
-import ./listings { list_item, reprice }
-import ./main { play }
+import ./entering { TickedItem }
 import ./offer_views { Proposal }
 import ./offer { Phase }
-import ./review { approval_by, approval_of, approved, submission_by, submission_of }
-import ./sales { wait_past }
-import ./shops { seller }
-import ./undoing { Undo }
+import ./scenes {
+  approval_by, approval_of, approved, approved_entry, change_terms, drafted, drop_campaign,
+  entry_call, guess_at_offers, guessed, joined, list_item, march, plan, play, promo_terms, reprice,
+  seen_by, seller, set_up, signed_in, submission_by, submitted, terms, try_every_step, wait_past,
+}
 import ./watchlist
-
-// These are the calls whose arguments `two_worlds` can't make up.
-fn try_every_step(outsider: TestClient, guess: Proposal) {
-  (seen, typed) = (Seen.of(guess), TypedTerms(guess.terms))
-  _ = outsider.post_call(Server.drafting.add(guess.item_id, typed))
-  _ = outsider.post_call(Server.drafting.revise(guess.item_id, guess.number, Edit.of(typed, typed)))
-  _ = outsider.post_call(Server.campaigns.add(plan()))
-  _ = outsider.post_call(Server.entering.enter(1, [
-    TickedItem { item_id: guess.item_id, price: "{guess.terms.price}" },
-  ]))
-  _ = outsider.post_call(Server.review.approve_many([approval_of(guess).value]))
-  _ = outsider.post_call(Server.review.send_back_many([submission_of(guess).value], "No."))
-  undo = Undo { item_id: guess.item_id, place: 1, back_to: guess.regular, until: guess.terms.opens }
-  for call in [
-    Server.undoing.undo(Seen.of(undo)),
-    Server.drafting.submit(seen),
-    Server.drafting.cancel(seen),
-    Server.review.approve(approval_of(guess)),
-    Server.review.send_back(submission_of(guess), "No."),
-    Server.sales.end(seen),
-  ] {
-    _ = outsider.post_call(call)
-  }
-}
-
-fn proposal(
-  key: OfferKey,
-  typed: TypedTerms,
-  phase: Phase,
-  lowest_before: Int = 100_000,
-) -> Proposal {
-  Proposal {
-    item_id: key.0,
-    number: key.1,
-    terms: typed.terms(),
-    phase,
-    regular: 100_000,
-    lowest_before,
-  }
-}
-
-pub fn guess_at_offers(outsider: TestClient, item_id: Int) {
-  try_every_step(outsider, proposal((item_id, 1), terms(80_000, 5, 8), :scheduled))
-}
 
 // A rival also makes an item and an offer of their own, to look for a gap in the ids.
 fn probe(rival: TestClient, item_id: Int) {
@@ -110,12 +61,12 @@ test "an exact guess tells nothing of an offer at any step, behind one that's ru
     wait_past(march(2))
 
     later = terms(80_000, 5, 8)
-    var guesses: List<Proposal> = [proposal(running, terms(90_000, 2, 4), :running)]
+    var guesses: List<Proposal> = [guessed(running, terms(90_000, 2, 4), :running)]
     for i, phase in [Phase.canceled, :sent_back, :draft, :waiting] {
-      guesses.push(proposal((rice, i + 2), later, phase, lowest_before: 90_000))
+      guesses.push(guessed((rice, i + 2), later, phase, lowest_before: 90_000))
     }
 
-    guesses.push(proposal((rice, 6), terms(70_000, 8, 9), :scheduled, lowest_before: 90_000))
+    guesses.push(guessed((rice, 6), terms(70_000, 8, 9), :scheduled, lowest_before: 90_000))
     _ = worlds.secretly(owner: sari, outsiders: [budi, ani, anonymous()], () => {
       sari.send(Server.drafting.cancel(seen_by(sari, drafted(sari, rice, later))))
       manager.send(
@@ -147,7 +98,7 @@ test "an offer that lapses leaves no trace" with scenarios {
 
     reprice(sari, rice, 100_000)
     wait_past(march(2))
-    try_every_step(budi, proposal((rice, 1), terms(150_000, 2, 8), :missed))
+    try_every_step(budi, guessed((rice, 1), terms(150_000, 2, 8), :missed))
   })
 }
 
@@ -163,7 +114,7 @@ test "an offer that goes back for review leaves no trace" with scenarios {
     })
 
     wait_past(march(3))
-    try_every_step(budi, proposal((rice, 2), terms(72_000, 3, 8), :waiting))
+    try_every_step(budi, guessed((rice, 2), terms(72_000, 3, 8), :waiting))
   })
 }
 
@@ -181,7 +132,7 @@ test "no shopper or rival can tell that a campaign has entries, or had any" with
 
     drop_campaign(dropped)
     _ = budi.send(entry_call([(rice, 80_000), (tea, 80_000)]))
-    try_every_step(budi, proposal((rice, 1), promo_terms(80_000), :scheduled))
+    try_every_step(budi, guessed((rice, 1), promo_terms(80_000), :scheduled))
   })
 }
 

@@ -1,16 +1,8 @@
 import tasks
 import test_tabs { css, open_tab }
 import server/scenarios { TestClient, wait }
-import ./account { join_by_form, joined, signed_in }
-import ./main { play }
-import ./people { invited }
-
-// Returns a new member, who has opened a shop called "Toko NAME".
-pub fn seller(name: Str) -> TestClient {
-  member = joined(name)
-  member.send(Server.shops.open(Shop { name: "Toko {name}", city: "Bandung" }))
-  member
-}
+import ./scenes { invited, join_by_form, joined, play, seller, signed_in }
+import ./people
 
 test "a newcomer joins and opens a shop, under a name that's free" with scenarios, test_tabs {
   play(() => {

@@ -4,17 +4,18 @@ import test_tabs { css, open_tab }
 import server/scenarios { TestClient, move_clock }
 import ../share/forecast { Terms }
 import ../share/typed_terms { TypedTerms }
-import ./account { signed_in }
-import ./campaigns { may }
-import ./drafting { march, offer_for, seen_by, terms }
-import ./entering { approved_entry, entered, promo_terms, start_promo }
-import ./listings { Details, change_details, list_item, price_change }
-import ./main { play }
+import ./listings { Details }
 import ./offer { OfferKey }
-import ./review { Approval, approval_by, approved, submission_by, submission_of }
-import ./sales { wait_past }
-import ./shops { seller }
+import ./review { Approval }
 import ./offer_views
+import ./scenes {
+  approval_by, approved, approved_entry, change_details, entered, list_item, march, may, offer_for,
+  play, price_change, promo_terms, seen_by, seller, signed_in, start_promo, submission_by,
+  submission_of, terms, wait_past,
+}
+import ./drafting
+import ./entering
+import ./sales
 
 // ## An item with several entries
 

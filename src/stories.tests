@@ -3,17 +3,16 @@ import test_tabs { css, open_tab }
 import server/scenarios { move_clock, wait }
 import ../share/forecast { Terms }
 import ../share/typed_terms { TypedTerms }
-import ./account { joined, signed_in }
-import ./campaigns { april, drop_campaign, may }
-import ./drafting { march, offer_for, seen_by, submitted, terms }
-import ./entering { approved_entry, entered, start_promo }
-import ./listings { change_details, list_item, reprice }
-import ./main { play }
-import ./people { id_of }
-import ./review { approval_by, approved, submission_by }
-import ./sales { on_board, wait_past }
-import ./shops { seller }
+import ./scenes {
+  approved, approved_entry, april, change_details, drop_campaign, entered, id_of, joined, list_item,
+  march, may, offer_for, on_board, play, reprice, seen_by, seller, signed_in, start_promo,
+  submission_by, terms, wait_past,
+}
 import ./watchlist
+import ./review
+import ./listings
+import ./people
+import ./sales
 
 // This is README.md's example.
 test "a price that's raised just before an offer doesn't enlarge its badge"

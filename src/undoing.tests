@@ -2,26 +2,15 @@ import tasks
 import test_server
 import test_tabs { BrowserTab, css }
 import server/scenarios { TestClient, anonymous, becomes_true, kill, move_clock, start, wait }
-import ./account { joined, signed_in }
-import ./drafting { march, offer_for, seen_by, submitted, terms }
-import ./listings { list_item, reprice }
-import ./main { play }
-import ./review { approval_by, approved }
-import ./sales { on_board, wait_past }
-import ./shops { seller }
 import ./market
+import ./scenes {
+  approval_by, approved, april, joined, list_item, offer_for, on_board, play, price_change, reprice,
+  seen_by, seller, signed_in, submitted, terms, undo_latest, undo_on_screen, wait_past, wait_until,
+}
 import ./watchlist
 import ../share/history
-
-fn april(day: Int) -> Moment { march(31 + day) }
-
-pub fn undo_on_screen(owner: TestClient, id: Int) -> Seen<Undo> {
-  Seen.of(owner.send(Server.undoing.offered(id)) else panic("no Undo is offered"))
-}
-
-pub fn undo_latest(owner: TestClient, id: Int) {
-  owner.send(Server.undoing.undo(undo_on_screen(owner, id)))
-}
+import ./sales
+import ./review
 
 fn history_of(id: Int) -> List<history.Entry> { anonymous().send(Server.market.item(id)).history }
 
@@ -36,7 +25,7 @@ fn sell_lampu() -> TestClient {
 
 // The seller signs in again, since a session doesn't last that long.
 fn seller_at(moment: Moment) -> TestClient {
-  wait_past(moment - 3s)
+  wait_until(moment)
   signed_in("sari")
 }
 
@@ -50,7 +39,7 @@ test "a change can be undone until ten minutes have passed, even after a restart
     expect seen.value.back_to == 300_000 and seen.value.until == changed + 10m
     kill()
     start([])
-    wait_past(changed + delay - 3s)
+    wait_until(changed + delay)
     if is_in_time {
       sari.send(Server.undoing.undo(seen))
       expect regular_prices(1) == [300_000, 3_000_000, 300_000]
@@ -155,7 +144,7 @@ test "of two undos and a new price that are sent at once, one succeeds" with sce
     (seen, typing_device) = (undo_on_screen(sari, 1), each(0, 2))
     statuses = tasks.map_index(3, device => {
       if device == typing_device {
-        sari.post_call(listings.price_change(1, 3_000_000, 320_000)).status()
+        sari.post_call(price_change(1, 3_000_000, 320_000)).status()
       } else {
         sari.post_call(Server.undoing.undo(seen)).status()
       }
@@ -388,9 +377,9 @@ test "Undo comes to a screen that's open, and leaves it after ten minutes"
     }
 
     until = undo_on_screen(sari, 1).value.until
-    wait_past(until - 3s - 100ms)
+    wait_until(until - 100ms)
     expect undo_buttons(tab) == ["Undo, back to Rp 310.000"]
-    wait_past(until - 3s + 100ms)
+    wait_until(until + 100ms)
     expect undo_buttons(tab) == []
     tab.reload()
     expect undo_buttons(tab) == [] and on_board(1).price == 3_100_000
