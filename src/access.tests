@@ -3,15 +3,14 @@ import server/scenarios { TestClient, anonymous }
 import server/two_worlds
 import ../share/forecast { Terms }
 import ../share/typed_terms { TypedTerms }
-import ./roles { Role }
-import ./scenes {
-  approval_by, approved, change_terms, drafted, drop_campaign, entered, guess_at_offers, invited,
-  joined, list_item, plan, play, reprice, seen_by, seller, set_up, signed_in, submission_by,
-  submitted, terms, undo_latest, wait_past,
-}
 import ./people
 import ./review
-import ./sales
+import ./roles { Role }
+import ./scenes {
+  approval_by, approved, change_terms, drafted, drop_campaign, end_offer, entered, guess_at_offers,
+  invited, joined, list_item, plan, play, reprice, seller, send_offer_back, set_up, signed_in,
+  submission_by, submitted, terms, undo_latest, wait_past,
+}
 
 // This fails if a user can see or change what's another's, or use what's only for staff. It finds
 // each export by itself, and the list has those that are meant for everyone.
@@ -81,7 +80,7 @@ fn stock_shop(name: Str, owner: TestClient, manager: TestClient) {
   change_terms(owner, drafted(owner, item_id, terms(70_000, 3, 4)), terms(75_000, 3, 4))
   _ = submitted(owner, item_id, terms(80_000, 5, 8))
   refused = submitted(owner, item_id, terms(85_000, 8, 9))
-  manager.send(Server.review.send_back(submission_by(manager, refused), "Not now, {name}."))
+  send_offer_back(manager, refused, "Not now, {name}.")
 
   tea = list_item(owner, "Tea from {name}", 100_000)
   _ = entered(owner, tea, 50_000, campaign_id: set_up(plan(name: "Promo for {name}")))
@@ -95,5 +94,5 @@ fn stock_shop(name: Str, owner: TestClient, manager: TestClient) {
   brief =
     approved(owner, item_id, TypedTerms(Terms { price: 90_000, opens: soon, closes: soon + 1h }))
   wait_past(soon)
-  owner.send(Server.sales.end(seen_by(owner, brief)))
+  end_offer(owner, brief)
 }

@@ -7,11 +7,11 @@ import ./offer { OfferKey, Phase }
 import ./offer_views
 import ./review { Approval, RefusedOffer }
 import ./scenes {
-  approval_by, change_details, change_terms, entered, entry_call, fill_desk, invited, joined,
-  list_item, offer_for, plan, play, promo_terms, reprice, seen_by, seller, set_up, signed_in,
-  start_promo, submission_by, submission_of, submitted, terms,
+  approval_by, approve_call, cancel_call, cancel_offer, change_details, change_terms, entered,
+  entry_call, fill_desk, invited, joined, list_item, offer_for, plan, play, promo_terms, reprice,
+  seller, set_up, signed_in, start_promo, submission_by, submission_of, submit_offer, submitted,
+  terms,
 }
-import ./drafting
 
 fn tick(manager: TestClient, keys: [OfferKey]) -> List<Approval> {
   keys.map(key => approval_by(manager, key).value)
@@ -65,8 +65,8 @@ test "each offer that has changed since it was ticked is left alone, with its ow
     for key in keys[3..5] { change_terms(sari, key, promo_terms(70_000)) }
     change_details(sari, 5, :toys, "")
     change_terms(sari, keys[4], promo_terms(80_000))
-    for key in keys[3..5] { sari.send(Server.drafting.submit(seen_by(sari, key))) }
-    sari.send(Server.drafting.cancel(seen_by(sari, keys[5])))
+    for key in keys[3..5] { submit_offer(sari, key) }
+    cancel_offer(sari, keys[5])
 
     expect manager.send(Server.review.approve_many(ticked)).map(it => it.reason) == [
       "The item's regular price or its 30-day low changed after it was ticked.",
@@ -126,8 +126,8 @@ fn stock_offers(owner: TestClient, campaign_id: Int) -> List<OfferKey> {
 fn play_out(event: Event, owner: TestClient, manager: TestClient, keys: [OfferKey]) {
   match event {
     :reprice(place, steps) => reprice(owner, keys[place].0, 100_000 + 100 * Int(steps))
-    :cancel(place) => _ = owner.post_call(Server.drafting.cancel(seen_by(owner, keys[place])))
-    :approve(place) => _ = manager.post_call(Server.review.approve(approval_by(owner, keys[place])))
+    :cancel(place) => _ = owner.post_call(cancel_call(owner, keys[place]))
+    :approve(place) => _ = manager.post_call(approve_call(owner, keys[place]))
   }
 }
 
@@ -191,7 +191,7 @@ test "of 200 ticked entries, the two that changed are listed, and the rest are a
     tab = signed_in("admin").open_tab("/review")
     tab.click("Tick all that match")
     reprice(sari, 1, 100_001)
-    sari.send(Server.drafting.cancel(seen_by(sari, (2, 1))))
+    cancel_offer(sari, (2, 1))
     scenarios.wait(delay)
     tab.click("Approve 200")
     expect tab.texts(css(report_lines)) == [
@@ -279,7 +279,7 @@ test "an offer that leaves the screen and comes back is judged by what was ticke
     expect tab.is_visible("That includes 1 no longer in this list.")
     change_details(sari, 1, :coffee, "Empty bag only")
     change_terms(sari, key, promo_terms(80_000))
-    sari.send(Server.drafting.submit(seen_by(sari, key)))
+    submit_offer(sari, key)
     scenarios.wait(5s)
     tab.click("Approve 1")
     expect tab.has_text(css(".report"), "kind or description changed")

@@ -2,10 +2,9 @@ import tasks
 import test_tabs { css, open_tab }
 import server/scenarios { TestClient, anonymous, becomes_true }
 import ./scenes {
-  approved, approved_entry, april, drop_campaign, entered, invited, joined, list_item, may, plan,
-  play, promo_terms, reprice, seen_by, seller, set_up, signed_in, start_promo, wait_past,
+  approved, approved_entry, april, drop_campaign, end_offer, entered, invited, joined, list_item,
+  may, plan, play, promo_terms, reprice, seller, set_up, signed_in, start_promo, wait_past,
 }
-import ./sales
 
 fn announced_names() -> List<Text> {
   anonymous().send(Server.market.announced()).map(shown => Text(shown.campaign.name))
@@ -170,7 +169,7 @@ test "a campaign's page has just its running entries, and only those name it"
     wait_past(may(6))
     expect drop_campaign(1) fails e and e.message.contains("once it has opened")
     sari = signed_in("sari")
-    sari.send(Server.sales.end(seen_by(sari, (2, 1))))
+    end_offer(sari, (2, 1))
     later = open_tab("/campaigns/1")
     expect later.texts(names) == ["Kopi"]
     later.visit("/")

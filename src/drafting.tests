@@ -1,13 +1,13 @@
 import tasks
 import test_tabs { css, open_blank_tab }
 import server/scenarios { TestClient }
+import ./listings
 import ./offer_views { ShownOffer }
 import ./scenes {
-  approval_by, approved, change_terms, drafted, fill_desk, joined, list_item, march, offer_for,
-  play, reprice, seen_by, seller, sign_in_by_form, signed_in, submitted, terms, wait_past,
+  approve_offer, approved, cancel_call, cancel_offer, change_terms, drafted, fill_desk, joined,
+  list_item, march, offer_for, play, reprice, seen_by, seller, sign_in_by_form, signed_in,
+  submit_offer, submitted, terms, wait_past,
 }
-import ./review
-import ./listings
 
 test "terms that make no sense are refused, with the reason" with scenarios {
   play(() => {
@@ -35,10 +35,8 @@ test "a draft that has gone stale can't be submitted" with scenarios {
       (drafted(sari, rice, terms(70_000, 2, 8)), drafted(sari, rice, terms(90_000, 9, 12)))
     reprice(sari, rice, 85_000)
     scenarios.wait(9h)
-    expect sari.send(Server.drafting.submit(seen_by(sari, early))) fails e
-      and e.message.contains("already passed")
-    expect sari.send(Server.drafting.submit(seen_by(sari, late))) fails e
-      and e.message.contains("Rp 85.000")
+    expect submit_offer(sari, early) fails e and e.message.contains("already passed")
+    expect submit_offer(sari, late) fails e and e.message.contains("Rp 85.000")
   })
 }
 
@@ -51,7 +49,7 @@ test "submitted offers can meet but not overlap, and canceling one frees its tim
     _ = submitted(sari, rice, terms(70_000, 4, 5))
     expect submitted(sari, rice, terms(60_000, 6, 7)) fails e
       and e.message.contains("overlaps this item's offer from 5 Mar 2027, 00:00 WIB")
-    sari.send(Server.drafting.cancel(seen_by(sari, first)))
+    cancel_offer(sari, first)
     _ = submitted(sari, rice, terms(60_000, 6, 7))
   })
 }
@@ -61,11 +59,10 @@ test "a manager sees an offer only while it's submitted" with scenarios {
     (sari, manager) = (seller("sari"), signed_in("admin"))
     key = drafted(sari, list_item(sari, "Rice", 100_000), terms(80_000, 5, 8))
     expect offer_for(manager, key) fails e and e.kind is :not_found
-    sari.send(Server.drafting.submit(seen_by(sari, key)))
+    submit_offer(sari, key)
     expect manager.send(Server.offer_views.list()).size == 1
     expect change_terms(manager, key, terms(5, 5, 8)) fails e and e.kind is :forbidden
-    expect manager.send(Server.drafting.cancel(seen_by(manager, key))) fails e
-      and e.kind is :forbidden
+    expect cancel_offer(manager, key) fails e and e.kind is :forbidden
     change_terms(sari, key, terms(90_000, 5, 8))
     expect manager.send(Server.offer_views.list()).is_empty()
   })
@@ -78,8 +75,7 @@ test "to a rival or a shopper, an offer isn't there" with scenarios {
     for stranger in [seller("budi"), joined("ani")] {
       expect stranger.send(Server.offer_views.list()).is_empty()
       expect offer_for(stranger, key) fails e and e.kind is :not_found
-      expect stranger.send(Server.drafting.cancel(seen_by(sari, key))) fails e
-        and e.kind is :not_found
+      expect stranger.send(cancel_call(sari, key)) fails e and e.kind is :not_found
       expect drafted(stranger, key.0, terms(5, 10, 11)) fails e and e.kind is :forbidden
     }
   })
@@ -98,7 +94,7 @@ test "a shop with 500 offers awaiting review can't submit another, until one is 
     expect tab.screen().contains("up to 500 offers awaiting review")
     _ = submitted(budi, list_item(budi, "Rice", 100_000), terms(80_000, 5, 8))
 
-    manager.send(Server.review.approve(approval_by(manager, waiting[0])))
+    approve_offer(manager, waiting[0])
     tab.click("Submit for review")
     expect offer_for(sari, key).proposal.phase is :waiting
   })
@@ -112,7 +108,7 @@ test "an offer stops counting when it's canceled or closes, and only one submiss
     waiting = fill_desk(sari, 50)
     rice = list_item(sari, "Rice", 100_000)
     drafts = List.filled_by(5, i => drafted(sari, rice, terms(80_000, 5 + i, 6 + i)))
-    sari.send(Server.drafting.cancel(seen_by(sari, waiting[0])))
+    cancel_offer(sari, waiting[0])
     racing = drafts[..3].map(key => sari.new_call(Server.drafting.submit(seen_by(sari, key))))
     replies = tasks.map_index(racing.size, i => racing[i].send())
     expect replies.map(reply => reply.status()).sorted() == [200, 400, 400]
@@ -124,7 +120,7 @@ test "an offer stops counting when it's canceled or closes, and only one submiss
       wait_past(march(3))
     }
 
-    for key in drafts[3..] { sari.send(Server.drafting.submit(seen_by(sari, key))) }
+    for key in drafts[3..] { submit_offer(sari, key) }
   })
 }
 

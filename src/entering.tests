@@ -1,15 +1,14 @@
 import tasks
 import test_tabs { css, role }
 import server/scenarios { TestClient, move_clock }
+import ./listings
 import ./offer_views
 import ./scenes {
-  approval_by, approved, approved_entry, april, change_details, change_terms, drop_campaign,
-  entered, entry_call, fill_desk, has_green_tick, joined, list_item, may, offer_for, on_board, plan,
-  play, promo_terms, reprice, seen_by, seller, set_up, signed_in, start_promo, submission_by, terms,
-  wait_past,
+  approve_call, approve_offer, approved, approved_entry, april, cancel_offer, change_details,
+  change_terms, drop_campaign, entered, entry_call, fill_desk, has_green_tick, joined, list_item,
+  may, offer_for, on_board, plan, play, promo_terms, reprice, seller, send_offer_back, set_up,
+  signed_in, start_promo, submit_offer, terms, wait_past,
 }
-import ./listings
-import ./review
 
 test "each item is judged by itself, and nothing is saved for one that's refused" with scenarios {
   play(() => {
@@ -69,10 +68,9 @@ test "only an entry's price can be changed, and it has to qualify whenever it's 
 
     change_terms(sari, key, promo_terms(79_000))
     reprice(sari, 1, 95_000)
-    expect sari.send(Server.drafting.submit(seen_by(sari, key))) fails e
-      and e.message.contains("16%")
+    expect submit_offer(sari, key) fails e and e.message.contains("16%")
     change_terms(sari, key, promo_terms(76_000))
-    sari.send(Server.drafting.submit(seen_by(sari, key)))
+    submit_offer(sari, key)
   })
 }
 
@@ -90,14 +88,13 @@ test "from the deadline on, an entry can only be canceled, approved or sent back
     expect change_terms(sari, kopi, promo_terms(70_000)) fails e and e.message.contains("deadline")
     expect offer_for(sari, kopi).proposal.phase is :scheduled
       and offer_for(sari, kopi).actions == [:cancel]
-    manager.send(Server.review.send_back(submission_by(manager, teh), "No."))
-    expect sari.send(Server.drafting.submit(seen_by(sari, teh))) fails e
-      and e.message.contains("deadline")
-    sari.send(Server.drafting.cancel(seen_by(sari, kopi)))
+    send_offer_back(manager, teh, "No.")
+    expect submit_offer(sari, teh) fails e and e.message.contains("deadline")
+    cancel_offer(sari, kopi)
 
     wait_past(may(6))
     late = signed_in("admin")
-    late.send(Server.review.approve(approval_by(late, gula)))
+    approve_offer(late, gula)
     scenarios.wait(3s)
     expect on_board(3).price == 80_000
     wait_past(may(8))
@@ -111,7 +108,7 @@ test "the last places on the desk go to the oldest listings, even from two devic
   play(() => {
     sari = seller("sari")
     ids = List.filled_by(5, i => list_item(sari, "Entry {i}", 100_000))
-    for key in fill_desk(sari, 50)[..2] { sari.send(Server.drafting.cancel(seen_by(sari, key))) }
+    for key in fill_desk(sari, 50)[..2] { cancel_offer(sari, key) }
     _ = set_up(plan())
     call = entry_call(ids.reversed().map(id => (id, 80_000)))
     refused = tasks.map_index(2, _ => sari.send(call)).sorted_by(it => it.size)
@@ -174,7 +171,7 @@ test "an entry opens at its least discount or more, unless its badge has grown" 
     manager = signed_in("admin")
     expect offer_for(manager, key).proposal.phase is :waiting
       and offer_for(manager, key).sale.badge() == 60
-    manager.send(Server.review.approve(approval_by(manager, key)))
+    approve_offer(manager, key)
     scenarios.wait(3s)
     expect on_board(1).sale?.badge() == 60 and on_board(1).sale?.campaign_id == 1
   })
@@ -186,12 +183,12 @@ test "an entry can't be approved while it falls short" with scenarios {
     key = entered(sari, 1, 80_000)
     reprice(sari, 1, 99_999)
     expect offer_for(manager, key).actions == [:send_back]
-    expect manager.send(Server.review.approve(approval_by(manager, key))) fails e
+    expect approve_offer(manager, key) fails e
       and e.message == "Its forecast badge is 19%, and the campaign needs 20%."
 
     // By the opening, that price is over thirty days old.
     reprice(sari, 1, 100_000)
-    manager.send(Server.review.approve(approval_by(manager, key)))
+    approve_offer(manager, key)
   })
 }
 
@@ -224,10 +221,10 @@ test "calling a campaign off cancels every entry, and tells their sellers why"
       entered(sari, 3, 80_000),
       entered(sari, 4, 80_000),
     ]
-    manager.send(Server.review.send_back(submission_by(manager, keys[2]), "No."))
+    send_offer_back(manager, keys[2], "No.")
     change_terms(sari, keys[3], promo_terms(70_000))
     _ = approved(sari, 5, promo_terms(50_000))
-    stale = Server.review.approve(approval_by(manager, keys[1]))
+    stale = approve_call(manager, keys[1])
     drop_campaign(1)
     expect manager.send(stale) fails e and e.kind is :not_found
     expect sari.send(entry_call([(2, 50_000)])) fails e and e.message.contains("called off")

@@ -1,14 +1,13 @@
 // An offer that's approved late opens at once, so its forecast is for that very moment.
 import test_tabs { css }
 import server/scenarios { wait }
+import ./market
 import ./offer { OfferKey }
 import ./offer_views
-import ./market
 import ./scenes {
-  approval_by, april, entered, may, offer_for, on_board, play, promo_terms, reprice, signed_in,
+  approve_offer, april, entered, may, offer_for, on_board, play, promo_terms, reprice, signed_in,
   start_promo, submitted, undo_latest, wait_until,
 }
-import ./review
 
 // Kopi is offered at Rp 75.000, and on 6 April it's at Rp 10.000 from 10:00:43 to 10:00:46.
 fn offer_before_a_slip(is_entry: Bool) -> OfferKey {
@@ -32,7 +31,7 @@ test "an entry stays flagged until its low price is really thirty days old"
     tab = manager.open_tab("/offers/1/1")
     expect tab.screen().contains("Under the least discount: 0% forecast, 20% needed")
     expect tab.count(css(".discount")) == 0 and not tab.is_visible("Approve")
-    expect manager.send(Server.review.approve(approval_by(manager, key))) fails e
+    expect approve_offer(manager, key) fails e
       and e.message == "Its forecast badge is 0%, and the campaign needs 20%."
     expect offer_for(manager, key).proposal.phase is :waiting
 
@@ -92,7 +91,7 @@ test "the forecast has each price for just thirty days, and the offer opens as i
       expect offer_for(manager, key).sale.lowest_before == prices[second]
     }
 
-    manager.send(Server.review.approve(approval_by(manager, key)))
+    approve_offer(manager, key)
     wait(3s)
     expect on_board(1).sale?.lowest_before == prices[last]
   })

@@ -1,12 +1,12 @@
 import tasks
 import test_tabs { css }
 import server/scenarios { TestClient, anonymous, becomes_true, kill, start, stored_rows }
+import ./review
 import ./scenes {
   approved, change_details, change_terms, joined, list_item, march, offer_for, play, price_change,
   reprice, seller, signed_in, terms, wait_past,
 }
 import ./shops
-import ./review
 
 fn entry_count() -> Int { stored_rows().count(row => row.table.ends_with("prices")) }
 

@@ -4,15 +4,15 @@ import ../share/findings { Finding }
 import ../share/goods { Kind }
 import ../share/wib
 import ./board { Filter }
+import ./market
 import ./offer { OfferKey }
 import ./scenes {
-  approved, approved_entry, change_details, drop_campaign, entry_call, joined, list_item, march,
-  offer_for, play, reprice, seen_by, seller, set_up, signed_in, terms, undo_latest, wait_past,
+  approved, approved_entry, cancel_offer, change_details, drop_campaign, end_offer, entry_call,
+  joined, list_item, march, offer_for, play, reprice, seller, set_up, signed_in, terms, undo_latest,
+  wait_past,
 }
-import ./watchlist
-import ./market
-import ./drafting
 import ./undoing
+import ./watchlist
 
 // There are few prices, so that they often tie, and most pairs need rounding.
 table Price | amount: Int {
@@ -132,12 +132,8 @@ fn Diary.make(edit self, move: Move, owner: TestClient) {
       drop_campaign(id)
       _ = @upcoming.pop()
     }
-    :cancel_newest => if @upcoming.pop() is some(plan) {
-      owner.send(Server.drafting.cancel(seen_by(owner, plan.key)))
-    }
-    :end_sale => if @running.take() is some(plan) {
-      owner.send(Server.sales.end(seen_by(owner, plan.key)))
-    }
+    :cancel_newest => if @upcoming.pop() is some(plan) { cancel_offer(owner, plan.key) }
+    :end_sale => if @running.take() is some(plan) { end_offer(owner, plan.key) }
     :wait(span) => {
       for _ in 0..span.days { @next_day() }
       wait_past(march(@today))

@@ -2,14 +2,14 @@
 import test_tabs { BrowserTab, css, open_tab, role }
 import server/scenarios { becomes_true }
 import ../share/periods
+import ./listings
 import ./offer { OfferKey }
+import ./offer_views
 import ./scenes {
   approved, approved_at_five_percent, has_green_tick, joined, list_item, march, play, reprice,
   seller, signed_in, submitted, terms, wait_past,
 }
 import ./watchlist
-import ./offer_views
-import ./listings
 
 // From 3 to 6 March, the shirt's offer looks like 55% off and is 10% off, the coffee's is 20% off,
 // and the lamp's is no reduction. The rice's offer is still to come.

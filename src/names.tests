@@ -1,9 +1,9 @@
 // What a new shop, city, item or campaign may be called.
 import test_tabs { css }
 import server/scenarios { TestClient, stored_rows }
+import ./campaigns
 import ./scenes { joined, list_item, plan, play, seller, signed_in }
 import ./shops { Shop }
-import ./campaigns
 
 type Named = shop | city | item | campaign
 

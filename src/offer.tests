@@ -5,19 +5,19 @@ import server/scenarios { TestClient }
 import ../share/goods { Kind }
 import ../share/typed_terms { TypedTerms }
 import ./access { Action }
+import ./drafting
 import ./listings { Details }
 import ./offer_views { Proposal }
-import ./scenes {
-  approval_of, change_details, drafted, joined, list_item, march, offer_for, play, seen_by, seller,
-  signed_in, submission_of, terms, wait_past,
-}
-import ./drafting
 import ./review
 import ./sales
+import ./scenes {
+  approval_of, change_details, drafted, joined, list_item, march, offer_for, play, seen_by, seller,
+  signed_in, submission_of, submit_offer, terms, wait_past,
+}
 
 fn offer_that_is(phase: Phase, owner: TestClient, manager: TestClient) -> Proposal {
   key = drafted(owner, list_item(owner, "Rice", 100_000), terms(80_000, 2, 3))
-  if phase is not :draft { owner.send(Server.drafting.submit(seen_by(owner, key))) }
+  if phase is not :draft { submit_offer(owner, key) }
   seen = seen_by(owner, key)
   match phase {
     :sent_back => manager.send(Server.review.send_back(submission_of(seen.value), "No."))

@@ -4,14 +4,14 @@ import server/scenarios { TestClient }
 import ../share/goods { Kind }
 import ../share/typed_terms { TypedTerms }
 import ./access { Action }
+import ./drafting
 import ./offer { OfferKey }
 import ./scenes {
-  approval_by, approval_of, approved, approved_at_five_percent, change_details, change_terms,
-  invited, list_item, march, offer_for, on_board, play, reprice, seen_by, seller, signed_in,
-  submission_by, submission_of, submitted, terms, wait_past,
+  approval_by, approval_of, approve_call, approve_offer, approved, approved_at_five_percent,
+  cancel_offer, change_details, change_terms, end_offer, invited, list_item, march, offer_for,
+  on_board, play, reprice, seen_by, seller, signed_in, submission_by, submission_of, submit_offer,
+  submitted, terms, wait_past,
 }
-import ./drafting
-import ./sales
 
 test "neither its seller nor a rival can decide on an offer" with scenarios {
   play(() => {
@@ -37,7 +37,7 @@ test "an offer isn't approved if its terms or its item's price changed after it 
       reprice(sari, key.0, 200_000)
     } else {
       change_terms(sari, key, terms(99_000, 5, 8))
-      sari.send(Server.drafting.submit(seen_by(sari, key)))
+      submit_offer(sari, key)
     }
 
     expect manager.send(Server.review.approve(seen)) fails e and e.code == "changed_elsewhere"
@@ -58,7 +58,7 @@ fn swap_goods(
   scenarios.wait(pause)
   change_details(owner, key.0, kind, description)
   change_terms(owner, key, usual)
-  owner.send(Server.drafting.submit(seen_by(owner, key)))
+  submit_offer(owner, key)
 }
 
 test "nor if its item's kind or description did" with scenarios {
@@ -66,10 +66,10 @@ test "nor if its item's kind or description did" with scenarios {
   play(() => {
     (sari, manager) = (seller("sari"), signed_in("admin"))
     key = submitted(sari, list_item(sari, "Hamper", 100_000, kind: :hampers), terms(80_000, 5, 8))
-    approval = Server.review.approve(approval_by(manager, key))
+    approval = approve_call(manager, key)
     swap_goods(sari, key, kind, description)
     expect manager.send(approval) fails e and e.code == "changed_elsewhere"
-    manager.send(Server.review.approve(approval_by(manager, key)))
+    approve_offer(manager, key)
   })
 }
 
@@ -79,7 +79,7 @@ test "when an approval races with new terms, the new terms are never approved" w
     key = submitted(sari, list_item(sari, "Rice", 100_000), terms(80_000, 5, 8))
     change = calls.Edit.of(terms(80_000, 5, 8), terms(99_000, 5, 8))
     racing = [
-      manager.new_call(Server.review.approve(approval_by(manager, key))),
+      manager.new_call(approve_call(manager, key)),
       sari.new_call(Server.drafting.revise(key.0, key.1, change)),
     ]
     _ = simulate(only: [], () => tasks.map_index(racing.size, i => racing[i].send()))
@@ -98,9 +98,8 @@ fn meddle(owner: TestClient, item_id: Int, meddlings: [Meddling]) {
     match (meddling, earlier) {
       (:new_price(steps), _) => reprice(owner, item_id, 100_000 + 200 * Int(steps))
       (:cheaper_offer, none) => earlier = approved(owner, item_id, terms(50_000, today + 1, 10))
-      (:cancel_it, some(key)) if actions.has(:cancel) =>
-        owner.send(Server.drafting.cancel(seen_by(owner, key)))
-      (:end_it, some(key)) if actions.has(:end) => owner.send(Server.sales.end(seen_by(owner, key)))
+      (:cancel_it, some(key)) if actions.has(:cancel) => cancel_offer(owner, key)
+      (:end_it, some(key)) if actions.has(:end) => end_offer(owner, key)
       else => {
         today += 1
         wait_past(march(today))
@@ -130,10 +129,10 @@ test "Send back is refused if the offer's terms or status have changed" with sce
     key = submitted(sari, list_item(sari, "Rice", 100_000), terms(80_000, 5, 8))
     sending_back = Server.review.send_back(submission_by(manager, key), "No.")
     if each(true, false) {
-      manager.send(Server.review.approve(approval_by(manager, key)))
+      approve_offer(manager, key)
     } else {
       change_terms(sari, key, each(terms(70_000, 5, 8), terms(80_000, 6, 8), terms(80_000, 5, 9)))
-      sari.send(Server.drafting.submit(seen_by(sari, key)))
+      submit_offer(sari, key)
     }
 
     expect manager.send(sending_back) fails e and e.code == "changed_elsewhere"
@@ -283,7 +282,7 @@ test "Send back is stopped once if another manager approved the offer meanwhile"
     key = submitted(sari, list_item(sari, "Rice", 100_000), terms(80_000, 5, 8))
     tab = signed_in("admin").open_tab("/offers/1/1")
     tab.type("Reason for sending it back", "No.")
-    dewi.send(Server.review.approve(approval_by(dewi, key)))
+    approve_offer(dewi, key)
     scenarios.wait(3s)
     tab.click("Send back")
     expect offer_for(sari, key).proposal.phase is :scheduled
@@ -297,7 +296,7 @@ test "the desk says when an offer that was approved late really opened" with sce
     (sari, manager) = (seller("sari"), signed_in("admin"))
     key = submitted(sari, list_item(sari, "Rice", 100_000), terms(80_000, 2, 9))
     wait_past(march(5))
-    manager.send(Server.review.approve(approval_by(manager, key)))
+    approve_offer(manager, key)
     scenarios.wait(3s)
     expect manager.open_tab("/review?show=running").texts(css("tbody td"))[2] == "5 Mar 2027"
   })
@@ -397,13 +396,13 @@ test "canceling an earlier offer flags a later one, which opens once it's approv
     expect [first, second].map(key => offer_for(sari, key).sale.badge()) == [20, 10]
 
     wait_past(march(51))
-    signed_in("sari").send(Server.drafting.cancel(seen_by(signed_in("sari"), first)))
+    cancel_offer(signed_in("sari"), first)
     expect_flag(second, "10% approved, 28% forecast")
 
     // Two managers approve it at once.
     wait_past(march(52))
     (manager, dewi) = (signed_in("admin"), invited("dewi", :manager).0)
-    approval = Server.review.approve(approval_by(manager, second))
+    approval = approve_call(manager, second)
     racing = [manager.new_call(approval), dewi.new_call(approval)]
     replies = tasks.map_index(racing.size, i => racing[i].send())
     expect replies.map(reply => reply.status() / 100).sorted() == [2, 4]
@@ -417,7 +416,7 @@ test "a second approval is refused if the badge has grown again since it was see
     key = approved_at_five_percent()
     (sari, manager) = (signed_in("sari"), signed_in("admin"))
     reprice(sari, key.0, 200_000)
-    approval = Server.review.approve(approval_by(manager, key))
+    approval = approve_call(manager, key)
     reprice(sari, key.0, 1_000_000)
     expect manager.send(approval) fails e and e.code == "changed_elsewhere"
     expect offer_for(sari, key).outgrown_badge == 5

@@ -3,11 +3,10 @@ import test_tabs { css }
 import server/scenarios { anonymous, checkpoint, kill, move_clock, start, wait }
 import ./market
 import ./scenes {
-  approval_by, approved, approved_at_five_percent, change_terms, list_item, march, offer_for,
-  on_board, play, reprice, seen_by, seller, signed_in, submission_by, submitted, terms, wait_past,
+  approve_offer, approved, approved_at_five_percent, cancel_offer, change_terms, list_item, march,
+  offer_for, on_board, play, reprice, seen_by, seller, send_offer_back, signed_in, submitted, terms,
+  wait_past,
 }
-import ./drafting
-import ./review
 
 test "an offer opens and closes on time, with a badge that ignores a late raise" with scenarios {
   play(() => {
@@ -46,10 +45,8 @@ test "an offer doesn't open unless it's still approved" with scenarios {
     )
     _ = submitted(sari, ids[0], usual)
     change_terms(sari, approved(sari, ids[1], usual), terms(90_000, 2, 3))
-    sari.send(Server.drafting.cancel(seen_by(sari, approved(sari, ids[2], usual))))
-    manager.send(
-      Server.review.send_back(submission_by(manager, approved(sari, ids[3], usual)), "No.")
-    )
+    cancel_offer(sari, approved(sari, ids[2], usual))
+    send_offer_back(manager, approved(sari, ids[3], usual), "No.")
     wait_past(march(2))
     expect ids.all(id => on_board(id).price == 100_000)
   })
@@ -62,9 +59,8 @@ test "a late approval opens the offer then, and none is taken after the close" w
     (over, under_way) =
       (submitted(sari, rice, terms(70_000, 2, 3)), submitted(sari, rice, terms(80_000, 3, 9)))
     wait_past(march(4))
-    expect manager.send(Server.review.approve(approval_by(manager, over))) fails e
-      and e.message.contains("Never opened")
-    manager.send(Server.review.approve(approval_by(manager, under_way)))
+    expect approve_offer(manager, over) fails e and e.message.contains("Never opened")
+    approve_offer(manager, under_way)
     wait(3s)
     expect on_board(rice).sale is some(sale) and sale.opened > march(4) and sale.badge() == 20
   })
@@ -101,8 +97,7 @@ test "a running offer keeps its terms and its badge, whatever the seller tries" 
     key = approved(sari, list_item(sari, "Rice", 100_000), terms(80_000, 2, 3))
     wait_past(march(2))
     expect change_terms(sari, key, terms(90_000, 4, 5)) fails e and e.message.contains("Running")
-    expect sari.send(Server.drafting.cancel(seen_by(sari, key))) fails e
-      and e.message.contains("Running")
+    expect cancel_offer(sari, key) fails e and e.message.contains("Running")
     expect reprice(sari, key.0, 80_000) fails e and e.message.contains("End the offer first")
     reprice(sari, key.0, 400_000)
     expect on_board(key.0).price == 80_000 and on_board(key.0).sale?.badge() == 20
@@ -195,7 +190,7 @@ test "an offer that comes due with a larger badge than was approved awaits revie
 
     wait_past(march(76))
     manager = signed_in("admin")
-    manager.send(Server.review.approve(approval_by(manager, key)))
+    approve_offer(manager, key)
     wait(3s)
     expect on_board(key.0).price == 95_000 and on_board(key.0).sale?.badge() == 90
   })
@@ -223,7 +218,7 @@ test "an offer that's approved while the clock is behind waits for it, and then 
     wait_past(march(2) + 10m)
     reprice(sari, key.0, 90_000)
     move_clock(-5m)
-    manager.send(Server.review.approve(approval_by(manager, key)))
+    approve_offer(manager, key)
     wait(1m)
     expect offer_for(sari, key).proposal.phase is :scheduled and on_board(key.0).sale is none
     wait(6m)
@@ -241,7 +236,7 @@ test "every screen has the day on which an offer really opened" with scenarios, 
     (sari, manager) = (seller("sari"), signed_in("admin"))
     key = submitted(sari, list_item(sari, "Rice", 100_000), terms(80_000, 2, 9))
     if delay is :late_approval { wait_past(march(5)) }
-    manager.send(Server.review.approve(approval_by(manager, key)))
+    approve_offer(manager, key)
     if delay is :outage { kill() }
     wait_past(march(5) + 1h)
     if delay is :outage { start([]) }

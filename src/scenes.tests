@@ -11,24 +11,24 @@ import ../share/joining { anyone_may_join }
 import ../share/rupiah { TypedPrice }
 import ../share/typed_terms { TypedTerms }
 import ../share/wib { TypedTime }
+import ./account
 import ./board { Listing }
 import ./campaigns { Plan }
 import ./catalog { Description }
+import ./drafting
 import ./entering { RefusedItem, TickedItem }
 import ./listings { Details }
 import ./main
-import ./offer { OfferKey, Phase }
+import ./market
+import ./offer { OfferKey, Phase, Reason }
 import ./offer_views { Proposal, ShownOffer }
-import ./review { Approval, Submission }
-import ./roles { Role }
-import ./shops { Shop }
-import ./undoing { Undo }
-import ./account
 import ./people
 import ./reset
-import ./market
-import ./drafting
+import ./review { Approval, Submission }
+import ./roles { Role }
 import ./sales
+import ./shops { Shop }
+import ./undoing { Undo }
 
 // Starts the server and runs a scene. Put any settings that the server needs here, as in "LIMIT=5".
 pub fn play(scene: fn()) {
@@ -168,6 +168,34 @@ pub fn submission_of(proposal: Proposal) -> Seen<Submission> {
 }
 
 // ## Steps on an offer
+// Each looks at the offer first, as its screen would. A `_call` is made from what the viewer sees
+// now, for a scene to send later, in a race or as someone else.
+
+pub fn submit_offer(owner: TestClient, key: OfferKey) {
+  owner.send(Server.drafting.submit(seen_by(owner, key)))
+}
+
+pub fn cancel_offer(owner: TestClient, key: OfferKey) { owner.send(cancel_call(owner, key)) }
+
+pub fn cancel_call(viewer: TestClient, key: OfferKey) -> calls.ExportCall<()> {
+  Server.drafting.cancel(seen_by(viewer, key))
+}
+
+pub fn approve_offer(manager: TestClient, key: OfferKey) {
+  manager.send(approve_call(manager, key))
+}
+
+pub fn approve_call(viewer: TestClient, key: OfferKey) -> calls.ExportCall<()> {
+  Server.review.approve(approval_by(viewer, key))
+}
+
+pub fn send_offer_back(manager: TestClient, key: OfferKey, reason: Reason) {
+  manager.send(Server.review.send_back(submission_by(manager, key), reason))
+}
+
+pub fn end_offer(client: TestClient, key: OfferKey) {
+  client.send(Server.sales.end(seen_by(client, key)))
+}
 
 pub fn change_terms(owner: TestClient, key: OfferKey, typed: TypedTerms) {
   saved = TypedTerms(offer_for(owner, key).proposal.terms)
@@ -186,13 +214,13 @@ pub fn drafted(owner: TestClient, item_id: Int, typed: TypedTerms) -> OfferKey {
 
 pub fn submitted(owner: TestClient, item_id: Int, typed: TypedTerms) -> OfferKey {
   key = drafted(owner, item_id, typed)
-  owner.send(Server.drafting.submit(seen_by(owner, key)))
+  submit_offer(owner, key)
   key
 }
 
 pub fn approved(owner: TestClient, item_id: Int, typed: TypedTerms) -> OfferKey {
-  (key, manager) = (submitted(owner, item_id, typed), signed_in("admin"))
-  manager.send(Server.review.approve(approval_by(manager, key)))
+  key = submitted(owner, item_id, typed)
+  approve_offer(signed_in("admin"), key)
   key
 }
 
@@ -274,8 +302,8 @@ pub fn approved_entry(
   price: Int,
   campaign_id: Int = 1,
 ) -> OfferKey {
-  (key, manager) = (entered(owner, item_id, price, campaign_id: campaign_id), signed_in("admin"))
-  manager.send(Server.review.approve(approval_by(manager, key)))
+  key = entered(owner, item_id, price, campaign_id: campaign_id)
+  approve_offer(signed_in("admin"), key)
   key
 }
 

@@ -4,12 +4,13 @@ import calls { Edit, Seen }
 import server/scenarios { TestClient, anonymous }
 import server/two_worlds
 import ./entering { TickedItem }
-import ./offer_views { Proposal }
 import ./offer { Phase }
+import ./offer_views { Proposal }
 import ./scenes {
-  approval_by, approval_of, approved, approved_entry, change_terms, drafted, drop_campaign,
-  entry_call, guess_at_offers, guessed, joined, list_item, march, plan, play, promo_terms, reprice,
-  seen_by, seller, set_up, signed_in, submission_by, submitted, terms, try_every_step, wait_past,
+  approval_of, approve_call, approved, approved_entry, cancel_call, cancel_offer, change_terms,
+  drafted, drop_campaign, entry_call, guess_at_offers, guessed, joined, list_item, march, plan,
+  play, promo_terms, reprice, seller, send_offer_back, set_up, signed_in, submitted, terms,
+  try_every_step, wait_past,
 }
 import ./watchlist
 
@@ -42,7 +43,7 @@ test "no shopper or rival can tell that an approved offer is about to open" with
     ani.send(Server.watchlist.add(rice))
     _ = worlds.secretly(owner: sari, outsiders: [budi, ani, anonymous()], () => {
       key = submitted(sari, rice, terms(80_000, 2, 8))
-      manager.post_call(Server.review.approve(approval_by(manager, key)))
+      manager.post_call(approve_call(manager, key))
     })
 
     scenarios.wait(7h)
@@ -68,14 +69,12 @@ test "an exact guess tells nothing of an offer at any step, behind one that's ru
 
     guesses.push(guessed((rice, 6), terms(70_000, 8, 9), :scheduled, lowest_before: 90_000))
     _ = worlds.secretly(owner: sari, outsiders: [budi, ani, anonymous()], () => {
-      sari.send(Server.drafting.cancel(seen_by(sari, drafted(sari, rice, later))))
-      manager.send(
-        Server.review.send_back(submission_by(manager, submitted(sari, rice, later)), "No.")
-      )
+      cancel_offer(sari, drafted(sari, rice, later))
+      send_offer_back(manager, submitted(sari, rice, later), "No.")
       change_terms(sari, submitted(sari, rice, terms(85_000, 5, 8)), later)
       _ = submitted(sari, rice, later)
       last = submitted(sari, rice, terms(70_000, 8, 9))
-      reply = manager.post_call(Server.review.approve(approval_by(manager, last)))
+      reply = manager.post_call(approve_call(manager, last))
       expect sari.send(Server.offer_views.list()).map(shown => shown.proposal) == guesses
       reply
     })
@@ -93,7 +92,7 @@ test "an offer that lapses leaves no trace" with scenarios {
     rice = list_item(sari, "Rice", 200_000)
     _ = worlds.secretly(owner: sari, outsiders: [budi, anonymous()], () => {
       key = submitted(sari, rice, terms(150_000, 2, 8))
-      manager.post_call(Server.review.approve(approval_by(manager, key)))
+      manager.post_call(approve_call(manager, key))
     })
 
     reprice(sari, rice, 100_000)
@@ -110,7 +109,7 @@ test "an offer that goes back for review leaves no trace" with scenarios {
     _ = worlds.secretly(owner: sari, outsiders: [budi, anonymous()], () => {
       first = approved(sari, rice, terms(80_000, 2, 3))
       _ = approved(sari, rice, terms(72_000, 3, 8))
-      sari.post_call(Server.drafting.cancel(seen_by(sari, first)))
+      sari.post_call(cancel_call(sari, first))
     })
 
     wait_past(march(3))

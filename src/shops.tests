@@ -1,8 +1,8 @@
 import tasks
 import test_tabs { css, open_tab }
 import server/scenarios { TestClient, wait }
-import ./scenes { invited, join_by_form, joined, play, seller, signed_in }
 import ./people
+import ./scenes { invited, join_by_form, joined, play, seller, signed_in }
 
 test "a newcomer joins and opens a shop, under a name that's free" with scenarios, test_tabs {
   play(() => {

@@ -4,25 +4,22 @@ import test_tabs { css, open_tab }
 import server/scenarios { TestClient, move_clock }
 import ../share/forecast { Terms }
 import ../share/typed_terms { TypedTerms }
-import ./listings { Details }
-import ./offer { OfferKey }
-import ./review { Approval }
-import ./offer_views
-import ./scenes {
-  approval_by, approved, approved_entry, change_details, entered, list_item, march, may, offer_for,
-  play, price_change, promo_terms, seen_by, seller, signed_in, start_promo, submission_by,
-  submission_of, terms, wait_past,
-}
 import ./drafting
 import ./entering
+import ./listings { Details }
+import ./offer { OfferKey }
+import ./offer_views
+import ./review { Approval }
 import ./sales
+import ./scenes {
+  approve_offer, approved, approved_entry, cancel_offer, change_details, end_offer, entered,
+  list_item, march, may, offer_for, play, price_change, promo_terms, seller, send_offer_back,
+  signed_in, start_promo, submission_of, submit_offer, terms, wait_past,
+}
 
 // ## An item with several entries
 
-fn send_back(key: OfferKey) {
-  manager = signed_in("admin")
-  manager.send(Server.review.send_back(submission_by(manager, key), "No."))
-}
+fn send_back(key: OfferKey) { send_offer_back(signed_in("admin"), key, "No.") }
 
 fn entry_status(owner: TestClient) -> List<Text> {
   owner.open_tab("/shop/campaigns/1").texts(css("tbody .status"))
@@ -36,17 +33,13 @@ test "the screen for entering has the entry that's approved or awaiting review, 
     first = entered(sari, 1, 80_000)
     send_back(first)
     second = entered(sari, 1, 70_000)
-    if is_second_canceled {
-      sari.send(Server.drafting.cancel(seen_by(sari, second)))
-    } else {
-      send_back(second)
-    }
+    if is_second_canceled { cancel_offer(sari, second) } else { send_back(second) }
 
     expect entry_status(sari) == [if is_second_canceled { "Canceled" } else { "Sent back" }]
 
-    sari.send(Server.drafting.submit(seen_by(sari, first)))
+    submit_offer(sari, first)
     expect entry_status(sari) == ["Awaiting review"]
-    manager.send(Server.review.approve(approval_by(manager, first)))
+    approve_offer(manager, first)
     expect entry_status(sari) == ["Approved"]
   })
 }
@@ -95,7 +88,7 @@ test "an offer that was ended has still ended after the clock is set back"
     key = approved(owner, list_item(owner, "Kopi", 100_000), terms(75_000, 2, 9))
     wait_past(march(3))
     (sari, manager) = (signed_in("sari"), signed_in("admin"))
-    sari.send(Server.sales.end(seen_by(sari, key)))
+    end_offer(sari, key)
     move_clock(-5m)
     for (viewer, address) in [
       (sari, "/offers/1/1"),

@@ -3,16 +3,14 @@ import test_tabs { css, open_tab }
 import server/scenarios { move_clock, wait }
 import ../share/forecast { Terms }
 import ../share/typed_terms { TypedTerms }
-import ./scenes {
-  approved, approved_entry, april, change_details, drop_campaign, entered, id_of, joined, list_item,
-  march, may, offer_for, on_board, play, reprice, seen_by, seller, signed_in, start_promo,
-  submission_by, terms, wait_past,
-}
-import ./watchlist
-import ./review
 import ./listings
 import ./people
-import ./sales
+import ./scenes {
+  approved, approved_entry, april, change_details, drop_campaign, end_offer, entered, id_of, joined,
+  list_item, march, may, offer_for, on_board, play, reprice, seller, send_offer_back, signed_in,
+  start_promo, terms, wait_past,
+}
+import ./watchlist
 
 // This is README.md's example.
 test "a price that's raised just before an offer doesn't enlarge its badge"
@@ -104,7 +102,7 @@ test "a manager's reason outlasts the item's leaving the board, but not the camp
   play(() => {
     (sari, manager) = (start_promo(others: ["Teh", "Gula"]), signed_in("admin"))
     keys = [approved_entry(sari, 1, 80_000), entered(sari, 2, 80_000), entered(sari, 3, 80_000)]
-    manager.send(Server.review.send_back(submission_by(manager, keys[1]), "Too dear."))
+    send_offer_back(manager, keys[1], "Too dear.")
     for id in [1, 2] { sari.send(Server.listings.retire(id)) }
     expect keys.map(key => offer_for(sari, key)).map(it => "{it.proposal.phase.label}: {it.note}")
       == ["Canceled: The item was taken off the board.", "Canceled: Too dear.", "Awaiting review: "]
@@ -135,7 +133,7 @@ test "ending a campaign's only entry empties its page, and shows as a rise on a 
     wait_past(may(6))
     (sari, ani) = (signed_in("sari"), joined("ani"))
     ani.send(Server.watchlist.add(1))
-    sari.send(Server.sales.end(seen_by(sari, key)))
+    end_offer(sari, key)
     expect ani.open_tab("/watchlist").texts(css(".movement")) == ["Rp 20.000 more than on 6 May"]
     expect ani.open_tab("/campaigns/1").is_visible("No offer is running in this campaign just now.")
   })

@@ -4,13 +4,12 @@ import test_tabs { BrowserTab, css }
 import server/scenarios { TestClient, anonymous, becomes_true, kill, move_clock, start, wait }
 import ./market
 import ./scenes {
-  approval_by, approved, april, joined, list_item, offer_for, on_board, play, price_change, reprice,
-  seen_by, seller, signed_in, submitted, terms, undo_latest, undo_on_screen, wait_past, wait_until,
+  approve_offer, approved, april, end_offer, joined, list_item, offer_for, on_board, play,
+  price_change, reprice, seller, signed_in, submitted, terms, undo_latest, undo_on_screen,
+  wait_past, wait_until,
 }
 import ./watchlist
 import ../share/history
-import ./sales
-import ./review
 
 fn history_of(id: Int) -> List<history.Entry> { anonymous().send(Server.market.item(id)).history }
 
@@ -206,7 +205,7 @@ test "an offer that opens, closes or is ended in the ten minutes stays that way"
     reprice(sari, 1, 3_000_000)
     seen = undo_on_screen(sari, 1)
     wait_past(moment)
-    if is_ended { sari.send(Server.sales.end(seen_by(sari, key))) }
+    if is_ended { end_offer(sari, key) }
     sari.send(Server.undoing.undo(seen))
     expect on_board(1).price == price and regular_prices(1).last() == 300_000
   })
@@ -222,7 +221,7 @@ test "an undo can't take the regular price down to a running offer's" with scena
     before = history_of(1)
     expect undo_latest(sari, 1) fails e and e.message.contains("End the offer first")
     expect history_of(1) == before
-    sari.send(Server.sales.end(seen_by(sari, key)))
+    end_offer(sari, key)
     undo_latest(sari, 1)
     expect on_board(1).price == 300_000
   })
@@ -287,7 +286,7 @@ test "a slip that's undone is no raise on any screen, but one that's retyped is"
     expect desk.is_checked("Tick Tas, offer 2 from Toko sari") == is_undone
     desk.close()
 
-    manager.send(Server.review.approve(approval_by(manager, key)))
+    approve_offer(manager, key)
     wait_past(april(17))
     expect on_board(tas).sale?.badge() == 20 and warnings_at(anonymous(), "/items/1") == expected
   })

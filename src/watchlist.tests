@@ -1,7 +1,7 @@
 import test_tabs { css, open_tab }
 import server/scenarios { becomes_true }
-import ./scenes { join_by_form, joined, list_item, play, reprice, seller }
 import ./listings
+import ./scenes { join_by_form, joined, list_item, play, reprice, seller }
 
 test "a shopper watches items, and sees how each price has moved since" with scenarios, test_tabs {
   play(() => {
