@@ -4,64 +4,18 @@
 Run it from the project's top, after `stet build`. It builds that release from git, and then waits
 for two offers to open, so it takes a few minutes.
 """
-import contextlib
-import http.cookiejar
 import json
-import os
-import re
-import socket
 import subprocess
+import sys
 import tempfile
-import time
-import urllib.request
-import uuid
 from datetime import datetime, timedelta, timezone
-from pathlib import Path
+
+sys.path.append("test")
+from built_server import call, manager, new_browser, open_shop, serving, wait_for
 
 OLD_RELEASE = "ec71289"
-ADMIN = {"email": "admin@example.com", "password": "a-long-password"}
 SHOP = {"name": "\u202eiraS okoT\u202c", "city": "\u200e"}
 ITEM_NAMES = ["\u3164", "Kopi"]
-
-with socket.create_server(("127.0.0.1", 0)) as probe:
-    PORT = probe.getsockname()[1]
-
-
-def new_browser():
-    cookies = urllib.request.HTTPCookieProcessor(http.cookiejar.CookieJar())
-    return urllib.request.build_opener(urllib.request.ProxyHandler({}), cookies)
-
-
-seller, manager = new_browser(), new_browser()
-
-
-def call(export, browser=seller, **arguments):
-    headers = {"Content-Type": "application/json", "Idempotency-Key": str(uuid.uuid4())}
-    url = f"http://127.0.0.1:{PORT}/_calls/{export}"
-    request = urllib.request.Request(url, json.dumps(arguments).encode(), headers)
-    return json.loads(browser.open(request, timeout=60).read() or "null")
-
-
-def wait_for(find):
-    for _ in range(1200):
-        if found := find():
-            return found
-        time.sleep(0.1)
-    raise SystemExit("It didn't happen in two minutes.")
-
-
-@contextlib.contextmanager
-def serving(program, folder):
-    log = Path(folder, "log")
-    settings = {**os.environ, "PORT": str(PORT), "DATA": f"{folder}/data", "SMTP": "log"}
-    settings |= {"ADMIN_EMAIL": ADMIN["email"], "ADMIN_PASSWORD": ADMIN["password"]}
-    server = subprocess.Popen([program], env=settings, stdout=log.open("w"), stderr=subprocess.STDOUT)
-    try:
-        wait_for(lambda: "ready" in log.read_text())
-        yield log
-    finally:
-        server.terminate()
-        server.wait()
 
 
 def jars(description):
@@ -69,12 +23,7 @@ def jars(description):
 
 
 def save_old_data(log):
-    account = {"name": "Budi", "email": "budi@example.com", "password": "a-long-password"}
-    call("account/join", **account)
-    code = wait_for(lambda: re.search(r"mail: +(\w+-\w+-\w+)\n", log.read_text()))[1]
-    call("account/join", **account, code=code)
-    call("account/sign_in", manager, **ADMIN)
-    call("shops/open", shop=SHOP)
+    open_shop(log, SHOP)
     for name in ITEM_NAMES:
         call("listings/add", name=name, price="100000", details=jars("Twelve jars"))
     call("listings/describe", id=2, change={"was": jars("Twelve jars"), "now": jars("One jar")})
@@ -92,6 +41,10 @@ def offer_page(item_id):
     return call("offer_views/one", item_id=item_id, number=1)
 
 
+def phase_of(item_id):
+    return offer_page(item_id)["offer"]["proposal"]["phase"]
+
+
 def check_new_build():
     assert call("shops/mine") == SHOP
     call("listings/add", name="Teh", price="100000", details=jars(""))
@@ -100,7 +53,7 @@ def check_new_build():
 
     assert [offer["proposal"]["phase"] for offer in call("offer_views/list")] == ["scheduled"] * 2
     for item_id, name in enumerate(ITEM_NAMES, 1):
-        wait_for(lambda: offer_page(item_id)["offer"]["proposal"]["phase"] == "running")
+        wait_for(lambda: phase_of(item_id) == "running", 120, lambda: f"The offer is {phase_of(item_id)}.")
         listing = call("market/item", new_browser(), id=item_id)["listing"]
         assert (listing["name"], listing["price"]) == (name, 20_000)
         assert listing["sale"].get("details_changed") is None

@@ -1,18 +1,13 @@
 #!/usr/bin/env python3
 """Fills the built server with thousands of items, offers and prices, and reads them back."""
-import http.cookiejar
 import json
 import os
-import re
-import subprocess
 import tempfile
 import time
-import urllib.error
-import urllib.request
-import uuid
 from concurrent.futures import ThreadPoolExecutor
 from datetime import datetime, timedelta, timezone
-from pathlib import Path
+
+from built_server import call, manager, open_shop, seller, serving
 
 IS_FULL_SIZE = "FULL_SIZE" in os.environ  # as in slow/large_board.sh
 ITEMS = 3000 if IS_FULL_SIZE else 1000
@@ -22,27 +17,8 @@ MOST_WAITING = 500
 BUSY_PRICE_CHANGES = 20_000 if IS_FULL_SIZE else 4000
 BATCH = 250  # as the page sends them
 HIGHEST_PRICE = 100_000_000_000
-URL = f"http://127.0.0.1:{os.environ['PORT']}"
-ADMIN = {"email": "admin@example.com", "password": "a-long-password"}
 COFFEE = {"kind": "coffee", "description": ""}
 TEA = {"kind": "coffee", "description": "Tea"}
-
-
-def new_browser():
-    cookies = urllib.request.HTTPCookieProcessor(http.cookiejar.CookieJar())
-    return urllib.request.build_opener(urllib.request.ProxyHandler({}), cookies)
-
-
-seller, manager = new_browser(), new_browser()
-
-
-def call(export, browser=seller, **arguments):
-    headers = {"Content-Type": "application/json", "Idempotency-Key": str(uuid.uuid4())}
-    request = urllib.request.Request(f"{URL}/_calls/{export}", json.dumps(arguments).encode(), headers)
-    try:
-        return json.loads(browser.open(request, timeout=60).read() or "null")
-    except urllib.error.HTTPError as refusal:
-        raise SystemExit(f"{export}: {refusal.code} {refusal.read()}")
 
 
 def timed(export, **arguments):
@@ -50,21 +26,6 @@ def timed(export, **arguments):
     result = call(export, **arguments)
     print(f"{export}: {(time.monotonic() - start) * 1000:.0f} ms")
     return result
-
-
-def wait_for(log, pattern):
-    for _ in range(600):
-        if found := re.search(pattern, log.read_text()):
-            return found
-        time.sleep(0.1)
-    raise SystemExit(f"The server never logged {pattern}:\n{log.read_text()}")
-
-
-def open_shop(log):
-    account = {"name": "Sari", "email": "sari@example.com", "password": "a-long-password"}
-    call("account/join", **account)
-    call("account/join", **account, code=wait_for(log, r"mail: +(\w+-\w+-\w+)\n")[1])
-    call("shops/open", shop={"name": "Toko Sari", "city": "Solo"})
 
 
 def list_item(number):
@@ -143,7 +104,6 @@ def time_lists_of_offers(item_id):
 
 def check_that_prices_dont_slow_offers():
     """An item's offers, approvals and prices each cost time, but they mustn't multiply."""
-    call("account/sign_in", manager, **ADMIN)
     item_id = call("listings/add", name="Kopi", price="100000", details=TEA)
     call("listings/describe", id=item_id, change={"was": TEA, "now": COFFEE})
     add_offers(item_id)
@@ -213,19 +173,10 @@ def run_campaign():
     timed("campaigns/call_off", browser=manager, id=campaign_id)
 
 
-with tempfile.TemporaryDirectory() as folder:
-    log = Path(folder, "log")
-    settings = {**os.environ, "DATA": f"{folder}/data", "SMTP": "log"}
-    settings |= {"ADMIN_EMAIL": ADMIN["email"], "ADMIN_PASSWORD": ADMIN["password"]}
-    server = subprocess.Popen([os.environ["PROGRAM"]], env=settings, stdout=log.open("w"), stderr=subprocess.STDOUT)
-    try:
-        wait_for(log, "ready")
-        open_shop(log)
-        fill_and_read()
-        check_that_prices_dont_slow_offers()
-        undo_a_slip(ITEMS + 1)
-        decide_the_busy_items_offers()
-        run_campaign()
-    finally:
-        server.terminate()
-        server.wait()
+with tempfile.TemporaryDirectory() as folder, serving(os.environ["PROGRAM"], folder) as log:
+    open_shop(log, {"name": "Toko Sari", "city": "Solo"})
+    fill_and_read()
+    check_that_prices_dont_slow_offers()
+    undo_a_slip(ITEMS + 1)
+    decide_the_busy_items_offers()
+    run_campaign()
