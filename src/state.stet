@@ -77,7 +77,9 @@ pub State is saved_state.Stored {
     item_rules.check(before, after, edit tx)
     price_rules.check(before, after, edit tx)
     offer_rules.check(before, after, edit tx)
-    sale_rules.check(before, after, edit tx)
+    sale_rules.check_new_sales(before, after, edit tx)
+    sale_rules.check_both_copies(before, after, edit tx)
+    sale_rules.check_due_offers(before, after, edit tx)
     campaign_rules.check(before, after, edit tx)
 
     if not tx.skips_proof {

@@ -10,15 +10,9 @@ import ./saved_rows {
   ended_sale, inside, is_manager, is_seller_of, new_sale, previous_entry, sale_in,
 }
 
-pub fn check(before: State, after: State, edit tx: Tx) {
-  check_new_sales(before, after, edit tx)
-  check_both_copies(before, after, edit tx)
-  check_due_offers(before, after, edit tx)
-}
-
 // ## The sale that an offer opens with
 
-fn check_new_sales(before: State, after: State, edit tx: Tx) {
+pub fn check_new_sales(before: State, after: State, edit tx: Tx) {
   prices = after.catalog.prices
   offers = after.offers
 
@@ -137,7 +131,7 @@ fn keeps_its_campaigns_promise(before: State, key: (Int, Int), entry: Entry?) ->
 
 // ## Beginning or ending a sale, which is kept both in the offer and in the history
 
-fn check_both_copies(before: State, after: State, edit tx: Tx) {
+pub fn check_both_copies(before: State, after: State, edit tx: Tx) {
   prices = after.catalog.prices
   offers = after.offers
 
@@ -232,7 +226,7 @@ fn is_kept_in_the_history(
 
 // ## An approved offer that comes due
 
-fn check_due_offers(before: State, after: State, edit tx: Tx) {
+pub fn check_due_offers(before: State, after: State, edit tx: Tx) {
   opens_when_due = after.offers.all_changes(before.offers, (key, old_row, new_row) => {
     opens_if_it_can(before, tx, key.0, old_row, new_row)
   })
