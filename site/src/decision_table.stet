@@ -10,9 +10,10 @@ import ../../src/offer { Reason }
 import ../../src/offer_views { ShownOffer }
 import ../../src/review { Approval }
 import ./batch_report { BatchReport, Refused, Report }
-import ./offer_buttons { submission_of }
-import ./offers_table { Flags, PhaseLabel, flags_of }
-import ./price_tag { Badge }
+import ./offer_parts {
+  BadgeCell, Flags, PhaseLabel, badge_of, flags_of, key_of, offer_address, offer_id, sale_of,
+  search_words, submission_of,
+}
 
 // `place` is the offer's in the list. `words` has what its cells say, for the search.
 data Row {
@@ -31,19 +32,16 @@ data Row {
 Row is fields.Fields
 
 fn Row.new(place: Int, offer: ShownOffer, details: Details) -> Row {
-  (proposal, badge) = (offer.proposal, offer.sale.badge())
-  words: List<Text> = [
+  proposal = offer.proposal
+  words = search_words(offer, [
     "{details.kind.label} {details.description}",
     offer.campaign?.campaign.name else "",
     "{wib.date_time(proposal.terms.opens)} to {wib.date_time(proposal.terms.closes)}",
-    [proposal.regular, proposal.lowest_before, proposal.terms.price].map(rupiah.text).join(" "),
-    if badge > 0 { "{badge}% off" } else { "None" },
-    proposal.phase.label,
-    flags_of(offer).join(" "),
-  ]
+    "{rupiah.text(proposal.regular)} {rupiah.text(proposal.lowest_before)}",
+  ])
 
   Row {
-    id: "{proposal.item_id}/{proposal.number}",
+    id: offer_id(key_of(proposal)),
     place,
     name: offer.listing.name,
     shop: offer.listing.shop,
@@ -51,8 +49,8 @@ fn Row.new(place: Int, offer: ShownOffer, details: Details) -> Row {
     regular: proposal.regular,
     low: proposal.lowest_before,
     price: proposal.terms.price,
-    badge,
-    words: words.join(" "),
+    badge: badge_of(offer),
+    words,
   }
 }
 
@@ -97,9 +95,8 @@ pub view DecisionTable(offers: List<ShownOffer>, details: Map<Int, Details>, emp
 
   fn decide(decision: Decision) {
     if @ticks.is_empty() { fail calls.invalid("Tick the offers to decide on.") }
-    in_order = @ticks.values().sorted_by(it => {
-      (it.seen.proposal.terms.opens, it.seen.proposal.item_id, it.seen.proposal.number)
-    })
+    in_order =
+      @ticks.values().sorted_by(it => { (it.seen.proposal.terms.opens, key_of(it.seen.proposal)) })
 
     verb = if decision is :approve { "approved" } else { "sent back" }
     var sent = 0, refused = List<Refused>()
@@ -178,16 +175,15 @@ fn send(decision: Decision, batch: [Tick]) -> List<Refused> {
   }
 
   refused.map(offer => {
-    (item_id, number) = offer.offer_key
-    name = batch.first_where(it => it.id == "{item_id}/{number}")?.name
+    name = batch.first_where(it => it.id == offer_id(offer.offer_key))?.name
       else panic("only a ticked offer is refused")
-    Refused { name, href: "/offers/{item_id}/{number}", reason: offer.reason }
+    Refused { name, href: offer_address(offer.offer_key), reason: offer.reason }
   })
 }
 
 view Goods(offer: ShownOffer, details: Details) {
   <div class="lines goods">
-    <a href="/offers/{offer.proposal.item_id}/{offer.proposal.number}">{offer.listing.name}</a>
+    <a href={offer_address(key_of(offer.proposal))}>{offer.listing.name}</a>
     " " <small class="muted">{details.kind.label}</small>
     " " <small>{details.description}</small>
   </div>
@@ -210,12 +206,7 @@ view Cell(offer: ShownOffer, field: Str) {
     "regular" => "{rupiah.text(offer.proposal.regular)}"
     "low" => "{rupiah.text(offer.proposal.lowest_before)}"
     "price" => "{rupiah.text(@terms.price)}"
-    // Its flags say "Short history" in place of "New listing".
-    "badge" => if offer.sale.badge() > 0 {
-      <Badge sale={offer.sale} is_new_listing={false}/>
-    } else {
-      "None"
-    }
+    "badge" => <BadgeCell sale={sale_of(offer)}/>
     else => <div class="lines">
       <PhaseLabel phase={offer.proposal.phase}/>
       " " <Flags flags={flags_of(offer)}/>

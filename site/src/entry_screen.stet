@@ -12,7 +12,7 @@ import ./batch_report { BatchReport, Refused, Report }
 import ./campaign_parts { promise, times }
 import ./item_art { ItemArt }
 import ./layout { Layout }
-import ./offers_table { PhaseLabel }
+import ./offer_parts { PhaseLabel }
 
 view EntryScreen(id: Int) at "/shop/campaigns/{id}" in Layout {
   live candidates = await Server.entering.candidates(id)

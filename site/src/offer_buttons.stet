@@ -5,9 +5,10 @@ import widgets/dialog
 import widgets/toasts
 import ../../src/drafting
 import ../../src/listings { Details }
-import ../../src/offer_views { Proposal, ShownOffer }
-import ../../src/review { Approval, Submission }
+import ../../src/offer_views { ShownOffer }
+import ../../src/review { Approval }
 import ../../src/sales
+import ./offer_parts { editor_address, key_of, submission_of }
 
 // A withdrawn offer's screen gives way to an error, and starts over if the offer is submitted
 // again. `deciding_on` can't see across that, so this has the path at which the buttons have been
@@ -34,9 +35,7 @@ pub view OfferButtons(offer: ShownOffer, details: Details) {
     </button>
   }
   if offer.actions.has(:revise) {
-    <a class="button" href="/offers/{offer.proposal.item_id}/{offer.proposal.number}/edit">
-      "Edit offer"
-    </a>
+    <a class="button" href={editor_address(key_of(offer.proposal))}>"Edit offer"</a>
   }
   if offer.actions.has(:cancel) {
     <button
@@ -100,14 +99,6 @@ pub view OfferButtons(offer: ShownOffer, details: Details) {
     >
       "End offer early"
     </button>
-  }
-}
-
-pub fn submission_of(proposal: Proposal) -> Submission {
-  Submission {
-    offer_key: (proposal.item_id, proposal.number),
-    terms: proposal.terms,
-    phase: proposal.phase,
   }
 }
 

@@ -12,6 +12,7 @@ import ./campaign_parts { promise }
 import ./discount_check { DiscountCheck }
 import ./item_screen { ItemHeader, PriceHistory }
 import ./layout { Field, Layout }
+import ./offer_parts { offer_address, offer_id }
 
 view NewOfferScreen(id: Int) at "/shop/items/{id}/new-offer" in Layout {
   live item = await Server.listings.one(id)
@@ -32,7 +33,7 @@ view NewOfferScreen(id: Int) at "/shop/items/{id}/new-offer" in Layout {
       key={id}
       on.submit={
         number = await Server.drafting.add(id, form)
-        router.push("/offers/{id}/{number}")
+        router.push(offer_address((id, number)))
       }
     >
       <h2>"New offer"</h2>
@@ -60,10 +61,10 @@ view ReviseOfferScreen(id: Int, number: Int) at "/offers/{id}/{number}/edit" in 
     <form
       class="card"
       edits={edit @draft}
-      key="{id}/{number}"
+      key={offer_id((id, number))}
       on.submit={
         await Server.drafting.revise(id, number, form)
-        router.push("/offers/{id}/{number}")
+        router.push(offer_address((id, number)))
       }
     >
       <h2>"Edit offer"</h2>
@@ -76,7 +77,7 @@ view ReviseOfferScreen(id: Int, number: Int) at "/offers/{id}/{number}/edit" in 
       }
       <footer>
         <button class="primary">"Save draft"</button>
-        <button type="button" on.click={router.push("/offers/{id}/{number}")}>"Cancel"</button>
+        <button type="button" on.click={router.push(offer_address((id, number)))}>"Cancel"</button>
       </footer>
     </form>
     <Preview

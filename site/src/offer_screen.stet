@@ -8,7 +8,7 @@ import ./discount_check { DiscountCheck }
 import ./item_screen { ItemHeader }
 import ./layout { Layout }
 import ./offer_buttons { OfferButtons }
-import ./offers_table { PhaseLabel, growth, opening_time, shortfall }
+import ./offer_parts { PhaseLabel, growth, opening_time, shortfall }
 
 view OfferScreen(item_id: Int, number: Int) at "/offers/{item_id}/{number}" in Layout {
   live found = await Server.offer_views.one(item_id, number)
