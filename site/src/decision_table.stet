@@ -1,23 +1,21 @@
-// The offers that a manager can decide on, with all that an approval is for. They tick any number,
-// and approve those or send them back.
-import calls
+// The offers that a manager can decide on. Each has a box to tick, and all that an approval is for.
 import fields
 import extra/data_table { DataTable }
 import ../../share/rupiah
 import ../../share/wib
 import ../../src/listings { Details }
-import ../../src/offer { Reason }
+import ../../src/offer { OfferKey }
 import ../../src/offer_views { ShownOffer }
 import ../../src/review { Approval }
-import ./batch_report { BatchReport, Refused, Report }
+import ./decision_batches { Tick, Ticks }
 import ./offer_parts {
   BadgeCell, Flags, PhaseLabel, badge_of, flags_of, key_of, offer_address, offer_id, sale_of,
-  search_words, submission_of,
+  search_words,
 }
 
 // `place` is the offer's in the list. `words` has what its cells say, for the search.
 data Row {
-  id: Text,
+  offer_key: OfferKey,
   place: Int,
   name: Text,
   shop: Text,
@@ -41,7 +39,7 @@ fn Row.new(place: Int, offer: ShownOffer, details: Details) -> Row {
   ])
 
   Row {
-    id: offer_id(key_of(proposal)),
+    offer_key: key_of(proposal),
     place,
     name: offer.listing.name,
     shop: offer.listing.shop,
@@ -54,18 +52,14 @@ fn Row.new(place: Int, offer: ShownOffer, details: Details) -> Row {
   }
 }
 
-// An offer as the screen showed it when it was ticked.
-data Tick { id: Text, name: Text, seen: Approval }
-
-type Decision = approve | send_back(reason: Reason)
-
-// So many offers with the longest descriptions still fit in one request.
-const batch_size = 250
-
-pub view DecisionTable(offers: List<ShownOffer>, details: Map<Int, Details>, empty: Str) {
-  // The table's own selection would forget an offer that's withdrawn, which has to be reported.
-  var ticks = Map<Text, Tick>()
-  var report: Report? = none
+// `footer` is given how many of the ticked offers aren't among those that are listed.
+pub view DecisionTable(
+  offers: List<ShownOffer>,
+  details: Map<Int, Details>,
+  empty: Str,
+  edit ticks: Ticks,
+  footer: view(Int),
+) {
   live columns = [
     data_table.column("name", "Item", cell_class: "wrap", also_shows: ["words"]),
     data_table.column("shop", "Shop", cell_class: "wrap"),
@@ -77,13 +71,14 @@ pub view DecisionTable(offers: List<ShownOffer>, details: Map<Int, Details>, emp
     data_table.column("flags", "Status and flags", cell_class: "wrap", has_data: false),
   ]
   live rows = List.filled_by(offers.size, i => Row(i, offers[i], details_for(details, offers[i])))
-  live table = data_table.table(@rows, row => row.id, @columns, default_sort: "opens")
-  live unlisted = @ticks.size - @table.matching_rows().count(row => @ticks.has(row.id))
+  live table =
+    data_table.table(@rows, row => offer_id(row.offer_key), @columns, default_sort: "opens")
+  live unlisted = @ticks.size - @table.matching_rows().count(row => @ticks.has(row.offer_key))
 
   fn tick(row: Row) {
     offer = offers[row.place]
     seen = Approval { proposal: offer.proposal, details: details_for(details, offer) }
-    @ticks[row.id] = Tick { id: row.id, name: "{row.name} ({row.shop})", seen }
+    @ticks[row.offer_key] = Tick { name: "{row.name} ({row.shop})", seen }
   }
 
   fn tick_matching(with_flags: Bool) {
@@ -93,92 +88,36 @@ pub view DecisionTable(offers: List<ShownOffer>, details: Map<Int, Details>, emp
     }
   }
 
-  fn decide(decision: Decision) {
-    if @ticks.is_empty() { fail calls.invalid("Tick the offers to decide on.") }
-    in_order =
-      @ticks.values().sorted_by(it => { (it.seen.proposal.terms.opens, key_of(it.seen.proposal)) })
-
-    verb = if decision is :approve { "approved" } else { "sent back" }
-    var sent = 0, refused = List<Refused>()
-    for batch in in_order.chunks(batch_size) {
-      refused += await send(decision, batch)
-      sent += batch.size
-      for it in batch { _ = @ticks.swap_remove(it.id) }
-      @report = Report {
-        summary: "{(sent - refused.size).with_noun("offer", "offers")} {verb}.",
-        heading: "{refused.size} not {verb}:",
-        refused,
-      }
-    }
-
-    Window.scroll_to("report")
+  if not offers.is_empty() {
+    <div class="row">
+      <button class="small" on.click={tick_matching(true)}>"Tick all that match"</button>
+      <button class="small" on.click={tick_matching(false)}>"Tick all with no flag"</button>
+      <button class="small ghost" on.click={@ticks = Map()}>"Untick all"</button>
+    </div>
   }
-
-  fn send_back(reason: Reason) { await decide(:send_back(reason)) }
-
-  <div class="stack">
-    if @report is some(latest) { <BatchReport report={latest}/> }
-    if not offers.is_empty() {
-      <div class="row">
-        <button class="small" on.click={tick_matching(true)}>"Tick all that match"</button>
-        <button class="small" on.click={tick_matching(false)}>"Tick all with no flag"</button>
-        <button class="small ghost" on.click={@ticks = Map()}>"Untick all"</button>
-      </div>
-    }
-    <DataTable table={@table} label="Offers" empty={empty}>
-      view cell(row, field) {
-        offer = offers.get(row.place) else return
-        if field == "name" {
-          <div class="tick">
-            <input
-              type="checkbox"
-              aria-label="Tick {row.name}, offer {offer.proposal.number} from {row.shop}"
-              checked={@ticks.has(row.id)}
-              on.change={if checked { tick(row) } else { _ = @ticks.swap_remove(row.id) }}
-            />
-            <Goods offer={offer} details={details_for(details, offer)}/>
-          </div>
-        } else {
-          <Cell offer={offer} field={field}/>
-        }
-      }
-    </DataTable>
-    if not @ticks.is_empty() {
-      <div class="batch-bar">
-        if @unlisted > 0 {
-          <small class="muted">"That includes {@unlisted} no longer in this list."</small>
-        }
-        <button class="primary" on.click={await decide(:approve)}>"Approve {@ticks.size}"</button>
-        <form on.submit={await send_back(form)}>
+  <DataTable table={@table} label="Offers" empty={empty}>
+    view cell(row, field) {
+      offer = offers.get(row.place) else return
+      if field == "name" {
+        <div class="tick">
           <input
-            name="reason"
-            aria-label="Reason for sending them back"
-            placeholder="Reason for sending back"
-            autocomplete="off"
+            type="checkbox"
+            aria-label="Tick {row.name}, offer {offer.proposal.number} from {row.shop}"
+            checked={@ticks.has(row.offer_key)}
+            on.change={if checked { tick(row) } else { _ = @ticks.swap_remove(row.offer_key) }}
           />
-          <button>"Send back {@ticks.size}"</button>
-        </form>
-      </div>
+          <Goods offer={offer} details={details_for(details, offer)}/>
+        </div>
+      } else {
+        <Cell offer={offer} field={field}/>
+      }
     }
-  </div>
+  </DataTable>
+  footer(@unlisted)
 }
 
 fn details_for(details: Map<Int, Details>, offer: ShownOffer) -> Details {
   details.get(offer.proposal.item_id) else panic("the desk has them for each offer to decide on")
-}
-
-fn send(decision: Decision, batch: [Tick]) -> List<Refused> {
-  refused = match decision {
-    :approve => await Server.review.approve_many(batch.map(it => it.seen))
-    :send_back(reason) =>
-      await Server.review.send_back_many(batch.map(it => submission_of(it.seen.proposal)), reason)
-  }
-
-  refused.map(offer => {
-    name = batch.first_where(it => it.id == offer_id(offer.offer_key))?.name
-      else panic("only a ticked offer is refused")
-    Refused { name, href: offer_address(offer.offer_key), reason: offer.reason }
-  })
 }
 
 view Goods(offer: ShownOffer, details: Details) {

@@ -4,7 +4,7 @@ import ../../share/wib
 import ../../src/offer { Phase }
 import ../../src/offer_views { ShownOffer }
 import ../../src/review
-import ./decision_table { DecisionTable }
+import ./decision_panel { DecisionPanel }
 import ./layout { Layout }
 import ./offers_table { OffersTable }
 
@@ -54,7 +54,7 @@ view ReviewScreen(
   </tabs.Tabs>
   <tabs.Panel id="piles">
     if @show is :waiting | :upcoming {
-      <DecisionTable
+      <DecisionPanel
         key={(@show, @campaign, @shop)}
         offers={in_pile(@offers, @show)}
         details={@desk.details}
