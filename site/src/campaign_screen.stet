@@ -3,7 +3,7 @@ import ../../share/goods { Category }
 import ../../share/wib
 import ../../src/board { Filter, Order, SearchText }
 import ../../src/market
-import ./board_screen { Banner, Browser }
+import ./board_parts { Banner, Browser }
 import ./campaign_parts { promise, times }
 import ./layout { Layout }
 

@@ -4,7 +4,7 @@ import ../../src/market
 import ../../src/offer_views
 import ../../src/undoing
 import ./item_forms { DetailsForm, PriceForm, RetireButton, UndoCard }
-import ./item_screen { ItemHeader, PriceHistory }
+import ./item_parts { ItemHeader, PriceHistory }
 import ./layout { Layout }
 import ./offers_table { OffersTable }
 

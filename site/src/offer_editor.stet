@@ -10,7 +10,7 @@ import ../../src/market { ItemPage }
 import ../../src/offer_views { ShownOffer }
 import ./campaign_parts { promise }
 import ./discount_check { DiscountCheck }
-import ./item_screen { ItemHeader, PriceHistory }
+import ./item_parts { ItemHeader, PriceHistory }
 import ./layout { Field, Layout }
 import ./offer_parts { offer_address, offer_id }
 

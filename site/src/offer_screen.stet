@@ -5,7 +5,7 @@ import ../../src/listings { Details }
 import ../../src/offer { Phase }
 import ../../src/offer_views { ShownOffer }
 import ./discount_check { DiscountCheck }
-import ./item_screen { ItemHeader }
+import ./item_parts { ItemHeader }
 import ./layout { Layout }
 import ./offer_buttons { OfferButtons }
 import ./offer_parts { PhaseLabel, growth, opening_time, shortfall }
