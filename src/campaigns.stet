@@ -4,9 +4,9 @@ import server/backend { Now, Tx, User }
 import ../share/campaign { Campaign, CampaignName, LeastDiscount }
 import ../share/wib { TypedTime }
 import ./access
-import ./catalog { check_is_legible }
 import ./drafting
 import ./market { ShownCampaign }
+import ./names { check_is_legible }
 import ./state { State }
 
 export query list(user: User, db: State, now: Now) -> List<ShownCampaign> {

@@ -6,8 +6,9 @@ import ../share/history { thirty_days }
 import ../share/rupiah { Rupiah, TypedPrice }
 import ./access
 import ./board { Listing }
-import ./catalog { Catalog, Description, Item, ItemName, check_is_legible }
+import ./catalog { Catalog, Description, Item, ItemName }
 import ./market
+import ./names { check_is_legible }
 import ./state { State }
 import ./validity
 

@@ -2,7 +2,8 @@
 import calls
 import server/backend { Tx, User }
 import ./access
-import ./catalog { City, ShopName, check_is_legible, has_cyrillic_or_greek }
+import ./catalog { City, ShopName }
+import ./names { check_is_legible, has_cyrillic_or_greek }
 import ./state { State }
 
 pub data Shop { name: ShopName, city: City }

@@ -1,7 +1,8 @@
 // The rules on what a new shop, city, item or campaign is called. The types of names can't say
 // these, since the names that are already saved stay.
 import server/saved_state { Tx }
-import ../catalog { Catalog, has_cyrillic_or_greek, is_legible }
+import ../catalog { Catalog }
+import ../names { has_cyrillic_or_greek, is_legible }
 import ../state { State }
 
 pub fn check(before: State, after: State, edit tx: Tx) {
