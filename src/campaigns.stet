@@ -4,9 +4,9 @@ import server/backend { Now, Tx, User }
 import ../share/campaign { Campaign, CampaignName, LeastDiscount }
 import ../share/wib { TypedTime }
 import ./access
-import ./drafting
 import ./market { ShownCampaign }
 import ./names { check_is_legible }
+import ./schedule
 import ./state { State }
 
 export query list(user: User, db: State, now: Now) -> List<ShownCampaign> {
@@ -27,7 +27,7 @@ export mutation add(user: User, edit db: State, edit tx: Tx, plan: Plan) -> Int 
   access.check_is_manager(db, user)
   check_is_legible(plan.name, "name")
   (deadline, opens, closes) = (plan.deadline.at, plan.opens.at, plan.closes.at)
-  drafting.check_times("A", "campaign", opens, closes, tx.now)
+  schedule.check(:campaign, opens, closes, tx.now)
   if deadline <= tx.now {
     fail calls.invalid("The deadline has already passed.", field: "deadline")
   }
@@ -56,13 +56,10 @@ export mutation add(user: User, edit db: State, edit tx: Tx, plan: Plan) -> Int 
 export mutation call_off(user: User, edit db: State, edit tx: Tx, id: Int) {
   access.check_is_manager(db, user)
   campaign = db.catalog.campaign(id)
-  if campaign.is_called_off {
-    fail calls.invalid("That campaign has already been called off.")
+  match db.catalog.stage_of(id, campaign, tx.now) {
+    :called_off => fail calls.invalid("That campaign has already been called off.")
+    :running | :ended => fail calls.invalid("A campaign can't be called off once it has opened.")
+    :taking_entries | :coming =>
+      db.catalog.campaigns.put(id, Campaign { ..campaign, is_called_off: true })
   }
-
-  if tx.now >= campaign.opens or db.catalog.has_had_a_sale(id) {
-    fail calls.invalid("A campaign can't be called off once it has opened.")
-  }
-
-  db.catalog.campaigns.put(id, Campaign { ..campaign, is_called_off: true })
 }

@@ -2,11 +2,12 @@
 import calls
 import error
 import server/store
-import ../share/campaign { Campaign }
+import ../share/campaign { Campaign, Stage }
 import ../share/goods { Kind }
 import ../share/history { Entry, Sale }
 import ../share/rupiah { Rupiah }
 import ./names { reading_of }
+
 part catalog_prices
 
 pub type ShopName = Text
@@ -66,28 +67,14 @@ pub data Catalog {
 
 pub Catalog is store.Tables
 
+// ## Shops and items
+
 pub fn Catalog.count_shops_named(self, name: Str) -> Int {
   @shops.count_by(it => it.name, reading_of(name))
 }
 
 pub fn Catalog.items_named(self, seller_id: Str, name: Str) -> List<Item> {
   @items.all_with_key(it => it.name, (seller_id, reading_of(name))).values()
-}
-
-// This leaves out those that have ended or been called off.
-pub fn Catalog.count_campaigns_named(self, name: Str, now: Moment) -> Int {
-  @campaigns.all().values().count(other => {
-    other.stage(now).is_announced and reading_of(other.name) == reading_of(name)
-  })
-}
-
-pub fn Catalog.campaign(self, id: Int) -> Campaign {
-  @campaigns.get(id) else fail calls.not_found("There's no such campaign.")
-}
-
-// If the clock has been set back, this may be so before the campaign's opening time.
-pub fn Catalog.has_had_a_sale(self, campaign_id: Int) -> Bool {
-  @items.all().keys().any(item_id => @latest(item_id).sale?.campaign_id == campaign_id)
 }
 
 pub fn Catalog.item(self, id: Int) -> Item {
@@ -103,3 +90,25 @@ pub fn Catalog.item_on_board(self, id: Int) -> Item {
 }
 
 pub fn Catalog.is_retired(self, id: Int) -> Bool { @items.get(id)?.retired is not none }
+
+// ## Campaigns
+
+pub fn Catalog.campaign(self, id: Int) -> Campaign {
+  @campaigns.get(id) else fail calls.not_found("There's no such campaign.")
+}
+
+// This leaves out those that have ended or been called off.
+pub fn Catalog.count_campaigns_named(self, name: Str, now: Moment) -> Int {
+  @campaigns.all().values().count(other => {
+    other.stage(now).is_announced and reading_of(other.name) == reading_of(name)
+  })
+}
+
+// Its stage by the clock, except that it's running if any item's history ends with one of its
+// sales. That happens before its opening time if the clock has been set back.
+pub fn Catalog.stage_of(self, id: Int, saved: Campaign, now: Moment) -> Stage {
+  by_clock = saved.stage(now)
+  if by_clock is not (:taking_entries | :coming) { return by_clock }
+  has_latest_sale = @items.all().keys().any(item_id => @latest(item_id).sale?.campaign_id == id)
+  if has_latest_sale { :running } else { by_clock }
+}

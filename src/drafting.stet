@@ -3,16 +3,14 @@ import calls { Edit, Seen }
 import server/backend { Now, Tx, User }
 import server/private_rows { Private }
 import ../share/forecast { Terms }
-import ../share/history { thirty_days }
 import ../share/rupiah
 import ../share/typed_terms { TypedTerms }
 import ../share/wib
 import ./access
 import ./offer { Offer, most_waiting, phase_of }
 import ./offer_views { Proposal, to_decide }
+import ./schedule
 import ./state { State }
-
-const furthest_opening = 24h * 366
 
 // Returns the new offer's number.
 export mutation add(
@@ -99,27 +97,7 @@ fn check_terms(db: State, item_id: Int, terms: Terms, now: Moment) {
     )
   }
 
-  check_times("An", "offer", terms.opens, terms.closes, now)
-}
-
-// A campaign's times have the same limits as an offer's.
-pub fn check_times(article: Str, noun: Str, opens: Moment, closes: Moment, now: Moment) {
-  if opens <= now {
-    fail calls.invalid("The opening time has already passed.", field: "opens")
-  }
-
-  if opens > now + furthest_opening {
-    fail calls.invalid("The {noun} has to open within a year.", field: "opens")
-  }
-
-  if closes <= opens {
-    fail calls.invalid("The {noun} has to close after it opens.", field: "closes")
-  }
-
-  // After that long, the offer's price would be the only one that shoppers had recently seen.
-  if closes - opens > thirty_days {
-    fail calls.invalid("{article} {noun} can run for up to 30 days.", field: "closes")
-  }
+  schedule.check(:offer, terms.opens, terms.closes, now)
 }
 
 // What a campaign asks of its entries.

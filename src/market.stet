@@ -96,6 +96,5 @@ export query one_campaign(_user: User?, db: State, now: Now, id: Int) -> ShownCa
   saved = db.catalog.campaign(id)
 
   // Its page has to list the entries that the board has, even if the clock has been set back.
-  has_opened = now < saved.opens and db.catalog.has_had_a_sale(id)
-  ShownCampaign(id, saved, if has_opened { saved.opens } else { now })
+  ShownCampaign { id, campaign: saved, stage: db.catalog.stage_of(id, saved, now) }
 }
