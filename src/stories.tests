@@ -6,28 +6,44 @@ import ../share/typed_terms { TypedTerms }
 import ./listings
 import ./people
 import ./scenes {
-  approved, approved_entry, april, change_details, drop_campaign, end_offer, entered, id_of, joined,
-  list_item, march, may, offer_for, on_board, play, reprice, seller, send_offer_back, signed_in,
-  start_promo, terms, wait_past,
+  approved, approved_entry, april, change_details, drop_campaign, end_offer, entered, id_of,
+  join_by_form, joined, march, may, offer_for, on_board, play, reprice, send_offer_back,
+  sign_in_by_form, signed_in, start_promo, terms, wait_past,
 }
 import ./watchlist
 
-// This is README.md's example.
+// This follows README.md's example, step by step.
 test "a price that's raised just before an offer doesn't enlarge its badge"
     with scenarios, test_tabs {
   play(() => {
-    sari = seller("sari")
-    lampu = list_item(sari, "Lampu", 100_000)
-    wait(1m)
-    reprice(sari, lampu, 150_000)
-    opens = march(1) + 16h + 5m
-    _ = approved(sari, lampu, TypedTerms(Terms { price: 80_000, opens, closes: march(4) }))
-    expect open_tab("/").texts(css(".price-tag")) == ["Rp 150.000"]
+    tab = open_tab("/")
+    tab.click("Sell")
+    join_by_form(tab, "sari")
+    tab.type("Shop name", "Toko Sari")
+    tab.type("City", "Solo")
+    tab.click("Open my shop")
+    tab.click("List an item")
+    tab.type("Name", "Lampu")
+    tab.type("Price (Rp)", "100.000")
+    tab.click("List it")
 
-    wait_past(opens)
-    tab = open_tab("/items/{lampu}")
+    wait(1m)
+    tab.type("Regular price (Rp)", "150.000")
+    for button in ["Record price", "Record it", "Draft an offer"] { tab.click(button) }
+    tab.type("Offer price (Rp)", "80.000")
+    tab.type("Opens (WIB)", "2027-03-01T16:06")
+    for button in ["Save draft", "Submit for review", "Sign out", "Sign in or join"] {
+      tab.click(button)
+    }
+
+    sign_in_by_form(tab, "admin", "a-password")
+    for button in ["Review", "Lampu", "Approve", "Sign out"] { tab.click(button) }
+    expect tab.texts(css(".price-tag")) == ["Rp 150.000"]
+
+    wait_past(march(1) + 16h + 6m + 5s)
     expect tab.texts(css(".price-tag > *"))
       == ["Rp 80.000", "20% off", "New listing", "Lowest since listed Rp 100.000"]
+    tab.click("Lampu")
     expect tab.texts(css(".finding strong")) == ["Price raised.", "Short history."]
   })
 }
