@@ -11,7 +11,7 @@ NOTES.md has the rules in full.
 ## Running it
 You need Stet, and Node 22.15 or later. This example takes about ten minutes.
 
-1. Start the server from the project's folder, and wait until it says that it's ready. It saves its data in data/, and prints each mail instead of sending it.
+1. Start the server from the project's folder, and wait until it prints the address to open. It saves its data in data/, and prints each mail instead of sending it.
 
        ADMIN_EMAIL=admin@example.com ADMIN_PASSWORD=a-long-password stet run --watch
 
